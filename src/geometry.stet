@@ -1,0 +1,76 @@
+// Points, rectangles and the distance from a point to a segment, all in exact whole numbers.
+import ./wide { Factor, Wide }
+
+part lemmas/geometry
+
+// Lengths count billionths of the survey's unit. This limit lets a squared length fit a Factor.
+pub const max_coordinate = 1_000_000_000_000_000_000
+
+pub type Coordinate = Int where -max_coordinate <= it <= max_coordinate
+pub type Tolerance = Int where 0 <= it <= max_coordinate
+
+pub data Point { x: Coordinate, y: Coordinate, is_corner: Bool = false }
+
+// The straight segment that stands in for a stretch of a line. Its ends may coincide, as they do
+// for a closed boundary.
+pub data Shortcut { from: Point, to: Point }
+
+fn squared_distance(a: Point, b: Point) -> Factor {
+  i128(b.x - a.x) * (b.x - a.x) + i128(b.y - a.y) * (b.y - a.y)
+}
+
+// How far the point is along the shortcut, times the shortcut's length.
+fn Shortcut.along(self, point: Point) -> i128 {
+  i128(@to.x - @from.x) * (point.x - @from.x) + i128(@to.y - @from.y) * (point.y - @from.y)
+}
+
+// How far the point is to the left of the shortcut, times the shortcut's length.
+fn Shortcut.across(self, point: Point) -> i128 {
+  i128(@to.x - @from.x) * (point.y - @from.y) - i128(@to.y - @from.y) * (point.x - @from.x)
+}
+
+// The factor that makes every squared distance from this shortcut a whole number.
+fn Shortcut.scale(self) -> Factor { max(squared_distance(@from, @to), 1) }
+
+// The squared distance from the point to the spot that's `part / whole` of the way along the
+// shortcut, times `whole` squared.
+pub spec fn Shortcut.gap_at(self, part: Int, whole: Int, point: Point) -> Int {
+  opaque
+  dx = (point.x - @from.x) * whole - (@to.x - @from.x) * part
+  dy = (point.y - @from.y) * whole - (@to.y - @from.y) * part
+  dx * dx + dy * dy
+}
+
+// The same for the nearest spot: the foot of the perpendicular, or the end that it falls beyond.
+pub spec fn Shortcut.gap(self, point: Point) -> Int {
+  @gap_at(min(max(@along(point), 0), @scale()), @scale(), point)
+}
+
+pub spec fn Shortcut.is_within(self, tolerance: Int, point: Point) -> Bool {
+  @gap(point) <= tolerance * tolerance * @scale() * @scale()
+}
+
+// The squared distance to the nearest spot on the shortcut, times its scale. So deviations can only
+// be compared if they're from the same shortcut.
+pub fn Shortcut.deviation(self, point: Point) -> Wide {
+  claim result.value() * @scale() == @gap(point)
+
+  along = @along(point)
+  scale = @scale()
+  proof gap_at_ends(self, point, scale)
+  if along <= 0 { return wide.product(squared_distance(@from, point), scale) }
+  if along >= scale { return wide.product(squared_distance(@to, point), scale) }
+
+  across = @across(point)
+  proof gap_at_foot(self, point, along, scale, across)
+  wide.square(across)
+}
+
+pub fn Shortcut.passes_within(self, tolerance: Tolerance, point: Point) -> Bool {
+  claim result == @is_within(tolerance, point)
+
+  deviation = @deviation(point)
+  limit = wide.product(i128(tolerance) * tolerance, @scale())
+  proof scaling_keeps_order(deviation.value(), limit.value(), @scale())
+  not deviation.exceeds(limit)
+}
