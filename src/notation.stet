@@ -1,0 +1,42 @@
+// How people write numbers and points. A point is a row such as `512.25 -80 corner`.
+import ./geometry { Coordinate, Point, Tolerance }
+
+type Written = Decimal(9)
+
+pub table Mistake | message: LogLine {
+  not_a_point     | "expected X Y, or X Y corner"
+  bad_number      | "a coordinate has to be a number from -1e9 to 1e9, with at most 9 decimal places"
+}
+
+// A number that couldn't be kept exactly is refused, and never rounded.
+pub fn read_coordinate(text: Str) -> Coordinate? { Coordinate.of((try Written.read(text)).units) }
+
+pub fn read_tolerance(text: Str) -> Tolerance? { Tolerance.of(try read_coordinate(text)) }
+
+// Returns none for a blank row or a comment.
+pub fn read_point(row: [u8]) -> Point? {
+  if row.trim().is_empty() or row.trim().starts_with("#") { return none }
+
+  var words = (row.utf8() else fail Mistake.not_a_point).words()
+  x = words.next() else fail Mistake.not_a_point
+  y = words.next() else fail Mistake.not_a_point
+  mark = words.next()
+  if (mark is some(word) and word != "corner") or words.next() is not none {
+    fail Mistake.not_a_point
+  }
+
+  Point {
+    x: read_coordinate(x) else fail Mistake.bad_number,
+    y: read_coordinate(y) else fail Mistake.bad_number,
+    is_corner: mark is not none,
+  }
+}
+
+fn coordinate_text(coordinate: Coordinate) -> Text {
+  Written.units(coordinate).text().without_trailing_zeros()
+}
+
+pub fn point_text(point: Point) -> Text {
+  mark = if point.is_corner { " corner" } else { "" }
+  "{coordinate_text(point.x)} {coordinate_text(point.y)}{mark}"
+}
