@@ -1,0 +1,60 @@
+// Keeps track of which blocks of the page file are free.
+import bytes { Bytes }
+
+// The blocks from `start` up to, but not including, `end`.
+pub data Extent { start: Size, end: Size } where start < end
+
+// The holes are free, and so is every block from `end` on.
+pub type Space { pub readonly holes: List<Extent> = [], pub readonly end: Size = 0 }
+  claim every i in 0..@holes.size { @holes[i].end < @end }
+  claim every i in 1..@holes.size { @holes[i - 1].end < @holes[i].start }
+
+pub Space is Bytes
+
+pub spec fn Extent.has(self, block: Int) -> Bool { @start <= block < @end }
+
+pub spec fn Space.is_free(self, block: Int) -> Bool {
+  block >= @end or any i in 0..@holes.size { @holes[i].has(block) }
+}
+
+pub fn Space.new() -> Space { Space {} }
+
+pub fn Space.allocate(edit self, blocks: Size) -> Extent {
+  require blocks > 0
+  claim result.end - result.start == blocks
+
+  // A page is never given a block that's in use.
+  claim every block in result.start..result.end { (old self).is_free(block) }
+
+  at = @holes.find_where(hole => hole.end - hole.start >= blocks) else {
+    @end += blocks
+    return Extent { start: @end - blocks, end: @end }
+  }
+
+  hole = @holes[at]
+  taken = Extent { start: hole.start, end: hole.start + blocks }
+  if taken == hole {
+    _ = @holes.remove(at)
+  } else {
+    @holes[at] = Extent { start: taken.end, end: hole.end }
+  }
+
+  taken
+}
+
+// Frees blocks that are in use, and joins them to any free blocks beside them.
+pub fn Space.release(edit self, extent: Extent) {
+  var at = @holes.partition_point(hole => hole.end <= extent.start)
+  free_until = if at > 0 { @holes[at - 1].end } else { 0 }
+  free_from = if at < @holes.size { @holes[at].start } else { @end }
+  if extent.start < free_until or extent.end > free_from { panic("a block was freed twice") }
+
+  var hole = extent
+  if at < @holes.size and free_from == extent.end { hole.end = @holes.remove(at).end }
+  if at > 0 and free_until == extent.start {
+    at -= 1
+    hole.start = @holes.remove(at).start
+  }
+
+  if hole.end == @end { @end = hole.start } else { @holes.insert(at, hole) }
+}
