@@ -74,3 +74,17 @@ pub fn Shortcut.passes_within(self, tolerance: Tolerance, point: Point) -> Bool 
   proof scaling_keeps_order(deviation.value(), limit.value(), @scale())
   not deviation.exceeds(limit)
 }
+
+// A rectangle, including its edges.
+pub data Bounds { west: Coordinate, south: Coordinate, east: Coordinate, north: Coordinate }
+
+pub fn Point.bounds(self) -> Bounds { Bounds { west: @x, south: @y, east: @x, north: @y } }
+
+pub fn Bounds.union(self, other: Bounds) -> Bounds {
+  Bounds {
+    west: min(@west, other.west),
+    south: min(@south, other.south),
+    east: max(@east, other.east),
+    north: max(@north, other.north),
+  }
+}
