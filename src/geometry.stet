@@ -88,3 +88,23 @@ pub fn Bounds.union(self, other: Bounds) -> Bounds {
     north: max(@north, other.north),
   }
 }
+
+fn Bounds.extremes(self) -> [Point; 4] {
+  [
+    Point { x: @west, y: @south },
+    Point { x: @west, y: @north },
+    Point { x: @east, y: @south },
+    Point { x: @east, y: @north },
+  ]
+}
+
+// No point in the rectangle deviates more than this, since distance from a segment is convex.
+pub fn Shortcut.max_deviation(self, bounds: Bounds) -> Wide {
+  var most = wide.zero
+  for extreme in bounds.extremes() {
+    deviation = @deviation(extreme)
+    if deviation.exceeds(most) { most = deviation }
+  }
+
+  most
+}

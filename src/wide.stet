@@ -8,6 +8,8 @@ pub type Factor = i128 where 0 <= it < base
 
 pub data Wide { high: i128, low: Factor }
 
+pub const zero: Wide = Wide { high: 0, low: 0 }
+
 pub spec fn Wide.value(self) -> Int { @high * base + @low }
 
 pub fn product(a: Factor, b: Factor) -> Wide {
