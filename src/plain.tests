@@ -65,3 +65,14 @@ pub fn split(line: [Point], first: Size, last: Size) -> Size {
   numbers = List.filled_by(inside.size, i => first + 1 + i).filter(n => line[n - 1] == winner)
   numbers.min_by(n => (((n - first) - (last - n)).abs(), n)) else panic("the stretch is empty")
 }
+
+// The splits of a line, in preorder.
+pub fn hierarchy(line: [Point]) -> List<Vertex> { splits_within(line, 1, line.size) }
+
+fn splits_within(line: [Point], first: Size, last: Size) -> List<Vertex> {
+  if last - first < 2 { return [] }
+
+  number = split(line, first, last)
+  top: List<Vertex> = [Vertex { number, point: line[number - 1] }]
+  top + splits_within(line, first, number) + splits_within(line, number, last)
+}

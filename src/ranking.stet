@@ -10,6 +10,11 @@ pub data Vertex { number: Size, point: Point }
 // A part of a line. The points between its two ends are said to be inside it.
 pub data Stretch { first: Vertex, last: Vertex }
 
+// The numbers of a stretch's ends, which identify it within one line.
+pub data Span { first: Size, last: Size }
+
+pub fn Stretch.span(self) -> Span { Span { first: @first.number, last: @last.number } }
+
 pub fn Stretch.shortcut(self) -> Shortcut { Shortcut { from: @first.point, to: @last.point } }
 
 pub fn Stretch.inner_count(self) -> Int { @last.number - @first.number - 1 }

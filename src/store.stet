@@ -5,7 +5,7 @@ import bytes { Bytes }
 import crc
 import io
 import ./page { Address, Branch, Link }
-import ./ranking { Stretch }
+import ./ranking { Split, Stretch }
 import ./space { Extent, Space }
 
 // Pages start on sector boundaries, so that a torn write can't reach a neighbor.
@@ -13,6 +13,8 @@ const block_size = 512
 
 // A stretch together with its hierarchy.
 pub data Section { stretch: Stretch, branch: Branch }
+
+pub data Halves { split: Split, before: Section, after: Section }
 
 // A line of two points has no root page.
 pub data Line { whole: Stretch, root: Link?, revision: Size }
@@ -88,6 +90,21 @@ fn Store.page_bytes(self, address: Address) -> List<u8>? {
 
   file = try @page_file
   file.read_exact(address.block * block_size, address.size)
+}
+
+// Goes one level down a hierarchy, and reads a page if that's needed. A hierarchy can be as deep as
+// its line is long, so walk it with a list of pending sections, and not by recursion.
+pub fn Store.divide(edit self, take section: Section) -> Halves {
+  Section { stretch, branch } = take section
+  match take branch {
+    :empty => panic("a stretch that's divided has a point inside it")
+    :stored(link) => @divide(Section { stretch, branch: @read_page(stretch, link) })
+    :split(split, before, after) => Halves {
+      split,
+      before: Section { stretch: stretch.until(split.vertex), branch: before },
+      after: Section { stretch: stretch.since(split.vertex), branch: after },
+    }
+  }
 }
 
 pub fn Store.write_page(edit self, stretch: Stretch, branch: Branch) -> Link {

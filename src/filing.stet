@@ -1,0 +1,136 @@
+// Files a hierarchy in pages. A short stretch goes whole into a leaf page. A longer one gets an
+// upper page, with its most important splits, and what's left of it is filed in the pages below.
+import io
+import ./geometry { Point }
+import ./page { Branch, Link }
+import ./ranking { Span, Split, Stretch, Vertex }
+import ./search { Index, Search }
+import ./store { Damaged, Line, Store }
+
+// Tests use smaller numbers, to get many pages from a few points.
+pub data Layout {
+  leaf_points: Size = 256,  // the most in a leaf page, which makes about 3 KB
+  upper_points: Size = 64,  // the most in an upper page, which makes about 6 KB with its links
+  run_points: Size = 32,    // the most that a search measures together
+}
+
+// Where the splits come from.
+pub trait Ranker {
+  split(edit self, edit store: Store, stretch: Stretch) -> Split fails Damaged | io.Error
+
+  // Returns a page that already holds this stretch's hierarchy. The caller has to link to it.
+  keep_page(edit self, stretch: Stretch) -> Link?
+}
+
+type FreshRanker { index: Index }
+
+FreshRanker is Ranker {
+  fn split(edit self, edit _store: Store, stretch: Stretch) -> Split {
+    Search(stretch).finish(@index)
+  }
+
+  fn keep_page(edit self, _stretch: Stretch) -> Link? { none }
+}
+
+pub fn file_new_line(edit store: Store, points: [Point], layout: Layout = Layout {}) -> Line {
+  require points.size >= 2
+
+  whole = Stretch {
+    first: Vertex { number: 1, point: points[0] },
+    last: Vertex { number: points.size, point: points[points.size - 1] },
+  }
+
+  var ranker = FreshRanker { index: search.join(search.runs(1, points, layout.run_points)) }
+  Line { whole, root: file(edit store, edit ranker, whole, layout), revision: 1 }
+}
+
+// Writes a stretch's pages, and returns the link to the top one.
+pub fn file<R: Ranker>(edit store: Store, edit ranker: R, whole: Stretch, layout: Layout) -> Link? {
+  if whole.inner_count() == 0 { return none }
+  if file_at_once(edit store, edit ranker, whole, layout) is some(link) { return link }
+
+  // A page is written after those that it links to.
+  var draft =
+    plan(edit store, edit ranker, Candidate(whole, ranker.split(edit store, whole)), layout)
+  var above = List<Draft>()
+  loop {
+    if draft.waiting.pop() is some(next) {
+      above.push(replace(edit draft, plan(edit store, edit ranker, next, layout)))
+      continue
+    }
+
+    stretch = draft.stretch
+    link = store.write_page(stretch, draft.branch(stretch))
+    draft = above.pop() else return link
+    draft.links[stretch.span()] = link
+  }
+}
+
+// Returns none if the stretch needs a new upper page.
+fn file_at_once<R: Ranker>(
+  edit store: Store,
+  edit ranker: R,
+  stretch: Stretch,
+  layout: Layout,
+) -> Link? {
+  if ranker.keep_page(stretch) is some(link) { return link }
+  if stretch.inner_count() > layout.leaf_points { return none }
+
+  leaf = whole_branch(edit store, edit ranker, stretch)
+  store.write_page(stretch, leaf)
+}
+
+fn whole_branch<R: Ranker>(edit store: Store, edit ranker: R, stretch: Stretch) -> Branch {
+  if stretch.inner_count() == 0 { return :empty }
+
+  split = ranker.split(edit store, stretch)
+  before = whole_branch(edit store, edit ranker, stretch.until(split.vertex))
+  after = whole_branch(edit store, edit ranker, stretch.since(split.vertex))
+  :split(split, before, after)
+}
+
+// A split that needs a place in an upper page.
+type Candidate { stretch: Stretch, split: Split, distance: F64 }
+
+fn Candidate.new(stretch: Stretch, split: Split) -> Candidate {
+  Candidate { stretch, split, distance: stretch.shortcut().rough_distance(split.vertex.point) }
+}
+
+fn is_more_important(a: Candidate, b: Candidate) -> Bool {
+  is_corner = a.split.vertex.point.is_corner
+  if is_corner == b.split.vertex.point.is_corner { a.distance > b.distance } else { is_corner }
+}
+
+// An upper page that's yet to be written. Each waiting split will head a page below it.
+type Draft {
+  stretch: Stretch,
+  splits: Map<Span, Split>,
+  links: Map<Span, Link>,
+  waiting: List<Candidate>,
+}
+
+fn plan<R: Ranker>(edit store: Store, edit ranker: R, top: Candidate, layout: Layout) -> Draft {
+  var splits = Map<Span, Split>(), links = Map<Span, Link>()
+  var candidates = Heap.of([top], is_more_important)
+  while splits.size < layout.upper_points and candidates.pop(is_more_important) is some(best) {
+    splits[best.stretch.span()] = best.split
+    for half in [best.stretch.until(best.split.vertex), best.stretch.since(best.split.vertex)] {
+      if half.inner_count() == 0 { continue }
+      if file_at_once(edit store, edit ranker, half, layout) is some(link) {
+        links[half.span()] = link
+      } else {
+        candidates.push(Candidate(half, ranker.split(edit store, half)), is_more_important)
+      }
+    }
+  }
+
+  Draft { stretch: top.stretch, splits, links, waiting: candidates.into_list() }
+}
+
+fn Draft.branch(self, stretch: Stretch) -> Branch {
+  if stretch.inner_count() == 0 { return :empty }
+  if @links.get(stretch.span()) is some(link) { return :stored(link) }
+
+  split = @splits[stretch.span()]
+  :split(split, @branch(stretch.until(split.vertex)), @branch(stretch.since(split.vertex)))
+}

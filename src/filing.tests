@@ -1,0 +1,34 @@
+import system { FakeDisk }
+import ./helpers { stored_splits, tiny_pages }
+import ./plain { Peg }
+
+with Fs, Disk, FileInfo, FileControl = FakeDisk.new()
+
+fn saved(points: [Point], layout: Layout) -> Line {
+  var store = Store.open("s", :create)
+  line = file_new_line(edit store, points, layout)
+  store.commit()
+  line
+}
+
+fn expect_plain_hierarchy(points: [Point], layout: Layout) {
+  line = saved(points, layout)
+  var store = Store.open("s", :read_only)
+  expect stored_splits(edit store, line).map(split => split.vertex) == plain.hierarchy(points)
+}
+
+test "the stored hierarchy is the plain version's" (first: Peg, inside: List<Peg>, last: Peg) {
+  expect_plain_hierarchy(([first] + inside + [last]).map(peg => peg.point()), tiny_pages)
+}
+
+test "the size of the pages doesn't change the hierarchy" {
+  expect_plain_hierarchy(plain.wander(7, each(258, 259, 2000)), each(tiny_pages, Layout {}))
+}
+
+test "the more important half's split gets the place in the top page" {
+  heights = [0, 20, 41, 60, 80, 100, 120, 100, 80, 0, 40, 20, 0]
+  line = saved(List.filled_by(heights.size, i => Point { x: 100 * i, y: heights[i] }), tiny_pages)
+  var store = Store.open("s", :read_only)
+  top_page = store.read_page(line.whole, line.root else panic("it has pages"))
+  expect top_page is :split(_, :stored(_), :split(second, _, _)) and second.vertex.number == 10
+}
