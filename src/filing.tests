@@ -1,15 +1,8 @@
 import system { FakeDisk }
-import ./helpers { stored_splits, tiny_pages }
+import ./helpers { saved, stored_splits, tiny_pages }
 import ./plain { Peg }
 
 with Fs, Disk, FileInfo, FileControl = FakeDisk.new()
-
-fn saved(points: [Point], layout: Layout) -> Line {
-  var store = Store.open("s", :create)
-  line = file_new_line(edit store, points, layout)
-  store.commit()
-  line
-}
 
 fn expect_plain_hierarchy(points: [Point], layout: Layout) {
   line = saved(points, layout)

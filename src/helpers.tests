@@ -1,8 +1,17 @@
 import ./filing { Layout }
+import ./geometry { Point }
 import ./ranking { Split }
 import ./store { Line, Section, Store }
 
 pub const tiny_pages: Layout = Layout { leaf_points: 3, upper_points: 2, run_points: 2 }
+
+// Files a line in the store "s".
+pub fn saved(points: [Point], layout: Layout) -> Line {
+  var store = Store.open("s", :create)
+  line = filing.file_new_line(edit store, points, layout)
+  store.commit()
+  line
+}
 
 // The splits of a stored line, in preorder.
 pub fn stored_splits(edit store: Store, line: Line) -> List<Split> {

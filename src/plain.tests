@@ -76,3 +76,24 @@ fn splits_within(line: [Point], first: Size, last: Size) -> List<Vertex> {
   top: List<Vertex> = [Vertex { number, point: line[number - 1] }]
   top + splits_within(line, first, number) + splits_within(line, number, last)
 }
+
+pub fn is_within(tolerance: Int, point: Point, segment: Stretch) -> Bool {
+  not squared_distance(point, segment).exceeds(Fraction { above: tolerance * tolerance })
+}
+
+pub fn simplified(line: [Point], tolerance: Int) -> List<Stretch> {
+  segments_within(line, 1, line.size, tolerance)
+}
+
+fn segments_within(line: [Point], first: Size, last: Size, tolerance: Int) -> List<Stretch> {
+  segment = stretch(line, first, last)
+  inside = line[first..last - 1]
+  if inside.all(
+    point => tolerance > 0 and not point.is_corner and is_within(tolerance, point, segment)
+  ) {
+    return [segment]
+  }
+
+  number = split(line, first, last)
+  segments_within(line, first, number, tolerance) + segments_within(line, number, last, tolerance)
+}
