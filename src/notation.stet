@@ -1,17 +1,16 @@
 // How people write numbers and points. A point is a row such as `512.25 -80 corner`.
-import ./geometry { Coordinate, Point, Tolerance }
+import ./geometry { Coordinate, Point }
 
-type Written = Decimal(9)
+pub type Written = Decimal(9)
+pub type Length = Written where 0 <= it <= 1_000_000_000
 
-pub table Mistake | message: LogLine {
+pub table Mistake | message: Str {
   not_a_point     | "expected X Y, or X Y corner"
   bad_number      | "a coordinate has to be a number from -1e9 to 1e9, with at most 9 decimal places"
 }
 
 // A number that couldn't be kept exactly is refused, and never rounded.
-pub fn read_coordinate(text: Str) -> Coordinate? { Coordinate.of((try Written.read(text)).units) }
-
-pub fn read_tolerance(text: Str) -> Tolerance? { Tolerance.of(try read_coordinate(text)) }
+fn read_coordinate(text: Str) -> Coordinate? { Coordinate.of((try Written.read(text)).units) }
 
 // Returns none for a blank row or a comment.
 pub fn read_point(row: [u8]) -> Point? {

@@ -21,8 +21,3 @@ test "a number that can't be kept exactly is refused" {
   expect read_point("{number} 0") fails :bad_number
   expect read_point("0 {number}") fails :bad_number
 }
-
-test "a tolerance isn't negative" {
-  expect read_tolerance("0.5") == 500_000_000
-  expect read_tolerance("-0.5") is none
-}

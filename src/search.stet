@@ -43,7 +43,7 @@ pub fn join(take parts: List<Index>) -> Index {
 }
 
 // A search for a stretch's split, among the points numbered `first` to `last`.
-pub type Search { stretch: Stretch, first: Int, last: Int, contest: Contest? }
+pub unique type Search { stretch: Stretch, first: Int, last: Int, contest: Contest? }
 
 pub fn Search.new(stretch: Stretch) -> Search {
   Search { stretch, first: stretch.first.number + 1, last: stretch.last.number - 1, contest: none }
