@@ -94,6 +94,18 @@ pub fn Bounds.union(self, other: Bounds) -> Bounds {
   }
 }
 
+pub spec fn Bounds.has(self, point: Point) -> Bool {
+  @west <= point.x <= @east and @south <= point.y <= @north
+}
+
+pub fn Bounds.meets(self, other: Bounds) -> Bool {
+  claim every point: Point {
+    if @has(point) and other.has(point) { result }
+  }
+
+  @west <= other.east and other.west <= @east and @south <= other.north and other.south <= @north
+}
+
 fn Bounds.extremes(self) -> [Point; 4] {
   [
     Point { x: @west, y: @south },
@@ -112,4 +124,11 @@ pub fn Shortcut.max_deviation(self, bounds: Bounds) -> Wide {
   }
 
   most
+}
+
+// Whether the whole rectangle lies off to one side of the shortcut, by more than this deviation.
+pub fn Shortcut.clears(self, bounds: Bounds, deviation: Wide) -> Bool {
+  offsets = bounds.extremes().map(extreme => @across(extreme))
+  (offsets.all(offset => offset > 0) or offsets.all(offset => offset < 0))
+    and offsets.all(offset => wide.square(offset).exceeds(deviation))
 }

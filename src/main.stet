@@ -3,8 +3,8 @@ import cli
 import io
 import system
 import ./filing
-import ./geometry { Point }
-import ./notation
+import ./geometry { Bounds, Point }
+import ./notation { Position }
 import ./ranking { Vertex }
 import ./store { Line, Store }
 import ./view { Request }
@@ -23,8 +23,12 @@ type Command =
 
 data ViewOptions {
   tolerance: notation.Length = 0,  // how far an omitted point may be from the result
+  window: Window?,                 // print only the pieces that reach this rectangle
   numbers: Bool,                   // put each point's number before it
 }
+
+type Window = (Position, Position, Position, Position)
+  where it.0 <= it.2 and it.1 <= it.3, "has to have WEST <= EAST and SOUTH <= NORTH"
 
 type Name = Text
   where not it.is_blank() and not it.chars.any(c => c.is_unsafe_to_print()),
@@ -34,7 +38,9 @@ Options is cli.Cli { command as "COMMAND" }
 Command is cli.Cli { add as "import" }
 
 ViewOptions is cli.Cli {
-  tolerance as "-t --tolerance DISTANCE", numbers as "-n --numbers"
+  tolerance as "-t --tolerance DISTANCE",
+  window as "-w --window WEST SOUTH EAST NORTH",
+  numbers as "-n --numbers"
 }
 
 // The command can't be carried out as it was given.
@@ -77,18 +83,26 @@ fn import_line(folder: Path, name: Str, file: Path?) -> Text {
 fn print_view(folder: Path, name: Str, options: ViewOptions) -> Text {
   var store = Store.open(folder, :read_only)
   line = find_line(store, name)
-  request = Request { tolerance: options.tolerance.units }
-  io.with_stdout(add => {
-    add(vertex_row(line.whole.first, options.numbers))
-    view.each_segment(
-      edit store,
-      line,
-      request,
-      segment => add(vertex_row(segment.last, options.numbers)),
-    )
-  })
+  request = Request { tolerance: options.tolerance.units, window: options.window.map(bounds_of) }
+
+  // A line can leave a window and come back, so a blank row separates its pieces.
+  var last_printed: Size? = none
+  io.with_stdout(add => view.each_segment(edit store, line, request, segment => {
+    if last_printed != segment.first.number {
+      if last_printed is not none { add("\n") }
+      add(vertex_row(segment.first, options.numbers))
+    }
+
+    add(vertex_row(segment.last, options.numbers))
+    last_printed = segment.last.number
+  }))
 
   page_counts(store)
+}
+
+fn bounds_of(window: Window) -> Bounds {
+  (west, south, east, north) = window
+  Bounds { west: west.units, south: south.units, east: east.units, north: north.units }
 }
 
 fn vertex_row(vertex: Vertex, is_numbered: Bool) -> Text {

@@ -73,3 +73,14 @@ test "two commands at once act as if one ran after the other" (
 ) with scenarios {
   with_creek(() => check_concurrent(first.arguments, second.arguments))
 }
+
+test "a window gives each piece that reaches it, with the points just outside" with scenarios {
+  with_creek(() => {
+    expect run_command("view s creek -n --window 35 -2 65 0")
+      == printed("4 30 0 corner\n5 40 0\n6 50 25.5\n7 60 0\n8 70 -1\n")
+    expect run_command("view s creek -n --window 12 0.1 45 0.15")
+      == printed("2 10 0.2\n3 20 0\n\n5 40 0\n6 50 25.5\n")
+    expect run_command("view s creek --window 40 20 42 25") == printed("")
+    expect run_command("view s creek --window 9 0 1 5").exit_code == 2
+  })
+}

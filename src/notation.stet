@@ -2,6 +2,7 @@
 import ./geometry { Coordinate, Point }
 
 pub type Written = Decimal(9)
+pub type Position = Written where -1_000_000_000 <= it <= 1_000_000_000
 pub type Length = Written where 0 <= it <= 1_000_000_000
 
 pub table Mistake | message: Str {

@@ -1,10 +1,10 @@
 // Simplifies a stored line, going down its hierarchy only as far as a request needs.
 import io
-import ./geometry { Point, Tolerance }
+import ./geometry { Bounds, Point, Tolerance }
 import ./ranking { Stretch }
 import ./store { Damaged, Line, Section, Store }
 
-pub data Request { tolerance: Tolerance = 0 }
+pub data Request { tolerance: Tolerance = 0, window: Bounds? = none }
 
 // Whether a stretch can be drawn as its shortcut, given the point that splits it.
 fn may_simplify(stretch: Stretch, top: Point, tolerance: Tolerance) -> Bool {
@@ -12,7 +12,8 @@ fn may_simplify(stretch: Stretch, top: Point, tolerance: Tolerance) -> Bool {
   tolerance > 0 and not top.is_corner and stretch.shortcut().passes_within(tolerance, top)
 }
 
-// Passes `draw` each segment of the simplified line, in order.
+// Passes `draw` each segment of the simplified line, in order. With a window, it leaves out the
+// segments whose stretches can't reach it.
 pub fn each_segment<E>(
   edit store: Store,
   line: Line,
@@ -21,13 +22,27 @@ pub fn each_segment<E>(
 ) {
   var pending: List<Section> = [line.section()]
   while pending.pop() is some(section) {
+    if request.window is some(window) and not bounds_of(section).meets(window) { continue }
+
     if section.branch.top() is some(top)
         and not may_simplify(section.stretch, top, request.tolerance) {
       halves = store.divide(section)
       pending.push(halves.after)
       pending.push(halves.before)
-    } else {
+    } else if not (request.window is some(window) and passes_by(section, window)) {
       draw(section.stretch)
     }
   }
+}
+
+fn bounds_of(section: Section) -> Bounds {
+  ends = section.stretch.shortcut()
+  section.branch.widen(ends.from.bounds().union(ends.to.bounds()))
+}
+
+// A slanting stretch can miss a window that its rectangle overlaps. Only ask this of a section with
+// no corners inside it, whose top is therefore its farthest point.
+fn passes_by(section: Section, window: Bounds) -> Bool {
+  shortcut = section.stretch.shortcut()
+  shortcut.clears(window, shortcut.deviation(section.branch.top() else shortcut.from))
 }

@@ -54,3 +54,61 @@ test "an overview of a long line reads few pages" {
   expect segments.size > 10 and pages == 1
   expect look(line, Request {}).1 > 100
 }
+
+data Frame { west: plain.Small, south: plain.Small, width: Slack, height: Slack }
+
+fn Frame.bounds(self) -> Bounds {
+  Bounds { west: @west, south: @south, east: @west + @width, north: @south + @height }
+}
+
+// Walks along the segment in steps that land on each whole x, and then on each whole y.
+fn crosses(segment: Stretch, window: Bounds) -> Bool {
+  (from, to) = (segment.first.point, segment.last.point)
+  for steps in [max((to.x - from.x).abs(), 1), max((to.y - from.y).abs(), 1)] {
+    for step in 0..=steps {
+      x = from.x * (steps - step) + to.x * step
+      y = from.y * (steps - step) + to.y * step
+      if window.west * steps <= x <= window.east * steps
+          and window.south * steps <= y <= window.north * steps {
+        return true
+      }
+    }
+  }
+
+  false
+}
+
+test "a window only drops segments, and loses nothing that's inside it" (
+  ends: [Peg; 2],
+  inside: List<Peg>,
+  tolerance: Slack,
+  frame: Frame,
+) {
+  points = ([ends[0]] + inside + [ends[1]]).map(peg => peg.point())
+  (line, window) = (saved(points, tiny_pages), frame.bounds())
+  (segments, _) = look(line, Request { tolerance, window })
+  expect segments == plain.simplified(points, tolerance)
+    .filter(each => segments.has(each) or crosses(each, window))
+
+  for number in 1..=points.size {
+    if crosses(plain.stretch(points, number, number), window) {
+      expect_represented(points, number, segments, tolerance)
+    }
+  }
+
+  // An exact extract has just the surveyed segments that touch the window.
+  expect look(line, Request { window }).0
+    == plain.simplified(points, 0).filter(each => crosses(each, window))
+}
+
+test "a point in the window is stood for even by a segment outside it" {
+  line = saved([Point { x: 0, y: 0 }, Point { x: 10, y: 5 }, Point { x: 20, y: 0 }], tiny_pages)
+  window = Bounds { west: 9, south: 5, east: 11, north: 6 }
+  expect look(line, Request { tolerance: 5, window }).0 == [line.whole]
+}
+
+test "an exact extract of a small window reads few pages" {
+  points = plain.wander(1, 30_000)
+  (segments, pages) = look(saved(points, Layout {}), Request { window: points[20_000].bounds() })
+  expect segments.size >= 2 and pages <= 4
+}
