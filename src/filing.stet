@@ -26,7 +26,7 @@ type FreshRanker { index: Index }
 
 FreshRanker is Ranker {
   fn split(edit self, edit _store: Store, stretch: Stretch) -> Split {
-    Search(stretch).finish(@index)
+    Search(stretch).finish(edit @index)
   }
 
   fn keep_page(edit self, _stretch: Stretch) -> Link? { none }
@@ -40,7 +40,7 @@ pub fn file_new_line(edit store: Store, points: [Point], layout: Layout = Layout
     last: Vertex { number: points.size, point: points[points.size - 1] },
   }
 
-  var ranker = FreshRanker { index: search.join(search.runs(1, points, layout.run_points)) }
+  var ranker = FreshRanker { index: search.index_of(points, layout.run_points) }
   Line { whole, root: file(edit store, edit ranker, whole, layout), revision: 1 }
 }
 

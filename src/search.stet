@@ -2,31 +2,71 @@
 // rectangles, and a search passes over each one that's too near the shortcut to hold the winner.
 // That keeps a lopsided hierarchy, such as a spiral's, from taking quadratic time.
 import ./geometry { Bounds, Point }
+import ./page { Link }
 import ./ranking { Contest, Rank, Split, Stretch, Vertex }
 
 // The points numbered `first` to `last`.
 pub type Index { first: Size, last: Size, bounds: Bounds, has_corner: Bool, contents: Contents }
 
-type Contents = points(List<Point>) | halves(Index, Index)
+type Contents =
+  | points(List<Point>)
+  | halves(Index, Index)
+  // the inside of this stored stretch, which has the numbers that it was stored with
+  | unread(Stretch)
 
-// A run of points that a search measures either all or none of.
-pub fn run(first: Size, take points: List<Point>) -> Index {
-  require points.size > 0
+// Gathers the parts of an index. They can come in any order, but mustn't leave a gap.
+pub unique type Parts { run_points: Size, list: List<Index> }
 
-  var bounds = points[0].bounds()
-  for point in points { bounds = bounds.union(point.bounds()) }
-  has_corner = points.any(point => point.is_corner)
-  Index { first, last: first + points.size - 1, bounds, has_corner, contents: :points(points) }
+pub fn Parts.new(run_points: Size) -> Parts { Parts { run_points, list: [] } }
+
+pub fn Parts.add_point(edit self, number: Size, point: Point) {
+  if edit @list.last() is some(run)
+      and run.last + 1 == number
+      and number - run.first < @run_points
+      and edit run.contents is :points(points) {
+    points.push(point)
+    run.last = number
+    run.bounds = run.bounds.union(point.bounds())
+    run.has_corner = run.has_corner or point.is_corner
+    return
+  }
+
+  @list.push(Index {
+    first: number,
+    last: number,
+    bounds: point.bounds(),
+    has_corner: point.is_corner,
+    contents: :points([point]),
+  })
 }
 
-pub fn runs(first: Size, points: [Point], run_points: Size) -> List<Index> {
-  var parts = List<Index>()
-  for chunk in points.chunks(run_points) { parts.push(run(first + parts.size * run_points, chunk)) }
-  parts
+pub fn Parts.add_points(edit self, first: Size, points: [Point]) {
+  for at, point in points { @add_point(first + at, point) }
+}
+
+pub fn Parts.add_unread(edit self, first: Size, stored: Stretch, link: Link) {
+  @list.push(Index {
+    first,
+    last: first + stored.inner_count() - 1,
+    bounds: link.bounds,
+    has_corner: link.top.is_corner,
+    contents: :unread(stored),
+  })
+}
+
+pub fn Parts.finish(take self) -> Index {
+  @list.sort_by(part => part.first)
+  join(take @list)
+}
+
+pub fn index_of(points: [Point], run_points: Size) -> Index {
+  var parts = Parts(run_points)
+  parts.add_points(1, points)
+  parts.finish()
 }
 
 // Joins parts that follow one another along a line.
-pub fn join(take parts: List<Index>) -> Index {
+fn join(take parts: List<Index>) -> Index {
   require parts.size > 0
 
   if parts.size == 1 { return parts.remove(0) }
@@ -49,26 +89,43 @@ pub fn Search.new(stretch: Stretch) -> Search {
   Search { stretch, first: stretch.first.number + 1, last: stretch.last.number - 1, contest: none }
 }
 
-pub fn Search.finish(take self, index: Index) -> Split {
-  @visit(index)
+// A search in which only the `count` points from number `first` on compete with `holder`.
+pub fn Search.challenge(stretch: Stretch, holder: Vertex, first: Size, count: Size) -> Search {
+  Search { stretch, first, last: first + count - 1, contest: Contest(stretch, holder) }
+}
+
+pub fn Search.finish(take self, edit index: Index) -> Split {
+  @finish_reading(edit index, _ => panic("the index has all of its points"))
+}
+
+// `read_part` indexes an unread part that may hold the winner.
+pub fn Search.finish_reading<E>(
+  take self,
+  edit index: Index,
+  read_part: fn(Stretch) -> Index fails E,
+) -> Split {
+  @visit(edit index, read_part)
   @contest?.leader else panic("a stretch that's split has a point inside it")
 }
 
-fn Search.visit(edit self, index: Index) {
-  match index.contents {
+fn Search.visit<E>(edit self, edit index: Index, read_part: fn(Stretch) -> Index fails E) {
+  if index.contents is :unread(stored) { index = read_part(stored) }
+
+  match edit index.contents {
+    :unread(_) => panic("a part that has been read has a point of its own")
     :points(points) => @measure(index.first, points)
     :halves(earlier, later) => {
-      if later.first > @last { return @visit(earlier) }
-      if earlier.last < @first { return @visit(later) }
+      if later.first > @last { return @visit(edit earlier, read_part) }
+      if earlier.last < @first { return @visit(edit later, read_part) }
 
       // The more promising half goes first, so that the other is likelier to be passed over.
       (earlier_limit, later_limit) = (@limit(earlier), @limit(later))
       if later_limit.exceeds(earlier_limit) {
-        if @is_open_to(later_limit) { @visit(later) }
-        if @is_open_to(earlier_limit) { @visit(earlier) }
+        if @is_open_to(later_limit) { @visit(edit later, read_part) }
+        if @is_open_to(earlier_limit) { @visit(edit earlier, read_part) }
       } else {
-        if @is_open_to(earlier_limit) { @visit(earlier) }
-        if @is_open_to(later_limit) { @visit(later) }
+        if @is_open_to(earlier_limit) { @visit(edit earlier, read_part) }
+        if @is_open_to(later_limit) { @visit(edit later, read_part) }
       }
     }
   }

@@ -1,7 +1,7 @@
 import ./plain { Peg }
 
-fn expect_plain_split(line: [Point], index: Index, first: Size, last: Size) {
-  split = Search(plain.stretch(line, first, last)).finish(index)
+fn expect_plain_split(line: [Point], edit index: Index, first: Size, last: Size) {
+  split = Search(plain.stretch(line, first, last)).finish(edit index)
   expect split.vertex.number == plain.split(line, first, last)
   expect split.vertex.point == line[split.vertex.number - 1]
   expect split.is_repeated == (line[first..last - 1].count(each => each == split.vertex.point) > 1)
@@ -9,13 +9,14 @@ fn expect_plain_split(line: [Point], index: Index, first: Size, last: Size) {
 
 test "a search finds the plain version's split of every stretch" (pegs: [Peg; 12]) {
   line = pegs.map(peg => peg.point())
-  index = join(runs(1, line, 2))
+  var index = index_of(line, 2)
   for first in 1..=line.size {
-    for last in first + 2..=line.size { expect_plain_split(line, index, first, last) }
+    for last in first + 2..=line.size { expect_plain_split(line, edit index, first, last) }
   }
 }
 
 test "passing over rectangles loses no winner on a longer line" (seed: u64, first: u8, inside: u8) {
   line = plain.wander(seed, 520)
-  expect_plain_split(line, join(runs(1, line, 4)), Int(first) + 1, Int(first) + inside + 3)
+  var index = index_of(line, 4)
+  expect_plain_split(line, edit index, Int(first) + 1, Int(first) + inside + 3)
 }

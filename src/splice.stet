@@ -41,7 +41,7 @@ pub fn Splice.old_stretch(self, stretch: Stretch) -> Stretch? {
 
 // Whether an old stretch gains or loses a point, counting its ends.
 pub fn Splice.touches(self, span: Span) -> Bool {
-  span.first < @start + @removed and span.last >= @start
+  @removed + @added > 0 and span.first < @start + @removed and span.last >= @start
 }
 
 // A correction keeps the hierarchy of a stretch that it doesn't touch. Such a stretch has just the

@@ -1,0 +1,179 @@
+// Replaces a stretch of a stored line. The line is filed again from the top, as in an import, but
+// each split comes from the old hierarchy wherever that still holds, and whole pages are kept.
+import ./filing { Layout, Ranker }
+import ./geometry { Point }
+import ./page { Address, Link }
+import ./previous { Previous }
+import ./ranking { Span, Split, Stretch, Vertex }
+import ./search { Index, Parts, Search }
+import ./splice { Splice }
+import ./store { Line, Store }
+
+pub data Corrected {
+  line: Line,
+  rechecked: Size,  // branches whose old split only had to be compared with the added points
+  reranked: Size,   // branches that were searched afresh
+}
+
+// Puts `points` in place of those in `span`, including both of its ends.
+pub fn replace_span(
+  edit store: Store,
+  line: Line,
+  span: Span,
+  points: [Point],
+  layout: Layout = Layout {},
+) -> Corrected {
+  require 1 <= span.first <= span.last <= line.size(), points.size > 0
+  require size_after(line, span, points) >= 2
+
+  var previous = Previous(line)
+  change = splice.between(span.first, old_points(edit store, edit previous, line, span), points)
+
+  // These pages can't survive, so their successors may take their place.
+  for page_span, link in previous.links {
+    if change.touches(page_span) { store.free_page(link.address) }
+  }
+
+  var survivors = Survivors { previous, splice: change, run_points: layout.run_points }
+  index =
+    survivors.index_line(edit store, line, points[change.start - span.first..][..change.added])
+  var ranker = Reranker { survivors, index }
+  whole = whole_after(line, span, points)
+  root = filing.file(edit store, edit ranker, whole, layout)
+  ranker.free_displaced_pages(edit store, line)
+  Corrected {
+    line: Line { whole, root, revision: line.revision + 1 },
+    rechecked: ranker.rechecked,
+    reranked: ranker.reranked,
+  }
+}
+
+pub fn size_after(line: Line, span: Span, points: [Point]) -> Int {
+  line.size() - (span.last - span.first + 1) + points.size
+}
+
+fn whole_after(line: Line, span: Span, points: [Point]) -> Stretch {
+  first = if span.first == 1 { points[0] } else { line.whole.first.point }
+  last = if span.last == line.size() { points[points.size - 1] } else { line.whole.last.point }
+  Stretch {
+    first: Vertex { number: 1, point: first },
+    last: Vertex { number: size_after(line, span, points), point: last },
+  }
+}
+
+// This reads every page that a change to these points could touch.
+fn old_points(edit store: Store, edit previous: Previous, line: Line, span: Span) -> List<Point> {
+  var points: List<Point> = if span.first == 1 { [line.whole.first.point] } else { [] }
+  for piece in previous.pieces(
+    edit store,
+    line.whole,
+    (each, _) => each.first <= span.last and each.last >= span.first,
+  ) {
+    if span.first <= piece.last.number <= span.last { points.push(piece.last.point) }
+  }
+
+  points
+}
+
+// The old points that stay in the line. They're indexed by their new numbers.
+type Survivors { previous: Previous, splice: Splice, run_points: Size }
+
+fn Survivors.index_line(edit self, edit store: Store, line: Line, added: [Point]) -> Index {
+  var parts = Parts(@run_points)
+  @add_vertex(edit parts, line.whole.first)
+  @add_inside(edit store, edit parts, line.whole, line.size())
+  @add_vertex(edit parts, line.whole.last)
+  parts.add_points(@splice.start, added)
+  parts.finish()
+}
+
+// Indexes a page that a search has to look into. It reads on until what's left unread is in pieces
+// of half the size, which keeps the index balanced even where the hierarchy isn't.
+fn Survivors.index_page(edit self, edit store: Store, old_stretch: Stretch) -> Index {
+  var parts = Parts(@run_points)
+  @add_inside(edit store, edit parts, old_stretch, old_stretch.inner_count() / 2)
+  parts.finish()
+}
+
+fn Survivors.add_inside(
+  edit self,
+  edit store: Store,
+  edit parts: Parts,
+  old_stretch: Stretch,
+  longest_unread: Int,
+) {
+  change = @splice
+  pieces = @previous.pieces(edit store, old_stretch, (span, link) => {
+    link is none or change.touches(span) or span.last - span.first > longest_unread
+  })
+
+  for at, piece in pieces {
+    if at > 0 { @add_vertex(edit parts, piece.first) }
+    if @previous.links.get(piece.span()) is some(link) {
+      first = change.new_number(piece.first.number + 1) else panic("an unread page is untouched")
+      parts.add_unread(first, piece, link)
+    }
+  }
+}
+
+fn Survivors.add_vertex(self, edit parts: Parts, vertex: Vertex) {
+  if @splice.new_number(vertex.number) is some(number) { parts.add_point(number, vertex.point) }
+}
+
+type Reranker {
+  survivors: Survivors,
+  index: Index,             // of the corrected line
+  kept: Set<Span> = Set(),  // the old stretches whose pages are linked to again
+  rechecked: Size = 0,
+  reranked: Size = 0,
+}
+
+Reranker is Ranker {
+  fn split(edit self, edit store: Store, stretch: Stretch) -> Split {
+    change = @survivors.splice
+    if change.old_stretch(stretch) is some(was)
+        and @survivors.previous.split(edit store, was) is some(old_split)
+        and change.new_number(old_split.vertex.number) is some(number) {
+      vertex = Vertex { ..old_split.vertex, number }
+      if not change.touches(was.span()) { return Split { ..old_split, vertex } }
+
+      // It has already beaten the other old points, so only an added one can take its place.
+      if not old_split.is_repeated {
+        @rechecked += 1
+        return @run_search(
+          edit store,
+          Search.challenge(stretch, vertex, change.start, change.added),
+        )
+      }
+    }
+
+    @reranked += 1
+    @run_search(edit store, Search(stretch))
+  }
+
+  fn keep_page(edit self, stretch: Stretch) -> Link? {
+    span = (try @survivors.splice.old_stretch(stretch)).span()
+    if @survivors.splice.touches(span) { return none }
+
+    link = try @survivors.previous.links.get(span)
+    @kept.add(span)
+    link
+  }
+}
+
+fn Reranker.run_search(edit self, edit store: Store, take search: Search) -> Split {
+  search.finish_reading(edit @index, unread => @survivors.index_page(edit store, unread))
+}
+
+// Frees the pages whose points didn't change, but have been filed in other pages.
+fn Reranker.free_displaced_pages(edit self, edit store: Store, line: Line) {
+  change = @survivors.splice
+  var displaced = List<Address>()
+  _ = @survivors.previous.pieces(edit store, line.whole, (span, page) => {
+    if @kept.has(span) { return false }
+    if page is some(link) and not change.touches(span) { displaced.push(link.address) }
+    true
+  })
+
+  for address in displaced { store.free_page(address) }
+}

@@ -1,0 +1,112 @@
+import random
+import system { FakeDisk }
+import ./helpers { saved, stored_splits, tiny_pages }
+import ./plain { Peg }
+
+with Fs, Disk, FileInfo, FileControl = FakeDisk.new()
+
+// A stored line, beside the points that it should have.
+type Survey { line: Line, points: List<Point>, layout: Layout }
+
+data Work { read: Size, written: Size, reranked: Size }
+
+fn Survey.new(take points: List<Point>, layout: Layout = tiny_pages) -> Survey {
+  Survey { line: saved(points, layout), points, layout }
+}
+
+fn Survey.correct(edit self, first: Size, last: Size, points: [Point]) -> ignorable Work {
+  var store = Store.open("s", :update)
+  corrected = replace_span(edit store, @line, Span { first, last }, points, @layout)
+  work = Work {
+    read: store.pages_read,
+    written: store.pages_written(),
+    reranked: corrected.reranked,
+  }
+
+  store.set_line("line", corrected.line)
+  store.commit()
+  @line = corrected.line
+  @points = @points[..first - 1] + points + @points[last..]
+  work
+}
+
+fn Survey.expect_as_if_imported(self) {
+  var store = Store.open("s", :read_only)
+  expect @line.whole == plain.stretch(@points, 1, @points.size)
+  expect stored_splits(edit store, @line).map(split => split.vertex) == plain.hierarchy(@points)
+}
+
+data Edit { start: u8, length: u8, pegs: [Peg; 4], count: u8 }
+
+// Squeezing a line onto a few spots makes most of its points repeats.
+fn placed(pegs: [Peg], is_squeezed: Bool) -> List<Point> {
+  pegs.map(peg => if is_squeezed {
+    Point { x: peg.x % 2, y: peg.y.abs() % 2 }
+  } else {
+    peg.point()
+  })
+}
+
+test "after each correction, the hierarchy is that of a fresh import" (
+  pegs: [Peg; 16],
+  edits: List<Edit>,
+  is_squeezed: Bool,
+) {
+  var survey = Survey(placed(pegs, is_squeezed))
+  for step in edits {
+    first = 1 + Int(step.start) % survey.points.size
+    last = first + Int(step.length) % (survey.points.size - first + 1)
+    points = placed(step.pegs[..1 + step.count % 4], is_squeezed)
+    if size_after(survey.line, Span { first, last }, points) >= 2 {
+      survey.correct(first, last, points)
+    }
+
+    survey.expect_as_if_imported()
+  }
+}
+
+test "nudges, spikes and new corners on a longer line match a fresh import" (seed: u64) {
+  var survey = Survey(plain.wander(seed, 150)), rng = random.new(seed)
+  for _ in 0..4 {
+    first = rng.between(1, survey.points.size)
+    (near, reach) = (survey.points[first - 1], 1 << rng.below(8))
+    points = List.filled_by(rng.between(1, 9), _ => Point {
+      x: near.x + rng.between(-reach, reach),
+      y: near.y + rng.between(-reach, reach),
+      is_corner: rng.chance(0.05),
+    })
+
+    survey.correct(first, min(first + rng.below(9), survey.points.size), points)
+    survey.expect_as_if_imported()
+  }
+}
+
+test "a line can grow or shrink at either end, down to two points" {
+  points = plain.wander(3, 40)
+  var survey = Survey(points[10..30])
+  survey.correct(20, 20, points[29..])
+  survey.correct(1, 1, points[..11])
+  expect survey.points == points
+  survey.expect_as_if_imported()
+
+  survey.correct(21, 40, [points[20]])
+  survey.correct(1, 20, [points[19]])
+  expect survey.points == points[19..21]
+  survey.expect_as_if_imported()
+  expect Store.open("s", :read_only).catalog().space.end == 0
+}
+
+test "a small correction to a long line does little work, even on a straight run" {
+  straight = List.filled_by(20_000, i => Point { x: 2 * i, y: 2 * i })
+  var survey = Survey(each(plain.wander(1, 20_000), straight), Layout {})
+  near = survey.points[12_344]
+  work = survey.correct(12_345, 12_345, [near, Point { x: near.x + 1, y: near.y + 1 }])
+  expect work.read <= 4 and work.written <= 4 and work.reranked <= 20
+}
+
+test "restating points re-ranks and writes nothing" {
+  points = plain.wander(1, 300)
+  var survey = Survey(points)
+  work = survey.correct(1, 200, points[..200])
+  expect work.written == 0 and work.reranked == 0
+}
