@@ -2,10 +2,11 @@
 import cli
 import io
 import system
+import ./correction
 import ./filing
 import ./geometry { Bounds, Point }
 import ./notation { Position }
-import ./ranking { Vertex }
+import ./ranking { Span, Vertex }
 import ./store { Line, Store }
 import ./view { Request }
 
@@ -16,16 +17,28 @@ data Options {
 }
 
 type Command =
-  // store a new line from rows of X Y [corner]
+  // store a new line, from rows of X Y or X Y corner
   | add(store: cli.File, line: Name, file: cli.FileOrDash)
-  | view(store: cli.File, line: Name, ViewOptions)  // print a line, simplified
-  | list(store: cli.File)                           // list the lines
+  // print a line, or its part in a window, at a tolerance
+  | view(store: cli.File, line: Name, ViewOptions)
+  // put a file's points in place of a stretch of a line
+  | replace(store: cli.File, line: Name, file: cli.FileOrDash, ReplaceOptions)
+  // list the lines
+  | list(store: cli.File)
 
 data ViewOptions {
   tolerance: notation.Length = 0,  // how far an omitted point may be from the result
   window: Window?,                 // print only the pieces that reach this rectangle
   numbers: Bool,                   // put each point's number before it
 }
+
+data ReplaceOptions {
+  first: PointNumber,  // the first point to replace
+  last: PointNumber,   // the last point to replace
+  revision: Int?,      // refuse unless the line is still at this revision
+} where first <= last, "--first is above --last"
+
+type PointNumber = Size where it >= 1
 
 type Window = (Position, Position, Position, Position)
   where it.0 <= it.2 and it.1 <= it.3, "has to have WEST <= EAST and SOUTH <= NORTH"
@@ -37,6 +50,8 @@ type Name = Text
 Options is cli.Cli { command as "COMMAND" }
 Command is cli.Cli { add as "import" }
 
+ReplaceOptions is cli.Cli
+
 ViewOptions is cli.Cli {
   tolerance as "-t --tolerance DISTANCE",
   window as "-w --window WEST SOUTH EAST NORTH",
@@ -45,6 +60,8 @@ ViewOptions is cli.Cli {
 
 // The command can't be carried out as it was given.
 data Refused { why: Text }
+
+const too_short = "a line needs at least two points"
 
 // Input is read before the store is locked, since it may be piped from a view of the same store.
 fn read_points(file: Path?) -> List<Point> {
@@ -68,7 +85,7 @@ fn find_line(store: Store, name: Str) -> Line {
 // Each command returns what `--stats` prints.
 fn import_line(folder: Path, name: Str, file: Path?) -> Text {
   points = read_points(file)
-  if points.size < 2 { fail Refused { why: "a line needs at least two points" } }
+  if points.size < 2 { fail Refused { why: too_short } }
 
   var store = Store.open(folder, :create)
   if store.catalog().lines.has(name) { fail Refused { why: "there's already a line named {name}" } }
@@ -78,6 +95,32 @@ fn import_line(folder: Path, name: Str, file: Path?) -> Text {
   work = page_counts(store)
   store.commit()
   work
+}
+
+fn correct_line(folder: Path, name: Str, file: Path?, options: ReplaceOptions) -> Text {
+  points = read_points(file)
+  if points.is_empty() {
+    fail Refused { why: "a replacement needs at least one point" }
+  }
+
+  var store = Store.open(folder, :update)
+  line = find_line(store, name)
+  span = Span { first: options.first, last: options.last }
+  if options.revision is some(expected) and expected != line.revision {
+    fail Refused { why: "the line is at revision {line.revision}, not {expected}" }
+  }
+
+  if span.last > line.size() {
+    fail Refused { why: "the line has only {line.size()} points" }
+  }
+
+  if correction.size_after(line, span, points) < 2 { fail Refused { why: too_short } }
+
+  corrected = correction.replace_span(edit store, line, span, points)
+  store.set_line(name, corrected.line)
+  pages = page_counts(store)
+  store.commit()
+  "{pages}, branches rechecked: {corrected.rechecked}, re-ranked: {corrected.reranked}"
 }
 
 fn print_view(folder: Path, name: Str, options: ViewOptions) -> Text {
@@ -127,6 +170,7 @@ fn run(command: Command) -> Text {
   match command {
     :add(folder, name, file) => import_line(folder.path(), name, file.path())
     :view(folder, name, options) => print_view(folder.path(), name, options)
+    :replace(folder, name, file, options) => correct_line(folder.path(), name, file.path(), options)
     :list(folder) => print_lines(folder.path())
   }
 }

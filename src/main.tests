@@ -64,6 +64,8 @@ test "whatever fails, an import is whole or absent" with scenarios {
 table Concurrent | arguments: Str {
   view           | "view s creek"
   add            | "import s b creek.txt"
+  correct        | "replace s creek fix.txt --first 6 --last 6"
+  guarded        | "replace s creek fix.txt --first 1 --last 3 --revision 1"
   add_another    | "import s c creek.txt"
 }
 
@@ -82,5 +84,39 @@ test "a window gives each piece that reaches it, with the points just outside" w
       == printed("2 10 0.2\n3 20 0\n\n5 40 0\n6 50 25.5\n")
     expect run_command("view s creek --window 40 20 42 25") == printed("")
     expect run_command("view s creek --window 9 0 1 5").exit_code == 2
+  })
+}
+
+test "a stretch is replaced, once for each revision" with scenarios {
+  with_creek(() => {
+    command = "replace s creek fix.txt --first 6 --last 8 --revision 1"
+    expect run_command(command) == CommandResult {}
+    expect run_command(command) == failed(1, "the line is at revision 2, not 1")
+    expect run_command("view s creek") == printed(creek.replace("50 25.5\n60 0\n70 -1\n", fix))
+    expect run_command("list s") == printed("creek: 8 points, revision 2\n")
+  })
+}
+
+test "a replacement that doesn't fit is refused, and changes nothing" with scenarios {
+  with_creek(() => {
+    expect run_command("replace s creek fix.txt --first 9 --last 10")
+      == failed(1, "the line has only 9 points")
+    expect run_command("replace s creek - --first 2 --last 8")
+      == failed(1, "a replacement needs at least one point")
+    expect run_command("replace s creek - --first 1 --last 9", input: "1 1")
+      == failed(1, "a line needs at least two points")
+    expect run_command("replace s creek fix.txt --first 0 --last 2").exit_code == 2
+    expect run_command("replace s creek fix.txt --first 3 --last 2").exit_code == 2
+    expect run_command("view s creek") == printed(creek)
+  })
+}
+
+test "whatever fails, a correction across several pages is whole or absent" with scenarios {
+  rows = List.filled_by(600, i => "{i} {i * (600 - i) / 100}\n").join("")
+  with_creek(() => {
+    expect run_command("import s arch -", input: rows) == CommandResult {}
+    check_all_or_nothing("replace s arch fix.txt --first 290 --last 310 --revision 1", reads: [
+      "view s arch", "view s creek", "list s",
+    ])
   })
 }
