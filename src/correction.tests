@@ -1,5 +1,6 @@
 import random
 import system { FakeDisk }
+import ./audit
 import ./helpers { saved, stored_splits, tiny_pages }
 import ./plain { Peg }
 
@@ -34,6 +35,7 @@ fn Survey.expect_as_if_imported(self) {
   var store = Store.open("s", :read_only)
   expect @line.whole == plain.stretch(@points, 1, @points.size)
   expect stored_splits(edit store, @line).map(split => split.vertex) == plain.hierarchy(@points)
+  audit.check_store(edit store)
 }
 
 data Edit { start: u8, length: u8, pegs: [Peg; 4], count: u8 }

@@ -9,6 +9,7 @@ pub const tiny_pages: Layout = Layout { leaf_points: 3, upper_points: 2, run_poi
 pub fn saved(points: [Point], layout: Layout) -> Line {
   var store = Store.open("s", :create)
   line = filing.file_new_line(edit store, points, layout)
+  store.set_line("line", line)
   store.commit()
   line
 }

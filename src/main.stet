@@ -2,12 +2,13 @@
 import cli
 import io
 import system
+import ./audit
 import ./correction
 import ./filing
 import ./geometry { Bounds, Point }
 import ./notation { Position }
 import ./ranking { Span, Vertex }
-import ./store { Line, Store }
+import ./store { Line, Section, Store }
 import ./view { Request }
 
 // Keeps surveyed boundary lines in a folder, and returns them at any scale.
@@ -25,6 +26,10 @@ type Command =
   | replace(store: cli.File, line: Name, file: cli.FileOrDash, ReplaceOptions)
   // list the lines
   | list(store: cli.File)
+  // print a line's splits from the top down, as DEPTH NUMBER X Y
+  | hierarchy(store: cli.File, line: Name)
+  // verify every page, and that each hierarchy is that of a fresh import
+  | check(store: cli.File)
 
 data ViewOptions {
   tolerance: notation.Length = 0,  // how far an omitted point may be from the result
@@ -162,6 +167,30 @@ fn print_lines(folder: Path) -> Text {
   page_counts(store)
 }
 
+fn print_hierarchy(folder: Path, name: Str) -> Text {
+  var store = Store.open(folder, :read_only)
+  var pending: List<(Size, Section)> = [(1, find_line(store, name).section())]
+  io.with_stdout(
+    add => while pending.pop() is some((depth, section)) {
+      if section.branch is :empty { continue }
+
+      halves = store.divide(section)
+      add("{depth} {vertex_row(halves.split.vertex, is_numbered: true)}")
+      pending.push((depth + 1, halves.after))
+      pending.push((depth + 1, halves.before))
+    }
+  )
+
+  page_counts(store)
+}
+
+fn check_folder(folder: Path) -> Text {
+  var store = Store.open(folder, :read_only)
+  audit.check_store(edit store)
+  Console.print("ok")
+  page_counts(store)
+}
+
 fn page_counts(store: Store) -> Text {
   "pages read: {store.pages_read}, pages written: {store.pages_written()}"
 }
@@ -172,6 +201,8 @@ fn run(command: Command) -> Text {
     :view(folder, name, options) => print_view(folder.path(), name, options)
     :replace(folder, name, file, options) => correct_line(folder.path(), name, file.path(), options)
     :list(folder) => print_lines(folder.path())
+    :hierarchy(folder, name) => print_hierarchy(folder.path(), name)
+    :check(folder) => check_folder(folder.path())
   }
 }
 
