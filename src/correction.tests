@@ -112,3 +112,12 @@ test "restating points re-ranks and writes nothing" {
   work = survey.correct(1, 200, points[..200])
   expect work.written == 0 and work.reranked == 0
 }
+
+test "a widening zigzag, whose hierarchy is one long chain, is imported and corrected" {
+  var survey = Survey(List.filled_by(300, i => Point { x: (50 + i % 2) * i, y: (51 - i % 2) * i }))
+  survey.expect_as_if_imported()
+
+  number = each(1, 150, 300)
+  survey.correct(number, number, [Point { x: 1, y: 2 }])
+  survey.expect_as_if_imported()
+}

@@ -29,6 +29,8 @@ fn Shortcut.across(self, point: Point) -> i128 {
   i128(@to.x - @from.x) * (point.y - @from.y) - i128(@to.y - @from.y) * (point.x - @from.x)
 }
 
+pub fn Shortcut.has_on_left(self, point: Point) -> Bool { @across(point) > 0 }
+
 // The factor that makes every squared distance from this shortcut a whole number.
 fn Shortcut.scale(self) -> Factor { max(squared_distance(@from, @to), 1) }
 
@@ -106,7 +108,7 @@ pub fn Bounds.meets(self, other: Bounds) -> Bool {
   @west <= other.east and other.west <= @east and @south <= other.north and other.south <= @north
 }
 
-fn Bounds.extremes(self) -> [Point; 4] {
+pub fn Bounds.extremes(self) -> [Point; 4] {
   [
     Point { x: @west, y: @south },
     Point { x: @west, y: @north },
@@ -115,10 +117,10 @@ fn Bounds.extremes(self) -> [Point; 4] {
   ]
 }
 
-// No point in the rectangle deviates more than this, since distance from a segment is convex.
-pub fn Shortcut.max_deviation(self, bounds: Bounds) -> Wide {
+// Nothing that lies between these points deviates more, since distance from a segment is convex.
+pub fn Shortcut.max_deviation(self, extremes: [Point]) -> Wide {
   var most = wide.zero
-  for extreme in bounds.extremes() {
+  for extreme in extremes {
     deviation = @deviation(extreme)
     if deviation.exceeds(most) { most = deviation }
   }

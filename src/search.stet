@@ -1,12 +1,25 @@
 // Finds a stretch's split without measuring most of its points. An index is a balanced tree of
 // rectangles, and a search passes over each one that's too near the shortcut to hold the winner.
-// That keeps a lopsided hierarchy, such as a spiral's, from taking quadratic time.
 import ./geometry { Bounds, Point }
+import ./hull
 import ./page { Link }
 import ./ranking { Contest, Rank, Split, Stretch, Vertex }
 
+// A lopsided hierarchy, such as a spiral's, searches the same points again and again, and would
+// take quadratic time if their rectangles fit badly. So a part that's been searched this often gets
+// a convex hull, which costs more to make but fits exactly.
+const visits_before_hull = 48
+
 // The points numbered `first` to `last`.
-pub type Index { first: Size, last: Size, bounds: Bounds, has_corner: Bool, contents: Contents }
+pub type Index {
+  first: Size,
+  last: Size,
+  bounds: Bounds,
+  has_corner: Bool,
+  contents: Contents,
+  visits: Size = 0,
+  hull: List<Point> = [],  // empty until it's needed
+}
 
 type Contents =
   | points(List<Point>)
@@ -82,6 +95,21 @@ fn join(take parts: List<Index>) -> Index {
   }
 }
 
+fn Index.make_hull<E>(edit self, read_part: fn(Stretch) -> Index fails E) {
+  if not @hull.is_empty() { return }
+  if @contents is :unread(stored) { self = read_part(stored) }
+
+  @hull = match edit @contents {
+    :unread(_) => panic("a part that has been read has a point of its own")
+    :points(points) => hull.around(points)
+    :halves(earlier, later) => {
+      earlier.make_hull(read_part)
+      later.make_hull(read_part)
+      hull.around(earlier.hull + later.hull)
+    }
+  }
+}
+
 // A search for a stretch's split, among the points numbered `first` to `last`.
 pub unique type Search { stretch: Stretch, first: Int, last: Int, contest: Contest? }
 
@@ -110,6 +138,8 @@ pub fn Search.finish_reading<E>(
 
 fn Search.visit<E>(edit self, edit index: Index, read_part: fn(Stretch) -> Index fails E) {
   if index.contents is :unread(stored) { index = read_part(stored) }
+  if @first <= index.first and index.last <= @last { index.visits += 1 }
+  if index.visits == visits_before_hull { index.make_hull(read_part) }
 
   match edit index.contents {
     :unread(_) => panic("a part that has been read has a point of its own")
@@ -133,7 +163,9 @@ fn Search.visit<E>(edit self, edit index: Index, read_part: fn(Stretch) -> Index
 
 // The highest rank that a point in this part could have.
 fn Search.limit(self, part: Index) -> Rank {
-  Rank { is_corner: part.has_corner, deviation: @stretch.shortcut().max_deviation(part.bounds) }
+  rectangle = part.bounds.extremes()
+  extremes = if part.hull.is_empty() { rectangle[..] } else { part.hull[..] }
+  Rank { is_corner: part.has_corner, deviation: @stretch.shortcut().max_deviation(extremes) }
 }
 
 fn Search.is_open_to(self, rank: Rank) -> Bool { @contest?.is_open_to(rank) else true }
