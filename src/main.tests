@@ -120,3 +120,22 @@ test "whatever fails, a correction across several pages is whole or absent" with
     ])
   })
 }
+
+test "the hierarchy has the corner on top, and then the farthest points" with scenarios {
+  with_creek(() => {
+    expect run_command("hierarchy s creek") == printed(
+      "1 4 30 0 corner\n2 2 10 0.2\n3 3 20 0\n2 6 50 25.5\n3 5 40 0\n3 7 60 0\n4 8 70 -1\n"
+    )
+  })
+}
+
+test "a page file that's cut short is reported by every command that reads it" with scenarios {
+  with_creek(() => {
+    expect run_command("check s") == printed("ok\n")
+    scenarios.write_file("s/pages", "")
+    for command in ["check s", "view s creek", "hierarchy s creek", Concurrent.correct.arguments] {
+      expect run_command(command)
+        == failed(4, "the store is damaged: the page at block 0 can't be read")
+    }
+  })
+}
