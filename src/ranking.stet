@@ -38,6 +38,12 @@ pub fn Stretch.rank(self, point: Point) -> Rank {
   Rank { is_corner: point.is_corner, deviation: @shortcut().deviation(point) }
 }
 
+// What a rank means: `point` doesn't outrank `top`.
+pub spec fn Stretch.yields(self, point: Point, top: Point) -> Bool {
+  if point.is_corner != top.is_corner { return top.is_corner }
+  @shortcut().gap(point) <= @shortcut().gap(top)
+}
+
 // Points of equal rank draw lots. Taking the first would turn a straight run into one long chain,
 // and taking the middle one would re-rank the whole run whenever it gained a point.
 fn lot(point: Point) -> (u64, Int, Int) {
@@ -50,7 +56,8 @@ fn Stretch.off_center(self, number: Size) -> (Int, Int) {
 }
 
 // Finds a stretch's split among the points that are entered, in whatever order they come.
-pub type Contest { stretch: Stretch, pub readonly leader: Split, rank: Rank }
+pub type Contest { pub readonly stretch: Stretch, pub readonly leader: Split, rank: Rank }
+  claim @rank == @stretch.rank(@leader.vertex.point)
 
 pub fn Contest.new(stretch: Stretch, vertex: Vertex) -> Contest {
   Contest { stretch, leader: Split { vertex }, rank: stretch.rank(vertex.point) }
@@ -60,6 +67,13 @@ pub fn Contest.new(stretch: Stretch, vertex: Vertex) -> Contest {
 pub fn Contest.is_open_to(self, rank: Rank) -> Bool { not @rank.exceeds(rank) }
 
 pub fn Contest.enter(edit self, vertex: Vertex) {
+  claim @stretch == old @stretch
+  claim @leader.vertex == vertex or @leader.vertex == old @leader.vertex
+  claim @stretch.yields(vertex.point, @leader.vertex.point)
+  claim @stretch.yields(old @leader.vertex.point, @leader.vertex.point)
+
+  proof ranks_follow_distance(@stretch, vertex.point, @leader.vertex.point)
+  proof ranks_follow_distance(@stretch, @leader.vertex.point, vertex.point)
   rank = @stretch.rank(vertex.point)
   if not @is_open_to(rank) { return }
 
@@ -80,4 +94,10 @@ fn Stretch.break_tie(self, leader: Split, rival: Vertex) -> Split {
 
   is_nearer = @off_center(rival.number) < @off_center(held.number)
   Split { vertex: if is_nearer { rival } else { held }, is_repeated: true }
+}
+
+proof fn ranks_follow_distance(stretch: Stretch, point: Point, top: Point) {
+  claim stretch.rank(point).exceeds(stretch.rank(top)) == not stretch.yields(point, top)
+
+  geometry.deviations_follow_distance(stretch.shortcut(), point, top)
 }

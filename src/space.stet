@@ -23,8 +23,13 @@ pub fn Space.allocate(edit self, blocks: Size) -> Extent {
   require blocks > 0
   claim result.end - result.start == blocks
 
-  // A page is never given a block that's in use.
+  // A page is only given free blocks, which then stop being free.
   claim every block in result.start..result.end { (old self).is_free(block) }
+  claim every block in result.start..result.end { not @is_free(block) }
+
+  prove every i in 0..@holes.size {
+    every j in 0..i { @holes[j].end < @holes[i].start }
+  }
 
   at = @holes.find_where(hole => hole.end - hole.start >= blocks) else {
     @end += blocks

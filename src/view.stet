@@ -8,6 +8,21 @@ pub data Request { tolerance: Tolerance = 0, window: Bounds? = none }
 
 // Whether a stretch can be drawn as its shortcut, given the point that splits it.
 fn may_simplify(stretch: Stretch, top: Point, tolerance: Tolerance) -> Bool {
+  claim if tolerance == 0 { not result }
+
+  // Nothing that ranks below the top is lost if it's a corner, or lies beyond the tolerance.
+  claim every point: Point {
+    if result and stretch.yields(point, top) {
+      not point.is_corner and stretch.shortcut().is_within(tolerance, point)
+    }
+  }
+
+  // A stretch isn't divided without a reason.
+  claim result
+    or tolerance == 0
+    or top.is_corner
+    or not stretch.shortcut().is_within(tolerance, top)
+
   // Zero asks for the survey itself, including points that lie right on a shortcut.
   tolerance > 0 and not top.is_corner and stretch.shortcut().passes_within(tolerance, top)
 }

@@ -40,3 +40,13 @@ proof fn turned(u: Int, v: Int, dx: Int, dy: Int, whole: Int, cross: Int) {
   require dx == -v * cross, dy == u * cross, whole == u * u + v * v
   claim dx * dx + dy * dy == cross * cross * whole
 }
+
+pub proof fn deviations_follow_distance(shortcut: Shortcut, a: Point, b: Point) {
+  claim shortcut.deviation(a).exceeds(shortcut.deviation(b)) == (shortcut.gap(a) > shortcut.gap(b))
+
+  scaling_keeps_order(
+    shortcut.deviation(a).value(),
+    shortcut.deviation(b).value(),
+    shortcut.scale(),
+  )
+}
