@@ -116,7 +116,7 @@ test "whatever fails, a correction across several pages is whole or absent" with
   with_creek(() => {
     expect run_command("import s arch -", input: rows) == CommandResult {}
     check_all_or_nothing("replace s arch fix.txt --first 290 --last 310 --revision 1", reads: [
-      "view s arch", "view s creek", "list s",
+      "view s arch", "view s creek", "list s", "check s",
     ])
   })
 }
