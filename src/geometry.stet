@@ -73,7 +73,6 @@ pub fn Shortcut.passes_within(self, tolerance: Tolerance, point: Point) -> Bool 
 
   deviation = @deviation(point)
   limit = wide.product(i128(tolerance) * tolerance, @scale())
-  proof scaling_keeps_order(deviation.value(), limit.value(), @scale())
   not deviation.exceeds(limit)
 }
 

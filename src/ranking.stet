@@ -72,8 +72,6 @@ pub fn Contest.enter(edit self, vertex: Vertex) {
   claim @stretch.yields(vertex.point, @leader.vertex.point)
   claim @stretch.yields(old @leader.vertex.point, @leader.vertex.point)
 
-  proof ranks_follow_distance(@stretch, vertex.point, @leader.vertex.point)
-  proof ranks_follow_distance(@stretch, @leader.vertex.point, vertex.point)
   rank = @stretch.rank(vertex.point)
   if not @is_open_to(rank) { return }
 
@@ -94,10 +92,4 @@ fn Stretch.break_tie(self, leader: Split, rival: Vertex) -> Split {
 
   is_nearer = @off_center(rival.number) < @off_center(held.number)
   Split { vertex: if is_nearer { rival } else { held }, is_repeated: true }
-}
-
-proof fn ranks_follow_distance(stretch: Stretch, point: Point, top: Point) {
-  claim stretch.rank(point).exceeds(stretch.rank(top)) == not stretch.yields(point, top)
-
-  geometry.deviations_follow_distance(stretch.shortcut(), point, top)
 }

@@ -29,24 +29,4 @@ proof fn perpendicular(u: Int, v: Int, x: Int, y: Int, part: Int, whole: Int, cr
   claim (x * whole - u * part) * (x * whole - u * part)
       + (y * whole - v * part) * (y * whole - v * part)
     == cross * cross * whole
-
-  prove x * whole - u * part == -v * cross
-  prove y * whole - v * part == u * cross
-
-  turned(u, v, x * whole - u * part, y * whole - v * part, whole, cross)
-}
-
-proof fn turned(u: Int, v: Int, dx: Int, dy: Int, whole: Int, cross: Int) {
-  require dx == -v * cross, dy == u * cross, whole == u * u + v * v
-  claim dx * dx + dy * dy == cross * cross * whole
-}
-
-pub proof fn deviations_follow_distance(shortcut: Shortcut, a: Point, b: Point) {
-  claim shortcut.deviation(a).exceeds(shortcut.deviation(b)) == (shortcut.gap(a) > shortcut.gap(b))
-
-  scaling_keeps_order(
-    shortcut.deviation(a).value(),
-    shortcut.deviation(b).value(),
-    shortcut.scale(),
-  )
 }
