@@ -10,7 +10,7 @@ import ./store { Damaged, Line, Store }
 // Tests use smaller numbers, to get many pages from a few points.
 pub data Layout {
   leaf_points: Size = 256,  // the most in a leaf page, which makes about 3 KB
-  upper_points: Size = 64,  // the most in an upper page, which makes about 6 KB with its links
+  upper_points: Size = 64,  // the most in an upper page, which makes about 7 KB with its links
   run_points: Size = 32,    // the most that a search measures together
 }
 

@@ -2,6 +2,7 @@
 // to the pages below. It counts its points from the start of its own stretch, so it stays valid
 // when a correction elsewhere renumbers them.
 import bytes { Bytes }
+import leb128
 import ./geometry { Bounds, Coordinate, Point }
 import ./ranking { Split, Stretch, Vertex }
 
@@ -54,7 +55,26 @@ pub fn link_to(page: Branch, address: Address) -> Link {
 // and then its x and y, each counted from its stretch's first point. An empty branch takes no room.
 data Packed { numbers: List<Int> = [], links: List<Link> = [] }
 
-Packed is Bytes { is_saved = true }
+// Most of the numbers are small, so they take half the room as varints.
+data SavedPage { varints: List<u8>, links: List<Link> }
+
+SavedPage is Bytes { is_saved = true }
+
+fn Packed.to_bytes(self) -> List<u8> {
+  var varints = List<u8>()
+  for number in @numbers { leb128.put_zigzag(edit varints, number) }
+  bytes.encode(SavedPage { varints, links: @links })
+}
+
+fn Packed.from_bytes(saved: [u8]) -> Packed? {
+  page = try bytes.try_decode<SavedPage>(saved)
+  var numbers = List<Int>(), at = 0
+  while at < page.varints.size {
+    numbers.push(leb128.from_zigzag(try leb128.read(page.varints, edit at)))
+  }
+
+  Packed { numbers, links: page.links }
+}
 
 const link_mark = 0
 const corner_flag = 1
@@ -64,7 +84,7 @@ const flag_bits = 2
 pub fn encode(stretch: Stretch, page: Branch) -> List<u8> {
   var packed = Packed {}
   packed.add(stretch, page)
-  bytes.encode(packed)
+  packed.to_bytes()
 }
 
 fn Packed.add(edit self, stretch: Stretch, branch: Branch) {
@@ -88,7 +108,7 @@ fn Packed.add(edit self, stretch: Stretch, branch: Branch) {
 
 // Returns none if the bytes aren't a page that fits the stretch.
 pub fn decode(stretch: Stretch, saved: [u8]) -> Branch? {
-  var packed = try bytes.try_decode<Packed>(saved)
+  var packed = try Packed.from_bytes(saved)
   packed.numbers.reverse()
   packed.links.reverse()
   page = try packed.pop_branch(stretch)

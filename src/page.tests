@@ -31,7 +31,7 @@ test "a page with a wrong number is refused, or is exactly some other page" (
   var packed = Packed {}
   packed.add(stretch, sample(top, lower, link))
   packed.numbers[Int(position) % packed.numbers.size] = number
-  saved = bytes.encode(packed)
+  saved = packed.to_bytes()
   if decode(stretch, saved) is some(page) { expect encode(stretch, page) == saved }
 }
 
