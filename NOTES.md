@@ -19,3 +19,22 @@
 5. A change is saved whole or not at all, whatever fails, and it harms no other line.
 6. A damaged store is reported, and never gives me a wrong boundary.
 7. An overview reads few pages, and a local correction re-ranks only the branches that it affects.
+
+## Other rules
+- Distance is measured to the shortcut as a segment, so a line that doubles back keeps its tip.
+- Equally far points are decided by a fixed hash of their coordinates. Among copies of one point,
+  the one nearest the middle of the stretch wins, and then the earlier.
+- A line has at least two points. A closed boundary repeats its first point as its last, and a
+  correction treats those as two points.
+- A coordinate comes back with the same value, but not the same spelling: 1.50 prints as 1.5.
+- Blank rows, and rows that begin with #, are skipped in input.
+- A point exactly at the tolerance may be left out, unless the tolerance is zero.
+- A window includes its edges. At zero tolerance it gives just the segments that touch it. Above
+  zero it gives a part of the whole line's view, which may include segments that only pass near it.
+- A replacement has at least one point. To insert or delete, restate a neighboring point.
+- A line starts at revision 1, and each replacement adds 1, even if it changes no point.
+- An import never overwrites a line. A name is printable text that isn't blank.
+- A writer waits for other commands on the store, and readers wait for a writer.
+- A change counts once its journal is saved. If the disk fails after that, the command warns and
+  exits with 0, and the next writer finishes the work. A command that's killed or exits with 3 may
+  still have saved its whole change, which `list` shows.
