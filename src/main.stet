@@ -7,7 +7,8 @@ import ./correction
 import ./filing
 import ./geometry { Bounds, Point }
 import ./notation { Position }
-import ./ranking { Span, Vertex }
+import ./printing { Printer }
+import ./ranking { Span }
 import ./store { Line, Section, Store }
 import ./view { Request }
 
@@ -133,17 +134,14 @@ fn print_view(folder: Path, name: Str, options: ViewOptions) -> Text {
   line = find_line(store, name)
   request = Request { tolerance: options.tolerance.units, window: options.window.map(bounds_of) }
 
-  // A line can leave a window and come back, so a blank row separates its pieces.
-  var last_printed: Size? = none
-  io.with_stdout(add => view.each_segment(edit store, line, request, segment => {
-    if last_printed != segment.first.number {
-      if last_printed is not none { add("\n") }
-      add(vertex_row(segment.first, options.numbers))
-    }
+  var printer = Printer(options.numbers)
+  io.with_stdout(add => {
+    view.each_segment(edit store, line, request, segment => {
+      printer.draw(segment.first, [segment.last], add)
+    })
 
-    add(vertex_row(segment.last, options.numbers))
-    last_printed = segment.last.number
-  }))
+    printer.flush(add)
+  })
 
   page_counts(store)
 }
@@ -151,11 +149,6 @@ fn print_view(folder: Path, name: Str, options: ViewOptions) -> Text {
 fn bounds_of(window: Window) -> Bounds {
   (west, south, east, north) = window
   Bounds { west: west.units, south: south.units, east: east.units, north: north.units }
-}
-
-fn vertex_row(vertex: Vertex, is_numbered: Bool) -> Text {
-  point = notation.point_text(vertex.point)
-  if is_numbered { "{vertex.number} {point}\n" } else { "{point}\n" }
 }
 
 fn print_lines(folder: Path) -> Text {
@@ -175,7 +168,8 @@ fn print_hierarchy(folder: Path, name: Str) -> Text {
       if section.branch is :empty { continue }
 
       halves = store.divide(section)
-      add("{depth} {vertex_row(halves.split.vertex, is_numbered: true)}")
+      vertex = halves.split.vertex
+      add("{depth} {vertex.number} {notation.point_text(vertex.point)}\n")
       pending.push((depth + 1, halves.after))
       pending.push((depth + 1, halves.before))
     }
