@@ -9,6 +9,7 @@ import ./geometry { Bounds, Point }
 import ./notation { Position }
 import ./printing { Printer }
 import ./ranking { Span }
+import ./reading
 import ./store { Line, Section, Store }
 import ./view { Request }
 
@@ -70,19 +71,7 @@ data Refused { why: Text }
 const too_short = "a line needs at least two points"
 
 // Input is read before the store is locked, since it may be piped from a view of the same store.
-fn read_points(file: Path?) -> List<Point> {
-  var points = List<Point>(), row_number = 0
-  io.reader_or_stdin(file).each_line(row => {
-    row_number += 1
-    found = notation.read_point(row) catch mistake {
-      fail Refused { why: "row {row_number}: {mistake.message}" }
-    }
-
-    if found is some(point) { points.push(point) }
-  })
-
-  points
-}
+fn read_points(file: Path?) -> List<Point> { reading.read_list(io.reader_or_stdin(file)) }
 
 fn find_line(store: Store, name: Str) -> Line {
   store.catalog().lines.get(name) else fail Refused { why: "there's no line named {name}" }
@@ -209,6 +198,7 @@ fn main() -> u8 {
   work = run(options.command) catch failure {
     return match failure {
       Refused(refused) => report(1, refused.why)
+      reading.BadRow(bad) => report(1, "row {bad.number}: {bad.mistake.message}")
       store.NoStore(_) => report(1, "there's no store in that folder")
       io.Error(e) => report(3, "{e}")
       store.Damaged(damage) => report(4, "the store is damaged: {damage.what}")
