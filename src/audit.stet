@@ -8,8 +8,8 @@ import ./store { Damaged, Line, Section, Store, extent }
 import ./view { Request }
 
 pub fn check_store(edit store: Store) {
-  catalog = copy store.catalog()
-  var extents = copy catalog.space.holes
+  catalog = copy store.catalog
+  var extents = store.other_extents()
   for name, line in catalog.lines { extents.append(check_line(edit store, name, line)) }
 
   if not tile(extents, catalog.space.end) {

@@ -37,7 +37,7 @@ test "a split that isn't the farthest point is found" {
 
 test "a link with the wrong rectangle is found" {
   var store = store_with_hill()
-  line = store.catalog().lines["hill"]
+  line = store.catalog.lines["hill"]
   store.set_line("hill", Line {
     ..line,
     root: line.root.map(link => Link { ..link, bounds: link.top.bounds() }),
@@ -48,6 +48,6 @@ test "a link with the wrong rectangle is found" {
 
 test "a page that two lines share is found" {
   var store = store_with_hill()
-  store.set_line("twin", store.catalog().lines["hill"])
+  store.set_line("twin", store.catalog.lines["hill"])
   expect check_store(edit store) fails Damaged { what: "a block is lost, or used twice" }
 }

@@ -18,11 +18,7 @@ fn Survey.new(take points: List<Point>, layout: Layout = tiny_pages) -> Survey {
 fn Survey.correct(edit self, first: Size, last: Size, points: [Point]) -> ignorable Work {
   var store = Store.open("s", :update)
   corrected = replace_span(edit store, @line, Span { first, last }, points, @layout)
-  work = Work {
-    read: store.pages_read,
-    written: store.pages_written(),
-    reranked: corrected.reranked,
-  }
+  work = Work { read: store.pages_read, written: store.pages_written, reranked: corrected.reranked }
 
   store.set_line("line", corrected.line)
   store.commit()
@@ -95,7 +91,10 @@ test "a line can grow or shrink at either end, down to two points" {
   survey.correct(1, 20, [points[19]])
   expect survey.points == points[19..21]
   survey.expect_as_if_imported()
-  expect Store.open("s", :read_only).catalog().space.end == 0
+
+  // Only the catalog is left.
+  store = Store.open("s", :read_only)
+  expect store.catalog.space.holes.sum(hole => hole.end - hole.start) == store.catalog.space.end - 1
 }
 
 test "a small correction to a long line does little work, even on a straight run" {

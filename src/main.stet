@@ -74,7 +74,7 @@ const too_short = "a line needs at least two points"
 fn read_points(file: Path?) -> List<Point> { reading.read_list(io.reader_or_stdin(file)) }
 
 fn find_line(store: Store, name: Str) -> Line {
-  store.catalog().lines.get(name) else fail Refused { why: "there's no line named {name}" }
+  store.catalog.lines.get(name) else fail Refused { why: "there's no line named {name}" }
 }
 
 // Each command returns what `--stats` prints.
@@ -83,7 +83,7 @@ fn import_line(folder: Path, name: Str, file: Path?) -> Text {
   if points.size < 2 { fail Refused { why: too_short } }
 
   var store = Store.open(folder, :create)
-  if store.catalog().lines.has(name) { fail Refused { why: "there's already a line named {name}" } }
+  if store.catalog.lines.has(name) { fail Refused { why: "there's already a line named {name}" } }
 
   line = filing.file_new_line(edit store, points)
   store.set_line(name, line)
@@ -142,7 +142,7 @@ fn bounds_of(window: Window) -> Bounds {
 
 fn print_lines(folder: Path) -> Text {
   store = Store.open(folder, :read_only)
-  for name, line in store.catalog().lines {
+  for name, line in store.catalog.lines {
     Console.print("{name}: {line.size()} points, revision {line.revision}")
   }
 
@@ -175,7 +175,7 @@ fn check_folder(folder: Path) -> Text {
 }
 
 fn page_counts(store: Store) -> Text {
-  "pages read: {store.pages_read}, pages written: {store.pages_written()}"
+  "pages read: {store.pages_read}, pages written: {store.pages_written}"
 }
 
 fn run(command: Command) -> Text {

@@ -134,8 +134,70 @@ test "a page file that's cut short is reported by every command that reads it" w
     expect run_command("check s") == printed("ok\n")
     scenarios.write_file("s/pages", "")
     for command in ["check s", "view s creek", "hierarchy s creek", Concurrent.correct.arguments] {
+      expect run_command(command) == failed(4, "the store is damaged: its catalog can't be read")
+    }
+  })
+}
+
+test "so is a damaged page" with scenarios {
+  with_creek(() => {
+    var pages = scenarios.read_file_bytes("s/pages") else panic("the store has pages")
+    pages[0] ^= 1
+    scenarios.write_file("s/pages", pages)
+    for command in ["check s", "view s creek", "hierarchy s creek", Concurrent.correct.arguments] {
       expect run_command(command)
         == failed(4, "the store is damaged: the page at block 0 can't be read")
     }
+  })
+}
+
+// The first version wrote these, by importing `arch` and seven points of the creek. Its journal is
+// that of `replace s arch - --first 290 --last 310`, with the row 300 9.
+const old_store = embed "old_store/"
+
+fn arch(start: Size, end: Size) -> Text {
+  List
+    .filled_by(end - start, at => {
+      i = start + at
+      "{i} {i * (700 - i) / 100 + i * i % 7}{if i is 100 | 650 { " corner" } else { "" }}\n"
+    })
+    .join("")
+}
+
+fn with_old_store(has_journal: Bool, scene: fn()) {
+  scenarios.run(main, autostart: false, files: [("fix.txt", fix)], () => {
+    for (name, contents) in old_store {
+      if has_journal or name != "journal" { scenarios.write_file("s/{name}", contents) }
+    }
+
+    scene()
+  })
+}
+
+test "a store of the first version is read, and corrected" with scenarios {
+  has_journal = each(false, true)
+  tail = if has_journal { "{arch(250, 289)}300 9\n{arch(310, 700)}" } else { arch(250, 700) }
+  with_old_store(has_journal, () => {
+    expect run_command("view s arch") == printed(arch(0, 250) + tail)
+    expect run_command("check s") == printed("ok\n")
+
+    expect run_command("replace s arch fix.txt --first 2 --last 50") == CommandResult {}
+    rows = arch(0, 1) + fix + arch(50, 250) + tail
+    expect run_command("import s fresh -", input: rows) == CommandResult {}
+    expect run_command("view s arch") == printed(rows)
+    for command in ["hierarchy s", "view -t 3 s", "view -w 200 0 400 1100 s"] {
+      expect run_command("{command} arch") == run_command("{command} fresh")
+    }
+
+    expect run_command("view s creek") == printed(creek.trim_suffix("70 -1\n80 0\n"))
+    expect run_command("check s") == printed("ok\n")
+  })
+}
+
+test "whatever fails, the first change to such a store is whole or absent" with scenarios {
+  with_old_store(has_journal: each(false, true), () => {
+    check_all_or_nothing("replace s creek fix.txt --first 6 --last 6 --revision 1", reads: [
+      "view s arch", "view s creek", "check s",
+    ])
   })
 }

@@ -1,15 +1,20 @@
-// A store is a folder. Its file `pages` holds the pages, and `catalog` lists the lines and the free
-// space. A change is committed by saving all of it as `journal`, which is then copied into the
-// other two and removed. While a journal is there, it overrules them.
+// A store is a folder. Its file `pages` holds the pages, and one of them is the catalog, which
+// lists the lines and the free space. A change writes only to free blocks, so it has no effect
+// until it's committed by an entry in the file `journal`, which says where its catalog is.
 import bytes { Bytes }
 import crc
 import io
+import ./journal { Entry }
+import ./legacy
 import ./page { Address, Branch, Link }
 import ./ranking { Split, Stretch }
 import ./space { Extent, Space }
 
 // Pages start on sector boundaries, so that a torn write can't reach a neighbor.
-const block_size = 512
+pub const block_size = 512
+
+// Small pages that follow one another in the file are written together, up to this size.
+const batch_size = 1 << 17
 
 // A stretch together with its hierarchy.
 pub data Section { stretch: Stretch, branch: Branch }
@@ -27,26 +32,27 @@ pub fn Line.section(self) -> Section {
 
 pub data Catalog { lines: Map<Text, Line> = Map(), space: Space = Space() }
 
-// The catalog after a change, and the pages that it writes, by their first blocks.
-data Journal { catalog: Catalog, pages: Map<Size, List<u8>> = Map() }
-
-Catalog is Bytes { is_saved = true }
-Journal is Bytes { is_saved = true }
+pub Catalog is Bytes { is_saved = true }
 
 pub data Damaged { what: Text }
 pub data NoStore {}
 
 pub type Access = read_only | update | create
 
-// An open store holds a lock, so there's one writer or any number of readers. Its changes stay in
-// memory until `commit`.
+// An open store holds a lock, so there's one writer or any number of readers.
 pub type Store {
   folder: Path,
   _lock: io.Lock,
   page_file: io.File?,
-  journaled: Map<Size, List<u8>>,  // committed pages that may not be in the page file yet
-  change: Journal,
+  journal_file: io.File? = none,           // none in a store of the first version
+  journaled: Map<Size, List<u8>> = Map(),  // the pages in such a store's journal
+  entry: Entry = Entry {},
+  pub readonly catalog: Catalog = Catalog {},
+  freed: List<Extent> = [],  // blocks that are needed until the commit
+  batch: List<u8> = [],      // pages that are yet to be written
+  batch_block: Size = 0,
   pub readonly pages_read: Size = 0,
+  pub readonly pages_written: Size = 0,
 }
 
 pub fn Store.open(folder: Path, access: Access) -> Store {
@@ -58,38 +64,82 @@ pub fn Store.open(folder: Path, access: Access) -> Store {
     fail NoStore {}
   }
 
-  var journal = load_journal(folder)
-  if access is not :read_only and journal.take() is some(unfinished) {
-    checkpoint(folder, unfinished)
-  }
+  var store = Store { folder, _lock: lock, page_file: none }
+  store.load(access)
 
-  committed = journal else Journal { catalog: load_catalog(folder, access) }
-  Journal { catalog, pages } = take committed
-  page_file: io.File? = if io.exists("{folder}/pages") { io.open("{folder}/pages") } else { none }
-  Store { folder, _lock: lock, page_file, journaled: pages, change: Journal { catalog } }
+  // A change that was cut off may have left blocks that a failed sync has spoiled for good.
+  if access is not :read_only { store.trim() }
+  store
 }
 
-pub fn Store.catalog(self) -> read Catalog { @change.catalog }
+fn Store.load(edit self, access: Access) {
+  @journal_file = open_file("{@folder}/journal", access)
+  saved = @journal_file?.read_all()
+  if saved is some(bytes) and journal.latest(bytes) is some(latest) {
+    @entry = latest.entry
+    if @entry.catalog is none and access is not :create { fail NoStore {} }
+    if access is not :read_only and not latest.is_sealed { @start_journal() }
+  } else if legacy.load(@folder, saved, may_write: access is not :read_only) is some(found) {
+    (@catalog, @journaled, @journal_file) = (found.catalog, found.pages, none)
+  } else if access is :create {
+    @start_journal()
+  } else {
+    fail NoStore {}
+  }
 
-pub fn Store.pages_written(self) -> Size { @change.pages.size }
+  @page_file = open_file("{@folder}/pages", access)
+  if @entry.catalog is some(address) {
+    var at = 0
+    @catalog = bytes.try_decode_at<Catalog>(@page_bytes(address) else [], edit at)
+      else fail Damaged { what: "its catalog can't be read" }
+  }
+}
+
+fn open_file(path: Path, access: Access) -> io.File? {
+  (if access is :read_only {
+    io.open(path)
+  } else {
+    io.open_to_write(path, create: false)
+  }) catch io.Error { reason: :missing, .. } {
+    return none
+  }
+}
+
+// Commits the current entry in a new journal, and seals it.
+fn Store.start_journal(edit self) {
+  claim before io.remove(_, _) { journal.start returned _ }
+  claim before journal.seal(_, _) { journal.start returned _ }
+  claim if succeeds { journal.start returned _ }
+
+  journal.start("{@folder}/journal", @entry)
+  io.remove("{@folder}/catalog")  // the first version's
+  _ = io.open_to_write("{@folder}/pages")
+  file = io.open_to_write("{@folder}/journal", create: false)
+  journal.seal(file, @entry)
+  @journal_file = file
+}
+
+// Cuts off the free blocks at the end of the page file.
+fn Store.trim(self) {
+  size = @catalog.space.end * block_size
+  if @page_file is some(file) and file.size() > size { file.resize(size) }
+}
 
 // Reads a page as it was when the store was opened, even if it has been freed since.
 pub fn Store.read_page(edit self, stretch: Stretch, link: Link) -> Branch {
   @pages_read += 1
-  if @page_bytes(link.address) is some(saved)
-      and crc.crc32c(0, saved) == link.address.checksum
-      and page.decode(stretch, saved) is some(branch) {
+  if @page_bytes(link.address) is some(saved) and page.decode(stretch, saved) is some(branch) {
     return branch
   }
 
   fail Damaged { what: "the page at block {link.address.block} can't be read" }
 }
 
+// Returns none if the page is cut short, or doesn't match its checksum.
 fn Store.page_bytes(self, address: Address) -> List<u8>? {
-  if @journaled.get(address.block) is some(saved) { return saved }
-
-  file = try @page_file
-  file.read_exact(address.block * block_size, address.size)
+  saved: List<u8> = @journaled.get(address.block)
+    else try (try @page_file).read_exact(address.block * block_size, address.size)
+  if crc.crc32c(0, saved) == address.checksum { saved } else { none }
 }
 
 // Goes one level down a hierarchy, and reads a page if that's needed. A hierarchy can be as deep as
@@ -108,84 +158,83 @@ pub fn Store.divide(edit self, take section: Section) -> Halves {
 }
 
 pub fn Store.write_page(edit self, stretch: Stretch, branch: Branch) -> Link {
+  @pages_written += 1
   saved = page.encode(stretch, branch)
-  block = @change.catalog.space.allocate(saved.size.ceil_div(block_size)).start
+  page.link_to(branch, @write_at(@allocate(saved.size), saved))
+}
+
+fn Store.allocate(edit self, size: Size) -> Size {
+  @catalog.space.allocate(size.ceil_div(block_size)).start
+}
+
+fn Store.write_at(edit self, block: Size, take saved: List<u8>) -> Address {
   address = Address { block, size: u32(saved.size), checksum: crc.crc32c(0, saved) }
-  @change.pages[block] = saved
-  page.link_to(branch, address)
+  saved.grow_to(saved.size.round_up(block_size), 0)
+  if block != @batch_block + @batch.size / block_size or @batch.size >= batch_size { @flush() }
+  if @batch.is_empty() { (@batch, @batch_block) = (saved, block) } else { @batch.extend(saved) }
+  address
+}
+
+fn Store.flush(edit self) {
+  if not @batch.is_empty() { @writable().write_at(@batch_block * block_size, @batch) }
+  @batch.clear()
+}
+
+fn Store.writable(self) -> read io.File {
+  @page_file else fail Damaged { what: "its pages are missing" }
 }
 
 pub fn extent(address: Address) -> Extent {
   Extent { start: address.block, end: address.block + Int(address.size).ceil_div(block_size) }
 }
 
-pub fn Store.free_page(edit self, address: Address) {
-  @change.catalog.space.release(extent(address))
-}
+pub fn Store.free_page(edit self, address: Address) { @freed.push(extent(address)) }
 
-pub fn Store.set_line(edit self, name: Str, line: Line) { @change.catalog.lines[name] = line }
+pub fn Store.set_line(edit self, name: Str, line: Line) { @catalog.lines[name] = line }
+
+// The blocks that no line's pages have.
+pub fn Store.other_extents(self) -> List<Extent> {
+  var extents = copy @catalog.space.holes
+  if @entry.catalog is some(address) { extents.push(extent(address)) }
+  extents
+}
 
 pub fn Store.commit(take self) {
-  // No page is overwritten until the whole change is safely in the journal.
-  claim before io.File.write_at(_, _, _) { save_journal returned _ }
-  claim before io.File.resize(_, _) { save_journal returned _ }
-  claim if succeeds { save_journal returned _ }
+  // The journal never gets an entry whose pages aren't on the disk.
+  claim before journal.add(_, _) { Store.save_pages returned _ }
+  claim before journal.start(_, _) { Store.save_pages returned _ }
 
-  save_journal(@folder, @change)
-  checkpoint(@folder, @change) catch e {
-    Log.line("boundary: the change is saved, but stays in the journal for now: {e}")
+  // Nothing of the earlier change is given up until the new entry is on the disk.
+  claim before journal.seal(_, _) { journal.add returned _ or journal.start returned _ }
+  claim before io.File.resize(_, _) { journal.add returned _ or journal.start returned _ }
+  claim if succeeds { journal.add returned _ or journal.start returned _ }
+
+  @entry = Entry { number: @entry.number + 1, catalog: @save_pages() }
+  file = @journal_file else return @start_journal()
+  journal.add(file, @entry)
+  {
+    journal.seal(file, @entry)
+    @trim()
+  } catch e {
+    Log.line("boundary: the change is saved, but the store isn't tidied yet: {e}")
   }
 }
 
-fn save_journal(folder: Path, journal: Journal) {
-  claim if succeeds { io.save returned _ }
+// Adds the catalog to the change's pages, and syncs them all. Returns where the catalog is.
+fn Store.save_pages(edit self) -> Address {
+  claim if succeeds { journal.sync_data returned _ }
 
-  io.save("{folder}/journal", with_checksum(bytes.encode(journal)))
-}
+  if @entry.catalog is some(address) { @free_page(address) }
 
-// Moves a saved journal into the other files. It can be cut off anywhere, and run again.
-fn checkpoint(folder: Path, journal: Journal) {
-  claim before io.remove(_, _) { io.File.sync returned _ and io.save returned _ }
+  // The catalog lists the freed blocks as holes, so it gets its own blocks first.
+  size = bytes.encode(@catalog).size + 32 * (@freed.size + 1)
+  block = @allocate(size)
+  for each in @freed { @catalog.space.release(each) }
 
-  // The run that saved the journal may have been killed before the file's name was durable.
-  io.sync(folder)
-
-  file = io.open_to_write("{folder}/pages")
-  for block, saved in journal.pages { file.write_at(block * block_size, saved) }
-  file.resize(journal.catalog.space.end * block_size)
-  file.sync()
-  io.save("{folder}/catalog", with_checksum(bytes.encode(journal.catalog)))
-  io.remove("{folder}/journal")
-}
-
-fn load_journal(folder: Path) -> Journal? {
-  saved = try read_checked(folder, "journal")
-  bytes.try_decode<Journal>(saved) else fail Damaged { what: "its journal can't be read" }
-}
-
-fn load_catalog(folder: Path, access: Access) -> Catalog {
-  if read_checked(folder, "catalog") is some(saved) {
-    return bytes.try_decode<Catalog>(saved) else fail Damaged { what: "its catalog can't be read" }
-  }
-
-  if io.exists("{folder}/pages") { fail Damaged { what: "its catalog is missing" } }
-  if access is not :create { fail NoStore {} }
-  Catalog {}
-}
-
-fn with_checksum(take contents: List<u8>) -> List<u8> {
-  contents.put_le32(crc.crc32c(0, contents))
-  contents
-}
-
-// Returns a file's contents without their checksum, or none if there's no such file.
-fn read_checked(folder: Path, name: Str) -> List<u8>? {
-  var saved = io.read("{folder}/{name}") catch io.Error { reason: :missing, .. } { return none }
-  size = saved.size - 4
-  if size <= 0 or saved.le32(size) != crc.crc32c(0, saved[..size]) {
-    fail Damaged { what: "its {name} can't be read" }
-  }
-
-  saved.truncate(size)
-  saved
+  var saved = bytes.encode(@catalog)
+  saved.grow_to(size, 0)
+  address = @write_at(block, saved)
+  @flush()
+  journal.sync_data(@writable())
+  address
 }

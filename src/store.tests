@@ -9,7 +9,7 @@ fn vertex(number: Size, y: Int) -> Vertex { Vertex { number, point: Point { x: n
 // Saves a line of three points, over the page of any that was there.
 fn save_peak(height: Int) {
   var store = Store.open("s", :create)
-  if store.catalog().lines.get("peak")?.root is some(link) { store.free_page(link.address) }
+  if store.catalog.lines.get("peak")?.root is some(link) { store.free_page(link.address) }
 
   whole = Stretch { first: vertex(1, 0), last: vertex(3, 0) }
   root = store.write_page(whole, :split(Split { vertex: vertex(2, height) }, :empty, :empty))
@@ -19,16 +19,15 @@ fn save_peak(height: Int) {
 
 fn read_peak(access: Access = :read_only) -> Int? {
   var store = Store.open("s", access)
-  line = try store.catalog().lines.get("peak")
+  line = try store.catalog.lines.get("peak")
   store.read_page(line.whole, try line.root).top()?.y
 }
 
-test "a commit leaves no journal, and reuses the blocks that it frees" {
-  save_peak(5)
-  save_peak(6)
-  expect read_peak() == 6
-  expect not io.exists("s/journal")
-  expect io.read("s/pages").size == block_size
+test "a commit is sealed, and the next reuses the blocks that it frees" {
+  for height in 5..=7 { save_peak(height) }
+  expect read_peak() == 7
+  expect journal.latest(io.read("s/journal"))?.is_sealed == true
+  expect io.read("s/pages").size == 2 * block_size
 }
 
 test "after a power cut, readers and writers agree on the old line or the new one" {
@@ -43,30 +42,56 @@ test "after a power cut, readers and writers agree on the old line or the new on
   expect read_peak(:update) == height
 }
 
+test "a change that follows a failed one survives a power cut, even if a sector is garbled" {
+  save_peak(5)
+  Disk.garbles_torn_writes = true
+  Fs.failing_changes = [each(0..6)]
+  save_peak(6) catch _ {}
+  Fs.failing_changes = []
+  before = read_peak()
+
+  Disk.power_loss_after = each(0..16)
+  var is_saved = true
+  save_peak(7) catch _ { is_saved = false }
+  Disk.restart(each(0..6))
+  expect read_peak() == 7 or (not is_saved and (read_peak() == before or read_peak() == 5))
+}
+
 test "a change to any byte of the catalog or a page is noticed" {
   save_peak(5)
-  root = Store.open("s", :read_only).catalog().lines["peak"].root else panic("it has a page")
-  for (name, size) in [
-    ("s/catalog", io.read("s/catalog").size),
-    ("s/pages", Int(root.address.size)),
-  ] {
-    for at in 0..size {
-      Fs.files[name][at] ^= 1
+  store = Store.open("s", :read_only)
+  for found in [store.entry.catalog, store.catalog.lines["peak"].root?.address] {
+    address = found else panic("it has a catalog and a page")
+    for at in address.block * block_size..address.block * block_size + address.size {
+      Fs.files["s/pages"][at] ^= 1
       expect read_peak() fails Damaged { .. }
-      Fs.files[name][at] ^= 1
+      Fs.files["s/pages"][at] ^= 1
     }
   }
 }
 
-test "a store that has lost its catalog isn't taken for a new one" {
+test "a change to any byte of the journal never brings back the earlier line, sealed or not" {
   save_peak(5)
-  io.remove("s/catalog")
+  earlier = io.read("s/journal")
+  save_peak(6)
+  if each(false, true) { Fs.files["s/journal"][1024..].copy_from(earlier[1024..]) }
+
+  for at in 0..earlier.size {
+    Fs.files["s/journal"][at] ^= 1
+    expect read_peak() == 6
+    Fs.files["s/journal"][at] ^= 1
+  }
+}
+
+test "a store that has lost its journal or its pages isn't taken for a new one" {
+  save_peak(5)
+  io.remove(each("s/journal", "s/pages"))
   expect save_peak(6) fails Damaged { .. }
 }
 
 test "a damaged journal isn't skipped" {
   save_peak(5)
-  io.save("s/journal", each("", "not a journal"))
+  io.save("s/journal", each("", "not a journal", " ".repeat(2048)))
   expect read_peak(each(Access.all)) fails Damaged { .. }
 }
 

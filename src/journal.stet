@@ -1,0 +1,82 @@
+// The journal says which change was committed last. It has room for two entries, which commits use
+// in turn, so that one that's cut off leaves the other whole. Once an entry is on the disk it's
+// sealed, by copying it over the earlier one.
+import crc
+import io
+import ./page { Address }
+
+// A change, by the catalog that it leaves. A store that has never been committed to has none.
+pub data Entry { number: Size = 0, catalog: Address? = none }
+
+// An entry that isn't sealed may have been read from memory, and never have reached the disk.
+pub data Latest { entry: Entry, is_sealed: Bool }
+
+// An entry is kept twice, in a sector each, so that damage to one doesn't pass for a torn write.
+const sector_size = 512
+const slot_size = 2 * sector_size
+const file_size = 2 * slot_size
+
+const signature: [u8] = "boundary journal"
+const checked_size = 40
+
+// Returns none if the bytes aren't such a journal, or have no whole entry.
+pub fn latest(saved: [u8]) -> Latest? {
+  if saved.size != file_size { return none }
+
+  entries = saved.chunks(sector_size).filter_map(sector => read_entry(sector))
+  entry = try entries.max_by(each => each.number)
+  Latest { entry, is_sealed: entries.count(each => each == entry) == file_size / sector_size }
+}
+
+fn read_entry(sector: [u8]) -> Entry? {
+  if not sector.starts_with(signature)
+      or sector.le32(checked_size) != crc.crc32c(0, sector[..checked_size]) {
+    return none
+  }
+
+  (number, block) = (try Size.of(sector.load_le64(16)), try Size.of(sector.load_le64(24)))
+  (size, checksum) = (sector.load_le32(32), sector.load_le32(36))
+  Entry { number, catalog: if size > 0 { Address { block, size, checksum } } else { none } }
+}
+
+fn slot_bytes(entry: Entry) -> List<u8> {
+  var slot = copy signature
+  slot.put_le_i64(entry.number)
+  slot.put_le_i64(entry.catalog?.block else 0)
+  slot.put_le32(entry.catalog?.size else 0)
+  slot.put_le32(entry.catalog?.checksum else 0)
+  slot.put_le32(crc.crc32c(0, slot))
+  slot.grow_to(sector_size, 0)
+  slot.repeat(2)
+}
+
+fn slot_start(number: Size) -> Size { number % 2 * slot_size }
+
+// Commits the entry that follows a sealed one.
+pub fn add(file: io.File, entry: Entry) {
+  claim if succeeds { sync_data returned _ }
+
+  file.write_at(slot_start(entry.number), slot_bytes(entry))
+  sync_data(file)
+}
+
+// Commits an entry in a new journal, which replaces any other, whatever state that's in.
+pub fn start(path: Path, entry: Entry) {
+  claim if succeeds { io.save returned _ }
+
+  var saved = List.filled(file_size, u8(0))
+  saved[slot_start(entry.number)..][..slot_size].copy_from(slot_bytes(entry))
+  io.save(path, saved)
+}
+
+// This needs no sync. If the seal is lost, the next writer commits the entry again.
+pub fn seal(file: io.File, entry: Entry) {
+  file.write_at(slot_size - slot_start(entry.number), slot_bytes(entry))
+}
+
+// Makes a file's bytes and size durable, without waiting for its times.
+pub fn sync_data(file: io.File) {
+  claim if succeeds { Disk.sync returned :done }
+
+  if Disk.sync(file.handle, false) is :failed(reason) { fail file.error(reason) }
+}

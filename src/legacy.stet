@@ -1,0 +1,65 @@
+// Opens a store that the first version wrote. That kept its catalog in a file of its own, and saved
+// each change whole as `journal` before it copied it into `pages` and `catalog`.
+import bytes { Bytes }
+import crc
+import io
+import ./store { Catalog, Damaged, block_size }
+
+// The catalog after a change, and the pages that it writes, by their first blocks.
+pub data Journal { catalog: Catalog, pages: Map<Size, List<u8>> = Map() }
+
+Journal is Bytes { is_saved = true }
+
+// Returns the catalog, with the committed pages that may not be in the page file yet. Returns none
+// if the folder has no store. A writer finishes any change that was cut off.
+pub fn load(folder: Path, saved_journal: [u8]?, may_write: Bool) -> Journal? {
+  if saved_journal is some(saved) {
+    journal = bytes.try_decode<Journal>(checked(saved) else [])
+      else fail Damaged { what: "its journal can't be read" }
+    if not may_write { return journal }
+
+    checkpoint(folder, journal)
+    return Journal { catalog: journal.catalog }
+  }
+
+  if load_catalog(folder) is some(catalog) { return Journal { catalog } }
+  if io.exists("{folder}/pages") { fail Damaged { what: "its catalog is missing" } }
+  none
+}
+
+fn load_catalog(folder: Path) -> Catalog? {
+  saved = io.read("{folder}/catalog") catch io.Error { reason: :missing, .. } { return none }
+  bytes.try_decode<Catalog>(checked(saved) else [])
+    else fail Damaged { what: "its catalog can't be read" }
+}
+
+// Moves a saved journal into the other files. It can be cut off anywhere, and run again.
+fn checkpoint(folder: Path, journal: Journal) {
+  claim before io.remove(_, _) { io.File.sync returned _ and io.save returned _ }
+
+  // The run that saved the journal may have been killed before the file's name was durable.
+  io.sync(folder)
+
+  file = io.open_to_write("{folder}/pages")
+
+  // Blocks that the file gained before a failed sync are only mended by cutting them off. The
+  // journal has every page that lies beyond the earlier catalog's end.
+  size = file.size()
+  earlier = ((load_catalog(folder)?.space.end else 0) * block_size) catch Damaged(_) { size }
+  file.resize(min(size, earlier))
+
+  for block, saved in journal.pages { file.write_at(block * block_size, saved) }
+  file.resize(journal.catalog.space.end * block_size)
+  file.sync()
+
+  var catalog = bytes.encode(journal.catalog)
+  catalog.put_le32(crc.crc32c(0, catalog))
+  io.save("{folder}/catalog", catalog)
+  io.remove("{folder}/journal")
+}
+
+// Returns a file's contents without their checksum, if that matches.
+fn checked(saved: [u8]) -> [u8]? {
+  size = saved.size - 4
+  if size > 0 and saved.le32(size) == crc.crc32c(0, saved[..size]) { saved[..size] } else { none }
+}
