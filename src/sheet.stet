@@ -1,14 +1,80 @@
 // Consecutive points of a line, kept in columns so that loops over them can use vectors.
-import ./geometry { Coordinate, Point }
+import ./geometry { Coordinate, Point, Shortcut }
+import ./ranking { Contest, Span, Split, Stretch, Vertex }
+import ./scan
 
-// A sheet doesn't record which of its points are corners.
-pub data Sheet { xs: List<Coordinate> = [], ys: List<Coordinate> = [] }
+// A sheet doesn't record corners, so only its two ends may be corners once it's ranked.
+pub data Sheet {
+  first: Size = 1,  // the number of its first point
+  xs: List<Coordinate> = [],
+  ys: List<Coordinate> = [],
+  choices: List<Choice> = [],  // the splits in preorder, once it's ranked
+}
+
+// A split, as the count of points from its stretch's start, plus `repeated_flag`. So the choices
+// for a stretch are consecutive, and stay the same wherever it moves.
+pub type Choice = u16
+
+const repeated_flag = 0x8000
+
+// The most points inside a ranked sheet, which keeps a count below the flag.
+pub const max_inner_points = 0x7ffe
+
+pub fn choice(count: Size, is_repeated: Bool) -> Choice {
+  require count < repeated_flag
+
+  u16(count + Int(is_repeated) * repeated_flag)
+}
+
+pub fn count_of(choice: Choice) -> Size { Int(choice) % repeated_flag }
+
+pub fn is_repeated(choice: Choice) -> Bool { choice >= repeated_flag }
+
+// A branch of a sheet's hierarchy, by the positions of its ends and of its first choice.
+pub data Twig { start: Size, end: Size, slot: Size }
+
+pub fn Twig.inner_count(self) -> Int { @end - @start - 1 }
+
+// The half up to the point that's `count` from the start.
+pub fn Twig.before(self, count: Size) -> Twig {
+  Twig { start: @start, end: @start + count, slot: @slot + 1 }
+}
+
+pub fn Twig.after(self, count: Size) -> Twig {
+  Twig { start: @start + count, end: @end, slot: @slot + count }
+}
 
 pub fn Sheet.size(self) -> Size { @xs.size }
 
+pub fn Sheet.whole(self) -> Twig { Twig { start: 0, end: @size() - 1, slot: 0 } }
+
 pub fn Sheet.point(self, at: Size) -> Point { Point { x: @xs[at], y: @ys[at] } }
+
+pub fn Sheet.vertex(self, at: Size) -> Vertex { Vertex { number: @first + at, point: @point(at) } }
+
+pub fn Sheet.span(self, twig: Twig) -> Span {
+  Span { first: @first + twig.start, last: @first + twig.end }
+}
+
+pub fn Sheet.shortcut(self, twig: Twig) -> Shortcut {
+  Shortcut { from: @point(twig.start), to: @point(twig.end) }
+}
 
 pub fn Sheet.push(edit self, point: Point) {
   @xs.push(point.x)
   @ys.push(point.y)
+}
+
+// Chooses a twig's split among the points from position `from` up to `to`, and any `holder`.
+pub fn Sheet.choose(self, twig: Twig, from: Size, to: Size, holder: Size? = none) -> Choice {
+  stretch = Stretch { first: @vertex(twig.start), last: @vertex(twig.end) }
+  contenders = scan.contenders(stretch.shortcut(), @xs[from..to], @ys[from..to])
+  var contest = Contest(stretch, @vertex(holder else (from + contenders[0])))
+  for at in contenders { contest.enter(@vertex(from + at)) }
+
+  choice(contest.leader.vertex.number - stretch.first.number, contest.leader.is_repeated)
+}
+
+pub fn Sheet.split(self, twig: Twig, choice: Choice) -> Split {
+  Split { vertex: @vertex(twig.start + count_of(choice)), is_repeated: is_repeated(choice) }
 }

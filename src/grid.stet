@@ -1,0 +1,84 @@
+// The coarsest decimal grid that some points lie on. A survey to the millimetre moves in steps of a
+// million of our units, and counting those steps keeps its numbers small.
+import cpu/simd512
+import ./geometry { Bounds, Coordinate }
+
+// A step is ten to the power of `zeros`.
+pub data Grid { zeros: Zeros }
+
+pub type Zeros = Int where 0 <= it <= 9
+pub type Step = Int where 1 <= it <= 1_000_000_000
+
+const steps: List<Step> = List.filled_by(10, zeros => Int(10).pow(zeros))
+
+// Multiplying by these, modulo 2^64, divides a multiple of a power of five by that power.
+const inverses: List<Int> = List.filled_by(10, zeros => {
+  var inverse = 1
+  for _ in 0..zeros { inverse = inverse *% Int.wrap(u64(0xcccc_cccc_cccc_cccd)) }
+  inverse
+})
+
+pub fn Grid.step(self) -> Step { steps[@zeros] }
+
+// Only for a length that's a whole number of steps.
+pub inline fn Grid.count(self, length: Int) -> Int { (length >> @zeros) *% inverses[@zeros] }
+
+// What the points of a stretch have in common.
+pub data Frame {
+  grid: Grid,
+  inside: Bounds,  // around all but the two ends
+  longest: Int,    // the most steps between neighbors, along either axis
+  reach: Int,      // the most steps from the first point, likewise
+}
+
+pub fn frame(xs: [Coordinate], ys: [Coordinate]) -> Frame {
+  require xs.size == ys.size, xs.size > 2
+
+  (x, y) = (survey(xs), survey(ys))
+  var grid = Grid { zeros: min((x.bits | y.bits).trailing_zeros(), 9) }
+  while grid.zeros > 0 and not (grid.fits(xs) and grid.fits(ys)) { grid.zeros -= 1 }
+
+  Frame {
+    grid,
+    inside: Bounds { west: x.least, south: y.least, east: x.most, north: y.most },
+    longest: grid.count(max(x.longest, y.longest)),
+    reach: grid.count(max(x.reach(xs), y.reach(ys))),
+  }
+}
+
+// `bits` has every bit that's set in the difference between some neighbors.
+data Column { least: Coordinate, most: Coordinate, longest: Int, bits: Int }
+
+fn Column.reach(self, values: [Coordinate]) -> Int {
+  (first, last) = (values[0], values[values.size - 1])
+  max(max(@most, last) - first, first - min(@least, last))
+}
+
+simd fn survey(values: [Coordinate]) -> Column {
+  require values.size > 2
+
+  simd512.enable()
+  first = values[1] - values[0]
+  var least = values[1], most = values[1], longest = first.abs(), bits = first
+  for at in 1..values.size - 1 {
+    (value, difference) = (values[at], values[at + 1] - values[at])
+    (least, most) = (min(least, value), max(most, value))
+    (longest, bits) = (max(longest, difference.abs()), bits | difference)
+  }
+
+  Column { least, most, longest, bits }
+}
+
+// The differences have to be multiples of two to the power of `zeros` already. One that isn't a
+// whole number of steps then counts as more of them than an Int has room for.
+simd fn Grid.fits(self, values: [Coordinate]) -> Bool {
+  simd512.enable()
+  var least = 0, most = 0
+  for at in 1..values.size {
+    count = @count(values[at] - values[at - 1])
+    (least, most) = (min(least, count), max(most, count))
+  }
+
+  limit = Int.max_value() / @step()
+  -limit <= least and most <= limit
+}

@@ -1,0 +1,275 @@
+// Chooses all the splits in a part of a sheet, measuring sixteen points at a time in single floats.
+// It goes a level at a time, so that the processor can overlap the work on neighboring branches. A
+// split that rounding could have changed is chosen again exactly.
+import masks
+import cpu/simd512
+import ./geometry { Coordinate }
+import ./grid { Grid }
+import ./sheet { Choice, Sheet, Twig, count_of, max_inner_points }
+
+const lanes = 16
+
+type Row = [F32; lanes]
+
+// Coordinates up to this many steps are exact as floats, and so are their differences.
+const exact_steps = 1 << 23
+
+// The points of a twig as floats, with a spare row at the end.
+type Floats {
+  xs: List<F32>,
+  ys: List<F32>,
+  slack: F32,  // the most that making them floats has changed a distance
+}
+
+// A twig within the one that's being ranked: its start, its length and its slot, in 16 bits each.
+type Job = u64
+
+fn start_of(job: Job) -> Size { Int(job & 0xffff) }
+fn length_of(job: Job) -> Size { Int((job >> 16) & 0xffff) }
+fn slot_of(job: Job) -> Size { Int((job >> 32) & 0xffff) }
+
+fn job_at(start: Size, length: Size, slot: Size) -> Job {
+  u64(start) | (u64(length) << 16) | (u64(slot) << 32)
+}
+
+// Jobs wait here in order. A job is stored before it's known to be needed, which avoids a branch.
+type Queue { jobs: List<Job>, done: Size = 0, size: Size = 0 }
+
+// What a search gives for a job that it can't decide.
+const undecided = 0
+
+// Fills in the twig's choices.
+pub fn rank(edit sheet: Sheet, twig: Twig) {
+  require 0 <= twig.inner_count() <= max_inner_points
+
+  length = twig.end - twig.start
+
+  // A branch with one point inside it gets no job.
+  sheet.choices[twig.slot..][..length - 1].fill(1)
+  if length <= 2 { return }
+
+  floats = Floats(sheet.xs[twig.start..=twig.end], sheet.ys[twig.start..=twig.end])
+  longest_short = if floats.slack == 0.0 { lanes + 1 } else { 2 }
+  var long = Queue { jobs: List.filled(length + 1, 0) }
+  var short = Queue { jobs: List.filled(length + 1, 0) }
+  var found = List.filled(length / 3 + 1, Choice(0))
+  edit first = if length > longest_short { long } else { short }
+  (first.jobs[0], first.size) = (job_at(0, length, 0), 1)
+
+  while long.done < long.size {
+    jobs = long.jobs[long.done..long.size]
+    if not search_long(floats, jobs, edit found[..jobs.size]) {
+      decide(sheet, twig, jobs, edit found)
+    }
+
+    divide_long(edit long, edit short, longest_short, found, edit sheet.choices[twig.slot..])
+  }
+
+  while short.done < short.size {
+    jobs = short.jobs[short.done..short.size]
+    if not search_short(floats, jobs, edit found[..jobs.size]) {
+      decide(sheet, twig, jobs, edit found)
+    }
+
+    divide_short(edit short, found, edit sheet.choices[twig.slot..])
+  }
+}
+
+pub fn rank_whole(edit sheet: Sheet) {
+  sheet.choices.clear()
+  sheet.choices.grow_to(sheet.size() - 2, 0)
+  rank(edit sheet, sheet.whole())
+}
+
+fn Floats.new(xs: [Coordinate], ys: [Coordinate]) -> Floats {
+  frame = grid.frame(xs, ys)
+  excess = max(u64(frame.reach).bit_width() - u64(exact_steps - 1).bit_width(), 0)
+  scale = 1.0 / F32(1 << excess)
+  Floats {
+    xs: to_floats(xs, frame.grid, scale),
+    ys: to_floats(ys, frame.grid, scale),
+    slack: if excess == 0 { 0.0 } else { 3.0 },
+  }
+}
+
+simd fn to_floats(values: [Coordinate], grid: Grid, scale: F32) -> List<F32> {
+  require values.size > 0
+
+  simd512.enable()
+  var floats = List.filled(values.size + lanes, F32(0))
+  for at, value in values { floats[at] = F32(grid.count(value - values[0])) * scale }
+  floats
+}
+
+fn decide(sheet: Sheet, whole: Twig, jobs: [Job], edit found: [Choice]) {
+  var from: Size = 0
+  while found[from..jobs.size].find_unit(undecided) is some(skipped) {
+    at = from + skipped
+    start = whole.start + start_of(jobs[at])
+    end = start + length_of(jobs[at])
+    found[at] = sheet.choose(Twig { start, end, slot: 0 }, start + 1, end)
+    from = at + 1
+  }
+}
+
+// Each of these records the choices for a level's jobs, and queues their halves.
+fn divide_long(
+  edit long: Queue,
+  edit short: Queue,
+  longest_short: Size,
+  found: [Choice],
+  edit choices: [Choice],
+) {
+  (start, end) = (long.done, long.size)
+  var longs = end, shorts = short.size
+  for at in start..end {
+    (job, choice) = (long.jobs[at], found[at - start])
+    choices[slot_of(job)] = choice
+    for half in halves(job, count_of(choice)) {
+      (long.jobs[longs], short.jobs[shorts]) = (half, half)
+      longs += Int(length_of(half) > longest_short)
+      shorts += Int((length_of(half) > 2) & (length_of(half) <= longest_short))
+    }
+  }
+
+  (long.done, long.size, short.size) = (end, longs, shorts)
+}
+
+fn divide_short(edit short: Queue, found: [Choice], edit choices: [Choice]) {
+  (start, end) = (short.done, short.size)
+  edit jobs = short.jobs[..]
+  var shorts = end
+  for at in start..end {
+    (job, choice) = (jobs[at], found[at - start])
+    choices[slot_of(job)] = choice
+    count = count_of(choice)
+    [before, after] = halves(job, count)
+    jobs[shorts] = before
+    shorts += Int(count > 2)
+    jobs[shorts] = after
+    shorts += Int(length_of(job) - count > 2)
+  }
+
+  (short.done, short.size) = (end, shorts)
+}
+
+// These are `Twig.before` and `Twig.after`, on all three fields at once.
+inline fn halves(job: Job, count: Size) -> [Job; 2] {
+  [
+    (job & ~job_at(0, 0xffff, 0)) + job_at(0, count, 1),
+    job + u64(count) * (job_at(1, 0, 1) - job_at(0, 1, 0)),
+  ]
+}
+
+// A job's shortcut, as in scan.Gauge. If a deviation is r squared, and the shortcut's length is L,
+// then rounding moves r by at most (L * L + r) / 2^21, and slack by that times L.
+data Ruler { x: F32, y: F32, u: F32, v: F32, half: F32 }
+
+inline fn Ruler.new(xs: [F32], ys: [F32], job: Job) -> Ruler {
+  (start, end) = (start_of(job), start_of(job) + length_of(job))
+  (u, v) = (xs[end] - xs[start], ys[end] - ys[start])
+  Ruler { x: xs[start], y: ys[start], u, v, half: 0.5 * u.mul_add(u, v * v) }
+}
+
+// The deviations of a row's first `count` points. Its other lanes are far below zero.
+inline fn Ruler.measure(self, xs: [F32], ys: [F32], count: i32) -> Row {
+  require xs.size == lanes, ys.size == lanes
+
+  var row = [F32(0); lanes]
+  for k in 0..lanes {
+    (east, north) = (xs[k] - @x, ys[k] - @y)
+    across = @u.mul_add(north, -(@v * east))
+    beyond = larger(@u.mul_add(east, @v.mul_add(north, -@half)).abs() - @half, 0.0)
+    deviation = across.mul_add(across, beyond * beyond)
+    row[k] = if i32(k) < count { deviation } else { far_below }
+  }
+
+  row
+}
+
+const far_below: F32 = -1e35
+
+inline fn larger(a: F32, b: F32) -> F32 {
+  if a > b { a } else { b }
+}
+
+// The row's largest value, in every lane.
+inline fn largest(row: Row) -> Row {
+  var a = [F32(0); lanes], b = [F32(0); lanes], c = [F32(0); lanes], d = [F32(0); lanes]
+  for k in 0..lanes { a[k] = larger(row[k], row[k ^ 8]) }
+  for k in 0..lanes { b[k] = larger(a[k], a[k ^ 4]) }
+  for k in 0..lanes { c[k] = larger(b[k], b[k ^ 2]) }
+  for k in 0..lanes { d[k] = larger(c[k], c[k ^ 1]) }
+  d
+}
+
+// Each search returns whether it has decided every job.
+simd fn search_long(floats: Floats, jobs: [Job], edit found: [Choice]) -> Bool {
+  require floats.xs.size == floats.ys.size, found.size == jobs.size
+
+  simd512.enable()
+  (xs, ys) = (floats.xs[..], floats.ys[..])
+  var is_decided = true
+  for index, job in jobs {
+    ruler = Ruler(xs, ys, job)
+
+    // Each lane keeps its two largest deviations, and how many points were left at the first.
+    var best = [far_below; lanes], second = [far_below; lanes], places = [i32(0); lanes]
+    var at = start_of(job) + 1, left = i32(length_of(job) - 1)
+    while left > 0 {
+      row = ruler.measure(xs[at..at + lanes], ys[at..at + lanes], left)
+      for k in 0..lanes {
+        second[k] = larger(second[k], if row[k] < best[k] { row[k] } else { best[k] })
+        places[k] = if row[k] > best[k] { left } else { places[k] }
+        best[k] = larger(row[k], best[k])
+      }
+
+      at += lanes
+      left -= lanes
+    }
+
+    // This is below the square of r less two errors.
+    r = largest(best)[0].sqrt()
+    errors = ruler.half.mul_add(4e-6, 4.0 * floats.slack * (ruler.u.abs() + ruler.v.abs()))
+    least = r * (r * 0.999996 - errors)
+    leaders = masks.bitmask_x16(k => best[k] >= least)
+    if ((leaders & (leaders -% 1)) | masks.bitmask_x16(k => second[k] >= least)) != 0 {
+      (found[index], is_decided) = (undecided, false)
+      continue
+    }
+
+    lane = leaders.trailing_zeros()
+    var stored = [i32(0); lanes]  // Indexing `places` itself would keep it out of a register.
+    for k in 0..lanes { stored[k] = places[k] }
+    found[index] = u16(length_of(job) - stored[lane] + lane)
+  }
+
+  is_decided
+}
+
+// For jobs that fit in one row, and floats with no slack.
+simd fn search_short(floats: Floats, jobs: [Job], edit found: [Choice]) -> Bool {
+  require floats.xs.size == floats.ys.size, found.size == jobs.size
+
+  simd512.enable()
+  (xs, ys) = (floats.xs[..], floats.ys[..])
+  var is_decided = true
+  for index, job in jobs {
+    ruler = Ruler(xs, ys, job)
+    at = start_of(job) + 1
+    row = ruler.measure(xs[at..at + lanes], ys[at..at + lanes], i32(length_of(job) - 1))
+    most = largest(row)
+
+    // Two errors in r add less than r * r / 2000 + L^4 / 2^27 to its square. That's looser than
+    // the long search's bound, but takes no root.
+    errors = ruler.half * ruler.half * 4e-8
+    leaders = masks.bitmask_x16(k => row[k].mul_add(1.0005, errors) >= most[k])
+    if (leaders & (leaders -% 1)) == 0 {
+      found[index] = u16(leaders.trailing_zeros() + 1)
+    } else {
+      (found[index], is_decided) = (undecided, false)
+    }
+  }
+
+  is_decided
+}
