@@ -3,14 +3,19 @@
 import ./geometry { Bounds, Point }
 import ./hull
 import ./page { Link }
-import ./ranking { Contest, Rank, Split, Stretch, Vertex }
+import ./ranking { Contest, Rank, Span, Split, Stretch, Vertex }
+import ./scan
+import ./sheet { Sheet }
 
 // A lopsided hierarchy, such as a spiral's, searches the same points again and again, and would
 // take quadratic time if their rectangles fit badly. So a part that's been searched this often gets
 // a convex hull, which costs more to make but fits exactly.
 const visits_before_hull = 48
 
-// The points numbered `first` to `last`.
+// Points on a sheet are measured with vectors, so their runs are this many times as long.
+const sheet_run_factor = 16
+
+// Points that are numbered from `first` to `last`. Those that can't win a search may be left out.
 pub type Index {
   first: Size,
   last: Size,
@@ -22,12 +27,14 @@ pub type Index {
 }
 
 type Contents =
-  | points(List<Point>)
+  | vertices(List<Vertex>)
+  // plain points, from this position in a sheet
+  | run(Frozen<Sheet>, Size)
   | halves(Index, Index)
   // the inside of this stored stretch, which has the numbers that it was stored with
   | unread(Stretch)
 
-// Gathers the parts of an index. They can come in any order, but mustn't leave a gap.
+// Gathers the parts of an index. They can come in any order, but mustn't overlap.
 pub unique type Parts { run_points: Size, list: List<Index> }
 
 pub fn Parts.new(run_points: Size) -> Parts { Parts { run_points, list: [] } }
@@ -36,8 +43,8 @@ pub fn Parts.add_point(edit self, number: Size, point: Point) {
   if edit @list.last() is some(run)
       and run.last + 1 == number
       and number - run.first < @run_points
-      and edit run.contents is :points(points) {
-    points.push(point)
+      and edit run.contents is :vertices(vertices) {
+    vertices.push(Vertex { number, point })
     run.last = number
     run.bounds = run.bounds.union(point.bounds())
     run.has_corner = run.has_corner or point.is_corner
@@ -49,12 +56,27 @@ pub fn Parts.add_point(edit self, number: Size, point: Point) {
     last: number,
     bounds: point.bounds(),
     has_corner: point.is_corner,
-    contents: :points([point]),
+    contents: :vertices([Vertex { number, point }]),
   })
 }
 
 pub fn Parts.add_points(edit self, first: Size, points: [Point]) {
   for at, point in points { @add_point(first + at, point) }
+}
+
+// Adds the sheet's points from position `start` up to `end`, and numbers them from `first`.
+pub fn Parts.add_run(edit self, first: Size, sheet: Frozen<Sheet>, start: Size, end: Size) {
+  size = sheet_run_factor * @run_points
+  for at in 0..(end - start).ceil_div(size) {
+    (from, to) = (start + at * size, min(start + (at + 1) * size, end))
+    @list.push(Index {
+      first: first + from - start,
+      last: first + to - start - 1,
+      bounds: sheet.bounds(from, to),
+      has_corner: false,
+      contents: :run(sheet, from),
+    })
+  }
 }
 
 pub fn Parts.add_unread(edit self, first: Size, stored: Stretch, link: Link) {
@@ -72,9 +94,23 @@ pub fn Parts.finish(take self) -> Index {
   join(take @list)
 }
 
+// Indexes a whole line.
 pub fn index_of(points: [Point], run_points: Size) -> Index {
-  var parts = Parts(run_points)
-  parts.add_points(1, points)
+  sheet = Frozen.of(Sheet { xs: points.map(point => point.x), ys: points.map(point => point.y) })
+  var parts = Parts(run_points), start: Size = 0
+  for at, point in points {
+    if not point.is_corner and at < points.size - 1 { continue }
+
+    if at - start > run_points {
+      parts.add_run(start + 1, sheet, start, at)
+    } else {
+      parts.add_points(start + 1, points[start..at])
+    }
+
+    parts.add_point(at + 1, point)
+    start = at + 1
+  }
+
   parts.finish()
 }
 
@@ -101,11 +137,75 @@ fn Index.make_hull<E>(edit self, read_part: fn(Stretch) -> Index fails E) {
 
   @hull = match edit @contents {
     :unread(_) => panic("a part that has been read has a point of its own")
-    :points(points) => hull.around(points)
+    :vertices(vertices) => hull.around(vertices.map(vertex => vertex.point))
+    :run(sheet, start) =>
+      hull.around(List.filled_by(@last - @first + 1, at => sheet.point(start + at)))
     :halves(earlier, later) => {
       earlier.make_hull(read_part)
       later.make_hull(read_part)
       hull.around(earlier.hull + later.hull)
+    }
+  }
+}
+
+// Whether there's a corner inside the span.
+pub fn Index.has_corner_inside<E>(
+  edit self,
+  span: Span,
+  read_part: fn(Stretch) -> Index fails E,
+) -> Bool {
+  if not @has_corner or @last <= span.first or @first >= span.last { return false }
+  if span.first < @first and @last < span.last { return true }
+  if @contents is :unread(stored) { self = read_part(stored) }
+
+  match edit @contents {
+    :unread(_) => panic("a part that has been read has a point of its own")
+    :vertices(vertices) =>
+      vertices.any(each => each.point.is_corner and span.first < each.number < span.last)
+    :run(_, _) => false
+    :halves(earlier, later) =>
+      earlier.has_corner_inside(span, read_part) or later.has_corner_inside(span, read_part)
+  }
+}
+
+// The points of a stretch, and the sheets that some of them came from.
+pub data Gathered { sheet: Sheet, sources: List<Frozen<Sheet>> = [] }
+
+// The index has to have every point inside the stretch.
+pub fn Index.gather<E>(
+  edit self,
+  stretch: Stretch,
+  read_part: fn(Stretch) -> Index fails E,
+) -> Gathered {
+  var gathered = Gathered { sheet: Sheet.starting(stretch.first, stretch.inner_count() + 2) }
+  @gather_inside(stretch.span(), edit gathered, read_part)
+  gathered.sheet.push(stretch.last.point)
+  if gathered.sheet.size() != stretch.inner_count() + 2 { panic("the index lacks a point") }
+  gathered
+}
+
+fn Index.gather_inside<E>(
+  edit self,
+  span: Span,
+  edit gathered: Gathered,
+  read_part: fn(Stretch) -> Index fails E,
+) {
+  (first, last) = (max(@first, span.first + 1), min(@last, span.last - 1))
+  if first > last { return }
+  if @contents is :unread(stored) { self = read_part(stored) }
+
+  match edit @contents {
+    :unread(_) => panic("a part that has been read has a point of its own")
+    :vertices(vertices) => for vertex in vertices {
+      if first <= vertex.number <= last { gathered.sheet.push(vertex.point) }
+    }
+    :run(sheet, start) => {
+      gathered.sheet.extend(sheet, start + first - @first, start + last + 1 - @first)
+      if gathered.sources.last()?.first != sheet.first { gathered.sources.push(sheet) }
+    }
+    :halves(earlier, later) => {
+      earlier.gather_inside(span, edit gathered, read_part)
+      later.gather_inside(span, edit gathered, read_part)
     }
   }
 }
@@ -143,7 +243,18 @@ fn Search.visit<E>(edit self, edit index: Index, read_part: fn(Stretch) -> Index
 
   match edit index.contents {
     :unread(_) => panic("a part that has been read has a point of its own")
-    :points(points) => @measure(index.first, points)
+    :vertices(vertices) => for vertex in vertices {
+      if @first <= vertex.number <= @last { @enter(vertex) }
+    }
+    :run(sheet, start) => {
+      (first, last) = (max(index.first, @first), min(index.last, @last))
+      (from, to) = (start + first - index.first, start + last + 1 - index.first)
+      if from >= to { return }
+
+      for at in scan.contenders(@stretch.shortcut(), sheet.xs[from..to], sheet.ys[from..to]) {
+        @enter(Vertex { number: first + at, point: sheet.point(from + at) })
+      }
+    }
     :halves(earlier, later) => {
       if later.first > @last { return @visit(edit earlier, read_part) }
       if earlier.last < @first { return @visit(edit later, read_part) }
@@ -170,13 +281,10 @@ fn Search.limit(self, part: Index) -> Rank {
 
 fn Search.is_open_to(self, rank: Rank) -> Bool { @contest?.is_open_to(rank) else true }
 
-fn Search.measure(edit self, start: Size, points: [Point]) {
-  for number in max(start, @first)..min(start + points.size, @last + 1) {
-    vertex = Vertex { number, point: points[number - start] }
-    if edit @contest is some(contest) {
-      contest.enter(vertex)
-    } else {
-      @contest = Contest(@stretch, vertex)
-    }
+fn Search.enter(edit self, vertex: Vertex) {
+  if edit @contest is some(contest) {
+    contest.enter(vertex)
+  } else {
+    @contest = Contest(@stretch, vertex)
   }
 }

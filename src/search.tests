@@ -20,3 +20,18 @@ test "passing over rectangles loses no winner on a longer line" (seed: u64, firs
   var index = index_of(line, 4)
   expect_plain_split(line, edit index, Int(first) + 1, Int(first) + inside + 3)
 }
+
+test "an index gives back any stretch, and knows whether it has a corner" (
+  seed: u64,
+  first: u8,
+  inside: u8,
+) {
+  line = plain.wander(seed, 520)
+  stretch = plain.stretch(line, Int(first) + 1, Int(first) + inside + 2)
+  points = line[stretch.first.number - 1..stretch.last.number]
+  var index = index_of(line, 2)
+  sheet = index.gather(stretch, _ => panic("it has been read")).sheet
+  expect sheet.xs == points.map(point => point.x) and sheet.ys == points.map(point => point.y)
+  expect index.has_corner_inside(stretch.span(), _ => panic("it has been read"))
+    == points[1..points.size - 1].any(point => point.is_corner)
+}

@@ -1,5 +1,6 @@
 // Consecutive points of a line, kept in columns so that loops over them can use vectors.
-import ./geometry { Coordinate, Point, Shortcut }
+import cpu/simd512
+import ./geometry { Bounds, Coordinate, Point, Shortcut }
 import ./ranking { Contest, Span, Split, Stretch, Vertex }
 import ./scan
 
@@ -44,6 +45,15 @@ pub fn Twig.after(self, count: Size) -> Twig {
   Twig { start: @start + count, end: @end, slot: @slot + count }
 }
 
+// A sheet with one point, and room for `size`.
+pub fn Sheet.starting(first: Vertex, size: Size) -> Sheet {
+  var sheet = Sheet { first: first.number }
+  sheet.xs.reserve_exact(size)
+  sheet.ys.reserve_exact(size)
+  sheet.push(first.point)
+  sheet
+}
+
 pub fn Sheet.size(self) -> Size { @xs.size }
 
 pub fn Sheet.whole(self) -> Twig { Twig { start: 0, end: @size() - 1, slot: 0 } }
@@ -63,6 +73,24 @@ pub fn Sheet.shortcut(self, twig: Twig) -> Shortcut {
 pub fn Sheet.push(edit self, point: Point) {
   @xs.push(point.x)
   @ys.push(point.y)
+}
+
+// Adds the other sheet's points from position `from` up to `to`.
+pub fn Sheet.extend(edit self, other: Sheet, from: Size, to: Size) {
+  @xs.extend(other.xs[from..to])
+  @ys.extend(other.ys[from..to])
+}
+
+pub fn Sheet.bounds(self, from: Size, to: Size) -> Bounds {
+  ((west, east), (south, north)) = (extremes(@xs[from..to]), extremes(@ys[from..to]))
+  Bounds { west, south, east, north }
+}
+
+simd fn extremes(values: [Coordinate]) -> (Coordinate, Coordinate) {
+  simd512.enable()
+  var least = values[0], most = values[0]
+  for value in values { (least, most) = (min(least, value), max(most, value)) }
+  (least, most)
 }
 
 // Chooses a twig's split among the points from position `from` up to `to`, and any `holder`.
