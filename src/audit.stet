@@ -1,10 +1,11 @@
 // Checks a whole store: every page, every split and the use of every block.
+import ./catalog { Line }
 import ./filing { Layout }
 import ./geometry { Point }
 import ./page
 import ./search { Search }
 import ./space { Extent }
-import ./store { Damaged, Line, Section, Store, extent }
+import ./store { Damaged, Section, Store, extent }
 import ./view { Request }
 
 pub fn check_store(edit store: Store) {
@@ -21,12 +22,12 @@ pub fn check_store(edit store: Store) {
 // line's pages are.
 fn check_line(edit store: Store, name: Str, line: Line) -> List<Extent> {
   var index = search.index_of(all_points(edit store, line), Layout {}.run_points)
-  var extents = List<Extent>(), pending: List<Section> = [line.section()]
+  var extents = List<Extent>(), pending: List<Section> = [Section.of(line)]
   while pending.pop() is some(section) {
     stretch = section.stretch
     if section.branch is :stored(link) {
       branch = store.read_page(stretch, link)
-      if page.link_to(branch, link.address) != link {
+      if page.link_to(branch, link.address, link.kind) != link {
         fail Damaged { what: "a link in {name} doesn't match its page" }
       }
 

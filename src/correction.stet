@@ -1,5 +1,6 @@
 // Replaces a stretch of a stored line. The line is filed again from the top, as in an import, but
 // each split comes from the old hierarchy wherever that still holds, and whole pages are kept.
+import ./catalog { Line }
 import ./filing { Layout, Ranker }
 import ./geometry { Point }
 import ./page { Address, Link }
@@ -7,7 +8,7 @@ import ./previous { Previous }
 import ./ranking { Span, Split, Stretch, Vertex }
 import ./search { Index, Parts, Search }
 import ./splice { Splice }
-import ./store { Line, Store }
+import ./store { Store }
 
 pub data Corrected {
   line: Line,

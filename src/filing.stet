@@ -1,11 +1,12 @@
 // Files a hierarchy in pages. A short stretch goes whole into a leaf page. A longer one gets an
 // upper page, with its most important splits, and what's left of it is filed in the pages below.
 import io
+import ./catalog { Line }
 import ./geometry { Point }
 import ./page { Branch, Link }
 import ./ranking { Span, Split, Stretch, Vertex }
 import ./search { Index, Search }
-import ./store { Damaged, Line, Store }
+import ./store { Damaged, Store }
 
 // Tests use smaller numbers, to get many pages from a few points.
 pub data Layout {

@@ -1,7 +1,8 @@
+import ./catalog { Line }
 import ./filing { Layout }
 import ./geometry { Point }
 import ./ranking { Split }
-import ./store { Line, Section, Store }
+import ./store { Section, Store }
 
 pub const tiny_pages: Layout = Layout { leaf_points: 3, upper_points: 2, run_points: 2 }
 
@@ -16,7 +17,7 @@ pub fn saved(points: [Point], layout: Layout) -> Line {
 
 // The splits of a stored line, in preorder.
 pub fn stored_splits(edit store: Store, line: Line) -> List<Split> {
-  var splits = List<Split>(), pending: List<Section> = [line.section()]
+  var splits = List<Split>(), pending: List<Section> = [Section.of(line)]
   while pending.pop() is some(section) {
     if section.branch is :empty { continue }
     halves = store.divide(section)

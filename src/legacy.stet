@@ -3,12 +3,47 @@
 import bytes { Bytes }
 import crc
 import io
-import ./store { Catalog, Damaged, block_size }
+import ./catalog as current
+import ./geometry { Bounds, Point }
+import ./page { Address, Branch }
+import ./ranking { Stretch }
+import ./space { Space }
+import ./store { Damaged, block_size }
+
+pub data Link { address: Address, top: Point, bounds: Bounds, is_leaf: Bool }
+pub data Line { whole: Stretch, root: Link?, revision: Size }
+pub data Catalog { lines: Map<Text, Line> = Map(), space: Space = Space() }
+
+data SavedPage { varints: List<u8>, links: List<Link> }
 
 // The catalog after a change, and the pages that it writes, by their first blocks.
 pub data Journal { catalog: Catalog, pages: Map<Size, List<u8>> = Map() }
 
+Catalog is Bytes { is_saved = true }
 Journal is Bytes { is_saved = true }
+SavedPage is Bytes { is_saved = true }
+
+fn Link.converted(self) -> page.Link {
+  page.Link { address: @address, top: @top, bounds: @bounds, kind: :legacy_tree }
+}
+
+pub fn Catalog.converted(self) -> current.Catalog {
+  var lines = Map<Text, current.Line>()
+  for name, line in @lines {
+    root = line.root.map(link => link.converted())
+    lines[name] = current.Line { whole: line.whole, root, revision: line.revision }
+  }
+
+  current.Catalog { lines, space: @space }
+}
+
+// Its pages stay in the store until a correction replaces them. They have a tree page's varints.
+pub fn decode_page(stretch: Stretch, saved: [u8]) -> Branch? {
+  found = try bytes.try_decode<SavedPage>(saved)
+  var links = List<u8>()
+  for link in found.links { page.put_link(edit links, link.converted()) }
+  page.decode(stretch, page.assemble(found.varints, links))
+}
 
 // Returns the catalog, with the committed pages that may not be in the page file yet. Returns none
 // if the folder has no store. A writer finishes any change that was cut off.

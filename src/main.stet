@@ -3,6 +3,7 @@ import cli
 import io
 import system
 import ./audit
+import ./catalog { Line }
 import ./correction
 import ./filing
 import ./geometry { Bounds, Point }
@@ -10,7 +11,7 @@ import ./notation { Position }
 import ./printing { Printer }
 import ./ranking { Span }
 import ./reading
-import ./store { Line, Section, Store }
+import ./store { Section, Store }
 import ./view { Request }
 
 // Keeps surveyed boundary lines in a folder, and returns them at any scale.
@@ -151,7 +152,7 @@ fn print_lines(folder: Path) -> Text {
 
 fn print_hierarchy(folder: Path, name: Str) -> Text {
   var store = Store.open(folder, :read_only)
-  var pending: List<(Size, Section)> = [(1, find_line(store, name).section())]
+  var pending: List<(Size, Section)> = [(1, Section.of(find_line(store, name)))]
   io.with_stdout(
     add => while pending.pop() is some((depth, section)) {
       if section.branch is :empty { continue }

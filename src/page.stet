@@ -1,10 +1,11 @@
 // A line's hierarchy, and how a page of it is saved. A page holds the top of one branch, with links
 // to the pages below. It counts its points from the start of its own stretch, so it stays valid
 // when a correction elsewhere renumbers them.
-import bytes { Bytes }
+import cursor { Cursor }
 import leb128
 import ./geometry { Bounds, Coordinate, Point }
 import ./ranking { Split, Stretch, Vertex }
+import ./wire { Malformed }
 
 // Where a page is. Its checksum is kept here, and not in it, so that a stale page is noticed too.
 pub data Address { block: Size, size: u32, checksum: u32 } where size > 0
@@ -14,8 +15,12 @@ pub data Link {
   address: Address,
   top: Point,      // the point that splits its stretch
   bounds: Bounds,  // around the points inside its stretch
-  is_leaf: Bool,   // whether it has no pages below it
+  kind: Kind,
 }
+
+pub type Kind =
+  | tree
+  | legacy_tree  // as the first version saved it
 
 // The hierarchy of the points inside a stretch.
 pub type Branch = empty | stored(Link) | split(Split, Branch, Branch)
@@ -38,98 +43,115 @@ pub fn Branch.widen(self, bounds: Bounds) -> Bounds {
   }
 }
 
-fn Branch.has_links(self) -> Bool {
-  match self {
-    :empty => false
-    :stored(_) => true
-    :split(_, before, after) => before.has_links() or after.has_links()
-  }
-}
-
-pub fn link_to(page: Branch, address: Address) -> Link {
+pub fn link_to(page: Branch, address: Address, kind: Kind = :tree) -> Link {
   top = page.top() else panic("a page holds at least one point")
-  Link { address, top, bounds: page.widen(top.bounds()), is_leaf: not page.has_links() }
+  Link { address, top, bounds: page.widen(top.bounds()), kind }
 }
 
-// A page in preorder. A link is a single `link_mark` in `numbers`. A split is its place and flags,
-// and then its x and y, each counted from its stretch's first point. An empty branch takes no room.
-data Packed { numbers: List<Int> = [], links: List<Link> = [] }
-
-// Most of the numbers are small, so they take half the room as varints.
-data SavedPage { varints: List<u8>, links: List<Link> }
-
-SavedPage is Bytes { is_saved = true }
-
-fn Packed.to_bytes(self) -> List<u8> {
-  var varints = List<u8>()
-  for number in @numbers { leb128.put_zigzag(edit varints, number) }
-  bytes.encode(SavedPage { varints, links: @links })
-}
-
-fn Packed.from_bytes(saved: [u8]) -> Packed? {
-  page = try bytes.try_decode<SavedPage>(saved)
-  var numbers = List<Int>(), at = 0
-  while at < page.varints.size {
-    numbers.push(leb128.from_zigzag(try leb128.read(page.varints, edit at)))
+pub fn put_link(edit out: List<u8>, link: Link) {
+  leb128.put(edit out, u64(link.address.block))
+  out.put_le32(link.address.size)
+  out.put_le32(link.address.checksum)
+  wire.put_point(edit out, link.top)
+  for edge in [link.bounds.west, link.bounds.south, link.bounds.east, link.bounds.north] {
+    out.put_le_i64(edge)
   }
 
-  Packed { numbers, links: page.links }
+  match link.kind {
+    :tree => out.push(0)
+    :legacy_tree => out.push(1)
+  }
 }
 
+pub fn read_link(edit input: Cursor) -> Link {
+  (block, size, checksum) = (wire.read_size(edit input), input.le32(), input.le32())
+  if size == 0 { fail Malformed {} }
+
+  top = wire.read_point(edit input)
+  (west, south) = (wire.read_coordinate(edit input), wire.read_coordinate(edit input))
+  (east, north) = (wire.read_coordinate(edit input), wire.read_coordinate(edit input))
+  kind: Kind = match input.u8() {
+    0 => :tree
+    1 => :legacy_tree
+    else => fail Malformed {}
+  }
+
+  Link {
+    address: Address { block, size, checksum },
+    top,
+    bounds: Bounds { west, south, east, north },
+    kind,
+  }
+}
+
+// A tree page has a run of varints, and then its links. The varints are in preorder. A link is a
+// single `link_mark`. A split is its place and flags, and then its x and y, each counted from its
+// stretch's first point. An empty branch takes no room.
 const link_mark = 0
 const corner_flag = 1
 const repeated_flag = 2
 const flag_bits = 2
 
 pub fn encode(stretch: Stretch, page: Branch) -> List<u8> {
-  var packed = Packed {}
-  packed.add(stretch, page)
-  packed.to_bytes()
+  var varints = List<u8>(), links = List<u8>()
+  put_branch(edit varints, edit links, stretch, page)
+  assemble(varints, links)
 }
 
-fn Packed.add(edit self, stretch: Stretch, branch: Branch) {
+pub fn assemble(varints: [u8], links: [u8]) -> List<u8> {
+  var saved = List<u8>()
+  cursor.put_length_prefixed(edit saved, varints)
+  saved.extend(links)
+  saved
+}
+
+fn put_branch(edit varints: List<u8>, edit links: List<u8>, stretch: Stretch, branch: Branch) {
   match branch {
     :empty => {}
     :stored(link) => {
-      @numbers.push(link_mark)
-      @links.push(link)
+      leb128.put_zigzag(edit varints, link_mark)
+      put_link(edit links, link)
     }
     :split(split, before, after) => {
       (first, vertex) = (stretch.first, split.vertex)
       flags = Int(vertex.point.is_corner) * corner_flag + Int(split.is_repeated) * repeated_flag
-      @numbers.push(((vertex.number - first.number) << flag_bits) | flags)
-      @numbers.push(vertex.point.x - first.point.x)
-      @numbers.push(vertex.point.y - first.point.y)
-      @add(stretch.until(vertex), before)
-      @add(stretch.since(vertex), after)
+      leb128.put_zigzag(edit varints, ((vertex.number - first.number) << flag_bits) | flags)
+      leb128.put_zigzag(edit varints, vertex.point.x - first.point.x)
+      leb128.put_zigzag(edit varints, vertex.point.y - first.point.y)
+      put_branch(edit varints, edit links, stretch.until(vertex), before)
+      put_branch(edit varints, edit links, stretch.since(vertex), after)
     }
   }
 }
 
 // Returns none if the bytes aren't a page that fits the stretch.
 pub fn decode(stretch: Stretch, saved: [u8]) -> Branch? {
-  var packed = try Packed.from_bytes(saved)
-  packed.numbers.reverse()
-  packed.links.reverse()
-  page = try packed.pop_branch(stretch)
-  if page is :split(_, _, _) and packed == (Packed {}) { page } else { none }
+  {
+    var links = cursor.new(saved)
+    var varints = cursor.new(links.length_prefixed())
+    page = read_branch(edit varints, edit links, stretch)
+    if page is :split(_, _, _) and varints.is_at_end() and links.is_at_end() { return page }
+  } catch _ {}
+
+  none
 }
 
-// Takes a branch from lists that have been reversed.
-fn Packed.pop_branch(edit self, stretch: Stretch) -> Branch? {
+fn read_branch(edit varints: Cursor, edit links: Cursor, stretch: Stretch) -> Branch {
   if stretch.inner_count() == 0 { return :empty }
 
-  mark = try @numbers.pop()
-  if mark == link_mark { return :stored(try @links.pop()) }
+  mark = varints.zigzag_varint()
+  if mark == link_mark { return :stored(read_link(edit links)) }
 
   (first, offset) = (stretch.first, mark >> flag_bits)
-  if not (1 <= offset <= stretch.inner_count()) { return none }
+  if not (1 <= offset <= stretch.inner_count()) { fail Malformed {} }
 
-  x = try Coordinate.of(try first.point.x.checked_add(try @numbers.pop()))
-  y = try Coordinate.of(try first.point.y.checked_add(try @numbers.pop()))
+  x = moved(first.point.x, varints.zigzag_varint()) else fail Malformed {}
+  y = moved(first.point.y, varints.zigzag_varint()) else fail Malformed {}
   point = Point { x, y, is_corner: (mark & corner_flag) != 0 }
   vertex = Vertex { number: first.number + offset, point }
-  before = try @pop_branch(stretch.until(vertex))
-  after = try @pop_branch(stretch.since(vertex))
+  before = read_branch(edit varints, edit links, stretch.until(vertex))
+  after = read_branch(edit varints, edit links, stretch.since(vertex))
   :split(Split { vertex, is_repeated: (mark & repeated_flag) != 0 }, before, after)
 }
+
+fn moved(from: Coordinate, by: Int) -> Coordinate? { Coordinate.of(try from.checked_add(by)) }

@@ -28,17 +28,24 @@ test "a page with a wrong number is refused, or is exactly some other page" (
 ) {
   [first, lower, top, last] = points
   stretch = stretch_of(first, last)
-  var packed = Packed {}
-  packed.add(stretch, sample(top, lower, link))
-  packed.numbers[Int(position) % packed.numbers.size] = number
-  saved = packed.to_bytes()
+  var varints = List<u8>(), links = List<u8>()
+  put_branch(edit varints, edit links, stretch, sample(top, lower, link))
+
+  var input = cursor.new(varints), changed = List<u8>()
+  for at in 0..7 {
+    original = input.zigzag_varint()
+    leb128.put_zigzag(edit changed, if at == position % 7 { number } else { original })
+  }
+
+  expect input.is_at_end()
+  saved = assemble(changed, links)
   if decode(stretch, saved) is some(page) { expect encode(stretch, page) == saved }
 }
 
 test "a link sums up its page and the pages below" (address: Address) {
   bounds = Bounds { west: 5, south: -7, east: 9, north: 0 }
-  below = Link { address, top: Point { x: 5, y: -7 }, bounds, is_leaf: true }
+  below = Link { address, top: Point { x: 5, y: -7 }, bounds, kind: :legacy_tree }
   top = Point { x: 2, y: 8 }
   expect link_to(sample(top, Point { x: 1, y: 1 }, below), address)
-    == Link { address, top, bounds: Bounds { ..bounds, west: 1, north: 8 }, is_leaf: false }
+    == Link { address, top, bounds: Bounds { ..bounds, west: 1, north: 8 }, kind: :tree }
 }

@@ -1,14 +1,15 @@
 // The hierarchy that a line had before a correction. It's read a page at a time, as it's needed,
 // and remembered by stretch.
+import ./catalog { Line }
 import ./page { Branch, Link }
 import ./ranking { Span, Split, Stretch }
-import ./store { Line, Store }
+import ./store { Section, Store }
 
 pub type Previous { splits: Map<Span, Split>, pub readonly links: Map<Span, Link> }
 
 pub fn Previous.new(line: Line) -> Previous {
   var previous = Previous { splits: Map(), links: Map() }
-  previous.learn(line.whole, line.section().branch)
+  previous.learn(line.whole, Section.of(line).branch)
   previous
 }
 

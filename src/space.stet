@@ -19,6 +19,13 @@ pub spec fn Space.is_free(self, block: Int) -> Bool {
 
 pub fn Space.new() -> Space { Space {} }
 
+// Returns none unless the holes are in order, with a used block after each.
+pub fn Space.with_holes(take holes: List<Extent>, end: Size) -> Space? {
+  if any i in 0..holes.size { holes[i].end >= end } { return none }
+  if any i in 1..holes.size { holes[i - 1].end >= holes[i].start } { return none }
+  Space { holes, end }
+}
+
 pub fn Space.allocate(edit self, blocks: Size) -> Extent {
   require blocks > 0
   claim result.end - result.start == blocks

@@ -1,14 +1,14 @@
 // A store is a folder. Its file `pages` holds the pages, and one of them is the catalog, which
 // lists the lines and the free space. A change writes only to free blocks, so it has no effect
 // until it's committed by an entry in the file `journal`, which says where its catalog is.
-import bytes { Bytes }
 import crc
 import io
+import ./catalog { Catalog, Line, hole_size }
 import ./journal { Entry }
 import ./legacy
 import ./page { Address, Branch, Link }
 import ./ranking { Split, Stretch }
-import ./space { Extent, Space }
+import ./space { Extent }
 
 // Pages start on sector boundaries, so that a torn write can't reach a neighbor.
 pub const block_size = 512
@@ -21,18 +21,12 @@ pub data Section { stretch: Stretch, branch: Branch }
 
 pub data Halves { split: Split, before: Section, after: Section }
 
-// A line of two points has no root page.
-pub data Line { whole: Stretch, root: Link?, revision: Size }
-
-pub fn Line.size(self) -> Size { @whole.last.number }
-
-pub fn Line.section(self) -> Section {
-  Section { stretch: @whole, branch: if @root is some(link) { :stored(link) } else { :empty } }
+pub fn Section.of(line: Line) -> Section {
+  Section {
+    stretch: line.whole,
+    branch: if line.root is some(link) { :stored(link) } else { :empty },
+  }
 }
-
-pub data Catalog { lines: Map<Text, Line> = Map(), space: Space = Space() }
-
-pub Catalog is Bytes { is_saved = true }
 
 pub data Damaged { what: Text }
 pub data NoStore {}
@@ -80,7 +74,7 @@ fn Store.load(edit self, access: Access) {
     if @entry.catalog is none and access is not :create { fail NoStore {} }
     if access is not :read_only and not latest.is_sealed { @start_journal() }
   } else if legacy.load(@folder, saved, may_write: access is not :read_only) is some(found) {
-    (@catalog, @journaled, @journal_file) = (found.catalog, found.pages, none)
+    (@catalog, @journaled, @journal_file) = (found.catalog.converted(), found.pages, none)
   } else if access is :create {
     @start_journal()
   } else {
@@ -89,8 +83,7 @@ fn Store.load(edit self, access: Access) {
 
   @page_file = open_file("{@folder}/pages", access)
   if @entry.catalog is some(address) {
-    var at = 0
-    @catalog = bytes.try_decode_at<Catalog>(@page_bytes(address) else [], edit at)
+    @catalog = catalog.decode(@page_bytes(address) else [])
       else fail Damaged { what: "its catalog can't be read" }
   }
 }
@@ -128,8 +121,13 @@ fn Store.trim(self) {
 // Reads a page as it was when the store was opened, even if it has been freed since.
 pub fn Store.read_page(edit self, stretch: Stretch, link: Link) -> Branch {
   @pages_read += 1
-  if @page_bytes(link.address) is some(saved) and page.decode(stretch, saved) is some(branch) {
-    return branch
+  if @page_bytes(link.address) is some(saved) {
+    found = match link.kind {
+      :tree => page.decode(stretch, saved)
+      :legacy_tree => legacy.decode_page(stretch, saved)
+    }
+
+    if found is some(branch) { return branch }
   }
 
   fail Damaged { what: "the page at block {link.address.block} can't be read" }
@@ -227,11 +225,11 @@ fn Store.save_pages(edit self) -> Address {
   if @entry.catalog is some(address) { @free_page(address) }
 
   // The catalog lists the freed blocks as holes, so it gets its own blocks first.
-  size = bytes.encode(@catalog).size + 32 * (@freed.size + 1)
+  size = @catalog.encode().size + hole_size * (@freed.size + 1)
   block = @allocate(size)
   for each in @freed { @catalog.space.release(each) }
 
-  var saved = bytes.encode(@catalog)
+  var saved = @catalog.encode()
   saved.grow_to(size, 0)
   address = @write_at(block, saved)
   @flush()

@@ -1,8 +1,9 @@
 // Simplifies a stored line, going down its hierarchy only as far as a request needs.
 import io
+import ./catalog { Line }
 import ./geometry { Bounds, Point, Tolerance }
 import ./ranking { Stretch }
-import ./store { Damaged, Line, Section, Store }
+import ./store { Damaged, Section, Store }
 
 pub data Request { tolerance: Tolerance = 0, window: Bounds? = none }
 
@@ -35,7 +36,7 @@ pub fn each_segment<E>(
   request: Request,
   draw: fn(Stretch) fails E | Damaged | io.Error,
 ) {
-  var pending: List<Section> = [line.section()]
+  var pending: List<Section> = [Section.of(line)]
   while pending.pop() is some(section) {
     if request.window is some(window) and not bounds_of(section).meets(window) { continue }
 

@@ -1,0 +1,26 @@
+import ./geometry { Point }
+
+type Blocks = Int where 1 <= it <= 1000
+
+test "a catalog reads back, with any padding" (
+  entries: List<(Text, Point, Point, Link?, u32)>,
+  extents: List<(Blocks, Bool)>,
+) {
+  var catalog = Catalog {}
+  for (name, from, to, root, count) in entries {
+    last = Vertex { number: if root is none { 2 } else { 3 + count }, point: to }
+    whole = Stretch { first: Vertex { number: 1, point: from }, last }
+    catalog.lines[name] = Line { whole, root, revision: count }
+  }
+
+  taken = extents.map(((blocks, _)) => catalog.space.allocate(blocks))
+  for at, extent in taken {
+    size = catalog.encode().size
+    if extents[at].1 { catalog.space.release(extent) }
+    expect catalog.encode().size <= size + hole_size
+  }
+
+  saved = catalog.encode()
+  expect decode(saved + [0, 0]) == catalog
+  expect decode(saved[..saved.size - 1]) is none
+}
