@@ -3,18 +3,16 @@
 import ./catalog { Line }
 import ./filing { Layout, Ranker }
 import ./geometry { Point }
+import ./mending { Former, Tally }
 import ./page { Address, Link }
 import ./previous { Previous }
 import ./ranking { Span, Split, Stretch, Vertex }
 import ./search { Index, Parts, Search }
+import ./sheet { Sheet }
 import ./splice { Splice }
 import ./store { Store }
 
-pub data Corrected {
-  line: Line,
-  rechecked: Size,  // branches whose old split only had to be compared with the added points
-  reranked: Size,   // branches that were searched afresh
-}
+pub data Corrected { line: Line, tally: Tally }
 
 // Puts `points` in place of those in `span`, including both of its ends.
 pub fn replace_span(
@@ -30,11 +28,6 @@ pub fn replace_span(
   var previous = Previous(line)
   change = splice.between(span.first, old_points(edit store, edit previous, line, span), points)
 
-  // These pages can't survive, so their successors may take their place.
-  for page_span, link in previous.links {
-    if change.touches(page_span) { store.free_page(link.address) }
-  }
-
   var survivors = Survivors { previous, splice: change, run_points: layout.run_points }
   index =
     survivors.index_line(edit store, line, points[change.start - span.first..][..change.added])
@@ -42,11 +35,7 @@ pub fn replace_span(
   whole = whole_after(line, span, points)
   root = filing.file(edit store, edit ranker, whole, layout)
   ranker.free_displaced_pages(edit store, line)
-  Corrected {
-    line: Line { whole, root, revision: line.revision + 1 },
-    rechecked: ranker.rechecked,
-    reranked: ranker.reranked,
-  }
+  Corrected { line: Line { whole, root, revision: line.revision + 1 }, tally: ranker.tally }
 }
 
 pub fn size_after(line: Line, span: Span, points: [Point]) -> Int {
@@ -70,6 +59,11 @@ fn old_points(edit store: Store, edit previous: Previous, line: Line, span: Span
     line.whole,
     (each, _) => each.first <= span.last and each.last >= span.first,
   ) {
+    (first, last) = (max(piece.first.number + 1, span.first), min(piece.last.number - 1, span.last))
+    if first <= last and previous.leaf(edit store, piece) is some(sheet) {
+      for number in first..=last { points.push(sheet.point(number - sheet.first)) }
+    }
+
     if span.first <= piece.last.number <= span.last { points.push(piece.last.point) }
   }
 
@@ -92,7 +86,12 @@ fn Survivors.index_line(edit self, edit store: Store, line: Line, added: [Point]
 // of half the size, which keeps the index balanced even where the hierarchy isn't.
 fn Survivors.index_page(edit self, edit store: Store, old_stretch: Stretch) -> Index {
   var parts = Parts(@run_points)
-  @add_inside(edit store, edit parts, old_stretch, old_stretch.inner_count() / 2)
+  if @previous.leaf(edit store, old_stretch) is some(sheet) {
+    @add_leaf(edit parts, sheet)
+  } else {
+    @add_inside(edit store, edit parts, old_stretch, old_stretch.inner_count() / 2)
+  }
+
   parts.finish()
 }
 
@@ -110,9 +109,23 @@ fn Survivors.add_inside(
 
   for at, piece in pieces {
     if at > 0 { @add_vertex(edit parts, piece.first) }
-    if @previous.links.get(piece.span()) is some(link) {
+    if change.touches(piece.span()) and @previous.leaf(edit store, piece) is some(sheet) {
+      @add_leaf(edit parts, sheet)
+    } else if @previous.links.get(piece.span()) is some(link) {
       first = change.new_number(piece.first.number + 1) else panic("an unread page is untouched")
       parts.add_unread(first, piece, link)
+    }
+  }
+}
+
+// Adds the points inside a leaf that come before the splice, and those that come after it.
+fn Survivors.add_leaf(self, edit parts: Parts, sheet: Frozen<Sheet>) {
+  end = sheet.size() - 1
+  removed_from = (@splice.start - sheet.first).clamp(1, end)
+  removed_to = (@splice.start + @splice.removed - sheet.first).clamp(1, end)
+  for (from, to) in [(1, removed_from), (removed_to, end)] {
+    if from < to and @splice.new_number(sheet.first + from) is some(first) {
+      parts.add_run(first, sheet, from, to)
     }
   }
 }
@@ -125,8 +138,7 @@ type Reranker {
   survivors: Survivors,
   index: Index,             // of the corrected line
   kept: Set<Span> = Set(),  // the old stretches whose pages are linked to again
-  rechecked: Size = 0,
-  reranked: Size = 0,
+  tally: Tally = Tally {},
 }
 
 Reranker is Ranker {
@@ -140,7 +152,7 @@ Reranker is Ranker {
 
       // It has already beaten the other old points, so only an added one can take its place.
       if not old_split.is_repeated {
-        @rechecked += 1
+        @tally.rechecked += 1
         return @run_search(
           edit store,
           Search.challenge(stretch, vertex, change.start, change.added),
@@ -148,7 +160,7 @@ Reranker is Ranker {
       }
     }
 
-    @reranked += 1
+    @tally.reranked += 1
     @run_search(edit store, Search(stretch))
   }
 
@@ -160,19 +172,33 @@ Reranker is Ranker {
     @kept.add(span)
     link
   }
+
+  fn sheet(edit self, edit store: Store, stretch: Stretch) -> Sheet? {
+    if @index.has_corner_inside(
+      stretch.span(),
+      unread => @survivors.index_page(edit store, unread),
+    ) {
+      return none
+    }
+
+    var gathered = @index.gather(stretch, unread => @survivors.index_page(edit store, unread))
+    formers =
+      gathered.sources.map(source => Former { first: source.first, choices: source.choices })
+    mending.rank(edit gathered.sheet, @survivors.splice, formers, edit @tally)
+    take gathered.sheet
+  }
 }
 
 fn Reranker.run_search(edit self, edit store: Store, take search: Search) -> Split {
   search.finish_reading(edit @index, unread => @survivors.index_page(edit store, unread))
 }
 
-// Frees the pages whose points didn't change, but have been filed in other pages.
+// Frees the old pages that aren't linked to again.
 fn Reranker.free_displaced_pages(edit self, edit store: Store, line: Line) {
-  change = @survivors.splice
   var displaced = List<Address>()
   _ = @survivors.previous.pieces(edit store, line.whole, (span, page) => {
     if @kept.has(span) { return false }
-    if page is some(link) and not change.touches(span) { displaced.push(link.address) }
+    if page is some(link) { displaced.push(link.address) }
     true
   })
 

@@ -1,7 +1,7 @@
 import random
 import system { FakeDisk }
 import ./audit
-import ./helpers { saved, stored_splits, tiny_pages }
+import ./helpers { saved, small_pages, stored_splits, tiny_pages }
 import ./plain { Peg }
 
 with Fs, Disk, FileInfo, FileControl = FakeDisk.new()
@@ -18,7 +18,11 @@ fn Survey.new(take points: List<Point>, layout: Layout = tiny_pages) -> Survey {
 fn Survey.correct(edit self, first: Size, last: Size, points: [Point]) -> ignorable Work {
   var store = Store.open("s", :update)
   corrected = replace_span(edit store, @line, Span { first, last }, points, @layout)
-  work = Work { read: store.pages_read, written: store.pages_written, reranked: corrected.reranked }
+  work = Work {
+    read: store.pages_read,
+    written: store.pages_written,
+    reranked: corrected.tally.reranked,
+  }
 
   store.set_line("line", corrected.line)
   store.commit()
@@ -49,8 +53,9 @@ test "after each correction, the hierarchy is that of a fresh import" (
   pegs: [Peg; 16],
   edits: List<Edit>,
   is_squeezed: Bool,
+  is_tiny: Bool,
 ) {
-  var survey = Survey(placed(pegs, is_squeezed))
+  var survey = Survey(placed(pegs, is_squeezed), if is_tiny { tiny_pages } else { small_pages })
   for step in edits {
     first = 1 + Int(step.start) % survey.points.size
     last = first + Int(step.length) % (survey.points.size - first + 1)
@@ -63,8 +68,12 @@ test "after each correction, the hierarchy is that of a fresh import" (
   }
 }
 
-test "nudges, spikes and new corners on a longer line match a fresh import" (seed: u64) {
-  var survey = Survey(plain.wander(seed, 150)), rng = random.new(seed)
+test "nudges, spikes and new corners on a longer line match a fresh import" (
+  seed: u64,
+  is_tiny: Bool,
+) {
+  layout = if is_tiny { tiny_pages } else { small_pages }
+  var survey = Survey(plain.wander(seed, 150), layout), rng = random.new(seed)
   for _ in 0..4 {
     first = rng.between(1, survey.points.size)
     (near, reach) = (survey.points[first - 1], 1 << rng.below(8))

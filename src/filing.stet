@@ -1,16 +1,20 @@
-// Files a hierarchy in pages. A short stretch goes whole into a leaf page. A longer one gets an
-// upper page, with its most important splits, and what's left of it is filed in the pages below.
+// Files a hierarchy in pages. A stretch with no corner inside it goes whole into a leaf page, if it
+// fits. A longer one gets an upper page, with its most important splits, and what's left of it is
+// filed in the pages below.
 import io
 import ./catalog { Line }
 import ./geometry { Point }
 import ./page { Branch, Link }
 import ./ranking { Span, Split, Stretch, Vertex }
 import ./search { Index, Search }
+import ./sheet { Sheet }
+import ./sieve
 import ./store { Damaged, Store }
 
 // Tests use smaller numbers, to get many pages from a few points.
 pub data Layout {
-  leaf_points: Size = 256,  // the most in a leaf page, which makes about 3 KB
+  leaf_points: Size = 256,  // the most in a leaf page, which makes about 1.5 KB
+  tree_points: Size = 128,  // the most in a tree page that holds all of a stretch with corners
   upper_points: Size = 64,  // the most in an upper page, which makes about 7 KB with its links
   run_points: Size = 32,    // the most that a search measures together
 }
@@ -21,6 +25,9 @@ pub trait Ranker {
 
   // Returns a page that already holds this stretch's hierarchy. The caller has to link to it.
   keep_page(edit self, stretch: Stretch) -> Link?
+
+  // Returns the stretch's points, ranked, unless there's a corner inside it.
+  sheet(edit self, edit store: Store, stretch: Stretch) -> Sheet? fails Damaged | io.Error
 }
 
 type FreshRanker { index: Index }
@@ -31,6 +38,14 @@ FreshRanker is Ranker {
   }
 
   fn keep_page(edit self, _stretch: Stretch) -> Link? { none }
+
+  fn sheet(edit self, edit _store: Store, stretch: Stretch) -> Sheet? {
+    if @index.has_corner_inside(stretch.span(), _ => search.nothing_unread()) { return none }
+
+    var gathered = @index.gather(stretch, _ => search.nothing_unread())
+    sieve.rank_whole(edit gathered.sheet)
+    take gathered.sheet
+  }
 }
 
 pub fn file_new_line(edit store: Store, points: [Point], layout: Layout = Layout {}) -> Line {
@@ -75,10 +90,15 @@ fn file_at_once<R: Ranker>(
   layout: Layout,
 ) -> Link? {
   if ranker.keep_page(stretch) is some(link) { return link }
-  if stretch.inner_count() > layout.leaf_points { return none }
+  if stretch.inner_count() <= layout.leaf_points
+      and ranker.sheet(edit store, stretch) is some(sheet) {
+    return store.write_leaf(sheet)
+  }
 
-  leaf = whole_branch(edit store, edit ranker, stretch)
-  store.write_page(stretch, leaf)
+  if stretch.inner_count() > layout.tree_points { return none }
+
+  branch = whole_branch(edit store, edit ranker, stretch)
+  store.write_page(stretch, branch)
 }
 
 fn whole_branch<R: Ranker>(edit store: Store, edit ranker: R, stretch: Stretch) -> Branch {

@@ -1,5 +1,5 @@
 import system { FakeDisk }
-import ./helpers { saved, stored_splits, tiny_pages }
+import ./helpers { saved, small_pages, stored_splits, tiny_pages }
 import ./plain { Peg }
 
 with Fs, Disk, FileInfo, FileControl = FakeDisk.new()
@@ -15,7 +15,10 @@ test "the stored hierarchy is the plain version's" (first: Peg, inside: List<Peg
 }
 
 test "the size of the pages doesn't change the hierarchy" {
-  expect_plain_hierarchy(plain.wander(7, each(258, 259, 2000)), each(tiny_pages, Layout {}))
+  expect_plain_hierarchy(
+    plain.wander(7, each(130, 131, 258, 259, 2000)),
+    each(tiny_pages, small_pages, Layout {}),
+  )
 }
 
 test "the more important half's split gets the place in the top page" {

@@ -4,7 +4,19 @@ import ./geometry { Point }
 import ./ranking { Split }
 import ./store { Section, Store }
 
-pub const tiny_pages: Layout = Layout { leaf_points: 3, upper_points: 2, run_points: 2 }
+pub const tiny_pages: Layout = Layout {
+  leaf_points: 3,
+  tree_points: 3,
+  upper_points: 2,
+  run_points: 2,
+}
+
+pub const small_pages: Layout = Layout {
+  leaf_points: 40,
+  tree_points: 6,
+  upper_points: 3,
+  run_points: 2,
+}
 
 // Files a line in the store "s".
 pub fn saved(points: [Point], layout: Layout) -> Line {

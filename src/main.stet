@@ -114,9 +114,9 @@ fn correct_line(folder: Path, name: Str, file: Path?, options: ReplaceOptions) -
 
   corrected = correction.replace_span(edit store, line, span, points)
   store.set_line(name, corrected.line)
-  pages = page_counts(store)
+  (pages, tally) = (page_counts(store), corrected.tally)
   store.commit()
-  "{pages}, branches rechecked: {corrected.rechecked}, re-ranked: {corrected.reranked}"
+  "{pages}, branches rechecked: {tally.rechecked}, re-ranked: {tally.reranked}"
 }
 
 fn print_view(folder: Path, name: Str, options: ViewOptions) -> Text {

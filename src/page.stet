@@ -21,6 +21,7 @@ pub data Link {
 pub type Kind =
   | tree
   | legacy_tree  // as the first version saved it
+  | leaf
 
 // The hierarchy of the points inside a stretch.
 pub type Branch = empty | stored(Link) | split(Split, Branch, Branch)
@@ -60,6 +61,7 @@ pub fn put_link(edit out: List<u8>, link: Link) {
   match link.kind {
     :tree => out.push(0)
     :legacy_tree => out.push(1)
+    :leaf => out.push(2)
   }
 }
 
@@ -73,6 +75,7 @@ pub fn read_link(edit input: Cursor) -> Link {
   kind: Kind = match input.u8() {
     0 => :tree
     1 => :legacy_tree
+    2 => :leaf
     else => fail Malformed {}
   }
 

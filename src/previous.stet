@@ -3,12 +3,17 @@
 import ./catalog { Line }
 import ./page { Branch, Link }
 import ./ranking { Span, Split, Stretch }
+import ./sheet { Sheet }
 import ./store { Section, Store }
 
-pub type Previous { splits: Map<Span, Split>, pub readonly links: Map<Span, Link> }
+pub type Previous {
+  splits: Map<Span, Split>,  // those in tree pages
+  pub readonly links: Map<Span, Link>,
+  leaves: Map<Span, Frozen<Sheet>>,
+}
 
 pub fn Previous.new(line: Line) -> Previous {
-  var previous = Previous { splits: Map(), links: Map() }
+  var previous = Previous { splits: Map(), links: Map(), leaves: Map() }
   previous.learn(line.whole, Section.of(line).branch)
   previous
 }
@@ -25,17 +30,32 @@ fn Previous.learn(edit self, stretch: Stretch, branch: Branch) {
   }
 }
 
-// Returns none if the stretch wasn't a branch. A branch is a half of the split at one of its own
-// ends, so it's known as soon as both of those have been read.
+pub fn Previous.is_leaf(self, span: Span) -> Bool { @links.get(span)?.kind is some(:leaf) }
+
+// Returns none unless the stretch was a leaf page.
+pub fn Previous.leaf(edit self, edit store: Store, stretch: Stretch) -> Frozen<Sheet>? {
+  span = stretch.span()
+  if @is_leaf(span) and not @leaves.has(span) {
+    @leaves[span] = Frozen.of(store.read_leaf(stretch, @links[span]).sheet())
+  }
+
+  @leaves.get(span)
+}
+
+// Returns none if the stretch wasn't a branch in a tree page. A branch is a half of the split at
+// one of its own ends, so it's known as soon as both of those have been read.
 pub fn Previous.split(edit self, edit store: Store, stretch: Stretch) -> Split? {
-  if not @splits.has(stretch.span()) and @links.get(stretch.span()) is some(link) {
+  if not @splits.has(stretch.span())
+      and @links.get(stretch.span()) is some(link)
+      and link.kind is not :leaf {
     @learn(stretch, store.read_page(stretch, link))
   }
 
   @splits.get(stretch.span())
 }
 
-// Splits a branch for as long as `divides` says to, and returns the pieces in order.
+// Splits a branch for as long as `divides` says to, but not into a leaf, and returns the pieces in
+// order.
 pub fn Previous.pieces(
   edit self,
   edit store: Store,
@@ -44,7 +64,9 @@ pub fn Previous.pieces(
 ) -> List<Stretch> {
   var pieces = List<Stretch>(), pending: List<Stretch> = [whole]
   while pending.pop() is some(stretch) {
-    if stretch.inner_count() > 0 and divides(stretch.span(), @links.get(stretch.span())) {
+    if stretch.inner_count() > 0
+        and divides(stretch.span(), @links.get(stretch.span()))
+        and not @is_leaf(stretch.span()) {
       split = @split(edit store, stretch) else panic("each half of a branch is a branch")
       pending.push(stretch.since(split.vertex))
       pending.push(stretch.until(split.vertex))

@@ -222,8 +222,10 @@ pub fn Search.challenge(stretch: Stretch, holder: Vertex, first: Size, count: Si
   Search { stretch, first, last: first + count - 1, contest: Contest(stretch, holder) }
 }
 
+pub fn nothing_unread() -> Index { panic("the index has all of its points") }
+
 pub fn Search.finish(take self, edit index: Index) -> Split {
-  @finish_reading(edit index, _ => panic("the index has all of its points"))
+  @finish_reading(edit index, _ => nothing_unread())
 }
 
 // `read_part` indexes an unread part that may hold the winner.

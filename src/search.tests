@@ -30,8 +30,8 @@ test "an index gives back any stretch, and knows whether it has a corner" (
   stretch = plain.stretch(line, Int(first) + 1, Int(first) + inside + 2)
   points = line[stretch.first.number - 1..stretch.last.number]
   var index = index_of(line, 2)
-  sheet = index.gather(stretch, _ => panic("it has been read")).sheet
+  sheet = index.gather(stretch, _ => nothing_unread()).sheet
   expect sheet.xs == points.map(point => point.x) and sheet.ys == points.map(point => point.y)
-  expect index.has_corner_inside(stretch.span(), _ => panic("it has been read"))
+  expect index.has_corner_inside(stretch.span(), _ => nothing_unread())
     == points[1..points.size - 1].any(point => point.is_corner)
 }

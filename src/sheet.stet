@@ -1,8 +1,10 @@
 // Consecutive points of a line, kept in columns so that loops over them can use vectors.
 import cpu/simd512
 import ./geometry { Bounds, Coordinate, Point, Shortcut }
+import ./page { Branch }
 import ./ranking { Contest, Span, Split, Stretch, Vertex }
 import ./scan
+import ./store { Damaged }
 
 // A sheet doesn't record corners, so only its two ends may be corners once it's ranked.
 pub data Sheet {
@@ -28,6 +30,13 @@ pub fn choice(count: Size, is_repeated: Bool) -> Choice {
 }
 
 pub fn count_of(choice: Choice) -> Size { Int(choice) % repeated_flag }
+
+// The count in a choice that comes from a page.
+pub fn checked_count(choice: Choice, inner_count: Int) -> Size {
+  count = count_of(choice)
+  if not (1 <= count <= inner_count) { fail Damaged { what: "a split is outside its stretch" } }
+  count
+}
 
 pub fn is_repeated(choice: Choice) -> Bool { choice >= repeated_flag }
 
@@ -101,6 +110,14 @@ pub fn Sheet.choose(self, twig: Twig, from: Size, to: Size, holder: Size? = none
   for at in contenders { contest.enter(@vertex(from + at)) }
 
   choice(contest.leader.vertex.number - stretch.first.number, contest.leader.is_repeated)
+}
+
+pub fn Sheet.branch(self, twig: Twig) -> Branch {
+  if twig.inner_count() == 0 { return :empty }
+
+  choice = @choices[twig.slot]
+  count = checked_count(choice, twig.inner_count())
+  :split(@split(twig, choice), @branch(twig.before(count)), @branch(twig.after(count)))
 }
 
 pub fn Sheet.split(self, twig: Twig, choice: Choice) -> Split {

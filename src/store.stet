@@ -4,10 +4,13 @@
 import crc
 import io
 import ./catalog { Catalog, Line, hole_size }
+import ./grid
 import ./journal { Entry }
+import ./leaf { Leaf }
 import ./legacy
 import ./page { Address, Branch, Link }
 import ./ranking { Split, Stretch }
+import ./sheet { Sheet, count_of }
 import ./space { Extent }
 
 // Pages start on sector boundaries, so that a torn write can't reach a neighbor.
@@ -118,19 +121,32 @@ fn Store.trim(self) {
   if @page_file is some(file) and file.size() > size { file.resize(size) }
 }
 
-// Reads a page as it was when the store was opened, even if it has been freed since.
+// Reads a page as it was when the store was opened, even if it has been freed since. A leaf is much
+// quicker to use as it's saved, by `read_leaf`.
 pub fn Store.read_page(edit self, stretch: Stretch, link: Link) -> Branch {
-  @pages_read += 1
-  if @page_bytes(link.address) is some(saved) {
-    found = match link.kind {
-      :tree => page.decode(stretch, saved)
-      :legacy_tree => legacy.decode_page(stretch, saved)
+  found = match link.kind {
+    :tree => page.decode(stretch, @read_bytes(link.address))
+    :legacy_tree => legacy.decode_page(stretch, @read_bytes(link.address))
+    :leaf => {
+      sheet = @read_leaf(stretch, link).sheet()
+      return sheet.branch(sheet.whole())
     }
-
-    if found is some(branch) { return branch }
   }
 
-  fail Damaged { what: "the page at block {link.address.block} can't be read" }
+  take found else fail unreadable(link.address)
+}
+
+pub fn Store.read_leaf(edit self, stretch: Stretch, link: Link) -> Leaf {
+  Leaf.open(stretch, @read_bytes(link.address)) else fail unreadable(link.address)
+}
+
+fn Store.read_bytes(edit self, address: Address) -> List<u8> {
+  @pages_read += 1
+  @page_bytes(address) else fail unreadable(address)
+}
+
+fn unreadable(address: Address) -> Damaged {
+  Damaged { what: "the page at block {address.block} can't be read" }
 }
 
 // Returns none if the page is cut short, or doesn't match its checksum.
@@ -159,6 +175,18 @@ pub fn Store.write_page(edit self, stretch: Stretch, branch: Branch) -> Link {
   @pages_written += 1
   saved = page.encode(stretch, branch)
   page.link_to(branch, @write_at(@allocate(saved.size), saved))
+}
+
+pub fn Store.write_leaf(edit self, sheet: Sheet) -> Link {
+  @pages_written += 1
+  frame = grid.frame(sheet.xs, sheet.ys)
+  saved = leaf.encode(sheet, frame, more: block_size)
+  Link {
+    address: @write_at(@allocate(saved.size), saved),
+    top: sheet.point(count_of(sheet.choices[0])),
+    bounds: frame.inside,
+    kind: :leaf,
+  }
 }
 
 fn Store.allocate(edit self, size: Size) -> Size {

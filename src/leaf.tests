@@ -1,0 +1,37 @@
+import ./plain
+import ./sieve
+
+fn ranked(points: [Point]) -> Sheet {
+  var sheet = Sheet { xs: points.map(point => point.x), ys: points.map(point => point.y) }
+  sieve.rank_whole(edit sheet)
+  sheet
+}
+
+fn expect_round_trip(points: [Point]) {
+  sheet = ranked(points)
+  saved = encode(sheet, grid.frame(sheet.xs, sheet.ys))
+  stretch = plain.stretch(points, 1, points.size)
+  expect Leaf.open(stretch, saved)?.sheet() == sheet
+  expect Leaf.open(stretch, copy saved[..saved.size - 1]) is none
+}
+
+test "a leaf reads back" (points: [Point; 3], more: List<Point>) {
+  expect_round_trip(points + more)
+}
+
+test "so do the longest steps of each width, on each grid" {
+  count = (1 << (each(1..8) * 8 - 1)) - each(0, 1)
+  step = Int(10).pow(each(0, 6, 9))
+  if count > geometry.max_coordinate / step { return }
+
+  far = count * step
+  expect_round_trip([0, far, 0, -far, step - far].map(x => Point { x: x + 1, y: -x }))
+}
+
+test "a step beyond the grid's edge is reported" {
+  edge = geometry.max_coordinate
+  sheet = ranked([0, 5, 0].map(x => Point { x, y: 0 }))
+  stretch = plain.stretch([Point { x: edge, y: 0 }; 3], 1, 3)
+  leaf = Leaf.open(stretch, encode(sheet, grid.frame(sheet.xs, sheet.ys))) else panic("it fits")
+  expect leaf.sheet() fails Damaged { .. }
+}
