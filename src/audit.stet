@@ -49,7 +49,7 @@ fn check_line(edit store: Store, name: Str, line: Line) -> List<Extent> {
 
 fn all_points(edit store: Store, line: Line) -> List<Point> {
   var points: List<Point> = [line.whole.first.point]
-  view.each_segment(edit store, line, Request {}, segment => points.push(segment.last.point))
+  view.each_run(edit store, line, Request {}, (_, to) => points.append(to.map(each => each.point)))
   points
 }
 

@@ -100,22 +100,24 @@ pub fn Leaf.open(stretch: Stretch, take saved: List<u8>) -> Leaf? {
 }
 
 // Passes `f` the `count` points that follow `point`, which is `skipped` points from the stretch's
-// first, with their positions among them. Returns the last.
+// first, with their positions among them.
 pub inline fn Leaf.each_point(
   self,
   skipped: Size,
   point: Point,
   count: Size,
   f: fn(Size, Coordinate, Coordinate),
-) -> Point {
+) {
   steps = @saved[steps_start(@stretch.inner_count()) + 2 * @width * skipped..]
-  last = if @width == 2 {
+  is_whole = if @width == 2 {
     walk(steps, 2, @grid.step(), point, count, f)
   } else {
     walk(steps, @width, @grid.step(), point, count, f)
   }
 
-  last else fail Damaged { what: "a page has a point that's out of range" }
+  if not is_whole {
+    fail Damaged { what: "a page has a point that's out of range" }
+  }
 }
 
 inline fn walk(
@@ -125,16 +127,16 @@ inline fn walk(
   from: Point,
   count: Size,
   f: fn(Size, Coordinate, Coordinate),
-) -> Point? {
+) -> Bool {
   needed = steps[..2 * width * count + spare_bytes]
   var x = from.x, y = from.y
   for at in 0..count {
-    x = try stepped(x, load_count(needed, 2 * width * at, width), step)
-    y = try stepped(y, load_count(needed, 2 * width * at + width, width), step)
+    x = stepped(x, load_count(needed, 2 * width * at, width), step) else return false
+    y = stepped(y, load_count(needed, 2 * width * at + width, width), step) else return false
     f(at, x, y)
   }
 
-  Point { x, y }
+  true
 }
 
 // The sheet has room for `more` points.
@@ -152,5 +154,5 @@ pub fn Leaf.sheet(self, more: Size = 0) -> Sheet {
 fn Leaf.fill(self, edit xs: [Coordinate], edit ys: [Coordinate]) {
   require xs.size == ys.size
 
-  _ = @each_point(0, @stretch.first.point, xs.size, (at, x, y) => (xs[at], ys[at]) = (x, y))
+  @each_point(0, @stretch.first.point, xs.size, (at, x, y) => (xs[at], ys[at]) = (x, y))
 }

@@ -126,10 +126,7 @@ fn print_view(folder: Path, name: Str, options: ViewOptions) -> Text {
 
   var printer = Printer(options.numbers)
   io.with_stdout(add => {
-    view.each_segment(edit store, line, request, segment => {
-      printer.draw(segment.first, [segment.last], add)
-    })
-
+    view.each_run(edit store, line, request, (from, to) => printer.draw(from, to, add))
     printer.flush(add)
   })
 

@@ -1,7 +1,7 @@
 // Measures distances in floats, many at a time. A float never decides a close case: those go to the
 // exact arithmetic in geometry and ranking.
 import cpu/simd512
-import ./geometry { Coordinate, Shortcut }
+import ./geometry { Bounds, Coordinate, Shortcut, Tolerance }
 
 // A shortcut as the vector (u, v) from its start, with half of its squared length.
 pub data Gauge { x: Coordinate, y: Coordinate, u: F64, v: F64, half: F64 }
@@ -27,6 +27,19 @@ pub inline fn Gauge.deviation(self, x: Coordinate, y: Coordinate) -> F64 {
 // The distance that this is the square of is off by at most (L + the distance) / 2^48.
 pub inline fn Gauge.squared_distance(self, x: Coordinate, y: Coordinate) -> F64 {
   @deviation(x, y) / if @half == 0.0 { 1.0 } else { 2.0 * @half }
+}
+
+// A point whose squared distance is measured as at most `near` is within a tolerance, and one
+// that's measured as above `far` is beyond it. That still holds if they're all rounded to single
+// floats.
+pub data Bracket { near: F64, far: F64 }
+
+// For shortcuts that lie within the bounds.
+pub fn Bracket.new(tolerance: Tolerance, bounds: Bounds) -> Bracket {
+  longest = F64(bounds.east - bounds.west) + F64(bounds.north - bounds.south)
+  error = F64(tolerance) * 1e-6 + longest * 1e-14
+  (near, far) = (F64(tolerance) - error, F64(tolerance) + error)
+  Bracket { near: if near > 0.0 { near * near } else { -1.0 }, far: far * far }
 }
 
 // The positions of the points that may be farthest from the shortcut. There's usually just one.

@@ -1,6 +1,6 @@
 import system { FakeDisk }
 import ./filing { Layout }
-import ./helpers { saved, tiny_pages }
+import ./helpers { saved, small_pages, tiny_pages }
 import ./plain { Peg }
 
 with Fs, Disk, FileInfo, FileControl = FakeDisk.new()
@@ -10,7 +10,15 @@ type Slack = Int where 0 <= it <= 9
 // The segments of a view, and how many pages it read.
 fn look(line: Line, request: Request) -> (List<Stretch>, Size) {
   var store = Store.open("s", :read_only), segments = List<Stretch>()
-  each_segment(edit store, line, request, segment => segments.push(segment))
+  each_run(
+    edit store,
+    line,
+    request,
+    (from, to) => for at, last in to {
+      segments.push(Stretch { first: if at == 0 { from } else { to[at - 1] }, last })
+    },
+  )
+
   (segments, store.pages_read)
 }
 
@@ -31,9 +39,11 @@ test "a view keeps the spec's promises, and is the plain version's" (
   inside: List<Peg>,
   last: Peg,
   tolerance: Slack,
+  is_tiny: Bool,
 ) {
   points = ([first] + inside + [last]).map(peg => peg.point())
-  (segments, _) = look(saved(points, tiny_pages), Request { tolerance })
+  (segments, _) =
+    look(saved(points, if is_tiny { tiny_pages } else { small_pages }), Request { tolerance })
   for number in 1..=points.size { expect_represented(points, number, segments, tolerance) }
   expect segments == plain.simplified(points, tolerance)
 }
@@ -83,9 +93,10 @@ test "a window only drops segments, and loses nothing that's inside it" (
   inside: List<Peg>,
   tolerance: Slack,
   frame: Frame,
+  is_tiny: Bool,
 ) {
   points = ([ends[0]] + inside + [ends[1]]).map(peg => peg.point())
-  (line, window) = (saved(points, tiny_pages), frame.bounds())
+  (line, window) = (saved(points, if is_tiny { tiny_pages } else { small_pages }), frame.bounds())
   (segments, _) = look(line, Request { tolerance, window })
   expect segments == plain.simplified(points, tolerance)
     .filter(each => segments.has(each) or crosses(each, window))
@@ -111,4 +122,30 @@ test "an exact extract of a small window reads few pages" {
   points = plain.wander(1, 30_000)
   (segments, pages) = look(saved(points, Layout {}), Request { window: points[20_000].bounds() })
   expect segments.size >= 2 and pages <= 4
+}
+
+test "views of long leaves are the plain version's, with or without a window" (
+  seed: u64,
+  tolerance: Slack,
+  middle: u8,
+) {
+  points = plain.wander(seed, 600)
+  line = saved(points, Layout {})
+  segments = plain.simplified(points, tolerance)
+  expect look(line, Request { tolerance }).0 == segments
+
+  point = points[middle]
+  window = Bounds { west: point.x - 90, south: point.y - 6, east: point.x + 90, north: point.y + 6 }
+  found = look(line, Request { tolerance, window }).0
+  expect found
+    == segments.filter(each => crosses(each, window) or (tolerance > 0 and found.has(each)))
+}
+
+test "the last digit of a tolerance counts inside a leaf" {
+  step = each(1, 1_000_000, geometry.max_coordinate / 40)
+  var points = [(-20, -15), (-3, 4), (20, 15)].map(((x, y)) => Point { x: x * step, y: y * step })
+  points.extend([Point { x: 40 * step, y: -40 * step }; 600])
+  line = saved(points, Layout {})
+  expect look(line, Request { tolerance: 5 * step }).0.size == 2
+  expect look(line, Request { tolerance: 5 * step - 1 }).0.size == 3
 }
