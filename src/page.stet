@@ -4,6 +4,7 @@
 import cursor { Cursor }
 import leb128
 import ./geometry { Bounds, Coordinate, Point }
+import ./outline { Outlines }
 import ./ranking { Split, Stretch, Vertex }
 import ./wire { Malformed }
 
@@ -21,7 +22,7 @@ pub data Link {
 pub type Kind =
   | tree
   | legacy_tree  // as the first version saved it
-  | leaf
+  | leaf(Outlines)
 
 // The hierarchy of the points inside a stretch.
 pub type Branch = empty | stored(Link) | split(Split, Branch, Branch)
@@ -61,7 +62,10 @@ pub fn put_link(edit out: List<u8>, link: Link) {
   match link.kind {
     :tree => out.push(0)
     :legacy_tree => out.push(1)
-    :leaf => out.push(2)
+    :leaf(outlines) => {
+      out.push(2)
+      outlines.put(edit out)
+    }
   }
 }
 
@@ -75,7 +79,7 @@ pub fn read_link(edit input: Cursor) -> Link {
   kind: Kind = match input.u8() {
     0 => :tree
     1 => :legacy_tree
-    2 => :leaf
+    2 => :leaf(outline.read(edit input))
     else => fail Malformed {}
   }
 

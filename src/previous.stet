@@ -30,7 +30,7 @@ fn Previous.learn(edit self, stretch: Stretch, branch: Branch) {
   }
 }
 
-pub fn Previous.is_leaf(self, span: Span) -> Bool { @links.get(span)?.kind is some(:leaf) }
+pub fn Previous.is_leaf(self, span: Span) -> Bool { @links.get(span)?.kind is some(:leaf(_)) }
 
 // Returns none unless the stretch was a leaf page.
 pub fn Previous.leaf(edit self, edit store: Store, stretch: Stretch) -> Frozen<Sheet>? {
@@ -47,7 +47,7 @@ pub fn Previous.leaf(edit self, edit store: Store, stretch: Stretch) -> Frozen<S
 pub fn Previous.split(edit self, edit store: Store, stretch: Stretch) -> Split? {
   if not @splits.has(stretch.span())
       and @links.get(stretch.span()) is some(link)
-      and link.kind is not :leaf {
+      and link.kind is not :leaf(_) {
     @learn(stretch, store.read_page(stretch, link))
   }
 

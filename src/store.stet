@@ -8,6 +8,7 @@ import ./grid
 import ./journal { Entry }
 import ./leaf { Leaf }
 import ./legacy
+import ./outline { Outlines }
 import ./page { Address, Branch, Link }
 import ./ranking { Split, Stretch }
 import ./sheet { Sheet, count_of }
@@ -127,7 +128,7 @@ pub fn Store.read_page(edit self, stretch: Stretch, link: Link) -> Branch {
   found = match link.kind {
     :tree => page.decode(stretch, @read_bytes(link.address))
     :legacy_tree => legacy.decode_page(stretch, @read_bytes(link.address))
-    :leaf => {
+    :leaf(_) => {
       sheet = @read_leaf(stretch, link).sheet()
       return sheet.branch(sheet.whole())
     }
@@ -138,6 +139,25 @@ pub fn Store.read_page(edit self, stretch: Stretch, link: Link) -> Branch {
 
 pub fn Store.read_leaf(edit self, stretch: Stretch, link: Link) -> Leaf {
   Leaf.open(stretch, @read_bytes(link.address)) else fail unreadable(link.address)
+}
+
+// Reads only one of the outlines at the end of a leaf page.
+pub fn Store.read_outline(
+  edit self,
+  address: Address,
+  outlines: Outlines,
+  level: Size,
+) -> List<u8> {
+  @pages_read += 1
+  start = address.size - outlines.distance_from_end(level)
+  if start >= 0
+      and @page_file is some(file)
+      and file.read_exact(address.block * block_size + start, outlines.size(level)) is some(saved)
+      and crc.crc32c(0, saved) == outlines.levels[level].checksum {
+    return saved
+  }
+
+  fail unreadable(address)
 }
 
 fn Store.read_bytes(edit self, address: Address) -> List<u8> {
@@ -180,12 +200,13 @@ pub fn Store.write_page(edit self, stretch: Stretch, branch: Branch) -> Link {
 pub fn Store.write_leaf(edit self, sheet: Sheet) -> Link {
   @pages_written += 1
   frame = grid.frame(sheet.xs, sheet.ys)
-  saved = leaf.encode(sheet, frame, more: block_size)
+  var saved = leaf.encode(sheet, frame, more: outline.room(sheet, frame) + block_size)
+  outlines = outline.append(edit saved, sheet, frame)
   Link {
     address: @write_at(@allocate(saved.size), saved),
     top: sheet.point(count_of(sheet.choices[0])),
     bounds: frame.inside,
-    kind: :leaf,
+    kind: :leaf(outlines),
   }
 }
 

@@ -40,7 +40,7 @@ pub fn each_run<E>(
   request: Request,
   draw: fn(Vertex, [Vertex]) fails E | Damaged | io.Error,
 ) {
-  var pending: List<Section> = [Section.of(line)]
+  var pending: List<Section> = [Section.of(line)], kept = List<Vertex>()
   while pending.pop() is some(section) {
     (stretch, top) = (section.stretch, section.branch.top())
     if request.window is some(window) and not bounds_of(section).meets(window) { continue }
@@ -49,13 +49,29 @@ pub fn each_run<E>(
       if not (request.window is some(window) and passes_by(stretch.shortcut(), top, window)) {
         draw(stretch.first, [stretch.last])
       }
-    } else if section.branch is :stored(link) and link.kind is :leaf {
+    } else if section.branch is :stored(link) and link.kind is :leaf(outlines) {
       if request.tolerance == 0 {
         draw_survey(store.read_leaf(stretch, link), request.window, draw)
-      } else {
-        bracket = Bracket(request.tolerance, bounds_of(section))
-        draw_simplified(store.read_leaf(stretch, link), request, bracket, draw)
+        continue
       }
+
+      bracket = Bracket(request.tolerance, bounds_of(section))
+      if request.window is none and outlines.level_for(bracket) is some(level) {
+        var from_page = List<u8>()
+        if level > 0 {
+          from_page = store.read_outline(link.address, outlines, level)
+        }
+
+        kept.clear()
+        saved = if level > 0 { from_page[..] } else { outlines.first[..] }
+        if outlines.select(level, saved, stretch, bracket, edit kept) {
+          kept.push(stretch.last)
+          draw(stretch.first, kept)
+          continue
+        }
+      }
+
+      draw_simplified(store.read_leaf(stretch, link), request, bracket, draw)
     } else {
       halves = store.divide(section)
       pending.push(halves.after)

@@ -62,7 +62,7 @@ test "an overview of a long line reads few pages" {
   line = saved(points, Layout {})
   (segments, pages) = look(line, Request { tolerance: 60 })
   expect segments.size > 10 and pages == 1
-  expect look(line, Request {}).1 > 100
+  expect look(line, Request {}).1 > points.size / Layout {}.leaf_points
 }
 
 data Frame { west: plain.Small, south: plain.Small, width: Slack, height: Slack }
