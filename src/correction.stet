@@ -1,6 +1,9 @@
-// Replaces a stretch of a stored line. The line is filed again from the top, as in an import, but
-// each split comes from the old hierarchy wherever that still holds, and whole pages are kept.
+// Replaces a stretch of a stored line. Usually the change is confined to one leaf, which is mended
+// by itself. Otherwise the lowest page that confines it is filed again from the top, as in an
+// import, but each split comes from the old hierarchy wherever that still holds, and whole pages
+// are kept.
 import ./catalog { Line }
+import ./descent { Stop }
 import ./filing { Layout, Ranker }
 import ./geometry { Point }
 import ./mending { Former, Tally }
@@ -25,38 +28,127 @@ pub fn replace_span(
   require 1 <= span.first <= span.last <= line.size(), points.size > 0
   require size_after(line, span, points) >= 2
 
-  var previous = Previous(line)
-  change = splice.between(span.first, old_points(edit store, edit previous, line, span), points)
+  growth = size_after(line, span, points) - line.size()
+  var tally = Tally {}, stops = List<Stop>()
+  if line.root is some(root) and 1 < span.first and span.last < line.size() {
+    stops =
+      descent.descend(edit store, line.whole, root, span, points, layout.run_points, edit tally)
+  }
 
+  // A leaf that can't stay one is filed again with the page above it.
+  if stops.last() is some(stop)
+      and stop.link.kind is :leaf(_)
+      and (stop.stretch.inner_count() + growth > layout.leaf_points
+        or points.any(point => point.is_corner)) {
+    _ = stops.pop()
+  }
+
+  whole = whole_after(line.whole, span, points)
+  revision = line.revision + 1
+  lowest = stops.pop() else {
+    previous = Previous(line.whole, line.root)
+    root = refile(edit store, previous, line.whole, span, points, layout, edit tally)
+    return Corrected { line: Line { whole, root, revision }, tally }
+  }
+
+  var link = if lowest.link.kind is :leaf(_) {
+    mend_leaf(edit store, lowest, span, points, edit tally)
+  } else {
+    var previous = Previous(lowest.stretch, lowest.link)
+    previous.learn(lowest.stretch, lowest.branch)
+    refile(edit store, previous, lowest.stretch, span, points, layout, edit tally)
+      else panic("the new points are inside the stretch")
+  }
+
+  if link.address == lowest.link.address {
+    return Corrected { line: Line { ..line, revision }, tally }
+  }
+
+  var below = lowest.stretch.span()
+  while stops.pop() is some(above) {
+    Stop { stretch, link: replaced, branch: page } = take above
+    var branch = take page
+    descent.relink(edit branch, below, link, growth)
+    store.free_page(replaced.address)
+    link = store.write_page(whole_after(stretch, span, points), branch)
+    below = stretch.span()
+  }
+
+  Corrected { line: Line { whole, root: link, revision }, tally }
+}
+
+fn mend_leaf(
+  edit store: Store,
+  stop: Stop,
+  span: Span,
+  points: [Point],
+  edit tally: Tally,
+) -> Link {
+  var sheet = store.read_leaf(stop.stretch, stop.link).sheet(more: points.size)
+  had = List.filled_by(span.last - span.first + 1, at => sheet.point(span.first - sheet.first + at))
+  change = splice.between(span.first, had, points)
+  if change.removed + change.added == 0 { return stop.link }
+
+  (from, added) = (change.start - sheet.first, points[change.start - span.first..][..change.added])
+  sheet.xs.replace_range(from, from + change.removed, added.map(point => point.x))
+  sheet.ys.replace_range(from, from + change.removed, added.map(point => point.y))
+  choices = sheet.choices.take()
+  mending.rank(edit sheet, change, [Former { first: sheet.first, choices }], edit tally)
+  store.free_page(stop.link.address)
+  store.write_leaf(sheet)
+}
+
+// Returns the new link for `whole`, which is an old stretch that has the span.
+fn refile(
+  edit store: Store,
+  take previous: Previous,
+  whole: Stretch,
+  span: Span,
+  points: [Point],
+  layout: Layout,
+  edit tally: Tally,
+) -> Link? {
+  change = splice.between(span.first, old_points(edit store, edit previous, whole, span), points)
   var survivors = Survivors { previous, splice: change, run_points: layout.run_points }
   index =
-    survivors.index_line(edit store, line, points[change.start - span.first..][..change.added])
-  var ranker = Reranker { survivors, index }
-  whole = whole_after(line, span, points)
-  root = filing.file(edit store, edit ranker, whole, layout)
-  ranker.free_displaced_pages(edit store, line)
-  Corrected { line: Line { whole, root, revision: line.revision + 1 }, tally: ranker.tally }
+    survivors.index_whole(edit store, whole, points[change.start - span.first..][..change.added])
+  var ranker = Reranker { survivors, index, tally }
+  link = filing.file(edit store, edit ranker, whole_after(whole, span, points), layout)
+  ranker.free_displaced_pages(edit store, whole)
+  tally = ranker.tally
+  link
 }
 
 pub fn size_after(line: Line, span: Span, points: [Point]) -> Int {
   line.size() - (span.last - span.first + 1) + points.size
 }
 
-fn whole_after(line: Line, span: Span, points: [Point]) -> Stretch {
-  first = if span.first == 1 { points[0] } else { line.whole.first.point }
-  last = if span.last == line.size() { points[points.size - 1] } else { line.whole.last.point }
+// What becomes of an old stretch that has the span.
+fn whole_after(whole: Stretch, span: Span, points: [Point]) -> Stretch {
+  (first, last) = (whole.first, whole.last)
   Stretch {
-    first: Vertex { number: 1, point: first },
-    last: Vertex { number: size_after(line, span, points), point: last },
+    first: Vertex {
+      ..first,
+      point: if span.first == first.number { points[0] } else { first.point },
+    },
+    last: Vertex {
+      number: last.number - (span.last - span.first + 1) + points.size,
+      point: if span.last == last.number { points[points.size - 1] } else { last.point },
+    },
   }
 }
 
 // This reads every page that a change to these points could touch.
-fn old_points(edit store: Store, edit previous: Previous, line: Line, span: Span) -> List<Point> {
-  var points: List<Point> = if span.first == 1 { [line.whole.first.point] } else { [] }
+fn old_points(
+  edit store: Store,
+  edit previous: Previous,
+  whole: Stretch,
+  span: Span,
+) -> List<Point> {
+  var points: List<Point> = if span.first == whole.first.number { [whole.first.point] } else { [] }
   for piece in previous.pieces(
     edit store,
-    line.whole,
+    whole,
     (each, _) => each.first <= span.last and each.last >= span.first,
   ) {
     (first, last) = (max(piece.first.number + 1, span.first), min(piece.last.number - 1, span.last))
@@ -73,11 +165,11 @@ fn old_points(edit store: Store, edit previous: Previous, line: Line, span: Span
 // The old points that stay in the line. They're indexed by their new numbers.
 type Survivors { previous: Previous, splice: Splice, run_points: Size }
 
-fn Survivors.index_line(edit self, edit store: Store, line: Line, added: [Point]) -> Index {
+fn Survivors.index_whole(edit self, edit store: Store, whole: Stretch, added: [Point]) -> Index {
   var parts = Parts(@run_points)
-  @add_vertex(edit parts, line.whole.first)
-  @add_inside(edit store, edit parts, line.whole, line.size())
-  @add_vertex(edit parts, line.whole.last)
+  @add_vertex(edit parts, whole.first)
+  @add_inside(edit store, edit parts, whole, whole.inner_count() + 1)
+  @add_vertex(edit parts, whole.last)
   parts.add_points(@splice.start, added)
   parts.finish()
 }
@@ -136,9 +228,9 @@ fn Survivors.add_vertex(self, edit parts: Parts, vertex: Vertex) {
 
 type Reranker {
   survivors: Survivors,
-  index: Index,             // of the corrected line
+  index: Index,             // of the corrected stretch
   kept: Set<Span> = Set(),  // the old stretches whose pages are linked to again
-  tally: Tally = Tally {},
+  tally: Tally,
 }
 
 Reranker is Ranker {
@@ -194,9 +286,9 @@ fn Reranker.run_search(edit self, edit store: Store, take search: Search) -> Spl
 }
 
 // Frees the old pages that aren't linked to again.
-fn Reranker.free_displaced_pages(edit self, edit store: Store, line: Line) {
+fn Reranker.free_displaced_pages(edit self, edit store: Store, whole: Stretch) {
   var displaced = List<Address>()
-  _ = @survivors.previous.pieces(edit store, line.whole, (span, page) => {
+  _ = @survivors.previous.pieces(edit store, whole, (span, page) => {
     if @kept.has(span) { return false }
     if page is some(link) { displaced.push(link.address) }
     true

@@ -1,10 +1,9 @@
 // The hierarchy that a line had before a correction. It's read a page at a time, as it's needed,
 // and remembered by stretch.
-import ./catalog { Line }
 import ./page { Branch, Link }
 import ./ranking { Span, Split, Stretch }
 import ./sheet { Sheet }
-import ./store { Section, Store }
+import ./store { Store }
 
 pub type Previous {
   splits: Map<Span, Split>,  // those in tree pages
@@ -12,13 +11,14 @@ pub type Previous {
   leaves: Map<Span, Frozen<Sheet>>,
 }
 
-pub fn Previous.new(line: Line) -> Previous {
-  var previous = Previous { splits: Map(), links: Map(), leaves: Map() }
-  previous.learn(line.whole, Section.of(line).branch)
-  previous
+pub fn Previous.new(whole: Stretch, root: Link?) -> Previous {
+  var links = Map<Span, Link>()
+  if root is some(link) { links[whole.span()] = link }
+  Previous { splits: Map(), links, leaves: Map() }
 }
 
-fn Previous.learn(edit self, stretch: Stretch, branch: Branch) {
+// Takes in a page that has been read.
+pub fn Previous.learn(edit self, stretch: Stretch, branch: Branch) {
   match branch {
     :empty => {}
     :stored(link) => @links[stretch.span()] = link
