@@ -1,4 +1,5 @@
 import system { FakeDisk }
+import ./helpers
 import ./page { Branch, Link }
 import ./plain
 import ./ranking { Split, Vertex }
@@ -14,7 +15,7 @@ const hill: List<Point> = [
 
 fn store_with_hill() -> Store {
   var store = Store.open("s", :create)
-  line = filing.file_new_line(edit store, hill)
+  line = helpers.file_new_line(edit store, hill)
   store.set_line("hill", line)
   store.commit()
   Store.open("s", :update)

@@ -2,13 +2,9 @@
 // fits. A longer one gets an upper page, with its most important splits, and what's left of it is
 // filed in the pages below.
 import io
-import ./catalog { Line }
-import ./geometry { Point }
 import ./page { Branch, Link }
-import ./ranking { Span, Split, Stretch, Vertex }
-import ./search { Index, Search }
+import ./ranking { Span, Split, Stretch }
 import ./sheet { Sheet }
-import ./sieve
 import ./store { Damaged, Store }
 
 // Tests use smaller numbers, to get many pages from a few points.
@@ -28,36 +24,6 @@ pub trait Ranker {
 
   // Returns the stretch's points, ranked, unless there's a corner inside it.
   sheet(edit self, edit store: Store, stretch: Stretch) -> Sheet? fails Damaged | io.Error
-}
-
-type FreshRanker { index: Index }
-
-FreshRanker is Ranker {
-  fn split(edit self, edit _store: Store, stretch: Stretch) -> Split {
-    Search(stretch).finish(edit @index)
-  }
-
-  fn keep_page(edit self, _stretch: Stretch) -> Link? { none }
-
-  fn sheet(edit self, edit _store: Store, stretch: Stretch) -> Sheet? {
-    if @index.has_corner_inside(stretch.span(), _ => search.nothing_unread()) { return none }
-
-    var gathered = @index.gather(stretch, _ => search.nothing_unread())
-    sieve.rank_whole(edit gathered.sheet)
-    take gathered.sheet
-  }
-}
-
-pub fn file_new_line(edit store: Store, points: [Point], layout: Layout = Layout {}) -> Line {
-  require points.size >= 2
-
-  whole = Stretch {
-    first: Vertex { number: 1, point: points[0] },
-    last: Vertex { number: points.size, point: points[points.size - 1] },
-  }
-
-  var ranker = FreshRanker { index: search.index_of(points, layout.run_points) }
-  Line { whole, root: file(edit store, edit ranker, whole, layout), revision: 1 }
 }
 
 // Writes a stretch's pages, and returns the link to the top one.

@@ -1,4 +1,5 @@
 import system { FakeDisk }
+import ./geometry { Point }
 import ./helpers { saved, small_pages, stored_splits, tiny_pages }
 import ./plain { Peg }
 

@@ -1,7 +1,9 @@
 import ./catalog { Line }
 import ./filing { Layout }
 import ./geometry { Point }
+import ./intake { Intake }
 import ./ranking { Split }
+import ./sheet { Sheet }
 import ./store { Section, Store }
 
 pub const tiny_pages: Layout = Layout {
@@ -18,10 +20,24 @@ pub const small_pages: Layout = Layout {
   run_points: 2,
 }
 
+pub fn file_new_line(edit store: Store, points: [Point], layout: Layout = Layout {}) -> Line {
+  var intake = Intake(layout), sheet = Sheet {}
+  for point in points {
+    sheet.push(point)
+    if point.is_corner {
+      intake.end_leg(edit sheet, at_corner: true)
+      if point.x % 2 == 0 { intake.file_waiting(edit store, edit sheet) }
+    }
+  }
+
+  intake.end_leg(edit sheet, at_corner: false)
+  intake.finish(edit store)
+}
+
 // Files a line in the store "s".
 pub fn saved(points: [Point], layout: Layout) -> Line {
   var store = Store.open("s", :create)
-  line = filing.file_new_line(edit store, points, layout)
+  line = file_new_line(edit store, points, layout)
   store.set_line("line", line)
   store.commit()
   line

@@ -5,12 +5,13 @@ import system
 import ./audit
 import ./catalog { Line }
 import ./correction
-import ./filing
-import ./geometry { Bounds, Point }
+import ./geometry { Bounds }
+import ./intake { Intake }
 import ./notation { Position }
 import ./printing { Printer }
 import ./ranking { Span }
 import ./reading
+import ./sheet { Sheet }
 import ./store { Section, Store }
 import ./view { Request }
 
@@ -71,8 +72,8 @@ data Refused { why: Text }
 
 const too_short = "a line needs at least two points"
 
-// Input is read before the store is locked, since it may be piped from a view of the same store.
-fn read_points(file: Path?) -> List<Point> { reading.read_list(io.reader_or_stdin(file)) }
+// An import holds no more than this many points of finished legs, if it's free to file them.
+const most_waiting_points = 1 << 15
 
 fn find_line(store: Store, name: Str) -> Line {
   store.catalog.lines.get(name) else fail Refused { why: "there's no line named {name}" }
@@ -80,21 +81,45 @@ fn find_line(store: Store, name: Str) -> Line {
 
 // Each command returns what `--stats` prints.
 fn import_line(folder: Path, name: Str, file: Path?) -> Text {
-  points = read_points(file)
-  if points.size < 2 { fail Refused { why: too_short } }
+  input = io.reader_or_stdin(file)
 
-  var store = Store.open(folder, :create)
-  if store.catalog.lines.has(name) { fail Refused { why: "there's already a line named {name}" } }
+  // A pipe may come from a view of the same store, so it's read before the store is locked.
+  var may_lock = input.size() is not none, opened: Store? = none
+  var intake = Intake(), sheet = Sheet {}
+  reading.read_points(input, edit sheet, (edit leg) => {
+    intake.end_leg(edit leg, at_corner: true)
+    if may_lock and intake.waiting_points > most_waiting_points {
+      // If this fails it's tried again at the end, since a mistake in the rows is reported first.
+      may_lock = false
+      opened = open_for_import(folder, name) catch _ { return }
+    }
 
-  line = filing.file_new_line(edit store, points)
+    if edit opened is some(store) { intake.file_waiting(edit store, edit leg) }
+  }) catch failure {
+    if opened.take() is some(store) { store.abandon() }
+    fail failure
+  }
+
+  intake.end_leg(edit sheet, at_corner: false)
+  if intake.size() < 2 { fail Refused { why: too_short } }
+
+  var store = take opened else open_for_import(folder, name)
+  line = intake.finish(edit store)
   store.set_line(name, line)
   work = page_counts(store)
   store.commit()
   work
 }
 
+fn open_for_import(folder: Path, name: Str) -> Store {
+  store = Store.open(folder, :create)
+  if store.catalog.lines.has(name) { fail Refused { why: "there's already a line named {name}" } }
+  store
+}
+
 fn correct_line(folder: Path, name: Str, file: Path?, options: ReplaceOptions) -> Text {
-  points = read_points(file)
+  // The points are read before the store is locked, since they may be piped from a view of it.
+  points = reading.read_list(io.reader_or_stdin(file))
   if points.is_empty() {
     fail Refused { why: "a replacement needs at least one point" }
   }

@@ -201,3 +201,29 @@ test "whatever fails, the first change to such a store is whole or absent" with 
     ])
   })
 }
+
+// Long enough that an import from a file locks the store before it has read every row.
+fn long_line() -> Text {
+  (List.filled_by(300, i => "{i} {i * i}\n").join("") + "0 0 corner\n").repeat(112)
+}
+
+test "a mistake late in a long file is refused first, and changes nothing" with scenarios {
+  set_time_limit(120s)
+  with_creek(() => {
+    pages = scenarios.read_file_bytes("s/pages")
+    scenarios.write_file("long.txt", long_line() + "x\n")
+    for place in ["s long", "s creek", "new long"] {
+      expect run_command("import {place} long.txt")
+        == failed(1, "row 33713: expected X Y, or X Y corner")
+    }
+
+    expect scenarios.read_file_bytes("s/pages") == pages
+    expect run_command("list new") == failed(1, "there's no store in that folder")
+
+    scenarios.write_file("long.txt", long_line())
+    expect run_command("import s creek long.txt") == failed(1, "there's already a line named creek")
+    expect run_command("import new long long.txt") == CommandResult {}
+    expect run_command("view new long") == printed(long_line())
+    expect run_command("check new") == printed("ok\n")
+  })
+}

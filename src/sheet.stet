@@ -63,6 +63,14 @@ pub fn Sheet.starting(first: Vertex, size: Size) -> Sheet {
   sheet
 }
 
+// Leaves just one point, and keeps the room.
+pub fn Sheet.restart(edit self, first: Vertex) {
+  @first = first.number
+  @xs.clear()
+  @ys.clear()
+  @push(first.point)
+}
+
 pub fn Sheet.size(self) -> Size { @xs.size }
 
 pub fn Sheet.whole(self) -> Twig { Twig { start: 0, end: @size() - 1, slot: 0 } }

@@ -46,6 +46,7 @@ pub type Store {
   journaled: Map<Size, List<u8>> = Map(),  // the pages in such a store's journal
   entry: Entry = Entry {},
   pub readonly catalog: Catalog = Catalog {},
+  committed_end: Size = 0,   // of the blocks that the committed catalog has
   freed: List<Extent> = [],  // blocks that are needed until the commit
   batch: List<u8> = [],      // pages that are yet to be written
   batch_block: Size = 0,
@@ -64,6 +65,7 @@ pub fn Store.open(folder: Path, access: Access) -> Store {
 
   var store = Store { folder, _lock: lock, page_file: none }
   store.load(access)
+  store.committed_end = store.catalog.space.end
 
   // A change that was cut off may have left blocks that a failed sync has spoiled for good.
   if access is not :read_only { store.trim() }
@@ -118,7 +120,7 @@ fn Store.start_journal(edit self) {
 
 // Cuts off the free blocks at the end of the page file.
 fn Store.trim(self) {
-  size = @catalog.space.end * block_size
+  size = @committed_end * block_size
   if @page_file is some(file) and file.size() > size { file.resize(size) }
 }
 
@@ -259,12 +261,18 @@ pub fn Store.commit(take self) {
   @entry = Entry { number: @entry.number + 1, catalog: @save_pages() }
   file = @journal_file else return @start_journal()
   journal.add(file, @entry)
+  @committed_end = @catalog.space.end
   {
     journal.seal(file, @entry)
     @trim()
   } catch e {
     Log.line("boundary: the change is saved, but the store isn't tidied yet: {e}")
   }
+}
+
+// Gives up a change. Any room that this can't give back is left to the next writer.
+pub fn Store.abandon(take self) {
+  @trim() catch _ {}
 }
 
 // Adds the catalog to the change's pages, and syncs them all. Returns where the catalog is.
