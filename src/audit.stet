@@ -1,56 +1,148 @@
 // Checks a whole store: every page, every split and the use of every block.
 import ./catalog { Line }
 import ./filing { Layout }
-import ./geometry { Point }
-import ./page
-import ./search { Search }
+import ./grid
+import ./outline
+import ./page { Link }
+import ./ranking { Stretch, Vertex }
+import ./search { Index, Parts, Search }
+import ./sheet { Sheet, checked_count, count_of }
+import ./sieve
 import ./space { Extent }
 import ./store { Damaged, Section, Store, extent }
-import ./view { Request }
 
 pub fn check_store(edit store: Store) {
   catalog = copy store.catalog
   var extents = store.other_extents()
-  for name, line in catalog.lines { extents.append(check_line(edit store, name, line)) }
+  for name, line in catalog.lines {
+    var audit = Audit { name }
+    audit.check_line(edit store, line)
+    extents.append(take audit.extents)
+  }
 
   if not tile(extents, catalog.space.end) {
     fail Damaged { what: "a block is lost, or used twice" }
   }
 }
 
-// Compares the stored hierarchy with the splits that an import would choose. Returns where the
-// line's pages are.
-fn check_line(edit store: Store, name: Str, line: Line) -> List<Extent> {
-  var index = search.index_of(all_points(edit store, line), Layout {}.run_points)
-  var extents = List<Extent>(), pending: List<Section> = [Section.of(line)]
-  while pending.pop() is some(section) {
-    stretch = section.stretch
-    if section.branch is :stored(link) {
-      branch = store.read_page(stretch, link)
-      if page.link_to(branch, link.address, link.kind) != link {
-        fail Damaged { what: "a link in {name} doesn't match its page" }
-      }
+// Compares a line's stored hierarchy with the splits that an import would choose, and notes where
+// its pages are. It holds the corners, and the points of one leg between them at a time.
+type Audit { name: Str, extents: List<Extent> = [] }
 
-      extents.push(extent(link.address))
-      pending.push(Section { stretch, branch })
-    } else if section.branch is not :empty {
-      halves = store.divide(section)
-      if halves.split != Search(stretch).finish(edit index) {
-        fail Damaged { what: "point {halves.split.vertex.number} of {name} is ranked wrongly" }
-      }
+fn Audit.check_line(edit self, edit store: Store, line: Line) {
+  var corners = List<Vertex>(), pending: List<Section> = [Section.of(line)]
+  while pending.pop() is some(section) {
+    top = section.branch.top() else continue
+    if not top.is_corner {
+      @check_leg(edit store, section)
+      continue
+    }
+
+    halves = store.divide(@opened(edit store, section))
+    corners.push(halves.split.vertex)
+    pending.push(halves.after)
+    pending.push(halves.before)
+  }
+
+  if corners.is_empty() { return }
+
+  var parts = Parts(Layout {}.run_points)
+  corners.sort_by_int(corner => corner.number)
+  parts.add_vertices(corners)
+  @check_splits(edit store, Section.of(line), parts.finish(), of_corners: true)
+}
+
+fn Audit.check_leg(edit self, edit store: Store, leg: Section) {
+  if leg.branch is :stored(link) and link.kind is :leaf(_) {
+    _ = @check_leaf(edit store, leg.stretch, link)
+    return
+  }
+
+  var sheet = Sheet.starting(leg.stretch.first, 1), pending: List<Section> = [leg]
+  while pending.pop() is some(section) {
+    if section.branch is :empty {
+      sheet.push(section.stretch.last.point)
+    } else if section.branch is :stored(link) and link.kind is :leaf(_) {
+      leaf = @check_leaf(edit store, section.stretch, link)
+      sheet.extend(leaf, 1, leaf.size())
+    } else {
+      halves = store.divide(@opened(edit store, section))
+      if halves.split.vertex.point.is_corner { fail @ranked_wrongly(halves.split.vertex.number) }
 
       pending.push(halves.after)
       pending.push(halves.before)
     }
   }
 
-  extents
+  var parts = Parts(Layout {}.run_points)
+  end = sheet.size() - 1
+  parts.add_run(leg.stretch.first.number + 1, Frozen.of(sheet), 1, end)
+  @check_splits(edit store, leg, parts.finish(), of_corners: false)
 }
 
-fn all_points(edit store: Store, line: Line) -> List<Point> {
-  var points: List<Point> = [line.whole.first.point]
-  view.each_run(edit store, line, Request {}, (_, to) => points.append(to.map(each => each.point)))
-  points
+// Reads and checks any page that the section links to.
+fn Audit.opened(edit self, edit store: Store, take section: Section) -> Section {
+  :stored(link) = section.branch else return section
+  branch = store.read_page(section.stretch, link)
+  if page.link_to(branch, link.address, link.kind) != link { fail @wrong_link() }
+
+  @extents.push(extent(link.address))
+  Section { stretch: section.stretch, branch }
+}
+
+// Checks the splits in tree pages that are at corners, or those that aren't.
+fn Audit.check_splits(self, edit store: Store, top: Section, take index: Index, of_corners: Bool) {
+  var pending: List<Section> = [top]
+  while pending.pop() is some(section) {
+    if section.branch.top()?.is_corner != of_corners { continue }
+    if section.branch is :stored(link) and link.kind is :leaf(_) { continue }
+
+    stretch = section.stretch
+    halves = store.divide(section)
+    if halves.split != Search(stretch).finish(edit index) {
+      fail @ranked_wrongly(halves.split.vertex.number)
+    }
+
+    pending.push(halves.after)
+    pending.push(halves.before)
+  }
+}
+
+fn Audit.check_leaf(edit self, edit store: Store, stretch: Stretch, link: Link) -> Sheet {
+  leaf = store.read_leaf(stretch, link)
+  var sheet = leaf.sheet()
+  stored = sheet.choices.take()
+  sieve.rank_whole(edit sheet)
+  if stored != sheet.choices {
+    // The two agree on every split before this one, and so on its stretch.
+    slot = stored.common_prefix(sheet.choices).size
+    var twig = sheet.whole()
+    while twig.slot != slot {
+      count = count_of(stored[twig.slot])
+      twig = if slot < twig.slot + count { twig.before(count) } else { twig.after(count) }
+    }
+
+    fail @ranked_wrongly(sheet.first + twig.start + checked_count(stored[slot], twig.inner_count()))
+  }
+
+  var ending = List<u8>()
+  frame = grid.frame(sheet.xs, sheet.ys)
+  outlines = outline.append(edit ending, sheet, frame)
+  if link != page.link_to_leaf(sheet, frame, outlines, link.address)
+      or not leaf.saved.ends_with(ending) {
+    fail @wrong_link()
+  }
+
+  @extents.push(extent(link.address))
+  sheet
+}
+
+fn Audit.ranked_wrongly(self, number: Size) -> Damaged {
+  Damaged { what: "point {number} of {@name} is ranked wrongly" }
+}
+
+fn Audit.wrong_link(self) -> Damaged {
+  Damaged { what: "a link in {@name} doesn't match its page" }
 }
 
 // Whether the extents cover each block below `end` exactly once.

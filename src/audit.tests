@@ -1,8 +1,9 @@
 import system { FakeDisk }
+import ./geometry { Point }
 import ./helpers
-import ./page { Branch, Link }
+import ./page { Branch }
 import ./plain
-import ./ranking { Split, Vertex }
+import ./ranking { Split }
 
 with Fs, Disk, FileInfo, FileControl = FakeDisk.new()
 
@@ -34,6 +35,57 @@ test "a split that isn't the farthest point is found" {
 
   var reopened = Store.open("s", :read_only)
   expect check_store(edit reopened) fails Damaged { what: "point 2 of hill is ranked wrongly" }
+}
+
+fn expect_damage(take store: Store, line: Line, what: Str) {
+  store.set_line("hill", line)
+  store.commit()
+
+  var reopened = Store.open("s", :read_only)
+  var found = ""
+  check_store(edit reopened) catch Damaged(damage) { found = damage.what }
+  expect found == what
+}
+
+test "so is one in a leaf" {
+  points = [Point { x: -9, y: 0 }, Point { x: -8, y: 99 }].list() + hill
+  var store = Store.open("s", :create)
+  sheet = Sheet {
+    xs: points.map(each => each.x),
+    ys: points.map(each => each.y),
+    choices: [1, 1, 1, 1],
+  }
+
+  line = Line { whole: plain.stretch(points, 1, 6), root: store.write_leaf(sheet), revision: 1 }
+  expect_damage(store, line, "point 4 of hill is ranked wrongly")
+}
+
+test "so is a corner below a plain point, or below a nearer corner" {
+  is_top_a_corner = each(false, true)
+  var store = Store.open("s", :create)
+  (top, lower) = if is_top_a_corner { (2, 3) } else { (3, 2) }
+  corner = Vertex { number: lower, point: Point { ..hill[lower - 1], is_corner: true } }
+  below: Branch = :split(Split { vertex: corner }, :empty, :empty)
+  split = Split {
+    vertex: Vertex { number: top, point: Point { ..hill[top - 1], is_corner: is_top_a_corner } },
+  }
+
+  whole = plain.stretch(hill, 1, 4)
+  root = store.write_page(
+    whole,
+    if top < lower { :split(split, :empty, below) } else { :split(split, below, :empty) },
+  )
+  expect_damage(store, Line { whole, root, revision: 1 }, "point 2 of hill is ranked wrongly")
+}
+
+test "a link with the wrong outline is found" {
+  var store = store_with_hill()
+  var line = copy store.catalog.lines["hill"]
+  if edit line.root is some(link) and edit link.kind is :leaf(outlines) {
+    outlines.levels[0].floor = 0
+  }
+
+  expect_damage(store, line, "a link in hill doesn't match its page")
 }
 
 test "a link with the wrong rectangle is found" {

@@ -4,8 +4,10 @@
 import cursor { Cursor }
 import leb128
 import ./geometry { Bounds, Coordinate, Point }
+import ./grid { Frame }
 import ./outline { Outlines }
 import ./ranking { Split, Stretch, Vertex }
+import ./sheet { Sheet, count_of }
 import ./wire { Malformed }
 
 // Where a page is. Its checksum is kept here, and not in it, so that a stale page is noticed too.
@@ -48,6 +50,11 @@ pub fn Branch.widen(self, bounds: Bounds) -> Bounds {
 pub fn link_to(page: Branch, address: Address, kind: Kind = :tree) -> Link {
   top = page.top() else panic("a page holds at least one point")
   Link { address, top, bounds: page.widen(top.bounds()), kind }
+}
+
+pub fn link_to_leaf(sheet: Sheet, frame: Frame, take outlines: Outlines, address: Address) -> Link {
+  top = sheet.point(count_of(sheet.choices[0]))
+  Link { address, top, bounds: frame.inside, kind: :leaf(outlines) }
 }
 
 pub fn put_link(edit out: List<u8>, link: Link) {

@@ -64,6 +64,21 @@ pub fn Parts.add_points(edit self, first: Size, points: [Point]) {
   for at, point in points { @add_point(first + at, point) }
 }
 
+// Adds vertices that are in order. No other part may have a point among them.
+pub fn Parts.add_vertices(edit self, vertices: [Vertex]) {
+  for run in vertices.chunks(@run_points) {
+    var bounds = run[0].point.bounds()
+    for vertex in run { bounds = bounds.union(vertex.point.bounds()) }
+    @list.push(Index {
+      first: run[0].number,
+      last: run[run.size - 1].number,
+      bounds,
+      has_corner: run.any(vertex => vertex.point.is_corner),
+      contents: :vertices(copy run),
+    })
+  }
+}
+
 // Adds the sheet's points from position `start` up to `end`, and numbers them from `first`.
 pub fn Parts.add_run(edit self, first: Size, sheet: Frozen<Sheet>, start: Size, end: Size) {
   size = sheet_run_factor * @run_points

@@ -11,7 +11,7 @@ import ./legacy
 import ./outline { Outlines }
 import ./page { Address, Branch, Link }
 import ./ranking { Split, Stretch }
-import ./sheet { Sheet, count_of }
+import ./sheet { Sheet }
 import ./space { Extent }
 
 // Pages start on sector boundaries, so that a torn write can't reach a neighbor.
@@ -204,12 +204,7 @@ pub fn Store.write_leaf(edit self, sheet: Sheet) -> Link {
   frame = grid.frame(sheet.xs, sheet.ys)
   var saved = leaf.encode(sheet, frame, more: outline.room(sheet, frame) + block_size)
   outlines = outline.append(edit saved, sheet, frame)
-  Link {
-    address: @write_at(@allocate(saved.size), saved),
-    top: sheet.point(count_of(sheet.choices[0])),
-    bounds: frame.inside,
-    kind: :leaf(outlines),
-  }
+  page.link_to_leaf(sheet, frame, outlines, @write_at(@allocate(saved.size), saved))
 }
 
 fn Store.allocate(edit self, size: Size) -> Size {
