@@ -4,6 +4,7 @@
 import io
 import ./page { Branch, Link }
 import ./ranking { Span, Split, Stretch }
+import ./scan
 import ./sheet { Sheet }
 import ./store { Damaged, Store }
 
@@ -80,7 +81,11 @@ fn whole_branch<R: Ranker>(edit store: Store, edit ranker: R, stretch: Stretch) 
 type Candidate { stretch: Stretch, split: Split, distance: F64 }
 
 fn Candidate.new(stretch: Stretch, split: Split) -> Candidate {
-  Candidate { stretch, split, distance: stretch.shortcut().rough_distance(split.vertex.point) }
+  Candidate {
+    stretch,
+    split,
+    distance: scan.squared_distance(stretch.shortcut(), split.vertex.point),
+  }
 }
 
 fn is_more_important(a: Candidate, b: Candidate) -> Bool {

@@ -76,11 +76,6 @@ pub fn Shortcut.passes_within(self, tolerance: Tolerance, point: Point) -> Bool 
   not deviation.exceeds(limit)
 }
 
-// Unlike a deviation, this can be compared between shortcuts, but it isn't exact.
-pub fn Shortcut.rough_distance(self, point: Point) -> F64 {
-  (@deviation(point).rounded() / F64(@scale())).sqrt()
-}
-
 // A rectangle, including its edges.
 pub data Bounds { west: Coordinate, south: Coordinate, east: Coordinate, north: Coordinate }
 

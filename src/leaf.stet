@@ -13,20 +13,16 @@ pub type Width = Int where 1 <= it <= 8
 
 pub fn width_for(longest: Int) -> Width { (u64(longest).bit_width() + 1).ceil_div(8) }
 
-// A count is loaded and stored as eight bytes, so the last one needs this much room after it.
+// A count is loaded and stored as eight bytes, so counts are stored in order, and the last one
+// needs this much room after it.
 pub const spare_bytes = 7
 
 pub inline fn load_count(saved: [u8], at: Size, width: Width) -> Int {
-  if width == 2 { return i16.wrap(saved.load_le16(at)) }
   Int.wrap(saved.load_le64(at) <<% (64 - 8 * width)) >> (64 - 8 * width)
 }
 
-pub inline fn store_count(edit saved: [u8], at: Size, width: Width, count: Int) {
-  if width == 2 {
-    saved.store_le16(at, u16.wrap(count))
-  } else {
-    saved.store_le64(at, u64.wrap(count))
-  }
+pub inline fn store_count(edit saved: [u8], at: Size, count: Int) {
+  saved.store_le64(at, u64.wrap(count))
 }
 
 // The coordinate that's a count of steps from another, unless that's out of range.
@@ -74,8 +70,8 @@ simd fn put_steps(edit out: [u8], xs: [Coordinate], ys: [Coordinate], grid: Grid
     }
   } else {
     for at in 1..xs.size {
-      store_count(edit out, 2 * width * (at - 1), width, grid.count(xs[at] - xs[at - 1]))
-      store_count(edit out, 2 * width * (at - 1) + width, width, grid.count(ys[at] - ys[at - 1]))
+      store_count(edit out, 2 * width * (at - 1), grid.count(xs[at] - xs[at - 1]))
+      store_count(edit out, 2 * width * (at - 1) + width, grid.count(ys[at] - ys[at - 1]))
     }
   }
 }
@@ -108,36 +104,27 @@ pub inline fn Leaf.each_point(
   count: Size,
   f: fn(Size, Coordinate, Coordinate),
 ) {
-  steps = @saved[steps_start(@stretch.inner_count()) + 2 * @width * skipped..]
-  is_whole = if @width == 2 {
-    walk(steps, 2, @grid.step(), point, count, f)
+  (width, step) = (@width, @grid.step())
+  steps = @saved[steps_start(@stretch.inner_count()) + 2 * width * skipped..]
+  var x = point.x, y = point.y
+  if width == 2 {
+    pairs = steps[..4 * count]
+    for at in 0..count {
+      x = Coordinate.of(x + i16.wrap(pairs.load_le16(4 * at)) * step) else fail out_of_range()
+      y = Coordinate.of(y + i16.wrap(pairs.load_le16(4 * at + 2)) * step) else fail out_of_range()
+      f(at, x, y)
+    }
   } else {
-    walk(steps, @width, @grid.step(), point, count, f)
-  }
-
-  if not is_whole {
-    fail Damaged { what: "a page has a point that's out of range" }
+    for at in 0..count {
+      x = stepped(x, load_count(steps, 2 * width * at, width), step) else fail out_of_range()
+      y = stepped(y, load_count(steps, 2 * width * at + width, width), step)
+        else fail out_of_range()
+      f(at, x, y)
+    }
   }
 }
 
-inline fn walk(
-  steps: [u8],
-  width: Width,
-  step: grid.Step,
-  from: Point,
-  count: Size,
-  f: fn(Size, Coordinate, Coordinate),
-) -> Bool {
-  needed = steps[..2 * width * count + spare_bytes]
-  var x = from.x, y = from.y
-  for at in 0..count {
-    x = stepped(x, load_count(needed, 2 * width * at, width), step) else return false
-    y = stepped(y, load_count(needed, 2 * width * at + width, width), step) else return false
-    f(at, x, y)
-  }
-
-  true
-}
+fn out_of_range() -> Damaged { Damaged { what: "a page has a point that's out of range" } }
 
 // The sheet has room for `more` points.
 pub fn Leaf.sheet(self, more: Size = 0) -> Sheet {

@@ -4,6 +4,7 @@
 import arrays
 import crc
 import cursor { Cursor }
+import masks
 import cpu/simd512
 import ./geometry { Point }
 import ./grid { Frame, Grid, Zeros }
@@ -71,98 +72,94 @@ pub fn append(edit page: List<u8>, sheet: Sheet, frame: Frame) -> Outlines {
   outlines
 }
 
-// A branch, with the position and the reach of its split.
-data Mark { start: u16, end: u16, slot: u16, split: u16, reach: Reach }
+// A point of an outline, by its position in the leaf.
+data Mark { split: u16, reach: Reach }
 
-inline fn Mark.new(sheet: Sheet, twig: Twig, above: Reach) -> Mark {
-  split = twig.start + checked_count(sheet.choices[twig.slot], twig.inner_count())
-  distance = Gauge(sheet.shortcut(twig)).squared_distance(sheet.xs[split], sheet.ys[split])
-  Mark {
-    start: u16(twig.start),
-    end: u16(twig.end),
-    slot: u16(twig.slot),
-    split: u16(split),
-    reach: min(reach_of(distance), above),
-  }
-}
+const block_size = 32
 
-// Takes splits in rounds, each with half the reach of the last. Every level is then the splits of
-// as many rounds as fit in it, which are at the start of the list.
+// A twig, with the position of its split.
+data Bough { start: u16, end: u16, slot: u16, split: u16 }
+
+// Takes splits in rounds. A round takes those with over half the greatest reach that's left, and
+// measures their halves. Every level is the splits of as many rounds as fit in it, which are at the
+// start of the list.
 simd fn most_important(sheet: Sheet) -> (List<Mark>, [Level; 3]) {
-  top = Mark(sheet, sheet.whole(), u32.max_value())
+  simd512.enable()
   quotas = arrays.map(shares, share => sheet.choices.size / share)
-  var levels = [Level { floor: top.reach }; 3]
+  room = (2 * quotas[2] + 1).round_up(block_size) + block_size
 
-  // A mark is stored in both lists, and counted in one, which avoids a branch.
-  var taken = List.filled(2 * quotas[2] + 4, top), waiting = List.filled(quotas[2] + 4, top)
-  var count: Size = 0, left: Size = 1, floor = top.reach
+  // A branch that has been taken has a reach of zero here.
+  var branches = List.filled(room, Bough { start: 0, end: 0, slot: 0, split: 0 })
+  var reaches = List.filled(room, Reach(0)), marks = List<Mark>(), levels = [Level { floor: 0 }; 3]
+  marks.reserve_exact(quotas[2])
 
-  // No tolerance is below 1.
-  while floor > reach_of(0.25) {
-    bar = F32.from_bits(floor) * 0.5
-    (least, before, done) = (bar.bits(), left, count)
-    (left, floor) = (0, 0)
-    for at in 0..before {
-      mark = waiting[at]
-      sort_mark(mark, least, edit taken, edit count, edit waiting, edit left, edit floor)
-    }
+  (branches[0], reaches[0]) = (bough_of(sheet, sheet.whole()), u32.max_value())
+  var size: Size = 1, measured: Size = 0
+  loop {
+    measure(sheet, branches[measured..size], edit reaches[measured..])
+    measured = size
 
-    var next = done
-    while next < count and count <= quotas[2] {
-      mark = taken[next]
-      twig = Twig { start: mark.start, end: mark.end, slot: mark.slot }
-      (earlier, later) =
-        (twig.before(Int(mark.split) - mark.start), twig.after(Int(mark.split) - mark.start))
-      if earlier.inner_count() > 0 {
-        sort_mark(
-          Mark(sheet, earlier, mark.reach),
-          least,
-          edit taken,
-          edit count,
-          edit waiting,
-          edit left,
-          edit floor,
-        )
-      }
-
-      if later.inner_count() > 0 {
-        sort_mark(
-          Mark(sheet, later, mark.reach),
-          least,
-          edit taken,
-          edit count,
-          edit waiting,
-          edit left,
-          edit floor,
-        )
-      }
-
-      next += 1
-    }
-
-    if count > quotas[2] { break }
+    var floor: Reach = 0, count: u32 = 0
+    blocks = size.round_up(block_size)
+    for reach in reaches[..blocks] { floor = max(floor, reach) }
     for at, quota in quotas {
-      if count <= quota { levels[at] = Level { count: u16(count), floor } }
+      if marks.size <= quota { levels[at] = Level { count: u16(marks.size), floor } }
+    }
+
+    // No tolerance is below 1.
+    least = (F32.from_bits(floor) * 0.5).bits()
+    for reach in reaches[..blocks] { count +%= u32(reach > least) }
+    if floor <= reach_of(0.25) or marks.size + count > quotas[2] { return (marks, levels) }
+
+    for start in 0..measured by block_size {
+      block = reaches[start..start + block_size]
+      var mask = u64(masks.bitmask_x32(k => (block[k] > least) & (i32(k) < i32(measured - start))))
+      while mask != 0 {
+        at = start + masks.first_set_bit(mask)
+        mask = masks.clear_first_set_bit(mask)
+        (branch, reach) = (branches[at], replace(edit reaches[at], 0))
+        marks.push(Mark { split: branch.split, reach })
+
+        twig = Twig { start: branch.start, end: branch.end, slot: branch.slot }
+        for half in [
+          twig.before(branch.split - branch.start),
+          twig.after(branch.split - branch.start),
+        ] {
+          if half.inner_count() == 0 { continue }
+          (branches[size], reaches[size]) = (bough_of(sheet, half), reach)
+          size += 1
+        }
+      }
     }
   }
-
-  (taken, levels)
 }
 
-inline fn sort_mark(
-  mark: Mark,
-  least: Reach,
-  edit taken: [Mark],
-  edit count: Size,
-  edit waiting: [Mark],
-  edit left: Size,
-  edit floor: Reach,
-) {
-  is_taken = mark.reach > least
-  (taken[count], waiting[left]) = (mark, mark)
-  count += Int(is_taken)
-  left += Int(not is_taken)
-  floor = max(floor, mark.reach * u32(not is_taken))
+inline fn bough_of(sheet: Sheet, twig: Twig) -> Bough {
+  split = twig.start + checked_count(sheet.choices[twig.slot], twig.inner_count())
+  Bough { start: u16(twig.start), end: u16(twig.end), slot: u16(twig.slot), split: u16(split) }
+}
+
+// Lowers each branch's reach from that of the split above it to its own.
+simd fn measure(sheet: Sheet, branches: [Bough], edit reaches: [Reach]) {
+  require sheet.xs.size == sheet.ys.size
+
+  simd512.enable()
+  (xs, ys) = (sheet.xs[..], sheet.ys[..])
+  var us = [0; block_size], vs = [0; block_size], easts = [0; block_size], norths = [0; block_size]
+  for start in 0..branches.size by block_size {
+    count = min(branches.size - start, block_size)
+    for k, branch in branches[start..start + count] {
+      (x, y) = (xs[branch.start], ys[branch.start])
+      (us[k], vs[k]) = (xs[branch.end] - x, ys[branch.end] - y)
+      (easts[k], norths[k]) = (xs[branch.split] - x, ys[branch.split] - y)
+    }
+
+    edit block = reaches[start..start + block_size]
+    for k in 0..block_size {
+      distance = Gauge(us[k], vs[k]).squared_distance(easts[k], norths[k])
+      block[k] = min(block[k], reach_of(distance))
+    }
+  }
 }
 
 simd fn put_marks(edit out: [u8], sheet: Sheet, marks: [Mark], grid: Grid, width: Width) {
@@ -187,8 +184,8 @@ simd fn put_marks(edit out: [u8], sheet: Sheet, marks: [Mark], grid: Grid, width
   for row, split in splits {
     at = 4 * marks.size + row * row_size(width)
     out.store_le16(at, split)
-    store_count(edit out, at + 2, width, grid.count(sheet.xs[split] - origin.x))
-    store_count(edit out, at + 2 + width, width, grid.count(sheet.ys[split] - origin.y))
+    store_count(edit out, at + 2, grid.count(sheet.xs[split] - origin.x))
+    store_count(edit out, at + 2 + width, grid.count(sheet.ys[split] - origin.y))
   }
 }
 
@@ -214,20 +211,22 @@ pub simd fn Outlines.select(
   (near, far) = (reach_of(bracket.near), reach_of(bracket.far))
   (count, width, step) = (Int(@levels[level].count), @width, Grid { zeros: @zeros }.step())
   (reaches, rows) = (saved[..4 * count], saved[4 * count..])
-  var found = List<u32>()
-  for row in 0..count {
-    if reaches.load_le32(4 * row) > near { found.push(u32(row)) }
-  }
-
   first = stretch.first
-  for row in found {
-    if reaches.load_le32(4 * Int(row)) <= far { return false }
+  for start in 0..count by 64 {
+    // The last block is filled out with reaches of zero.
+    var block = [Reach(0); 64]
+    for k in 0..min(count - start, 64) { block[k] = reaches.load_le32(4 * (start + k)) }
 
-    at = Int(row) * row_size(width)
-    x = stepped(first.point.x, load_count(rows, at + 2, width), step) else fail bad_outline()
-    y = stepped(first.point.y, load_count(rows, at + 2 + width, width), step)
-      else fail bad_outline()
-    kept.push(Vertex { number: first.number + rows.load_le16(at), point: Point { x, y } })
+    var mask = masks.bitmask_x64(k => block[k] > near)
+    if mask != masks.bitmask_x64(k => block[k] > far) { return false }
+
+    while mask != 0 {
+      row = rows[(start + masks.first_set_bit(mask)) * row_size(width)..]
+      x = stepped(first.point.x, load_count(row, 2, width), step) else fail bad_outline()
+      y = stepped(first.point.y, load_count(row, 2 + width, width), step) else fail bad_outline()
+      kept.push(Vertex { number: first.number + row.load_le16(0), point: Point { x, y } })
+      mask = masks.clear_first_set_bit(mask)
+    }
   }
 
   true

@@ -1,30 +1,35 @@
 // Prints the rows of a view. Neighboring points share their sign and their thousands, so that text
 // is kept from one row to the next, and the last six digits come from tables.
-import hint
+import arrays
 import ./geometry { Coordinate }
+import ./grid { Grid }
 import ./ranking { Vertex }
 
-const thousandth = 1_000_000
 const one = 1_000_000_000
 const thousand = 1_000_000_000_000
 
 // The longest row, with room for the eight bytes that each store writes.
 const row_room = 80
 
-// The text of 000 to 999, as little-endian words.
-const whole_texts: List<u32> =
-  List.filled_by(1000, n => u32(n.zero_pad(3).bytes.load_le64_padded()))
+// The same for two coordinates with at most three places.
+const alike_room = 32
 
-// The text of .000 to .999 without trailing zeros, and its size in the top byte.
-const fraction_texts: List<u64> = List.filled_by(1000, n => {
+// The text of 000 to 999, as little-endian words.
+const whole_texts: [u32; 1000] = arrays.filled_by(n => u32(n.zero_pad(3).bytes.load_le64_padded()))
+
+// The text of .000 to .999 without trailing zeros, after room for three digits. The top byte has
+// the size of both.
+const fraction_texts: [u64; 1000] = arrays.filled_by(n => {
   text = if n == 0 { "" } else { ".{n.zero_pad(3)}".bytes.trim_end_chars("0").utf8_lossy() }
-  text.bytes.load_le64_padded() | (u64(text.size) << 56)
+  (text.bytes.load_le64_padded() << 24) | (u64(3 + text.size) << 56)
 })
 
-// The start of the last coordinate in a column. A size of 0 means that it had no thousands.
-data Prefix { sign: Sign = 1, least: Coordinate = 0, text: u64 = 0, size: PrefixSize = 0 }
+const thousandths: Grid = Grid { zeros: 6 }
 
-type Sign = Int where -1 <= it <= 1
+// The sign and the thousands that some coordinates share. `sign_bits` is -1 if they're negative,
+// and `least` is the one nearest zero, with those bits flipped.
+data Prefix { sign_bits: Int, least: Int, text: u64, size: PrefixSize }
+
 type PrefixSize = Int where 0 <= it <= 8
 
 pub type Printer {
@@ -33,8 +38,6 @@ pub type Printer {
   size: Size = 0,         // of the text in the buffer
   printed: Size = 0,      // the bytes that have left it
   last_number: Size = 0,  // of the last point, or 0 before the first
-  x: Prefix = Prefix {},
-  y: Prefix = Prefix {},
 }
 
 pub fn Printer.new(is_numbered: Bool) -> Printer { Printer { is_numbered } }
@@ -55,68 +58,115 @@ pub fn Printer.flush<E>(edit self, add: fn([u8]) fails E) {
   @size = 0
 }
 
-simd fn Printer.add_rows(edit self, vertices: [Vertex], after_gap: Bool = false) {
+fn Printer.add_rows(edit self, vertices: [Vertex], after_gap: Bool = false) {
   @buffer.grow_to(@size + 1 + vertices.size * row_room, 0)
-  edit out = @buffer[..]
-  var at = @size, x = @x, y = @y
   if after_gap {
-    out[at] = '\n'
-    at += 1
+    @buffer[@size] = '\n'
+    @size += 1
   }
 
-  for vertex in vertices {
-    edit row = out[at..at + row_room]
-    var size: Size = 0
-    if @is_numbered {
-      size = put_digits(edit row, 0, vertex.number, digit_count(vertex.number)) + 1
-      row[size - 1] = ' '
-    }
-
-    size = put_coordinate(edit row, size, vertex.point.x, edit x)
-    row[size] = ' '
-    size = put_coordinate(edit row, size + 1, vertex.point.y, edit y)
-    if vertex.point.is_corner {
-      row[size..size + 7].copy_from(" corner")
-      size += 7
-    }
-
-    row[size] = '\n'
-    at += size + 1
-  }
-
-  (@size, @x, @y) = (at, x, y)
+  @size = put_rows(edit @buffer, @size, vertices, @is_numbered)
   if vertices.last() is some(last) { @last_number = last.number }
 }
 
-// Each of these writes at `at`, and returns where its text ends.
-inline fn put_coordinate(edit row: [u8], at: Size, value: Coordinate, edit prefix: Prefix) -> Size {
-  rest = value * prefix.sign - prefix.least
-  if 0 <= rest < thousand and prefix.size > 0 and u64(rest) % thousandth == 0 {
-    thousandths = u32(u64(rest) / thousandth)
-    fraction = fraction_texts[thousandths % 1000]
-    row.store_le64(at, prefix.text)
-    row.store_le64(at + prefix.size, whole_texts[thousandths / 1000] | (fraction <<% 24))
-    return at + prefix.size + 3 + Int(fraction >> 56)
+// Each of these writes at `start`, and returns where its text ends.
+simd fn put_rows(edit out: [u8], start: Size, vertices: [Vertex], is_numbered: Bool) -> Size {
+  var at = start, done: Size = 0
+  while done < vertices.size {
+    vertex = vertices[done]
+    if is_numbered {
+      at = put_digits(edit out, at, vertex.number, digit_count(vertex.number)) + 1
+      out[at - 1] = ' '
+    }
+
+    before = done
+    if prefix_of(vertex.point.x) is some(x) and prefix_of(vertex.point.y) is some(y) {
+      end = if is_numbered { done + 1 } else { vertices.size }
+      at = put_alike(edit out, at, vertices[..end], edit done, x, y.after_space())
+    }
+
+    if done == before {
+      at = put_any_coordinate(edit out, at, vertex.point.x) + 1
+      out[at - 1] = ' '
+      at = put_any_coordinate(edit out, at, vertex.point.y) + 1
+      out[at - 1] = '\n'
+      done += 1
+    }
+
+    if vertices[done - 1].point.is_corner {
+      out[at - 1..at + 7].copy_from(" corner\n")
+      at += 7
+    }
   }
 
-  if not (0 <= rest < thousand) { prefix = prefix_of(value) }
-  put_any_coordinate(edit row, at, value)
+  at
 }
 
-fn prefix_of(value: Coordinate) -> Prefix {
-  (sign, thousands) = (if value < 0 { -1 } else { 1 }, value.abs() / thousand)
-  if thousands == 0 { return Prefix { sign } }
+// Goes on until a vertex lacks these prefixes or has more than three places, or past a corner.
+inline fn put_alike(
+  edit out: [u8],
+  start: Size,
+  vertices: [Vertex],
+  edit done: Size,
+  x: Prefix,
+  y: Prefix,
+) -> Size {
+  var at = start
+  for vertex in vertices[done..] {
+    east = x.thousandths_to(vertex.point.x) else break
+    north = y.thousandths_to(vertex.point.y) else break
+    edit row = out[at..at + alike_room]
+    end = y.put(edit row, x.put(edit row, 0, east), north)
+    row[end] = '\n'
+    at += end + 1
+    done += 1
+    if vertex.point.is_corner { break }
+  }
 
-  var text = [u8(0); 16]
-  size = put_any_coordinate(edit text, 0, sign * thousands * one)
-  Prefix { sign, least: thousands * thousand, text: text.load_le64(0), size }
+  at
 }
 
-fn put_any_coordinate(edit row: [u8], at: Size, value: Coordinate) -> Size {
-  hint.no_inline()
+type Thousandths = Int where 0 <= it < 1_000_000
+
+// Multiplying and rotating divides a multiple of a million, and leaves anything else far too large.
+inline fn Prefix.thousandths_to(self, value: Coordinate) -> Thousandths? {
+  rest = u64.wrap((value ^ @sign_bits) -% @least)
+  Thousandths.of((rest *% inverse_of_15625).rotate_right(6))
+}
+
+const inverse_of_15625 = u64.wrap(thousandths.count(1 << 6))
+
+inline fn Prefix.put(self, edit row: [u8], start: Size, rest: Thousandths) -> Size {
+  fraction = fraction_texts[u32(rest) % 1000]
+  row.store_le64(start, @text)
+  row.store_le64(start + @size, whole_texts[u32(rest) / 1000] | fraction)
+  start + @size + Int((fraction >> 56) & 7)
+}
+
+// Returns none unless the value has from one to six digits of thousands.
+inline fn prefix_of(value: Coordinate) -> Prefix? {
+  thousands = value.abs() / thousand
+  if not (0 < thousands < 1_000_000) { return none }
+
+  padded = u64(whole_texts[thousands / 1000]) | (u64(whole_texts[thousands % 1000]) << 24)
+  zeros = min((padded & 0x0f0f_0f0f_0f0f).trailing_zeros() / 8, 5)
+  digits = padded >> (8 * zeros)
+  least = thousands * thousand
+  if value > 0 {
+    Prefix { sign_bits: 0, least, text: digits, size: 6 - zeros }
+  } else {
+    Prefix { sign_bits: -1, least: least - 1, text: (digits << 8) | '-', size: 7 - zeros }
+  }
+}
+
+inline fn Prefix.after_space(self) -> Prefix {
+  Prefix { ..self, text: (@text << 8) | ' ', size: @size + 1 }
+}
+
+fn put_any_coordinate(edit row: [u8], start: Size, value: Coordinate) -> Size {
   (whole, fraction) = (value.abs() / one, value.abs() % one)
-  row[at] = '-'
-  var end = put_digits(edit row, at + Int(value < 0), whole, digit_count(whole))
+  row[start] = '-'
+  var end = put_digits(edit row, start + Int(value < 0), whole, digit_count(whole))
   if fraction == 0 { return end }
 
   row[end] = '.'
@@ -127,12 +177,12 @@ fn put_any_coordinate(edit row: [u8], at: Size, value: Coordinate) -> Size {
 
 fn digit_count(number: Size) -> Size { u64(max(number, 1)).ilog10() + 1 }
 
-fn put_digits(edit row: [u8], at: Size, number: Size, count: Size) -> Size {
+fn put_digits(edit row: [u8], start: Size, number: Size, count: Size) -> Size {
   var rest = u64(number)
-  for place in reverse at..at + count {
+  for place in reverse start..start + count {
     row[place] = '0' + u8(rest % 10)
     rest /= 10
   }
 
-  at + count
+  start + count
 }

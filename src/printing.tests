@@ -1,6 +1,8 @@
 import ./geometry { Point }
 import ./notation
 
+const thousandth = 1_000_000
+
 fn numbered(points: [Point], first: Size = 1) -> List<Vertex> {
   List.filled_by(points.size, i => Vertex { number: first + i, point: points[i] })
 }

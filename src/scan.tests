@@ -1,5 +1,3 @@
-import ./geometry { Point }
-
 test "floats never put a point on the wrong side of a tolerance" (
   points: [Point; 3],
   shrink: [u8; 2],
@@ -18,7 +16,7 @@ test "floats never put a point on the wrong side of a tolerance" (
     y: (shortcut.from.y + shortcut.to.y) / 2 + offset.y / 2 / near,
   }
 
-  distance = Gauge(shortcut).squared_distance(point.x, point.y)
+  distance = squared_distance(shortcut, point)
   guess = distance.sqrt() * (1.0 + F64(nudge) * 3e-8)
   tolerance = guess.to_int_clamped(1, geometry.max_coordinate)
   bracket = Bracket(tolerance, shortcut.from.bounds().union(shortcut.to.bounds()))

@@ -35,9 +35,6 @@ fn job_at(start: Size, length: Size, slot: Size) -> Job {
 // Jobs wait here in order. A job is stored before it's known to be needed, which avoids a branch.
 type Queue { jobs: List<Job>, done: Size = 0, size: Size = 0 }
 
-// What a search gives for a job that it can't decide.
-const undecided = 0
-
 // Fills in the twig's choices.
 pub fn rank(edit sheet: Sheet, twig: Twig) {
   require 0 <= twig.inner_count() <= max_inner_points
@@ -50,27 +47,23 @@ pub fn rank(edit sheet: Sheet, twig: Twig) {
 
   floats = Floats(sheet.xs[twig.start..=twig.end], sheet.ys[twig.start..=twig.end])
   longest_short = if floats.slack == 0.0 { lanes + 1 } else { 2 }
-  var long = Queue { jobs: List.filled(length + 1, 0) }
-  var short = Queue { jobs: List.filled(length + 1, 0) }
+  var long = Queue { jobs: List.filled(length + 2, 0) }
+  var short = Queue { jobs: List.filled(length + 2, 0) }
   var found = List.filled(length / 3 + 1, Choice(0))
   edit first = if length > longest_short { long } else { short }
   (first.jobs[0], first.size) = (job_at(0, length, 0), 1)
 
   while long.done < long.size {
     jobs = long.jobs[long.done..long.size]
-    if not search_long(floats, jobs, edit found[..jobs.size]) {
-      decide(sheet, twig, jobs, edit found)
-    }
-
+    doubts = search_long(floats, jobs, edit found[..jobs.size])
+    decide(sheet, twig, jobs, doubts, edit found)
     divide_long(edit long, edit short, longest_short, found, edit sheet.choices[twig.slot..])
   }
 
   while short.done < short.size {
     jobs = short.jobs[short.done..short.size]
-    if not search_short(floats, jobs, edit found[..jobs.size]) {
-      decide(sheet, twig, jobs, edit found)
-    }
-
+    doubts = search_short(floats, jobs, edit found[..jobs.size])
+    decide(sheet, twig, jobs, doubts, edit found)
     divide_short(edit short, found, edit sheet.choices[twig.slot..])
   }
 }
@@ -101,19 +94,16 @@ simd fn to_floats(values: [Coordinate], grid: Grid, scale: F32) -> List<F32> {
   floats
 }
 
-fn decide(sheet: Sheet, whole: Twig, jobs: [Job], edit found: [Choice]) {
-  var from: Size = 0
-  while found[from..jobs.size].find_unit(undecided) is some(skipped) {
-    at = from + skipped
+fn decide(sheet: Sheet, whole: Twig, jobs: [Job], doubts: [u16], edit found: [Choice]) {
+  for at in doubts {
     start = whole.start + start_of(jobs[at])
     end = start + length_of(jobs[at])
     found[at] = sheet.choose(Twig { start, end, slot: 0 }, start + 1, end)
-    from = at + 1
   }
 }
 
 // Each of these records the choices for a level's jobs, and queues their halves.
-fn divide_long(
+simd fn divide_long(
   edit long: Queue,
   edit short: Queue,
   longest_short: Size,
@@ -137,20 +127,36 @@ fn divide_long(
 
 fn divide_short(edit short: Queue, found: [Choice], edit choices: [Choice]) {
   (start, end) = (short.done, short.size)
-  edit jobs = short.jobs[..]
-  var shorts = end
-  for at in start..end {
-    (job, choice) = (jobs[at], found[at - start])
-    choices[slot_of(job)] = choice
-    count = count_of(choice)
+  short.size += divide_into(
+    short.jobs[start..end],
+    found[..end - start],
+    edit short.jobs[end..],
+    edit choices,
+  )
+  short.done = end
+}
+
+simd fn divide_into(
+  jobs: [Job],
+  found: [Choice],
+  edit next: [Job],
+  edit choices: [Choice],
+) -> Size {
+  require found.size == jobs.size
+
+  var size: Size = 0
+  for at, job in jobs {
+    choices[slot_of(job)] = found[at]
+    count = count_of(found[at])
     [before, after] = halves(job, count)
-    jobs[shorts] = before
-    shorts += Int(count > 2)
-    jobs[shorts] = after
-    shorts += Int(length_of(job) - count > 2)
+    edit pair = next[size..size + 2]
+    is_kept = Int(count > 2)
+    pair[0] = before
+    pair[is_kept] = after
+    size += is_kept + Int(length_of(job) - count > 2)
   }
 
-  (short.done, short.size) = (end, shorts)
+  size
 }
 
 // These are `Twig.before` and `Twig.after`, on all three fields at once.
@@ -203,13 +209,13 @@ inline fn largest(row: Row) -> Row {
   d
 }
 
-// Each search returns whether it has decided every job.
-simd fn search_long(floats: Floats, jobs: [Job], edit found: [Choice]) -> Bool {
+// Each search finds the choices for a level's jobs, and returns the places of those left in doubt.
+simd fn search_long(floats: Floats, jobs: [Job], edit found: [Choice]) -> List<u16> {
   require floats.xs.size == floats.ys.size, found.size == jobs.size
 
   simd512.enable()
   (xs, ys) = (floats.xs[..], floats.ys[..])
-  var is_decided = true
+  var doubts = List<u16>()
   for index, job in jobs {
     ruler = Ruler(xs, ys, job)
 
@@ -234,7 +240,7 @@ simd fn search_long(floats: Floats, jobs: [Job], edit found: [Choice]) -> Bool {
     least = r * (r * 0.999996 - errors)
     leaders = masks.bitmask_x16(k => best[k] >= least)
     if ((leaders & (leaders -% 1)) | masks.bitmask_x16(k => second[k] >= least)) != 0 {
-      (found[index], is_decided) = (undecided, false)
+      doubts.push(u16(index))
       continue
     }
 
@@ -244,16 +250,16 @@ simd fn search_long(floats: Floats, jobs: [Job], edit found: [Choice]) -> Bool {
     found[index] = u16(length_of(job) - stored[lane] + lane)
   }
 
-  is_decided
+  doubts
 }
 
 // For jobs that fit in one row, and floats with no slack.
-simd fn search_short(floats: Floats, jobs: [Job], edit found: [Choice]) -> Bool {
+simd fn search_short(floats: Floats, jobs: [Job], edit found: [Choice]) -> List<u16> {
   require floats.xs.size == floats.ys.size, found.size == jobs.size
 
   simd512.enable()
   (xs, ys) = (floats.xs[..], floats.ys[..])
-  var is_decided = true
+  var doubts = List<u16>()
   for index, job in jobs {
     ruler = Ruler(xs, ys, job)
     at = start_of(job) + 1
@@ -267,9 +273,9 @@ simd fn search_short(floats: Floats, jobs: [Job], edit found: [Choice]) -> Bool 
     if (leaders & (leaders -% 1)) == 0 {
       found[index] = u16(leaders.trailing_zeros() + 1)
     } else {
-      (found[index], is_decided) = (undecided, false)
+      doubts.push(u16(index))
     }
   }
 
-  is_decided
+  doubts
 }

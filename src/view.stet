@@ -4,7 +4,7 @@ import ./catalog { Line }
 import ./geometry { Bounds, Point, Shortcut, Tolerance }
 import ./leaf { Leaf }
 import ./ranking { Stretch, Vertex }
-import ./scan { Bracket, Gauge }
+import ./scan { Bracket }
 import ./sheet { Twig, checked_count }
 import ./store { Damaged, Section, Store }
 
@@ -138,7 +138,7 @@ fn draw_simplified<E>(
       count = checked_count(sheet.choices[twig.slot], twig.inner_count())
       point = sheet.point(twig.start + count)
       stretch = Stretch { first: sheet.vertex(twig.start), last: sheet.vertex(twig.end) }
-      distance = Gauge(stretch.shortcut()).squared_distance(point.x, point.y)
+      distance = scan.squared_distance(stretch.shortcut(), point)
       if distance > bracket.far
           or (distance > bracket.near and not may_simplify(stretch, point, request.tolerance)) {
         pending.push(twig.after(count))

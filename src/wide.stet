@@ -35,7 +35,5 @@ pub fn Wide.exceeds(self, other: Wide) -> Bool {
   @high > other.high or (@high == other.high and @low > other.low)
 }
 
-pub fn Wide.rounded(self) -> F64 { F64(@high) * F64(base) + F64(@low) }
-
 expect product(6, 7) == Wide { high: 0, low: 42 }
 expect product(base - 1, base - 1) == Wide { high: base - 2, low: 1 }
