@@ -14,6 +14,10 @@ const row_room = 80
 // The same for two coordinates with at most three places.
 const alike_room = 32
 
+const batch_rows = 64
+const short_write = 1 << 14
+const long_write = 1 << 17
+
 // The text of 000 to 999, as little-endian words.
 const whole_texts: [u32; 1000] = arrays.filled_by(n => u32(n.zero_pad(3).bytes.load_le64_padded()))
 
@@ -44,12 +48,17 @@ pub fn Printer.new(is_numbered: Bool) -> Printer { Printer { is_numbered } }
 
 // Prints the segments that run from `from` through each of `to`.
 pub fn Printer.draw<E>(edit self, from: Vertex, to: [Vertex], add: fn([u8]) fails E) {
-  // A line can leave a window and come back, so a blank row separates its pieces.
-  if @last_number != from.number { @add_rows([from], after_gap: @last_number > 0) }
-  @add_rows(to)
+  if @last_number != from.number {
+    // A line can leave a window and come back, so a blank row separates its pieces.
+    if @last_number > 0 {
+      @buffer[@size] = '\n'
+      @size += 1
+    }
 
-  // A short view is quicker with little memory, and a long one with few writes.
-  if @size >= if @printed < 1 << 17 { 1 << 14 } else { 1 << 17 } { @flush(add) }
+    @add_rows([from], add)
+  }
+
+  for batch in to.chunks(batch_rows) { @add_rows(batch, add) }
 }
 
 pub fn Printer.flush<E>(edit self, add: fn([u8]) fails E) {
@@ -58,15 +67,19 @@ pub fn Printer.flush<E>(edit self, add: fn([u8]) fails E) {
   @size = 0
 }
 
-fn Printer.add_rows(edit self, vertices: [Vertex], after_gap: Bool = false) {
-  @buffer.grow_to(@size + 1 + vertices.size * row_room, 0)
-  if after_gap {
-    @buffer[@size] = '\n'
-    @size += 1
+fn Printer.add_rows<E>(edit self, vertices: [Vertex], add: fn([u8]) fails E) {
+  // A short view is quicker with little memory, and a long one with few writes.
+  write_size = if @printed < long_write { short_write } else { long_write }
+  if @size >= write_size { @flush(add) }
+
+  needed = @size + vertices.size * row_room + 1
+  if @buffer.size < needed {
+    @buffer.reserve_exact(write_size + batch_rows * row_room + 1 - @buffer.size)
+    @buffer.grow_to(needed, 0)
   }
 
   @size = put_rows(edit @buffer, @size, vertices, @is_numbered)
-  if vertices.last() is some(last) { @last_number = last.number }
+  @last_number = vertices[vertices.size - 1].number
 }
 
 // Each of these writes at `start`, and returns where its text ends.

@@ -38,7 +38,8 @@ pub fn Space.allocate(edit self, blocks: Size) -> Extent {
     every j in 0..i { @holes[j].end < @holes[i].start }
   }
 
-  at = @holes.find_where(hole => hole.end - hole.start >= blocks) else {
+  // Small pages would otherwise eat into the holes that large ones need.
+  at = smallest_fit(@holes, blocks) else {
     @end += blocks
     return Extent { start: @end - blocks, end: @end }
   }
@@ -52,6 +53,25 @@ pub fn Space.allocate(edit self, blocks: Size) -> Extent {
   }
 
   taken
+}
+
+fn smallest_fit(holes: [Extent], blocks: Size) -> Size? {
+  claim if result is some(at) {
+    at < holes.size and holes[at].end - holes[at].start >= blocks
+  }
+
+  var best: Size? = none, best_size = Int.max_value()
+  for at, hole in holes {
+    invariant if best is some(found) {
+      found < holes.size and holes[found].end - holes[found].start >= blocks
+    }
+
+    size = hole.end - hole.start
+    if size == blocks { return at }
+    if blocks < size < best_size { (best, best_size) = (at, size) }
+  }
+
+  best
 }
 
 // Frees blocks that are in use, and joins them to any free blocks beside them.

@@ -29,3 +29,10 @@ test "neighboring holes join, and are used before the file grows" {
   space.release(b)
   expect space.allocate(5) == Extent { start: 0, end: 5 }
 }
+
+test "a page takes the smallest hole that it fits" {
+  var space = Space()
+  extents = [5, 1, 3, 1, 1, 1].map(blocks => space.allocate(blocks))
+  for at in [0, 2, 4] { space.release(extents[at]) }
+  expect space.allocate(2) == Extent { start: 6, end: 8 }
+}
