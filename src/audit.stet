@@ -1,8 +1,7 @@
 // Checks a whole store: every page, every split and the use of every block.
 import ./catalog { Line }
 import ./filing { Layout }
-import ./grid
-import ./outline
+import ./leaf
 import ./page { Link }
 import ./ranking { Stretch, Vertex }
 import ./search { Index, Parts, Search }
@@ -63,8 +62,8 @@ fn Audit.check_leg(edit self, edit store: Store, leg: Section) {
     if section.branch is :empty {
       sheet.push(section.stretch.last.point)
     } else if section.branch is :stored(link) and link.kind is :leaf(_) {
-      leaf = @check_leaf(edit store, section.stretch, link)
-      sheet.extend(leaf, 1, leaf.size())
+      points = @check_leaf(edit store, section.stretch, link)
+      sheet.extend(points, 1, points.size())
     } else {
       halves = store.divide(@opened(edit store, section))
       if halves.split.vertex.point.is_corner { fail @ranked_wrongly(halves.split.vertex.number) }
@@ -109,8 +108,8 @@ fn Audit.check_splits(self, edit store: Store, top: Section, take index: Index, 
 }
 
 fn Audit.check_leaf(edit self, edit store: Store, stretch: Stretch, link: Link) -> Sheet {
-  leaf = store.read_leaf(stretch, link)
-  var sheet = leaf.sheet()
+  found = store.read_leaf(stretch, link)
+  var sheet = found.sheet()
   stored = sheet.choices.take()
   sieve.rank_whole(edit sheet)
   if stored != sheet.choices {
@@ -125,11 +124,8 @@ fn Audit.check_leaf(edit self, edit store: Store, stretch: Stretch, link: Link) 
     fail @ranked_wrongly(sheet.first + twig.start + checked_count(stored[slot], twig.inner_count()))
   }
 
-  var ending = List<u8>()
-  frame = grid.frame(sheet.xs, sheet.ys)
-  outlines = outline.append(edit ending, sheet, frame)
-  if link != page.link_to_leaf(sheet, frame, outlines, link.address)
-      or not leaf.saved.ends_with(ending) {
+  wanted = leaf.encode(sheet)
+  if link != page.link_to_leaf(wanted, link.address) or found.saved != wanted.saved {
     fail @wrong_link()
   }
 

@@ -78,11 +78,15 @@ test "so is a corner below a plain point, or below a nearer corner" {
   expect_damage(store, Line { whole, root, revision: 1 }, "point 2 of hill is ranked wrongly")
 }
 
-test "a link with the wrong outline is found" {
+test "a link with the wrong summary is found" {
   var store = store_with_hill()
   var line = copy store.catalog.lines["hill"]
-  if edit line.root is some(link) and edit link.kind is :leaf(outlines) {
-    outlines.levels[0].floor = 0
+  if edit line.root is some(link) and edit link.kind is :leaf(summary) {
+    if each(false, true) {
+      summary.outlines.levels[0].floor = 0
+    } else {
+      summary.survey_checksum ^= 1
+    }
   }
 
   expect_damage(store, line, "a link in hill doesn't match its page")

@@ -30,9 +30,11 @@ pub fn Catalog.encode(self) -> List<u8> {
 
   leb128.put(edit out, u64(@space.end))
   leb128.put(edit out, u64(@space.holes.size))
+  var previous_end: Size = 0
   for hole in @space.holes {
-    leb128.put(edit out, u64(hole.start))
-    leb128.put(edit out, u64(hole.end))
+    leb128.put(edit out, u64(hole.start - previous_end))
+    leb128.put(edit out, u64(hole.end - hole.start))
+    previous_end = hole.end
   }
 
   out
@@ -54,8 +56,9 @@ fn read_catalog(edit input: Cursor) -> Catalog {
   end = read_size(edit input)
   var holes = List<Extent>()
   for _ in 0..read_size(edit input) {
-    (first, last) = (read_size(edit input), read_size(edit input))
-    if first >= last { fail Malformed {} }
+    first = (holes.last()?.end else 0) + read_size(edit input)
+    last = first + read_size(edit input)
+    if not (first < last < end) { fail Malformed {} }
     holes.push(Extent { start: first, end: last })
   }
 

@@ -1,11 +1,14 @@
-// A leaf page holds the whole hierarchy of a stretch that has no corner inside it. After a header
-// it has the stretch's choices, and then its points in order, each as the steps from the one
-// before.
+// A leaf page holds the whole hierarchy of a stretch that has no corner inside it. It starts with
+// its
+// *survey*, which is all that an exact view reads: a header, and then its points in order, each as
+// the steps from the one before. Then come the stretch's choices, and its outlines.
+import crc
 import cpu/simd512
-import ./geometry { Coordinate, Point }
-import ./grid { Frame, Grid }
+import ./geometry { Bounds, Coordinate, Point }
+import ./grid { Grid }
+import ./outline { Outlines }
 import ./ranking { Stretch }
-import ./sheet { Sheet }
+import ./sheet { Sheet, count_of }
 import ./store { Damaged }
 
 // The bytes in a count of steps.
@@ -32,28 +35,37 @@ pub inline fn stepped(from: Coordinate, count: Int, step: grid.Step) -> Coordina
 
 const header_size = 2
 
-fn steps_start(inner_count: Size) -> Size { header_size + 2 * inner_count }
-
-fn size_for(inner_count: Size, width: Width) -> Size {
-  steps_start(inner_count) + 2 * width * inner_count + spare_bytes
+fn survey_size(inner_count: Size, width: Width) -> Size {
+  header_size + 2 * width * inner_count + spare_bytes
 }
 
+// What a link says about a leaf, so that a view can read only a part of it.
+pub data Summary { survey_size: u32, survey_checksum: u32, outlines: Outlines }
+  where survey_size > 0
+
+// A ranked sheet as a page.
+pub data Encoded { saved: List<u8>, top: Point, bounds: Bounds, summary: Summary }
+
 // Makes room for `more` bytes after the page.
-pub fn encode(sheet: Sheet, frame: Frame, more: Size = 0) -> List<u8> {
+pub fn encode(sheet: Sheet, more: Size = 0) -> Encoded {
+  frame = grid.frame(sheet.xs, sheet.ys)
   (count, width) = (sheet.choices.size, width_for(frame.longest))
+  size = survey_size(count, width)
   var saved = List<u8>()
-  saved.reserve_exact(size_for(count, width) + more)
+  saved.reserve_exact(size + 2 * count + outline.room(sheet, frame) + more)
   saved.extend([u8(frame.grid.zeros), u8(width)])
+  saved.grow_to(size, 0)
+  put_steps(edit saved[header_size..], sheet.xs[..=count], sheet.ys[..=count], frame.grid, width)
+  survey_checksum = crc.crc32c(0, saved)
+
   saved.put_le16s(sheet.choices, choice => choice)
-  saved.grow_to(size_for(count, width), 0)
-  put_steps(
-    edit saved[steps_start(count)..],
-    sheet.xs[..=count],
-    sheet.ys[..=count],
-    frame.grid,
-    width,
-  )
-  saved
+  outlines = outline.append(edit saved, sheet, frame)
+  Encoded {
+    saved,
+    top: sheet.point(count_of(sheet.choices[0])),
+    bounds: frame.inside,
+    summary: Summary { survey_size: u32(size), survey_checksum, outlines },
+  }
 }
 
 simd fn put_steps(edit out: [u8], xs: [Coordinate], ys: [Coordinate], grid: Grid, width: Width) {
@@ -76,7 +88,7 @@ simd fn put_steps(edit out: [u8], xs: [Coordinate], ys: [Coordinate], grid: Grid
   }
 }
 
-// A page that has been read, and is long enough for its stretch.
+// A page that has been read, or its survey.
 pub type Leaf {
   pub readonly stretch: Stretch,
   pub readonly saved: List<u8>,
@@ -88,7 +100,7 @@ pub fn Leaf.open(stretch: Stretch, take saved: List<u8>) -> Leaf? {
   zeros = try grid.Zeros.of(try saved.get(0))
   width = try Width.of(try saved.get(1))
   count = stretch.inner_count()
-  if not (1 <= count <= sheet.max_inner_points) or saved.size < size_for(count, width) {
+  if not (1 <= count <= sheet.max_inner_points) or saved.size < survey_size(count, width) {
     return none
   }
 
@@ -105,7 +117,7 @@ pub inline fn Leaf.each_point(
   f: fn(Size, Coordinate, Coordinate),
 ) {
   (width, step) = (@width, @grid.step())
-  steps = @saved[steps_start(@stretch.inner_count()) + 2 * width * skipped..]
+  steps = @saved[header_size + 2 * width * skipped..]
   var x = point.x, y = point.y
   if width == 2 {
     pairs = steps[..4 * count]
@@ -124,6 +136,38 @@ pub inline fn Leaf.each_point(
   }
 }
 
+// Returns the last of the points that `each_point` would give, if it's quick to see that none of
+// them, nor any segment between them, reaches the window.
+pub simd fn Leaf.pass_by(self, skipped: Size, point: Point, count: Size, window: Bounds) -> Point? {
+  require count <= 1 << 14
+
+  simd512.enable()
+  if @width != 2 { return none }
+
+  // They can't get farther in a direction than all of their steps that way would take them.
+  pairs = @saved[header_size + 4 * skipped..][..4 * count]
+  var east: i32 = 0, west: i32 = 0, north: i32 = 0, south: i32 = 0
+  for at in 0..count {
+    pair = pairs.load_le32(4 * at)
+    (dx, dy) = (i32(i16.wrap(pair)), i32.wrap(pair) >> 16)
+    (east, west) = (east + max(dx, 0), west + min(dx, 0))
+    (north, south) = (north + max(dy, 0), south + min(dy, 0))
+  }
+
+  step = @grid.step()
+  if point.x + west * step <= window.east
+      and window.west <= point.x + east * step
+      and point.y + south * step <= window.north
+      and window.south <= point.y + north * step {
+    return none
+  }
+
+  Point {
+    x: try Coordinate.of(point.x + (Int(east) + west) * step),
+    y: try Coordinate.of(point.y + (Int(north) + south) * step),
+  }
+}
+
 fn out_of_range() -> Damaged { Damaged { what: "a page has a point that's out of range" } }
 
 // The sheet has room for `more` points.
@@ -134,7 +178,11 @@ pub fn Leaf.sheet(self, more: Size = 0) -> Sheet {
   sheet.ys.grow_by(count, 0)
   @fill(edit sheet.xs[1..], edit sheet.ys[1..])
   sheet.push(@stretch.last.point)
-  sheet.choices = @saved[header_size..steps_start(count)].load_le16s(choice => choice)
+
+  start = survey_size(count, @width)
+  choices = @saved.slice(start, start + 2 * count)
+    else fail Damaged { what: "a page lacks its splits" }
+  sheet.choices = choices.load_le16s(choice => choice)
   sheet
 }
 

@@ -9,10 +9,13 @@ fn ranked(points: [Point]) -> Sheet {
 
 fn expect_round_trip(points: [Point]) {
   sheet = ranked(points)
-  saved = encode(sheet, grid.frame(sheet.xs, sheet.ys))
+  page = encode(sheet)
   stretch = plain.stretch(points, 1, points.size)
-  expect Leaf.open(stretch, saved)?.sheet() == sheet
-  expect Leaf.open(stretch, copy saved[..saved.size - 1]) is none
+  expect Leaf.open(stretch, page.saved)?.sheet() == sheet
+  expect Leaf.open(stretch, copy page.saved[..page.summary.survey_size - 1]) is none
+
+  survey = Leaf.open(stretch, copy page.saved[..page.summary.survey_size]) else panic("it fits")
+  expect survey.sheet() fails Damaged { .. }
 }
 
 test "a leaf reads back" (points: [Point; 3], more: List<Point>) {
@@ -32,6 +35,6 @@ test "a step beyond the grid's edge is reported" {
   edge = geometry.max_coordinate
   sheet = ranked([0, 5, 0].map(x => Point { x, y: 0 }))
   stretch = plain.stretch([Point { x: edge, y: 0 }; 3], 1, 3)
-  leaf = Leaf.open(stretch, encode(sheet, grid.frame(sheet.xs, sheet.ys))) else panic("it fits")
+  leaf = Leaf.open(stretch, encode(sheet).saved) else panic("it fits")
   expect leaf.sheet() fails Damaged { .. }
 }

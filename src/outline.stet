@@ -99,7 +99,7 @@ simd fn most_important(sheet: Sheet) -> (List<Mark>, [Level; 3]) {
     measure(sheet, branches[measured..size], edit reaches[measured..])
     measured = size
 
-    var floor: Reach = 0, count: u32 = 0
+    var floor: Reach = 0, count = 0
     blocks = size.round_up(block_size)
     for reach in reaches[..blocks] { floor = max(floor, reach) }
     for at, quota in quotas {
@@ -108,7 +108,7 @@ simd fn most_important(sheet: Sheet) -> (List<Mark>, [Level; 3]) {
 
     // No tolerance is below 1.
     least = (F32.from_bits(floor) * 0.5).bits()
-    for reach in reaches[..blocks] { count +%= u32(reach > least) }
+    for reach in reaches[..blocks] { count += Int(reach > least) }
     if floor <= reach_of(0.25) or marks.size + count > quotas[2] { return (marks, levels) }
 
     for start in 0..measured by block_size {

@@ -4,10 +4,9 @@
 import cursor { Cursor }
 import leb128
 import ./geometry { Bounds, Coordinate, Point }
-import ./grid { Frame }
-import ./outline { Outlines }
+import ./leaf { Encoded, Summary }
+import ./outline
 import ./ranking { Split, Stretch, Vertex }
-import ./sheet { Sheet, count_of }
 import ./wire { Malformed }
 
 // Where a page is. Its checksum is kept here, and not in it, so that a stale page is noticed too.
@@ -24,7 +23,7 @@ pub data Link {
 pub type Kind =
   | tree
   | legacy_tree  // as the first version saved it
-  | leaf(Outlines)
+  | leaf(Summary)
 
 // The hierarchy of the points inside a stretch.
 pub type Branch = empty | stored(Link) | split(Split, Branch, Branch)
@@ -52,9 +51,8 @@ pub fn link_to(page: Branch, address: Address, kind: Kind = :tree) -> Link {
   Link { address, top, bounds: page.widen(top.bounds()), kind }
 }
 
-pub fn link_to_leaf(sheet: Sheet, frame: Frame, take outlines: Outlines, address: Address) -> Link {
-  top = sheet.point(count_of(sheet.choices[0]))
-  Link { address, top, bounds: frame.inside, kind: :leaf(outlines) }
+pub fn link_to_leaf(page: Encoded, address: Address) -> Link {
+  Link { address, top: page.top, bounds: page.bounds, kind: :leaf(page.summary) }
 }
 
 pub fn put_link(edit out: List<u8>, link: Link) {
@@ -69,9 +67,11 @@ pub fn put_link(edit out: List<u8>, link: Link) {
   match link.kind {
     :tree => out.push(0)
     :legacy_tree => out.push(1)
-    :leaf(outlines) => {
+    :leaf(summary) => {
       out.push(2)
-      outlines.put(edit out)
+      out.put_le32(summary.survey_size)
+      out.put_le32(summary.survey_checksum)
+      summary.outlines.put(edit out)
     }
   }
 }
@@ -86,7 +86,11 @@ pub fn read_link(edit input: Cursor) -> Link {
   kind: Kind = match input.u8() {
     0 => :tree
     1 => :legacy_tree
-    2 => :leaf(outline.read(edit input))
+    2 => {
+      (survey_size, survey_checksum) = (input.le32(), input.le32())
+      if survey_size == 0 { fail Malformed {} }
+      :leaf(Summary { survey_size, survey_checksum, outlines: outline.read(edit input) })
+    }
     else => fail Malformed {}
   }
 

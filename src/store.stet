@@ -4,9 +4,8 @@
 import crc
 import io
 import ./catalog { Catalog, Line, hole_size }
-import ./grid
 import ./journal { Entry }
-import ./leaf { Leaf }
+import ./leaf { Leaf, Summary }
 import ./legacy
 import ./outline { Outlines }
 import ./page { Address, Branch, Link }
@@ -143,6 +142,12 @@ pub fn Store.read_leaf(edit self, stretch: Stretch, link: Link) -> Leaf {
   Leaf.open(stretch, @read_bytes(link.address)) else fail unreadable(link.address)
 }
 
+// Reads only the points of a leaf page.
+pub fn Store.read_survey(edit self, stretch: Stretch, whole: Address, summary: Summary) -> Leaf {
+  address = Address { ..whole, size: summary.survey_size, checksum: summary.survey_checksum }
+  Leaf.open(stretch, @read_bytes(address)) else fail unreadable(address)
+}
+
 // Reads only one of the outlines at the end of a leaf page.
 pub fn Store.read_outline(
   edit self,
@@ -201,10 +206,9 @@ pub fn Store.write_page(edit self, stretch: Stretch, branch: Branch) -> Link {
 
 pub fn Store.write_leaf(edit self, sheet: Sheet) -> Link {
   @pages_written += 1
-  frame = grid.frame(sheet.xs, sheet.ys)
-  var saved = leaf.encode(sheet, frame, more: outline.room(sheet, frame) + block_size)
-  outlines = outline.append(edit saved, sheet, frame)
-  page.link_to_leaf(sheet, frame, outlines, @write_at(@allocate(saved.size), saved))
+  var encoded = leaf.encode(sheet, more: block_size)
+  saved = encoded.saved.take()
+  page.link_to_leaf(encoded, @write_at(@allocate(saved.size), saved))
 }
 
 fn Store.allocate(edit self, size: Size) -> Size {

@@ -1,6 +1,11 @@
 import system { FakeDisk }
+import ./audit
+import ./filing { Layout }
 import ./geometry { Point }
+import ./helpers
+import ./plain
 import ./ranking { Split, Vertex }
+import ./view
 
 with Fs, Disk, FileInfo, FileControl = FakeDisk.new()
 
@@ -98,4 +103,36 @@ test "a damaged journal isn't skipped" {
 test "reading doesn't create a store" {
   expect read_peak() fails NoStore {}
   expect not io.exists("s")
+}
+
+test "a change to any byte of a leaf is noticed by check, and never changes a view" {
+  points = plain.wander(2, 130).map(each => Point { ..each, is_corner: false })
+  line = helpers.saved(points, Layout {})
+  address = line.root?.address else panic("it has a page")
+  tolerances = [0, 1, 7]
+  wanted =
+    tolerances.map(each => plain.simplified(points, each).map(segment => segment.last.number))
+  var store = Store.open("s", :read_only), noticed = [0, 0, 0]
+  for at in 0..Int(address.size) {
+    Fs.files["s/pages"][at] ^= 1
+    expect audit.check_store(edit store) fails Damaged { .. }
+    for index, tolerance in tolerances {
+      var numbers = List<Size>()
+      view.each_run(edit store, line, view.Request { tolerance }, (_, to) => {
+        numbers.append(to.map(each => each.number))
+      }) catch Damaged(_) {
+        noticed[index] += 1
+        continue
+      }
+
+      expect numbers == wanted[index]
+    }
+
+    Fs.files["s/pages"][at] ^= 1
+  }
+
+  // These read the survey, the whole page and an outline.
+  expect noticed[1] == address.size
+    and 0 < noticed[0] < address.size
+    and 0 < noticed[2] < address.size
 }

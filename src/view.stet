@@ -49,12 +49,13 @@ pub fn each_run<E>(
       if not (request.window is some(window) and passes_by(stretch.shortcut(), top, window)) {
         draw(stretch.first, [stretch.last])
       }
-    } else if section.branch is :stored(link) and link.kind is :leaf(outlines) {
+    } else if section.branch is :stored(link) and link.kind is :leaf(summary) {
       if request.tolerance == 0 {
-        draw_survey(store.read_leaf(stretch, link), request.window, draw)
+        draw_survey(store.read_survey(stretch, link.address, summary), request.window, draw)
         continue
       }
 
+      outlines = summary.outlines
       bracket = Bracket(request.tolerance, bounds_of(section))
       if request.window is none and outlines.level_for(bracket) is some(level) {
         var from_page = List<u8>()
@@ -90,6 +91,11 @@ fn draw_survey<E>(leaf: Leaf, window: Bounds?, draw: fn(Vertex, [Vertex]) fails 
   for skipped in 0..count by batch_size {
     size = min(batch_size, count - skipped)
     before = copy batch[0].point
+    if window is some(bounds) and leaf.pass_by(skipped, before, size, bounds) is some(point) {
+      batch[0] = Vertex { number: first.number + skipped + size, point }
+      continue
+    }
+
     leaf.each_point(skipped, before, size, (at, x, y) => {
       batch[at + 1] = Vertex { number: first.number + skipped + at + 1, point: Point { x, y } }
     })

@@ -129,7 +129,9 @@ test "views of long leaves are the plain version's, with or without a window" (
   tolerance: Slack,
   middle: u8,
 ) {
+  // Steps of up to 159 need two bytes, which have loops of their own.
   points = plain.wander(seed, 600)
+    .map(each => Point { ..each, y: each.y * if seed % 2 == 0 { 1 } else { 53 } })
   line = saved(points, Layout {})
   segments = plain.simplified(points, tolerance)
   expect look(line, Request { tolerance }).0 == segments
