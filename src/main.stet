@@ -1,71 +1,20 @@
-// The command line. Each command opens the store, does one thing and exits.
+// The commands. Each command opens the store, does one thing and exits.
 import cli
 import io
 import system
+import ./arguments { Command, Options, ReplaceOptions, Usual, ViewOptions, Window }
 import ./audit
 import ./catalog { Line }
 import ./correction
 import ./geometry { Bounds }
 import ./intake { Intake }
-import ./notation { Position }
+import ./notation
 import ./printing { Printer }
 import ./ranking { Span }
 import ./reading
 import ./sheet { Sheet }
 import ./store { Section, Store }
 import ./view { Request }
-
-// Keeps surveyed boundary lines in a folder, and returns them at any scale.
-data Options {
-  stats: Bool,  // report the work done, on standard error
-  command: Command,
-}
-
-type Command =
-  // store a new line, from rows of X Y or X Y corner
-  | add(store: cli.File, line: Name, file: cli.FileOrDash)
-  // print a line, or its part in a window, at a tolerance
-  | view(store: cli.File, line: Name, ViewOptions)
-  // put a file's points in place of a stretch of a line
-  | replace(store: cli.File, line: Name, file: cli.FileOrDash, ReplaceOptions)
-  // list the lines
-  | list(store: cli.File)
-  // print a line's splits from the top down, as DEPTH NUMBER X Y
-  | hierarchy(store: cli.File, line: Name)
-  // verify every page, and that each hierarchy is that of a fresh import
-  | check(store: cli.File)
-
-data ViewOptions {
-  tolerance: notation.Length = 0,  // how far an omitted point may be from the result
-  window: Window?,                 // print only the pieces that reach this rectangle
-  numbers: Bool,                   // put each point's number before it
-}
-
-data ReplaceOptions {
-  first: PointNumber,  // the first point to replace
-  last: PointNumber,   // the last point to replace
-  revision: Int?,      // refuse unless the line is still at this revision
-} where first <= last, "--first is above --last"
-
-type PointNumber = Size where it >= 1
-
-type Window = (Position, Position, Position, Position)
-  where it.0 <= it.2 and it.1 <= it.3, "has to have WEST <= EAST and SOUTH <= NORTH"
-
-type Name = Text
-  where not it.is_blank() and not it.chars.any(c => c.is_unsafe_to_print()),
-    "has to be printable, and not blank"
-
-Options is cli.Cli { command as "COMMAND" }
-Command is cli.Cli { add as "import" }
-
-ReplaceOptions is cli.Cli
-
-ViewOptions is cli.Cli {
-  tolerance as "-t --tolerance DISTANCE",
-  window as "-w --window WEST SOUTH EAST NORTH",
-  numbers as "-n --numbers"
-}
 
 // The command can't be carried out as it was given.
 data Refused { why: Text }
@@ -216,10 +165,25 @@ fn report(exit_code: u8, message: Str) -> u8 {
   io.report(exit_code, "boundary: {system.unquoted_line(message)}")
 }
 
+fn run_usual(command: Usual) -> Text {
+  match command {
+    :view(folder, name, options) => print_view(folder, name, options)
+    :replace(folder, name, file, options) => correct_line(folder, name, file, options)
+  }
+}
+
 fn main() -> u8 {
-  options = cli.read<Options>("boundary") catch e { return cli.report(e) }
-  work = run(options.command) catch failure {
-    return match failure {
+  {
+    if arguments.usual(Env.args()) is some(command) {
+      _ = run_usual(command)
+      return 0
+    }
+
+    options = cli.read<Options>("boundary") catch e { return cli.report(e) }
+    work = run(options.command)
+    if options.stats { report(0, work) } else { 0 }
+  } catch failure {
+    match failure {
       Refused(refused) => report(1, refused.why)
       reading.BadRow(bad) => report(1, "row {bad.number}: {bad.mistake.message}")
       store.NoStore(_) => report(1, "there's no store in that folder")
@@ -227,6 +191,4 @@ fn main() -> u8 {
       store.Damaged(damage) => report(4, "the store is damaged: {damage.what}")
     }
   }
-
-  if options.stats { report(0, work) } else { 0 }
 }

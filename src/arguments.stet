@@ -1,0 +1,109 @@
+// The command line. A council's scripts run thousands of views and corrections, each in well under
+// a millisecond, so their usual spellings are recognized directly. std/cli reads all the rest.
+import cli
+import system { Setting }
+import ./notation { Length, Position, Written }
+
+// Keeps surveyed boundary lines in a folder, and returns them at any scale.
+pub data Options {
+  stats: Bool,  // report the work done, on standard error
+  command: Command,
+}
+
+pub type Command =
+  // store a new line, from rows of X Y or X Y corner
+  | add(store: cli.File, line: Name, file: cli.FileOrDash)
+  // print a line, or its part in a window, at a tolerance
+  | view(store: cli.File, line: Name, ViewOptions)
+  // put a file's points in place of a stretch of a line
+  | replace(store: cli.File, line: Name, file: cli.FileOrDash, ReplaceOptions)
+  // list the lines
+  | list(store: cli.File)
+  // print a line's splits from the top down, as DEPTH NUMBER X Y
+  | hierarchy(store: cli.File, line: Name)
+  // verify every page, and that each hierarchy is that of a fresh import
+  | check(store: cli.File)
+
+pub data ViewOptions {
+  tolerance: Length = 0,  // how far an omitted point may be from the result
+  window: Window?,        // print only the pieces that reach this rectangle
+  numbers: Bool,          // put each point's number before it
+}
+
+pub data ReplaceOptions {
+  first: PointNumber,  // the first point to replace
+  last: PointNumber,   // the last point to replace
+  revision: Int?,      // refuse unless the line is still at this revision
+} where first <= last, "--first is above --last"
+
+pub type PointNumber = Size where it >= 1
+
+pub type Window = (Position, Position, Position, Position)
+  where it.0 <= it.2 and it.1 <= it.3, "has to have WEST <= EAST and SOUTH <= NORTH"
+
+pub type Name = Text
+  where not it.is_blank() and not it.chars.any(c => c.is_unsafe_to_print()),
+    "has to be printable, and not blank"
+
+pub Options is cli.Cli { command as "COMMAND" }
+Command is cli.Cli { add as "import" }
+
+ReplaceOptions is cli.Cli
+
+ViewOptions is cli.Cli {
+  tolerance as "-t --tolerance DISTANCE",
+  window as "-w --window WEST SOUTH EAST NORTH",
+  numbers as "-n --numbers"
+}
+
+// A command whose line std/cli would read in the same way.
+pub type Usual = view(Path, Name, ViewOptions) | replace(Path, Name, Path, ReplaceOptions)
+
+// Returns none for any other spelling, and for any mistake.
+pub fn usual(words: [Setting]) -> Usual? {
+  match words {
+    ["view", store, line, ..] if is_operand(store) and is_operand(line) =>
+      :view("{store}", try Name.of(copy Str(line)), try view_options(words[3..]))
+    ["replace", store, line, file, ..]
+      if is_operand(store) and is_operand(line) and is_operand(file) =>
+        :replace("{store}", try Name.of(copy Str(line)), "{file}", try replace_options(words[4..]))
+    else => none
+  }
+}
+
+fn is_operand(word: Str) -> Bool { not word.is_empty() and word[0] != '-' }
+
+fn view_options(words: [Setting]) -> ViewOptions? {
+  var options = ViewOptions { window: none, numbers: false }, rest = words
+  if rest is ["-t" | "--tolerance", tolerance, ..] {
+    options.tolerance = try Length.of(try plain_number(tolerance))
+    rest = rest[2..]
+  }
+
+  if rest is ["-w" | "--window", west, south, east, north, ..] {
+    edges = (try position(west), try position(south), try position(east), try position(north))
+    options.window = try Window.of(edges)
+    rest = rest[5..]
+  }
+
+  if rest.is_empty() { options } else { none }
+}
+
+fn position(word: Str) -> Position? { Position.of(try plain_number(word)) }
+
+fn plain_number(word: Str) -> Written? {
+  if (try word.get(0)).is_digit() { Written.read(word) } else { none }
+}
+
+fn replace_options(words: [Setting]) -> ReplaceOptions? {
+  ["--first", first_word, "--last", last_word, ..] = words else return none
+  first = try PointNumber.of(try first_word.parse_digits(10))
+  last = try PointNumber.of(try last_word.parse_digits(10))
+  if first > last { return none }
+
+  match words[4..] {
+    [] => ReplaceOptions { first, last, revision: none }
+    ["--revision", word] => ReplaceOptions { first, last, revision: try word.parse_digits(10) }
+    else => none
+  }
+}
