@@ -1,6 +1,22 @@
 import ./geometry { Bounds }
 import ./plain
+import ./ranking { Contest }
 import ./sieve
+
+// The points inside a stretch that a view keeps. Unlike the plain version, it's exact at any scale.
+fn kept_exactly(sheet: Sheet, start: Size, end: Size, tolerance: Int) -> List<Vertex> {
+  if end - start < 2 { return [] }
+
+  stretch = Stretch { first: sheet.vertex(start), last: sheet.vertex(end) }
+  var contest = Contest(stretch, sheet.vertex(start + 1))
+  for at in start + 2..end { contest.enter(sheet.vertex(at)) }
+  top = contest.leader.vertex
+  if stretch.shortcut().passes_within(tolerance, top.point) { return [] }
+
+  kept_exactly(sheet, start, top.number - 1, tolerance)
+    + [top].list()
+    + kept_exactly(sheet, top.number - 1, end, tolerance)
+}
 
 type Slack = Int where 1 <= it <= 40
 
@@ -9,13 +25,9 @@ test "an outline gives the plain version's view, or says that it can't" (
   tolerance: Slack,
   step: Zeros,
 ) {
-  (points, scale) =
-    (plain.wander(seed, 1100).map(each => Point { ..each, is_corner: false }), Int(10).pow(step))
-  var sheet = Sheet {
-    xs: points.map(each => each.x * scale),
-    ys: points.map(each => each.y * scale),
-  }
-
+  scale = Int(10).pow(step)
+  points = plain.wander(seed, 1100).map(each => Point { x: each.x * scale, y: each.y * scale })
+  var sheet = Sheet { xs: points.map(each => each.x), ys: points.map(each => each.y) }
   sieve.rank_whole(edit sheet)
 
   var page = List<u8>()
@@ -30,7 +42,11 @@ test "an outline gives the plain version's view, or says that it can't" (
   }
 
   stretch = Stretch { first: sheet.vertex(0), last: sheet.vertex(points.size - 1) }
-  wanted = plain.simplified(points, tolerance)[1..].map(each => sheet.vertex(each.first.number - 1))
+  wanted = kept_exactly(sheet, 0, points.size - 1, tolerance * scale)
+  if step <= 1 {
+    expect wanted == plain.simplified(points, tolerance * scale)[1..].map(each => each.first)
+  }
+
   for level in smallest..3 {
     saved = if level == 0 {
       outlines.first[..]
