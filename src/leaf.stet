@@ -1,7 +1,6 @@
 // A leaf page holds the whole hierarchy of a stretch that has no corner inside it. It starts with
-// its
-// *survey*, which is all that an exact view reads: a header, and then its points in order, each as
-// the steps from the one before. Then come the stretch's choices, and its outlines.
+// its *survey*, which is all that an exact view reads: a header, and then its points in order, each
+// as the steps from the one before. Then come the stretch's choices, and its outlines.
 import crc
 import cpu/simd512
 import ./geometry { Bounds, Coordinate, Point }

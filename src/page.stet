@@ -22,8 +22,8 @@ pub data Link {
 
 pub type Kind =
   | tree
-  | legacy_tree  // as the first version saved it
-  | leaf(Summary)
+  | legacy_tree         // as the first version saved it
+  | leaf(Box<Summary>)  // boxed, since a walk may hold a branch for each point of a line
 
 // The hierarchy of the points inside a stretch.
 pub type Branch = empty | stored(Link) | split(Split, Branch, Branch)
@@ -52,7 +52,7 @@ pub fn link_to(page: Branch, address: Address, kind: Kind = :tree) -> Link {
 }
 
 pub fn link_to_leaf(page: Encoded, address: Address) -> Link {
-  Link { address, top: page.top, bounds: page.bounds, kind: :leaf(page.summary) }
+  Link { address, top: page.top, bounds: page.bounds, kind: :leaf(Box.of(page.summary)) }
 }
 
 pub fn put_link(edit out: List<u8>, link: Link) {
@@ -89,7 +89,7 @@ pub fn read_link(edit input: Cursor) -> Link {
     2 => {
       (survey_size, survey_checksum) = (input.le32(), input.le32())
       if survey_size == 0 { fail Malformed {} }
-      :leaf(Summary { survey_size, survey_checksum, outlines: outline.read(edit input) })
+      :leaf(Box.of(Summary { survey_size, survey_checksum, outlines: outline.read(edit input) }))
     }
     else => fail Malformed {}
   }
