@@ -1,7 +1,6 @@
 // A leaf's outlines are copies of its most important points, which let a coarse view skip the rest.
 // Each point comes with its *reach*: the least squared distance of any split from the leaf's top
 // down to its own. A view keeps just the points whose reach is beyond its tolerance.
-import arrays
 import crc
 import cursor { Cursor }
 import masks
@@ -85,7 +84,8 @@ data Bough { start: u16, end: u16, slot: u16, split: u16 }
 // start of the list.
 simd fn most_important(sheet: Sheet) -> (List<Mark>, [Level; 3]) {
   simd512.enable()
-  quotas = arrays.map(shares, share => sheet.choices.size / share)
+  var quotas = [Size(0); 3]
+  for at, share in shares { quotas[at] = sheet.choices.size / share }
   room = (2 * quotas[2] + 1).round_up(block_size) + block_size
 
   // A branch that has been taken has a reach of zero here.

@@ -1,6 +1,5 @@
 // Prints the rows of a view. Neighboring points share their sign and their thousands, so that text
 // is kept from one row to the next, and the last six digits come from tables.
-import arrays
 import ./geometry { Coordinate }
 import ./grid { Grid }
 import ./ranking { Vertex }
@@ -19,14 +18,27 @@ const short_write = 1 << 14
 const long_write = 1 << 17
 
 // The text of 000 to 999, as little-endian words.
-const whole_texts: [u32; 1000] = arrays.filled_by(n => u32(n.zero_pad(3).bytes.load_le64_padded()))
+const whole_texts: [u32; 1000] = whole_table()
+
+fn whole_table() -> [u32; 1000] {
+  var texts = [u32(0); 1000]
+  for n in 0..1000 { texts[n] = u32(n.zero_pad(3).bytes.load_le64_padded()) }
+  texts
+}
 
 // The text of .000 to .999 without trailing zeros, after room for three digits. The top byte has
 // the size of both.
-const fraction_texts: [u64; 1000] = arrays.filled_by(n => {
-  text = if n == 0 { "" } else { ".{n.zero_pad(3)}".bytes.trim_end_chars("0").utf8_lossy() }
-  (text.bytes.load_le64_padded() << 24) | (u64(3 + text.size) << 56)
-})
+const fraction_texts: [u64; 1000] = fraction_table()
+
+fn fraction_table() -> [u64; 1000] {
+  var texts = [u64(0); 1000]
+  for n in 0..1000 {
+    text = if n == 0 { "" } else { ".{n.zero_pad(3)}".bytes.trim_end_chars("0").utf8_lossy() }
+    texts[n] = (text.bytes.load_le64_padded() << 24) | (u64(3 + text.size) << 56)
+  }
+
+  texts
+}
 
 const thousandths: Grid = Grid { zeros: 6 }
 

@@ -2,7 +2,7 @@
 import cpu/simd512
 import ./geometry { Bounds, Coordinate, Point, Shortcut }
 import ./page { Branch }
-import ./ranking { Contest, Span, Split, Stretch, Vertex }
+import ./ranking { Contest, Split, Stretch, Vertex }
 import ./scan
 import ./store { Damaged }
 
@@ -78,10 +78,6 @@ pub fn Sheet.whole(self) -> Twig { Twig { start: 0, end: @size() - 1, slot: 0 } 
 pub fn Sheet.point(self, at: Size) -> Point { Point { x: @xs[at], y: @ys[at] } }
 
 pub fn Sheet.vertex(self, at: Size) -> Vertex { Vertex { number: @first + at, point: @point(at) } }
-
-pub fn Sheet.span(self, twig: Twig) -> Span {
-  Span { first: @first + twig.start, last: @first + twig.end }
-}
 
 pub fn Sheet.shortcut(self, twig: Twig) -> Shortcut {
   Shortcut { from: @point(twig.start), to: @point(twig.end) }
