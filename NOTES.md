@@ -34,7 +34,14 @@
 - A replacement has at least one point. To insert or delete, restate a neighboring point.
 - A line starts at revision 1, and each replacement adds 1, even if it changes no point.
 - An import never overwrites a line. A name is printable text that isn't blank.
-- A writer waits for other commands on the store, and readers wait for a writer.
-- A change counts once its journal is saved. If the disk fails after that, the command warns and
-  exits with 0, and the next writer finishes the work. A command that's killed or exits with 3 may
-  still have saved its whole change, which `list` shows.
+- A writer waits for other commands on the store, and readers wait for a writer. An import of a long
+  file becomes a writer while it's still reading. A pipe is read to its end first.
+- A refused import changes no line. If its mistake is late in a long file, it may leave a new
+  folder, which commands still report as having no store.
+- A change counts once its entry in the journal is synced. If the disk fails after that, the command
+  may warn and exit with 0, and the next writer tidies up. A command that's killed or exits with 3
+  may still have saved its whole change, which `list` shows.
+- A change needs disk room for its new pages beside those that they replace. Later changes reuse the
+  room that it frees.
+- A view reports damage only in the parts of pages that it reads, and `check` reads them all.
+- The journal keeps copies of its entry, and damage that leaves one whole isn't reported.
