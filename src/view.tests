@@ -1,3 +1,4 @@
+import random
 import system { FakeDisk }
 import ./filing { Layout }
 import ./helpers { saved, small_pages, tiny_pages }
@@ -150,4 +151,63 @@ test "the last digit of a tolerance counts inside a leaf" {
   line = saved(points, Layout {})
   expect look(line, Request { tolerance: 5 * step }).0.size == 2
   expect look(line, Request { tolerance: 5 * step - 1 }).0.size == 3
+}
+
+// Turns a point about the origin, by quarters of a circle.
+fn turned(point: Point, quarters: Int) -> Point {
+  if quarters == 0 {
+    point
+  } else {
+    turned(Point { ..point, x: -point.y, y: point.x }, quarters - 1)
+  }
+}
+
+// The rectangle that has these opposite corners.
+fn spanning(a: Point, b: Point) -> Bounds {
+  Bounds { west: min(a.x, b.x), south: min(a.y, b.y), east: max(a.x, b.x), north: max(a.y, b.y) }
+}
+
+test "an extract of a leaf starts and ends with the segments that touch the window's edges" {
+  // Steps of 2 and 200 take one byte and two. Points 129 and 257 each end a batch.
+  (step, quarters) = (each(2, 200), each(0..4))
+  points = List.filled_by(400, i => turned(Point { x: (1000 - i) * step, y: 0 }, quarters))
+  line = saved(points, Layout {})
+  for (first, last) in [(1, 1), (128, 256), (129, 129), (129, 257), (130, 258), (400, 400)] {
+    for inset in [0, 1] {
+      if inset == 1 and first == last { continue }
+
+      near = turned(Point { x: (1001 - first) * step - inset, y: 0 }, quarters)
+      far = turned(Point { x: (1001 - last) * step + inset, y: 0 }, quarters)
+      (start, end) = (max(first - 1 + inset, 1), min(last + 1 - inset, 400))
+      expect look(line, Request { window: spanning(near, far) }).0
+        == List.filled_by(end - start, i => plain.stretch(points, start + i, start + i + 1))
+    }
+  }
+}
+
+test "a window whose edges run through a leaf's points loses nothing on those edges" (
+  seed: u64,
+  tolerance: Slack,
+  picks: [u8; 2],
+  quarters: u8,
+) {
+  // A line that never turns back has each batch's rectangle end at the batch's own ends.
+  var rng = random.new(seed), x = 0, y = 0
+  points = List.filled_by(300, _ => {
+    (x, y) = (x + rng.between(0, 140), y + rng.between(0, 9))
+    turned(Point { x, y }, quarters % 4)
+  })
+
+  line = saved(points, Layout {})
+  (exact, simplified) = (plain.simplified(points, 0), plain.simplified(points, tolerance))
+  for (first, last) in [(picks[0], picks[1]), (128, picks[0]), (picks[1], 128)] {
+    window = spanning(points[first], points[last])
+    expect look(line, Request { window }).0 == exact.filter(each => crosses(each, window))
+
+    found = look(line, Request { tolerance, window }).0
+    expect found == simplified.filter(each => found.has(each) or crosses(each, window))
+    for number in min(first, last) + 1..=max(Int(first), last) + 1 {
+      expect_represented(points, number, found, tolerance)
+    }
+  }
 }
