@@ -32,7 +32,9 @@ pub fn Space.allocate(edit self, blocks: Size) -> Extent {
 
   // A page is only given free blocks, which then stop being free.
   claim every block in result.start..result.end { (old self).is_free(block) }
-  claim every block in result.start..result.end { not @is_free(block) }
+  claim every block: Int {
+    @is_free(block) == ((old self).is_free(block) and not result.has(block))
+  }
 
   prove every i in 0..@holes.size {
     every j in 0..i { @holes[j].end < @holes[i].start }
@@ -72,6 +74,18 @@ fn smallest_fit(holes: [Extent], blocks: Size) -> Size? {
 
 // Frees blocks that are in use, and joins them to any free blocks beside them.
 pub fn Space.release(edit self, extent: Extent) {
+  // No other block becomes free, and none is lost.
+  claim every block: Int {
+    @is_free(block) == ((old self).is_free(block) or extent.has(block))
+  }
+
+  // It doesn't return if one of them was free already.
+  claim every block in extent.start..extent.end { not (old self).is_free(block) }
+
+  prove every i in 0..@holes.size {
+    every j in 0..i { @holes[j].end < @holes[i].start }
+  }
+
   var at = @holes.partition_point(hole => hole.end <= extent.start)
   free_until = if at > 0 { @holes[at - 1].end } else { 0 }
   free_from = if at < @holes.size { @holes[at].start } else { @end }
