@@ -11,7 +11,7 @@ import ./outline { Outlines }
 import ./page { Address, Branch, Link }
 import ./ranking { Split, Stretch }
 import ./sheet { Sheet }
-import ./space { Extent }
+import ./space { Extent, Space }
 
 // Pages start on sector boundaries, so that a torn write can't reach a neighbor.
 pub const block_size = 512
@@ -45,12 +45,26 @@ pub type Store {
   journaled: Map<Size, List<u8>> = Map(),  // the pages in such a store's journal
   entry: Entry = Entry {},
   pub readonly catalog: Catalog = Catalog {},
-  committed_end: Size = 0,   // of the blocks that the committed catalog has
+  committed: ProofOnly<Space> = proof_only(Space()),  // as the committed catalog lists it
+  committed_end: Size = 0,
   freed: List<Extent> = [],  // blocks that are needed until the commit
   batch: List<u8> = [],      // pages that are yet to be written
   batch_block: Size = 0,
   pub readonly pages_read: Size = 0,
   pub readonly pages_written: Size = 0,
+}
+  claim @committed_end == @committed.end
+
+  // A change is only given blocks that the committed catalog lists as free, and only fills those.
+  claim every block: Int {
+    if @catalog.space.is_free(block) { @committed.is_free(block) }
+  }
+  claim @batch.size % block_size == 0
+  claim are_free(@committed, @batch_block, @batch.size / block_size)
+  claim every method except [adopt, load] { @committed == old @committed }
+
+spec fn are_free(space: Space, start: Int, count: Int) -> Bool {
+  every block in start..start + count { space.is_free(block) }
 }
 
 pub fn Store.open(folder: Path, access: Access) -> Store {
@@ -64,7 +78,6 @@ pub fn Store.open(folder: Path, access: Access) -> Store {
 
   var store = Store { folder, _lock: lock, page_file: none }
   store.load(access)
-  store.committed_end = store.catalog.space.end
 
   // A change that was cut off may have left blocks that a failed sync has spoiled for good.
   if access is not :read_only { store.trim() }
@@ -72,6 +85,14 @@ pub fn Store.open(folder: Path, access: Access) -> Store {
 }
 
 fn Store.load(edit self, access: Access) {
+  proved require @batch.is_empty()
+  claim before Store.adopt(_, taken) {
+    (last catalog.decode returned some(found) and identical(taken, found))
+      or (last legacy.load returned some(earlier) and taken.space == earlier.catalog.space)
+  }
+
+  claim if succeeds and @entry.catalog is not none { Store.adopt called }
+
   @journal_file = open_file("{@folder}/journal", access)
   saved = @journal_file?.read_all()
   if saved is some(bytes) and journal.latest(bytes) is some(latest) {
@@ -79,7 +100,8 @@ fn Store.load(edit self, access: Access) {
     if @entry.catalog is none and access is not :create { fail NoStore {} }
     if access is not :read_only and not latest.is_sealed { @start_journal() }
   } else if legacy.load(@folder, saved, may_write: access is not :read_only) is some(found) {
-    (@catalog, @journaled, @journal_file) = (found.catalog.converted(), found.pages, none)
+    @adopt(found.catalog.converted())
+    (@journaled, @journal_file) = (found.pages, none)
   } else if access is :create {
     @start_journal()
   } else {
@@ -88,9 +110,20 @@ fn Store.load(edit self, access: Access) {
 
   @page_file = open_file("{@folder}/pages", access)
   if @entry.catalog is some(address) {
-    @catalog = catalog.decode(@page_bytes(address) else [])
+    found = catalog.decode(@page_bytes(address) else [])
       else fail Damaged { what: "its catalog can't be read" }
+    @adopt(found)
   }
+}
+
+// Takes a catalog as the committed one, so that its free blocks may be overwritten or cut off.
+fn Store.adopt(edit self, take committed: Catalog) {
+  proved require @batch.is_empty()
+  claim identical(@catalog, committed) and @committed == committed.space
+
+  @committed = proof_only(committed.space)
+  @committed_end = committed.space.end
+  @catalog = committed
 }
 
 fn open_file(path: Path, access: Access) -> io.File? {
@@ -119,6 +152,8 @@ fn Store.start_journal(edit self) {
 
 // Cuts off the free blocks at the end of the page file.
 fn Store.trim(self) {
+  claim before io.File.resize(_, size) { size >= @committed.end * block_size }
+
   size = @committed_end * block_size
   if @page_file is some(file) and file.size() > size { file.resize(size) }
 }
@@ -212,10 +247,26 @@ pub fn Store.write_leaf(edit self, sheet: Sheet) -> Link {
 }
 
 fn Store.allocate(edit self, size: Size) -> Size {
+  claim are_free(@committed, result, size.ceil_div(block_size))
+
   @catalog.space.allocate(size.ceil_div(block_size)).start
 }
 
 fn Store.write_at(edit self, block: Size, take saved: List<u8>) -> Address {
+  proved require are_free(@committed, block, saved.size.ceil_div(block_size))
+
+  // The page waits in the batch, at the place that its address gives.
+  claim if succeeds {
+    start = (result.block - @batch_block) * block_size
+    result.block == block and result.size == saved.size and appears_at(@batch, saved, start)
+  }
+
+  // The pages that were waiting still are, unless they've been written.
+  claim if succeeds and not (old @batch).is_empty() {
+    Store.flush returned _
+      or (@batch_block == old @batch_block and (old @batch).is_prefix_of(@batch))
+  }
+
   address = Address { block, size: u32(saved.size), checksum: crc.crc32c(0, saved) }
   saved.grow_to(saved.size.round_up(block_size), 0)
   if block != @batch_block + @batch.size / block_size or @batch.size >= batch_size { @flush() }
@@ -224,6 +275,20 @@ fn Store.write_at(edit self, block: Size, take saved: List<u8>) -> Address {
 }
 
 fn Store.flush(edit self) {
+  // No write reaches a block that the committed catalog uses.
+  claim before io.File.write_at(_, at, written) {
+    every offset in at..at + written.size { (old @committed).is_free(offset / block_size) }
+  }
+
+  claim if succeeds { @batch.is_empty() }
+  claim if succeeds and not (old @batch).is_empty() {
+    any io.File.write_at(file, at, written) returned _ {
+      file.handle == @page_file?.handle
+        and at == old @batch_block * block_size
+        and written == old @batch
+    }
+  }
+
   if not @batch.is_empty() { @writable().write_at(@batch_block * block_size, @batch) }
   @batch.clear()
 }
@@ -252,15 +317,20 @@ pub fn Store.commit(take self) {
   claim before journal.add(_, _) { Store.save_pages returned _ }
   claim before journal.start(_, _) { Store.save_pages returned _ }
 
+  // No page is written after that sync.
+  claim before Store.flush(_) { Store.save_pages never returned _ }
+
   // Nothing of the earlier change is given up until the new entry is on the disk.
   claim before journal.seal(_, _) { journal.add returned _ or journal.start returned _ }
   claim before io.File.resize(_, _) { journal.add returned _ or journal.start returned _ }
+  claim before Store.adopt(_, _) { journal.add returned _ }
   claim if succeeds { journal.add returned _ or journal.start returned _ }
 
-  @entry = Entry { number: @entry.number + 1, catalog: @save_pages() }
-  file = @journal_file else return @start_journal()
+  (address, saved) = @save_pages()
+  @entry = Entry { number: @entry.number + 1, catalog: address }
+  file = @journal_file.take() else return @start_journal()
   journal.add(file, @entry)
-  @committed_end = @catalog.space.end
+  @adopt(saved)
   {
     journal.seal(file, @entry)
     @trim()
@@ -274,21 +344,31 @@ pub fn Store.abandon(take self) {
   @trim() catch _ {}
 }
 
-// Adds the catalog to the change's pages, and syncs them all. Returns where the catalog is.
-fn Store.save_pages(edit self) -> Address {
-  claim if succeeds { journal.sync_data returned _ }
+// Adds the catalog to the change's pages, and syncs them all. Returns where it is, and what it
+// says.
+fn Store.save_pages(edit self) -> (Address, Catalog) {
+  claim if succeeds { @batch.is_empty() }
+  claim if succeeds {
+    any journal.sync_data(file) returned _ { file.handle == @page_file?.handle }
+  }
+
+  // Nothing is written after the sync.
+  claim before io.File.write_at(_, _, _) { journal.sync_data never called }
 
   if @entry.catalog is some(address) { @free_page(address) }
 
   // The catalog lists the freed blocks as holes, so it gets its own blocks first.
   size = @catalog.encode().size + hole_size * (@freed.size + 1)
   block = @allocate(size)
-  for each in @freed { @catalog.space.release(each) }
+  var next = copy @catalog
+  for each in @freed { next.space.release(each) }
 
-  var saved = @catalog.encode()
+  var saved = next.encode()
+  if saved.size > size { panic("the catalog outgrew its blocks") }
+
   saved.grow_to(size, 0)
   address = @write_at(block, saved)
   @flush()
   journal.sync_data(@writable())
-  address
+  (address, next)
 }
