@@ -52,9 +52,20 @@ fn slot_bytes(entry: Entry) -> List<u8> {
 
 fn slot_start(number: Size) -> Size { number % 2 * slot_size }
 
+// A write that stays in the slot for entries with this number, and so spares the other slot.
+spec fn is_slot(at: Int, written: [u8], number: Int) -> Bool {
+  at == number % 2 * slot_size and written.size == slot_size
+}
+
 // Commits the entry that follows a sealed one.
 pub fn add(file: io.File, entry: Entry) {
-  claim if succeeds { sync_data returned _ }
+  claim before io.File.write_at(_, at, written) { is_slot(at, written, entry.number) }
+  claim if succeeds { io.File.write_at returned _ }
+  claim if succeeds {
+    after io.File.write_at(written) returned _ {
+      any sync_data(synced) returned _ { synced.handle == written.handle }
+    }
+  }
 
   file.write_at(slot_start(entry.number), slot_bytes(entry))
   sync_data(file)
@@ -71,12 +82,16 @@ pub fn start(path: Path, entry: Entry) {
 
 // This needs no sync. If the seal is lost, the next writer commits the entry again.
 pub fn seal(file: io.File, entry: Entry) {
+  claim before io.File.write_at(_, at, written) { is_slot(at, written, entry.number + 1) }
+
   file.write_at(slot_size - slot_start(entry.number), slot_bytes(entry))
 }
 
 // Makes a file's bytes and size durable, without waiting for its times.
 pub fn sync_data(file: io.File) {
-  claim if succeeds { Disk.sync returned :done }
+  claim if succeeds {
+    any Disk.sync(handle, _) returned :done { handle == file.handle }
+  }
 
   if Disk.sync(file.handle, false) is :failed(reason) { fail file.error(reason) }
 }

@@ -8,6 +8,8 @@ import ./catalog { Line }
 import ./correction
 import ./geometry { Bounds }
 import ./intake { Intake }
+import ./journal
+import ./legacy
 import ./notation
 import ./printing { Printer }
 import ./ranking { Span }
@@ -15,6 +17,28 @@ import ./reading
 import ./sheet { Sheet }
 import ./store { Section, Store }
 import ./view { Request }
+
+// These are the only ways to change a file, or to read a page. Each has claims of its own.
+claim never uses files except [
+  files.read,
+  io.make_folders,
+  io.lock,
+  io.open_to_write,
+  Store.flush,
+  Store.trim,
+  Store.start_journal,
+  journal.add,
+  journal.seal,
+  legacy.checkpoint,
+  journal.sync_data,
+]
+
+claim never uses io.File.read_exact except [Store.page_bytes, Store.read_outline]
+
+// Only a commit changes which catalog is the committed one.
+claim never uses journal.add except [Store.commit]
+claim never uses Store.start_journal except [Store.load, Store.commit]
+claim never uses Store.adopt except [Store.load, Store.commit]
 
 // The command can't be carried out as it was given.
 data Refused { why: Text }

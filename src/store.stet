@@ -174,11 +174,15 @@ pub fn Store.read_page(edit self, stretch: Stretch, link: Link) -> Branch {
 }
 
 pub fn Store.read_leaf(edit self, stretch: Stretch, link: Link) -> Leaf {
+  claim if succeeds { crc.crc32c(0, result.saved) == link.address.checksum }
+
   Leaf.open(stretch, @read_bytes(link.address)) else fail unreadable(link.address)
 }
 
 // Reads only the points of a leaf page.
 pub fn Store.read_survey(edit self, stretch: Stretch, whole: Address, summary: Summary) -> Leaf {
+  claim if succeeds { crc.crc32c(0, result.saved) == summary.survey_checksum }
+
   address = Address { ..whole, size: summary.survey_size, checksum: summary.survey_checksum }
   Leaf.open(stretch, @read_bytes(address)) else fail unreadable(address)
 }
@@ -190,6 +194,8 @@ pub fn Store.read_outline(
   outlines: Outlines,
   level: Size,
 ) -> List<u8> {
+  claim if succeeds { crc.crc32c(0, result) == outlines.levels[level].checksum }
+
   @pages_read += 1
   start = address.size - outlines.distance_from_end(level)
   if start >= 0
@@ -213,6 +219,8 @@ fn unreadable(address: Address) -> Damaged {
 
 // Returns none if the page is cut short, or doesn't match its checksum.
 fn Store.page_bytes(self, address: Address) -> List<u8>? {
+  claim if succeeds and result is some(saved) { crc.crc32c(0, saved) == address.checksum }
+
   saved: List<u8> = @journaled.get(address.block)
     else try (try @page_file).read_exact(address.block * block_size, address.size)
   if crc.crc32c(0, saved) == address.checksum { saved } else { none }
@@ -312,10 +320,15 @@ pub fn Store.other_extents(self) -> List<Extent> {
   extents
 }
 
+spec fn is_next_entry(entry: Entry, number: Int) -> Bool {
+  entry.number == number and any Store.save_pages returned saved { entry.catalog == saved.0 }
+}
+
 pub fn Store.commit(take self) {
   // The journal never gets an entry whose pages aren't on the disk.
-  claim before journal.add(_, _) { Store.save_pages returned _ }
-  claim before journal.start(_, _) { Store.save_pages returned _ }
+  spec number = (old @entry).number + 1
+  claim before journal.add(_, entry) { is_next_entry(entry, number) }
+  claim before journal.start(_, entry) { is_next_entry(entry, number) }
 
   // No page is written after that sync.
   claim before Store.flush(_) { Store.save_pages never returned _ }
@@ -355,13 +368,30 @@ fn Store.save_pages(edit self) -> (Address, Catalog) {
   // Nothing is written after the sync.
   claim before io.File.write_at(_, _, _) { journal.sync_data never called }
 
+  // The new catalog frees only the pages that the change gave up, and the earlier catalog.
+  claim if succeeds {
+    every block: Int {
+      result.1.space.is_free(block)
+        == (@catalog.space.is_free(block) or @freed.any(each => each.has(block)))
+    }
+  }
+
+  claim if succeeds { identical(result.1.lines, old @catalog.lines) }
+
   if @entry.catalog is some(address) { @free_page(address) }
 
   // The catalog lists the freed blocks as holes, so it gets its own blocks first.
   size = @catalog.encode().size + hole_size * (@freed.size + 1)
   block = @allocate(size)
   var next = copy @catalog
-  for each in @freed { next.space.release(each) }
+  for at, each in @freed {
+    invariant every free: Int {
+      next.space.is_free(free)
+        == (@catalog.space.is_free(free) or @freed[..at].any(done => done.has(free)))
+    }
+
+    next.space.release(each)
+  }
 
   var saved = next.encode()
   if saved.size > size { panic("the catalog outgrew its blocks") }
