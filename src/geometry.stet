@@ -45,11 +45,34 @@ pub spec fn Shortcut.gap_at(self, part: Int, whole: Int, point: Point) -> Int {
 
 // The same for the nearest spot: the foot of the perpendicular, or the end that it falls beyond.
 pub spec fn Shortcut.gap(self, point: Point) -> Int {
+  opaque
   @gap_at(min(max(@along(point), 0), @scale()), @scale(), point)
 }
 
 pub spec fn Shortcut.is_within(self, tolerance: Int, point: Point) -> Bool {
   @gap(point) <= tolerance * tolerance * @scale() * @scale()
+}
+
+// The same as `deviation`, in the terms that floats use: the shortcut runs from the origin to
+// (u, v), and the point is at (x, y). A shortcut whose ends coincide points east.
+pub spec data Offsets { u: Int, v: Int, x: Int, y: Int }
+
+pub spec fn Offsets.east(self) -> Int {
+  if @u == 0 and @v == 0 { 1 } else { @u }
+}
+
+pub spec fn Offsets.squared_length(self) -> Int { @u * @u + @v * @v }
+pub spec fn Offsets.across(self) -> Int { @east() * @y - @v * @x }
+pub spec fn Offsets.along(self) -> Int { @east() * @x + @v * @y }
+pub spec fn Offsets.beyond(self) -> Int { max(max(@along() - @squared_length(), -@along()), 0) }
+
+pub spec fn Offsets.deviation(self) -> Int {
+  opaque
+  @across() * @across() + @beyond() * @beyond()
+}
+
+pub spec fn Shortcut.offsets(self, point: Point) -> Offsets {
+  Offsets { u: @to.x - @from.x, v: @to.y - @from.y, x: point.x - @from.x, y: point.y - @from.y }
 }
 
 // The squared distance to the nearest spot on the shortcut, times its scale. So deviations can only

@@ -2,21 +2,26 @@
 // exact arithmetic in geometry and ranking.
 import masks
 import cpu/simd512
-import ./geometry { Bounds, Coordinate, Point, Shortcut, Tolerance }
+import ./geometry { Bounds, Coordinate, Offsets, Point, Shortcut, Tolerance }
+import ./lemmas/rounding {
+  area, is_alike, is_area, is_length, is_near, is_square, is_squared, is_sum, is_term, shrink,
+  square,
+}
 
-// A shortcut as the vector (u, v) from its start, with half of its squared length. Points are given
-// from its start too.
+part lemmas/scan
+
+// A shortcut as the vector (u, v) from its start, with half of its squared length, all times
+// `shrink`. Points are given from its start too.
 pub data Gauge { u: F64, v: F64, half: F64 }
 
 // A shortcut whose ends coincide gets a direction, but no length.
 pub inline fn Gauge.new(east: Int, north: Int) -> Gauge {
-  (u, v) = (F64(east), F64(north))
-  half = 0.5 * u.mul_add(u, v * v)
-  Gauge { u: if half == 0.0 { 1.0 } else { u }, v, half }
+  (u, v) = (F64(east) * shrink, F64(north) * shrink)
+  half = 0.5 * u.mul_add(F64(east), v * F64(north))
+  Gauge { u: if half == 0.0 { shrink } else { u }, v, half }
 }
 
-// Approximates `Shortcut.deviation`. If that's r squared, and the shortcut's length is L, this is
-// the square of a number within (L * L + r) / 2^49 of r.
+// Approximates `Shortcut.deviation`, times `shrink` squared. `deviation_is_near` says how closely.
 pub inline fn Gauge.deviation(self, x: Int, y: Int) -> F64 {
   (east, north) = (F64(x), F64(y))
   across = @u.mul_add(north, -(@v * east))
@@ -27,7 +32,7 @@ pub inline fn Gauge.deviation(self, x: Int, y: Int) -> F64 {
 
 // The distance that this is the square of is off by at most (L + the distance) / 2^48.
 pub inline fn Gauge.squared_distance(self, x: Int, y: Int) -> F64 {
-  @deviation(x, y) / if @half == 0.0 { 1.0 } else { 2.0 * @half }
+  @deviation(x, y) / if @half == 0.0 { shrink * shrink } else { 2.0 * shrink * @half }
 }
 
 pub inline fn squared_distance(shortcut: Shortcut, point: Point) -> F64 {
@@ -48,25 +53,74 @@ pub fn Bracket.new(tolerance: Tolerance, bounds: Bounds) -> Bracket {
   Bracket { near: if near > 0.0 { near * near } else { -1.0 }, far: far * far }
 }
 
+// A point that's measured as below this is nearer than one that's measured as `most`.
+inline fn least_rival(most: F64, half: F64) -> F64 {
+  most * (1.0 - 3e-6) - half * half * 7e-19 - 1e-22
+}
+
+// How far the point at a position is from the shortcut, as `Shortcut.gap` measures it.
+pub spec fn gap_of(shortcut: Shortcut, xs: [Coordinate], ys: [Coordinate], at: Int) -> Int {
+  if 0 <= at < min(xs.size, ys.size) { shortcut.gap(Point { x: xs[at], y: ys[at] }) } else { 0 }
+}
+
 // The positions of the points that may be farthest from the shortcut. There's usually just one.
 pub simd fn contenders(shortcut: Shortcut, xs: [Coordinate], ys: [Coordinate]) -> List<Size> {
   require xs.size == ys.size
+  claim every at in result { at < xs.size }
+
+  // A point is only left out if one that's listed is really farther.
+  claim every at in 0..xs.size {
+    result.has(at) or any other in result {
+      gap_of(shortcut, xs, ys, at) < gap_of(shortcut, xs, ys, other)
+    }
+  }
 
   simd512.enable()
   (x, y) = (shortcut.from.x, shortcut.from.y)
   gauge = Gauge(shortcut.to.x - x, shortcut.to.y - y)
   var most: u64 = 0
+  spec var best = 0
   for at in 0..xs.size {
+    invariant if at == 0 {
+      most == 0
+    } else {
+      0 <= best < at and most == gauge.deviation(xs[best] - x, ys[best] - y).bits()
+    }
+
+    spec best = if gauge.deviation(xs[at] - x, ys[at] - y).bits() >= most { at } else { best }
     most = max(most, gauge.deviation(xs[at] - x, ys[at] - y).bits())
   }
 
-  // Two errors in r change its square by less than r * r / 2^27 + L^4 / 2^68.
-  least = F64.from_bits(most) * (1.0 - 2e-8) - gauge.half * gauge.half * 2e-20
+  least = least_rival(F64.from_bits(most), gauge.half)
+  prove every at in 0..xs.size {
+    gauge.deviation(xs[at] - x, ys[at] - y) >= least
+      or (at != best and gap_of(shortcut, xs, ys, at) < gap_of(shortcut, xs, ys, best))
+  } by {
+    rivals_are_complete(
+      shortcut,
+      Point { x: xs[at], y: ys[at] },
+      Point { x: xs[best], y: ys[best] },
+    )
+  }
+
   var found = List<Size>(), at: Size = 0
   while at + 32 <= xs.size {
+    invariant every each in found { each < xs.size }
+    invariant every k in 0..at {
+      found.has(k) or not (gauge.deviation(xs[k] - x, ys[k] - y) >= least)
+    }
+
     (east, north) = (xs[at..at + 32], ys[at..at + 32])
     var mask = u64(masks.bitmask_x32(k => gauge.deviation(east[k] - x, north[k] - y) >= least))
     while mask != 0 {
+      invariant every each in found { each < xs.size }
+      invariant mask < 1 << 32
+      invariant every k in 0..at + 32 {
+        found.has(k)
+          or (k >= at and has_bit(mask, k - at))
+          or not (gauge.deviation(xs[k] - x, ys[k] - y) >= least)
+      }
+
       found.push(at + masks.first_set_bit(mask))
       mask = masks.clear_first_set_bit(mask)
     }
@@ -75,6 +129,11 @@ pub simd fn contenders(shortcut: Shortcut, xs: [Coordinate], ys: [Coordinate]) -
   }
 
   for rest in at..xs.size {
+    invariant every each in found { each < xs.size }
+    invariant every k in 0..rest {
+      found.has(k) or not (gauge.deviation(xs[k] - x, ys[k] - y) >= least)
+    }
+
     if gauge.deviation(xs[rest] - x, ys[rest] - y) >= least { found.push(rest) }
   }
 

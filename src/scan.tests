@@ -1,11 +1,11 @@
 test "floats never put a point on the wrong side of a tolerance" (
   points: [Point; 3],
-  shrink: [u8; 2],
+  scales: [u8; 2],
   nudge: i8,
 ) {
   // The point is near the shortcut's middle, so that the floats cancel.
   [from, to, offset] = points
-  (wide, near) = (1 << (Int(shrink[0]) % 60), 2 << (Int(shrink[1]) % 60))
+  (wide, near) = (1 << (Int(scales[0]) % 60), 2 << (Int(scales[1]) % 60))
   shortcut = Shortcut {
     from: Point { x: from.x / 2 / wide, y: from.y / 2 / wide },
     to: Point { x: to.x / 2 / wide, y: to.y / 2 / wide },

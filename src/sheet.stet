@@ -106,12 +106,37 @@ simd fn extremes(values: [Coordinate]) -> (Coordinate, Coordinate) {
   (least, most)
 }
 
+// How far the point at a position is from a twig's shortcut, as `Shortcut.gap` measures it.
+pub spec fn Sheet.gap(self, twig: Twig, at: Int) -> Int {
+  size = min(@xs.size, @ys.size)
+  if twig.start < size and twig.end < size { scan.gap_of(@shortcut(twig), @xs, @ys, at) } else { 0 }
+}
+
 // Chooses a twig's split among the points from position `from` up to `to`, and any `holder`.
 pub fn Sheet.choose(self, twig: Twig, from: Size, to: Size, holder: Size? = none) -> Choice {
+  // No point among them is farther from the twig's shortcut than the one that's chosen.
+  spec chosen = twig.start + count_of(result)
+  claim from <= chosen < to or chosen == holder
+  claim every at in from..to { @gap(twig, at) <= @gap(twig, chosen) }
+  claim if holder is some(at) { @gap(twig, at) <= @gap(twig, chosen) }
+
   stretch = Stretch { first: @vertex(twig.start), last: @vertex(twig.end) }
   contenders = scan.contenders(stretch.shortcut(), @xs[from..to], @ys[from..to])
   var contest = Contest(stretch, @vertex(holder else (from + contenders[0])))
-  for at in contenders { contest.enter(@vertex(from + at)) }
+  for done, at in contenders {
+    spec leader = contest.leader.vertex.number - @first
+
+    invariant contest.stretch == stretch and (from <= leader < to or leader == holder)
+    invariant 0 <= leader < min(@xs.size, @ys.size) and contest.leader.vertex == @vertex(leader)
+    invariant every i in 0..done { @gap(twig, from + contenders[i]) <= @gap(twig, leader) }
+    invariant if holder is some(held) { @gap(twig, held) <= @gap(twig, leader) }
+
+    contest.enter(@vertex(from + at))
+  }
+
+  prove every at in 0..to - from {
+    @gap(twig, from + at) == scan.gap_of(stretch.shortcut(), @xs[from..to], @ys[from..to], at)
+  }
 
   choice(contest.leader.vertex.number - stretch.first.number, contest.leader.is_repeated)
 }
