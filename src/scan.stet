@@ -8,7 +8,7 @@ import ./lemmas/rounding {
   square,
 }
 
-part lemmas/scan
+part lemmas/scan, lemmas/bracket
 
 // A shortcut as the vector (u, v) from its start, with half of its squared length, all times
 // `shrink`. Points are given from its start too.
@@ -30,7 +30,6 @@ pub inline fn Gauge.deviation(self, x: Int, y: Int) -> F64 {
   across.mul_add(across, beyond * beyond)
 }
 
-// The distance that this is the square of is off by at most (L + the distance) / 2^48.
 pub inline fn Gauge.squared_distance(self, x: Int, y: Int) -> F64 {
   @deviation(x, y) / if @half == 0.0 { shrink * shrink } else { 2.0 * shrink * @half }
 }
@@ -40,17 +39,48 @@ pub inline fn squared_distance(shortcut: Shortcut, point: Point) -> F64 {
   Gauge(to.x - from.x, to.y - from.y).squared_distance(point.x - from.x, point.y - from.y)
 }
 
-// A point whose squared distance is measured as at most `near` is within a tolerance, and one
-// that's measured as above `far` is beyond it. That still holds if they're all rounded to single
-// floats.
+// Squared distances that are measured as between these two are too near a tolerance to tell.
 pub data Bracket { near: F64, far: F64 }
+
+// Whether the bracket is right about this point, in double floats and in single ones.
+pub spec fn Bracket.judges(self, tolerance: Int, shortcut: Shortcut, point: Point) -> Bool {
+  opaque
+  distance = squared_distance(shortcut, point)
+  if shortcut.is_within(tolerance, point) {
+    not (distance > @far) and not (F32(distance) > F32(@far))
+  } else {
+    distance > @near and F32(distance) > F32(@near)
+  }
+}
 
 // For shortcuts that lie within the bounds.
 pub fn Bracket.new(tolerance: Tolerance, bounds: Bounds) -> Bracket {
-  longest = F64(bounds.east - bounds.west) + F64(bounds.north - bounds.south)
-  error = F64(tolerance) * 1e-6 + longest * 1e-14
-  (near, far) = (F64(tolerance) - error, F64(tolerance) + error)
-  Bracket { near: if near > 0.0 { near * near } else { -1.0 }, far: far * far }
+  claim every shortcut: Shortcut {
+    every point: Point {
+      if bounds.has(shortcut.from) and bounds.has(shortcut.to) {
+        result.judges(tolerance, shortcut, point)
+      }
+    }
+  }
+
+  diagonal = Gauge(bounds.east - bounds.west, bounds.north - bounds.south)
+  bracket = bracket_around(F64(tolerance) * F64(tolerance), diagonal.half)
+  prove every shortcut: Shortcut {
+    every point: Point {
+      if bounds.has(shortcut.from) and bounds.has(shortcut.to) {
+        bracket.judges(tolerance, shortcut, point)
+      }
+    }
+  } by {
+    bracket_is_right(tolerance, bounds, shortcut, point)
+  }
+
+  bracket
+}
+
+inline fn bracket_around(limit: F64, half_diagonal: F64) -> Bracket {
+  error = limit * 3e-6 + half_diagonal * (2e-19 / shrink) + 1e-3
+  Bracket { near: if limit > error { limit - error } else { -1.0 }, far: limit + error }
 }
 
 // A point that's measured as below this is nearer than one that's measured as `most`.

@@ -127,6 +127,8 @@ pub proof fn area_of_sum(a: Int, b: Int, sum: Int) {
   cases a < 0, b < 0, sum < 0
 }
 
+pub proof fn area_of_one() { claim area(1) == shrink }
+
 pub proof fn area_of_size(n: Int) {
   require is_area(n)
   claim area(n.abs()) == area(n).abs(), area(-n) == -area(n)
