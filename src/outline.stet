@@ -52,6 +52,8 @@ pub fn room(sheet: Sheet, frame: Frame) -> Size {
 
 // Adds a ranked sheet's outlines to its page.
 pub fn append(edit page: List<u8>, sheet: Sheet, frame: Frame) -> Outlines {
+  claim (old page).is_prefix_of(page)
+
   (marks, levels) = most_important(sheet)
   var outlines = Outlines {
     zeros: frame.grid.zeros,
@@ -61,6 +63,8 @@ pub fn append(edit page: List<u8>, sheet: Sheet, frame: Frame) -> Outlines {
   }
 
   for at, level in levels {
+    invariant (old page).is_prefix_of(page)
+
     edit out = if at == 0 { outlines.first } else { page }
     start = out.size
     out.grow_by(size_for(level.count, outlines.width), 0)
