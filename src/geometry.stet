@@ -136,8 +136,12 @@ pub fn Bounds.extremes(self) -> [Point; 4] {
 
 // Nothing that lies between these points deviates more, since distance from a segment is convex.
 pub fn Shortcut.max_deviation(self, extremes: [Point]) -> Wide {
+  claim every extreme in extremes { @gap(extreme) <= result.value() * @scale() }
+
   var most = wide.zero
-  for extreme in extremes {
+  for at, extreme in extremes {
+    invariant every earlier in extremes[..at] { @gap(earlier) <= most.value() * @scale() }
+
     deviation = @deviation(extreme)
     if deviation.exceeds(most) { most = deviation }
   }
@@ -147,6 +151,18 @@ pub fn Shortcut.max_deviation(self, extremes: [Point]) -> Wide {
 
 // Whether the whole rectangle lies off to one side of the shortcut, by more than this deviation.
 pub fn Shortcut.clears(self, bounds: Bounds, deviation: Wide) -> Bool {
+  claim every point: Point {
+    if result and bounds.has(point) { @gap(point) > deviation.value() * @scale() }
+  }
+
+  prove every point: Point {
+    if @is_clear_of(bounds, deviation.value()) and bounds.has(point) {
+      @gap(point) > deviation.value() * @scale()
+    }
+  } by {
+    cleared_point_is_farther(self, bounds, deviation.value(), point)
+  }
+
   offsets = bounds.extremes().map(extreme => @across(extreme))
   (offsets.all(offset => offset > 0) or offsets.all(offset => offset < 0))
     and offsets.all(offset => wide.square(offset).exceeds(deviation))

@@ -36,8 +36,21 @@ pub fn Branch.top(self) -> Point? {
   }
 }
 
+pub spec fn Branch.covers(self, point: Point) -> Bool {
+  match self {
+    :empty => false
+    :stored(link) => link.bounds.has(point)
+    :split(split, before, after) =>
+      split.vertex.point == point or before.covers(point) or after.covers(point)
+  }
+}
+
 // Widens a rectangle to take in the branch's points.
 pub fn Branch.widen(self, bounds: Bounds) -> Bounds {
+  claim every point: Point {
+    if bounds.has(point) or @covers(point) { result.has(point) }
+  }
+
   match self {
     :empty => bounds
     :stored(link) => bounds.union(link.bounds)

@@ -95,11 +95,15 @@ pub fn Sheet.extend(edit self, other: Sheet, from: Size, to: Size) {
 }
 
 pub fn Sheet.bounds(self, from: Size, to: Size) -> Bounds {
+  claim every at in from..to { result.has(@point(at)) }
+
   ((west, east), (south, north)) = (extremes(@xs[from..to]), extremes(@ys[from..to]))
   Bounds { west, south, east, north }
 }
 
 simd fn extremes(values: [Coordinate]) -> (Coordinate, Coordinate) {
+  claim every value in values { result.0 <= value <= result.1 }
+
   simd512.enable()
   var least = values[0], most = values[0]
   for value in values { (least, most) = (min(least, value), max(most, value)) }

@@ -126,6 +126,8 @@ fn draw_touching<E>(
 }
 
 inline fn touches(from: Point, to: Point, window: Bounds) -> Bool {
+  claim if window.has(from) or window.has(to) { result }
+
   from.bounds().union(to.bounds()).meets(window)
     and (to.bounds().meets(window) or not passes_by(Shortcut { from, to }, none, window))
 }
@@ -176,5 +178,9 @@ fn bounds_of(section: Section) -> Bounds {
 // A slanting stretch can miss a window that its rectangle overlaps. Only ask this of a stretch with
 // no corners inside it, whose top is therefore its farthest point.
 fn passes_by(shortcut: Shortcut, top: Point?, window: Bounds) -> Bool {
+  claim every point: Point {
+    if result and window.has(point) { shortcut.gap(point) > shortcut.gap(top else shortcut.from) }
+  }
+
   shortcut.clears(window, shortcut.deviation(top else shortcut.from))
 }

@@ -104,3 +104,86 @@ proof fn past_an_end(
   require length == u * u + v * v, distance == x * x + y * y
   claim across * across + beyond * beyond == distance * length
 }
+
+// Only a point's place counts, and not whether it's a corner.
+pub proof fn same_offsets(a: Shortcut, p: Point, b: Shortcut, q: Point, tolerance: Tolerance) {
+  require a.offsets(p) == b.offsets(q)
+  claim a.gap(p) == b.gap(q), a.is_within(tolerance, p) == b.is_within(tolerance, q)
+
+  gap_by_offsets(a, p)
+  gap_by_offsets(b, q)
+}
+
+pub proof fn ends_have_no_gap(shortcut: Shortcut, point: Point) {
+  claim shortcut.gap(shortcut.from) == 0, shortcut.gap(shortcut.to) == 0, shortcut.gap(point) >= 0
+
+  gap_by_offsets(shortcut, shortcut.from)
+  gap_by_offsets(shortcut, shortcut.to)
+  gap_by_offsets(shortcut, point)
+  prove shortcut.offsets(shortcut.from).deviation() == 0
+  prove shortcut.offsets(shortcut.to).across() == 0, shortcut.offsets(shortcut.to).beyond() == 0
+  prove shortcut.offsets(shortcut.to).deviation() == 0
+  prove shortcut.offsets(point).deviation() >= 0
+}
+
+spec fn Shortcut.is_clear_of(self, bounds: Bounds, deviation: Int) -> Bool {
+  extremes = bounds.extremes()
+  ((every k in 0..4 { @across(extremes[k]) > 0 }) or (every k in 0..4 { @across(extremes[k]) < 0 }))
+    and every k in 0..4 { @across(extremes[k]) * @across(extremes[k]) > deviation }
+}
+
+proof fn between_products(factor: Int, low: Int, value: Int, high: Int) {
+  require low <= value <= high
+  claim min(factor * low, factor * high) <= factor * value <= max(factor * low, factor * high)
+
+  cases factor >= 0
+}
+
+proof fn larger_square(nearer: Int, farther: Int, beyond: Int, deviation: Int, scale: Int) {
+  require scale >= 1
+  claim if (0 < nearer <= farther or farther <= nearer < 0) and nearer * nearer > deviation {
+    (farther * farther + beyond * beyond) * scale > deviation * scale
+  }
+
+  if (0 < nearer <= farther or farther <= nearer < 0) and nearer * nearer > deviation {
+    prove farther * farther >= nearer * nearer
+    prove farther * farther + beyond * beyond > deviation
+  }
+}
+
+proof fn cleared_point_is_farther(
+  shortcut: Shortcut,
+  bounds: Bounds,
+  deviation: Int,
+  point: Point,
+) {
+  require shortcut.is_clear_of(bounds, deviation), bounds.has(point)
+  claim shortcut.gap(point) > deviation * shortcut.scale()
+
+  (offsets, from, extremes) = (shortcut.offsets(point), shortcut.from, bounds.extremes())
+  (a, b) = (shortcut.across(extremes[0]), shortcut.across(extremes[1]))
+  (c, d) = (shortcut.across(extremes[2]), shortcut.across(extremes[3]))
+  between_products(offsets.u, bounds.south - from.y, offsets.y, bounds.north - from.y)
+  between_products(offsets.v, bounds.west - from.x, offsets.x, bounds.east - from.x)
+  prove offsets.u != 0 or offsets.v != 0
+  prove min(min(a, b), min(c, d)) <= offsets.across() <= max(max(a, b), max(c, d))
+  prove every k in 0..4 {
+    nearer = shortcut.across(extremes[k])
+    if 0 < nearer <= offsets.across() or offsets.across() <= nearer < 0 {
+      (offsets.across() * offsets.across() + offsets.beyond() * offsets.beyond()) * shortcut.scale()
+        > deviation * shortcut.scale()
+    }
+  } by {
+    larger_square(
+      shortcut.across(extremes[k]),
+      offsets.across(),
+      offsets.beyond(),
+      deviation,
+      shortcut.scale(),
+    )
+  }
+
+  gap_by_offsets(shortcut, point)
+  prove offsets.deviation()
+    == offsets.across() * offsets.across() + offsets.beyond() * offsets.beyond()
+}
