@@ -1,0 +1,203 @@
+// What a view has to be, for proofs. `surveyed` is always the line's real points, in order.
+import ./geometry { Point, Tolerance }
+import ./ranking { Stretch, Vertex }
+import ./view { Request }
+
+pub spec fn is_on(surveyed: [Point], vertex: Vertex) -> Bool {
+  surveyed.get(vertex.number - 1) == vertex.point
+}
+
+pub spec fn is_stretch_of(surveyed: [Point], stretch: Stretch) -> Bool {
+  is_on(surveyed, stretch.first)
+    and is_on(surveyed, stretch.last)
+    and stretch.first.number < stretch.last.number
+}
+
+// A segment joins two surveyed points. Those that it leaves out are plain, and near enough.
+pub spec fn may_draw(surveyed: [Point], tolerance: Tolerance, segment: Stretch) -> Bool {
+  opaque
+  is_stretch_of(surveyed, segment) and every at in segment.first.number..segment.last.number - 1 {
+    tolerance > 0
+      and not surveyed[at].is_corner
+      and segment.shortcut().is_within(tolerance, surveyed[at])
+  }
+}
+
+pub spec fn is_wanted(request: Request, point: Point) -> Bool {
+  if request.window is some(window) { window.has(point) } else { true }
+}
+
+// Whether the segments are a view of the line as far as the point numbered `end`.
+pub spec fn is_view(surveyed: [Point], request: Request, segments: [Stretch], end: Int) -> Bool {
+  opaque
+  1 <= end <= surveyed.size
+    and (every segment in segments {
+      may_draw(surveyed, request.tolerance, segment) and segment.last.number <= end
+    })
+    and (every at in 1..segments.size { segments[at - 1].last.number <= segments[at].first.number })
+    and every number in 1..end {
+      if is_wanted(request, surveyed[number - 1]) or is_wanted(request, surveyed[number]) {
+        any segment in segments { segment.first.number <= number < segment.last.number }
+      }
+    }
+}
+
+// The segments that run from a vertex through each of the others.
+pub spec fn segments_of(from: Vertex, to: [Vertex]) -> [Stretch] {
+  claim result.size == to.size
+  claim every at in 0..to.size {
+    result[at] == Stretch { first: if at == 0 { from } else { to[at - 1] }, last: to[at] }
+  }
+
+  last = to.last() else return []
+  earlier = to[..to.size - 1]
+  segments_of(from, earlier) + [Stretch { first: earlier.last() else from, last }]
+}
+
+pub spec fn may_draw_run(
+  surveyed: [Point],
+  tolerance: Tolerance,
+  from: Vertex,
+  to: [Vertex],
+) -> Bool {
+  every at in 0..to.size {
+    may_draw(surveyed, tolerance, Stretch {
+      first: if at == 0 { from } else { to[at - 1] },
+      last: to[at],
+    })
+  }
+}
+
+// Whether none of the points from number `first` to `last` is wanted.
+pub spec fn is_unwanted(surveyed: [Point], request: Request, first: Int, last: Int) -> Bool {
+  1 <= first <= last <= surveyed.size
+    and every at in first - 1..last { not is_wanted(request, surveyed[at]) }
+}
+
+pub proof fn start_view(surveyed: [Point], request: Request) {
+  claim surveyed.size == 0 or is_view(surveyed, request, [], 1)
+}
+
+pub proof fn skip_unwanted(
+  surveyed: [Point],
+  request: Request,
+  segments: [Stretch],
+  first: Int,
+  last: Int,
+) {
+  claim if is_view(surveyed, request, segments, first)
+      and is_unwanted(surveyed, request, first, last) {
+    is_view(surveyed, request, segments, last)
+  }
+}
+
+proof fn add_segment(surveyed: [Point], request: Request, segments: [Stretch], segment: Stretch) {
+  require is_view(surveyed, request, segments, segment.first.number),
+    may_draw(surveyed, request.tolerance, segment)
+  claim is_view(surveyed, request, segments + [segment], segment.last.number)
+
+  prove is_stretch_of(surveyed, segment)
+  prove (segments + [segment])[segments.size] == segment
+}
+
+pub proof fn add_run(
+  surveyed: [Point],
+  request: Request,
+  segments: [Stretch],
+  from: Vertex,
+  to: [Vertex],
+) {
+  decreases to.size
+  claim if is_view(surveyed, request, segments, from.number)
+      and may_draw_run(surveyed, request.tolerance, from, to) {
+    is_view(surveyed, request, segments + segments_of(from, to), (to.last() else from).number)
+  }
+
+  if to.last() is some(last)
+      and is_view(surveyed, request, segments, from.number)
+      and may_draw_run(surveyed, request.tolerance, from, to) {
+    earlier = to[..to.size - 1]
+    segment = Stretch { first: earlier.last() else from, last }
+    add_run(surveyed, request, segments, from, earlier)
+    add_segment(surveyed, request, segments + segments_of(from, earlier), segment)
+    prove segments + segments_of(from, to) == segments + segments_of(from, earlier) + [segment]
+  }
+}
+
+// Rules 1 and 3 of NOTES.md. A wanted point is the end of a segment, or else it's no corner and is
+// within the tolerance of one.
+pub proof fn no_point_is_lost(
+  surveyed: [Point],
+  request: Request,
+  segments: [Stretch],
+  number: Int,
+) {
+  require is_view(surveyed, request, segments, surveyed.size), surveyed.size >= 2
+  require 1 <= number <= surveyed.size, is_wanted(request, surveyed[number - 1])
+
+  spec point = surveyed[number - 1]
+  claim any segment in segments {
+    (segment.first.number == number and segment.first.point == point)
+      or (segment.last.number == number and segment.last.point == point)
+      or (not point.is_corner and segment.shortcut().is_within(request.tolerance, point))
+  }
+
+  step = min(number, surveyed.size - 1)
+  prove any segment in segments { segment.first.number <= step < segment.last.number }
+  if segments.first_where(each => each.first.number <= step < each.last.number) is some(segment) {
+    prove may_draw(surveyed, request.tolerance, segment)
+    unfold may_draw(surveyed, request.tolerance, segment)
+  }
+}
+
+// Rule 2. At zero tolerance and with no window, the segments are the survey itself.
+pub proof fn exact_view_is_the_survey(surveyed: [Point], segments: [Stretch]) {
+  require is_view(surveyed, Request {}, segments, surveyed.size)
+  claim segments.size == surveyed.size - 1
+  claim every at, segment in segments {
+    segment.first.point == surveyed[at] and segment.last.point == surveyed[at + 1]
+  }
+
+  prove every segment in segments {
+    is_stretch_of(surveyed, segment) and segment.last.number == segment.first.number + 1
+  } by {
+    is_single_step(surveyed, segment)
+  }
+
+  steps_are_numbered(segments, surveyed.size)
+}
+
+proof fn is_single_step(surveyed: [Point], segment: Stretch) {
+  require may_draw(surveyed, 0, segment)
+  claim is_stretch_of(surveyed, segment), segment.last.number == segment.first.number + 1
+
+  unfold may_draw(surveyed, 0, segment)
+  prove segment.last.number == segment.first.number + 1 or surveyed[segment.first.number].is_corner
+}
+
+proof fn steps_are_numbered(segments: [Stretch], end: Int) {
+  require end >= 1,
+    every segment in segments {
+      1 <= segment.first.number < end and segment.last.number == segment.first.number + 1
+    }
+
+  require every at in 1..segments.size { segments[at - 1].last.number <= segments[at].first.number }
+  require every number in 1..end {
+    any segment in segments { segment.first.number <= number < segment.last.number }
+  }
+
+  decreases segments.size
+  claim segments.size == end - 1, every at, segment in segments { segment.first.number == at + 1 }
+
+  if segments.last() is some(last) {
+    prove every j in 0..segments.size {
+      every i in 0..j { segments[i].last.number <= segments[j].first.number }
+    }
+
+    prove any segment in segments { segment.first.number <= end - 1 < segment.last.number }
+    prove last.last.number == end
+    steps_are_numbered(segments[..segments.size - 1], end - 1)
+  } else {
+    prove end == 1 or any segment in segments { segment.first.number <= 1 < segment.last.number }
+  }
+}
