@@ -3,10 +3,13 @@ import io
 import ./catalog { Line }
 import ./geometry { Bounds, Point, Shortcut, Tolerance }
 import ./leaf { Leaf }
+import ./promise { is_on, is_stretch_of, is_unwanted, is_view, may_draw, may_draw_run, segments_of }
 import ./ranking { Stretch, Vertex }
 import ./scan { Bracket }
-import ./sheet { Twig, checked_count }
+import ./sheet { Sheet, Twig, checked_count }
 import ./store { Damaged, Section, Store }
+
+part lemmas/view
 
 pub data Request { tolerance: Tolerance = 0, window: Bounds? = none }
 
@@ -31,6 +34,30 @@ fn may_simplify(stretch: Stretch, top: Point, tolerance: Tolerance) -> Bool {
   tolerance > 0 and not top.is_corner and stretch.shortcut().passes_within(tolerance, top)
 }
 
+// Everything is drawn through a pen, which remembers the segments for proofs.
+type Pen {
+  request: Request,
+  surveyed: ProofOnly<List<Point>>,
+  drawn: ProofOnly<List<Stretch>> = proof_only([]),
+}
+  claim every method { @request == old @request and @surveyed == old @surveyed }
+
+// Whether what's been drawn is a view of the line as far as this point.
+spec fn Pen.has_reached(self, number: Int) -> Bool { is_view(@surveyed, @request, @drawn, number) }
+
+inline fn Pen.draw<E>(edit self, from: Vertex, to: [Vertex], draw: fn(Vertex, [Vertex]) fails E) {
+  claim if succeeds { @drawn == old @drawn + segments_of(from, to) }
+  claim if succeeds
+      and (old self).has_reached(from.number)
+      and may_draw_run(@surveyed, @request.tolerance, from, to) {
+    @has_reached((to.last() else from).number)
+  }
+
+  draw(from, to)
+  proof promise.add_run(@surveyed, @request, @drawn, from, to)
+  @drawn = proof_only(@drawn + segments_of(from, to))
+}
+
 // Passes `draw` the segments of the simplified line in order, several at a time: those that run
 // from a vertex through each of a list of others. With a window, it leaves out the segments whose
 // stretches can't reach it.
@@ -41,17 +68,18 @@ pub fn each_run<E>(
   draw: fn(Vertex, [Vertex]) fails E | Damaged | io.Error,
 ) {
   var pending: List<Section> = [Section.of(line)], kept = List<Vertex>()
+  var pen = Pen { request, surveyed: proof_only([]) }
   while pending.pop() is some(section) {
     (stretch, top) = (section.stretch, section.branch.top())
     if request.window is some(window) and not bounds_of(section).meets(window) { continue }
 
     if top is none or (top is some(point) and may_simplify(stretch, point, request.tolerance)) {
       if not (request.window is some(window) and passes_by(stretch.shortcut(), top, window)) {
-        draw(stretch.first, [stretch.last])
+        pen.draw(stretch.first, [stretch.last], draw)
       }
     } else if section.branch is :stored(link) and link.kind is :leaf(summary) {
       if request.tolerance == 0 {
-        draw_survey(store.read_survey(stretch, link.address, summary), request.window, draw)
+        pen.draw_survey(store.read_survey(stretch, link.address, summary), draw)
         continue
       }
 
@@ -67,12 +95,12 @@ pub fn each_run<E>(
         saved = if level > 0 { from_page[..] } else { outlines.first[..] }
         if outlines.select(level, saved, stretch, bracket, edit kept) {
           kept.push(stretch.last)
-          draw(stretch.first, kept)
+          pen.draw(stretch.first, kept, draw)
           continue
         }
       }
 
-      draw_simplified(store.read_leaf(stretch, link), request, bracket, draw)
+      pen.draw_simplified(store.read_leaf(stretch, link).sheet(), stretch, bracket, draw)
     } else {
       halves = store.divide(section)
       pending.push(halves.after)
@@ -85,42 +113,78 @@ pub fn each_run<E>(
 const batch_size = 128
 
 // At zero tolerance a leaf's hierarchy isn't needed.
-fn draw_survey<E>(leaf: Leaf, window: Bounds?, draw: fn(Vertex, [Vertex]) fails E | Damaged) {
+fn Pen.draw_survey<E>(edit self, leaf: Leaf, draw: fn(Vertex, [Vertex]) fails E | Damaged) {
+  spec is_sound =
+    is_leaf_of(old @surveyed, leaf) and (old self).has_reached(leaf.stretch.first.number)
+  claim if succeeds and is_sound { @has_reached(leaf.stretch.last.number) }
+
   (first, count) = (leaf.stretch.first, leaf.stretch.inner_count())
-  var batch = [first; batch_size + 1]
-  for skipped in 0..count by batch_size {
+  var batch = [first; batch_size + 1], skipped: Size = 0
+  while skipped < count {
+    invariant @request == old @request, @surveyed == old @surveyed
+    invariant skipped <= count, batch[0].number == first.number + skipped
+    invariant if is_sound { is_on(@surveyed, batch[0]) and @has_reached(batch[0].number) }
+
     size = min(batch_size, count - skipped)
     before = copy batch[0].point
-    if window is some(bounds) and leaf.pass_by(skipped, before, size, bounds) is some(point) {
+    proof leaf_has_point(@surveyed, leaf, skipped)
+    if @request.window is some(bounds)
+        and leaf.pass_by(skipped, before, size, bounds) is some(point) {
+      proof pass_leaf_by(@surveyed, @request, @drawn, leaf, skipped, skipped + size)
       batch[0] = Vertex { number: first.number + skipped + size, point }
-      continue
+    } else {
+      spec start = batch[0]
+      leaf.each_point(skipped, before, size, (at, x, y) => {
+        invariant batch[0] == start
+        invariant if is_sound {
+          every k in 1..=at { is_leaf_vertex(leaf, skipped + k, batch[k]) }
+        }
+
+        batch[at + 1] = Vertex { number: first.number + skipped + at + 1, point: Point { x, y } }
+      })
+
+      prove if is_sound { are_consecutive(@surveyed, batch[..=size]) }
+      @draw_touching(batch[..=size], draw)
+      batch[0] = batch[size]
     }
 
-    leaf.each_point(skipped, before, size, (at, x, y) => {
-      batch[at + 1] = Vertex { number: first.number + skipped + at + 1, point: Point { x, y } }
-    })
-
-    draw_touching(batch[..=size], window, draw)
-    batch[0] = batch[size]
+    skipped += size
   }
 
-  draw_touching([batch[0], leaf.stretch.last], window, draw)
+  @draw_touching([batch[0], leaf.stretch.last], draw)
 }
 
 // Draws the surveyed segments between these vertices that touch any window.
-fn draw_touching<E>(
+fn Pen.draw_touching<E>(
+  edit self,
   vertices: [Vertex],
-  window: Bounds?,
   draw: fn(Vertex, [Vertex]) fails E | Damaged,
 ) {
-  some(bounds) = window else return draw(vertices[0], vertices[1..])
+  spec is_sound =
+    are_consecutive(old @surveyed, vertices) and (old self).has_reached(vertices[0].number)
+  claim if succeeds and is_sound { @has_reached(vertices[vertices.size - 1].number) }
+
+  proof consecutive_run(@surveyed, @request.tolerance, vertices, 0, vertices.size)
+  some(bounds) = copy @request.window else return @draw(vertices[0], vertices[1..], draw)
   var start: Size = 0
-  for end in 1..=vertices.size {
+  for end in 1..vertices.size + 1 {
+    invariant @request == old @request, @surveyed == old @surveyed
+    invariant start < end, end <= vertices.size or start == vertices.size
+    invariant if is_sound { @has_reached(vertices[min(start, vertices.size - 1)].number) }
+
     if end < vertices.size and touches(vertices[end - 1].point, vertices[end].point, bounds) {
       continue
     }
 
-    if end - start > 1 { draw(vertices[start], vertices[start + 1..end]) }
+    proof consecutive_run(@surveyed, @request.tolerance, vertices, start, end)
+    if end - start > 1 { @draw(vertices[start], vertices[start + 1..end], draw) }
+    proof promise.skip_unwanted(
+      @surveyed,
+      @request,
+      @drawn,
+      vertices[end - 1].number,
+      vertices[end - 1].number + 1,
+    )
     start = end
   }
 }
@@ -132,13 +196,14 @@ inline fn touches(from: Point, to: Point, window: Bounds) -> Bool {
     and (to.bounds().meets(window) or not passes_by(Shortcut { from, to }, none, window))
 }
 
-fn draw_simplified<E>(
-  leaf: Leaf,
-  request: Request,
+fn Pen.draw_simplified<E>(
+  edit self,
+  sheet: Sheet,
+  whole: Stretch,
   bracket: Bracket,
   draw: fn(Vertex, [Vertex]) fails E | Damaged,
 ) {
-  (sheet, whole) = (leaf.sheet(), leaf.stretch)
+  request = copy @request
   var pending: List<Twig> = [sheet.whole()], from = whole.first, batch = List<Vertex>()
   while pending.pop() is some(twig) {
     var top: Point? = none
@@ -163,7 +228,7 @@ fn draw_simplified<E>(
         or passes_by(sheet.shortcut(twig), top, window))
     if not is_hidden { batch.push(last) }
     if is_hidden or batch.size == batch_size or pending.is_empty() {
-      if not batch.is_empty() { draw(from, batch) }
+      if not batch.is_empty() { @draw(from, batch, draw) }
       from = last
       batch.clear()
     }
