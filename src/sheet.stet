@@ -116,6 +116,21 @@ pub spec fn Sheet.gap(self, twig: Twig, at: Int) -> Int {
   if twig.start < size and twig.end < size { scan.gap_of(@shortcut(twig), @xs, @ys, at) } else { 0 }
 }
 
+// Whether each split in the twig is at a point that's farthest from its shortcut.
+pub spec fn Sheet.is_ranked(self, twig: Twig) -> Bool {
+  decreases twig.end - twig.start
+
+  if not (twig.start < twig.end < min(@xs.size, @ys.size)) { return false }
+  if twig.inner_count() == 0 { return true }
+  if twig.slot >= @choices.size { return false }
+
+  count = count_of(@choices[twig.slot])
+  1 <= count <= twig.inner_count()
+    and (every at in twig.start + 1..twig.end { @gap(twig, at) <= @gap(twig, twig.start + count) })
+    and @is_ranked(twig.before(count))
+    and @is_ranked(twig.after(count))
+}
+
 // Chooses a twig's split among the points from position `from` up to `to`, and any `holder`.
 pub fn Sheet.choose(self, twig: Twig, from: Size, to: Size, holder: Size? = none) -> Choice {
   // No point among them is farther from the twig's shortcut than the one that's chosen.

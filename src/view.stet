@@ -6,7 +6,7 @@ import ./leaf { Leaf }
 import ./promise { is_on, is_stretch_of, is_unwanted, is_view, may_draw, may_draw_run, segments_of }
 import ./ranking { Stretch, Vertex }
 import ./scan { Bracket }
-import ./sheet { Sheet, Twig, checked_count }
+import ./sheet { Sheet, Twig, checked_count, count_of }
 import ./store { Damaged, Section, Store }
 
 part lemmas/view
@@ -203,17 +203,37 @@ fn Pen.draw_simplified<E>(
   bracket: Bracket,
   draw: fn(Vertex, [Vertex]) fails E | Damaged,
 ) {
+  spec is_sound = is_sheet_of(old @surveyed, whole, sheet)
+    and sheet.is_ranked(sheet.whole())
+    and judges_sheet(bracket, (old @request).tolerance, sheet)
+    and (old self).has_reached(whole.first.number)
+  claim if succeeds and is_sound { @has_reached(whole.last.number) }
+
   request = copy @request
   var pending: List<Twig> = [sheet.whole()], from = whole.first, batch = List<Vertex>()
   while pending.pop() is some(twig) {
+    spec reached = batch.last() else from
+
+    invariant @request == request, @surveyed == old @surveyed
+    invariant batch.is_empty() or not pending.is_empty()
+    invariant if is_sound {
+      are_next_twigs(sheet, pending, reached.number - sheet.first)
+        and is_on(@surveyed, reached)
+        and @has_reached(from.number)
+        and may_draw_run(@surveyed, request.tolerance, from, batch)
+    }
+
+    spec first = batch.last() else from
     var top: Point? = none
     if twig.inner_count() > 0 {
       count = checked_count(sheet.choices[twig.slot], twig.inner_count())
       point = sheet.point(twig.start + count)
       stretch = Stretch { first: sheet.vertex(twig.start), last: sheet.vertex(twig.end) }
       distance = scan.squared_distance(stretch.shortcut(), point)
+      proof judged_twig(bracket, request.tolerance, sheet, twig, twig.start + count)
       if distance > bracket.far
           or (distance > bracket.near and not may_simplify(stretch, point, request.tolerance)) {
+        proof divide_twig(sheet, pending, twig, count)
         pending.push(twig.after(count))
         pending.push(twig.before(count))
         continue
@@ -226,9 +246,16 @@ fn Pen.draw_simplified<E>(
     is_hidden = request.window is some(window)
       and (not sheet.bounds(twig.start, twig.end + 1).meets(window)
         or passes_by(sheet.shortcut(twig), top, window))
+    proof if is_sound {
+      draw_twig(@surveyed, request.tolerance, whole, sheet, twig, top, Stretch { first, last })
+      if is_hidden { hide_twig(@surveyed, request, whole, sheet, twig, top) }
+    }
+
     if not is_hidden { batch.push(last) }
+    prove if is_sound { may_draw_run(@surveyed, request.tolerance, from, batch) }
     if is_hidden or batch.size == batch_size or pending.is_empty() {
       if not batch.is_empty() { @draw(from, batch, draw) }
+      proof promise.skip_unwanted(@surveyed, request, @drawn, first.number, last.number)
       from = last
       batch.clear()
     }

@@ -69,3 +69,137 @@ proof fn consecutive_run(
     may_draw_run(surveyed, tolerance, vertices[start], vertices[start + 1..end])
   }
 }
+
+// The same for a sheet, whose two ends may have been corners.
+spec fn is_sheet_of(surveyed: [Point], whole: Stretch, sheet: Sheet) -> Bool {
+  is_stretch_of(surveyed, whole)
+    and leaf.is_sheet_for(whole, sheet)
+    and every at in 1..sheet.size() - 1 { surveyed[sheet.first + at - 1] == sheet.point(at) }
+}
+
+spec fn judges_sheet(bracket: Bracket, tolerance: Tolerance, sheet: Sheet) -> Bool {
+  opaque
+  tolerance > 0 and sheet.xs.size == sheet.ys.size and every start in 0..sheet.size() {
+    every end in 0..sheet.size() {
+      every point: Point {
+        bracket.judges(
+          tolerance,
+          Shortcut { from: sheet.point(start), to: sheet.point(end) },
+          point,
+        )
+      }
+    }
+  }
+}
+
+proof fn judged_twig(bracket: Bracket, tolerance: Tolerance, sheet: Sheet, twig: Twig, at: Size) {
+  require max(max(twig.start, twig.end), at) < min(sheet.xs.size, sheet.ys.size)
+
+  spec (shortcut, point) = (sheet.shortcut(twig), sheet.point(at))
+  claim if judges_sheet(bracket, tolerance, sheet) {
+    tolerance > 0
+      and (scan.squared_distance(shortcut, point) > bracket.near
+        or shortcut.is_within(tolerance, point))
+  }
+
+  if judges_sheet(bracket, tolerance, sheet) { prove bracket.judges(tolerance, shortcut, point) }
+}
+
+// Whether the twigs, from the last back, run from position `start` to the sheet's end.
+spec fn are_next_twigs(sheet: Sheet, pending: [Twig], start: Int) -> Bool {
+  twig = pending.last() else return start == sheet.size() - 1
+  twig.start == start
+    and sheet.is_ranked(twig)
+    and are_next_twigs(sheet, pending[..pending.size - 1], twig.end)
+}
+
+proof fn divide_twig(sheet: Sheet, pending: [Twig], twig: Twig, count: Size) {
+  require twig.slot < sheet.choices.size,
+    count == count_of(sheet.choices[twig.slot]),
+    1 <= count <= twig.inner_count()
+  claim if sheet.is_ranked(twig) and are_next_twigs(sheet, pending, twig.end) {
+    are_next_twigs(sheet, pending + [twig.after(count)] + [twig.before(count)], twig.start)
+  }
+
+  prove (pending + [twig.after(count)])[..pending.size] == pending
+  prove (pending + [twig.after(count)] + [twig.before(count)])[..pending.size + 1]
+    == pending + [twig.after(count)]
+}
+
+spec fn is_top_of(sheet: Sheet, twig: Twig, top: Point?) -> Bool {
+  twig.start < twig.end < min(sheet.xs.size, sheet.ys.size)
+    and if top is some(point) {
+      every at in twig.start + 1..twig.end {
+        sheet.shortcut(twig).gap(sheet.point(at)) <= sheet.shortcut(twig).gap(point)
+      }
+    } else {
+      twig.inner_count() == 0
+    }
+}
+
+proof fn draw_twig(
+  surveyed: [Point],
+  tolerance: Tolerance,
+  whole: Stretch,
+  sheet: Sheet,
+  twig: Twig,
+  top: Point?,
+  segment: Stretch,
+) {
+  require is_sheet_of(surveyed, whole, sheet),
+    is_top_of(sheet, twig, top),
+    is_stretch_of(surveyed, segment)
+  require segment.first.number == sheet.first + twig.start,
+    segment.last.number == sheet.first + twig.end
+  require if top is some(point) {
+    tolerance > 0 and sheet.shortcut(twig).is_within(tolerance, point)
+  }
+
+  claim may_draw(surveyed, tolerance, segment)
+
+  prove every at in segment.first.number..segment.last.number - 1 {
+    tolerance > 0
+      and not surveyed[at].is_corner
+      and segment.shortcut().is_within(tolerance, surveyed[at])
+  } by {
+    prove surveyed[at] == sheet.point(at - sheet.first + 1)
+    geometry.same_offsets(
+      segment.shortcut(),
+      surveyed[at],
+      sheet.shortcut(twig),
+      surveyed[at],
+      tolerance,
+    )
+  }
+}
+
+proof fn hide_twig(
+  surveyed: [Point],
+  request: Request,
+  whole: Stretch,
+  sheet: Sheet,
+  twig: Twig,
+  top: Point?,
+) {
+  require is_sheet_of(surveyed, whole, sheet), is_top_of(sheet, twig, top)
+  require request.window is some(window)
+    and ((every at in twig.start..=twig.end { not window.has(sheet.point(at)) })
+      or is_passed_by(sheet.shortcut(twig), top, window))
+  claim is_unwanted(surveyed, request, sheet.first + twig.start, sheet.first + twig.end)
+
+  prove every at in sheet.first + twig.start - 1..sheet.first + twig.end {
+    not promise.is_wanted(request, surveyed[at])
+  } by {
+    point = sheet.point(at - sheet.first + 1)
+    prove surveyed[at].x == point.x, surveyed[at].y == point.y
+    geometry.ends_have_no_gap(sheet.shortcut(twig), top else point)
+    prove not promise.is_wanted(request, point)
+  }
+}
+
+// Whether the whole window is farther from the shortcut than a stretch's farthest point is.
+spec fn is_passed_by(shortcut: Shortcut, top: Point?, window: Bounds) -> Bool {
+  every point: Point {
+    if window.has(point) { shortcut.gap(point) > shortcut.gap(top else shortcut.from) }
+  }
+}
