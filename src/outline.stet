@@ -7,17 +7,19 @@ import masks
 import cpu/simd512
 import ./geometry { Point }
 import ./grid { Frame, Grid, Zeros }
-import ./leaf { Width, load_count, spare_bytes, stepped, store_count }
+import ./leaf { Width, count_at, load_count, spare_bytes, stepped, store_count }
 import ./ranking { Stretch, Vertex }
 import ./scan { Bracket, Gauge }
 import ./sheet { Sheet, Twig, checked_count }
 import ./store { Damaged }
 import ./wire { Malformed }
 
+part lemmas/outline
+
 // The bits of a single float that isn't negative. They're in the same order as their values.
 pub type Reach = u32
 
-inline fn reach_of(squared_distance: F64) -> Reach { F32(squared_distance).bits() }
+pub inline fn reach_of(squared_distance: F64) -> Reach { F32(squared_distance).bits() }
 
 // Each outline has at most one in this many of the leaf's points. The first is kept in the leaf's
 // link, and the others at the end of its page.
@@ -195,8 +197,57 @@ simd fn put_marks(edit out: [u8], sheet: Sheet, marks: [Mark], grid: Grid, width
 
 // The smallest level that has every point that a view may keep.
 pub fn Outlines.level_for(self, bracket: Bracket) -> Size? {
+  claim if result is some(level) {
+    level < 3 and not (bracket.near < 0.0) and @levels[level].floor <= reach_of(bracket.near)
+  }
+
   if bracket.near < 0.0 { return none }
   @levels.find_where(level => level.floor <= reach_of(bracket.near))
+}
+
+// Whether a row of an outline with `count` rows has this vertex.
+spec fn Outlines.has_row(
+  self,
+  count: Int,
+  saved: [u8],
+  first: Vertex,
+  row: Int,
+  vertex: Vertex,
+) -> Bool {
+  opaque
+  at = 4 * count + row * (2 + 2 * @width)
+  step = Grid { zeros: @zeros }.step()
+  0 <= at <= saved.size - 2
+    and vertex.number == first.number + saved.load_le16(at)
+    and vertex.point.x == first.point.x + count_at(saved, at + 2, @width) * step
+    and vertex.point.y == first.point.y + count_at(saved, at + 2 + @width, @width) * step
+    and not vertex.point.is_corner
+}
+
+// Whether these are the vertices, among the first `rows`, whose reach is above `least`.
+pub spec fn Outlines.are_above(
+  self,
+  count: Int,
+  saved: [u8],
+  first: Vertex,
+  least: Int,
+  rows: Int,
+  vertices: [Vertex],
+) -> Bool {
+  decreases rows
+
+  if rows <= 0 { return vertices.size == 0 }
+  if not is_above(saved, rows - 1, least) {
+    return @are_above(count, saved, first, least, rows - 1, vertices)
+  }
+
+  last = vertices.last() else return false
+  @has_row(count, saved, first, rows - 1, last)
+    and @are_above(count, saved, first, least, rows - 1, vertices[..vertices.size - 1])
+}
+
+spec fn is_above(saved: [u8], row: Int, least: Int) -> Bool {
+  0 <= 4 * row <= saved.size - 4 and saved.load_le32(4 * row) > least
 }
 
 // Adds the points inside the stretch that a view keeps, from a level's bytes. Returns false if one
@@ -209,6 +260,12 @@ pub simd fn Outlines.select(
   bracket: Bracket,
   edit kept: List<Vertex>,
 ) -> Bool {
+  proved require kept.is_empty()
+  claim if succeeds and result {
+    rows = @levels[level].count
+    @are_above(rows, saved, stretch.first, reach_of(bracket.near), rows, kept)
+  }
+
   simd512.enable()
   if saved.size != @size(level) { fail bad_outline() }
 
@@ -216,21 +273,47 @@ pub simd fn Outlines.select(
   (count, width, step) = (Int(@levels[level].count), @width, Grid { zeros: @zeros }.step())
   (reaches, rows) = (saved[..4 * count], saved[4 * count..])
   first = stretch.first
-  for start in 0..count by 64 {
+  var start: Size = 0
+  while start < count {
+    invariant @are_above(count, saved, first, near, min(start, count), kept)
+
     // The last block is filled out with reaches of zero.
     var block = [Reach(0); 64]
-    for k in 0..min(count - start, 64) { block[k] = reaches.load_le32(4 * (start + k)) }
+    end = min(start + 64, count)
+    for k in 0..end - start { block[k] = reaches.load_le32(4 * (start + k)) }
+    prove every k in 0..64 {
+      (block[k] > near) == (start + k < end and is_above(saved, start + k, near))
+    }
 
     var mask = masks.bitmask_x64(k => block[k] > near)
     if mask != masks.bitmask_x64(k => block[k] > far) { return false }
 
+    spec var done = start
     while mask != 0 {
+      invariant start <= done <= end, @are_above(count, saved, first, near, done, kept)
+      invariant every k in 0..64 {
+        has_bit(mask, k) == (done <= start + k < end and is_above(saved, start + k, near))
+      }
+
+      spec next = start + masks.first_set_bit(mask)
+      proof pass_rows(self, count, saved, first, near, done, next, kept)
+      spec earlier = kept
       row = rows[(start + masks.first_set_bit(mask)) * row_size(width)..]
       x = stepped(first.point.x, load_count(row, 2, width), step) else fail bad_outline()
       y = stepped(first.point.y, load_count(row, 2 + width, width), step) else fail bad_outline()
       kept.push(Vertex { number: first.number + row.load_le16(0), point: Point { x, y } })
+      proof take_row(self, count, saved, first, next, kept[kept.size - 1])
+      prove kept[..kept.size - 1] == earlier
+      spec done = next + 1
       mask = masks.clear_first_set_bit(mask)
     }
+
+    prove every row in done..end { not is_above(saved, row, near) } by {
+      prove not has_bit(mask, row - start)
+    }
+
+    proof pass_rows(self, count, saved, first, near, done, end, kept)
+    start += 64
   }
 
   true

@@ -133,7 +133,7 @@ proof fn next_point(leaf: Leaf, skipped: Size, at: Size) {
   later_count(counts, 2 * width * skipped, 2 * width * at + width, width)
 }
 
-proof fn later_count(counts: [u8], start: Int, at: Int, width: Width) {
+pub proof fn later_count(counts: [u8], start: Int, at: Int, width: Width) {
   require 0 <= start <= counts.size, at >= 0
   claim count_at(counts[start..], at, width) == count_at(counts, start + at, width)
 
