@@ -55,6 +55,7 @@ pub spec fn Bracket.judges(self, tolerance: Int, shortcut: Shortcut, point: Poin
 
 // For shortcuts that lie within the bounds.
 pub fn Bracket.new(tolerance: Tolerance, bounds: Bounds) -> Bracket {
+  claim result.near == -1.0 or 0.25 <= result.near <= 2e36
   claim every shortcut: Shortcut {
     every point: Point {
       if bounds.has(shortcut.from) and bounds.has(shortcut.to) {
@@ -80,7 +81,8 @@ pub fn Bracket.new(tolerance: Tolerance, bounds: Bounds) -> Bracket {
 
 inline fn bracket_around(limit: F64, half_diagonal: F64) -> Bracket {
   error = limit * 3e-6 + half_diagonal * (2e-19 / shrink) + 1e-3
-  Bracket { near: if limit > error { limit - error } else { -1.0 }, far: limit + error }
+  near = limit - error
+  Bracket { near: if near >= 0.25 { near } else { -1.0 }, far: limit + error }
 }
 
 // A point that's measured as below this is nearer than one that's measured as `most`.

@@ -3,7 +3,9 @@
 // until it's committed by an entry in the file `journal`, which says where its catalog is.
 import crc
 import io
+import ./agreement { is_branch_of, trees_agree }
 import ./catalog { Catalog, Line, hole_size }
+import ./geometry { Point }
 import ./journal { Entry }
 import ./leaf { Leaf, Summary }
 import ./legacy
@@ -174,6 +176,7 @@ pub fn Store.read_page(edit self, stretch: Stretch, link: Link) -> Branch {
 }
 
 pub fn Store.read_leaf(edit self, stretch: Stretch, link: Link) -> Leaf {
+  claim if succeeds { result.stretch == stretch }
   claim if succeeds { crc.crc32c(0, result.saved) == link.address.checksum }
 
   Leaf.open(stretch, @read_bytes(link.address)) else fail unreadable(link.address)
@@ -181,6 +184,7 @@ pub fn Store.read_leaf(edit self, stretch: Stretch, link: Link) -> Leaf {
 
 // Reads only the points of a leaf page.
 pub fn Store.read_survey(edit self, stretch: Stretch, whole: Address, summary: Summary) -> Leaf {
+  claim if succeeds { result.stretch == stretch }
   claim if succeeds { crc.crc32c(0, result.saved) == summary.survey_checksum }
 
   address = Address { ..whole, size: summary.survey_size, checksum: summary.survey_checksum }
@@ -229,6 +233,20 @@ fn Store.page_bytes(self, address: Address) -> List<u8>? {
 // Goes one level down a hierarchy, and reads a page if that's needed. A hierarchy can be as deep as
 // its line is long, so walk it with a list of pending sections, and not by recursion.
 pub fn Store.divide(edit self, take section: Section) -> Halves {
+  claim if succeeds {
+    (stretch, vertex) = (section.stretch, result.split.vertex)
+    result.before.stretch == stretch.until(vertex) and result.after.stretch == stretch.since(vertex)
+  }
+
+  claim every surveyed: List<Point> {
+    if succeeds
+        and trees_agree(surveyed)
+        and is_branch_of(surveyed, section.stretch, section.branch) {
+      is_branch_of(surveyed, result.before.stretch, result.before.branch)
+        and is_branch_of(surveyed, result.after.stretch, result.after.branch)
+    }
+  }
+
   Section { stretch, branch } = take section
   match take branch {
     :empty => panic("a stretch that's divided has a point inside it")

@@ -1,8 +1,11 @@
 // Simplifies a stored line, going down its hierarchy only as far as a request needs.
 import io
+import ./agreement { is_branch_of, is_leaf_of, is_top, pages_agree }
 import ./catalog { Line }
 import ./geometry { Bounds, Point, Shortcut, Tolerance }
 import ./leaf { Leaf }
+import ./outline { Outlines, reach_of }
+import ./page { Branch }
 import ./promise { is_on, is_stretch_of, is_unwanted, is_view, may_draw, may_draw_run, segments_of }
 import ./ranking { Stretch, Vertex }
 import ./scan { Bracket }
@@ -58,22 +61,50 @@ inline fn Pen.draw<E>(edit self, from: Vertex, to: [Vertex], draw: fn(Vertex, [V
   @drawn = proof_only(@drawn + segments_of(from, to))
 }
 
+// Whether the catalog's entry is for a line with these points.
+pub spec fn is_line_of(surveyed: [Point], line: Line) -> Bool {
+  line.whole.first.number == 1
+    and line.size() == surveyed.size <= 1 << 48
+    and is_branch_of(surveyed, line.whole, Section.of(line).branch)
+}
+
+// The claim on `each_run` is proved for every survey, so a caller needn't name one.
+fn no_survey() -> ProofOnly<List<Point>> { proof_only([]) }
+
 // Passes `draw` the segments of the simplified line in order, several at a time: those that run
 // from a vertex through each of a list of others. With a window, it leaves out the segments whose
-// stretches can't reach it.
+// stretches can't reach it. Only proofs use `surveyed`, and the list of segments that's returned.
 pub fn each_run<E>(
   edit store: Store,
   line: Line,
   request: Request,
   draw: fn(Vertex, [Vertex]) fails E | Damaged | io.Error,
-) {
+  surveyed: ProofOnly<List<Point>> = no_survey(),
+) -> ignorable ProofOnly<List<Stretch>> {
+  claim if succeeds and is_line_of(surveyed, line) and pages_agree(surveyed) {
+    is_view(surveyed, request, result, surveyed.size)
+  }
+
   var pending: List<Section> = [Section.of(line)], kept = List<Vertex>()
-  var pen = Pen { request, surveyed: proof_only([]) }
+  var pen = Pen { request, surveyed }
+  spec var reached = 1
+  proof promise.start_view(surveyed, request)
   while pending.pop() is some(section) {
+    invariant pen.request == request, pen.surveyed == surveyed
+    invariant if is_line_of(surveyed, line) and pages_agree(surveyed) {
+      pen.has_reached(reached) and are_next_sections(surveyed, pending, reached)
+    }
+
     (stretch, top) = (section.stretch, section.branch.top())
+    spec reached = stretch.last.number
+    proof section_is_bounded(surveyed, section)
+    proof promise.skip_unwanted(
+      surveyed, request, pen.drawn, stretch.first.number, stretch.last.number,
+    )
     if request.window is some(window) and not bounds_of(section).meets(window) { continue }
 
     if top is none or (top is some(point) and may_simplify(stretch, point, request.tolerance)) {
+      proof simplified_section(surveyed, request, section)
       if not (request.window is some(window) and passes_by(stretch.shortcut(), top, window)) {
         pen.draw(stretch.first, [stretch.last], draw)
       }
@@ -94,19 +125,41 @@ pub fn each_run<E>(
         kept.clear()
         saved = if level > 0 { from_page[..] } else { outlines.first[..] }
         if outlines.select(level, saved, stretch, bracket, edit kept) {
+          proof outlined_leaf(
+            surveyed,
+            request.tolerance,
+            stretch,
+            bounds_of(section),
+            outlines,
+            level,
+            saved,
+            kept,
+          )
           kept.push(stretch.last)
           pen.draw(stretch.first, kept, draw)
           continue
         }
       }
 
-      pen.draw_simplified(store.read_leaf(stretch, link).sheet(), stretch, bracket, draw)
+      leaf = store.read_leaf(stretch, link)
+      sheet = leaf.sheet()
+      proof sheet_of_leaf(surveyed, request.tolerance, bounds_of(section), leaf, sheet)
+      pen.draw_simplified(sheet, stretch, bracket, draw)
     } else {
       halves = store.divide(section)
+      spec reached = stretch.first.number
+      prove if is_line_of(surveyed, line) and pages_agree(surveyed) {
+        is_branch_of(surveyed, halves.before.stretch, halves.before.branch)
+          and is_branch_of(surveyed, halves.after.stretch, halves.after.branch)
+      }
+
+      proof push_halves(surveyed, pending, halves.before, halves.after)
       pending.push(halves.after)
       pending.push(halves.before)
     }
   }
+
+  pen.drawn
 }
 
 // The most segments of a leaf that are drawn together.

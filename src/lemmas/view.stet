@@ -1,14 +1,5 @@
 part of view
 
-// Whether a leaf has the line's points, none of which is a corner.
-spec fn is_leaf_of(surveyed: [Point], leaf: Leaf) -> Bool {
-  first = leaf.stretch.first.number
-  is_stretch_of(surveyed, leaf.stretch) and every at in 1..=leaf.stretch.inner_count() {
-    point = surveyed[first + at - 1]
-    leaf.has(at, point.x, point.y) and not point.is_corner
-  }
-}
-
 spec fn is_leaf_vertex(leaf: Leaf, at: Int, vertex: Vertex) -> Bool {
   vertex.number == leaf.stretch.first.number + at
     and leaf.has(at, vertex.point.x, vertex.point.y)
@@ -201,5 +192,183 @@ proof fn hide_twig(
 spec fn is_passed_by(shortcut: Shortcut, top: Point?, window: Bounds) -> Bool {
   every point: Point {
     if window.has(point) { shortcut.gap(point) > shortcut.gap(top else shortcut.from) }
+  }
+}
+
+// Whether the sections, from the last back, run from this point to the line's end.
+spec fn are_next_sections(surveyed: [Point], pending: [Section], number: Int) -> Bool {
+  section = pending.last() else return number == surveyed.size
+  section.stretch.first.number == number
+    and is_branch_of(surveyed, section.stretch, section.branch)
+    and are_next_sections(surveyed, pending[..pending.size - 1], section.stretch.last.number)
+}
+
+proof fn push_halves(surveyed: [Point], pending: [Section], before: Section, after: Section) {
+  claim if are_next_sections(surveyed, pending, after.stretch.last.number)
+      and is_branch_of(surveyed, before.stretch, before.branch)
+      and is_branch_of(surveyed, after.stretch, after.branch)
+      and before.stretch.last == after.stretch.first {
+    are_next_sections(surveyed, pending + [after] + [before], before.stretch.first.number)
+  }
+
+  prove (pending + [after])[..pending.size] == pending
+  prove (pending + [after] + [before])[..pending.size + 1] == pending + [after]
+}
+
+proof fn branch_covers(surveyed: [Point], stretch: Stretch, branch: Branch, at: Int) {
+  require is_branch_of(surveyed, stretch, branch),
+    stretch.first.number <= at < stretch.last.number - 1
+  claim branch.covers(surveyed[at])
+
+  if branch is :split(split, before, after) {
+    prove is_stretch_of(surveyed, stretch.until(split.vertex))
+    if at < split.vertex.number - 1 {
+      branch_covers(surveyed, stretch.until(split.vertex), before, at)
+    } else if at >= split.vertex.number {
+      branch_covers(surveyed, stretch.since(split.vertex), after, at)
+    }
+  }
+}
+
+spec fn is_bounded(surveyed: [Point], stretch: Stretch, bounds: Bounds) -> Bool {
+  is_stretch_of(surveyed, stretch)
+    and every at in stretch.first.number - 1..stretch.last.number { bounds.has(surveyed[at]) }
+}
+
+proof fn section_is_bounded(surveyed: [Point], section: Section) {
+  spec stretch = section.stretch
+  claim if is_branch_of(surveyed, stretch, section.branch) {
+    is_stretch_of(surveyed, stretch) and every at in stretch.first.number..stretch.last.number - 1 {
+      section.branch.covers(surveyed[at])
+    }
+  }
+
+  if is_branch_of(surveyed, stretch, section.branch) {
+    prove every at in stretch.first.number..stretch.last.number - 1 {
+      section.branch.covers(surveyed[at])
+    } by {
+      branch_covers(surveyed, stretch, section.branch, at)
+    }
+  }
+}
+
+proof fn simplified_section(surveyed: [Point], request: Request, section: Section) {
+  spec (stretch, top) = (section.stretch, section.branch.top())
+
+  require if top is some(point) { may_simplify(stretch, point, request.tolerance) }
+
+  claim if is_branch_of(surveyed, stretch, section.branch) {
+    may_draw(surveyed, request.tolerance, stretch)
+  }
+
+  claim if is_branch_of(surveyed, stretch, section.branch)
+      and request.window is some(window)
+      and is_passed_by(stretch.shortcut(), top, window) {
+    is_unwanted(surveyed, request, stretch.first.number, stretch.last.number)
+  }
+
+  geometry.ends_have_no_gap(stretch.shortcut(), top else stretch.first.point)
+}
+
+proof fn bits_keep_order(a: F32, b: F32) {
+  require b >= 0.2, a.bits() <= b.bits()
+  claim not (a > b)
+}
+
+proof fn reach_keeps_order(distance: F64, near: F64) {
+  require 0.25 <= near <= 2e36, reach_of(distance) <= reach_of(near)
+  claim not (F32(distance) > F32(near))
+
+  prove F32(near) >= 0.2
+
+  bits_keep_order(F32(distance), F32(near))
+}
+
+proof fn flat_part(
+  surveyed: [Point],
+  tolerance: Tolerance,
+  whole: Stretch,
+  bounds: Bounds,
+  part: Stretch,
+) {
+  spec bracket = Bracket(tolerance, bounds)
+
+  require tolerance > 0, not (bracket.near < 0.0), is_bounded(surveyed, whole, bounds)
+  require agreement.is_flat(surveyed, whole, part, reach_of(bracket.near))
+
+  claim may_draw(surveyed, tolerance, part)
+
+  unfold agreement.is_flat(surveyed, whole, part, reach_of(bracket.near))
+  prove bounds.has(part.first.point), bounds.has(part.last.point)
+  prove every top in surveyed {
+    if reach_of(scan.squared_distance(part.shortcut(), top)) <= reach_of(bracket.near) {
+      part.shortcut().is_within(tolerance, top)
+    }
+  } by {
+    prove bracket.judges(tolerance, part.shortcut(), top)
+    reach_keeps_order(scan.squared_distance(part.shortcut(), top), bracket.near)
+  }
+}
+
+proof fn outlined_leaf(
+  surveyed: [Point],
+  tolerance: Tolerance,
+  stretch: Stretch,
+  bounds: Bounds,
+  outlines: Outlines,
+  level: Size,
+  saved: [u8],
+  kept: List<Vertex>,
+) {
+  spec bracket = Bracket(tolerance, bounds)
+
+  require kept.size <= 1 << 48,
+    tolerance > 0,
+    level < 3,
+    not (bracket.near < 0.0),
+    outlines.levels[level].floor <= reach_of(bracket.near)
+
+  spec rows = outlines.levels[level].count
+
+  require outlines.are_above(rows, saved, stretch.first, reach_of(bracket.near), rows, kept)
+
+  claim if is_bounded(surveyed, stretch, bounds)
+      and agreement.is_outline_of(surveyed, stretch, outlines, level, saved) {
+    may_draw_run(surveyed, tolerance, stretch.first, kept + [stretch.last])
+  }
+
+  if is_bounded(surveyed, stretch, bounds)
+      and agreement.is_outline_of(surveyed, stretch, outlines, level, saved) {
+    parts = segments_of(stretch.first, kept + [stretch.last])
+    prove every part in parts {
+      agreement.is_flat(surveyed, stretch, part, reach_of(bracket.near))
+    }
+
+    prove every part in parts { may_draw(surveyed, tolerance, part) } by {
+      flat_part(surveyed, tolerance, stretch, bounds, part)
+    }
+
+    prove every at in 0..=kept.size { may_draw(surveyed, tolerance, parts[at]) }
+  }
+}
+
+proof fn sheet_of_leaf(
+  surveyed: [Point],
+  tolerance: Tolerance,
+  bounds: Bounds,
+  found: Leaf,
+  sheet: Sheet,
+) {
+  require tolerance > 0, leaf.is_sheet_for(found.stretch, sheet), found.has_points_of(sheet)
+  claim if is_leaf_of(surveyed, found) and is_bounded(surveyed, found.stretch, bounds) {
+    is_sheet_of(surveyed, found.stretch, sheet)
+      and judges_sheet(Bracket(tolerance, bounds), tolerance, sheet)
+  }
+
+  if is_leaf_of(surveyed, found) and is_bounded(surveyed, found.stretch, bounds) {
+    prove is_sheet_of(surveyed, found.stretch, sheet)
+    prove every at in 0..sheet.size() { bounds.has(sheet.point(at)) } by {
+      prove bounds.has(surveyed[sheet.first + at - 1])
+    }
   }
 }
