@@ -44,7 +44,7 @@ pub spec fn is_flat(surveyed: [Point], whole: Stretch, part: Stretch, reach: Int
   is_stretch_of(surveyed, part)
     and whole.first.number <= part.first.number
     and part.last.number <= whole.last.number
-    and (part.inner_count() == 0 or any top in surveyed {
+    and (part.inner_count() == 0 or any top in surveyed[part.first.number..part.last.number - 1] {
       not top.is_corner
         and is_top(surveyed, part, top)
         and reach_of(scan.squared_distance(part.shortcut(), top)) <= reach
