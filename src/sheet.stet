@@ -141,6 +141,8 @@ pub fn Sheet.choose(self, twig: Twig, from: Size, to: Size, holder: Size? = none
 
   stretch = Stretch { first: @vertex(twig.start), last: @vertex(twig.end) }
   contenders = scan.contenders(stretch.shortcut(), @xs[from..to], @ys[from..to])
+  if holder is none and contenders is [only] { return choice(from + only - twig.start, false) }
+
   var contest = Contest(stretch, @vertex(holder else (from + contenders[0])))
   for done, at in contenders {
     spec leader = contest.leader.vertex.number - @first

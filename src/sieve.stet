@@ -11,14 +11,15 @@ const lanes = 16
 
 type Row = [F32; lanes]
 
-// Coordinates up to this many steps are exact as floats, and so are their differences.
-const exact_steps = 1 << 23
+// Points may be this many steps from the first, which keeps a deviation within a float's range.
+const exact_steps = 1 << 28
 
-// The points of a twig as floats, with a spare row at the end.
-type Floats {
-  xs: List<F32>,
-  ys: List<F32>,
-  slack: F32,  // the most that making them floats has changed a distance
+// The points of a twig as counts of steps from its first, with a spare row at the end. If they
+// reach too far, the counts lose their lowest bits.
+type Columns {
+  xs: List<i32>,
+  ys: List<i32>,
+  slack: F32,  // the most that losing those bits has changed a distance
 }
 
 // A twig within the one that's being ranked: its start, its length and its slot, in 16 bits each.
@@ -45,8 +46,8 @@ pub fn rank(edit sheet: Sheet, twig: Twig) {
   sheet.choices[twig.slot..][..length - 1].fill(1)
   if length <= 2 { return }
 
-  floats = Floats(sheet.xs[twig.start..=twig.end], sheet.ys[twig.start..=twig.end])
-  longest_short = if floats.slack == 0.0 { lanes + 1 } else { 2 }
+  columns = Columns(sheet.xs[twig.start..=twig.end], sheet.ys[twig.start..=twig.end])
+  longest_short = if columns.slack == 0.0 { lanes + 1 } else { 2 }
   var long = Queue { jobs: List.filled(length + 2, 0) }
   var short = Queue { jobs: List.filled(length + 2, 0) }
   var found = List.filled(length / 3 + 1, Choice(0))
@@ -55,14 +56,14 @@ pub fn rank(edit sheet: Sheet, twig: Twig) {
 
   while long.done < long.size {
     jobs = long.jobs[long.done..long.size]
-    doubts = search_long(floats, jobs, edit found[..jobs.size])
+    doubts = search_long(columns, jobs, edit found[..jobs.size])
     decide(sheet, twig, jobs, doubts, edit found)
     divide_long(edit long, edit short, longest_short, found, edit sheet.choices[twig.slot..])
   }
 
   while short.done < short.size {
     jobs = short.jobs[short.done..short.size]
-    doubts = search_short(floats, jobs, edit found[..jobs.size])
+    doubts = search_short(columns, jobs, edit found[..jobs.size])
     decide(sheet, twig, jobs, doubts, edit found)
     divide_short(edit short, found, edit sheet.choices[twig.slot..])
   }
@@ -74,24 +75,26 @@ pub fn rank_whole(edit sheet: Sheet) {
   rank(edit sheet, sheet.whole())
 }
 
-fn Floats.new(xs: [Coordinate], ys: [Coordinate]) -> Floats {
+fn Columns.new(xs: [Coordinate], ys: [Coordinate]) -> Columns {
   frame = grid.frame(xs, ys)
   excess = max(u64(frame.reach).bit_width() - u64(exact_steps - 1).bit_width(), 0)
-  scale = 1.0 / F32(1 << excess)
-  Floats {
-    xs: to_floats(xs, frame.grid, scale),
-    ys: to_floats(ys, frame.grid, scale),
+  Columns {
+    xs: to_counts(xs, frame.grid, excess),
+    ys: to_counts(ys, frame.grid, excess),
     slack: if excess == 0 { 0.0 } else { 3.0 },
   }
 }
 
-simd fn to_floats(values: [Coordinate], grid: Grid, scale: F32) -> List<F32> {
-  require values.size > 0
+simd fn to_counts(values: [Coordinate], grid: Grid, excess: Int) -> List<i32> {
+  require values.size > 0, 0 <= excess < 64
 
   simd512.enable()
-  var floats = List.filled(values.size + lanes, F32(0))
-  for at, value in values { floats[at] = F32(grid.count(value - values[0])) * scale }
-  floats
+  var counts = List.filled(values.size + lanes, i32(0))
+  for at, value in values {
+    counts[at] = i32.wrap(grid.count(value - values[0]) >> excess)
+  }
+
+  counts
 }
 
 fn decide(sheet: Sheet, whole: Twig, jobs: [Job], doubts: [u16], edit found: [Choice]) {
@@ -169,21 +172,21 @@ inline fn halves(job: Job, count: Size) -> [Job; 2] {
 
 // A job's shortcut, as in scan.Gauge. If a deviation is r squared, and the shortcut's length is L,
 // then rounding moves r by at most (L * L + r) / 2^21, and slack by that times L.
-data Ruler { x: F32, y: F32, u: F32, v: F32, half: F32 }
+data Ruler { x: i32, y: i32, u: F32, v: F32, half: F32 }
 
-inline fn Ruler.new(xs: [F32], ys: [F32], job: Job) -> Ruler {
+inline fn Ruler.new(xs: [i32], ys: [i32], job: Job) -> Ruler {
   (start, end) = (start_of(job), start_of(job) + length_of(job))
-  (u, v) = (xs[end] - xs[start], ys[end] - ys[start])
+  (u, v) = (F32(xs[end] -% xs[start]), F32(ys[end] -% ys[start]))
   Ruler { x: xs[start], y: ys[start], u, v, half: 0.5 * u.mul_add(u, v * v) }
 }
 
 // The deviations of a row's first `count` points. Its other lanes are far below zero.
-inline fn Ruler.measure(self, xs: [F32], ys: [F32], count: i32) -> Row {
+inline fn Ruler.measure(self, xs: [i32], ys: [i32], count: i32) -> Row {
   require xs.size == lanes, ys.size == lanes
 
   var row = [F32(0); lanes]
   for k in 0..lanes {
-    (east, north) = (xs[k] - @x, ys[k] - @y)
+    (east, north) = (F32(xs[k] -% @x), F32(ys[k] -% @y))
     across = @u.mul_add(north, -(@v * east))
     beyond = larger(@u.mul_add(east, @v.mul_add(north, -@half)).abs() - @half, 0.0)
     deviation = across.mul_add(across, beyond * beyond)
@@ -210,11 +213,11 @@ inline fn largest(row: Row) -> Row {
 }
 
 // Each search finds the choices for a level's jobs, and returns the places of those left in doubt.
-simd fn search_long(floats: Floats, jobs: [Job], edit found: [Choice]) -> List<u16> {
-  require floats.xs.size == floats.ys.size, found.size == jobs.size
+simd fn search_long(columns: Columns, jobs: [Job], edit found: [Choice]) -> List<u16> {
+  require columns.xs.size == columns.ys.size, found.size == jobs.size
 
   simd512.enable()
-  (xs, ys) = (floats.xs[..], floats.ys[..])
+  (xs, ys) = (columns.xs[..], columns.ys[..])
   var doubts = List<u16>()
   for index, job in jobs {
     ruler = Ruler(xs, ys, job)
@@ -236,8 +239,8 @@ simd fn search_long(floats: Floats, jobs: [Job], edit found: [Choice]) -> List<u
 
     // This is below the square of r less two errors.
     r = largest(best)[0].sqrt()
-    errors = ruler.half.mul_add(4e-6, 4.0 * floats.slack * (ruler.u.abs() + ruler.v.abs()))
-    least = r * (r * 0.999996 - errors)
+    errors = ruler.half.mul_add(8e-6, 4.0 * columns.slack * (ruler.u.abs() + ruler.v.abs()))
+    least = r * (r * 0.99998 - errors)
     leaders = masks.bitmask_x16(k => best[k] >= least)
     if ((leaders & (leaders -% 1)) | masks.bitmask_x16(k => second[k] >= least)) != 0 {
       doubts.push(u16(index))
@@ -253,12 +256,12 @@ simd fn search_long(floats: Floats, jobs: [Job], edit found: [Choice]) -> List<u
   doubts
 }
 
-// For jobs that fit in one row, and floats with no slack.
-simd fn search_short(floats: Floats, jobs: [Job], edit found: [Choice]) -> List<u16> {
-  require floats.xs.size == floats.ys.size, found.size == jobs.size
+// For jobs that fit in one row, and columns with no slack.
+simd fn search_short(columns: Columns, jobs: [Job], edit found: [Choice]) -> List<u16> {
+  require columns.xs.size == columns.ys.size, found.size == jobs.size
 
   simd512.enable()
-  (xs, ys) = (floats.xs[..], floats.ys[..])
+  (xs, ys) = (columns.xs[..], columns.ys[..])
   var doubts = List<u16>()
   for index, job in jobs {
     ruler = Ruler(xs, ys, job)
@@ -268,8 +271,8 @@ simd fn search_short(floats: Floats, jobs: [Job], edit found: [Choice]) -> List<
 
     // Two errors in r add less than r * r / 2000 + L^4 / 2^27 to its square. That's looser than
     // the long search's bound, but takes no root.
-    errors = ruler.half * ruler.half * 4e-8
-    leaders = masks.bitmask_x16(k => row[k].mul_add(1.0005, errors) >= most[k])
+    errors = ruler.half * ruler.half * 7e-8
+    leaders = masks.bitmask_x16(k => row[k].mul_add(1.001, errors) >= most[k])
     if (leaders & (leaders -% 1)) == 0 {
       found[index] = u16(leaders.trailing_zeros() + 1)
     } else {
