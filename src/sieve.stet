@@ -3,9 +3,13 @@
 // split that rounding could have changed is chosen again exactly.
 import masks
 import cpu/simd512
-import ./geometry { Coordinate }
+import ./geometry { Coordinate, Offsets }
 import ./grid { Grid }
+import ./lemmas/rounding { is_near, shrink }
+import ./scan
 import ./sheet { Choice, Sheet, Twig, count_of, max_inner_points }
+
+part lemmas/ruler
 
 const lanes = 16
 
@@ -170,14 +174,33 @@ inline fn halves(job: Job, count: Size) -> [Job; 2] {
   ]
 }
 
-// A job's shortcut, as in scan.Gauge. If a deviation is r squared, and the shortcut's length is L,
-// then rounding moves r by at most (L * L + r) / 2^21, and slack by that times L.
+// A job's shortcut, as in scan.Gauge, but with no direction if its ends coincide.
 data Ruler { x: i32, y: i32, u: F32, v: F32, half: F32 }
 
 inline fn Ruler.new(xs: [i32], ys: [i32], job: Job) -> Ruler {
   (start, end) = (start_of(job), start_of(job) + length_of(job))
   (u, v) = (F32(xs[end] -% xs[start]), F32(ys[end] -% ys[start]))
-  Ruler { x: xs[start], y: ys[start], u, v, half: 0.5 * u.mul_add(u, v * v) }
+  Ruler { x: xs[start], y: ys[start], u, v, half: half_of(u, v) }
+}
+
+inline fn half_of(u: F32, v: F32) -> F32 { 0.5 * u.mul_add(u, v * v) }
+
+inline fn deviation_of(u: F32, v: F32, half: F32, east: F32, north: F32) -> F32 {
+  across = u.mul_add(north, -(v * east))
+  beyond = larger(u.mul_add(east, v.mul_add(north, -half)).abs() - half, 0.0)
+  across.mul_add(across, beyond * beyond)
+}
+
+// With no slack, a point that's measured as below this is nearer than one that's measured as
+// `most`. Slack moves a deviation's root by at most that times the shortcut's length.
+inline fn least_rival(most: F32, half: F32, slack: F32) -> F32 {
+  root = most.sqrt()
+  root * (root * 0.99998 - half.mul_add(8.4e-6, slack))
+}
+
+// The same the other way round, which is looser but takes no root.
+inline fn most_rivaled(deviation: F32, half: F32) -> F32 {
+  deviation.mul_add(1.001, half * half * 8e-8)
 }
 
 // The deviations of a row's first `count` points. Its other lanes are far below zero.
@@ -186,10 +209,7 @@ inline fn Ruler.measure(self, xs: [i32], ys: [i32], count: i32) -> Row {
 
   var row = [F32(0); lanes]
   for k in 0..lanes {
-    (east, north) = (F32(xs[k] -% @x), F32(ys[k] -% @y))
-    across = @u.mul_add(north, -(@v * east))
-    beyond = larger(@u.mul_add(east, @v.mul_add(north, -@half)).abs() - @half, 0.0)
-    deviation = across.mul_add(across, beyond * beyond)
+    deviation = deviation_of(@u, @v, @half, F32(xs[k] -% @x), F32(ys[k] -% @y))
     row[k] = if i32(k) < count { deviation } else { far_below }
   }
 
@@ -237,10 +257,8 @@ simd fn search_long(columns: Columns, jobs: [Job], edit found: [Choice]) -> List
       left -= lanes
     }
 
-    // This is below the square of r less two errors.
-    r = largest(best)[0].sqrt()
-    errors = ruler.half.mul_add(8e-6, 4.0 * columns.slack * (ruler.u.abs() + ruler.v.abs()))
-    least = r * (r * 0.99998 - errors)
+    slack = 4.0 * columns.slack * (ruler.u.abs() + ruler.v.abs())
+    least = least_rival(largest(best)[0], ruler.half, slack)
     leaders = masks.bitmask_x16(k => best[k] >= least)
     if ((leaders & (leaders -% 1)) | masks.bitmask_x16(k => second[k] >= least)) != 0 {
       doubts.push(u16(index))
@@ -268,11 +286,7 @@ simd fn search_short(columns: Columns, jobs: [Job], edit found: [Choice]) -> Lis
     at = start_of(job) + 1
     row = ruler.measure(xs[at..at + lanes], ys[at..at + lanes], i32(length_of(job) - 1))
     most = largest(row)
-
-    // Two errors in r add less than r * r / 2000 + L^4 / 2^27 to its square. That's looser than
-    // the long search's bound, but takes no root.
-    errors = ruler.half * ruler.half * 7e-8
-    leaders = masks.bitmask_x16(k => row[k].mul_add(1.001, errors) >= most[k])
+    leaders = masks.bitmask_x16(k => most_rivaled(row[k], ruler.half) >= most[k])
     if (leaders & (leaders -% 1)) == 0 {
       found[index] = u16(leaders.trailing_zeros() + 1)
     } else {

@@ -170,7 +170,7 @@ proof fn bracket_is_right(tolerance: Tolerance, bounds: Bounds, shortcut: Shortc
   deviation_is_near(offsets)
   half_is_near(offsets.u, offsets.v)
   diagonal_is_longest(offsets.u, offsets.v, bounds.east - bounds.west, bounds.north - bounds.south)
-  rounding.area_of_one()
+  rounding.area_of_limb(1)
   unit_is_near(gauge.half, area(length), area(max(length, 1)), diagonal)
   limit_in_floats(tolerance, max(length, 1), exact_limit, unit)
   rounding.square_keeps_order(deviation, exact_limit)

@@ -28,7 +28,7 @@ spec fn is_close(a: F64, b: F64) -> Bool {
 
 // The same for squares, which may differ by this share.
 pub spec fn is_alike(a: F64, b: F64, share: F64) -> Bool {
-  a <= b * (1.0 + share) + 1e-16 * share and b <= a * (1.0 + share) + 1e-16 * share
+  a <= b * (1.0 + share) + 1e-20 * share and b <= a * (1.0 + share) + 1e-20 * share
 }
 
 spec fn is_magnitude(a: F64) -> Bool { 0.0 <= a <= 5e27 }
@@ -127,7 +127,12 @@ pub proof fn area_of_sum(a: Int, b: Int, sum: Int) {
   cases a < 0, b < 0, sum < 0
 }
 
-pub proof fn area_of_one() { claim area(1) == shrink }
+pub proof fn area_of_limb(n: Int) {
+  require 0 <= n < limb
+  claim area(n) == F64(n) * shrink
+
+  magnitude_of_limbs(0, n)
+}
 
 pub proof fn area_of_size(n: Int) {
   require is_area(n)

@@ -7,7 +7,7 @@ pub spec fn is_in_range(offsets: Offsets) -> Bool {
   is_length(offsets.u) and is_length(offsets.v) and is_length(offsets.x) and is_length(offsets.y)
 }
 
-proof fn term_is_small(term: Int, across: Int, along: Int) {
+pub proof fn term_is_small(term: Int, across: Int, along: Int) {
   require term * term <= across * across + along * along
   claim term.abs() <= across.abs() + along.abs()
 }
@@ -287,7 +287,7 @@ proof fn two_squares(a: F64, b: F64, first: F64, second: F64, sum: F64) {
   claim is_alike(a + b, sum, 1e-8)
 }
 
-proof fn square_of_sides(a: Int, b: Int, sum: Int) {
+pub proof fn square_of_sides(a: Int, b: Int, sum: Int) {
   require a >= 0, b >= 0, is_area(a), is_area(b), sum == a * a + b * b, is_square(sum)
   claim is_alike(area(a) * area(a) + area(b) * area(b), square(sum), 1e-8)
 
@@ -304,8 +304,8 @@ spec fn measured_beyond(centered: F64, half: F64) -> F64 {
   if past_end > 0.0 { past_end } else { 0.0 }
 }
 
-proof fn larger_is_near(a: F64, b: F64, x: F64, y: F64, error: F64) {
-  require a.abs() <= 1e30, b.abs() <= 1e30, is_bounded(x), is_bounded(y), 0.0 <= error <= 1e16
+pub proof fn larger_is_near(a: F64, b: F64, x: F64, y: F64, error: F64) {
+  require a.abs() <= 1e30, b.abs() <= 1e30, x.abs() <= 1e30, y.abs() <= 1e30, 0.0 <= error <= 1e16
   require is_near(a, x, error), is_near(b, y, error)
   claim is_near(max(max(a, b), 0.0), max(max(x, y), 0.0), error)
 }
@@ -485,7 +485,7 @@ proof fn sums_in_floats(
   sum_of_terms(east * F64(x), north * F64(y), u * x, v * y, along, size)
 }
 
-proof fn sides_fit(across: Int, beyond: Int) {
+pub proof fn sides_fit(across: Int, beyond: Int) {
   spec most = 8_000_000_000_000_000_000 * 1_000_000_000_000_000_000
 
   require across.abs() <= most, 0 <= beyond <= 2 * most
