@@ -9,7 +9,7 @@ import ./lemmas/rounding { is_near, shrink }
 import ./scan
 import ./sheet { Choice, Sheet, Twig, count_of, max_inner_points }
 
-part lemmas/ruler
+part lemmas/ruler, lemmas/sieve
 
 const lanes = 16
 
@@ -206,6 +206,10 @@ inline fn most_rivaled(deviation: F32, half: F32) -> F32 {
 // The deviations of a row's first `count` points. Its other lanes are far below zero.
 inline fn Ruler.measure(self, xs: [i32], ys: [i32], count: i32) -> Row {
   require xs.size == lanes, ys.size == lanes
+  claim every k in 0..lanes {
+    deviation = deviation_of(@u, @v, @half, F32(xs[k] -% @x), F32(ys[k] -% @y))
+    identical(result[k], if k < count { deviation } else { far_below })
+  }
 
   var row = [F32(0); lanes]
   for k in 0..lanes {
@@ -224,51 +228,46 @@ inline fn larger(a: F32, b: F32) -> F32 {
 
 // The row's largest value, in every lane.
 inline fn largest(row: Row) -> Row {
+  claim every k in 0..lanes {
+    any lane in 0..lanes { identical(result[k], row[lane]) }
+  }
+
+  claim if every k in 0..lanes { row[k] >= far_below } {
+    every k in 0..lanes {
+      every lane in 0..lanes { result[k] >= row[lane] }
+    }
+  }
+
   var a = [F32(0); lanes], b = [F32(0); lanes], c = [F32(0); lanes], d = [F32(0); lanes]
   for k in 0..lanes { a[k] = larger(row[k], row[k ^ 8]) }
   for k in 0..lanes { b[k] = larger(a[k], a[k ^ 4]) }
   for k in 0..lanes { c[k] = larger(b[k], b[k ^ 2]) }
   for k in 0..lanes { d[k] = larger(c[k], c[k ^ 1]) }
+  proof {
+    fold_row(row, row, a, 8)
+    fold_row(row, a, b, 4)
+    fold_row(row, b, c, 2)
+    fold_row(row, c, d, 1)
+  }
+
   d
 }
 
 // Each search finds the choices for a level's jobs, and returns the places of those left in doubt.
 simd fn search_long(columns: Columns, jobs: [Job], edit found: [Choice]) -> List<u16> {
   require columns.xs.size == columns.ys.size, found.size == jobs.size
+  claim are_settled(columns, jobs, found, result, jobs.size)
 
   simd512.enable()
-  (xs, ys) = (columns.xs[..], columns.ys[..])
   var doubts = List<u16>()
   for index, job in jobs {
-    ruler = Ruler(xs, ys, job)
+    invariant are_settled(columns, jobs, found, doubts, index)
 
-    // Each lane keeps its two largest deviations, and how many points were left at the first.
-    var best = [far_below; lanes], second = [far_below; lanes], places = [i32(0); lanes]
-    var at = start_of(job) + 1, left = i32(length_of(job) - 1)
-    while left > 0 {
-      row = ruler.measure(xs[at..at + lanes], ys[at..at + lanes], left)
-      for k in 0..lanes {
-        second[k] = larger(second[k], if row[k] < best[k] { row[k] } else { best[k] })
-        places[k] = if row[k] > best[k] { left } else { places[k] }
-        best[k] = larger(row[k], best[k])
-      }
-
-      at += lanes
-      left -= lanes
-    }
-
-    slack = 4.0 * columns.slack * (ruler.u.abs() + ruler.v.abs())
-    least = least_rival(largest(best)[0], ruler.half, slack)
-    leaders = masks.bitmask_x16(k => best[k] >= least)
-    if ((leaders & (leaders -% 1)) | masks.bitmask_x16(k => second[k] >= least)) != 0 {
+    if clear_winner(columns.xs, columns.ys, columns.slack, job) is some(count) {
+      found[index] = count
+    } else {
       doubts.push(u16(index))
-      continue
     }
-
-    lane = leaders.trailing_zeros()
-    var stored = [i32(0); lanes]  // Indexing `places` itself would keep it out of a register.
-    for k in 0..lanes { stored[k] = places[k] }
-    found[index] = u16(length_of(job) - stored[lane] + lane)
   }
 
   doubts
@@ -277,22 +276,124 @@ simd fn search_long(columns: Columns, jobs: [Job], edit found: [Choice]) -> List
 // For jobs that fit in one row, and columns with no slack.
 simd fn search_short(columns: Columns, jobs: [Job], edit found: [Choice]) -> List<u16> {
   require columns.xs.size == columns.ys.size, found.size == jobs.size
+  claim if every job in jobs { length_of(job) <= lanes + 1 } {
+    are_settled(columns, jobs, found, result, jobs.size)
+  }
 
   simd512.enable()
-  (xs, ys) = (columns.xs[..], columns.ys[..])
   var doubts = List<u16>()
   for index, job in jobs {
-    ruler = Ruler(xs, ys, job)
-    at = start_of(job) + 1
-    row = ruler.measure(xs[at..at + lanes], ys[at..at + lanes], i32(length_of(job) - 1))
-    most = largest(row)
-    leaders = masks.bitmask_x16(k => most_rivaled(row[k], ruler.half) >= most[k])
-    if (leaders & (leaders -% 1)) == 0 {
-      found[index] = u16(leaders.trailing_zeros() + 1)
+    invariant if every each in jobs { length_of(each) <= lanes + 1 } {
+      are_settled(columns, jobs, found, doubts, index)
+    }
+
+    if clear_winner_of_row(columns.xs, columns.ys, job) is some(count) {
+      found[index] = count
     } else {
       doubts.push(u16(index))
     }
   }
 
   doubts
+}
+
+inline fn clear_winner(xs: [i32], ys: [i32], slack: F32, job: Job) -> Choice? {
+  spec is_sound = slack == 0.0 and is_exact_job(xs, ys, job)
+  claim if is_sound and result is some(count) { is_winner(xs, ys, job, count) }
+
+  ruler = Ruler(xs, ys, job)
+
+  // Each lane keeps its two largest deviations, and how many points were left at the first.
+  var best = [far_below; lanes], second = [far_below; lanes], places = [i32(0); lanes]
+  var at = start_of(job) + 1, left = i32(length_of(job) - 1)
+  while left > 0 {
+    invariant at + left == start_of(job) + length_of(job), (at - start_of(job) - 1) % lanes == 0
+    invariant if is_sound {
+      are_lanes(xs, ys, job, at - start_of(job), best, second, places)
+    }
+
+    row = ruler.measure(xs[at..at + lanes], ys[at..at + lanes], left)
+    proof if is_sound { row_is_measured(xs, ys, job, at - start_of(job), row) }
+    spec earlier = (best, second, places)
+    for k in 0..lanes {
+      invariant every lane in 0..lanes {
+        if lane < k {
+          has_taken(
+            row[lane],
+            left,
+            earlier.0[lane],
+            earlier.1[lane],
+            earlier.2[lane],
+            best[lane],
+            second[lane],
+            places[lane],
+          )
+        } else {
+          identical(best[lane], earlier.0[lane])
+            and identical(second[lane], earlier.1[lane])
+            and places[lane] == earlier.2[lane]
+        }
+      }
+
+      second[k] = larger(second[k], if row[k] < best[k] { row[k] } else { best[k] })
+      places[k] = if row[k] > best[k] { left } else { places[k] }
+      best[k] = larger(row[k], best[k])
+    }
+
+    proof if is_sound {
+      lanes_go_on(
+        xs,
+        ys,
+        job,
+        at - start_of(job),
+        row,
+        earlier.0,
+        earlier.1,
+        earlier.2,
+        best,
+        second,
+        places,
+      )
+    }
+
+    at += lanes
+    left -= lanes
+  }
+
+  margin = if slack == 0.0 { 0.0 } else { 4.0 * slack * (ruler.u.abs() + ruler.v.abs()) }
+  most = largest(best)[0]
+  least = least_rival(most, ruler.half, margin)
+  leaders = masks.bitmask_x16(k => best[k] >= least)
+  if ((leaders & (leaders -% 1)) | masks.bitmask_x16(k => second[k] >= least)) != 0 { return none }
+
+  lane = leaders.trailing_zeros()
+  var stored = [i32(0); lanes]  // Indexing `places` itself would keep it out of a register.
+  for k in 0..lanes { stored[k] = places[k] }
+  place = stored[lane]
+  proof if is_sound {
+    only_bit(leaders)
+    only_leader_wins(xs, ys, job, at - start_of(job), best, second, places, most, lane)
+  }
+
+  u16(length_of(job) - place + lane)
+}
+
+inline fn clear_winner_of_row(xs: [i32], ys: [i32], job: Job) -> Choice? {
+  spec is_sound = length_of(job) <= lanes + 1 and is_exact_job(xs, ys, job)
+  claim if is_sound and result is some(count) { is_winner(xs, ys, job, count) }
+
+  ruler = Ruler(xs, ys, job)
+  at = start_of(job) + 1
+  row = ruler.measure(xs[at..at + lanes], ys[at..at + lanes], i32(length_of(job) - 1))
+  most = largest(row)
+  leaders = masks.bitmask_x16(k => most_rivaled(row[k], ruler.half) >= most[k])
+  if (leaders & (leaders -% 1)) != 0 { return none }
+
+  proof if is_sound {
+    row_is_measured(xs, ys, job, 1, row)
+    only_bit(leaders)
+    only_rival_wins(xs, ys, job, row, most, leaders.trailing_zeros())
+  }
+
+  u16(leaders.trailing_zeros() + 1)
 }

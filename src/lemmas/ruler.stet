@@ -753,7 +753,7 @@ proof fn nothing_is_measured(offsets: Offsets) {
   prove -1e9 <= F32(offsets.x) <= 1e9, -1e9 <= F32(offsets.y) <= 1e9
 }
 
-pub proof fn measure_is_in_range(offsets: Offsets) {
+proof fn measure_is_in_range(offsets: Offsets) {
   require are_steps(offsets)
   claim 0.0 <= measured(offsets) <= 1e37, 0.0 <= measured_half(offsets) <= 1e18
 
@@ -783,11 +783,19 @@ proof fn squares_are_in_order(x: F64, y: F64, p: F64, q: F64, low: F64, high: F6
 
 proof fn zeros_are_rivals(low: F32, high: F32, half: F32) {
   require low == 0.0, high == 0.0, half == 0.0
-  claim not (low < least_rival(high, half, 0.0)), not (most_rivaled(low, half) < high)
+  claim low >= least_rival(high, half, 0.0), most_rivaled(low, half) >= high
+}
+
+proof fn margins_are_numbers(deviation: F32, half: F32) {
+  require 0.0 <= deviation <= 1e37, 0.0 <= half <= 1e18
+  claim -1e34 <= least_rival(deviation, half, 0.0) <= 2e37
+  claim deviation <= most_rivaled(deviation, half) <= 2e37
+
+  cases deviation == 0.0
 }
 
 // A point that either search passes over is really nearer than its rival.
-pub proof fn rival_is_nearer(low: Offsets, high: Offsets) {
+proof fn rival_is_nearer(low: Offsets, high: Offsets) {
   require are_steps(low), are_steps(high), low.u == high.u, low.v == high.v
 
   spec half = measured_half(low)
