@@ -134,13 +134,17 @@ pub fn Bounds.extremes(self) -> [Point; 4] {
   ]
 }
 
+pub spec fn Shortcut.is_under(self, deviation: Wide, point: Point) -> Bool {
+  @gap(point) <= deviation.value() * @scale()
+}
+
 // Nothing that lies between these points deviates more, since distance from a segment is convex.
 pub fn Shortcut.max_deviation(self, extremes: [Point]) -> Wide {
-  claim every extreme in extremes { @gap(extreme) <= result.value() * @scale() }
+  claim every extreme in extremes { @is_under(result, extreme) }
 
   var most = wide.zero
   for at, extreme in extremes {
-    invariant every earlier in extremes[..at] { @gap(earlier) <= most.value() * @scale() }
+    invariant every earlier in extremes[..at] { @is_under(most, earlier) }
 
     deviation = @deviation(extreme)
     if deviation.exceeds(most) { most = deviation }

@@ -44,6 +44,11 @@ pub spec fn Stretch.yields(self, point: Point, top: Point) -> Bool {
   @shortcut().gap(point) <= @shortcut().gap(top)
 }
 
+// Whether a point's rank is no higher than this limit.
+pub spec fn Stretch.is_under(self, limit: Rank, point: Point) -> Bool {
+  (limit.is_corner or not point.is_corner) and @shortcut().is_under(limit.deviation, point)
+}
+
 // Points of equal rank draw lots. Taking the first would turn a straight run into one long chain,
 // and taking the middle one would re-rank the whole run whenever it gained a point.
 fn lot(point: Point) -> (u64, Int, Int) {
@@ -64,7 +69,15 @@ pub fn Contest.new(stretch: Stretch, vertex: Vertex) -> Contest {
 }
 
 // Whether a point of this rank could change the outcome.
-pub fn Contest.is_open_to(self, rank: Rank) -> Bool { not @rank.exceeds(rank) }
+pub fn Contest.is_open_to(self, rank: Rank) -> Bool {
+  claim every point: Point {
+    if not result and @stretch.is_under(rank, point) {
+      @stretch.yields(point, @leader.vertex.point)
+    }
+  }
+
+  not @rank.exceeds(rank)
+}
 
 pub fn Contest.enter(edit self, vertex: Vertex) {
   claim @stretch == old @stretch

@@ -1,11 +1,13 @@
 // Finds a stretch's split without measuring most of its points. An index is a balanced tree of
 // rectangles, and a search passes over each one that's too near the shortcut to hold the winner.
-import ./geometry { Bounds, Point }
+import ./geometry { Bounds, Coordinate, Point, extremes_surround, surround }
 import ./hull
 import ./page { Link }
 import ./ranking { Contest, Rank, Span, Split, Stretch, Vertex }
 import ./scan
 import ./sheet { Sheet }
+
+part lemmas/search
 
 // A lopsided hierarchy, such as a spiral's, searches the same points again and again, and would
 // take quadratic time if their rectangles fit badly. So a part that's been searched this often gets
@@ -147,6 +149,8 @@ fn join(take parts: List<Index>) -> Index {
 }
 
 fn Index.make_hull<E>(edit self, read_part: fn(Stretch) -> Index fails E) {
+  claim if succeeds and (old self).is_sound() { @is_like(old self) and @hull_surrounds() }
+
   if not @hull.is_empty() { return }
   if @contents is :unread(stored) { self = read_part(stored) }
 
@@ -163,12 +167,20 @@ fn Index.make_hull<E>(edit self, read_part: fn(Stretch) -> Index fails E) {
   }
 }
 
-// Whether there's a corner inside the span.
+// Whether there's a corner inside the span. The claim is that none is missed.
 pub fn Index.has_corner_inside<E>(
   edit self,
   span: Span,
   read_part: fn(Stretch) -> Index fails E,
 ) -> Bool {
+  claim if succeeds and (old self).is_sound() {
+    @is_like(old self) and every vertex: Vertex {
+      if @has(vertex) and vertex.point.is_corner and span.first < vertex.number < span.last {
+        result
+      }
+    }
+  }
+
   if not @has_corner or @last <= span.first or @first >= span.last { return false }
   if span.first < @first and @last < span.last { return true }
   if @contents is :unread(stored) { self = read_part(stored) }
@@ -227,6 +239,7 @@ fn Index.gather_inside<E>(
 
 // A search for a stretch's split, among the points numbered `first` to `last`.
 pub unique type Search { stretch: Stretch, first: Int, last: Int, contest: Contest? }
+  claim if @contest is some(contest) { contest.stretch == @stretch }
 
 pub fn Search.new(stretch: Stretch) -> Search {
   Search { stretch, first: stretch.first.number + 1, last: stretch.last.number - 1, contest: none }
@@ -240,6 +253,10 @@ pub fn Search.challenge(stretch: Stretch, holder: Vertex, first: Size, count: Si
 pub fn nothing_unread() -> Index { panic("the index has all of its points") }
 
 pub fn Search.finish(take self, edit index: Index) -> Split {
+  claim if (old index).is_sound() {
+    index.is_like(old index) and (old self).is_won_by(old index, result.vertex)
+  }
+
   @finish_reading(edit index, _ => nothing_unread())
 }
 
@@ -249,28 +266,31 @@ pub fn Search.finish_reading<E>(
   edit index: Index,
   read_part: fn(Stretch) -> Index fails E,
 ) -> Split {
+  claim if succeeds and (old index).is_sound() {
+    index.is_like(old index) and (old self).is_won_by(old index, result.vertex)
+  }
+
   @visit(edit index, read_part)
   @contest?.leader else panic("a stretch that's split has a point inside it")
 }
 
 fn Search.visit<E>(edit self, edit index: Index, read_part: fn(Stretch) -> Index fails E) {
+  claim @asks_as(old self)
+  claim if succeeds and (old index).is_sound() {
+    index.is_like(old index) and @has_searched(old self, old index)
+  }
+
   if index.contents is :unread(stored) { index = read_part(stored) }
   if @first <= index.first and index.last <= @last { index.visits += 1 }
   if index.visits == visits_before_hull { index.make_hull(read_part) }
 
   match edit index.contents {
     :unread(_) => panic("a part that has been read has a point of its own")
-    :vertices(vertices) => for vertex in vertices {
-      if @first <= vertex.number <= @last { @enter(vertex) }
-    }
+    :vertices(vertices) => @enter_vertices(vertices)
     :run(sheet, start) => {
       (first, last) = (max(index.first, @first), min(index.last, @last))
       (from, to) = (start + first - index.first, start + last + 1 - index.first)
-      if from >= to { return }
-
-      for at in scan.contenders(@stretch.shortcut(), sheet.xs[from..to], sheet.ys[from..to]) {
-        @enter(Vertex { number: first + at, point: sheet.point(from + at) })
-      }
+      if from < to { @enter_run(first, sheet.xs[from..to], sheet.ys[from..to]) }
     }
     :halves(earlier, later) => {
       if later.first > @last { return @visit(edit earlier, read_part) }
@@ -289,16 +309,67 @@ fn Search.visit<E>(edit self, edit index: Index, read_part: fn(Stretch) -> Index
   }
 }
 
-// The highest rank that a point in this part could have.
-fn Search.limit(self, part: Index) -> Rank {
-  rectangle = part.bounds.extremes()
-  extremes = if part.hull.is_empty() { rectangle[..] } else { part.hull[..] }
-  Rank { is_corner: part.has_corner, deviation: @stretch.shortcut().max_deviation(extremes) }
+fn Search.enter_vertices(edit self, vertices: [Vertex]) {
+  claim @has_entered(old self, vertices)
+
+  for at, vertex in vertices {
+    invariant @has_entered(old self, vertices[..at])
+
+    if @first <= vertex.number <= @last { @enter(vertex) }
+  }
 }
 
-fn Search.is_open_to(self, rank: Rank) -> Bool { @contest?.is_open_to(rank) else true }
+// Enters plain points, which are numbered from `first`.
+fn Search.enter_run(edit self, first: Size, xs: [Coordinate], ys: [Coordinate]) {
+  require xs.size == ys.size
+  claim @asks_as(old self), @keeps_lead(old self), @leads_from_run(old self, first, xs, ys)
+  claim every at in 0..xs.size { @has_beaten(Point { x: xs[at], y: ys[at] }) }
+
+  contenders = scan.contenders(@stretch.shortcut(), xs, ys)
+  for done, at in contenders {
+    invariant @asks_as(old self), @keeps_lead(old self), @leads_from_run(old self, first, xs, ys)
+    invariant every each in contenders[..done] { @has_beaten(Point { x: xs[each], y: ys[each] }) }
+
+    @enter(Vertex { number: first + at, point: Point { x: xs[at], y: ys[at] } })
+  }
+}
+
+// The highest rank that a point in this part could have.
+fn Search.limit(self, part: Index) -> Rank {
+  claim if part.is_sound() {
+    every vertex: Vertex {
+      if part.has(vertex) { @stretch.is_under(result, vertex.point) }
+    }
+  }
+
+  rectangle = part.bounds.extremes()
+  extremes = if part.hull.is_empty() { rectangle[..] } else { part.hull[..] }
+  deviation = @stretch.shortcut().max_deviation(extremes)
+  prove every vertex: Vertex {
+    if part.is_sound() and part.has(vertex) {
+      @stretch.shortcut().is_under(deviation, vertex.point)
+    }
+  } by {
+    extremes_surround(part.bounds, vertex.point)
+    prove surround(extremes, vertex.point)
+    unfold surround(extremes, vertex.point)
+  }
+
+  Rank { is_corner: part.has_corner, deviation }
+}
+
+fn Search.is_open_to(self, rank: Rank) -> Bool {
+  claim every point: Point {
+    if not result and @stretch.is_under(rank, point) { @has_beaten(point) }
+  }
+
+  @contest?.is_open_to(rank) else true
+}
 
 fn Search.enter(edit self, vertex: Vertex) {
+  claim @asks_as(old self), @has_beaten(vertex.point), @keeps_lead(old self)
+  claim @leader() == vertex or @leader() == (old self).leader()
+
   if edit @contest is some(contest) {
     contest.enter(vertex)
   } else {

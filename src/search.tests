@@ -35,3 +35,17 @@ test "an index gives back any stretch, and knows whether it has a corner" (
   expect index.has_corner_inside(stretch.span(), _ => nothing_unread())
     == points[1..points.size - 1].any(point => point.is_corner)
 }
+
+test "a corner at either end of a span isn't inside it" {
+  (corner, run_points) = (each(1, 2, 3, 4, 5, 6), each(1, 2, 3, 6))
+  line = List.filled_by(6, at => Point { x: at, y: 0, is_corner: at + 1 == corner })
+  var parts = Parts(run_points)
+  parts.add_points(1, line)
+  var index = parts.finish()
+  for first in 1..=6 {
+    for last in first + 1..=6 {
+      expect index.has_corner_inside(Span { first, last }, _ => nothing_unread())
+        == (first < corner < last)
+    }
+  }
+}
