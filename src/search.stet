@@ -1,6 +1,6 @@
 // Finds a stretch's split without measuring most of its points. An index is a balanced tree of
 // rectangles, and a search passes over each one that's too near the shortcut to hold the winner.
-import ./geometry { Bounds, Coordinate, Point, extremes_surround, surround }
+import ./geometry { Bounds, Point, extremes_surround, surround }
 import ./hull
 import ./page { Link }
 import ./ranking { Contest, Rank, Span, Split, Stretch, Vertex }
@@ -42,6 +42,11 @@ pub unique type Parts { run_points: Size, list: List<Index> }
 pub fn Parts.new(run_points: Size) -> Parts { Parts { run_points, list: [] } }
 
 pub fn Parts.add_point(edit self, number: Size, point: Point) {
+  claim if (old self).is_sound() { @is_sound() }
+  claim every vertex: Vertex {
+    @has(vertex) == ((old self).has(vertex) or vertex == Vertex { number, point })
+  }
+
   if edit @list.last() is some(run)
       and run.last + 1 == number
       and number - run.first < @run_points
@@ -63,7 +68,13 @@ pub fn Parts.add_point(edit self, number: Size, point: Point) {
 }
 
 pub fn Parts.add_points(edit self, first: Size, points: [Point]) {
-  for at, point in points { @add_point(first + at, point) }
+  claim @adds(old self, first, points)
+
+  for at, point in points {
+    invariant @adds(old self, first, points[..at])
+
+    @add_point(first + at, point)
+  }
 }
 
 // Adds vertices that are in order. No other part may have a point among them.
@@ -83,17 +94,41 @@ pub fn Parts.add_vertices(edit self, vertices: [Vertex]) {
 
 // Adds the sheet's points from position `start` up to `end`, and numbers them from `first`.
 pub fn Parts.add_run(edit self, first: Size, sheet: Frozen<Sheet>, start: Size, end: Size) {
-  size = sheet_run_factor * @run_points
-  for at in 0..(end - start).ceil_div(size) {
-    (from, to) = (start + at * size, min(start + (at + 1) * size, end))
-    @list.push(Index {
-      first: first + from - start,
-      last: first + to - start - 1,
-      bounds: sheet.bounds(from, to),
-      has_corner: false,
-      contents: :run(sheet, from),
-    })
+  claim @adds_run(old self, first, sheet, start, end)
+
+  var from = start
+  while from < end {
+    invariant start <= from <= max(start, end) and @adds_run(old self, first, sheet, start, from)
+
+    to = min(from + sheet_run_factor * @run_points, end)
+    @push(Index.of_run(first + from - start, sheet, from, to))
+    from = to
   }
+}
+
+fn Index.of_run(first: Size, sheet: Frozen<Sheet>, from: Size, to: Size) -> Index {
+  require from < to
+  claim result.is_fresh(),
+    every vertex: Vertex {
+      result.has(vertex) == is_in_run(vertex, first, sheet, from, to)
+    }
+
+  Index {
+    first,
+    last: first + to - from - 1,
+    bounds: sheet.bounds(from, to),
+    has_corner: false,
+    contents: :run(sheet, from),
+  }
+}
+
+fn Parts.push(edit self, take part: Index) {
+  claim if (old self).is_sound() and (old part).is_fresh() { @is_sound() }
+  claim every vertex: Vertex {
+    @has(vertex) == ((old self).has(vertex) or (old part).has(vertex))
+  }
+
+  @list.push(part)
 }
 
 pub fn Parts.add_unread(edit self, first: Size, stored: Stretch, link: Link) {
@@ -107,15 +142,25 @@ pub fn Parts.add_unread(edit self, first: Size, stored: Stretch, link: Link) {
 }
 
 pub fn Parts.finish(take self) -> Index {
+  claim if (old self).is_sound() { result.is_sound() }
+  claim every vertex: Vertex { result.has(vertex) == (old self).has(vertex) }
+
   @list.sort_by(part => part.first)
   join(take @list)
 }
 
 // Indexes a whole line.
 pub fn index_of(points: [Point], run_points: Size) -> Index {
+  claim result.is_sound(),
+    every vertex: Vertex { result.has(vertex) == is_among(vertex, 1, points) }
+
   sheet = Frozen.of(Sheet { xs: points.map(point => point.x), ys: points.map(point => point.y) })
   var parts = Parts(run_points), start: Size = 0
   for at, point in points {
+    invariant start <= at, at < points.size or start == at, parts.is_sound()
+    invariant every k in start..at { not points[k].is_corner }
+    invariant every vertex: Vertex { parts.has(vertex) == is_among(vertex, 1, points[..start]) }
+
     if not point.is_corner and at < points.size - 1 { continue }
 
     if at - start > run_points {
@@ -134,14 +179,18 @@ pub fn index_of(points: [Point], run_points: Size) -> Index {
 // Joins parts that follow one another along a line.
 fn join(take parts: List<Index>) -> Index {
   require parts.size > 0
+  claim if every part in old parts { part.is_sound() } { result.is_sound() }
+  claim every vertex: Vertex {
+    result.has(vertex) == any part in old parts { part.has(vertex) }
+  }
 
   if parts.size == 1 { return parts.remove(0) }
 
   later = join(parts.split_off(parts.size / 2))
   earlier = join(parts)
   Index {
-    first: earlier.first,
-    last: later.last,
+    first: min(earlier.first, later.first),
+    last: max(earlier.last, later.last),
     bounds: earlier.bounds.union(later.bounds),
     has_corner: earlier.has_corner or later.has_corner,
     contents: :halves(earlier, later),
@@ -290,7 +339,7 @@ fn Search.visit<E>(edit self, edit index: Index, read_part: fn(Stretch) -> Index
     :run(sheet, start) => {
       (first, last) = (max(index.first, @first), min(index.last, @last))
       (from, to) = (start + first - index.first, start + last + 1 - index.first)
-      if from < to { @enter_run(first, sheet.xs[from..to], sheet.ys[from..to]) }
+      if from < to { @enter_run(first, sheet, from, to) }
     }
     :halves(earlier, later) => {
       if later.first > @last { return @visit(edit earlier, read_part) }
@@ -319,19 +368,29 @@ fn Search.enter_vertices(edit self, vertices: [Vertex]) {
   }
 }
 
-// Enters plain points, which are numbered from `first`.
-fn Search.enter_run(edit self, first: Size, xs: [Coordinate], ys: [Coordinate]) {
-  require xs.size == ys.size
-  claim @asks_as(old self), @keeps_lead(old self), @leads_from_run(old self, first, xs, ys)
-  claim every at in 0..xs.size { @has_beaten(Point { x: xs[at], y: ys[at] }) }
-
-  contenders = scan.contenders(@stretch.shortcut(), xs, ys)
-  for done, at in contenders {
-    invariant @asks_as(old self), @keeps_lead(old self), @leads_from_run(old self, first, xs, ys)
-    invariant every each in contenders[..done] { @has_beaten(Point { x: xs[each], y: ys[each] }) }
-
-    @enter(Vertex { number: first + at, point: Point { x: xs[at], y: ys[at] } })
+// Enters the sheet's points from position `from` up to `to`, which are numbered from `first`.
+fn Search.enter_run(edit self, first: Size, sheet: Frozen<Sheet>, from: Size, to: Size) {
+  claim @asks_as(old self), @keeps_lead(old self), @leads_from_run(old self, first, sheet, from, to)
+  claim every vertex: Vertex {
+    if is_in_run(vertex, first, sheet, from, to) { @has_beaten(vertex.point) }
   }
+
+  contenders = scan.contenders(@stretch.shortcut(), sheet.xs[from..to], sheet.ys[from..to])
+  for done, at in contenders {
+    invariant @asks_as(old self),
+      @keeps_lead(old self),
+      @leads_from_run(old self, first, sheet, from, to)
+    invariant every each in contenders[..done] { @has_beaten(sheet.point(from + each)) }
+
+    @enter(Vertex { number: first + at, point: sheet.point(from + at) })
+  }
+
+  prove every at in 0..to - from {
+    scan.gap_of(@stretch.shortcut(), sheet.xs[from..to], sheet.ys[from..to], at)
+      == @stretch.shortcut().gap(sheet.point(from + at))
+  }
+
+  prove every at in 0..to - from { @has_beaten(sheet.point(from + at)) }
 }
 
 // The highest rank that a point in this part could have.

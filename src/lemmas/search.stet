@@ -1,17 +1,22 @@
 // What an index holds, and what a search of it has achieved.
 part of search
 
+// Whether a vertex is one of the points that are numbered from `first`.
+pub spec fn is_among(vertex: Vertex, first: Int, points: [Point]) -> Bool {
+  0 <= vertex.number - first < points.size and vertex.point == points[vertex.number - first]
+}
+
+spec fn is_in_run(vertex: Vertex, first: Int, sheet: Frozen<Sheet>, start: Size, end: Int) -> Bool {
+  at = start + vertex.number - first
+  start <= at < min(end, min(sheet.xs.size, sheet.ys.size)) and vertex.point == sheet.point(at)
+}
+
 // Only the parts that have been read count.
 pub spec fn Index.has(self, vertex: Vertex) -> Bool {
   match @contents {
     :unread(_) => false
     :vertices(vertices) => vertices.has(vertex)
-    :run(sheet, start) => {
-      at = start + vertex.number - @first
-      @first <= vertex.number <= @last
-        and at < min(sheet.xs.size, sheet.ys.size)
-        and vertex.point == sheet.point(at)
-    }
+    :run(sheet, start) => is_in_run(vertex, @first, sheet, start, start + @last + 1 - @first)
     :halves(earlier, later) => earlier.has(vertex) or later.has(vertex)
   }
 }
@@ -46,6 +51,35 @@ pub spec fn Index.is_like(self, other: Index) -> Bool {
   @is_sound() and every vertex: Vertex { @has(vertex) == other.has(vertex) }
 }
 
+spec fn Index.is_fresh(self) -> Bool { @is_sound() and @hull.is_empty() and @first <= @last }
+
+pub spec fn Parts.has(self, vertex: Vertex) -> Bool {
+  any part in @list { part.has(vertex) }
+}
+
+pub spec fn Parts.is_sound(self) -> Bool {
+  every part in @list { part.is_fresh() }
+}
+
+pub spec fn Parts.adds(self, earlier: Parts, first: Size, points: [Point]) -> Bool {
+  (@is_sound() or not earlier.is_sound()) and every vertex: Vertex {
+    @has(vertex) == (earlier.has(vertex) or is_among(vertex, first, points))
+  }
+}
+
+pub spec fn Parts.adds_run(
+  self,
+  earlier: Parts,
+  first: Size,
+  sheet: Frozen<Sheet>,
+  start: Size,
+  end: Size,
+) -> Bool {
+  (@is_sound() or not earlier.is_sound()) and every vertex: Vertex {
+    @has(vertex) == (earlier.has(vertex) or is_in_run(vertex, first, sheet, start, end))
+  }
+}
+
 spec fn Search.leader(self) -> Vertex? { @contest?.leader.vertex }
 
 spec fn Search.asks_as(self, other: Search) -> Bool {
@@ -78,13 +112,12 @@ spec fn Search.leads_from_run(
   self,
   earlier: Search,
   first: Size,
-  xs: [Coordinate],
-  ys: [Coordinate],
+  sheet: Frozen<Sheet>,
+  from: Size,
+  to: Size,
 ) -> Bool {
   @leader() == earlier.leader()
-    or (@leader() is some(Vertex { number, point })
-      and 0 <= number - first < min(xs.size, ys.size)
-      and point == Point { x: xs[number - first], y: ys[number - first] })
+    or (@leader() is some(leader) and is_in_run(leader, first, sheet, from, to))
 }
 
 spec fn Search.has_searched(self, earlier: Search, index: Index) -> Bool {
