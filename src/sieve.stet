@@ -3,13 +3,13 @@
 // split that rounding could have changed is chosen again exactly.
 import masks
 import cpu/simd512
-import ./geometry { Coordinate, Offsets }
-import ./grid { Grid }
+import ./geometry { Coordinate, Offsets, gaps_keep_order }
+import ./grid { Grid, Step }
 import ./lemmas/rounding { is_near, shrink }
 import ./scan
 import ./sheet { Choice, Sheet, Twig, count_of, max_inner_points }
 
-part lemmas/ruler, lemmas/sieve
+part lemmas/columns, lemmas/ruler, lemmas/sieve
 
 const lanes = 16
 
@@ -24,6 +24,7 @@ type Columns {
   xs: List<i32>,
   ys: List<i32>,
   slack: F32,  // the most that losing those bits has changed a distance
+  step: Step,  // the length that a count stands for, if no bits are lost
 }
 
 // A twig within the one that's being ranked: its start, its length and its slot, in 16 bits each.
@@ -60,15 +61,13 @@ pub fn rank(edit sheet: Sheet, twig: Twig) {
 
   while long.done < long.size {
     jobs = long.jobs[long.done..long.size]
-    doubts = search_long(columns, jobs, edit found[..jobs.size])
-    decide(sheet, twig, jobs, doubts, edit found)
+    choose_level(sheet, twig, columns, jobs, edit found[..jobs.size], are_short: false)
     divide_long(edit long, edit short, longest_short, found, edit sheet.choices[twig.slot..])
   }
 
   while short.done < short.size {
     jobs = short.jobs[short.done..short.size]
-    doubts = search_short(columns, jobs, edit found[..jobs.size])
-    decide(sheet, twig, jobs, doubts, edit found)
+    choose_level(sheet, twig, columns, jobs, edit found[..jobs.size], are_short: true)
     divide_short(edit short, found, edit sheet.choices[twig.slot..])
   }
 }
@@ -80,29 +79,91 @@ pub fn rank_whole(edit sheet: Sheet) {
 }
 
 fn Columns.new(xs: [Coordinate], ys: [Coordinate]) -> Columns {
+  claim if result.slack == 0.0 { result.stand_for(xs, ys) }
+
   frame = grid.frame(xs, ys)
   excess = max(u64(frame.reach).bit_width() - u64(exact_steps - 1).bit_width(), 0)
+  proof if excess == 0 { fits_its_width(u64(frame.reach)) }
   Columns {
     xs: to_counts(xs, frame.grid, excess),
     ys: to_counts(ys, frame.grid, excess),
     slack: if excess == 0 { 0.0 } else { 3.0 },
+    step: frame.grid.step(),
   }
 }
 
 simd fn to_counts(values: [Coordinate], grid: Grid, excess: Int) -> List<i32> {
   require values.size > 0, 0 <= excess < 64
+  claim result.size == values.size + lanes
+  claim if excess == 0 and grid.reaches(values, exact_steps) {
+    are_counts(result, values, grid.step(), values.size)
+  }
 
   simd512.enable()
   var counts = List.filled(values.size + lanes, i32(0))
   for at, value in values {
+    invariant if excess == 0 and grid.reaches(values, exact_steps) {
+      are_counts(counts, values, grid.step(), at)
+    }
+
+    proof if grid.spans(value - values[0], exact_steps) { count_is_small(grid, value - values[0]) }
     counts[at] = i32.wrap(grid.count(value - values[0]) >> excess)
   }
 
   counts
 }
 
+// With no slack, each of a level's jobs is proved to get a farthest point.
+fn choose_level(
+  sheet: Sheet,
+  whole: Twig,
+  columns: Columns,
+  jobs: [Job],
+  edit found: [Choice],
+  are_short: Bool,
+) {
+  require found.size == jobs.size
+  claim if is_exact_level(sheet, whole, columns, jobs, are_short) {
+    every at in 0..jobs.size { is_farthest(sheet, whole, jobs[at], found[at]) }
+  }
+
+  doubts = if are_short {
+    search_short(columns, jobs, edit found)
+  } else {
+    search_long(columns, jobs, edit found)
+  }
+
+  prove every at in 0..jobs.size {
+    if is_exact_level(sheet, whole, columns, jobs, are_short)
+        and not doubts.any(doubt => doubt == at) {
+      is_farthest(sheet, whole, jobs[at], found[at])
+    }
+  } by {
+    winner_is_farthest(sheet, whole, columns, jobs[at], found[at])
+  }
+
+  decide(sheet, whole, jobs, doubts, edit found)
+}
+
+// Settles the jobs that were left in doubt.
 fn decide(sheet: Sheet, whole: Twig, jobs: [Job], doubts: [u16], edit found: [Choice]) {
-  for at in doubts {
+  claim every at in 0..min(jobs.size, found.size) {
+    if doubts.any(doubt => doubt == at) {
+      is_farthest(sheet, whole, jobs[at], found[at])
+    } else {
+      found[at] == (old found)[at]
+    }
+  }
+
+  for done, at in doubts {
+    invariant every each in 0..min(jobs.size, found.size) {
+      if doubts[..done].any(doubt => doubt == each) {
+        is_farthest(sheet, whole, jobs[each], found[each])
+      } else {
+        found[each] == (old found)[each]
+      }
+    }
+
     start = whole.start + start_of(jobs[at])
     end = start + length_of(jobs[at])
     found[at] = sheet.choose(Twig { start, end, slot: 0 }, start + 1, end)

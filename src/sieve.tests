@@ -56,6 +56,22 @@ test "it's exact where rounding could swap two points" (seed: u64, length: Bits,
   expect ranked(points) == contested(points, 1, size)
 }
 
+// A far first point costs the counts their lowest bits, which are all that tell a huddle apart.
+test "it's exact where the counts lose bits" {
+  (lost, kept) = (each(0, 1, 4, 20), each(0, 2, 4, 8))
+  var rng = random.new(2)
+  for _ in 0..40 {
+    far = Point { x: (1 << (28 + lost)) - rng.below(2), y: 0 }
+    huddle = List.filled_by(30, _ => Point {
+      x: rng.below(2 << (lost + kept)),
+      y: rng.below(2 << (lost + kept)),
+    })
+
+    points = [far].list() + huddle
+    expect ranked(points) == contested(points, 1, points.size)
+  }
+}
+
 test "a long river and a long fence, to the millimetre or finer" {
   step = each(1_000_000, 1)
   var rng = random.new(1), x = 0, y = 0
