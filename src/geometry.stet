@@ -143,9 +143,7 @@ pub fn Shortcut.max_deviation(self, extremes: [Point]) -> Wide {
   claim every extreme in extremes { @is_under(result, extreme) }
 
   var most = wide.zero
-  for at, extreme in extremes {
-    invariant every earlier in extremes[..at] { @is_under(most, earlier) }
-
+  for extreme in extremes {
     deviation = @deviation(extreme)
     if deviation.exceeds(most) { most = deviation }
   }

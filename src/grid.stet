@@ -113,14 +113,7 @@ simd fn survey(values: [Coordinate]) -> Column {
   first = values[1] - values[0]
   var least = values[1], most = values[1], longest = first.abs(), bits = first
   for at in 1..values.size - 1 {
-    invariant every i in 1..at { least <= values[i] <= most }
-    invariant any i in 1..=at { values[i] == least }
-    invariant any i in 1..=at { values[i] == most }
     invariant any i in 1..=at { (values[i] - values[i - 1]).abs() == longest }
-    invariant every i in 1..=at { (values[i] - values[i - 1]).abs() <= longest }
-    invariant every i in 1..=at {
-      (values[i] - values[i - 1]).trailing_zeros() >= bits.trailing_zeros()
-    }
 
     (value, difference) = (values[at], values[at + 1] - values[at])
     proof zeros_of_either(bits, difference)
@@ -143,8 +136,6 @@ simd fn Grid.fits(self, values: [Coordinate]) -> Bool {
   simd512.enable()
   var least = 0, most = 0
   for at in 1..values.size {
-    invariant every i in 1..at { least <= @count(values[i] - values[i - 1]) <= most }
-
     count = @count(values[at] - values[at - 1])
     (least, most) = (min(least, count), max(most, count))
   }

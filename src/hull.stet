@@ -27,12 +27,13 @@ fn chain(sorted: [Point]) -> List<Point> {
   for at, point in sorted {
     invariant side.size >= min(at, 2),
       at == 0 or (side[0] == sorted[0] and side[side.size - 1] == sorted[at - 1])
+
+    // In each direction that this side faces, it reaches as far as the points so far.
     invariant every way: Outward {
       if is_swept(way, sorted) { at == 0 or tops(way, side, sorted[at - 1], sorted[..at]) }
     }
 
     while side.last_items(2) is [from, to] and not (Shortcut { from, to }).has_on_left(point) {
-      invariant at == 0 or (side.size > 0 and side[0] == sorted[0])
       invariant every way: Outward {
         if is_swept(way, sorted) { tops(way, side, point, sorted[..at]) }
       }

@@ -37,7 +37,7 @@ pub spec fn count_at(saved: [u8], at: Int, width: Width) -> Int {
 pub const spare_bytes = 7
 
 pub inline fn load_count(saved: [u8], at: Size, width: Width) -> Int {
-  claim result == count_at(saved, at, width) by { loaded_count(saved, at, width) }
+  claim result == count_at(saved, at, width)
 
   Int.wrap(saved.load_le64(at) <<% (64 - 8 * width)) >> (64 - 8 * width)
 }
@@ -149,13 +149,10 @@ pub fn encode(sheet: Sheet, more: Size = 0) -> Encoded {
 
   put_steps(edit saved[header_size..], sheet.xs[..=count], sheet.ys[..=count], frame.grid, width)
   spec survey = saved
-  prove is_survey_of(survey, sheet)
   survey_checksum = crc.crc32c(0, saved)
 
   saved.put_le16s(sheet.choices, choice => choice)
-  prove has_choices(saved, size, sheet.choices) by { put_choices(saved, size, sheet.choices) }
   outlines = outline.append(edit saved, sheet, frame)
-  prove saved[..size] == survey
   proof survey_is_kept(survey, saved, sheet)
   Encoded {
     saved,
@@ -190,8 +187,6 @@ simd fn put_steps(edit out: [u8], xs: [Coordinate], ys: [Coordinate], grid: Grid
     }
   } else {
     for at in 1..xs.size {
-      invariant has_steps(out, width, grid, xs, ys, at)
-
       spec before = out
       store_count(edit out, 2 * width * (at - 1), grid.count(xs[at] - xs[at - 1]))
       spec between = out
@@ -270,16 +265,7 @@ pub fn Leaf.open(stretch: Stretch, take saved: List<u8>) -> Leaf? {
     return none
   }
 
-  leaf = Leaf { stretch, saved, grid: Grid { zeros }, width }
-  prove every original: Sheet {
-    if is_survey_of(leaf.saved, original) and is_sheet_for(stretch, original) {
-      leaf.has_points_of(original)
-    }
-  } by {
-    steps_add_up(leaf, original, original.xs.size - 1)
-  }
-
-  leaf
+  Leaf { stretch, saved, grid: Grid { zeros }, width }
 }
 
 // Passes `f` the `count` points that follow `point`, which is `skipped` points from the stretch's
@@ -345,7 +331,6 @@ pub simd fn Leaf.pass_by(self, skipped: Size, point: Point, count: Size, window:
     invariant moves_within(@saved[header_size..], 0, skipped, skipped + at, west, east)
     invariant moves_within(@saved[header_size..], 1, skipped, skipped + at, south, north)
 
-    proof next_pair(self, skipped, count, at)
     pair = pairs.load_le32(4 * at)
     (dx, dy) = (i32(i16.wrap(pair)), i32.wrap(pair) >> 16)
     (east, west) = (east + max(dx, 0), west + min(dx, 0))

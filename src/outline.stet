@@ -65,8 +65,6 @@ pub fn append(edit page: List<u8>, sheet: Sheet, frame: Frame) -> Outlines {
   }
 
   for at, level in levels {
-    invariant (old page).is_prefix_of(page)
-
     edit out = if at == 0 { outlines.first } else { page }
     start = out.size
     out.grow_by(size_for(level.count, outlines.width), 0)
@@ -281,35 +279,25 @@ pub simd fn Outlines.select(
     var block = [Reach(0); 64]
     end = min(start + 64, count)
     for k in 0..end - start { block[k] = reaches.load_le32(4 * (start + k)) }
-    prove every k in 0..64 {
-      (block[k] > near) == (start + k < end and is_above(saved, start + k, near))
-    }
 
     var mask = masks.bitmask_x64(k => block[k] > near)
     if mask != masks.bitmask_x64(k => block[k] > far) { return false }
 
     spec var done = start
     while mask != 0 {
-      invariant start <= done <= end, @are_above(count, saved, first, near, done, kept)
       invariant every k in 0..64 {
         has_bit(mask, k) == (done <= start + k < end and is_above(saved, start + k, near))
       }
 
       spec next = start + masks.first_set_bit(mask)
       proof pass_rows(self, count, saved, first, near, done, next, kept)
-      spec earlier = kept
       row = rows[(start + masks.first_set_bit(mask)) * row_size(width)..]
       x = stepped(first.point.x, load_count(row, 2, width), step) else fail bad_outline()
       y = stepped(first.point.y, load_count(row, 2 + width, width), step) else fail bad_outline()
       kept.push(Vertex { number: first.number + row.load_le16(0), point: Point { x, y } })
       proof take_row(self, count, saved, first, next, kept[kept.size - 1])
-      prove kept[..kept.size - 1] == earlier
       spec done = next + 1
       mask = masks.clear_first_set_bit(mask)
-    }
-
-    prove every row in done..end { not is_above(saved, row, near) } by {
-      prove not has_bit(mask, row - start)
     }
 
     proof pass_rows(self, count, saved, first, near, done, end, kept)

@@ -91,15 +91,6 @@ pub proof fn skip_unwanted(
   }
 }
 
-proof fn add_segment(surveyed: [Point], request: Request, segments: [Stretch], segment: Stretch) {
-  require is_view(surveyed, request, segments, segment.first.number),
-    may_draw(surveyed, request.tolerance, segment)
-  claim is_view(surveyed, request, segments + [segment], segment.last.number)
-
-  prove is_stretch_of(surveyed, segment)
-  prove (segments + [segment])[segments.size] == segment
-}
-
 pub proof fn add_run(
   surveyed: [Point],
   request: Request,
@@ -117,10 +108,7 @@ pub proof fn add_run(
       and is_view(surveyed, request, segments, from.number)
       and may_draw_run(surveyed, request.tolerance, from, to) {
     earlier = to[..to.size - 1]
-    segment = Stretch { first: earlier.last() else from, last }
     add_run(surveyed, request, segments, from, earlier)
-    add_segment(surveyed, request, segments + segments_of(from, earlier), segment)
-    prove segments + segments_of(from, to) == segments + segments_of(from, earlier) + [segment]
   }
 }
 
@@ -141,13 +129,6 @@ pub proof fn no_point_is_lost(
       or (segment.last.number == number and segment.last.point == point)
       or (not point.is_corner and segment.shortcut().is_within(request.tolerance, point))
   }
-
-  step = min(number, surveyed.size - 1)
-  prove any segment in segments { segment.first.number <= step < segment.last.number }
-  if segments.first_where(each => each.first.number <= step < each.last.number) is some(segment) {
-    prove may_draw(surveyed, request.tolerance, segment)
-    unfold may_draw(surveyed, request.tolerance, segment)
-  }
 }
 
 // Rule 2. At zero tolerance and with no window, the segments are the survey itself.
@@ -158,21 +139,7 @@ pub proof fn exact_view_is_the_survey(surveyed: [Point], segments: [Stretch]) {
     segment.first.point == surveyed[at] and segment.last.point == surveyed[at + 1]
   }
 
-  prove every segment in segments {
-    is_stretch_of(surveyed, segment) and segment.last.number == segment.first.number + 1
-  } by {
-    is_single_step(surveyed, segment)
-  }
-
   steps_are_numbered(segments, surveyed.size)
-}
-
-proof fn is_single_step(surveyed: [Point], segment: Stretch) {
-  require may_draw(surveyed, 0, segment)
-  claim is_stretch_of(surveyed, segment), segment.last.number == segment.first.number + 1
-
-  unfold may_draw(surveyed, 0, segment)
-  prove segment.last.number == segment.first.number + 1 or surveyed[segment.first.number].is_corner
 }
 
 proof fn steps_are_numbered(segments: [Stretch], end: Int) {
@@ -189,15 +156,5 @@ proof fn steps_are_numbered(segments: [Stretch], end: Int) {
   decreases segments.size
   claim segments.size == end - 1, every at, segment in segments { segment.first.number == at + 1 }
 
-  if segments.last() is some(last) {
-    prove every j in 0..segments.size {
-      every i in 0..j { segments[i].last.number <= segments[j].first.number }
-    }
-
-    prove any segment in segments { segment.first.number <= end - 1 < segment.last.number }
-    prove last.last.number == end
-    steps_are_numbered(segments[..segments.size - 1], end - 1)
-  } else {
-    prove end == 1 or any segment in segments { segment.first.number <= 1 < segment.last.number }
-  }
+  if segments.last() is some(last) { steps_are_numbered(segments[..segments.size - 1], end - 1) }
 }

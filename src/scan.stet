@@ -145,7 +145,6 @@ pub simd fn contenders(shortcut: Shortcut, xs: [Coordinate], ys: [Coordinate]) -
     (east, north) = (xs[at..at + 32], ys[at..at + 32])
     var mask = u64(masks.bitmask_x32(k => gauge.deviation(east[k] - x, north[k] - y) >= least))
     while mask != 0 {
-      invariant every each in found { each < xs.size }
       invariant mask < 1 << 32
       invariant every k in 0..at + 32 {
         found.has(k)
@@ -161,7 +160,6 @@ pub simd fn contenders(shortcut: Shortcut, xs: [Coordinate], ys: [Coordinate]) -
   }
 
   for rest in at..xs.size {
-    invariant every each in found { each < xs.size }
     invariant every k in 0..rest {
       found.has(k) or not (gauge.deviation(xs[k] - x, ys[k] - y) >= least)
     }

@@ -70,11 +70,7 @@ pub fn Parts.add_point(edit self, number: Size, point: Point) {
 pub fn Parts.add_points(edit self, first: Size, points: [Point]) {
   claim @adds(old self, first, points)
 
-  for at, point in points {
-    invariant @adds(old self, first, points[..at])
-
-    @add_point(first + at, point)
-  }
+  for at, point in points { @add_point(first + at, point) }
 }
 
 // Adds vertices that are in order. No other part may have a point among them.
@@ -377,20 +373,10 @@ fn Search.enter_run(edit self, first: Size, sheet: Frozen<Sheet>, from: Size, to
 
   contenders = scan.contenders(@stretch.shortcut(), sheet.xs[from..to], sheet.ys[from..to])
   for done, at in contenders {
-    invariant @asks_as(old self),
-      @keeps_lead(old self),
-      @leads_from_run(old self, first, sheet, from, to)
     invariant every each in contenders[..done] { @has_beaten(sheet.point(from + each)) }
 
     @enter(Vertex { number: first + at, point: sheet.point(from + at) })
   }
-
-  prove every at in 0..to - from {
-    scan.gap_of(@stretch.shortcut(), sheet.xs[from..to], sheet.ys[from..to], at)
-      == @stretch.shortcut().gap(sheet.point(from + at))
-  }
-
-  prove every at in 0..to - from { @has_beaten(sheet.point(from + at)) }
 }
 
 // The highest rank that a point in this part could have.
@@ -411,7 +397,6 @@ fn Search.limit(self, part: Index) -> Rank {
   } by {
     extremes_surround(part.bounds, vertex.point)
     prove surround(extremes, vertex.point)
-    unfold surround(extremes, vertex.point)
   }
 
   Rank { is_corner: part.has_corner, deviation }

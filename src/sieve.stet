@@ -102,11 +102,6 @@ simd fn to_counts(values: [Coordinate], grid: Grid, excess: Int) -> List<i32> {
   simd512.enable()
   var counts = List.filled(values.size + lanes, i32(0))
   for at, value in values {
-    invariant if excess == 0 and grid.reaches(values, exact_steps) {
-      are_counts(counts, values, grid.step(), at)
-    }
-
-    proof if grid.spans(value - values[0], exact_steps) { count_is_small(grid, value - values[0]) }
     counts[at] = i32.wrap(grid.count(value - values[0]) >> excess)
   }
 
@@ -155,15 +150,7 @@ fn decide(sheet: Sheet, whole: Twig, jobs: [Job], doubts: [u16], edit found: [Ch
     }
   }
 
-  for done, at in doubts {
-    invariant every each in 0..min(jobs.size, found.size) {
-      if doubts[..done].any(doubt => doubt == each) {
-        is_farthest(sheet, whole, jobs[each], found[each])
-      } else {
-        found[each] == (old found)[each]
-      }
-    }
-
+  for at in doubts {
     start = whole.start + start_of(jobs[at])
     end = start + length_of(jobs[at])
     found[at] = sheet.choose(Twig { start, end, slot: 0 }, start + 1, end)
@@ -322,8 +309,6 @@ simd fn search_long(columns: Columns, jobs: [Job], edit found: [Choice]) -> List
   simd512.enable()
   var doubts = List<u16>()
   for index, job in jobs {
-    invariant are_settled(columns, jobs, found, doubts, index)
-
     if clear_winner(columns.xs, columns.ys, columns.slack, job) is some(count) {
       found[index] = count
     } else {
@@ -344,10 +329,6 @@ simd fn search_short(columns: Columns, jobs: [Job], edit found: [Choice]) -> Lis
   simd512.enable()
   var doubts = List<u16>()
   for index, job in jobs {
-    invariant if every each in jobs { length_of(each) <= lanes + 1 } {
-      are_settled(columns, jobs, found, doubts, index)
-    }
-
     if clear_winner_of_row(columns.xs, columns.ys, job) is some(count) {
       found[index] = count
     } else {
@@ -377,25 +358,6 @@ inline fn clear_winner(xs: [i32], ys: [i32], slack: F32, job: Job) -> Choice? {
     proof if is_sound { row_is_measured(xs, ys, job, at - start_of(job), row) }
     spec earlier = (best, second, places)
     for k in 0..lanes {
-      invariant every lane in 0..lanes {
-        if lane < k {
-          has_taken(
-            row[lane],
-            left,
-            earlier.0[lane],
-            earlier.1[lane],
-            earlier.2[lane],
-            best[lane],
-            second[lane],
-            places[lane],
-          )
-        } else {
-          identical(best[lane], earlier.0[lane])
-            and identical(second[lane], earlier.1[lane])
-            and places[lane] == earlier.2[lane]
-        }
-      }
-
       second[k] = larger(second[k], if row[k] < best[k] { row[k] } else { best[k] })
       places[k] = if row[k] > best[k] { left } else { places[k] }
       best[k] = larger(row[k], best[k])

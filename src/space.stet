@@ -36,10 +36,6 @@ pub fn Space.allocate(edit self, blocks: Size) -> Extent {
     @is_free(block) == ((old self).is_free(block) and not result.has(block))
   }
 
-  prove every i in 0..@holes.size {
-    every j in 0..i { @holes[j].end < @holes[i].start }
-  }
-
   // Small pages would otherwise eat into the holes that large ones need.
   at = smallest_fit(@holes, blocks) else {
     @end += blocks

@@ -402,14 +402,7 @@ fn Store.save_pages(edit self) -> (Address, Catalog) {
   size = @catalog.encode().size + hole_size * (@freed.size + 1)
   block = @allocate(size)
   var next = copy @catalog
-  for at, each in @freed {
-    invariant every free: Int {
-      next.space.is_free(free)
-        == (@catalog.space.is_free(free) or @freed[..at].any(done => done.has(free)))
-    }
-
-    next.space.release(each)
-  }
+  for each in @freed { next.space.release(each) }
 
   var saved = next.encode()
   if saved.size > size { panic("the catalog outgrew its blocks") }

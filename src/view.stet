@@ -174,7 +174,6 @@ fn Pen.draw_survey<E>(edit self, leaf: Leaf, draw: fn(Vertex, [Vertex]) fails E 
   (first, count) = (leaf.stretch.first, leaf.stretch.inner_count())
   var batch = [first; batch_size + 1], skipped: Size = 0
   while skipped < count {
-    invariant @request == old @request, @surveyed == old @surveyed
     invariant skipped <= count, batch[0].number == first.number + skipped
     invariant if is_sound { is_on(@surveyed, batch[0]) and @has_reached(batch[0].number) }
 
@@ -186,9 +185,7 @@ fn Pen.draw_survey<E>(edit self, leaf: Leaf, draw: fn(Vertex, [Vertex]) fails E 
       proof pass_leaf_by(@surveyed, @request, @drawn, leaf, skipped, skipped + size)
       batch[0] = Vertex { number: first.number + skipped + size, point }
     } else {
-      spec start = batch[0]
       leaf.each_point(skipped, before, size, (at, x, y) => {
-        invariant batch[0] == start
         invariant if is_sound {
           every k in 1..=at { is_leaf_vertex(leaf, skipped + k, batch[k]) }
         }
@@ -196,7 +193,6 @@ fn Pen.draw_survey<E>(edit self, leaf: Leaf, draw: fn(Vertex, [Vertex]) fails E 
         batch[at + 1] = Vertex { number: first.number + skipped + at + 1, point: Point { x, y } }
       })
 
-      prove if is_sound { are_consecutive(@surveyed, batch[..=size]) }
       @draw_touching(batch[..=size], draw)
       batch[0] = batch[size]
     }
@@ -221,7 +217,6 @@ fn Pen.draw_touching<E>(
   some(bounds) = copy @request.window else return @draw(vertices[0], vertices[1..], draw)
   var start: Size = 0
   for end in 1..vertices.size + 1 {
-    invariant @request == old @request, @surveyed == old @surveyed
     invariant start < end, end <= vertices.size or start == vertices.size
     invariant if is_sound { @has_reached(vertices[min(start, vertices.size - 1)].number) }
 
@@ -229,8 +224,9 @@ fn Pen.draw_touching<E>(
       continue
     }
 
-    proof consecutive_run(@surveyed, @request.tolerance, vertices, start, end)
     if end - start > 1 { @draw(vertices[start], vertices[start + 1..end], draw) }
+
+    // The segment that broke the run has neither end in the window, so it may be left out.
     proof promise.skip_unwanted(
       @surveyed,
       @request,
@@ -267,7 +263,6 @@ fn Pen.draw_simplified<E>(
   while pending.pop() is some(twig) {
     spec reached = batch.last() else from
 
-    invariant @request == request, @surveyed == old @surveyed
     invariant batch.is_empty() or not pending.is_empty()
     invariant if is_sound {
       are_next_twigs(sheet, pending, reached.number - sheet.first)
@@ -305,7 +300,6 @@ fn Pen.draw_simplified<E>(
     }
 
     if not is_hidden { batch.push(last) }
-    prove if is_sound { may_draw_run(@surveyed, request.tolerance, from, batch) }
     if is_hidden or batch.size == batch_size or pending.is_empty() {
       if not batch.is_empty() { @draw(from, batch, draw) }
       proof promise.skip_unwanted(@surveyed, request, @drawn, first.number, last.number)

@@ -20,8 +20,6 @@ proof fn unit_is_near(half: F64, length: F64, scale: F64, diagonal: F64) {
     unit <= scale * shrink * (1.0 + 1e-12),
     scale * shrink <= unit * (1.0 + 1e-12)
   claim half * half * 3e-19 + 1e-23 <= (diagonal * (1.6e-19 / shrink) + 3e-4) * unit
-
-  if length != 0.0 { prove half * half <= 1.02 * (diagonal * half) }
 }
 
 proof fn limit_is_near(limit: F64, squared: F64, scale: F64, unit: F64, exact: F64) {
@@ -34,9 +32,6 @@ proof fn limit_is_near(limit: F64, squared: F64, scale: F64, unit: F64, exact: F
   require unit <= scale * shrink * (1.0 + 1e-12), scale * shrink <= unit * (1.0 + 1e-12)
   require is_alike(scale * squared, exact, 1e-9)
   claim exact <= limit * unit * (1.0 + 1e-8) + 1e-24, limit * unit <= exact * (1.0 + 1e-8) + 1e-24
-
-  prove scale * squared <= limit * unit * (1.0 + 1e-10)
-  prove limit * unit <= scale * squared * (1.0 + 1e-10)
 }
 
 proof fn tolerance_is_near(tolerance: F64, squared: F64) {
@@ -60,12 +55,8 @@ proof fn limit_in_floats(tolerance: Tolerance, scale: Int, limit: Int, unit: F64
     estimate * unit <= square(limit) * (1.0 + 1e-8) + 1e-24
 
   squared = tolerance * tolerance
-  if tolerance == 0 {
-    prove estimate == 0.0, square(limit) == 0.0
-    return
-  }
+  if tolerance == 0 { return }
 
-  prove squared >= 1, limit >= 1
   rounding.area_of_product(tolerance, tolerance)
   rounding.square_of_product(squared, scale, limit)
   tolerance_is_near(F64(tolerance), area(squared))
@@ -134,8 +125,6 @@ proof fn halves_keep_order(half: F64, length: F64, diagonal: F64, whole: F64) {
     is_half(diagonal, whole)
   require length <= 1.001 * (whole + 0.0) + 1e-38
   claim 0.0 <= half <= 3e27, 0.0 <= diagonal <= 3e27, half <= 1.01 * diagonal
-
-  cases length == 0.0, whole == 0.0
 }
 
 proof fn diagonal_is_longest(u: Int, v: Int, width: Int, height: Int) {
@@ -145,7 +134,6 @@ proof fn diagonal_is_longest(u: Int, v: Int, width: Int, height: Int) {
   claim 0.0 <= half <= 3e27, 0.0 <= diagonal <= 3e27, half <= 1.01 * diagonal
 
   (length, whole) = (u * u + v * v, width * width + height * height)
-  prove 0 <= u * u <= width * width, 0 <= v * v <= height * height
   half_is_near(u, v)
   half_is_near(width, height)
   rounding.area_within_sum(length, whole, 0)

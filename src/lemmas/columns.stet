@@ -51,14 +51,6 @@ proof fn fits_its_width(reach: u64) {
   claim reach <= exact_steps
 }
 
-proof fn count_is_small(grid: Grid, length: Int) {
-  require grid.spans(length, exact_steps)
-  claim grid.count(length).abs() <= exact_steps, grid.count(length) * grid.step() == length
-
-  unfold grid.spans(length, exact_steps)
-  prove grid.count(length) == length / grid.step()
-}
-
 spec fn is_scaled(small: Offsets, step: Step, large: Offsets) -> Bool {
   large == Offsets { u: small.u * step, v: small.v * step, x: small.x * step, y: small.y * step }
 }
@@ -72,8 +64,7 @@ proof fn scaled_measures(across: Int, along: Int, length: Int, factor: Int, larg
   spec beyond = max(max(along - length, -along), 0)
   claim large.deviation() == (across * across + beyond * beyond) * (factor * factor)
 
-  prove large.beyond() == beyond * factor by { cases along < 0, along > length }
-  unfold large.deviation()
+  prove large.beyond() == beyond * factor
 }
 
 proof fn scaled_deviation(small: Offsets, step: Step, large: Offsets) {
@@ -82,8 +73,6 @@ proof fn scaled_deviation(small: Offsets, step: Step, large: Offsets) {
   spec factor = if small.u == 0 and small.v == 0 { step } else { step * step }
   claim large.deviation() == small.deviation() * (factor * factor)
 
-  prove (large.u == 0) == (small.u == 0), (large.v == 0) == (small.v == 0)
-  cases small.u == 0 and small.v == 0
   scaled_measures(small.across(), small.along(), small.squared_length(), factor, large)
   unfold small.deviation()
 }
@@ -130,10 +119,8 @@ proof fn winner_is_farthest(sheet: Sheet, whole: Twig, columns: Columns, job: Jo
     is_winner(columns.xs, columns.ys, job, choice)
   claim is_farthest(sheet, whole, job, choice)
 
-  unfold is_winner(columns.xs, columns.ys, job, choice)
   start = whole.start + start_of(job)
   twig = Twig { start, end: start + length_of(job), slot: 0 }
-  prove count_of(choice) == choice
   prove every at in start + 1..twig.end {
     sheet.gap(twig, at) <= sheet.gap(twig, start + choice)
   } by {

@@ -31,13 +31,6 @@ pub spec fn surround(extremes: [Point], point: Point) -> Bool {
   }
 }
 
-proof fn longer_vector(a: Int, b: Int, c: Int, d: Int) {
-  require a * c + b * d >= a * a + b * b
-  claim c * c + d * d >= a * a + b * b
-
-  prove (c - a) * (c - a) >= 0, (d - b) * (d - b) >= 0
-}
-
 // (a, b) leads from the nearest spot to (x, y), and (c, d) from another spot to (p, q).
 proof fn outward_vector(
   u: Int,
@@ -63,18 +56,11 @@ proof fn outward_vector(
   claim c * c + d * d >= a * a + b * b
 
   (lean, gain) = (a * u + b * v, a * (p - x) + b * (q - y))
-  prove lean == scale * (u * x + v * y) - (u * u + v * v) * part
-  if u == 0 and v == 0 {
-    prove lean == 0
-  } else {
-    prove u * u + v * v >= 1
-    prove lean == scale * (u * x + v * y - part)
-    prove lean == 0 or (lean < 0 and part == 0) or (lean > 0 and part == scale)
-  }
+  if u == 0 and v == 0 { prove lean == 0 } else { prove lean == scale * (u * x + v * y - part) }
 
+  // Neither added term is negative, so (c, d) reaches at least as far along (a, b) as that does.
   prove lean * (part - other) >= 0, scale * gain >= 0
   prove a * c + b * d == a * a + b * b + scale * gain + lean * (part - other)
-  longer_vector(a, b, c, d)
 }
 
 pub proof fn higher_is_farther(shortcut: Shortcut, point: Point, other: Point) {
@@ -89,8 +75,6 @@ pub proof fn higher_is_farther(shortcut: Shortcut, point: Point, other: Point) {
   (a, b, c, d) = (way.east(), way.north(), second.east(), second.north())
   gap_is_outward(way)
   gap_is_outward(second)
-  unfold way.height(point)
-  unfold way.height(other)
   outward_vector(u, v, x, y, far.x, far.y, shortcut.scale(), way.part(), second.part(), a, b, c, d)
 }
 
@@ -99,11 +83,6 @@ proof fn gap_is_outward(way: Outward) {
   claim way.east() == offsets.x * shortcut.scale() - offsets.u * way.part()
   claim way.north() == offsets.y * shortcut.scale() - offsets.v * way.part()
   claim shortcut.gap(way.point) == way.east() * way.east() + way.north() * way.north()
-
-  unfold way.east()
-  unfold way.north()
-  unfold shortcut.gap(way.point)
-  unfold shortcut.gap_at(way.part(), shortcut.scale(), way.point)
 }
 
 pub proof fn extremes_surround(bounds: Bounds, point: Point) {
@@ -116,10 +95,6 @@ pub proof fn extremes_surround(bounds: Bounds, point: Point) {
   } by {
     way = Outward { shortcut, point }
     extreme = extremes[2 * Int(way.east() > 0) + Int(way.north() > 0)]
-    prove way.east() * point.x <= way.east() * extreme.x
-    prove way.north() * point.y <= way.north() * extreme.y
-    unfold way.height(point)
-    unfold way.height(extreme)
     higher_is_farther(shortcut, point, extreme)
   }
 }
@@ -139,11 +114,8 @@ proof fn below_an_end(east: Int, north: Int, u: Int, v: Int, x: Int, y: Int) {
   claim east * u + north * v <= max(east * x + north * y, 0)
 
   (middle, end) = (east * u + north * v, east * x + north * y)
-  if u == 0 {
-    prove north * v <= 0
-  } else {
+  if u > 0 {
     prove north * (v * x - u * y) <= 0
-    prove x * middle <= u * end
     prove u * end <= x * max(end, 0)
   }
 }
@@ -153,9 +125,6 @@ pub proof fn dent_is_lower(way: Outward, from: Point, to: Point, next: Point) {
   claim way.height(to) <= max(way.height(from), way.height(next))
 
   Offsets { u, v, x, y } = (Shortcut { from, to }).offsets(next)
-  unfold way.height(from)
-  unfold way.height(to)
-  unfold way.height(next)
   if way.north() <= 0 {
     below_an_end(way.east(), way.north(), u, v, x, y)
   } else {

@@ -43,11 +43,7 @@ pub proof fn gap_by_offsets(shortcut: Shortcut, point: Point) {
   (length, along, across) = (offsets.squared_length(), offsets.along(), offsets.across())
   deviation = offsets.deviation()
   prove shortcut.scale() == max(length, 1)
-  if u == 0 and v == 0 {
-    prove deviation == x * x + y * y by { unfold offsets.deviation() }
-    prove shortcut.along(point) == 0
-    gap_at_ends(shortcut, point, 1)
-  } else {
+  if u != 0 or v != 0 {
     prove length >= 1, along == shortcut.along(point), across == shortcut.across(point)
     prove deviation == across * across + offsets.beyond() * offsets.beyond()
     gap_at_ends(shortcut, point, length)
@@ -62,7 +58,6 @@ pub proof fn gap_by_offsets(shortcut: Shortcut, point: Point) {
         length,
         squared_distance(shortcut.from, point),
       )
-      prove shortcut.gap(point) == shortcut.gap_at(0, length, point)
     } else if along >= length {
       past_an_end(
         u,
@@ -122,8 +117,6 @@ pub proof fn ends_have_no_gap(shortcut: Shortcut, point: Point) {
   gap_by_offsets(shortcut, point)
   prove shortcut.offsets(shortcut.from).deviation() == 0
   prove shortcut.offsets(shortcut.to).across() == 0, shortcut.offsets(shortcut.to).beyond() == 0
-  prove shortcut.offsets(shortcut.to).deviation() == 0
-  prove shortcut.offsets(point).deviation() >= 0
 }
 
 spec fn Shortcut.is_clear_of(self, bounds: Bounds, deviation: Int) -> Bool {
@@ -135,19 +128,12 @@ spec fn Shortcut.is_clear_of(self, bounds: Bounds, deviation: Int) -> Bool {
 proof fn between_products(factor: Int, low: Int, value: Int, high: Int) {
   require low <= value <= high
   claim min(factor * low, factor * high) <= factor * value <= max(factor * low, factor * high)
-
-  cases factor >= 0
 }
 
 proof fn larger_square(nearer: Int, farther: Int, beyond: Int, deviation: Int, scale: Int) {
   require scale >= 1
   claim if (0 < nearer <= farther or farther <= nearer < 0) and nearer * nearer > deviation {
     (farther * farther + beyond * beyond) * scale > deviation * scale
-  }
-
-  if (0 < nearer <= farther or farther <= nearer < 0) and nearer * nearer > deviation {
-    prove farther * farther >= nearer * nearer
-    prove farther * farther + beyond * beyond > deviation
   }
 }
 
@@ -161,12 +147,9 @@ proof fn cleared_point_is_farther(
   claim shortcut.gap(point) > deviation * shortcut.scale()
 
   (offsets, from, extremes) = (shortcut.offsets(point), shortcut.from, bounds.extremes())
-  (a, b) = (shortcut.across(extremes[0]), shortcut.across(extremes[1]))
-  (c, d) = (shortcut.across(extremes[2]), shortcut.across(extremes[3]))
   between_products(offsets.u, bounds.south - from.y, offsets.y, bounds.north - from.y)
   between_products(offsets.v, bounds.west - from.x, offsets.x, bounds.east - from.x)
   prove offsets.u != 0 or offsets.v != 0
-  prove min(min(a, b), min(c, d)) <= offsets.across() <= max(max(a, b), max(c, d))
   prove every k in 0..4 {
     nearer = shortcut.across(extremes[k])
     if 0 < nearer <= offsets.across() or offsets.across() <= nearer < 0 {

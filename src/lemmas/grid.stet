@@ -7,8 +7,6 @@ proof fn count_is_exact(grid: Grid, length: Int) {
   claim if length % grid.step() == 0 {
     ((length >> grid.zeros) *% inverses[grid.zeros]) * grid.step() == length
   }
-
-  cases grid.zeros
 }
 
 proof fn small_count_is_exact(grid: Grid, length: Length) {
@@ -17,8 +15,6 @@ proof fn small_count_is_exact(grid: Grid, length: Length) {
   claim length % grid.step() == 0
 
   prove length % (1 << grid.zeros) == 0
-
-  cases grid.zeros
 }
 
 proof fn zeros_of_either(a: Int, b: Int) {
@@ -33,8 +29,6 @@ spec fn Grid.divides(self, length: Int) -> Bool {
 proof fn multiples_add_up(grid: Grid, a: Int, b: Int) {
   require grid.divides(a), grid.divides(b)
   claim grid.divides(a + b), grid.divides(-a), grid.divides(0)
-
-  cases grid.zeros
 }
 
 proof fn column_is_on_grid(grid: Grid, values: [Coordinate], column: Column) {
@@ -58,7 +52,6 @@ proof fn column_is_on_grid(grid: Grid, values: [Coordinate], column: Column) {
     grid.divides(values[at - 1] - values[at]) and grid.divides(values[0] - values[at])
   } by {
     multiples_add_up(grid, values[at] - values[at - 1], values[at] - values[0])
-    multiples_add_up(grid, values[at] - values[0], values[at] - values[0])
   }
 }
 
@@ -68,18 +61,12 @@ proof fn offset_is_on_grid(grid: Grid, values: [Coordinate], end: Int) {
   decreases end
   claim grid.divides(values[end] - values[0])
 
-  if end > 0 {
-    offset_is_on_grid(grid, values, end - 1)
-    multiples_add_up(grid, values[end - 1] - values[0], values[end] - values[end - 1])
-  }
+  if end > 0 { offset_is_on_grid(grid, values, end - 1) }
 }
 
 proof fn spans_within(grid: Grid, length: Int, most: Int) {
   require grid.divides(length), grid.divides(most), length.abs() <= most <= Int.max_value()
   claim grid.spans(length, grid.count(most))
-
-  count_is_exact(grid, most)
-  cases grid.zeros
 }
 
 proof fn column_fits(grid: Grid, values: [Coordinate], column: Column, longest: Int, reach: Int) {
@@ -96,7 +83,5 @@ proof fn column_fits(grid: Grid, values: [Coordinate], column: Column, longest: 
     spans_within(grid, values[at] - values[at - 1], longest)
   }
 
-  prove every at in 0..values.size { grid.spans(values[at] - values[0], grid.count(reach)) } by {
-    spans_within(grid, values[at] - values[0], reach)
-  }
+  prove every at in 0..values.size { grid.spans(values[at] - values[0], grid.count(reach)) }
 }

@@ -48,11 +48,6 @@ proof fn chains_surround(sorted: [Point], lower: [Point], upper: [Point]) {
       any extreme in lower + upper { shortcut.gap(point) <= shortcut.gap(extreme) }
     } by {
       way = Outward { shortcut, point }
-      if way.north() <= 0 {
-        prove is_swept(way, sorted)
-      } else {
-        prove is_swept(way, sorted.reversed())
-      }
 
       prove any extreme in lower + upper { way.height(point) <= way.height(extreme) }
       prove every extreme in lower + upper {

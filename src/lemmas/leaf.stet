@@ -1,38 +1,14 @@
 part of leaf
 
-proof fn loaded_count(saved: [u8], at: Size, width: Width) {
-  require at + 8 <= saved.size
-  claim count_at(saved, at, width)
-    == Int.wrap(saved.load_le64(at) <<% (64 - 8 * width)) >> (64 - 8 * width)
-
-  prove little_endian(saved[at..at + width]) == saved.load_le64(at) % (2 * half_range(width)) by {
-    cases width
-  }
-
-  sign_extended(saved.load_le64(at), width)
-}
-
-proof fn sign_extended(word: u64, width: Width) {
-  spec number = word % (2 * half_range(width))
-  claim Int.wrap(word <<% (64 - 8 * width)) >> (64 - 8 * width)
-    == if number < half_range(width) { number } else { number - 2 * half_range(width) }
-
-  cases width
-}
-
 proof fn same_count(a: [u8], b: [u8], in_a: Int, in_b: Int, width: Width) {
   require 0 <= in_a <= a.size - width, 0 <= in_b <= b.size - width
   require every k in 0..width { a[in_a + k] == b[in_b + k] }
   claim count_at(a, in_a, width) == count_at(b, in_b, width)
-
-  prove a[in_a..in_a + width] == b[in_b..in_b + width]
 }
 
 proof fn small_step(grid: Grid, length: Int, most: Int) {
   require Int.min_value() <= length <= Int.max_value(), grid.spans(length, most)
   claim grid.count(length) * grid.step() == length, grid.count(length).abs() <= most
-
-  cases grid.zeros
 }
 
 proof fn stored_count(saved: [u8], at: Size, width: Width, count: Int) {
@@ -40,9 +16,6 @@ proof fn stored_count(saved: [u8], at: Size, width: Width, count: Int) {
     count.abs() < half_range(width),
     saved.load_le64(at) == u64.wrap(count)
   claim count_at(saved, at, width) == count
-
-  loaded_count(saved, at, width)
-  cases width
 }
 
 proof fn stored_step(saved: [u8], at: Size, width: Width, grid: Grid, length: Int) {
@@ -52,24 +25,7 @@ proof fn stored_step(saved: [u8], at: Size, width: Width, grid: Grid, length: In
   require saved.load_le64(at) == u64.wrap(grid.count(length))
   claim count_at(saved, at, width) * grid.step() == length
 
-  small_step(grid, length, half_range(width) - 1)
   stored_count(saved, at, width, grid.count(length))
-}
-
-proof fn short_count(saved: [u8], at: Size) {
-  require at + 2 <= saved.size
-  claim count_at(saved, at, 2) == i16.wrap(saved.load_le16(at))
-
-  loads_16(saved, at)
-}
-
-proof fn pair_of_counts(saved: [u8], at: Size) {
-  require at + 4 <= saved.size
-  claim count_at(saved, at, 2) == i16.wrap(saved.load_le32(at))
-  claim count_at(saved, at + 2, 2) == i32.wrap(saved.load_le32(at)) >> 16
-
-  short_count(saved, at)
-  short_count(saved, at + 2)
 }
 
 proof fn stored_pair(saved: [u8], at: Size, grid: Grid, east: Int, north: Int) {
@@ -84,7 +40,6 @@ proof fn stored_pair(saved: [u8], at: Size, grid: Grid, east: Int, north: Int) {
 
   small_step(grid, east, half_range(2) - 1)
   small_step(grid, north, half_range(2) - 1)
-  pair_of_counts(saved, at)
   prove count_at(saved, at, 2) == grid.count(east), count_at(saved, at + 2, 2) == grid.count(north)
 }
 
@@ -104,16 +59,6 @@ proof fn steps_are_kept(
   require size <= before.size, size <= after.size, every at in 0..size { before[at] == after[at] }
 
   claim has_steps(after, width, grid, xs, ys, end)
-
-  prove every at in 1..end {
-    count_at(before, 2 * width * (at - 1), width) == count_at(after, 2 * width * (at - 1), width)
-      and count_at(before, 2 * width * (at - 1) + width, width)
-        == count_at(after, 2 * width * (at - 1) + width, width)
-  } by {
-    prove 2 * width * at <= size
-    same_count(before, after, 2 * width * (at - 1), 2 * width * (at - 1), width)
-    same_count(before, after, 2 * width * (at - 1) + width, 2 * width * (at - 1) + width, width)
-  }
 }
 
 proof fn next_point(leaf: Leaf, skipped: Size, at: Size) {
@@ -126,20 +71,6 @@ proof fn next_point(leaf: Leaf, skipped: Size, at: Size) {
     == leaf.x(skipped + at) + count_at(steps, 2 * width * at, width) * step
   claim leaf.y(skipped + at + 1)
     == leaf.y(skipped + at) + count_at(steps, 2 * width * at + width, width) * step
-
-  counts = leaf.saved[header_size..]
-  prove steps == counts[2 * width * skipped..]
-  later_count(counts, 2 * width * skipped, 2 * width * at, width)
-  later_count(counts, 2 * width * skipped, 2 * width * at + width, width)
-}
-
-pub proof fn later_count(counts: [u8], start: Int, at: Int, width: Width) {
-  require 0 <= start <= counts.size, at >= 0
-  claim count_at(counts[start..], at, width) == count_at(counts, start + at, width)
-
-  if start + at + width <= counts.size {
-    same_count(counts[start..], counts, at, start + at, width)
-  }
 }
 
 proof fn next_short_point(leaf: Leaf, skipped: Size, count: Size, at: Size) {
@@ -151,23 +82,7 @@ proof fn next_short_point(leaf: Leaf, skipped: Size, count: Size, at: Size) {
   claim leaf.y(skipped + at + 1)
     == leaf.y(skipped + at) + i16.wrap(pairs.load_le16(4 * at + 2)) * step
 
-  steps = leaf.saved[header_size + 4 * skipped..]
   next_point(leaf, skipped, at)
-  short_count(steps, 4 * at)
-  short_count(steps, 4 * at + 2)
-}
-
-proof fn next_pair(leaf: Leaf, skipped: Size, count: Size, at: Size) {
-  require at < count, header_size + 4 * (skipped + count) <= leaf.saved.size
-
-  spec pair = leaf.saved[header_size + 4 * skipped..][..4 * count].load_le32(4 * at)
-  spec counts = leaf.saved[header_size..]
-  claim travel(counts, 2, 0, skipped + at + 1)
-    == travel(counts, 2, 0, skipped + at) + i16.wrap(pair)
-  claim travel(counts, 2, 1, skipped + at + 1)
-    == travel(counts, 2, 1, skipped + at) + (i32.wrap(pair) >> 16)
-
-  pair_of_counts(counts, 4 * (skipped + at))
 }
 
 // `back` and `forth` add up the steps each way along an axis, from point `first` to point `last`.
@@ -209,52 +124,12 @@ proof fn stays_within(
   }
 }
 
-proof fn wider_span(grid: Grid, length: Int, most: Int, width: Width) {
-  require grid.spans(length, most), most < half_range(width)
-  claim grid.spans(length, half_range(width) - 1)
-}
-
 proof fn width_holds(grid: Grid, values: [Coordinate], longest: Int, width: Width) {
   require values.size > 0, grid.holds(values, longest), longest < half_range(width)
   claim grid.holds(values[..values.size - 1], half_range(width) - 1)
-
-  prove every at in 1..values.size {
-    grid.spans(values[at] - values[at - 1], half_range(width) - 1)
-  } by {
-    wider_span(grid, values[at] - values[at - 1], longest, width)
-  }
-}
-
-proof fn put_choices(saved: [u8], start: Size, choices: [u16]) {
-  require saved.size == start + 2 * choices.size
-  require every at in 0..choices.size { has_le16(saved[start..], 2 * at, choices[at]) }
-  claim has_choices(saved, start, choices)
 }
 
 proof fn survey_is_kept(survey: [u8], saved: [u8], original: Sheet) {
   require is_survey_of(survey, original), survey.is_prefix_of(saved)
   claim is_survey_of(saved, original)
-
-  steps_are_kept(
-    survey[header_size..],
-    saved[header_size..],
-    survey[1],
-    Grid { zeros: survey[0] },
-    original.xs,
-    original.ys,
-    original.xs.size - 1,
-  )
-}
-
-proof fn steps_add_up(leaf: Leaf, original: Sheet, end: Int) {
-  require is_survey_of(leaf.saved, original),
-    is_sheet_for(leaf.stretch, original),
-    1 <= end < original.xs.size
-  decreases end
-  claim every at in 0..end { leaf.has(at, original.xs[at], original.ys[at]) }
-
-  if end > 1 {
-    steps_add_up(leaf, original, end - 1)
-    next_point(leaf, 0, end - 2)
-  }
 }

@@ -40,8 +40,4 @@ proof fn take_row(
   require vertex.point.y == first.point.y + count_at(rest, 2 + width, width) * step
 
   claim outlines.has_row(count, saved, first, row, vertex)
-
-  prove rest == saved[at..]
-  leaf.later_count(saved, at, 2, width)
-  leaf.later_count(saved, at, 2 + width, width)
 }

@@ -55,16 +55,9 @@ pub spec fn area(n: Int) -> F64 {
   if n < 0 { -magnitude(-n) } else { magnitude(n) }
 }
 
-proof fn joined_product(a: Limb, b: Limb, high: Limb, low: Limb) {
-  require a * b == high * limb + low
-  claim is_close(F64(a) * shrink * F64(b), joined(high, low))
-}
-
 proof fn magnitude_of_product(a: Int, b: Int) {
   require 0 <= a < limb, 0 <= b < limb
   claim is_close(F64(a) * shrink * F64(b), magnitude(a * b))
-
-  joined_product(a, b, a * b / limb, a * b % limb)
 }
 
 pub spec fn is_term(a: F64, exact: F64) -> Bool { is_near(a, exact, 2.5e-15 * exact.abs() + 1e-39) }
@@ -87,16 +80,9 @@ proof fn signed_products(a: F64, b: F64) {
   claim is_term(a, b), is_term(-a, -b)
 }
 
-proof fn joined_sum(a: Limb, b: Limb, c: Limb, d: Limb, high: Limb, low: Limb) {
-  require a * limb + b + c * limb + d == high * limb + low
-  claim is_close(joined(a, b) + joined(c, d), joined(high, low))
-}
-
 proof fn magnitude_of_sum(a: Int, b: Int, sum: Int) {
   require a >= 0, b >= 0, sum == a + b, is_area(sum)
   claim is_close(magnitude(a) + magnitude(b), magnitude(sum))
-
-  joined_sum(a / limb, a % limb, b / limb, b % limb, sum / limb, sum % limb)
 }
 
 pub spec fn is_sum(a: F64, b: F64, sum: F64) -> Bool {
@@ -124,7 +110,6 @@ pub proof fn area_of_sum(a: Int, b: Int, sum: Int) {
 
   magnitude_of_sum(x.abs(), y.abs(), z.abs())
   signed_sums(magnitude(x.abs()), magnitude(y.abs()), magnitude(z.abs()))
-  cases a < 0, b < 0, sum < 0
 }
 
 pub proof fn area_of_limb(n: Int) {
@@ -145,10 +130,6 @@ pub proof fn area_within_sum(n: Int, a: Int, b: Int) {
 
   whole = a.abs() + b.abs()
   area_of_sum(a.abs(), b.abs(), whole)
-  area_of_sum(n.abs(), whole - n.abs(), whole)
-  area_of_size(n)
-  area_of_size(a)
-  area_of_size(b)
   within_sum(area(n.abs()), area(whole - n.abs()), area(a.abs()), area(b.abs()), area(whole))
 }
 
@@ -192,8 +173,6 @@ proof fn high_halves(a: F64, b: F64, both: F64, carry: F64, sum: F64) {
   require is_close(a + b, both), is_close(both + carry, sum)
   require sum >= 2e-10 or (sum == 0.0 and a == 0.0 and b == 0.0 and carry == 0.0)
   claim is_alike(a * high_scale + b * high_scale + carry * high_scale, sum * high_scale, 1e-14)
-
-  cases sum == 0.0
 }
 
 proof fn low_halves(a: F64, b: F64, carry: F64, sum: F64) {
@@ -260,14 +239,6 @@ proof fn part_of_square(part: F64, rest: F64, whole: F64) {
   claim part <= whole * (1.0 + 1e-12) + 1e-28
 }
 
-proof fn chain(whole: F64, a: F64, b: F64, first: F64, second: F64, sum: F64) {
-  require is_squared(whole), is_squared(a), is_squared(b)
-  require is_squared(first), is_squared(second), is_squared(sum)
-  require is_alike(whole, a + b, 1e-13), is_alike(a, first, 1e-13), is_alike(b, second, 1e-13)
-  require is_alike(first + second, sum, 1e-13)
-  claim is_alike(whole, sum, 1e-12)
-}
-
 proof fn shifted(high: F64, low: F64) {
   require 0.0 <= high <= 5e18, 0.0 <= low <= 5e18
   claim is_alike(
@@ -279,15 +250,6 @@ proof fn shifted(high: F64, low: F64) {
   (upper, lower) = (high * middle_scale * middle_scale, low * middle_scale * shrink)
   whole = (high * middle_scale + low * shrink) * middle_scale
   prove is_alike(whole, upper + lower, 1e-13)
-  prove is_alike(upper, high * shrink * high_scale, 1e-13)
-  chain(
-    whole,
-    upper,
-    lower,
-    high * shrink * high_scale,
-    lower,
-    stacked(high * shrink, low * middle_scale),
-  )
 }
 
 proof fn magnitude_of_limbs(high: Limb, low: Limb) {
@@ -316,8 +278,6 @@ proof fn square_of_shift(n: Int) {
   claim is_alike(magnitude(n) * middle_scale, square(n * limb), 1e-12)
 
   (high, low) = (n / limb, n % limb)
-  square_of_halves(high, low * limb, n * limb)
-  magnitude_of_limbs(high, low)
   magnitude_of_limbs(low, high)
   shifted(F64(high), F64(low))
 }
@@ -384,8 +344,6 @@ proof fn product_by_limbs(a: Int, b: Int, most: Int) {
   require 0 <= a < base(), 0 <= b < most, most == limb or most == base()
   claim a * b == a / limb * b * limb + a % limb * b
   claim 0 <= a / limb * b < limb * most, 0 <= a % limb * b < limb * most, 0 <= a * b < base() * most
-
-  cases most == limb
 }
 
 proof fn square_of_limb_and_area(a: Limb, b: Int, n: Int) {
@@ -410,5 +368,4 @@ pub proof fn square_of_product(a: Int, b: Int, n: Int) {
   square_of_limb_and_area(a / limb, b, upper)
   square_of_limb_and_area(a % limb, b, lower)
   square_by_limbs(a, magnitude(b), upper * limb, lower, n, 1e-10)
-  prove area(a) == magnitude(a), area(b) == magnitude(b)
 }

@@ -15,9 +15,7 @@ proof fn product_in_floats(a: Steps, b: Steps, product: Area) {
   claim (F64(a) * F64(b)).abs() <= F64(product.abs()) * (1.0 + 1e-12) + 1e-12
 
   (x, y) = (a.abs(), b.abs())
-  prove product.abs() == x * y
   sizes_in_floats(x, y, product.abs())
-  with_signs(F64(x) * F64(y), F64(product.abs()))
   cases a < 0, b < 0
 }
 
@@ -25,13 +23,6 @@ proof fn sizes_in_floats(a: Steps, b: Steps, product: Area) {
   require a >= 0, b >= 0, product == a * b, product >= 0
   claim is_side(F64(a) * F64(b)),
     is_near(F64(a) * F64(b), F64(product), 1e-13 * F64(product) + 1e-13)
-}
-
-proof fn with_signs(a: F64, b: F64) {
-  require is_side(a), is_side(b), is_near(a, b, 1e-13 * b + 1e-13)
-  claim is_near(a, b, 1e-12 * b + 1e-12),
-    is_near(-a, -b, 1e-12 * b + 1e-12),
-    a <= b * (1.0 + 1e-12) + 1e-12
 }
 
 proof fn size_in_floats(n: Area, size: Area) {
@@ -50,7 +41,6 @@ proof fn sum_in_floats(a: Area, b: Area, sum: Area, size: Area) {
   size_in_floats(a, size)
   size_in_floats(b, size)
   size_in_floats(sum, size)
-  cases a < 0, b < 0, sum < 0
 }
 
 // Two terms in double floats, with their exact sum, and a size that they don't exceed together.
@@ -78,9 +68,6 @@ proof fn add_terms(p: F64, q: F64, a: F64, b: F64, a_size: F64, b_size: F64, sum
   require is_near(a + b, sum, 1e-12 * size), a_size + b_size <= size * (1.0 + 1e-12)
   require a.abs() <= size, b.abs() <= size, sum.abs() <= size
   claim are_terms(p, q, sum, size)
-
-  prove p.abs() <= 1.001 * size, q.abs() <= 1.001 * size
-  prove is_near(p, a, 1e-11 * size), is_near(q, b, 1e-11 * size)
 }
 
 proof fn dot_product(a: Steps, b: Steps, c: Steps, d: Steps, sum: Area, size: Area) {
@@ -196,7 +183,7 @@ proof fn add_errors(fused: F64, product: F64, exact: F64, term: F64, size: F64, 
   require is_near(fused, product + term, 5.97e-8 * (product.abs() + term_size) + 1e-22)
   claim is_near(fused, exact + term, 1.8e-7 * size + 6e-8 * term_size + 1e-20)
 
-  prove fused.abs() <= 1.01 * (size + term_size) + 1e-21 by { cases fused >= 0.0 }
+  prove fused.abs() <= 1.01 * (size + term_size) + 1e-21
 }
 
 proof fn two_roundings(outer: F64, p: F64, inner: F64, q: F64, half: F64, term: F64) {
@@ -229,7 +216,7 @@ proof fn chain_errors(outer: F64, p: F64, inner: F64, q: F64, half: F64, p_size:
   require is_near(outer, p + inner, 1.81e-7 * p_size + 6.1e-8 * (q_size + half) + 1e-19)
   claim is_near(outer, p + q - half, 2.45e-7 * (p_size + q_size) + 1.25e-7 * half + 1e-12)
 
-  prove outer.abs() <= 1.01 * (p_size + q_size + half) + 1e-18 by { cases outer >= 0.0 }
+  prove outer.abs() <= 1.01 * (p_size + q_size + half) + 1e-18
 }
 
 spec fn is_half(half: F32, length: F64) -> Bool {
@@ -242,23 +229,11 @@ proof fn half_in_singles(u: Steps, v: Steps, length: Area) {
   require length == u * u + v * v, 1 <= length <= 1 << 59
   claim is_half(half_of(F32(u), F32(v)), F64(length))
 
-  prove 0.0 <= F32(u).mul_add(F32(u), F32(v) * F32(v)) <= 1e18 by { cases u >= 0, v >= 0 }
   prove is_near(
     F64(F32(u).mul_add(F32(u), F32(v) * F32(v))),
     F64(length),
     2.4e-7 * F64(length) + 1e-20,
-  ) by {
-    cases u >= 0, v >= 0
-  }
-
-  halved(F32(u).mul_add(F32(u), F32(v) * F32(v)), F64(length))
-}
-
-proof fn halved(whole: F32, length: F64) {
-  require 0.0 <= whole <= 1e18,
-    1.0 <= length <= 1e18,
-    is_near(F64(whole), length, 2.4e-7 * length + 1e-20)
-  claim is_half(0.5 * whole, length)
+  )
 }
 
 proof fn across_is_near(measured: F64, p: F64, q: F64, across: F64, size: F64) {
@@ -267,8 +242,6 @@ proof fn across_is_near(measured: F64, p: F64, q: F64, across: F64, size: F64) {
     is_near(measured, p + q, 2.45e-7 * (p.abs() + q.abs()) + 1e-12)
   claim is_near(measured.abs(), across.abs(), 2.55e-7 * size)
 
-  prove p.abs() <= 1.001 * size, q.abs() <= 1.001 * size
-  prove is_near(measured, p + q, 2.5e-7 * size)
   prove measured.abs() <= 2.0 * size
   prove is_near(measured, across, 2.52e-7 * size)
 
@@ -325,8 +298,6 @@ proof fn beyond_in_floats(along: Area, length: Area, beyond: Area, size: Area) {
     F64(beyond),
     1e-12 * F64(size),
   )
-
-  cases along < 0, along > length
 }
 
 proof fn beyond_is_near(measured: F64, a: F64, b: F64, x: F64, y: F64, beyond: F64, size: F64) {
@@ -360,21 +331,6 @@ proof fn three_steps(a: F64, b: F64, c: F64, d: F64, size: F64) {
 proof fn terms_are_small(u: Int, v: Int, x: Int, y: Int) {
   spec size = (u * y - v * x).abs() + (u * x + v * y).abs()
   claim (u * y).abs() + (v * x).abs() <= size, (u * x).abs() + (v * y).abs() <= size
-
-  (p, q, r, s) = (u * y, v * x, u * x, v * y)
-  prove p * q == r * s
-  pair_is_small(p, q, r, s)
-  pair_is_small(r, -s, p, -q)
-}
-
-proof fn pair_is_small(p: Int, q: Int, r: Int, s: Int) {
-  require p * q == r * s
-  claim p.abs() + q.abs() <= (p - q).abs() + (r + s).abs()
-
-  prove (r - s) * (r - s) >= 0
-  prove (p + q) * (p + q) <= (p - q) * (p - q) + (r + s) * (r + s)
-
-  scan.term_is_small(p + q, p - q, r + s)
 }
 
 // Whether (a, b) stands for a point's exact offsets across a shortcut and beyond it, (x, y).
@@ -512,9 +468,6 @@ proof fn side_grows(a: F64, x: F64, norm: F64, error: F64) {
     x <= 1.00001 * norm,
     a <= x + error
   claim a * a <= (x * x + 2.0001 * (norm * error) + error * error) * (1.0 + 1e-12)
-
-  prove x * error <= 1.00002 * (norm * error)
-  prove a * a <= (x + error) * (x + error)
 }
 
 spec fn is_square(a: F64) -> Bool { 0.0 <= a <= 1e39 }
@@ -557,18 +510,12 @@ proof fn whole_grows(sum: F64, norm: F64, error: F64, grown: F64) {
     (norm + error) * (1.0 + 1e-7) <= grown
   require sum <= (norm * norm + 2.0 * (norm * error) + error * error) * (1.0 + 1e-10)
   claim sum * (1.0 + 1e-7) <= grown * grown
-
-  least = (norm + error) * (1.0 + 1e-7)
-  prove least * least <= grown * grown
-  prove (norm * norm + 2.0 * (norm * error) + error * error) * (1.0 + 1.5e-7) <= least * least
 }
 
 proof fn errors_turn_round(a: F64, b: F64, x: F64, y: F64, length: F64) {
   require are_sides(a, b, x, y, length)
   claim x <= a + 2.62e-7 * (a + b + length), y <= b + 7.52e-7 * (a + b + length)
   claim a <= x + 2.62e-7 * (x + y + length), b <= y + 7.52e-7 * (x + y + length)
-
-  prove x + y + length <= 1.00001 * (a + b + length)
 }
 
 proof fn square_in_singles(a: F32, b: F32) {
@@ -578,8 +525,6 @@ proof fn square_in_singles(a: F32, b: F32) {
   spec sum = F64(a).abs() * F64(a).abs() + F64(b) * F64(b)
   claim 0.0 <= deviation <= 1e37
   claim F64(deviation) <= sum * (1.0 + 2e-7) + 1e-30, sum <= F64(deviation) * (1.0 + 2e-7) + 1e-30
-
-  cases a >= 0.0
 }
 
 // Whether `deviation` is what a ruler has for a point with exact sides x and y.
@@ -635,8 +580,6 @@ proof fn below_top(high: F64, sum: F64, grown: F64, top: F64) {
     grown * (1.0 + 5e-7) <= top
   require high <= sum * (1.0 + 2e-7) + 1e-30, sum * (1.0 + 1e-7) <= grown * grown
   claim high <= top * top
-
-  prove grown * grown * (1.0 + 5e-7) <= top * top
 }
 
 proof fn below_least_rival(low: F32, high: F32, half: F32, length: F64) {
@@ -655,10 +598,6 @@ proof fn above_most_rivaled(low: F32, high: F32, half: F32, length: F64) {
   claim are_apart(low, high, F64(low).sqrt() * (1.0 + 2e-7) + 1e-9, length)
 
   root = F64(low).sqrt() * (1.0 + 2e-7) + 1e-9
-  prove 1e-9 <= root <= 4e18, F64(low) * (1.0 + 3e-7) + 1e-29 <= root * root
-  prove root * root <= F64(low) * (1.0 + 2e-6) + 1e-11 by { cases F64(low).sqrt() >= 2e-3 }
-  prove F64(low) * 1.000999 + F64(half) * F64(half) * 7.99e-8 <= F64(high)
-  prove length * length <= 4.001 * (F64(half) * F64(half))
   top_is_below(root, length, F64(low), F64(high), F64(half) * F64(half))
 }
 
@@ -730,18 +669,13 @@ proof fn measure_is_near(offsets: Offsets, across: Int, beyond: Int, length: Int
   Offsets { u, v, x, y } = offsets
   prove offsets.east() == u
   product_fits(u, u)
-  product_fits(v, v)
-  product_fits(u, x)
   product_fits(u, y)
-  product_fits(v, x)
-  product_fits(v, y)
   sides_are_near(u, v, x, y, offsets.across(), offsets.along(), length, beyond)
   half = half_of(F32(u), F32(v))
   square_in_singles(
     measured_across(u, v, x, y),
     larger(measured_along(u, v, x, y, half).abs() - half, 0.0),
   )
-  unfold measured(offsets)
   unfold measured_sides(offsets)
 }
 
@@ -749,19 +683,7 @@ proof fn nothing_is_measured(offsets: Offsets) {
   require are_steps(offsets), offsets.u == 0, offsets.v == 0
   claim measured(offsets) == 0.0, measured_half(offsets) == 0.0
 
-  unfold measured(offsets)
   prove -1e9 <= F32(offsets.x) <= 1e9, -1e9 <= F32(offsets.y) <= 1e9
-}
-
-proof fn measure_is_in_range(offsets: Offsets) {
-  require are_steps(offsets)
-  claim 0.0 <= measured(offsets) <= 1e37, 0.0 <= measured_half(offsets) <= 1e18
-
-  if offsets.u == 0 and offsets.v == 0 {
-    nothing_is_measured(offsets)
-  } else {
-    measure_is_near(offsets, offsets.across().abs(), offsets.beyond(), offsets.squared_length())
-  }
 }
 
 proof fn squares_are_in_order(x: F64, y: F64, p: F64, q: F64, low: F64, high: F64) {
@@ -775,10 +697,6 @@ proof fn squares_are_in_order(x: F64, y: F64, p: F64, q: F64, low: F64, high: F6
   require rounding.is_alike(x * shrink * (x * shrink) + y * shrink * (y * shrink), low, 1e-8)
   require rounding.is_alike(p * shrink * (p * shrink) + q * shrink * (q * shrink), high, 1e-8)
   claim high > low * (1.0 + 1e-12) + 1e-28
-
-  prove p * p + q * q >= 0.99
-  prove low <= (x * x + y * y) * (shrink * shrink) * (1.0 + 2e-8) + 2e-28
-  prove (p * p + q * q) * (shrink * shrink) <= high * (1.0 + 2e-8) + 2e-28
 }
 
 proof fn zeros_are_rivals(low: F32, high: F32, half: F32) {
@@ -790,8 +708,6 @@ proof fn margins_are_numbers(deviation: F32, half: F32) {
   require 0.0 <= deviation <= 1e37, 0.0 <= half <= 1e18
   claim -1e34 <= least_rival(deviation, half, 0.0) <= 2e37
   claim deviation <= most_rivaled(deviation, half) <= 2e37
-
-  cases deviation == 0.0
 }
 
 // A point that either search passes over is really nearer than its rival.
@@ -806,7 +722,6 @@ proof fn rival_is_nearer(low: Offsets, high: Offsets) {
 
   if low.u == 0 and low.v == 0 {
     nothing_is_measured(low)
-    nothing_is_measured(high)
     zeros_are_rivals(measured(low), measured(high), half)
     return
   }
@@ -903,7 +818,6 @@ proof fn sides_in_floats(x: Area, y: Area, sum: Int) {
     1e-8,
   )
 
-  scan.sides_fit(x, y)
   scan.square_of_sides(x, y, sum)
   rounding.area_of_limb(x)
   rounding.area_of_limb(y)

@@ -18,11 +18,9 @@ proof fn terms_are_small(u: Int, v: Int, x: Int, y: Int) {
 
   (across, along) = (u * y - v * x, u * x + v * y)
   (p, q, r, s) = (u * y, v * x, u * x, v * y)
-  prove p * p + q * q + r * r + s * s == across * across + along * along
   term_is_small(p, across, along)
   term_is_small(q, across, along)
   term_is_small(r, across, along)
-  term_is_small(s, across, along)
 }
 
 spec fn is_scaled(u: F64) -> Bool { u.abs() <= 5e8 }
@@ -39,8 +37,6 @@ proof fn term_is_near(p: F64, exact: F64, size: F64) {
   require is_bounded(p), is_bounded(exact), is_size(size), exact.abs() <= size
   require is_term(p, exact)
   claim p.abs() <= 1.001 * size, is_near(p, exact, 3e-15 * size)
-
-  cases exact >= 0.0, p >= 0.0
 }
 
 proof fn sum_is_near(a: F64, b: F64, sum: F64, size: F64) {
@@ -231,17 +227,12 @@ proof fn add_squares(
   require is_alike(x + y, exact, 1e-8), is_alike(estimate, a + b, 1e-13)
   claim estimate <= exact * (1.0 + 1e-6) + half * 3e-19 + 1e-23
   claim exact <= estimate * (1.0 + 1e-6) + half * 3e-19 + 1e-23
-
-  prove a + b <= (x + y) * (1.0 + 5e-7) + 2.5e-19 * half + 1e-27
-  prove x + y <= (a + b) * (1.0 + 5e-7) + 2.5e-19 * half + 1e-27
 }
 
 proof fn fused_square(a: F64, b: F64) {
   require a.abs() <= 1e28, 0.0 <= b <= 1e28
   claim 0.0 <= a.mul_add(a, b * b) <= 3e56,
     is_alike(a.mul_add(a, b * b), a.abs() * a.abs() + b * b, 1e-13)
-
-  cases a >= 0.0
 }
 
 proof fn squares_are_near(
@@ -365,7 +356,6 @@ proof fn across_is_near(u: F64, y: F64, q: F64, across: F64, size: F64) {
 
   fusing(u, y, q, size)
   fused_sum(u.mul_add(y, q), u * y, q, across, size)
-  cases u.mul_add(y, q) >= 0.0, across >= 0.0
 }
 
 // No term of a point's measures is larger than this.
@@ -418,7 +408,6 @@ proof fn estimate_from_sides(
   claim is_estimate(across.mul_add(across, beyond * beyond), exact, half)
 
   error = 4.8e-14 * size_of(x, y, length)
-  prove error <= 4.9e-14 * (x + y + 2.0 * half) + 1.5e-23 by { cases length == 0.0 }
   squares_are_near(across, beyond, x, y, error, half, exact)
 }
 
@@ -438,7 +427,6 @@ proof fn term_fits(a: Int, b: Int, across: Int, along: Int, length: Int, beyond:
   lengths_in_floats(a, b)
   rounding.area_of_product(a, b)
   size_fits(a * b, across, along, length, beyond)
-  size_fits(-(a * b), across, along, length, beyond)
 }
 
 proof fn sums_in_floats(
@@ -507,15 +495,10 @@ proof fn offsets_fit(offsets: Offsets) {
 
   lengths_in_floats(offsets.east(), offsets.x)
   lengths_in_floats(offsets.east(), offsets.y)
-  lengths_in_floats(offsets.v, offsets.x)
   lengths_in_floats(offsets.v, offsets.y)
   lengths_in_floats(offsets.u, offsets.u)
   lengths_in_floats(offsets.v, offsets.v)
   sides_fit(offsets.across(), offsets.beyond())
-  prove offsets.deviation()
-      == offsets.across() * offsets.across() + offsets.beyond() * offsets.beyond() by {
-    unfold offsets.deviation()
-  }
 }
 
 // Rounding never changes a deviation by more than `is_estimate` allows.

@@ -86,16 +86,6 @@ proof fn point_is_measured(xs: [i32], ys: [i32], job: Job, count: Int) {
   )
   claim identical(ruler.half, half_at(xs, ys, job))
   claim 0.0 <= deviation <= 1e37, 0.0 <= half_at(xs, ys, job) <= 1e18
-
-  offsets = offsets_at(xs, ys, job, count)
-  end = start_of(job) + length_of(job)
-  prove xs[at] -% ruler.x == offsets.x, ys[at] -% ruler.y == offsets.y
-  prove xs[end] -% ruler.x == offsets.u, ys[end] -% ruler.y == offsets.v
-  prove are_steps(offsets), are_steps(offsets_at(xs, ys, job, 0))
-  measure_is_in_range(offsets)
-  unfold measured(offsets)
-  unfold measured_at(xs, ys, job, count)
-  unfold half_at(xs, ys, job)
 }
 
 proof fn row_is_measured(xs: [i32], ys: [i32], job: Job, first: Int, row: Row) {
@@ -118,7 +108,6 @@ proof fn row_is_measured(xs: [i32], ys: [i32], job: Job, first: Int, row: Row) {
 
   claim is_row(xs, ys, job, first, row), identical(ruler.half, half_at(xs, ys, job))
 
-  point_is_measured(xs, ys, job, 0)
   prove every k in 0..lanes {
     if first + k < length_of(job) {
       identical(row[k], measured_at(xs, ys, job, first + k)) and 0.0 <= row[k] <= 1e37
@@ -146,7 +135,6 @@ proof fn point_is_nearer(xs: [i32], ys: [i32], job: Job, low: Int, high: Int) {
   prove are_steps(offsets_at(xs, ys, job, low)),
     are_steps(offsets_at(xs, ys, job, high)),
     are_steps(offsets_at(xs, ys, job, 0))
-  prove identical(half, measured_half(offsets_at(xs, ys, job, low)))
   rival_is_nearer(offsets_at(xs, ys, job, low), offsets_at(xs, ys, job, high))
 }
 
@@ -178,19 +166,14 @@ proof fn only_rival_wins(xs: [i32], ys: [i32], job: Job, row: Row, most: Row, la
   prove every top in 0..lanes {
     if row[top] >= most[0] { is_winner(xs, ys, job, lane + 1) }
   } by {
-    prove row[top] >= row[0] >= 0.0, top + 1 < length_of(job)
     prove every k in 0..lanes { most[k] == row[top] }
     point_is_nearer(xs, ys, job, top + 1, top + 1)
-    prove top == lane
     prove every other in 1..length_of(job) {
       other == lane + 1 or deviation_at(xs, ys, job, other) < deviation_at(xs, ys, job, lane + 1)
     } by {
       point_is_nearer(xs, ys, job, other, top + 1)
-      prove identical(row[other - 1], measured_at(xs, ys, job, other))
     }
   }
-
-  prove most[0] >= row[0]
 }
 
 // What a lane holds once it has taken one more measure.
@@ -263,11 +246,6 @@ proof fn lanes_go_on(
   }
 
   claim are_lanes(xs, ys, job, first + lanes, new_best, new_second, new_places)
-
-  prove every count in first..min(first + lanes, length_of(job)) {
-    (count - 1) % lanes == count - first
-      and identical(row[count - first], measured_at(xs, ys, job, count))
-  }
 }
 
 proof fn only_leader_wins(
@@ -297,21 +275,16 @@ proof fn only_leader_wins(
 
   claim is_winner(xs, ys, job, length_of(job) - places[lane] + lane)
 
-  prove 0.0 <= measured_at(xs, ys, job, 1) <= best[0]
   prove every top in 0..lanes {
     if identical(most, best[top]) {
       top == lane and is_winner(xs, ys, job, length_of(job) - places[top] + top)
     }
   } by {
     place = length_of(job) - places[top] + top
-    prove 1 <= place < length_of(job), identical(most, measured_at(xs, ys, job, place))
-    point_is_nearer(xs, ys, job, place, place)
-    prove top == lane
     prove every other in 1..length_of(job) {
       other == place or deviation_at(xs, ys, job, other) < deviation_at(xs, ys, job, place)
     } by {
       point_is_nearer(xs, ys, job, other, place)
-      prove other == place or not (measured_at(xs, ys, job, other) >= least)
     }
   }
 }
@@ -347,6 +320,4 @@ proof fn fold_row(row: Row, from: Row, to: Row, bit: Int) {
   } by {
     cases bit, k
   }
-
-  cases bit
 }

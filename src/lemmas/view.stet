@@ -37,16 +37,6 @@ proof fn pass_leaf_by(
       and is_view(surveyed, request, drawn, first + start) {
     is_view(surveyed, request, drawn, first + end)
   }
-
-  if is_leaf_of(surveyed, leaf)
-      and request.window is some(window)
-      and leaf.stays_outside(window, start, end) {
-    prove every at in first + start - 1..first + end { not window.has(surveyed[at]) } by {
-      leaf_has_point(surveyed, leaf, at - first + 1)
-    }
-
-    promise.skip_unwanted(surveyed, request, drawn, first + start, first + end)
-  }
 }
 
 proof fn consecutive_run(
@@ -92,8 +82,6 @@ proof fn judged_twig(bracket: Bracket, tolerance: Tolerance, sheet: Sheet, twig:
       and (scan.squared_distance(shortcut, point) > bracket.near
         or shortcut.is_within(tolerance, point))
   }
-
-  if judges_sheet(bracket, tolerance, sheet) { prove bracket.judges(tolerance, shortcut, point) }
 }
 
 // Whether the twigs, from the last back, run from position `start` to the sheet's end.
@@ -111,10 +99,6 @@ proof fn divide_twig(sheet: Sheet, pending: [Twig], twig: Twig, count: Size) {
   claim if sheet.is_ranked(twig) and are_next_twigs(sheet, pending, twig.end) {
     are_next_twigs(sheet, pending + [twig.after(count)] + [twig.before(count)], twig.start)
   }
-
-  prove (pending + [twig.after(count)])[..pending.size] == pending
-  prove (pending + [twig.after(count)] + [twig.before(count)])[..pending.size + 1]
-    == pending + [twig.after(count)]
 }
 
 spec fn is_top_of(sheet: Sheet, twig: Twig, top: Point?) -> Bool {
@@ -153,7 +137,6 @@ proof fn draw_twig(
       and not surveyed[at].is_corner
       and segment.shortcut().is_within(tolerance, surveyed[at])
   } by {
-    prove surveyed[at] == sheet.point(at - sheet.first + 1)
     geometry.same_offsets(
       segment.shortcut(),
       surveyed[at],
@@ -182,9 +165,7 @@ proof fn hide_twig(
     not promise.is_wanted(request, surveyed[at])
   } by {
     point = sheet.point(at - sheet.first + 1)
-    prove surveyed[at].x == point.x, surveyed[at].y == point.y
     geometry.ends_have_no_gap(sheet.shortcut(twig), top else point)
-    prove not promise.is_wanted(request, point)
   }
 }
 
@@ -210,9 +191,6 @@ proof fn push_halves(surveyed: [Point], pending: [Section], before: Section, aft
       and before.stretch.last == after.stretch.first {
     are_next_sections(surveyed, pending + [after] + [before], before.stretch.first.number)
   }
-
-  prove (pending + [after])[..pending.size] == pending
-  prove (pending + [after] + [before])[..pending.size + 1] == pending + [after]
 }
 
 proof fn branch_covers(surveyed: [Point], stretch: Stretch, branch: Branch, at: Int) {
@@ -221,7 +199,6 @@ proof fn branch_covers(surveyed: [Point], stretch: Stretch, branch: Branch, at: 
   claim branch.covers(surveyed[at])
 
   if branch is :split(split, before, after) {
-    prove is_stretch_of(surveyed, stretch.until(split.vertex))
     if at < split.vertex.number - 1 {
       branch_covers(surveyed, stretch.until(split.vertex), before, at)
     } else if at >= split.vertex.number {
@@ -270,18 +247,11 @@ proof fn simplified_section(surveyed: [Point], request: Request, section: Sectio
   geometry.ends_have_no_gap(stretch.shortcut(), top else stretch.first.point)
 }
 
-proof fn bits_keep_order(a: F32, b: F32) {
-  require b >= 0.2, a.bits() <= b.bits()
-  claim not (a > b)
-}
-
 proof fn reach_keeps_order(distance: F64, near: F64) {
   require 0.25 <= near <= 2e36, reach_of(distance) <= reach_of(near)
   claim not (F32(distance) > F32(near))
 
   prove F32(near) >= 0.2
-
-  bits_keep_order(F32(distance), F32(near))
 }
 
 proof fn flat_part(
@@ -298,14 +268,11 @@ proof fn flat_part(
 
   claim may_draw(surveyed, tolerance, part)
 
-  unfold agreement.is_flat(surveyed, whole, part, reach_of(bracket.near))
-  prove bounds.has(part.first.point), bounds.has(part.last.point)
   prove every top in surveyed {
     if reach_of(scan.squared_distance(part.shortcut(), top)) <= reach_of(bracket.near) {
       part.shortcut().is_within(tolerance, top)
     }
   } by {
-    prove bracket.judges(tolerance, part.shortcut(), top)
     reach_keeps_order(scan.squared_distance(part.shortcut(), top), bracket.near)
   }
 }
@@ -340,15 +307,10 @@ proof fn outlined_leaf(
   if is_bounded(surveyed, stretch, bounds)
       and agreement.is_outline_of(surveyed, stretch, outlines, level, saved) {
     parts = segments_of(stretch.first, kept + [stretch.last])
-    prove every part in parts {
-      agreement.is_flat(surveyed, stretch, part, reach_of(bracket.near))
-    }
 
     prove every part in parts { may_draw(surveyed, tolerance, part) } by {
       flat_part(surveyed, tolerance, stretch, bounds, part)
     }
-
-    prove every at in 0..=kept.size { may_draw(surveyed, tolerance, parts[at]) }
   }
 }
 
@@ -366,9 +328,6 @@ proof fn sheet_of_leaf(
   }
 
   if is_leaf_of(surveyed, found) and is_bounded(surveyed, found.stretch, bounds) {
-    prove is_sheet_of(surveyed, found.stretch, sheet)
-    prove every at in 0..sheet.size() { bounds.has(sheet.point(at)) } by {
-      prove bounds.has(surveyed[sheet.first + at - 1])
-    }
+    prove every at in 0..sheet.size() { bounds.has(sheet.point(at)) }
   }
 }
