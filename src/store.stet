@@ -213,6 +213,8 @@ pub fn Store.read_outline(
 }
 
 fn Store.read_bytes(edit self, address: Address) -> List<u8> {
+  claim if succeeds { crc.crc32c(0, result) == address.checksum }
+
   @pages_read += 1
   @page_bytes(address) else fail unreadable(address)
 }
