@@ -60,33 +60,71 @@ an end takes more than a small correction, and on a nearly straight line it can 
 
 ## What's proved, and what's tested
 
-These single steps are proved, for every input:
-- The exact test of a point's distance from a segment against the tolerance has no rounding.
-- When two points compete exactly to split a stretch, a corner beats a plain point, and otherwise
-  the nearer never beats the farther.
-- Given a stretch's highest-ranked point, the exact test for a view takes the shortcut only if that
-  loses no corner and no point beyond the tolerance, and never at zero tolerance.
-- A stretch that a splice calls untouched has just the points that it had.
-- A new page gets only blocks that are listed as free, and they then stop being listed.
-- A commit adds its entry to the journal only after a sync has succeeded. It seals that entry, trims
-  the page file or succeeds only after the entry has been synced too.
+The rules are numbered as in NOTES.md. Most proofs are about calls that return, so they don't rule
+out a panic, or a wrong report of damage.
 
-For speed, most distances are measured in floats, and only close cases go to those exact steps. That
-floats never decide a case wrongly is only tested. So is that each sync covers the right writes.
+**Views (rules 1 to 3).** If the catalog's entry and the pages that a view reads hold the line, it's
+proved that:
+- Its segments join surveyed points, in order.
+- Each point in the window is an end of a segment, or else is no corner and lies within the
+  tolerance of one. That covers the floats: their rounding never takes a point that's beyond the
+  tolerance for one that's within it.
+- At zero tolerance it has each surveyed segment with an end in the window, edges included. With no
+  window, it's the survey itself.
 
-The rules in NOTES.md, for whole lines and commands, are only tested. That includes finding the
-highest-ranked point, the branches that a correction keeps, windows, reading and printing numbers,
-and the page format.
+src/agreement.stet says what it means to hold the line: the right points, rectangles and outlines,
+with each split at a highest-ranked point. That imports and corrections write such pages is only
+tested. So is that a view has no needless points, that it has the segments which only cross the
+window, and that it's printed rightly.
+
+**Splits.** These steps are proved, for all coordinates:
+- Distances are compared exactly. A corner beats a plain point, and the nearer never beats the
+  farther.
+- A scan in floats passes over a point only if another is really farther.
+- A search returns a highest-ranked point among those in its index, whatever rectangles and hulls it
+  passes over. An index has just the points that went into it.
+- The sieve, which ranks a leaf, finds a farthest point for each stretch that it's given, if it has
+  counted the leaf's coordinates exactly. It does that for less than 2^28 steps of their last
+  decimal place, which is 268 km for a survey to the millimetre. That limit is only tested.
+
+The rest of ranking is only tested: the sieve on a leaf that reaches farther, and its queues of
+stretches; a search through pages that a correction hasn't read yet; the index of corners that
+`check` makes; which points go into an index; and which of equally ranked points wins.
+
+**Leaves.** It's proved that a leaf's bytes give back the points and splits that went into them.
+Writing its outlines, and the bytes of other pages and of the catalog, are only tested.
+
+**Corrections (rule 4).** It's proved that a stretch which a splice calls untouched has just the
+points that it had. That the whole hierarchy equals a fresh import's is only tested.
+
+**Commits (rule 5).** Apart from converting a store of the first version, it's proved that:
+- A write to the page file, or a trim of it, touches only blocks that the committed catalog lists as
+  free. The new catalog frees no blocks but those and the ones that the change gave up.
+- The page file is synced before the journal gets the new entry, and no page is written after that.
+- An entry and its seal go to different slots. A commit seals its entry, trims the page file or
+  succeeds only after the entry has been synced.
+- Only the functions listed at the top of src/main.stet change a file.
+
+It's only tested that no line still uses a page that was given up, and that these steps add up to
+recovery from a crash. So are the locks, and that conversion.
+
+**Damage (rule 6).** Each page or part of one, catalog and journal entry is checked against its
+checksum at run time, as it's read. For pages, it's proved that no bytes are returned without that
+check. Two more checks run on every commit, and stop it with a panic: that no block is freed twice,
+and that the catalog fits its blocks. `check` chooses every split again, and accounts for every
+block.
+
+**Only tested** are also the page counts (rule 7), reading and printing numbers, and the command
+line. The tests are these:
 - Hierarchies, views and runs of corrections are compared with a plain version (src/plain.tests) on
-  generated lines that are full of ties, repeats and straight runs.
+  generated lines that are full of ties, repeats and straight runs, and with windows whose edges run
+  through points.
+- The pages that imports and corrections write are tested against src/agreement.stet.
 - The code that uses floats is compared with the exact steps, on near ties and huge coordinates. The
   fast reading and printing are compared with the plain ones in src/notation.stet.
 - Imports and corrections are tried with simulated kills, power cuts and disk failures, and with two
   commands running at once. So is the first change to a store of the first version.
 - test/large.py checks the built program's answers and page counts on two million points.
-
-At run time, each page or part of one, catalog and journal entry is tested against its checksum as
-it's read. `check` also chooses every split again, and accounts for every block.
 
 ## The code
 
@@ -103,3 +141,5 @@ it's read. `check` also chooses every split again, and accounts for every block.
 | splice, descent, previous, mending, correction | replacing a stretch |
 | notation, reading, printing | points as text, plainly and quickly |
 | arguments, main | the command line |
+| promise, agreement | for proofs: what a view has to be, and what its pages have to hold |
+| lemmas/ | the longer proofs, such as the bounds on rounding |
