@@ -66,6 +66,23 @@ test "an overview of a long line reads few pages" {
   expect look(line, Request {}).1 > points.size / Layout {}.leaf_points
 }
 
+// A line whose corners cut it into eight legs of 600 segments, each of which is a leaf.
+const leg_length = 600
+
+fn eight_legs(seed: u64) -> List<Point> {
+  var points = plain.wander(seed, 8 * leg_length + 1)
+  for at in 0..points.size { points[at].is_corner = at % leg_length == 0 }
+  points
+}
+
+test "so does an overview through a window that holds the whole line" {
+  line = saved(eight_legs(1), Layout {})
+  window = Bounds { west: -9000, south: -9000, east: 9000, north: 9000 }
+  (segments, pages) = look(line, Request { tolerance: 25, window })
+  expect segments.size > 8
+  expect (segments, pages) == look(line, Request { tolerance: 25 })
+}
+
 data Frame { west: plain.Small, south: plain.Small, width: Slack, height: Slack }
 
 fn Frame.bounds(self) -> Bounds {
