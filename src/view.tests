@@ -228,3 +228,40 @@ test "a window whose edges run through a leaf's points loses nothing on those ed
     }
   }
 }
+
+// The parts of the store that a view reads, by where they start and their sizes.
+fn reads_for(line: Line, request: Request) -> List<(Int, Int)> {
+  earlier = Disk.read_at.calls.size
+  _ = look(line, request)
+  Disk.read_at.calls[earlier..].map(call => {
+    :ok(size) = call.result else panic("the fake disk doesn't fail")
+    (call.args.at, size)
+  })
+}
+
+// Whether the rectangle around some points is partly in the window, and partly outside it.
+fn is_cut_by(window: Bounds, points: [Point]) -> Bool {
+  var around = points[0].bounds()
+  for point in points { around = around.union(point.bounds()) }
+  around.meets(window) and around.union(window) != window
+}
+
+type Coarseness = Int where 0 <= it <= 40
+type Margin = Int where 0 <= it <= 400
+
+test "a window adds no reading to a view, but for the legs that its edges cut" (
+  seed: u64,
+  tolerance: Coarseness,
+  picks: [u16; 2],
+  margin: Margin,
+) {
+  points = eight_legs(seed)
+  line = saved(points, Layout {})
+  inner = spanning(points[picks[0] % points.size], points[picks[1] % points.size])
+  window = Bounds { ..inner, south: inner.south - margin, north: inner.north + margin }
+  legs = List.filled_by(8, at => copy points[at * leg_length..=(at + 1) * leg_length])
+
+  needed = reads_for(line, Request { tolerance })
+  added = reads_for(line, Request { tolerance, window }).filter(each => not needed.has(each))
+  expect added.size <= legs.count(leg => is_cut_by(window, leg))
+}
