@@ -125,6 +125,10 @@ pub fn Bounds.meets(self, other: Bounds) -> Bool {
   @west <= other.east and other.west <= @east and @south <= other.north and other.south <= @north
 }
 
+pub fn Bounds.covers(self, other: Bounds) -> Bool {
+  @west <= other.west and other.east <= @east and @south <= other.south and other.north <= @north
+}
+
 pub fn Bounds.extremes(self) -> [Point; 4] {
   [
     Point { x: @west, y: @south },

@@ -116,7 +116,10 @@ pub fn each_run<E>(
 
       outlines = summary.outlines
       bracket = Bracket(request.tolerance, bounds_of(section))
-      if request.window is none and outlines.level_for(bracket) is some(level) {
+
+      // An outline doesn't say where the points that it leaves out are, so it can't be cut down.
+      is_all_shown = request.window?.covers(bounds_of(section)) else true
+      if is_all_shown and outlines.level_for(bracket) is some(level) {
         var from_page = List<u8>()
         if level > 0 {
           from_page = store.read_outline(link.address, outlines, level)

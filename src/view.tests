@@ -239,11 +239,15 @@ fn reads_for(line: Line, request: Request) -> List<(Int, Int)> {
   })
 }
 
-// Whether the rectangle around some points is partly in the window, and partly outside it.
-fn is_cut_by(window: Bounds, points: [Point]) -> Bool {
-  var around = points[0].bounds()
-  for point in points { around = around.union(point.bounds()) }
-  around.meets(window) and around.union(window) != window
+fn around(points: [Point]) -> Bounds {
+  var bounds = points[0].bounds()
+  for point in points { bounds = bounds.union(point.bounds()) }
+  bounds
+}
+
+// Whether the rectangle is partly in the window, and partly outside it.
+fn is_cut_by(window: Bounds, bounds: Bounds) -> Bool {
+  bounds.meets(window) and bounds.union(window) != window
 }
 
 type Coarseness = Int where 0 <= it <= 40
@@ -259,9 +263,29 @@ test "a window adds no reading to a view, but for the legs that its edges cut" (
   line = saved(points, Layout {})
   inner = spanning(points[picks[0] % points.size], points[picks[1] % points.size])
   window = Bounds { ..inner, south: inner.south - margin, north: inner.north + margin }
-  legs = List.filled_by(8, at => copy points[at * leg_length..=(at + 1) * leg_length])
+  legs = List.filled_by(8, at => around(points[at * leg_length..=(at + 1) * leg_length]))
 
   needed = reads_for(line, Request { tolerance })
   added = reads_for(line, Request { tolerance, window }).filter(each => not needed.has(each))
   expect added.size <= legs.count(leg => is_cut_by(window, leg))
+}
+
+test "an overview through a window has no segment whose points all lie to one side of it" (
+  seed: u64,
+  tolerance: Coarseness,
+  margin: Margin,
+) {
+  // The window holds the whole line but for a strip on one side.
+  points = eight_legs(seed)
+  (line, whole) = (saved(points, Layout {}), around(points))
+  (middle, depth) = (points[4 * leg_length], margin + 1)
+  for window in [
+    Bounds { ..whole, west: min(whole.west + depth, middle.x) },
+    Bounds { ..whole, south: min(whole.south + depth, middle.y) },
+    Bounds { ..whole, east: max(whole.east - depth, middle.x) },
+    Bounds { ..whole, north: max(whole.north - depth, middle.y) },
+  ] {
+    expect look(line, Request { tolerance, window }).0
+      .all(each => around(points[each.first.number - 1..each.last.number]).meets(window))
+  }
 }
