@@ -9,3 +9,11 @@ printf '0 0\n10 0.2\n20 0 corner\n30 9\n40 0\n' > creek.txt
 "$PROGRAM" view council creek --tolerance 1 | "$PROGRAM" import council outline -
 printf '0 0\n20 0 corner\n30 9\n40 0\n' > outline.txt
 "$PROGRAM" view council outline | diff outline.txt -
+
+# Output that can't be written gives exit code 3, whichever command prints it.
+for command in 'view council creek' 'hierarchy council creek' 'list council' 'check council'; do
+  code=0
+  "$PROGRAM" $command > /dev/full 2> message.txt || code=$?
+  [ "$code" = 3 ] || { echo "$command exited with $code"; exit 1; }
+  echo 'boundary: "standard output": the disk is full' | diff - message.txt
+done
