@@ -138,9 +138,11 @@ fn bounds_of(window: Window) -> Bounds {
 
 fn print_lines(folder: Path) -> Text {
   store = Store.open(folder, :read_only)
-  for name, line in store.catalog.lines {
-    Console.print("{name}: {line.size()} points, revision {line.revision}")
-  }
+  io.with_stdout(
+    add => for name, line in store.catalog.lines {
+      add("{name}: {line.size()} points, revision {line.revision}\n")
+    }
+  )
 
   page_counts(store)
 }
@@ -166,7 +168,7 @@ fn print_hierarchy(folder: Path, name: Str) -> Text {
 fn check_folder(folder: Path) -> Text {
   var store = Store.open(folder, :read_only)
   audit.check_store(edit store)
-  Console.print("ok")
+  io.with_stdout(add => add("ok\n"))
   page_counts(store)
 }
 
