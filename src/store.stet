@@ -350,6 +350,12 @@ pub fn Store.commit(take self) {
   claim before journal.add(_, entry) { is_next_entry(entry, number) }
   claim before journal.start(_, entry) { is_next_entry(entry, number) }
 
+  // The seal is of that same entry, and a trim goes by the catalog that was saved for it.
+  claim before journal.seal(_, entry) { is_next_entry(entry, number) }
+  claim before Store.adopt(_, taken) {
+    any Store.save_pages returned saved { identical(taken, saved.1) }
+  }
+
   // No page is written after that sync.
   claim before Store.flush(_) { Store.save_pages never returned _ }
 
