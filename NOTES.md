@@ -10,6 +10,21 @@
   any one unit. A tolerance is in that unit too.
 - **Is a line cut at the window's edge?** No, since that would make up points that nobody surveyed.
   A segment that crosses the edge comes back whole.
+- **Should input have to show that it's complete?** It doesn't, so a file that's cut short, even in
+  the middle of a number, is stored as it is. So is the output of a `view` that fails partway, and
+  piped into `replace` that overwrites good points, with no undo. The alternative is to require a
+  closing row or a count of points, which surveyors' files would then need too.
+- **Should a blank row between points be refused?** It's skipped. So if a window's view has several
+  pieces, importing it joins them by segments that nobody surveyed. Refusing it would also refuse
+  files that have blank rows only for layout.
+- **Is a third sync for each change worth its time?** The journal's spare copies of an entry aren't
+  synced. If a power cut loses those, and the two synced copies are damaged before the next change,
+  the store silently goes back one change, and `check` passes. That's an exception to rule 6. A
+  third sync would remove it for every change that was reported as saved.
+- **Will any boundary repeat one pattern exactly, for over 8,192 points with no corner?** A straight
+  line traced along a raster's cells does. It's taken that none will: the answers are right, but the
+  costs are many times the usual (see Speed in README.md). Keeping small branches in the page above
+  would save most of the disk room, but in a trial it took more memory to import and view them.
 
 ## Rules that must always hold
 1. No point that a view leaves out of my window is farther from the returned line than my tolerance.

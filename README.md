@@ -33,7 +33,9 @@ branches that it affects.
 - `--stats` reports the pages read and written, and the branches re-ranked. A page that's read only
   in part counts as one.
 - The exit code is 1 for a refused request, 2 for a wrong command line, 3 for a file that can't be
-  read or written, and 4 for a damaged store. Output is only complete if it's 0.
+  read or written, and 4 for a damaged store. Output is only complete if it's 0. `import` and
+  `replace` can't tell that their input was cut short, so save a view and check its exit code before
+  you give it to them.
 
 A store that the first version wrote still opens. Its first change converts it, and the first
 version can't read it after that. The pages that no correction rewrites stay in their old, slower
@@ -55,8 +57,17 @@ corner about every 5,000. Its 3,247 commands take about 3.3 seconds. For one suc
 | check | 80 ms | all |
 
 Each of those takes about 3 MB of memory or less. An import holds the points between two corners at
-a time, or all of them if they come from a pipe, at about 20 MB for each million. Moving a corner or
-an end takes more than a small correction, and on a nearly straight line it can read every page.
+a time, or all of them if they come from a pipe, at about 20 MB for each million. A window adds no
+reading to a view, except where its edges cut the line.
+
+Some things cost more:
+- A correction that changes an upper split, as moving a corner or an end may, takes longer. On a
+  nearly straight line it can read every page.
+- An overview of a line that was built up by many corrections can read about three times the pages
+  that it would after a fresh import.
+- A long run with no corner that repeats one pattern exactly, such as a raster's staircase, can have
+  a very deep hierarchy with a page for every few points. One of three million points took 516 MB on
+  disk and 330 MB of memory to import, and moving one of its points took up to 22 s and 1 GB.
 
 ## What's proved, and what's tested
 
