@@ -151,6 +151,57 @@ test "so is a damaged page" with scenarios {
   })
 }
 
+// Its view is written in several pieces, and each of its legs has a page.
+fn ridge() -> Text {
+  List
+    .filled_by(1500, i => {
+      "{500_000 + i}.125 {7_000_000 + i * i % 97}.375{if i % 250 == 0 { " corner" } else { "" }}\n"
+    })
+    .join("")
+}
+
+// Both "s" and "copy" have the line "ridge".
+fn with_ridge(scene: fn()) {
+  scenarios.run(main, autostart: false, files: [("ridge.txt", ridge())], () => {
+    for folder in ["s", "copy"] {
+      expect run_command("import {folder} ridge ridge.txt") == CommandResult {}
+    }
+
+    scene()
+  })
+}
+
+fn damage_block(block: Size) {
+  var pages = scenarios.read_file_bytes("s/pages") else panic("the store has pages")
+  pages[block * store.block_size] ^= 1
+  scenarios.write_file("s/pages", pages)
+}
+
+fn block_count() -> Size {
+  (scenarios.read_file_bytes("s/pages") else []).size / store.block_size
+}
+
+test "a view that meets damage partway can't overwrite a sound copy" with scenarios {
+  with_ridge(() => {
+    damage_block(block_count() * 3 / 4)
+    view = run_command("view s ridge")
+    expect view.exit_code == 4 and view.stdout.starts_with("500000.125 7000000.375 corner\n")
+    expect run_command("replace copy ridge - --first 1 --last 1500", input: view.stdout)
+      == failed(1, "row {view.stdout.count("\n")}: the input is incomplete")
+    expect run_command("view copy ridge") == printed(ridge())
+  })
+}
+
+test "a view says that it's incomplete even if it printed nothing else" with scenarios {
+  scenarios.run(main, autostart: false, () => {
+    for name in ["journal", "pages"] { scenarios.write_file("broken/{name}", "junk\n") }
+    expect run_command("view broken creek") == CommandResult {
+      ..failed(4, "the store is damaged: its journal can't be read"),
+      stdout: "incomplete\n",
+    }
+  })
+}
+
 // The first version wrote these, by importing `arch` and seven points of the creek. Its journal is
 // that of `replace s arch - --first 290 --last 310`, with the row 300 9.
 const old_store = embed "old_store/"
