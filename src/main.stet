@@ -118,6 +118,8 @@ fn correct_line(folder: Path, name: Str, file: Path?, options: ReplaceOptions) -
 }
 
 fn print_view(folder: Path, name: Str, options: ViewOptions) -> Text {
+  claim if fails store.Damaged(_) { io.printed() is some(out) and out.ends_with("incomplete\n") }
+
   var store = Store.open(folder, :read_only)
   line = find_line(store, name)
   request = Request { tolerance: options.tolerance.units, window: options.window.map(bounds_of) }

@@ -202,6 +202,58 @@ test "a view says that it's incomplete even if it printed nothing else" with sce
   })
 }
 
+// What a failed view printed is whole rows of the sound one, and then the row that refuses them.
+fn expect_marked(view: CommandResult, sound: CommandResult) {
+  rows = view.stdout.trim_suffix("incomplete\n")
+  expect view.stdout == "{rows}incomplete\n"
+  expect sound.stdout.starts_with(rows) and (rows.is_empty() or rows.ends_with("\n"))
+  for command in ["import copy other -", "replace copy ridge - --first 1 --last 1500"] {
+    expect run_command(command, input: view.stdout).exit_code == 1
+  }
+
+  expect run_command("list copy") == printed("ridge: 1500 points, revision 1\n")
+}
+
+table ViewKind | options: Str {
+  exact        | ""
+  simplified   | "-t 1"
+  numbered     | "--numbers"
+  in_pieces    | "-w 0 7000010 600000 7000090"
+}
+
+test "wherever the damage is, a view is whole or changes no line" (kind: ViewKind, place: u16)
+    with scenarios {
+  with_ridge(() => {
+    sound = run_command("view s ridge {kind.options}")
+    damage_block(place % block_count())
+    view = run_command("view s ridge {kind.options}")
+    if view == sound { return }
+
+    expect view.exit_code == 4
+    expect_marked(view, sound)
+  })
+}
+
+test "so is one that the disk fails" with scenarios {
+  with_ridge(() => {
+    var failed_partway = false
+    for calls in 0..30 {
+      scenarios.main_host().edit_disk(disk => { disk.failing_calls = [calls] })
+      view = run_command("view s ridge")
+      scenarios.main_host().edit_disk(disk => { disk.failing_calls = [] })
+      if view == printed(ridge()) { continue }
+
+      expect view.exit_code == 3
+      if not view.stdout.is_empty() {
+        expect_marked(view, printed(ridge()))
+        failed_partway = true
+      }
+    }
+
+    expect failed_partway
+  })
+}
+
 // The first version wrote these, by importing `arch` and seven points of the creek. Its journal is
 // that of `replace s arch - --first 290 --last 310`, with the row 300 9.
 const old_store = embed "old_store/"
