@@ -11,9 +11,7 @@
 - **Is a line cut at the window's edge?** No, since that would make up points that nobody surveyed.
   A segment that crosses the edge comes back whole.
 - **Should input have to show that it's complete?** It doesn't, so a file that's cut short, even in
-  the middle of a number, is stored as it is. So is the output of a `view` that fails partway, and
-  piped into `replace` that overwrites good points, with no undo. The alternative is to require a
-  closing row or a count of points, which surveyors' files would then need too.
+  the middle of a number, is stored as it is.
 - **Should a blank row between points be refused?** It's skipped. So if a window's view has several
   pieces, importing it joins them by segments that nobody surveyed. Refusing it would also refuse
   files that have blank rows only for layout.
@@ -58,5 +56,8 @@
   may still have saved its whole change, which `list` shows.
 - A change needs disk room for its new pages beside those that they replace. Later changes reuse the
   room that it frees.
+- A view that can't read the disk after it has printed some rows ends with `incomplete` too, and
+  exits with 3. A view that meets damage and can't write that row reports both, and exits with 3. If
+  its reader has gone, it ends quietly with 141, as any view does.
 - A view reports damage only in the parts of pages that it reads, and `check` reads them all.
 - The journal keeps copies of its entry, and damage that leaves one whole isn't reported.

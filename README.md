@@ -33,8 +33,9 @@ branches that it affects.
 - `--stats` reports the pages read and written, and the branches re-ranked. A page that's read only
   in part counts as one.
 - The exit code is 1 for a refused request, 2 for a wrong command line, 3 for a file that can't be
-  read or written, and 4 for a damaged store. Output is only complete if it's 0. `import` and
-  `replace` can't tell that their input was cut short, so save a view and check its exit code before
+  read or written, and 4 for a damaged store. Output is only complete if it's 0.
+- A view that exits with 4 ends with the row `incomplete`, which `import` and `replace` refuse. They
+  can't otherwise tell that their input was cut short, so save a view and check its exit code before
   you give it to them.
 
 A store that the first version wrote still opens. Its first change converts it, and the first

@@ -120,11 +120,26 @@ fn correct_line(folder: Path, name: Str, file: Path?, options: ReplaceOptions) -
 fn print_view(folder: Path, name: Str, options: ViewOptions) -> Text {
   claim if fails store.Damaged(_) { io.printed() is some(out) and out.ends_with("incomplete\n") }
 
+  var printer = Printer(options.numbers)
+  draw_view(folder, name, options, edit printer) catch failure {
+    match failure {
+      // Exit code 4 promises the row. Without it the code is 3, but the damage is still reported.
+      store.Damaged(damage) => print_incomplete() catch unwritten {
+        _ = report_damage(damage)
+        fail unwritten
+      }
+      // Rows that were printed before any other failure would pass for the whole view too.
+      else => if printer.printed > 0 { print_incomplete() }
+    }
+
+    fail failure
+  }
+}
+
+fn draw_view(folder: Path, name: Str, options: ViewOptions, edit printer: Printer) -> Text {
   var store = Store.open(folder, :read_only)
   line = find_line(store, name)
   request = Request { tolerance: options.tolerance.units, window: options.window.map(bounds_of) }
-
-  var printer = Printer(options.numbers)
   io.with_stdout(add => {
     view.each_run(edit store, line, request, (from, to) => printer.draw(from, to, add))
     printer.flush(add)
@@ -132,6 +147,10 @@ fn print_view(folder: Path, name: Str, options: ViewOptions) -> Text {
 
   page_counts(store)
 }
+
+// A pipe doesn't pass on the exit code, so the output itself has to show that the view failed. A
+// Printer only writes whole rows, so this one has a line of its own.
+fn print_incomplete() { io.with_stdout(add => add("{notation.incomplete_row}\n")) }
 
 fn bounds_of(window: Window) -> Bounds {
   (west, south, east, north) = window
@@ -193,6 +212,8 @@ fn report(exit_code: u8, message: Str) -> u8 {
   io.report(exit_code, "boundary: {system.unquoted_line(message)}")
 }
 
+fn report_damage(damage: store.Damaged) -> u8 { report(4, "the store is damaged: {damage.what}") }
+
 fn run_usual(command: Usual) -> Text {
   match command {
     :view(folder, name, options) => print_view(folder, name, options)
@@ -216,7 +237,7 @@ fn main() -> u8 {
       reading.BadRow(bad) => report(1, "row {bad.number}: {bad.mistake.message}")
       store.NoStore(_) => report(1, "there's no store in that folder")
       io.Error(e) => report(3, "{e}")
-      store.Damaged(damage) => report(4, "the store is damaged: {damage.what}")
+      store.Damaged(damage) => report_damage(damage)
     }
   }
 }

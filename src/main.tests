@@ -97,6 +97,28 @@ test "a stretch is replaced, once for each revision" with scenarios {
   })
 }
 
+// Neither import nor replace takes this input, from a pipe or from a file.
+fn expect_refused(input: Str, message: Str) {
+  scenarios.write_file("input.txt", input)
+  for file in ["-", "input.txt"] {
+    for command in ["import s other {file}", "replace s creek {file} --first 6 --last 6"] {
+      expect run_command(command, input: input) == failed(1, message)
+    }
+  }
+
+  expect run_command("list s") == printed("creek: 9 points, revision 1\n")
+  expect run_command("view s creek") == printed(creek)
+}
+
+test "the row incomplete is refused wherever it comes" with scenarios {
+  with_creek(() => {
+    expect_refused("incomplete\n", "row 1: the input is incomplete")
+    expect_refused("50 24\r\n incomplete\r\n55 20\r\n", "row 2: the input is incomplete")
+    expect_refused("50 24\n55 20\nincomplete\n", "row 3: the input is incomplete")
+    expect_refused("50 24\n55 20\n\nincomplete\n# end\n", "row 4: the input is incomplete")
+  })
+}
+
 test "a replacement that doesn't fit is refused, and changes nothing" with scenarios {
   with_creek(() => {
     expect run_command("replace s creek fix.txt --first 9 --last 10")
@@ -129,25 +151,26 @@ test "the hierarchy has the corner on top, and then the farthest points" with sc
   })
 }
 
+fn expect_damage_reported(what: Str) {
+  report = failed(4, "the store is damaged: {what}")
+  expect run_command("view s creek") == CommandResult { ..report, stdout: "incomplete\n" }
+  for command in ["check s", "hierarchy s creek", Concurrent.correct.arguments] {
+    expect run_command(command) == report
+  }
+}
+
 test "a page file that's cut short is reported by every command that reads it" with scenarios {
   with_creek(() => {
     expect run_command("check s") == printed("ok\n")
     scenarios.write_file("s/pages", "")
-    for command in ["check s", "view s creek", "hierarchy s creek", Concurrent.correct.arguments] {
-      expect run_command(command) == failed(4, "the store is damaged: its catalog can't be read")
-    }
+    expect_damage_reported("its catalog can't be read")
   })
 }
 
 test "so is a damaged page" with scenarios {
   with_creek(() => {
-    var pages = scenarios.read_file_bytes("s/pages") else panic("the store has pages")
-    pages[0] ^= 1
-    scenarios.write_file("s/pages", pages)
-    for command in ["check s", "view s creek", "hierarchy s creek", Concurrent.correct.arguments] {
-      expect run_command(command)
-        == failed(4, "the store is damaged: the page at block 0 can't be read")
-    }
+    damage_block(0)
+    expect_damage_reported("the page at block 0 can't be read")
   })
 }
 

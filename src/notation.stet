@@ -8,7 +8,11 @@ pub type Length = Written where 0 <= it <= 1_000_000_000
 pub table Mistake | message: Str {
   not_a_point     | "expected X Y, or X Y corner"
   bad_number      | "a coordinate has to be a number from -1e9 to 1e9, with at most 9 decimal places"
+  incomplete      | "the input is incomplete"
 }
+
+// The last row of a view that failed.
+pub const incomplete_row = "incomplete"
 
 // A number that couldn't be kept exactly is refused, and never rounded.
 fn read_coordinate(text: Str) -> Coordinate? { Coordinate.of((try Written.read(text)).units) }
@@ -16,6 +20,7 @@ fn read_coordinate(text: Str) -> Coordinate? { Coordinate.of((try Written.read(t
 // Returns none for a blank row or a comment.
 pub fn read_point(row: [u8]) -> Point? {
   if row.trim().is_empty() or row.trim().starts_with("#") { return none }
+  if row.trim() == incomplete_row.bytes { fail Mistake.incomplete }
 
   var words = (row.utf8() else fail Mistake.not_a_point).words()
   x = words.next() else fail Mistake.not_a_point

@@ -51,9 +51,9 @@ type PrefixSize = Int where 0 <= it <= 8
 pub type Printer {
   is_numbered: Bool,
   buffer: List<u8> = [],
-  size: Size = 0,         // of the text in the buffer
-  printed: Size = 0,      // the bytes that have left it
-  last_number: Size = 0,  // of the last point, or 0 before the first
+  size: Size = 0,                  // of the text in the buffer
+  pub readonly printed: Size = 0,  // the bytes that have left it
+  last_number: Size = 0,           // of the last point, or 0 before the first
 }
 
 pub fn Printer.new(is_numbered: Bool) -> Printer { Printer { is_numbered } }

@@ -17,3 +17,14 @@ for command in 'view council creek' 'hierarchy council creek' 'list council' 'ch
   [ "$code" = 3 ] || { echo "$command exited with $code"; exit 1; }
   echo 'boundary: "standard output": the disk is full' | diff - message.txt
 done
+
+# A view only exits with 4 if it could print the row that says so. It reports the damage either way.
+mkdir broken
+echo junk > broken/journal
+code=0
+"$PROGRAM" view broken creek > /dev/full 2> message.txt || code=$?
+[ "$code" = 3 ] || { echo "a damaged view exited with $code"; exit 1; }
+diff - message.txt <<END
+boundary: the store is damaged: its journal can't be read
+boundary: "standard output": the disk is full
+END
