@@ -119,6 +119,19 @@ test "the row incomplete is refused wherever it comes" with scenarios {
   })
 }
 
+const cut_short =
+  "the input is incomplete, and may have been cut short: a complete file needs a final line break"
+
+test "input with no final line break is refused, whatever its last row holds" with scenarios {
+  with_creek(() => {
+    expect_refused("500000.5 7000000\n500030 7000010 corner\n500060.25 70", "row 3: {cut_short}")
+    expect_refused("50 24\n55 2", "row 2: {cut_short}")
+    for last in ["55", "55 20 cor", "55 20 corner", "55 20\r", "# end", " ", "\r", "incomplete"] {
+      expect_refused("50 24\r\n52 22\r\n{last}", "row 3: {cut_short}")
+    }
+  })
+}
+
 test "a replacement that doesn't fit is refused, and changes nothing" with scenarios {
   with_creek(() => {
     expect run_command("replace s creek fix.txt --first 9 --last 10")
