@@ -94,6 +94,26 @@ test "a byte-order mark is dropped only at the start, and the last row needs no 
   expect read_quickly(text) == read_plainly(text)
 }
 
+// A survey in mixed layouts, with a comment between its runs of rows.
+fn any_survey(edit rng: random.Rng) -> Text {
+  List.filled_by(3, _ => alike_rows(edit rng, [1, 20, 90][rng.below(3)])).join("# next day\n")
+}
+
+test "wherever a survey is cut, it's refused or gives only points that were surveyed" (seed: u64) {
+  var rng = random.new(seed)
+  text = any_survey(edit rng).into_bytes()
+  :points(surveyed) = read_quickly(text) else panic("the whole survey is read")
+  start = rng.below(text.size)
+  for size in start..=min(start + 30, text.size) {
+    kept = text[..size]
+    is_between_rows = size == 0 or kept.ends_with("\n")
+    match read_quickly(kept) {
+      :points(points) => expect points == surveyed[..points.size] and is_between_rows
+      :refused(bad) => expect not is_between_rows and bad.number == kept.count(c => c == '\n') + 1
+    }
+  }
+}
+
 test "rows are counted across many buffers" {
   text = "507798.123 7400241.456\n".repeat(20_000) + "x\n"
   expect read_quickly(text) == :refused(BadRow { number: 20_001, mistake: :not_a_point })
