@@ -10,8 +10,6 @@
   any one unit. A tolerance is in that unit too.
 - **Is a line cut at the window's edge?** No, since that would make up points that nobody surveyed.
   A segment that crosses the edge comes back whole.
-- **Should input have to show that it's complete?** It doesn't, so a file that's cut short, even in
-  the middle of a number, is stored as it is.
 - **Should a blank row between points be refused?** It's skipped. So if a window's view has several
   pieces, importing it joins them by segments that nobody surveyed. Refusing it would also refuse
   files that have blank rows only for layout.

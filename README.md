@@ -35,8 +35,10 @@ branches that it affects.
 - The exit code is 1 for a refused request, 2 for a wrong command line, 3 for a file that can't be
   read or written, and 4 for a damaged store. Output is only complete if it's 0.
 - A view that exits with 4 ends with the row `incomplete`, which `import` and `replace` refuse. They
-  can't otherwise tell that their input was cut short, so save a view and check its exit code before
-  you give it to them.
+  also refuse input that isn't empty and has no final line break (LF or CRLF), since it may have
+  been cut short.
+- **A cut exactly between rows can't be seen,** and the rows before it are stored. A view that's
+  killed can leave such a cut, so if in doubt, save the view and check its exit code first.
 
 A store that the first version wrote still opens. Its first change converts it, and the first
 version can't read it after that. The pages that no correction rewrites stay in their old, slower

@@ -32,7 +32,7 @@ test "a line comes back exactly, or simplified" with scenarios {
 
 test "a store holds several lines" with scenarios {
   with_creek(() => {
-    expect run_command("import s fence -", input: "# posts\r\n1 2\r\n\r\n3 4") == CommandResult {}
+    expect run_command("import s fence -", input: "# posts\r\n1 2\r\n\r\n3 4\n") == CommandResult {}
     expect run_command("view s fence") == printed("1 2\n3 4\n")
     expect run_command("list s")
       == printed("creek: 9 points, revision 1\nfence: 2 points, revision 1\n")
@@ -42,9 +42,9 @@ test "a store holds several lines" with scenarios {
 test "a mistake is refused, and changes nothing" with scenarios {
   with_creek(() => {
     expect run_command("import s creek fix.txt") == failed(1, "there's already a line named creek")
-    expect run_command("import s a -", input: "1 2")
+    expect run_command("import s a -", input: "1 2\n")
       == failed(1, "a line needs at least two points")
-    expect run_command("import s a -", input: "1 2\n\n3")
+    expect run_command("import s a -", input: "1 2\n\n3\n")
       == failed(1, "row 3: expected X Y, or X Y corner")
     expect run_command("import s a nothing") == failed(3, "\"nothing\": no such file or folder")
     expect run_command("view s a") == failed(1, "there's no line named a")
@@ -138,7 +138,7 @@ test "a replacement that doesn't fit is refused, and changes nothing" with scena
       == failed(1, "the line has only 9 points")
     expect run_command("replace s creek - --first 2 --last 8")
       == failed(1, "a replacement needs at least one point")
-    expect run_command("replace s creek - --first 1 --last 9", input: "1 1")
+    expect run_command("replace s creek - --first 1 --last 9", input: "1 1\n")
       == failed(1, "a line needs at least two points")
     expect run_command("replace s creek fix.txt --first 0 --last 2").exit_code == 2
     expect run_command("replace s creek fix.txt --first 3 --last 2").exit_code == 2

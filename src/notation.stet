@@ -9,6 +9,7 @@ pub table Mistake | message: Str {
   not_a_point     | "expected X Y, or X Y corner"
   bad_number      | "a coordinate has to be a number from -1e9 to 1e9, with at most 9 decimal places"
   incomplete      | "the input is incomplete"
+  cut_short       | "the input is incomplete, and may have been cut short: a complete file needs a final line break"
 }
 
 // The last row of a view that failed.

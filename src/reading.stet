@@ -9,6 +9,8 @@ import ./sheet { Sheet }
 
 pub data BadRow { number: Size, mistake: notation.Mistake }
 
+const byte_order_mark = "\u{feff}"
+
 // Pushes each point onto the sheet. After it has pushed a corner it calls `at_corner`, which may
 // take points off.
 pub fn read_points<E>(
@@ -22,9 +24,14 @@ pub fn read_points<E>(
     input.skip(read_plain_rows(input.buffered(), edit sheet))
     rows += sheet.size() - before
 
-    row = input.read_line() else return
+    start = input.position()
+    row = input.read_until('\n') else return
     rows += 1
-    found = notation.read_point(row) catch mistake { fail BadRow { number: rows, mistake } }
+    has_line_break = input.position() > start + row.size
+    if not has_line_break { fail BadRow { number: rows, mistake: :cut_short } }
+
+    text = if start == 0 { row.strip_prefix(byte_order_mark) else row } else { row }
+    found = notation.read_point(text) catch mistake { fail BadRow { number: rows, mistake } }
     if found is some(point) {
       sheet.push(point)
       if point.is_corner { at_corner(edit sheet) }

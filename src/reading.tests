@@ -14,8 +14,11 @@ fn read_quickly(text: [u8]) -> Outcome {
 fn read_plainly(text: [u8]) -> Outcome {
   io.save("rows", text)
   var points = List<Point>(), number: Size = 0
+  line_breaks = text.count(c => c == '\n')
   io.reader("rows").each_line(row => {
     number += 1
+    if number > line_breaks { fail BadRow { number, mistake: :cut_short } }
+
     found = notation.read_point(row) catch mistake { fail BadRow { number, mistake } }
     if found is some(point) { points.push(point) }
   }) catch BadRow(bad) {
@@ -88,9 +91,10 @@ test "so does an odd row in the middle of plain ones" {
   expect read_quickly(text) == read_plainly(text)
 }
 
-test "a byte-order mark is dropped only at the start, and the last row needs no ending" {
-  text =
+test "a byte-order mark is dropped only at the start, and the last row needs its ending" {
+  rows =
     each("\u{feff}1 2\n3 4", "1 2\n\u{feff}3 4", "\u{feff}\u{feff}1 2", "\u{feff}", "", "1 2\r")
+  text = rows + each("", "\n", "\r\n")
   expect read_quickly(text) == read_plainly(text)
 }
 

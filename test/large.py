@@ -9,8 +9,8 @@ import subprocess
 
 def run(*args, rows=()):
     """Returns the rows that a command prints, and its counts of work."""
-    done = subprocess.run([os.environ["PROGRAM"], "--stats", *map(str, args)], input="\n".join(rows),
-                          capture_output=True, text=True, timeout=60)
+    done = subprocess.run([os.environ["PROGRAM"], "--stats", *map(str, args)],
+                          input="\n".join([*rows, ""]), capture_output=True, text=True, timeout=60)
     assert done.returncode == 0, done.stderr
     counts = re.findall(r"([\w-]+): (\d+)", done.stderr)
     return done.stdout.splitlines(), {name: int(count) for name, count in counts}
