@@ -132,6 +132,25 @@ test "input with no final line break is refused, whatever its last row holds" wi
   })
 }
 
+const in_pieces = "a blank row separates pieces, and a line has to be in one piece"
+
+test "a blank row between points is refused" with scenarios {
+  with_creek(() => {
+    expect_refused("0 0\n10 0\n\n10 10\n0 10\n", "row 3: {in_pieces}")
+    expect_refused("50 24\r\n# east bank\r\n  \r\n# west bank\r\n55 20\r\n", "row 3: {in_pieces}")
+  })
+}
+
+test "blank rows before and after the points are skipped, and so are comments" with scenarios {
+  rows = "\n# creek survey\n\n0 0\r\n10 0.2\r\n# second day\r\n"
+    + "20 0\n30 0 corner\n40 0\n50 25.5\n60 0\n \n# end\n\n"
+  scenarios.run(main, autostart: false, files: [("creek.txt", rows)], () => {
+    expect run_command("import s creek creek.txt") == CommandResult {}
+    expect run_command("list s") == printed("creek: 7 points, revision 1\n")
+    expect run_command("view s creek") == printed(creek.trim_suffix("70 -1\n80 0\n"))
+  })
+}
+
 test "a replacement that doesn't fit is refused, and changes nothing" with scenarios {
   with_creek(() => {
     expect run_command("replace s creek fix.txt --first 9 --last 10")
