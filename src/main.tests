@@ -141,6 +141,19 @@ test "a blank row between points is refused" with scenarios {
   })
 }
 
+test "an imported extract has no segment that wasn't surveyed" with scenarios {
+  window = "{each(0, 12, 45)} {each("-2", "0.1", "10")} {each(45, 80)} {each(10, 30)}"
+  with_creek(() => {
+    extract = run_command("view s creek --window {window}").stdout
+    done = run_command("import s extract -", input: extract)
+    if extract.is_empty() or extract.contains("\n\n") {
+      expect done.exit_code == 1
+    } else {
+      expect run_command("view s extract") == printed(extract) and creek.contains(extract)
+    }
+  })
+}
+
 test "blank rows before and after the points are skipped, and so are comments" with scenarios {
   rows = "\n# creek survey\n\n0 0\r\n10 0.2\r\n# second day\r\n"
     + "20 0\n30 0 corner\n40 0\n50 25.5\n60 0\n \n# end\n\n"

@@ -118,6 +118,31 @@ test "wherever a survey is cut, it's refused or gives only points that were surv
   }
 }
 
+// A run is long enough to be read in bulk.
+table Rows | text: Str      | count: Size | has_points: Bool | is_blank: Bool {
+  point    | "1 2\n"        | 1           | true             | false
+  corner   | "3 4 corner\n" | 1           | true             | false
+  run      | "5.25 -6\r\n"  | 30          | true             | false
+  comment  | " # 7 8\n"     | 1           | false            | false
+  empty    | "\n"           | 1           | false            | true
+  spaces   | " \t\r\n"      | 1           | false            | true
+}
+
+test "the first blank row between points is refused, and no other" (parts: List<Rows>) {
+  rows = parts.flat_map(part => List.filled(part.count, part))
+  outcome = read_quickly(rows.map(row => row.text).join(""))
+  for at, row in rows {
+    if row.is_blank
+        and rows[..at].any(each => each.has_points)
+        and rows[at..].any(each => each.has_points) {
+      expect outcome is :refused(bad) and bad.number == at + 1
+      return
+    }
+  }
+
+  expect outcome is :points(points) and points.size == rows.count(row => row.has_points)
+}
+
 test "rows are counted across many buffers" {
   text = "507798.123 7400241.456\n".repeat(20_000) + "x\n"
   expect read_quickly(text) == :refused(BadRow { number: 20_001, mistake: :not_a_point })
