@@ -10,9 +10,6 @@
   any one unit. A tolerance is in that unit too.
 - **Is a line cut at the window's edge?** No, since that would make up points that nobody surveyed.
   A segment that crosses the edge comes back whole.
-- **Should a blank row between points be refused?** It's skipped. So if a window's view has several
-  pieces, importing it joins them by segments that nobody surveyed. Refusing it would also refuse
-  files that have blank rows only for layout.
 - **Is a third sync for each change worth its time?** The journal's spare copies of an entry aren't
   synced. If a power cut loses those, and the two synced copies are damaged before the next change,
   the store silently goes back one change, and `check` passes. That's an exception to rule 6. A
@@ -30,6 +27,7 @@
 5. A change is saved whole or not at all, whatever fails, and it harms no other line.
 6. A damaged store is reported, and never gives me a wrong boundary.
 7. An overview reads few pages, and a local correction re-ranks only the branches that it affects.
+8. Input that shows it's unfinished, or in several pieces, never changes a line.
 
 ## Other rules
 - Distance is measured to the shortcut as a segment, so a line that doubles back keeps its tip.
@@ -38,7 +36,10 @@
 - A line has at least two points. A closed boundary repeats its first point as its last, and a
   correction treats those as two points.
 - A coordinate comes back with the same value, but not the same spelling: 1.50 prints as 1.5.
-- Blank rows, and rows that begin with #, are skipped in input.
+- White space in input is spaces, tabs, form feeds and carriage returns. It may surround any row,
+  including `incomplete` and a comment.
+- Input with several mistakes is refused for the first that shows, reading from the top. A blank row
+  only shows as one at the next point. A last row with no line break is cut short, and isn't read.
 - A point exactly at the tolerance may be left out, unless the tolerance is zero.
 - A window includes its edges. At zero tolerance it gives just the segments that touch it. Above
   zero it gives a part of the whole line's view, which may include segments that only pass near it.

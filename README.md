@@ -34,9 +34,11 @@ branches that it affects.
   in part counts as one.
 - The exit code is 1 for a refused request, 2 for a wrong command line, 3 for a file that can't be
   read or written, and 4 for a damaged store. Output is only complete if it's 0.
-- A view that exits with 4 ends with the row `incomplete`, which `import` and `replace` refuse. They
-  also refuse input that isn't empty and has no final line break (LF or CRLF), since it may have
-  been cut short.
+- A view that exits with 4 ends with the row `incomplete`.
+- `import` and `replace` refuse input that shows it's unfinished or in several pieces, and name the
+  row. That's the row `incomplete`, a last row with no line break (LF or CRLF), or a blank row with
+  a point anywhere before it and a point anywhere after it. A row of only white space is blank.
+  Other blank rows are skipped, and so are rows that begin with `#`.
 - **A cut exactly between rows can't be seen,** and the rows before it are stored. A view that's
   killed can leave such a cut, so if in doubt, save the view and check its exit code first.
 

@@ -32,7 +32,7 @@ test "a line comes back exactly, or simplified" with scenarios {
 
 test "a store holds several lines" with scenarios {
   with_creek(() => {
-    expect run_command("import s fence -", input: "# posts\r\n1 2\r\n\r\n3 4\n") == CommandResult {}
+    expect run_command("import s fence -", input: "# posts\r\n\r\n1 2\r\n3 4\n") == CommandResult {}
     expect run_command("view s fence") == printed("1 2\n3 4\n")
     expect run_command("list s")
       == printed("creek: 9 points, revision 1\nfence: 2 points, revision 1\n")

@@ -10,6 +10,7 @@ pub table Mistake | message: Str {
   bad_number      | "a coordinate has to be a number from -1e9 to 1e9, with at most 9 decimal places"
   incomplete      | "the input is incomplete"
   cut_short       | "the input is incomplete, and may have been cut short: a complete file needs a final line break"
+  in_pieces       | "a blank row separates pieces, and a line has to be in one piece"
 }
 
 // The last row of a view that failed.
@@ -18,9 +19,11 @@ pub const incomplete_row = "incomplete"
 // A number that couldn't be kept exactly is refused, and never rounded.
 fn read_coordinate(text: Str) -> Coordinate? { Coordinate.of((try Written.read(text)).units) }
 
+pub fn is_blank(row: [u8]) -> Bool { row.trim().is_empty() }
+
 // Returns none for a blank row or a comment.
 pub fn read_point(row: [u8]) -> Point? {
-  if row.trim().is_empty() or row.trim().starts_with("#") { return none }
+  if is_blank(row) or row.trim().starts_with("#") { return none }
   if row.trim() == incomplete_row.bytes { fail Mistake.incomplete }
 
   var words = (row.utf8() else fail Mistake.not_a_point).words()

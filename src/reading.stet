@@ -18,11 +18,12 @@ pub fn read_points<E>(
   edit sheet: Sheet,
   at_corner: fn(edit Sheet) fails E | BadRow | io.Error,
 ) {
-  var rows: Size = 0
+  var rows: Size = 0, piece = Piece {}
   loop {
     before = sheet.size()
     input.skip(read_plain_rows(input.buffered(), edit sheet))
     rows += sheet.size() - before
+    if sheet.size() > before { piece.note_points() }
 
     start = input.position()
     row = input.read_until('\n') else return
@@ -33,10 +34,25 @@ pub fn read_points<E>(
     text = if start == 0 { row.strip_prefix(byte_order_mark) else row } else { row }
     found = notation.read_point(text) catch mistake { fail BadRow { number: rows, mistake } }
     if found is some(point) {
+      piece.note_points()
       sheet.push(point)
       if point.is_corner { at_corner(edit sheet) }
+    } else if notation.is_blank(text) {
+      piece.note_blank(rows)
     }
   }
+}
+
+// The input's points have to be in one piece, which ends at the first blank row after a point.
+type Piece { has_begun: Bool = false, ending_row: Size? = none }
+
+fn Piece.note_points(edit self) {
+  if @ending_row is some(number) { fail BadRow { number, mistake: :in_pieces } }
+  @has_begun = true
+}
+
+fn Piece.note_blank(edit self, number: Size) {
+  if @has_begun and @ending_row is none { @ending_row = number }
 }
 
 pub fn read_list(take input: io.Reader) -> List<Point> {

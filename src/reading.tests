@@ -13,14 +13,18 @@ fn read_quickly(text: [u8]) -> Outcome {
 
 fn read_plainly(text: [u8]) -> Outcome {
   io.save("rows", text)
-  var points = List<Point>(), number: Size = 0
+  var points = List<Point>(), number: Size = 0, blanks_after_a_point = List<Size>()
   line_breaks = text.count(c => c == '\n')
   io.reader("rows").each_line(row => {
     number += 1
     if number > line_breaks { fail BadRow { number, mistake: :cut_short } }
 
     found = notation.read_point(row) catch mistake { fail BadRow { number, mistake } }
-    if found is some(point) { points.push(point) }
+    if row.all(c => c.is_space()) and not points.is_empty() { blanks_after_a_point.push(number) }
+    if found is some(point) {
+      if blanks_after_a_point is [first, ..] { fail BadRow { number: first, mistake: :in_pieces } }
+      points.push(point)
+    }
   }) catch BadRow(bad) {
     return :refused(bad)
   }
