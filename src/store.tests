@@ -88,6 +88,17 @@ test "a change to any byte of the journal never brings back the earlier line, se
   }
 }
 
+// The journal has four copies of an entry, in a sector each.
+fn damage_copy(sector: Size) { Fs.files["s/journal"][sector * 512] ^= 1 }
+
+test "a saved change outlasts a power cut and then damage to its first two copies" {
+  save_peak(5)
+  save_peak(6)
+  Disk.restart(each(0..10))
+  for sector in [0, 1] { damage_copy(sector) }
+  expect read_peak() == 6
+}
+
 test "a store that has lost its journal or its pages isn't taken for a new one" {
   save_peak(5)
   io.remove(each("s/journal", "s/pages"))
