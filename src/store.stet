@@ -365,6 +365,14 @@ pub fn Store.commit(take self) {
   claim before Store.adopt(_, _) { journal.add returned _ }
   claim if succeeds { journal.add returned _ or journal.start returned _ }
 
+  // Unless there's a warning, the earlier entry has been written over, and every write is synced.
+  claim if succeeds and Log.line never called { journal.seal returned _ }
+  claim if succeeds and Log.line never called {
+    after io.File.write_at(written) returned _ {
+      any Disk.sync(handle, _) returned :done { handle == written.handle }
+    }
+  }
+
   (address, saved) = @save_pages()
   @entry = Entry { number: @entry.number + 1, catalog: address }
   file = @journal_file.take() else return @start_journal()

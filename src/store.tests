@@ -1,4 +1,4 @@
-import system { FakeDisk }
+import system { FakeDisk, FakeLog }
 import ./audit
 import ./filing { Layout }
 import ./geometry { Point }
@@ -97,6 +97,42 @@ test "a saved change outlasts a power cut and then damage to its first two copie
   Disk.restart(each(0..10))
   for sector in [0, 1] { damage_copy(sector) }
   expect read_peak() == 6
+}
+
+type Past = no_store | one_change | two_changes | failed_change | first_version
+
+const old_store = embed "old_store/"
+
+fn live_through(past: Past) {
+  match past {
+    :no_store => {}
+    :one_change => save_peak(4)
+    :two_changes => for height in [4, 5] { save_peak(height) }
+    :failed_change => {
+      save_peak(4)
+      Fs.failing_changes = [each(0..9)]
+      save_peak(5) catch _ {}
+    }
+    :first_version => for (name, contents) in old_store { Fs.files["s/{name}"] = copy contents }
+  }
+}
+
+test "a change with no warning outlasts a power cut and damage to any copies, or it's reported"
+    with Log = FakeLog.new() {
+  live_through(each(Past.all))
+  warnings = Log.lines.size
+  Fs.failing_changes = if each(false, true) { [each(0..40)] } else { [] }
+  save_peak(6) catch _ { return }
+  Fs.failing_changes = []
+  if Log.lines.size > warnings { return }
+
+  Disk.restart(each(0..4))
+  for choice in 0..16 {
+    damaged = [0, 1, 2, 3].filter(sector => ((choice >> sector) & 1) == 1)
+    for sector in damaged { damage_copy(sector) }
+    if damaged.size < 4 { expect read_peak() == 6 } else { expect read_peak() fails Damaged { .. } }
+    for sector in damaged { damage_copy(sector) }
+  }
 }
 
 test "a store that has lost its journal or its pages isn't taken for a new one" {
