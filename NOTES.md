@@ -10,10 +10,6 @@
   any one unit. A tolerance is in that unit too.
 - **Is a line cut at the window's edge?** No, since that would make up points that nobody surveyed.
   A segment that crosses the edge comes back whole.
-- **Is a third sync for each change worth its time?** The journal's spare copies of an entry aren't
-  synced. If a power cut loses those, and the two synced copies are damaged before the next change,
-  the store silently goes back one change, and `check` passes. That's an exception to rule 6. A
-  third sync would remove it for every change that was reported as saved.
 - **Will any boundary repeat one pattern exactly, for over 8,192 points with no corner?** A straight
   line traced along a raster's cells does. It's taken that none will: the answers are right, but the
   costs are many times the usual (see Speed in README.md). Keeping small branches in the page above
@@ -28,6 +24,8 @@
 6. A damaged store is reported, and never gives me a wrong boundary.
 7. An overview reads few pages, and a local correction re-ranks only the branches that it affects.
 8. Input that shows it's unfinished, or in several pieces, never changes a line.
+9. A change that was reported as saved is never silently lost. Once it exits with 0 and no warning,
+   a power cut and then damage to any of the journal's copies give that change or exit code 4.
 
 ## Other rules
 - Distance is measured to the shortcut as a segment, so a line that doubles back keeps its tip.
@@ -51,8 +49,9 @@
 - A refused import changes no line. If its mistake is late in a long file, it may leave a new
   folder, which commands still report as having no store.
 - A change counts once its entry in the journal is synced. If the disk fails after that, the command
-  may warn and exit with 0, and the next writer tidies up. A command that's killed or exits with 3
-  may still have saved its whole change, which `list` shows.
+  may warn and exit with 0, and the next change tidies up. Until then the entry may lack its spare
+  copies, so it outlasts a power cut, but maybe not damage as well. A command that's killed or exits
+  with 3 may still have saved its whole change, which `list` shows.
 - A change needs disk room for its new pages beside those that they replace. Later changes reuse the
   room that it frees.
 - A view that can't read the disk after it has printed some rows ends with `incomplete` too, and

@@ -58,7 +58,7 @@ corner about every 5,000. Its 3,247 commands take about 3.3 seconds. For one suc
 | view at 1 metre | 4 ms | 750, mostly in part |
 | exact view of a 500-metre window | 0.4 ms | 3 |
 | exact view of it all | 60 ms | nearly all |
-| small correction | 1 ms, with its two syncs | 3 |
+| small correction | 1 ms, with its three syncs | 3 |
 | check | 80 ms | all |
 
 Each of those takes about 3 MB of memory or less. An import holds the points between two corners at
@@ -113,16 +113,17 @@ Writing its outlines, and the bytes of other pages and of the catalog, are only 
 **Corrections (rule 4).** It's proved that a stretch which a splice calls untouched has just the
 points that it had. That the whole hierarchy equals a fresh import's is only tested.
 
-**Commits (rule 5).** Apart from converting a store of the first version, it's proved that:
+**Commits (rules 5 and 9).** Apart from converting a store of the first version, it's proved that:
 - A write to the page file, or a trim of it, touches only blocks that the committed catalog lists as
   free. The new catalog frees no blocks but those and the ones that the change gave up.
 - The page file is synced before the journal gets the new entry, and no page is written after that.
 - An entry and its seal go to different slots. A commit seals its entry, trims the page file or
   succeeds only after the entry has been synced.
+- A commit that succeeds with no warning has sealed its entry, and has synced every write.
 - Only the functions listed at the top of src/main.stet change a file.
 
 It's only tested that no line still uses a page that was given up, and that these steps add up to
-recovery from a crash. So are the locks, and that conversion.
+recovery from a crash, with or without damage to the journal. So are the locks, and that conversion.
 
 **Damage (rule 6).** Each page or part of one, catalog and journal entry is checked against its
 checksum at run time, as it's read. For pages, it's proved that no bytes are returned without that

@@ -80,11 +80,13 @@ pub fn start(path: Path, entry: Entry) {
   io.save(path, saved)
 }
 
-// This needs no sync. If the seal is lost, the next writer commits the entry again.
+// Until the seal is on the disk, damage to the entry would bring back the earlier one unnoticed.
 pub fn seal(file: io.File, entry: Entry) {
   claim before io.File.write_at(_, at, written) { is_slot(at, written, entry.number + 1) }
+  claim if succeeds { io.File.write_at returned _ }
 
   file.write_at(slot_size - slot_start(entry.number), slot_bytes(entry))
+  sync_data(file)
 }
 
 // Makes a file's bytes and size durable, without waiting for its times.

@@ -50,7 +50,7 @@ test "after a power cut, readers and writers agree on the old line or the new on
 test "a change that follows a failed one survives a power cut, even if a sector is garbled" {
   save_peak(5)
   Disk.garbles_torn_writes = true
-  Fs.failing_changes = [each(0..6)]
+  Fs.failing_changes = [each(0..9)]
   save_peak(6) catch _ {}
   Fs.failing_changes = []
   before = read_peak()
