@@ -1,19 +1,7 @@
 # Notes
 
 ## Open questions
-- **Do legal corners change where a line is split?** The spec splits at the farthest point, and also
-  wants corners in every view and important points on the upper pages. Here a stretch that has
-  corners inside it is split at its farthest *corner*, so corners rank above all other points.
-- **May a correction move or remove a legal corner?** It may. The spec only protects corners from
-  being simplified away.
-- **What are the coordinates?** They're taken to lie on a flat grid, such as a map projection's, in
-  any one unit. A tolerance is in that unit too.
-- **Is a line cut at the window's edge?** No, since that would make up points that nobody surveyed.
-  A segment that crosses the edge comes back whole.
-- **Will any boundary repeat one pattern exactly, for over 8,192 points with no corner?** A straight
-  line traced along a raster's cells does. It's taken that none will: the answers are right, but the
-  costs are many times the usual (see Speed in README.md). Keeping small branches in the page above
-  would save most of the disk room, but in a trial it took more memory to import and view them.
+None.
 
 ## Rules that must always hold
 1. No point that a view leaves out of my window is farther from the returned line than my tolerance.
@@ -28,6 +16,10 @@
    a power cut and then damage to any of the journal's copies give that change or exit code 4.
 
 ## Other rules
+- Corners rank above all other points: a stretch with corners inside it is split at its farthest
+  corner.
+- A correction may move or remove a legal corner.
+- Coordinates may be in any one unit, and a tolerance is in that unit too.
 - Distance is measured to the shortcut as a segment, so a line that doubles back keeps its tip.
 - Equally far points are decided by a fixed hash of their coordinates. Among copies of one point,
   the one nearest the middle of the stretch wins, and then the earlier.

@@ -129,10 +129,11 @@ recovery from a crash, with or without damage to the journal. So are the locks, 
 checksum at run time, as it's read. For pages, it's proved that no bytes are returned without that
 check. Two more checks run on every commit, and stop it with a panic: that no block is freed twice,
 and that the catalog fits its blocks. `check` chooses every split again, and accounts for every
-block.
+block. It's proved that a view which fails because of damage has printed `incomplete` and a line
+break last. That the row has a line of its own, and that the exit code is then 4, are only tested.
 
-**Only tested** are also the page counts (rule 7), reading and printing numbers, and the command
-line. The tests are these:
+**Only tested** are also the page counts (rule 7), refusing unfinished input or several pieces
+(rule 8), reading and printing numbers, and the command line. The tests are these:
 - Hierarchies, views and runs of corrections are compared with a plain version (src/plain.tests) on
   generated lines that are full of ties, repeats and straight runs, and with windows whose edges run
   through points.
@@ -141,7 +142,12 @@ line. The tests are these:
   fast reading and printing are compared with the plain ones in src/notation.stet.
 - Imports and corrections are tried with simulated kills, power cuts and disk failures, and with two
   commands running at once. So is the first change to a store of the first version.
-- test/large.py checks the built program's answers and page counts on two million points.
+- A change that gave no warning is followed by a power cut, and by damage to each choice of the
+  journal's copies.
+- Generated surveys are cut at any byte, and mixed with blank rows and comments. Views that meet
+  damage or a failing disk are given to `import` and `replace`.
+- test/large.py checks the built program's answers and page counts on two million points, and
+  test/refusals.sh its refusals on a million, from a file and from a pipe.
 
 ## The code
 
