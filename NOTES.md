@@ -14,6 +14,11 @@ None.
 8. Input that shows it's unfinished, or in several pieces, never changes a line.
 9. A change that was reported as saved is never silently lost. Once it exits with 0 and no warning,
    a power cut and then damage to any of the journal's copies give that change or exit code 4.
+10. A kept revision always gives exactly the answers that it gave as the latest, whatever is done or
+    fails afterwards. If it's damaged, that's reported.
+11. Taking a diff's `-` points out of A, and putting its `+` points in at their numbers, gives
+    exactly B.
+12. An earlier release of the program never discards or spoils a store's history.
 
 ## Other rules
 - Corners rank above all other points: a stretch with corners inside it is split at its farthest
@@ -34,8 +39,16 @@ None.
 - A window includes its edges. At zero tolerance it gives just the segments that touch it. Above
   zero it gives a part of the whole line's view, which may include segments that only pass near it.
 - A replacement has at least one point. To insert or delete, restate a neighboring point.
-- A line starts at revision 1, and each replacement adds 1, even if it changes no point.
-- An import never overwrites a line. A name is printable text that isn't blank.
+- A line starts at revision 1, and each replacement or restore adds 1, even if it changes no point.
+- A replacement's history row has the numbers that it was given, and every point that it was given
+  is a new one to a diff, even if it restates an old one.
+- A restore doesn't read the points that it brings back, and a diff doesn't read the shared ones. So
+  damage to those is reported by a view or `check`, and a line whose latest points are damaged can
+  be restored to a sound revision.
+- A restore has only the note that it's given, and not that of the revision that it brings back.
+- A restore that names a revision which isn't kept is refused for that, whatever its `--revision`.
+- An import never overwrites a line. A name or a note is printable text that isn't blank, and any
+  other is a wrong command line.
 - A writer waits for other commands on the store, and readers wait for a writer. An import of a long
   file becomes a writer while it's still reading. A pipe is read to its end first.
 - A refused import changes no line. If its mistake is late in a long file, it may leave a new
@@ -44,8 +57,7 @@ None.
   may warn and exit with 0, and the next change tidies up. Until then the entry may lack its spare
   copies, so it outlasts a power cut, but maybe not damage as well. A command that's killed or exits
   with 3 may still have saved its whole change, which `list` shows.
-- A change needs disk room for its new pages beside those that they replace. Later changes reuse the
-  room that it frees.
+- A correction's new pages take disk room for good, since those that they replace are kept.
 - A view that can't read the disk after it has printed some rows ends with `incomplete` too, and
   exits with 3. A view that meets damage and can't write that row reports both, and exits with 3. If
   its reader has gone, it ends quietly with 141, as any view does.
