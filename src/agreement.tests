@@ -1,6 +1,6 @@
 // The proof of a view says nothing unless real stores meet its conditions, so these try them.
 import system { FakeDisk }
-import ./catalog { Line }
+import ./catalog { History, Line }
 import ./correction
 import ./filing { Layout }
 import ./helpers { saved, small_pages, tiny_pages }
@@ -16,7 +16,7 @@ with Fs, Disk, FileInfo, FileControl = FakeDisk.new()
 fn corrected(line: Line, span: Span, points: [Point], layout: Layout) -> Line {
   var store = Store.open("s", :update)
   changed = correction.replace_span(edit store, line, span, points, layout).line
-  store.set_line("line", changed)
+  store.set_line("line", History(changed))
   store.commit()
   changed
 }

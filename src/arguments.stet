@@ -21,6 +21,8 @@ pub type Command =
   | list(store: cli.File)
   // print a line's splits from the top down, as DEPTH NUMBER X Y
   | hierarchy(store: cli.File, line: Name)
+  // list a line's revisions, oldest first
+  | history(store: cli.File, line: Name)
   // verify every page, and that each hierarchy is that of a fresh import
   | check(store: cli.File)
 

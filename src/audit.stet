@@ -13,9 +13,9 @@ import ./store { Damaged, Section, Store, extent }
 pub fn check_store(edit store: Store) {
   catalog = copy store.catalog
   var extents = store.other_extents()
-  for name, line in catalog.lines {
+  for name, history in catalog.lines {
     var audit = Audit { name }
-    audit.check_line(edit store, line)
+    audit.check_line(edit store, history.latest.line)
     extents.append(take audit.extents)
   }
 

@@ -1,4 +1,5 @@
 import system { FakeDisk }
+import ./catalog { History }
 import ./geometry { Point }
 import ./helpers
 import ./page { Branch }
@@ -17,7 +18,7 @@ const hill: List<Point> = [
 fn store_with_hill() -> Store {
   var store = Store.open("s", :create)
   line = helpers.file_new_line(edit store, hill)
-  store.set_line("hill", line)
+  store.set_line("hill", History(line))
   store.commit()
   Store.open("s", :update)
 }
@@ -30,7 +31,7 @@ test "a split that isn't the farthest point is found" {
   var store = store_with_hill()
   whole = plain.stretch(hill, 1, 4)
   root = store.write_page(whole, split_at(2, split_at(3, :empty)))
-  store.set_line("hill", Line { whole, root, revision: 1 })
+  store.set_line("hill", History(Line { whole, root, revision: 1 }))
   store.commit()
 
   var reopened = Store.open("s", :read_only)
@@ -38,7 +39,7 @@ test "a split that isn't the farthest point is found" {
 }
 
 fn expect_damage(take store: Store, line: Line, what: Str) {
-  store.set_line("hill", line)
+  store.set_line("hill", History(line))
   store.commit()
 
   var reopened = Store.open("s", :read_only)
@@ -80,7 +81,7 @@ test "so is a corner below a plain point, or below a nearer corner" {
 
 test "a link with the wrong summary is found" {
   var store = store_with_hill()
-  var line = copy store.catalog.lines["hill"]
+  var line = copy store.catalog.lines["hill"].latest.line
   if edit line.root is some(link) and edit link.kind is :leaf(summary) {
     if each(false, true) {
       summary.outlines.levels[0].floor = 0
@@ -94,12 +95,9 @@ test "a link with the wrong summary is found" {
 
 test "a link with the wrong rectangle is found" {
   var store = store_with_hill()
-  line = store.catalog.lines["hill"]
-  store.set_line("hill", Line {
-    ..line,
-    root: line.root.map(link => Link { ..link, bounds: link.top.bounds() }),
-  })
-
+  line = store.catalog.lines["hill"].latest.line
+  root = line.root.map(link => Link { ..link, bounds: link.top.bounds() })
+  store.set_line("hill", History(Line { ..line, root }))
   expect check_store(edit store) fails Damaged { what: "a link in hill doesn't match its page" }
 }
 

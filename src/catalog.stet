@@ -2,30 +2,45 @@
 import cursor { Cursor }
 import leb128
 import ./page { Link }
-import ./ranking { Stretch, Vertex }
+import ./ranking { Span, Stretch, Vertex }
 import ./space { Extent, Space }
 import ./wire { Malformed, read_size }
 
-// A line of two points has no root page.
+// A line as it stood at one revision. A line of two points has no root page.
 pub data Line { whole: Stretch, root: Link?, revision: Size }
 
 pub fn Line.size(self) -> Size { @whole.last.number }
 
-pub data Catalog { lines: Map<Text, Line> = Map(), space: Space = Space() }
+// How a revision came about.
+pub type Origin =
+  | imported
+  | carried_over          // from a store that kept no history
+  | replaced(Span, Size)  // that stretch of the revision before, with this many points
+
+pub data Revision { line: Line, origin: Origin }
+
+// The revisions of a line that are kept.
+pub data History { latest: Revision }
+
+pub fn History.new(take line: Line, origin: Origin = :imported) -> History {
+  History { latest: Revision { line, origin } }
+}
+
+pub data Catalog { lines: Map<Text, History> = Map(), space: Space = Space() }
 
 // The most bytes that freeing or allocating one extent adds.
 pub const hole_size = 3 * leb128.max_size
 
+// The second version's catalog has no signature and no histories. That version reads these bytes as
+// one line whose name isn't UTF-8, so it refuses the store and can't free the pages of a history.
+const signature: [u8] = [1, 1, 0xff]
+
 pub fn Catalog.encode(self) -> List<u8> {
-  var out = List<u8>()
+  var out = copy signature
   leb128.put(edit out, u64(@lines.size))
-  for name, line in @lines {
+  for name, history in @lines {
     cursor.put_length_prefixed(edit out, name)
-    leb128.put(edit out, u64(line.revision))
-    leb128.put(edit out, u64(line.size()))
-    wire.put_point(edit out, line.whole.first.point)
-    wire.put_point(edit out, line.whole.last.point)
-    if line.root is some(link) { page.put_link(edit out, link) }
+    put_revision(edit out, history.latest)
   }
 
   leb128.put(edit out, u64(@space.end))
@@ -40,17 +55,39 @@ pub fn Catalog.encode(self) -> List<u8> {
   out
 }
 
-// Any bytes after the catalog are padding.
-pub fn decode(saved: [u8]) -> Catalog? {
-  var input = cursor.new(saved)
-  read_catalog(edit input) catch _ { return none }
+fn put_revision(edit out: List<u8>, revision: Revision) {
+  line = revision.line
+  leb128.put(edit out, u64(line.revision))
+  leb128.put(edit out, u64(line.size()))
+  wire.put_point(edit out, line.whole.first.point)
+  wire.put_point(edit out, line.whole.last.point)
+  if line.root is some(link) { page.put_link(edit out, link) }
+
+  match revision.origin {
+    :imported => out.push(0)
+    :carried_over => out.push(1)
+    :replaced(span, count) => {
+      out.push(2)
+      for number in [span.first, span.last, count] { leb128.put(edit out, u64(number)) }
+    }
+  }
 }
 
-fn read_catalog(edit input: Cursor) -> Catalog {
-  var lines = Map<Text, Line>()
+// Any bytes after the catalog are padding.
+pub fn decode(saved: [u8]) -> Catalog? {
+  var input = cursor.new(saved.strip_prefix(signature) else saved)
+  read_catalog(edit input, has_histories: saved.starts_with(signature)) catch _ { return none }
+}
+
+fn read_catalog(edit input: Cursor, has_histories: Bool) -> Catalog {
+  var lines = Map<Text, History>()
   for _ in 0..read_size(edit input) {
     name = input.length_prefixed().utf8() else fail Malformed {}
-    lines[name] = read_line(edit input)
+    lines[name] = if has_histories {
+      History { latest: read_revision(edit input) }
+    } else {
+      History(read_line(edit input), :carried_over)
+    }
   }
 
   end = read_size(edit input)
@@ -63,6 +100,21 @@ fn read_catalog(edit input: Cursor) -> Catalog {
   }
 
   Catalog { lines, space: Space.with_holes(holes, end) else fail Malformed {} }
+}
+
+fn read_revision(edit input: Cursor) -> Revision {
+  line = read_line(edit input)
+  origin: Origin = match input.u8() {
+    0 => :imported
+    1 => :carried_over
+    2 => {
+      (first, last) = (read_size(edit input), read_size(edit input))
+      :replaced(Span { first, last }, read_size(edit input))
+    }
+    else => fail Malformed {}
+  }
+
+  Revision { line, origin }
 }
 
 fn read_line(edit input: Cursor) -> Line {

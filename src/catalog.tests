@@ -3,14 +3,14 @@ import ./geometry { Point }
 type Blocks = Int where 1 <= it <= 1000
 
 test "a catalog reads back, with any padding" (
-  entries: List<(Text, Point, Point, Link?, u32)>,
+  entries: List<(Text, Point, Point, Link?, u32, Origin)>,
   extents: List<(Blocks, Bool)>,
 ) {
   var catalog = Catalog {}
-  for (name, from, to, root, count) in entries {
+  for (name, from, to, root, count, origin) in entries {
     last = Vertex { number: if root is none { 2 } else { 3 + count }, point: to }
     whole = Stretch { first: Vertex { number: 1, point: from }, last }
-    catalog.lines[name] = Line { whole, root, revision: count }
+    catalog.lines[name] = History(Line { whole, root, revision: count }, origin)
   }
 
   taken = extents.map(((blocks, _)) => catalog.space.allocate(blocks))
@@ -23,4 +23,8 @@ test "a catalog reads back, with any padding" (
   saved = catalog.encode()
   expect decode(saved + [0, 0]) == catalog
   expect decode(saved[..saved.size - 1]) is none
+
+  // This is how the second version reads a catalog.
+  var input = cursor.new(saved)
+  expect read_catalog(edit input, has_histories: false) fails Malformed {}
 }

@@ -1,6 +1,7 @@
 import random
 import system { FakeDisk }
 import ./audit
+import ./catalog { History }
 import ./helpers { saved, small_pages, stored_splits, tiny_pages }
 import ./plain { Peg }
 
@@ -24,7 +25,7 @@ fn Survey.correct(edit self, first: Size, last: Size, points: [Point]) -> ignora
     reranked: corrected.tally.reranked,
   }
 
-  store.set_line("line", corrected.line)
+  store.set_line("line", History(corrected.line))
   store.commit()
   @line = corrected.line
   @points = @points[..first - 1] + points + @points[last..]

@@ -1,4 +1,4 @@
-import ./catalog { Line }
+import ./catalog { History, Line }
 import ./filing { Layout }
 import ./geometry { Point }
 import ./intake { Intake }
@@ -38,7 +38,7 @@ pub fn file_new_line(edit store: Store, points: [Point], layout: Layout = Layout
 pub fn saved(points: [Point], layout: Layout) -> Line {
   var store = Store.open("s", :create)
   line = file_new_line(edit store, points, layout)
-  store.set_line("line", line)
+  store.set_line("line", History(line))
   store.commit()
   line
 }

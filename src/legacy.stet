@@ -28,10 +28,11 @@ fn Link.converted(self) -> page.Link {
 }
 
 pub fn Catalog.converted(self) -> current.Catalog {
-  var lines = Map<Text, current.Line>()
+  var lines = Map<Text, current.History>()
   for name, line in @lines {
     root = line.root.map(link => link.converted())
-    lines[name] = current.Line { whole: line.whole, root, revision: line.revision }
+    latest = current.Line { whole: line.whole, root, revision: line.revision }
+    lines[name] = current.History(latest, :carried_over)
   }
 
   current.Catalog { lines, space: @space }

@@ -4,7 +4,7 @@ import io
 import system
 import ./arguments { Command, Options, ReplaceOptions, Usual, ViewOptions, Window }
 import ./audit
-import ./catalog { Line }
+import ./catalog { History, Origin, Revision }
 import ./correction
 import ./geometry { Bounds }
 import ./intake { Intake }
@@ -48,7 +48,7 @@ const too_short = "a line needs at least two points"
 // An import holds no more than this many points of finished legs, if it's free to file them.
 const most_waiting_points = 1 << 15
 
-fn find_line(store: Store, name: Str) -> Line {
+fn find_line(store: Store, name: Str) -> History {
   store.catalog.lines.get(name) else fail Refused { why: "there's no line named {name}" }
 }
 
@@ -78,7 +78,7 @@ fn import_line(folder: Path, name: Str, file: Path?) -> Text {
 
   var store = take opened else open_for_import(folder, name)
   line = intake.finish(edit store)
-  store.set_line(name, line)
+  store.set_line(name, History(line))
   work = page_counts(store)
   store.commit()
   work
@@ -98,7 +98,7 @@ fn correct_line(folder: Path, name: Str, file: Path?, options: ReplaceOptions) -
   }
 
   var store = Store.open(folder, :update)
-  line = find_line(store, name)
+  line = find_line(store, name).latest.line
   span = Span { first: options.first, last: options.last }
   if options.revision is some(expected) and expected != line.revision {
     fail Refused { why: "the line is at revision {line.revision}, not {expected}" }
@@ -111,7 +111,8 @@ fn correct_line(folder: Path, name: Str, file: Path?, options: ReplaceOptions) -
   if correction.size_after(line, span, points) < 2 { fail Refused { why: too_short } }
 
   corrected = correction.replace_span(edit store, line, span, points)
-  store.set_line(name, corrected.line)
+  latest = Revision { line: corrected.line, origin: :replaced(span, points.size) }
+  store.set_line(name, History { latest })
   (pages, tally) = (page_counts(store), corrected.tally)
   store.commit()
   "{pages}, branches rechecked: {tally.rechecked}, re-ranked: {tally.reranked}"
@@ -138,7 +139,7 @@ fn print_view(folder: Path, name: Str, options: ViewOptions) -> Text {
 
 fn draw_view(folder: Path, name: Str, options: ViewOptions, edit printer: Printer) -> Text {
   var store = Store.open(folder, :read_only)
-  line = find_line(store, name)
+  line = find_line(store, name).latest.line
   request = Request { tolerance: options.tolerance.units, window: options.window.map(bounds_of) }
   io.with_stdout(add => {
     view.each_run(edit store, line, request, (from, to) => printer.draw(from, to, add))
@@ -160,7 +161,8 @@ fn bounds_of(window: Window) -> Bounds {
 fn print_lines(folder: Path) -> Text {
   store = Store.open(folder, :read_only)
   io.with_stdout(
-    add => for name, line in store.catalog.lines {
+    add => for name, history in store.catalog.lines {
+      line = history.latest.line
       add("{name}: {line.size()} points, revision {line.revision}\n")
     }
   )
@@ -170,7 +172,7 @@ fn print_lines(folder: Path) -> Text {
 
 fn print_hierarchy(folder: Path, name: Str) -> Text {
   var store = Store.open(folder, :read_only)
-  var pending: List<(Size, Section)> = [(1, Section.of(find_line(store, name)))]
+  var pending: List<(Size, Section)> = [(1, Section.of(find_line(store, name).latest.line))]
   io.with_stdout(
     add => while pending.pop() is some((depth, section)) {
       if section.branch is :empty { continue }
@@ -184,6 +186,24 @@ fn print_hierarchy(folder: Path, name: Str) -> Text {
   )
 
   page_counts(store)
+}
+
+fn print_history(folder: Path, name: Str) -> Text {
+  store = Store.open(folder, :read_only)
+  Revision { line, origin } = find_line(store, name).latest
+  io.with_stdout(
+    add => add("revision {line.revision}: {line.size()} points, {origin_text(origin)}\n")
+  )
+
+  page_counts(store)
+}
+
+fn origin_text(origin: Origin) -> Text {
+  match origin {
+    :imported => "imported"
+    :carried_over => "carried over"
+    :replaced(span, count) => "replaced {span.first} to {span.last} with {count}"
+  }
 }
 
 fn check_folder(folder: Path) -> Text {
@@ -204,6 +224,7 @@ fn run(command: Command) -> Text {
     :replace(folder, name, file, options) => correct_line(folder.path(), name, file.path(), options)
     :list(folder) => print_lines(folder.path())
     :hierarchy(folder, name) => print_hierarchy(folder.path(), name)
+    :history(folder, name) => print_history(folder.path(), name)
     :check(folder) => check_folder(folder.path())
   }
 }

@@ -373,6 +373,40 @@ test "whatever fails, the first change to such a store is whole or absent" with 
   })
 }
 
+// The second version wrote these, by importing `fence` and seven points of the creek, and then
+// correcting the creek twice.
+const second_store = embed "second_store/"
+const second_creek = "0 0\n10 1\n20 0\n30 0 corner\n40 0\n50 24\n55 20\n60 0\n"
+
+fn with_second_store(scene: fn()) {
+  scenarios.run(main, autostart: false, files: [("fix.txt", fix)], () => {
+    for (name, contents) in second_store { scenarios.write_file("s/{name}", contents) }
+    scene()
+  })
+}
+
+test "an earlier version's line is carried over at the revision that it had reached"
+    with scenarios {
+  with_second_store(() => {
+    for is_converted in [false, true] {
+      if is_converted {
+        expect run_command("import s new fix.txt") == CommandResult {}
+      }
+
+      expect run_command("history s creek") == printed("revision 3: 8 points, carried over\n")
+      expect run_command("history s fence") == printed("revision 1: 2 points, carried over\n")
+      expect run_command("view s creek") == printed(second_creek)
+      expect run_command("check s") == printed("ok\n")
+    }
+
+    expect run_command("history s new") == printed("revision 1: 2 points, imported\n")
+  })
+
+  with_old_store(has_journal: true, () => {
+    expect run_command("history s arch") == printed("revision 2: 680 points, carried over\n")
+  })
+}
+
 // Long enough that an import from a file locks the store before it has read every row.
 fn long_line() -> Text {
   (List.filled_by(300, i => "{i} {i * i}\n").join("") + "0 0 corner\n").repeat(112)

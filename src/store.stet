@@ -4,7 +4,7 @@
 import crc
 import io
 import ./agreement { is_branch_of, trees_agree }
-import ./catalog { Catalog, Line, hole_size }
+import ./catalog { Catalog, History, Line, hole_size }
 import ./geometry { Point }
 import ./journal { Entry }
 import ./leaf { Leaf, Summary }
@@ -331,7 +331,7 @@ pub fn extent(address: Address) -> Extent {
 
 pub fn Store.free_page(edit self, address: Address) { @freed.push(extent(address)) }
 
-pub fn Store.set_line(edit self, name: Str, line: Line) { @catalog.lines[name] = line }
+pub fn Store.set_line(edit self, name: Str, history: History) { @catalog.lines[name] = history }
 
 // The blocks that no line's pages have.
 pub fn Store.other_extents(self) -> List<Extent> {

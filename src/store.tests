@@ -14,17 +14,19 @@ fn vertex(number: Size, y: Int) -> Vertex { Vertex { number, point: Point { x: n
 // Saves a line of three points, over the page of any that was there.
 fn save_peak(height: Int) {
   var store = Store.open("s", :create)
-  if store.catalog.lines.get("peak")?.root is some(link) { store.free_page(link.address) }
+  if store.catalog.lines.get("peak")?.latest.line.root is some(link) {
+    store.free_page(link.address)
+  }
 
   whole = Stretch { first: vertex(1, 0), last: vertex(3, 0) }
   root = store.write_page(whole, :split(Split { vertex: vertex(2, height) }, :empty, :empty))
-  store.set_line("peak", Line { whole, root, revision: 1 })
+  store.set_line("peak", History(Line { whole, root, revision: 1 }))
   store.commit()
 }
 
 fn read_peak(access: Access = :read_only) -> Int? {
   var store = Store.open("s", access)
-  line = try store.catalog.lines.get("peak")
+  line = (try store.catalog.lines.get("peak")).latest.line
   store.read_page(line.whole, try line.root).top()?.y
 }
 
@@ -65,7 +67,7 @@ test "a change that follows a failed one survives a power cut, even if a sector 
 test "a change to any byte of the catalog or a page is noticed" {
   save_peak(5)
   store = Store.open("s", :read_only)
-  for found in [store.entry.catalog, store.catalog.lines["peak"].root?.address] {
+  for found in [store.entry.catalog, store.catalog.lines["peak"].latest.line.root?.address] {
     address = found else panic("it has a catalog and a page")
     for at in address.block * block_size..address.block * block_size + address.size {
       Fs.files["s/pages"][at] ^= 1
