@@ -1,9 +1,10 @@
 // The proof of a view says nothing unless real stores meet its conditions, so these try them.
 import system { FakeDisk }
-import ./catalog { History, Line }
+import ./catalog { Line, Revision }
 import ./correction
 import ./filing { Layout }
 import ./helpers { saved, small_pages, tiny_pages }
+import ./history
 import ./page { Link }
 import ./plain
 import ./ranking { Span }
@@ -16,7 +17,7 @@ with Fs, Disk, FileInfo, FileControl = FakeDisk.new()
 fn corrected(line: Line, span: Span, points: [Point], layout: Layout) -> Line {
   var store = Store.open("s", :update)
   changed = correction.replace_span(edit store, line, span, points, layout).line
-  store.set_line("line", History(changed))
+  history.add(edit store, "line", Revision { line: changed, origin: :replaced(span, points.size) })
   store.commit()
   changed
 }

@@ -23,7 +23,7 @@ pub type Command =
   | hierarchy(store: cli.File, line: Name)
   // list a line's revisions, oldest first
   | history(store: cli.File, line: Name)
-  // verify every page, and that each hierarchy is that of a fresh import
+  // verify every revision, and that each latest hierarchy is that of a fresh import
   | check(store: cli.File)
 
 pub data ViewOptions {

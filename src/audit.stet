@@ -1,6 +1,9 @@
-// Checks a whole store: every page, every split and the use of every block.
-import ./catalog { Line }
+// Checks a whole store: every page of every revision, every split of the latest ones, and the use
+// of every block.
+import ./catalog { History, Line, Origin }
 import ./filing { Layout }
+import ./geometry { Shortcut }
+import ./history { Revisions }
 import ./leaf
 import ./page { Link }
 import ./ranking { Stretch, Vertex }
@@ -16,6 +19,7 @@ pub fn check_store(edit store: Store) {
   for name, history in catalog.lines {
     var audit = Audit { name }
     audit.check_line(edit store, history.latest.line)
+    audit.check_history(edit store, history)
     extents.append(take audit.extents)
   }
 
@@ -26,7 +30,71 @@ pub fn check_store(edit store: Store) {
 
 // Compares a line's stored hierarchy with the splits that an import would choose, and notes where
 // its pages are. It holds the corners, and the points of one leg between them at a time.
-type Audit { name: Str, extents: List<Extent> = [] }
+type Audit { name: Str, extents: List<Extent> = [], checked: Map<Size, Use> = Map() }
+
+// A page counts its points from its stretch's first, so revisions can only share it if they agree
+// on all of this.
+data Use { link: Link, ends: Shortcut, inner_count: Int }
+
+fn Use.new(stretch: Stretch, take link: Link) -> Use {
+  Use { link, ends: stretch.shortcut(), inner_count: stretch.inner_count() }
+}
+
+fn Audit.note_page(edit self, stretch: Stretch, link: Link) {
+  @extents.push(extent(link.address))
+  @checked[link.address.block] = Use(stretch, link)
+}
+
+fn Audit.check_history(edit self, edit store: Store, history: History) {
+  @extents.append(history.pages.map(address => extent(address)))
+  var revisions = Revisions(history)
+  for number in history.first..=history.last() {
+    revision = revisions.get(edit store, number)
+    if not follows(edit store, edit revisions, revision.line, revision.origin) {
+      fail Damaged { what: "revision {number} of {@name} doesn't follow from its history" }
+    }
+
+    @check_unshared_pages(edit store, revision.line)
+  }
+}
+
+// Whether a revision could have come about as its origin says.
+fn follows(edit store: Store, edit revisions: Revisions, line: Line, origin: Origin) -> Bool {
+  is_first = line.revision == revisions.history.first
+  match origin {
+    :imported | :carried_over => is_first
+    :replaced(span, count) => {
+      if is_first { return false }
+
+      had = revisions.get(edit store, line.revision - 1).line.size()
+      1 <= span.first <= span.last <= had
+        and line.size() == had - (span.last - span.first + 1) + count
+    }
+  }
+}
+
+// Stops at each page that has been checked, since so have all of those below it.
+fn Audit.check_unshared_pages(edit self, edit store: Store, line: Line) {
+  var pending: List<Section> = [Section.of(line)]
+  while pending.pop() is some(section) {
+    if section.branch is :empty { continue }
+    if section.branch is :stored(link) {
+      if @checked.get(link.address.block) is some(known) {
+        if known != Use(section.stretch, link) { fail @wrong_link() }
+        continue
+      }
+
+      if link.kind is :leaf(_) {
+        _ = @check_leaf(edit store, section.stretch, link)
+        continue
+      }
+    }
+
+    halves = store.divide(@opened(edit store, section))
+    pending.push(halves.after)
+    pending.push(halves.before)
+  }
+}
 
 fn Audit.check_line(edit self, edit store: Store, line: Line) {
   var corners = List<Vertex>(), pending: List<Section> = [Section.of(line)]
@@ -85,7 +153,7 @@ fn Audit.opened(edit self, edit store: Store, take section: Section) -> Section 
   branch = store.read_page(section.stretch, link)
   if page.link_to(branch, link.address, link.kind) != link { fail @wrong_link() }
 
-  @extents.push(extent(link.address))
+  @note_page(section.stretch, link)
   Section { stretch: section.stretch, branch }
 }
 
@@ -129,7 +197,7 @@ fn Audit.check_leaf(edit self, edit store: Store, stretch: Stretch, link: Link) 
     fail @wrong_link()
   }
 
-  @extents.push(extent(link.address))
+  @note_page(stretch, link)
   sheet
 }
 

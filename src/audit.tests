@@ -1,10 +1,11 @@
 import system { FakeDisk }
-import ./catalog { History }
+import ./catalog { Revision }
 import ./geometry { Point }
 import ./helpers
+import ./history
 import ./page { Branch }
 import ./plain
-import ./ranking { Split }
+import ./ranking { Span, Split }
 
 with Fs, Disk, FileInfo, FileControl = FakeDisk.new()
 
@@ -40,6 +41,10 @@ test "a split that isn't the farthest point is found" {
 
 fn expect_damage(take store: Store, line: Line, what: Str) {
   store.set_line("hill", History(line))
+  expect_found(store, what)
+}
+
+fn expect_found(take store: Store, what: Str) {
   store.commit()
 
   var reopened = Store.open("s", :read_only)
@@ -105,4 +110,42 @@ test "a page that two lines share is found" {
   var store = store_with_hill()
   store.set_line("twin", store.catalog.lines["hill"])
   expect check_store(edit store) fails Damaged { what: "a block is lost, or used twice" }
+}
+
+const whole_hill: Span = Span { first: 1, last: 4 }
+
+// Gives the hill a second revision that has these points.
+fn correct_hill(edit store: Store, points: [Point], origin: Origin) {
+  line = Line { ..helpers.file_new_line(edit store, points), revision: 2 }
+  history.add(edit store, "hill", Revision { line, origin })
+}
+
+test "damage that only an earlier revision has is found" {
+  var store = store_with_hill()
+  correct_hill(edit store, hill[1..], :replaced(whole_hill, 3))
+  Fs.files["s/pages"][0] ^= 1
+  expect_found(store, "the page at block 0 can't be read")
+}
+
+test "so is a page that an earlier revision shares, if it has other ends there" {
+  var store = store_with_hill()
+  line = store.catalog.lines["hill"].latest.line
+  var moved = copy line
+  moved.whole.first.point.y += 1
+  store.set_line("hill", History(moved))
+  latest = Revision { line: Line { ..line, revision: 2 }, origin: :replaced(whole_hill, 4) }
+  history.add(edit store, "hill", latest)
+  expect_found(store, "a link in hill doesn't match its page")
+}
+
+test "so is a revision that couldn't have come about as its history says" {
+  var store = store_with_hill()
+  origin = each(
+    Origin.imported,
+    Origin.replaced(whole_hill, 4),
+    Origin.replaced(Span { first: 4, last: 5 }, 1),
+  )
+
+  correct_hill(edit store, hill[1..], origin)
+  expect_found(store, "revision 2 of hill doesn't follow from its history")
 }

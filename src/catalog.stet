@@ -1,7 +1,7 @@
 // The page that lists a store's lines and its free space.
 import cursor { Cursor }
 import leb128
-import ./page { Link }
+import ./page { Address, Link }
 import ./ranking { Span, Stretch, Vertex }
 import ./space { Extent, Space }
 import ./wire { Malformed, read_size }
@@ -19,12 +19,22 @@ pub type Origin =
 
 pub data Revision { line: Line, origin: Origin }
 
-// The revisions of a line that are kept.
-pub data History { latest: Revision }
+// The revisions of a line that are kept, from number `first` on. The earlier ones are in `pages`,
+// in order, and only the last of those may have room for more.
+pub data History { latest: Revision, first: Size, pages: List<Address> = [] }
+
+// This makes a page of about 14 KB.
+pub const revisions_per_page = 128
 
 pub fn History.new(take line: Line, origin: Origin = :imported) -> History {
-  History { latest: Revision { line, origin } }
+  History { first: line.revision, latest: Revision { line, origin } }
 }
+
+pub fn History.last(self) -> Size { @latest.line.revision }
+
+pub fn History.keeps(self, number: Int) -> Bool { @first <= number <= @last() }
+
+pub fn History.earlier_count(self) -> Int { @last() - @first }
 
 pub data Catalog { lines: Map<Text, History> = Map(), space: Space = Space() }
 
@@ -41,6 +51,8 @@ pub fn Catalog.encode(self) -> List<u8> {
   for name, history in @lines {
     cursor.put_length_prefixed(edit out, name)
     put_revision(edit out, history.latest)
+    leb128.put(edit out, u64(history.first))
+    for address in history.pages { page.put_address(edit out, address) }
   }
 
   leb128.put(edit out, u64(@space.end))
@@ -55,7 +67,8 @@ pub fn Catalog.encode(self) -> List<u8> {
   out
 }
 
-fn put_revision(edit out: List<u8>, revision: Revision) {
+// A page of a history is just these, one after another.
+pub fn put_revision(edit out: List<u8>, revision: Revision) {
   line = revision.line
   leb128.put(edit out, u64(line.revision))
   leb128.put(edit out, u64(line.size()))
@@ -84,7 +97,7 @@ fn read_catalog(edit input: Cursor, has_histories: Bool) -> Catalog {
   for _ in 0..read_size(edit input) {
     name = input.length_prefixed().utf8() else fail Malformed {}
     lines[name] = if has_histories {
-      History { latest: read_revision(edit input) }
+      read_history(edit input)
     } else {
       History(read_line(edit input), :carried_over)
     }
@@ -100,6 +113,26 @@ fn read_catalog(edit input: Cursor, has_histories: Bool) -> Catalog {
   }
 
   Catalog { lines, space: Space.with_holes(holes, end) else fail Malformed {} }
+}
+
+fn read_history(edit input: Cursor) -> History {
+  var history = History { latest: read_revision(edit input), first: read_size(edit input) }
+  if history.earlier_count() < 0 { fail Malformed {} }
+
+  for _ in 0..history.earlier_count().ceil_div(revisions_per_page) {
+    history.pages.push(page.read_address(edit input))
+  }
+
+  history
+}
+
+pub fn decode_revisions(saved: [u8]) -> List<Revision>? {
+  var input = cursor.new(saved), revisions = List<Revision>()
+  while not input.is_at_end() {
+    revisions.push(read_revision(edit input) catch _ { return none })
+  }
+
+  revisions
 }
 
 fn read_revision(edit input: Cursor) -> Revision {

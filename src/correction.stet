@@ -1,13 +1,13 @@
 // Replaces a stretch of a stored line. Usually the change is confined to one leaf, which is mended
 // by itself. Otherwise the lowest page that confines it is filed again from the top, as in an
 // import, but each split comes from the old hierarchy wherever that still holds, and whole pages
-// are kept.
+// are kept. No old page is freed, since the earlier revision still has it.
 import ./catalog { Line }
 import ./descent { Stop }
 import ./filing { Layout, Ranker }
 import ./geometry { Point }
 import ./mending { Former, Tally }
-import ./page { Address, Link }
+import ./page { Link }
 import ./previous { Previous }
 import ./ranking { Span, Split, Stretch, Vertex }
 import ./search { Index, Parts, Search }
@@ -66,10 +66,9 @@ pub fn replace_span(
 
   var below = lowest.stretch.span()
   while stops.pop() is some(above) {
-    Stop { stretch, link: replaced, branch: page } = take above
+    Stop { stretch, branch: page, .. } = take above
     var branch = take page
     descent.relink(edit branch, below, link, growth)
-    store.free_page(replaced.address)
     link = store.write_page(whole_after(stretch, span, points), branch)
     below = stretch.span()
   }
@@ -94,7 +93,6 @@ fn mend_leaf(
   sheet.ys.replace_range(from, from + change.removed, added.map(point => point.y))
   choices = sheet.choices.take()
   mending.rank(edit sheet, change, [Former { first: sheet.first, choices }], edit tally)
-  store.free_page(stop.link.address)
   store.write_leaf(sheet)
 }
 
@@ -114,7 +112,6 @@ fn refile(
     survivors.index_whole(edit store, whole, points[change.start - span.first..][..change.added])
   var ranker = Reranker { survivors, index, tally }
   link = filing.file(edit store, edit ranker, whole_after(whole, span, points), layout)
-  ranker.free_displaced_pages(edit store, whole)
   tally = ranker.tally
   link
 }
@@ -228,8 +225,7 @@ fn Survivors.add_vertex(self, edit parts: Parts, vertex: Vertex) {
 
 type Reranker {
   survivors: Survivors,
-  index: Index,             // of the corrected stretch
-  kept: Set<Span> = Set(),  // the old stretches whose pages are linked to again
+  index: Index,  // of the corrected stretch
   tally: Tally,
 }
 
@@ -260,9 +256,7 @@ Reranker is Ranker {
     span = (try @survivors.splice.old_stretch(stretch)).span()
     if @survivors.splice.touches(span) { return none }
 
-    link = try @survivors.previous.links.get(span)
-    @kept.add(span)
-    link
+    @survivors.previous.links.get(span)
   }
 
   fn sheet(edit self, edit store: Store, stretch: Stretch) -> Sheet? {
@@ -283,16 +277,4 @@ Reranker is Ranker {
 
 fn Reranker.run_search(edit self, edit store: Store, take search: Search) -> Split {
   search.finish_reading(edit @index, unread => @survivors.index_page(edit store, unread))
-}
-
-// Frees the old pages that aren't linked to again.
-fn Reranker.free_displaced_pages(edit self, edit store: Store, whole: Stretch) {
-  var displaced = List<Address>()
-  _ = @survivors.previous.pieces(edit store, whole, (span, page) => {
-    if @kept.has(span) { return false }
-    if page is some(link) { displaced.push(link.address) }
-    true
-  })
-
-  for address in displaced { store.free_page(address) }
 }

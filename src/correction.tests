@@ -1,14 +1,15 @@
 import random
 import system { FakeDisk }
 import ./audit
-import ./catalog { History }
+import ./catalog { Revision }
 import ./helpers { saved, small_pages, stored_splits, tiny_pages }
+import ./history { Revisions }
 import ./plain { Peg }
 
 with Fs, Disk, FileInfo, FileControl = FakeDisk.new()
 
-// A stored line, beside the points that it should have.
-type Survey { line: Line, points: List<Point>, layout: Layout }
+// A stored line, beside the points that it should have, and those of its earlier revisions.
+type Survey { line: Line, points: List<Point>, earlier: List<List<Point>> = [], layout: Layout }
 
 data Work { read: Size, written: Size, reranked: Size }
 
@@ -18,16 +19,19 @@ fn Survey.new(take points: List<Point>, layout: Layout = tiny_pages) -> Survey {
 
 fn Survey.correct(edit self, first: Size, last: Size, points: [Point]) -> ignorable Work {
   var store = Store.open("s", :update)
-  corrected = replace_span(edit store, @line, Span { first, last }, points, @layout)
+  span = Span { first, last }
+  corrected = replace_span(edit store, @line, span, points, @layout)
   work = Work {
     read: store.pages_read,
     written: store.pages_written,
     reranked: corrected.tally.reranked,
   }
 
-  store.set_line("line", History(corrected.line))
+  latest = Revision { line: corrected.line, origin: :replaced(span, points.size) }
+  history.add(edit store, "line", latest)
   store.commit()
   @line = corrected.line
+  @earlier.push(@points)
   @points = @points[..first - 1] + points + @points[last..]
   work
 }
@@ -37,6 +41,16 @@ fn Survey.expect_as_if_imported(self) {
   expect @line.whole == plain.stretch(@points, 1, @points.size)
   expect stored_splits(edit store, @line).map(split => split.vertex) == plain.hierarchy(@points)
   audit.check_store(edit store)
+}
+
+fn Survey.expect_earlier_kept(self) {
+  var store = Store.open("s", :read_only)
+  var revisions = Revisions(store.catalog.lines["line"])
+  for at, points in @earlier {
+    line = revisions.get(edit store, at + 1).line
+    expect line.whole == plain.stretch(points, 1, points.size)
+    expect stored_splits(edit store, line).map(split => split.vertex) == plain.hierarchy(points)
+  }
 }
 
 data Edit { start: u8, length: u8, pegs: [Peg; 4], count: u8 }
@@ -67,6 +81,8 @@ test "after each correction, the hierarchy is that of a fresh import" (
 
     survey.expect_as_if_imported()
   }
+
+  survey.expect_earlier_kept()
 }
 
 test "nudges, spikes and new corners on a longer line match a fresh import" (
@@ -87,6 +103,8 @@ test "nudges, spikes and new corners on a longer line match a fresh import" (
     survey.correct(first, min(first + rng.below(9), survey.points.size), points)
     survey.expect_as_if_imported()
   }
+
+  survey.expect_earlier_kept()
 }
 
 test "a line can grow or shrink at either end, down to two points" {
@@ -101,10 +119,7 @@ test "a line can grow or shrink at either end, down to two points" {
   survey.correct(1, 20, [points[19]])
   expect survey.points == points[19..21]
   survey.expect_as_if_imported()
-
-  // Only the catalog is left.
-  store = Store.open("s", :read_only)
-  expect store.catalog.space.holes.sum(hole => hole.end - hole.start) == store.catalog.space.end - 1
+  survey.expect_earlier_kept()
 }
 
 test "a small correction to a long line does little work, even on a straight run" {

@@ -7,6 +7,7 @@ import ./audit
 import ./catalog { History, Origin, Revision }
 import ./correction
 import ./geometry { Bounds }
+import ./history { Revisions }
 import ./intake { Intake }
 import ./journal
 import ./legacy
@@ -112,7 +113,7 @@ fn correct_line(folder: Path, name: Str, file: Path?, options: ReplaceOptions) -
 
   corrected = correction.replace_span(edit store, line, span, points)
   latest = Revision { line: corrected.line, origin: :replaced(span, points.size) }
-  store.set_line(name, History { latest })
+  history.add(edit store, name, latest)
   (pages, tally) = (page_counts(store), corrected.tally)
   store.commit()
   "{pages}, branches rechecked: {tally.rechecked}, re-ranked: {tally.reranked}"
@@ -161,8 +162,8 @@ fn bounds_of(window: Window) -> Bounds {
 fn print_lines(folder: Path) -> Text {
   store = Store.open(folder, :read_only)
   io.with_stdout(
-    add => for name, history in store.catalog.lines {
-      line = history.latest.line
+    add => for name, kept in store.catalog.lines {
+      line = kept.latest.line
       add("{name}: {line.size()} points, revision {line.revision}\n")
     }
   )
@@ -189,10 +190,14 @@ fn print_hierarchy(folder: Path, name: Str) -> Text {
 }
 
 fn print_history(folder: Path, name: Str) -> Text {
-  store = Store.open(folder, :read_only)
-  Revision { line, origin } = find_line(store, name).latest
+  var store = Store.open(folder, :read_only)
+  var revisions = Revisions(find_line(store, name))
+  (first, last) = (revisions.history.first, revisions.history.last())
   io.with_stdout(
-    add => add("revision {line.revision}: {line.size()} points, {origin_text(origin)}\n")
+    add => for number in first..=last {
+      Revision { line, origin } = revisions.get(edit store, number)
+      add("revision {number}: {line.size()} points, {origin_text(origin)}\n")
+    }
   )
 
   page_counts(store)

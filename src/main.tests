@@ -94,6 +94,8 @@ test "a stretch is replaced, once for each revision" with scenarios {
     expect run_command(command) == failed(1, "the line is at revision 2, not 1")
     expect run_command("view s creek") == printed(creek.replace("50 25.5\n60 0\n70 -1\n", fix))
     expect run_command("list s") == printed("creek: 8 points, revision 2\n")
+    expect run_command("history s creek")
+      == printed("revision 1: 9 points, imported\nrevision 2: 8 points, replaced 6 to 8 with 2\n")
   })
 }
 
@@ -183,7 +185,7 @@ test "whatever fails, a correction across several pages is whole or absent" with
   with_creek(() => {
     expect run_command("import s arch -", input: rows) == CommandResult {}
     check_all_or_nothing("replace s arch fix.txt --first 290 --last 310 --revision 1", reads: [
-      "view s arch", "view s creek", "list s", "check s",
+      "view s arch", "view s creek", "list s", "history s arch", "check s",
     ])
   })
 }

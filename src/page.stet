@@ -68,10 +68,20 @@ pub fn link_to_leaf(page: Encoded, address: Address) -> Link {
   Link { address, top: page.top, bounds: page.bounds, kind: :leaf(Box.of(page.summary)) }
 }
 
+pub fn put_address(edit out: List<u8>, address: Address) {
+  leb128.put(edit out, u64(address.block))
+  out.put_le32(address.size)
+  out.put_le32(address.checksum)
+}
+
+pub fn read_address(edit input: Cursor) -> Address {
+  (block, size, checksum) = (wire.read_size(edit input), input.le32(), input.le32())
+  if size == 0 { fail Malformed {} }
+  Address { block, size, checksum }
+}
+
 pub fn put_link(edit out: List<u8>, link: Link) {
-  leb128.put(edit out, u64(link.address.block))
-  out.put_le32(link.address.size)
-  out.put_le32(link.address.checksum)
+  put_address(edit out, link.address)
   wire.put_point(edit out, link.top)
   for edge in [link.bounds.west, link.bounds.south, link.bounds.east, link.bounds.north] {
     out.put_le_i64(edge)
@@ -90,9 +100,7 @@ pub fn put_link(edit out: List<u8>, link: Link) {
 }
 
 pub fn read_link(edit input: Cursor) -> Link {
-  (block, size, checksum) = (wire.read_size(edit input), input.le32(), input.le32())
-  if size == 0 { fail Malformed {} }
-
+  address = read_address(edit input)
   top = wire.read_point(edit input)
   (west, south) = (wire.read_coordinate(edit input), wire.read_coordinate(edit input))
   (east, north) = (wire.read_coordinate(edit input), wire.read_coordinate(edit input))
@@ -107,12 +115,7 @@ pub fn read_link(edit input: Cursor) -> Link {
     else => fail Malformed {}
   }
 
-  Link {
-    address: Address { block, size, checksum },
-    top,
-    bounds: Bounds { west, south, east, north },
-    kind,
-  }
+  Link { address, top, bounds: Bounds { west, south, east, north }, kind }
 }
 
 // A tree page has a run of varints, and then its links. The varints are in preorder. A link is a

@@ -212,7 +212,7 @@ pub fn Store.read_outline(
   fail unreadable(address)
 }
 
-fn Store.read_bytes(edit self, address: Address) -> List<u8> {
+pub fn Store.read_bytes(edit self, address: Address) -> List<u8> {
   claim if succeeds { crc.crc32c(0, result) == address.checksum }
 
   @pages_read += 1
@@ -262,16 +262,18 @@ pub fn Store.divide(edit self, take section: Section) -> Halves {
 }
 
 pub fn Store.write_page(edit self, stretch: Stretch, branch: Branch) -> Link {
-  @pages_written += 1
-  saved = page.encode(stretch, branch)
-  page.link_to(branch, @write_at(@allocate(saved.size), saved))
+  page.link_to(branch, @write_bytes(page.encode(stretch, branch)))
 }
 
 pub fn Store.write_leaf(edit self, sheet: Sheet) -> Link {
-  @pages_written += 1
   var encoded = leaf.encode(sheet, more: block_size)
   saved = encoded.saved.take()
-  page.link_to_leaf(encoded, @write_at(@allocate(saved.size), saved))
+  page.link_to_leaf(encoded, @write_bytes(saved))
+}
+
+pub fn Store.write_bytes(edit self, take saved: List<u8>) -> Address {
+  @pages_written += 1
+  @write_at(@allocate(saved.size), saved)
 }
 
 fn Store.allocate(edit self, size: Size) -> Size {

@@ -1,0 +1,43 @@
+// Keeps a line's revisions. The catalog has the latest, and lists the pages that have the earlier
+// ones. A revision is only a link to its top page, so it shares whatever a change left alone.
+import ./catalog { History, Revision, revisions_per_page }
+import ./store { Damaged, Store }
+
+// Makes this the line's latest revision, and keeps the one that was.
+pub fn add(edit store: Store, name: Str, take revision: Revision) {
+  var history = copy store.catalog.lines[name], saved = List<u8>()
+  if history.earlier_count() % revisions_per_page != 0 {
+    unfilled = history.pages.pop() else panic("an earlier revision is in a page")
+    saved = store.read_bytes(unfilled)
+    store.free_page(unfilled)
+  }
+
+  catalog.put_revision(edit saved, history.latest)
+  history.pages.push(store.write_bytes(saved))
+  history.latest = revision
+  store.set_line(name, history)
+}
+
+// Finds a line's revisions, and reads each page of them only once.
+pub type Revisions { pub readonly history: History, pages: Map<Size, List<Revision>> = Map() }
+
+pub fn Revisions.new(take history: History) -> Revisions { Revisions { history } }
+
+pub fn Revisions.get(edit self, edit store: Store, number: Size) -> Revision {
+  require @history.keeps(number)
+  claim if succeeds { result.line.revision == number }
+
+  if number == @history.last() { return @history.latest }
+
+  place = number - @history.first
+  at = place / revisions_per_page
+  if not @pages.has(at) {
+    @pages[at] = catalog.decode_revisions(store.read_bytes(@history.pages[at])) else []
+  }
+
+  if @pages[at].get(place % revisions_per_page) is some(found) and found.line.revision == number {
+    return found
+  }
+
+  fail Damaged { what: "revision {number} is missing from its history" }
+}
