@@ -20,7 +20,7 @@ pub type Command =
   // list the lines
   | list(store: cli.File)
   // print a line's splits from the top down, as DEPTH NUMBER X Y
-  | hierarchy(store: cli.File, line: Name)
+  | hierarchy(store: cli.File, line: Name, HierarchyOptions)
   // list a line's revisions, oldest first
   | history(store: cli.File, line: Name)
   // verify every revision, and that each latest hierarchy is that of a fresh import
@@ -30,6 +30,11 @@ pub data ViewOptions {
   tolerance: Length = 0,  // how far an omitted point may be from the result
   window: Window?,        // print only the pieces that reach this rectangle
   numbers: Bool,          // put each point's number before it
+  revision: Int?,         // print this revision, and not the latest
+}
+
+pub data HierarchyOptions {
+  revision: Int?,  // print this revision, and not the latest
 }
 
 pub data ReplaceOptions {
@@ -50,6 +55,7 @@ pub type Name = Text
 pub Options is cli.Cli { command as "COMMAND" }
 Command is cli.Cli { add as "import" }
 
+HierarchyOptions is cli.Cli
 ReplaceOptions is cli.Cli
 
 ViewOptions is cli.Cli {
@@ -76,7 +82,7 @@ pub fn usual(words: [Setting]) -> Usual? {
 fn is_operand(word: Str) -> Bool { not word.is_empty() and word[0] != '-' }
 
 fn view_options(words: [Setting]) -> ViewOptions? {
-  var options = ViewOptions { window: none, numbers: false }, rest = words
+  var options = ViewOptions { window: none, numbers: false, revision: none }, rest = words
   if rest is ["-t" | "--tolerance", tolerance, ..] {
     options.tolerance = try Length.of(try plain_number(tolerance))
     rest = rest[2..]

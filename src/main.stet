@@ -4,7 +4,7 @@ import io
 import system
 import ./arguments { Command, Options, ReplaceOptions, Usual, ViewOptions, Window }
 import ./audit
-import ./catalog { History, Origin, Revision }
+import ./catalog { History, Line, Origin, Revision }
 import ./correction
 import ./geometry { Bounds }
 import ./history { Revisions }
@@ -51,6 +51,31 @@ const most_waiting_points = 1 << 15
 
 fn find_line(store: Store, name: Str) -> History {
   store.catalog.lines.get(name) else fail Refused { why: "there's no line named {name}" }
+}
+
+fn kept_number(kept: History, number: Int) -> Size {
+  // Only a revision that isn't kept is refused, and no other is taken in its place.
+  claim fails == (number < kept.first or number > kept.latest.line.revision)
+  claim if succeeds { result == number }
+
+  if kept.keeps(number) { return number }
+
+  which = if kept.first == kept.last() {
+    "only revision {kept.first} is"
+  } else {
+    "revisions {kept.first} to {kept.last()} are"
+  }
+
+  fail Refused { why: "there's no revision {number}: {which} kept" }
+}
+
+// Returns the latest if there's no number.
+fn find_revision(edit store: Store, name: Str, number: Int?) -> Line {
+  claim if succeeds and number is some(wanted) { result.revision == wanted }
+
+  var revisions = Revisions(find_line(store, name))
+  kept = kept_number(revisions.history, number else revisions.history.last())
+  revisions.get(edit store, kept).line
 }
 
 // Each command returns what `--stats` prints.
@@ -140,7 +165,7 @@ fn print_view(folder: Path, name: Str, options: ViewOptions) -> Text {
 
 fn draw_view(folder: Path, name: Str, options: ViewOptions, edit printer: Printer) -> Text {
   var store = Store.open(folder, :read_only)
-  line = find_line(store, name).latest.line
+  line = find_revision(edit store, name, options.revision)
   request = Request { tolerance: options.tolerance.units, window: options.window.map(bounds_of) }
   io.with_stdout(add => {
     view.each_run(edit store, line, request, (from, to) => printer.draw(from, to, add))
@@ -171,9 +196,9 @@ fn print_lines(folder: Path) -> Text {
   page_counts(store)
 }
 
-fn print_hierarchy(folder: Path, name: Str) -> Text {
+fn print_hierarchy(folder: Path, name: Str, revision: Int?) -> Text {
   var store = Store.open(folder, :read_only)
-  var pending: List<(Size, Section)> = [(1, Section.of(find_line(store, name).latest.line))]
+  var pending: List<(Size, Section)> = [(1, Section.of(find_revision(edit store, name, revision)))]
   io.with_stdout(
     add => while pending.pop() is some((depth, section)) {
       if section.branch is :empty { continue }
@@ -228,7 +253,7 @@ fn run(command: Command) -> Text {
     :view(folder, name, options) => print_view(folder.path(), name, options)
     :replace(folder, name, file, options) => correct_line(folder.path(), name, file.path(), options)
     :list(folder) => print_lines(folder.path())
-    :hierarchy(folder, name) => print_hierarchy(folder.path(), name)
+    :hierarchy(folder, name, options) => print_hierarchy(folder.path(), name, options.revision)
     :history(folder, name) => print_history(folder.path(), name)
     :check(folder) => check_folder(folder.path())
   }

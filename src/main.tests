@@ -185,7 +185,12 @@ test "whatever fails, a correction across several pages is whole or absent" with
   with_creek(() => {
     expect run_command("import s arch -", input: rows) == CommandResult {}
     check_all_or_nothing("replace s arch fix.txt --first 290 --last 310 --revision 1", reads: [
-      "view s arch", "view s creek", "list s", "history s arch", "check s",
+      "view s arch",
+      "view s creek",
+      "list s",
+      "history s arch",
+      "check s",
+      "view s arch --revision 1",
     ])
   })
 }
@@ -324,6 +329,46 @@ test "so is one that the disk fails" with scenarios {
   })
 }
 
+// Each kind of view of the ridge, and its hierarchy, with `more` options.
+fn answers(more: Str) -> List<CommandResult> {
+  views = ViewKind.all.map(kind => run_command("view s ridge {kind.options} {more}"))
+  views + [run_command("hierarchy s ridge {more}")]
+}
+
+test "an earlier revision gives the answers that it gave as the latest" with scenarios {
+  with_ridge(() => {
+    var given: List<List<CommandResult>> = [answers("")]
+    for (first, last) in [(600, 600), (240, 260), (1, 1), (2, 1400)] {
+      expect run_command(
+        "replace s ridge - --first {first} --last {last}",
+        input: "500600 7000050\n500601 7000200 corner\n",
+      ) == CommandResult {}
+      given.push(answers(""))
+    }
+
+    expect run_command("import s other ridge.txt") == CommandResult {}
+    for at, then in given { expect answers("--revision {at + 1}") == then }
+    expect run_command("check s") == printed("ok\n")
+  })
+}
+
+test "a revision that isn't kept is refused, by saying which are" with scenarios {
+  command = each("view s creek --revision", "hierarchy s creek --revision")
+  with_second_store(() => {
+    expect run_command("{command} 2") == failed(1, "there's no revision 2: only revision 3 is kept")
+    expect run_command("replace s creek fix.txt --first 1 --last 1") == CommandResult {}
+    for number in [-1, 0, 2, 5] {
+      expect run_command("{command} {number}")
+        == failed(1, "there's no revision {number}: revisions 3 to 4 are kept")
+    }
+
+    expect run_command("view s creek --revision 3") == printed(second_creek)
+    expect run_command("history s creek") == printed(
+      "revision 3: 8 points, carried over\nrevision 4: 9 points, replaced 1 to 1 with 2\n"
+    )
+  })
+}
+
 // The first version wrote these, by importing `arch` and seven points of the creek. Its journal is
 // that of `replace s arch - --first 290 --last 310`, with the row 300 9.
 const old_store = embed "old_store/"
@@ -362,6 +407,8 @@ test "a store of the first version is read, and corrected" with scenarios {
       expect run_command("{command} arch") == run_command("{command} fresh")
     }
 
+    expect run_command("view s arch --revision {1 + Int(has_journal)}")
+      == printed(arch(0, 250) + tail)
     expect run_command("view s creek") == printed(creek.trim_suffix("70 -1\n80 0\n"))
     expect run_command("check s") == printed("ok\n")
   })
@@ -406,6 +453,18 @@ test "an earlier version's line is carried over at the revision that it had reac
 
   with_old_store(has_journal: true, () => {
     expect run_command("history s arch") == printed("revision 2: 680 points, carried over\n")
+  })
+}
+
+test "whatever fails, a store of the second version gets a whole history or none" with scenarios {
+  with_second_store(() => {
+    check_all_or_nothing("replace s creek fix.txt --first 6 --last 6 --revision 3", reads: [
+      "view s creek",
+      "view s creek --revision 3",
+      "history s creek",
+      "history s fence",
+      "check s",
+    ])
   })
 }
 
