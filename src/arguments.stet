@@ -17,6 +17,8 @@ pub type Command =
   | view(store: cli.File, line: Name, ViewOptions)
   // put a file's points in place of a stretch of a line
   | replace(store: cli.File, line: Name, file: cli.FileOrDash, ReplaceOptions)
+  // add a revision with the points of an earlier one
+  | restore(store: cli.File, line: Name, RestoreOptions)
   // list the lines
   | list(store: cli.File)
   // print a line's splits from the top down, as DEPTH NUMBER X Y
@@ -43,6 +45,11 @@ pub data ReplaceOptions {
   revision: Int?,      // refuse unless the line is still at this revision
 } where first <= last, "--first is above --last"
 
+pub data RestoreOptions {
+  to: Int,         // the revision to bring back
+  revision: Int?,  // refuse unless the line is still at this revision
+}
+
 pub type PointNumber = Size where it >= 1
 
 pub type Window = (Position, Position, Position, Position)
@@ -57,6 +64,7 @@ Command is cli.Cli { add as "import" }
 
 HierarchyOptions is cli.Cli
 ReplaceOptions is cli.Cli
+RestoreOptions is cli.Cli
 
 ViewOptions is cli.Cli {
   tolerance as "-t --tolerance DISTANCE",

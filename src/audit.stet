@@ -70,6 +70,8 @@ fn follows(edit store: Store, edit revisions: Revisions, line: Line, origin: Ori
       1 <= span.first <= span.last <= had
         and line.size() == had - (span.last - span.first + 1) + count
     }
+    :restored(number) => revisions.history.first <= number < line.revision
+      and revisions.get(edit store, number).line == Line { ..line, revision: number }
   }
 }
 

@@ -144,6 +144,8 @@ test "so is a revision that couldn't have come about as its history says" {
     Origin.imported,
     Origin.replaced(whole_hill, 4),
     Origin.replaced(Span { first: 4, last: 5 }, 1),
+    Origin.restored(1),
+    Origin.restored(2),
   )
 
   correct_hill(edit store, hill[1..], origin)

@@ -16,6 +16,7 @@ pub type Origin =
   | imported
   | carried_over          // from a store that kept no history
   | replaced(Span, Size)  // that stretch of the revision before, with this many points
+  | restored(Size)        // with the very points of this revision
 
 pub data Revision { line: Line, origin: Origin }
 
@@ -83,6 +84,10 @@ pub fn put_revision(edit out: List<u8>, revision: Revision) {
       out.push(2)
       for number in [span.first, span.last, count] { leb128.put(edit out, u64(number)) }
     }
+    :restored(number) => {
+      out.push(3)
+      leb128.put(edit out, u64(number))
+    }
   }
 }
 
@@ -144,6 +149,7 @@ fn read_revision(edit input: Cursor) -> Revision {
       (first, last) = (read_size(edit input), read_size(edit input))
       :replaced(Span { first, last }, read_size(edit input))
     }
+    3 => :restored(read_size(edit input))
     else => fail Malformed {}
   }
 

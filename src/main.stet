@@ -2,7 +2,7 @@
 import cli
 import io
 import system
-import ./arguments { Command, Options, ReplaceOptions, Usual, ViewOptions, Window }
+import ./arguments { Command, Options, ReplaceOptions, RestoreOptions, Usual, ViewOptions, Window }
 import ./audit
 import ./catalog { History, Line, Origin, Revision }
 import ./correction
@@ -78,6 +78,12 @@ fn find_revision(edit store: Store, name: Str, number: Int?) -> Line {
   revisions.get(edit store, kept).line
 }
 
+fn refuse_if_changed(latest: Line, revision: Int?) {
+  if revision is some(expected) and expected != latest.revision {
+    fail Refused { why: "the line is at revision {latest.revision}, not {expected}" }
+  }
+}
+
 // Each command returns what `--stats` prints.
 fn import_line(folder: Path, name: Str, file: Path?) -> Text {
   input = io.reader_or_stdin(file)
@@ -126,10 +132,7 @@ fn correct_line(folder: Path, name: Str, file: Path?, options: ReplaceOptions) -
   var store = Store.open(folder, :update)
   line = find_line(store, name).latest.line
   span = Span { first: options.first, last: options.last }
-  if options.revision is some(expected) and expected != line.revision {
-    fail Refused { why: "the line is at revision {line.revision}, not {expected}" }
-  }
-
+  refuse_if_changed(line, options.revision)
   if span.last > line.size() {
     fail Refused { why: "the line has only {line.size()} points" }
   }
@@ -142,6 +145,19 @@ fn correct_line(folder: Path, name: Str, file: Path?, options: ReplaceOptions) -
   (pages, tally) = (page_counts(store), corrected.tally)
   store.commit()
   "{pages}, branches rechecked: {tally.rechecked}, re-ranked: {tally.reranked}"
+}
+
+fn restore_line(folder: Path, name: Str, options: RestoreOptions) -> Text {
+  var store = Store.open(folder, :update)
+  wanted = find_revision(edit store, name, options.to)
+  latest = find_line(store, name).latest.line
+  refuse_if_changed(latest, options.revision)
+
+  line = Line { ..wanted, revision: latest.revision + 1 }
+  history.add(edit store, name, Revision { line, origin: :restored(wanted.revision) })
+  work = page_counts(store)
+  store.commit()
+  work
 }
 
 fn print_view(folder: Path, name: Str, options: ViewOptions) -> Text {
@@ -233,6 +249,7 @@ fn origin_text(origin: Origin) -> Text {
     :imported => "imported"
     :carried_over => "carried over"
     :replaced(span, count) => "replaced {span.first} to {span.last} with {count}"
+    :restored(number) => "restored revision {number}"
   }
 }
 
@@ -252,6 +269,7 @@ fn run(command: Command) -> Text {
     :add(folder, name, file) => import_line(folder.path(), name, file.path())
     :view(folder, name, options) => print_view(folder.path(), name, options)
     :replace(folder, name, file, options) => correct_line(folder.path(), name, file.path(), options)
+    :restore(folder, name, options) => restore_line(folder.path(), name, options)
     :list(folder) => print_lines(folder.path())
     :hierarchy(folder, name, options) => print_hierarchy(folder.path(), name, options.revision)
     :history(folder, name) => print_history(folder.path(), name)

@@ -67,6 +67,10 @@ table Concurrent | arguments: Str {
   correct        | "replace s creek fix.txt --first 6 --last 6"
   guarded        | "replace s creek fix.txt --first 1 --last 3 --revision 1"
   add_another    | "import s c creek.txt"
+  restore        | "restore s creek --to 1 --revision 1"
+  restore_new    | "restore s creek --to 2"
+  view_new       | "view s creek --revision 2"
+  history        | "history s creek"
 }
 
 test "two commands at once act as if one ran after the other" (
@@ -346,14 +350,62 @@ test "an earlier revision gives the answers that it gave as the latest" with sce
       given.push(answers(""))
     }
 
+    for number in [2, 6] {
+      expect run_command("restore s ridge --to {number}") == CommandResult {}
+      expect answers("") == given[number - 1]
+      given.push(given[number - 1])
+    }
+
     expect run_command("import s other ridge.txt") == CommandResult {}
     for at, then in given { expect answers("--revision {at + 1}") == then }
     expect run_command("check s") == printed("ok\n")
   })
 }
 
+test "a restore adds a revision, once for each that it's told to expect" with scenarios {
+  with_creek(() => {
+    expect run_command("restore s creek --to 1") == CommandResult {}
+    expect run_command(Concurrent.correct.arguments) == CommandResult {}
+    command = "restore s creek --to 2 --revision 3"
+    expect run_command("{command} --stats").stderr == "boundary: pages read: 2, pages written: 1\n"
+    expect run_command(command) == failed(1, "the line is at revision 4, not 3")
+    expect run_command("restore s other --to 1") == failed(1, "there's no line named other")
+    expect run_command("view s creek") == printed(creek)
+    expect run_command("history s creek") == printed(
+      "revision 1: 9 points, imported\nrevision 2: 9 points, restored revision 1\n"
+        + "revision 3: 10 points, replaced 6 to 6 with 2\nrevision 4: 9 points, restored revision 2\n"
+    )
+  })
+}
+
+test "whatever fails, a restore is whole or absent" with scenarios {
+  with_creek(() => {
+    expect run_command(Concurrent.correct.arguments) == CommandResult {}
+    check_all_or_nothing("restore s creek --to 1 --revision 2", reads: [
+      "view s creek",
+      "view s creek --revision 1",
+      "view s creek --revision 2",
+      "history s creek",
+      "check s",
+    ])
+  })
+}
+
+test "a line whose latest points are damaged can be restored to a sound revision" with scenarios {
+  with_creek(() => {
+    expect run_command(Concurrent.correct.arguments) == CommandResult {}
+    damage_block(2)
+    expect_damage_reported("the page at block 2 can't be read")
+    expect run_command("restore s creek --to 1") == CommandResult {}
+    expect run_command("view s creek") == printed(creek)
+    for command in ["view s creek --revision 2", "check s"] {
+      expect run_command(command).exit_code == 4
+    }
+  })
+}
+
 test "a revision that isn't kept is refused, by saying which are" with scenarios {
-  command = each("view s creek --revision", "hierarchy s creek --revision")
+  command = each("view s creek --revision", "hierarchy s creek --revision", "restore s creek --to")
   with_second_store(() => {
     expect run_command("{command} 2") == failed(1, "there's no revision 2: only revision 3 is kept")
     expect run_command("replace s creek fix.txt --first 1 --last 1") == CommandResult {}
