@@ -12,7 +12,7 @@ pub data Options {
 
 pub type Command =
   // store a new line, from rows of X Y or X Y corner
-  | add(store: cli.File, line: Name, file: cli.FileOrDash)
+  | add(store: cli.File, line: Name, file: cli.FileOrDash, ImportOptions)
   // print a line, or its part in a window, at a tolerance
   | view(store: cli.File, line: Name, ViewOptions)
   // put a file's points in place of a stretch of a line
@@ -27,6 +27,10 @@ pub type Command =
   | history(store: cli.File, line: Name)
   // verify every revision, and that each latest hierarchy is that of a fresh import
   | check(store: cli.File)
+
+pub data ImportOptions {
+  note: Note?,  // what to say of this revision in the history
+}
 
 pub data ViewOptions {
   tolerance: Length = 0,  // how far an omitted point may be from the result
@@ -43,11 +47,13 @@ pub data ReplaceOptions {
   first: PointNumber,  // the first point to replace
   last: PointNumber,   // the last point to replace
   revision: Int?,      // refuse unless the line is still at this revision
+  note: Note?,         // what to say of this revision in the history
 } where first <= last, "--first is above --last"
 
 pub data RestoreOptions {
   to: Int,         // the revision to bring back
   revision: Int?,  // refuse unless the line is still at this revision
+  note: Note?,     // what to say of this revision in the history
 }
 
 pub type PointNumber = Size where it >= 1
@@ -59,12 +65,15 @@ pub type Name = Text
   where not it.is_blank() and not it.chars.any(c => c.is_unsafe_to_print()),
     "has to be printable, and not blank"
 
+pub type Note = Name
+
 pub Options is cli.Cli { command as "COMMAND" }
 Command is cli.Cli { add as "import" }
 
 HierarchyOptions is cli.Cli
-ReplaceOptions is cli.Cli
-RestoreOptions is cli.Cli
+ImportOptions is cli.Cli { note as "--note TEXT" }
+ReplaceOptions is cli.Cli { note as "--note TEXT" }
+RestoreOptions is cli.Cli { note as "--note TEXT" }
 
 ViewOptions is cli.Cli {
   tolerance as "-t --tolerance DISTANCE",
@@ -118,8 +127,13 @@ fn replace_options(words: [Setting]) -> ReplaceOptions? {
   if first > last { return none }
 
   match words[4..] {
-    [] => ReplaceOptions { first, last, revision: none }
-    ["--revision", word] => ReplaceOptions { first, last, revision: try word.parse_digits(10) }
+    [] => ReplaceOptions { first, last, revision: none, note: none }
+    ["--revision", word] => ReplaceOptions {
+      first,
+      last,
+      revision: try word.parse_digits(10),
+      note: none,
+    }
     else => none
   }
 }

@@ -16,10 +16,10 @@ import ./store { Damaged, Section, Store, extent }
 pub fn check_store(edit store: Store) {
   catalog = copy store.catalog
   var extents = store.other_extents()
-  for name, history in catalog.lines {
+  for name, kept in catalog.lines {
     var audit = Audit { name }
-    audit.check_line(edit store, history.latest.line)
-    audit.check_history(edit store, history)
+    audit.check_line(edit store, kept.latest.line)
+    audit.check_history(edit store, kept)
     extents.append(take audit.extents)
   }
 
@@ -45,13 +45,18 @@ fn Audit.note_page(edit self, stretch: Stretch, link: Link) {
   @checked[link.address.block] = Use(stretch, link)
 }
 
-fn Audit.check_history(edit self, edit store: Store, history: History) {
-  @extents.append(history.pages.map(address => extent(address)))
-  var revisions = Revisions(history)
-  for number in history.first..=history.last() {
+fn Audit.check_history(edit self, edit store: Store, kept: History) {
+  @extents.append(kept.pages.map(address => extent(address)))
+  var revisions = Revisions(kept)
+  for number in kept.first..=kept.last() {
     revision = revisions.get(edit store, number)
     if not follows(edit store, edit revisions, revision.line, revision.origin) {
       fail Damaged { what: "revision {number} of {@name} doesn't follow from its history" }
+    }
+
+    if revision.note is some(address) {
+      _ = history.read_note(edit store, address)
+      @extents.push(extent(address))
     }
 
     @check_unshared_pages(edit store, revision.line)

@@ -18,7 +18,8 @@ pub type Origin =
   | replaced(Span, Size)  // that stretch of the revision before, with this many points
   | restored(Size)        // with the very points of this revision
 
-pub data Revision { line: Line, origin: Origin }
+// A note has a page of its own, so that a long one doesn't slow the commands that don't print it.
+pub data Revision { line: Line, origin: Origin, note: Address? = none }
 
 // The revisions of a line that are kept, from number `first` on. The earlier ones are in `pages`,
 // in order, and only the last of those may have room for more.
@@ -27,8 +28,8 @@ pub data History { latest: Revision, first: Size, pages: List<Address> = [] }
 // This makes a page of about 14 KB.
 pub const revisions_per_page = 128
 
-pub fn History.new(take line: Line, origin: Origin = :imported) -> History {
-  History { first: line.revision, latest: Revision { line, origin } }
+pub fn History.new(take line: Line, origin: Origin = :imported, note: Address? = none) -> History {
+  History { first: line.revision, latest: Revision { line, origin, note } }
 }
 
 pub fn History.last(self) -> Size { @latest.line.revision }
@@ -89,6 +90,9 @@ pub fn put_revision(edit out: List<u8>, revision: Revision) {
       leb128.put(edit out, u64(number))
     }
   }
+
+  out.push(u8(revision.note is not none))
+  if revision.note is some(address) { page.put_address(edit out, address) }
 }
 
 // Any bytes after the catalog are padding.
@@ -153,7 +157,8 @@ fn read_revision(edit input: Cursor) -> Revision {
     else => fail Malformed {}
   }
 
-  Revision { line, origin }
+  note: Address? = if wire.read_flag(edit input) { page.read_address(edit input) } else { none }
+  Revision { line, origin, note }
 }
 
 fn read_line(edit input: Cursor) -> Line {

@@ -1,6 +1,7 @@
 // Keeps a line's revisions. The catalog has the latest, and lists the pages that have the earlier
 // ones. A revision is only a link to its top page, so it shares whatever a change left alone.
 import ./catalog { History, Revision, revisions_per_page }
+import ./page { Address }
 import ./store { Damaged, Store }
 
 // Makes this the line's latest revision, and keeps the one that was.
@@ -16,6 +17,14 @@ pub fn add(edit store: Store, name: Str, take revision: Revision) {
   history.pages.push(store.write_bytes(saved))
   history.latest = revision
   store.set_line(name, history)
+}
+
+pub fn write_note(edit store: Store, note: Str?) -> Address? {
+  store.write_bytes(copy (try note).bytes)
+}
+
+pub fn read_note(edit store: Store, address: Address) -> Text {
+  store.read_bytes(address).into_text() else fail Damaged { what: "a note can't be read" }
 }
 
 // Finds a line's revisions, and reads each page of them only once.

@@ -85,7 +85,7 @@ fn refuse_if_changed(latest: Line, revision: Int?) {
 }
 
 // Each command returns what `--stats` prints.
-fn import_line(folder: Path, name: Str, file: Path?) -> Text {
+fn import_line(folder: Path, name: Str, file: Path?, note: Str?) -> Text {
   input = io.reader_or_stdin(file)
 
   // A pipe may come from a view of the same store, so it's read before the store is locked.
@@ -110,7 +110,7 @@ fn import_line(folder: Path, name: Str, file: Path?) -> Text {
 
   var store = take opened else open_for_import(folder, name)
   line = intake.finish(edit store)
-  store.set_line(name, History(line))
+  store.set_line(name, History(line, :imported, history.write_note(edit store, note)))
   work = page_counts(store)
   store.commit()
   work
@@ -140,7 +140,8 @@ fn correct_line(folder: Path, name: Str, file: Path?, options: ReplaceOptions) -
   if correction.size_after(line, span, points) < 2 { fail Refused { why: too_short } }
 
   corrected = correction.replace_span(edit store, line, span, points)
-  latest = Revision { line: corrected.line, origin: :replaced(span, points.size) }
+  note = history.write_note(edit store, options.note)
+  latest = Revision { line: corrected.line, origin: :replaced(span, points.size), note }
   history.add(edit store, name, latest)
   (pages, tally) = (page_counts(store), corrected.tally)
   store.commit()
@@ -154,7 +155,8 @@ fn restore_line(folder: Path, name: Str, options: RestoreOptions) -> Text {
   refuse_if_changed(latest, options.revision)
 
   line = Line { ..wanted, revision: latest.revision + 1 }
-  history.add(edit store, name, Revision { line, origin: :restored(wanted.revision) })
+  note = history.write_note(edit store, options.note)
+  history.add(edit store, name, Revision { line, origin: :restored(wanted.revision), note })
   work = page_counts(store)
   store.commit()
   work
@@ -236,8 +238,9 @@ fn print_history(folder: Path, name: Str) -> Text {
   (first, last) = (revisions.history.first, revisions.history.last())
   io.with_stdout(
     add => for number in first..=last {
-      Revision { line, origin } = revisions.get(edit store, number)
-      add("revision {number}: {line.size()} points, {origin_text(origin)}\n")
+      Revision { line, origin, note } = revisions.get(edit store, number)
+      ending = if note is some(address) { "; {history.read_note(edit store, address)}" } else { "" }
+      add("revision {number}: {line.size()} points, {origin_text(origin)}{ending}\n")
     }
   )
 
@@ -266,7 +269,7 @@ fn page_counts(store: Store) -> Text {
 
 fn run(command: Command) -> Text {
   match command {
-    :add(folder, name, file) => import_line(folder.path(), name, file.path())
+    :add(folder, name, file, options) => import_line(folder.path(), name, file.path(), options.note)
     :view(folder, name, options) => print_view(folder.path(), name, options)
     :replace(folder, name, file, options) => correct_line(folder.path(), name, file.path(), options)
     :restore(folder, name, options) => restore_line(folder.path(), name, options)

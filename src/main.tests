@@ -378,10 +378,59 @@ test "a restore adds a revision, once for each that it's told to expect" with sc
   })
 }
 
+table Change | arguments: Str                               | row: Str {
+  add        | "import s fence fix.txt"                     | "revision 1: 2 points, imported"
+  correct    | "replace s creek fix.txt --first 6 --last 6" | "revision 2: 10 points, replaced 6 to 6 with 2"
+  restore    | "restore s creek --to 1"                     | "revision 2: 9 points, restored revision 1"
+}
+
+test "a note is saved with its revision, and with no other" with scenarios {
+  change = each(Change.all)
+  name = if change is :add { "fence" } else { "creek" }
+  note = each("Relevé; signed 1998 ", "- see the deed", "long ".repeat(1000))
+  with_creek(() => {
+    expect run_command("{change.arguments} --note '{note}'") == CommandResult {}
+    rows = run_command("history s {name}").stdout
+    expect rows.ends_with("{change.row}; {note}\n")
+
+    number = rows.count("\n")
+    expect run_command("restore s {name} --to {number}") == CommandResult {}
+    later = run_command("history s {name}").stdout
+    expect later.starts_with(rows) and later.ends_with("restored revision {number}\n")
+    expect run_command("check s") == printed("ok\n")
+  })
+}
+
+test "a note that's blank or unprintable is refused, as such a name is" with scenarios {
+  with_creek(() => {
+    for note in ["", " ", "two\nrows", "a\ttab", "\u{1b}[2J"] {
+      expect run_command("import s '{note}' fix.txt").exit_code == 2
+      for change in Change.all {
+        expect run_command("{change.arguments} --note '{note}'").exit_code == 2
+      }
+    }
+
+    expect run_command("list s") == printed("creek: 9 points, revision 1\n")
+  })
+}
+
+test "a damaged note is reported, and harms no view" with scenarios {
+  with_creek(() => {
+    expect run_command("restore s creek --to 1 --note Signed") == CommandResult {}
+    damage_block(2)
+    for command in ["history s creek", "check s"] {
+      expect run_command(command).stderr
+        == "boundary: the store is damaged: the page at block 2 can't be read\n"
+    }
+
+    expect run_command("view s creek") == printed(creek)
+  })
+}
+
 test "whatever fails, a restore is whole or absent" with scenarios {
   with_creek(() => {
     expect run_command(Concurrent.correct.arguments) == CommandResult {}
-    check_all_or_nothing("restore s creek --to 1 --revision 2", reads: [
+    check_all_or_nothing("restore s creek --to 1 --revision 2 --note Undone", reads: [
       "view s creek",
       "view s creek --revision 1",
       "view s creek --revision 2",
