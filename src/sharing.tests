@@ -1,0 +1,53 @@
+import random
+import system { FakeDisk }
+import ./catalog { Line, Origin, Revision }
+import ./geometry { Point }
+import ./helpers
+import ./plain
+import ./surveys { Surveys }
+
+with Fs, Disk, FileInfo, FileControl = FakeDisk.new()
+
+fn dots(count: Size) -> List<Point> { List.filled(count, Point { x: 0, y: 0 }) }
+
+// Sharing only depends on the history, so every revision links to the same page.
+fn line_like(line: Line, surveys: Surveys) -> Line {
+  size = surveys.latest().size
+  Line { ..line, whole: plain.stretch(dots(size), 1, size), revision: surveys.revisions.size }
+}
+
+test "two revisions share just the points that came from the same row" (seed: u64) {
+  var rng = random.new(seed), surveys = Surveys(dots(12))
+  line = helpers.saved(dots(12), helpers.small_pages)
+  for _ in 0..10 {
+    var origin = Origin.imported
+    if rng.chance(0.3) {
+      number = rng.between(1, surveys.revisions.size)
+      surveys.restore(number)
+      origin = :restored(number)
+    } else {
+      first = rng.between(1, surveys.latest().size)
+      (last, count) = (min(first + rng.below(3), surveys.latest().size), rng.between(1, 3))
+      if surveys.latest().size - (last - first + 1) + count < 3 { continue }
+
+      surveys.replace(first, last, dots(count))
+      origin = :replaced(Span { first, last }, count)
+    }
+
+    var store = Store.open("s", :update)
+    history.add(edit store, "line", Revision { line: line_like(line, surveys), origin })
+    store.commit()
+  }
+
+  var store = Store.open("s", :read_only)
+  var revisions = Revisions(store.catalog.lines["line"])
+  for a in 1..=surveys.revisions.size {
+    for b in 1..=surveys.revisions.size {
+      runs = between(edit store, edit revisions, a, b)
+      expect runs.flat_map(run => List.filled_by(run.size, at => (run.from + at, run.to + at)))
+        == surveys.shared(a, b)
+    }
+  }
+
+  expect store.pages_read <= 1
+}
