@@ -25,6 +25,8 @@ pub type Command =
   | hierarchy(store: cli.File, line: Name, HierarchyOptions)
   // list a line's revisions, oldest first
   | history(store: cli.File, line: Name)
+  // print the points that differ between two revisions, after - for A's and + for B's
+  | diff(store: cli.File, line: Name, a: Int, b: Int)
   // verify every revision, and that each latest hierarchy is that of a fresh import
   | check(store: cli.File)
 

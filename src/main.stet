@@ -6,6 +6,7 @@ import ./arguments { Command, Options, ReplaceOptions, RestoreOptions, Usual, Vi
 import ./audit
 import ./catalog { History, Line, Origin, Revision }
 import ./correction
+import ./diff
 import ./geometry { Bounds }
 import ./history { Revisions }
 import ./intake { Intake }
@@ -15,6 +16,7 @@ import ./notation
 import ./printing { Printer }
 import ./ranking { Span }
 import ./reading
+import ./sharing
 import ./sheet { Sheet }
 import ./store { Section, Store }
 import ./view { Request }
@@ -165,15 +167,29 @@ fn restore_line(folder: Path, name: Str, options: RestoreOptions) -> Text {
 fn print_view(folder: Path, name: Str, options: ViewOptions) -> Text {
   claim if fails store.Damaged(_) { io.printed() is some(out) and out.ends_with("incomplete\n") }
 
-  var printer = Printer(options.numbers)
-  draw_view(folder, name, options, edit printer) catch failure {
+  print_rows(options.numbers, (edit printer) => draw_view(folder, name, options, edit printer))
+}
+
+fn print_diff(folder: Path, name: Str, a: Int, b: Int) -> Text {
+  claim if fails store.Damaged(_) { io.printed() is some(out) and out.ends_with("incomplete\n") }
+
+  print_rows(is_numbered: true, (edit printer) => draw_diff(folder, name, a, b, edit printer))
+}
+
+// Ends the rows with `incomplete` if they could otherwise pass for the whole answer.
+inline fn print_rows(
+  is_numbered: Bool,
+  draw: fn(edit Printer) -> Text fails Refused | store.NoStore | store.Damaged | io.Error,
+) -> Text {
+  var printer = Printer(is_numbered)
+  draw(edit printer) catch failure {
     match failure {
       // Exit code 4 promises the row. Without it the code is 3, but the damage is still reported.
       store.Damaged(damage) => print_incomplete() catch unwritten {
         _ = report_damage(damage)
         fail unwritten
       }
-      // Rows that were printed before any other failure would pass for the whole view too.
+      // Rows that were printed before any other failure would pass for the whole answer too.
       else => if printer.printed > 0 { print_incomplete() }
     }
 
@@ -193,7 +209,21 @@ fn draw_view(folder: Path, name: Str, options: ViewOptions, edit printer: Printe
   page_counts(store)
 }
 
-// A pipe doesn't pass on the exit code, so the output itself has to show that the view failed. A
+fn draw_diff(folder: Path, name: Str, a: Int, b: Int, edit printer: Printer) -> Text {
+  var store = Store.open(folder, :read_only)
+  var revisions = Revisions(find_line(store, name))
+  (from, to) = (kept_number(revisions.history, a), kept_number(revisions.history, b))
+  shared = sharing.between(edit store, edit revisions, from, to)
+  (line_a, line_b) = (revisions.get(edit store, from).line, revisions.get(edit store, to).line)
+  io.with_stdout(add => {
+    diff.print(edit store, line_a, line_b, shared, edit printer, add)
+    printer.flush(add)
+  })
+
+  page_counts(store)
+}
+
+// A pipe doesn't pass on the exit code, so the output itself has to show that it failed. A
 // Printer only writes whole rows, so this one has a line of its own.
 fn print_incomplete() { io.with_stdout(add => add("{notation.incomplete_row}\n")) }
 
@@ -276,6 +306,7 @@ fn run(command: Command) -> Text {
     :list(folder) => print_lines(folder.path())
     :hierarchy(folder, name, options) => print_hierarchy(folder.path(), name, options.revision)
     :history(folder, name) => print_history(folder.path(), name)
+    :diff(folder, name, a, b) => print_diff(folder.path(), name, a, b)
     :check(folder) => check_folder(folder.path())
   }
 }

@@ -454,7 +454,12 @@ test "a line whose latest points are damaged can be restored to a sound revision
 }
 
 test "a revision that isn't kept is refused, by saying which are" with scenarios {
-  command = each("view s creek --revision", "hierarchy s creek --revision", "restore s creek --to")
+  command = each(
+    "view s creek --revision",
+    "hierarchy s creek --revision",
+    "restore s creek --to",
+    "diff s creek 3",
+  )
   with_second_store(() => {
     expect run_command("{command} 2") == failed(1, "there's no revision 2: only revision 3 is kept")
     expect run_command("replace s creek fix.txt --first 1 --last 1") == CommandResult {}
@@ -467,6 +472,51 @@ test "a revision that isn't kept is refused, by saying which are" with scenarios
     expect run_command("history s creek") == printed(
       "revision 3: 8 points, carried over\nrevision 4: 9 points, replaced 1 to 1 with 2\n"
     )
+  })
+}
+
+test "a slip is undone, and the history says what changed and why" with scenarios {
+  survey = "0 0\n10 0.2\n20 0\n30 0 corner\n40 0\n50 25.5\n60 0\n"
+  scenarios.run(main, autostart: false, files: [("creek.txt", survey)], () => {
+    expect run_command("import council creek creek.txt --note 'Survey of 1998'") == CommandResult {}
+    expect run_command(
+      "replace council creek - --first 6 --last 6 --note 'East bank resurveyed'",
+      input: "50 24\n55 20\n",
+    ) == CommandResult {}
+    expect run_command(
+      "replace council creek - --first 3 --last 4 --revision 2",
+      input: "20 0\n30 0\n",
+    ) == CommandResult {}
+    expect run_command("restore council creek --to 1 --revision 3 --note 'Back to the signed line'")
+      == CommandResult {}
+    expect run_command("restore council creek --to 5")
+      == failed(1, "there's no revision 5: revisions 1 to 4 are kept")
+    expect run_command("view council creek --revision 2 --tolerance 10 --numbers")
+      == printed("1 0 0\n4 30 0 corner\n6 50 24\n8 60 0\n")
+    expect run_command("diff council creek 3 4")
+      == printed("- 4 30 0\n+ 4 30 0 corner\n\n- 6 50 24\n- 7 55 20\n+ 6 50 25.5\n")
+    expect run_command("history council creek") == printed(
+      "revision 1: 7 points, imported; Survey of 1998\n"
+        + "revision 2: 8 points, replaced 6 to 6 with 2; East bank resurveyed\n"
+        + "revision 3: 8 points, replaced 3 to 4 with 2\n"
+        + "revision 4: 7 points, restored revision 1; Back to the signed line\n"
+    )
+  })
+}
+
+test "a diff drops equal points only from a gap's start, and then from its end" with scenarios {
+  with_creek(() => {
+    for (span, rows) in [
+      ("--first 2 --last 2", "10 0.2\n10 0.2\n"),
+      ("--first 6 --last 10", "40 0\n50 9\n60 0\n70 9\n80 0\n"),
+    ] {
+      expect run_command("replace s creek - {span}", input: rows) == CommandResult {}
+    }
+
+    expect run_command("diff s creek 2 1") == printed("- 3 10 0.2\n")
+    expect run_command("diff s creek 1 3")
+      == printed("+ 3 10 0.2\n\n- 6 50 25.5\n- 7 60 0\n- 8 70 -1\n+ 7 50 9\n+ 8 60 0\n+ 9 70 9\n")
+    expect run_command("diff s creek 2 2") == printed("")
   })
 }
 

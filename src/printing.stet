@@ -1,5 +1,5 @@
-// Prints the rows of a view. Neighboring points share their sign and their thousands, so that text
-// is kept from one row to the next, and the last six digits come from tables.
+// Prints the rows of a view or a diff. Neighboring points share their sign and their thousands, so
+// that text is kept from one row to the next, and the last six digits come from tables.
 import ./geometry { Coordinate }
 import ./grid { Grid }
 import ./ranking { Vertex }
@@ -62,15 +62,24 @@ pub fn Printer.new(is_numbered: Bool) -> Printer { Printer { is_numbered } }
 pub fn Printer.draw<E>(edit self, from: Vertex, to: [Vertex], add: fn([u8]) fails E) {
   if @last_number != from.number {
     // A line can leave a window and come back, so a blank row separates its pieces.
-    if @last_number > 0 {
-      @buffer[@size] = '\n'
-      @size += 1
-    }
-
+    if @last_number > 0 { @add_blank() }
     @add_rows([from], add)
   }
 
   for batch in to.chunks(batch_rows) { @add_rows(batch, add) }
+}
+
+// Prints a point's row after a mark.
+pub fn Printer.add_marked<E>(edit self, mark: Str, vertex: Vertex, add: fn([u8]) fails E) {
+  @make_room(mark.size + row_room, add)
+  @buffer[@size..][..mark.size].copy_from(mark)
+  @size = put_rows(edit @buffer, @size + mark.size, [vertex], @is_numbered)
+}
+
+// There's room for this after any other row.
+pub fn Printer.add_blank(edit self) {
+  @buffer[@size] = '\n'
+  @size += 1
 }
 
 pub fn Printer.flush<E>(edit self, add: fn([u8]) fails E) {
@@ -80,18 +89,21 @@ pub fn Printer.flush<E>(edit self, add: fn([u8]) fails E) {
 }
 
 fn Printer.add_rows<E>(edit self, vertices: [Vertex], add: fn([u8]) fails E) {
+  @make_room(vertices.size * row_room, add)
+  @size = put_rows(edit @buffer, @size, vertices, @is_numbered)
+  @last_number = vertices[vertices.size - 1].number
+}
+
+fn Printer.make_room<E>(edit self, room: Size, add: fn([u8]) fails E) {
   // A short view is quicker with little memory, and a long one with few writes.
   write_size = if @printed < long_write { short_write } else { long_write }
   if @size >= write_size { @flush(add) }
 
-  needed = @size + vertices.size * row_room + 1
+  needed = @size + room + 1
   if @buffer.size < needed {
     @buffer.reserve_exact(write_size + batch_rows * row_room + 1 - @buffer.size)
     @buffer.grow_to(needed, 0)
   }
-
-  @size = put_rows(edit @buffer, @size, vertices, @is_numbered)
-  @last_number = vertices[vertices.size - 1].number
 }
 
 // Each of these writes at `start`, and returns where its text ends.

@@ -1,0 +1,72 @@
+// Compares two revisions of a line, A and B. It reads only the gaps between the points they share.
+import io
+import ./catalog { Line }
+import ./lookup { Lookup }
+import ./printing { Printer }
+import ./ranking { Vertex }
+import ./sharing { Run }
+import ./store { Damaged, Store }
+
+// The points from number `start` up to, but not including, `end`.
+data Part { start: Size, end: Size }
+
+fn Part.is_empty(self) -> Bool { @start >= @end }
+
+// What A has, and what B has in its place.
+data Gap { a: Part, b: Part }
+
+// `shared` has the runs from A to B.
+pub fn print<E>(
+  edit store: Store,
+  a: Line,
+  b: Line,
+  shared: [Run],
+  edit printer: Printer,
+  add: fn([u8]) fails E | Damaged | io.Error,
+) {
+  var in_a = Lookup(a), in_b = Lookup(b), has_printed = false
+  for gap in gaps(shared, a.size(), b.size()) {
+    left = trimmed(edit store, edit in_a, edit in_b, gap)
+    if left.a.is_empty() and left.b.is_empty() { continue }
+
+    if has_printed { printer.add_blank() }
+    has_printed = true
+    for number in left.a.start..left.a.end {
+      printer.add_marked("- ", Vertex { number, point: in_a.point(edit store, number) }, add)
+    }
+
+    for number in left.b.start..left.b.end {
+      printer.add_marked("+ ", Vertex { number, point: in_b.point(edit store, number) }, add)
+    }
+  }
+}
+
+// The gaps before, between and after the runs. Some may have no points.
+fn gaps(shared: [Run], a_size: Size, b_size: Size) -> List<Gap> {
+  var found = List<Gap>(), a: Size = 1, b: Size = 1
+  for run in shared {
+    found.push(Gap { a: Part { start: a, end: run.from }, b: Part { start: b, end: run.to } })
+    (a, b) = (run.from + run.size, run.to + run.size)
+  }
+
+  found.push(Gap { a: Part { start: a, end: a_size + 1 }, b: Part { start: b, end: b_size + 1 } })
+  found
+}
+
+// Drops the points that are equal in A and B from the gap's start, and then from its end.
+fn trimmed(edit store: Store, edit in_a: Lookup, edit in_b: Lookup, gap: Gap) -> Gap {
+  var a = gap.a, b = gap.b
+  while not (a.is_empty() or b.is_empty())
+      and in_a.point(edit store, a.start) == in_b.point(edit store, b.start) {
+    a.start += 1
+    b.start += 1
+  }
+
+  while not (a.is_empty() or b.is_empty())
+      and in_a.point(edit store, a.end - 1) == in_b.point(edit store, b.end - 1) {
+    a.end -= 1
+    b.end -= 1
+  }
+
+  Gap { a, b }
+}
