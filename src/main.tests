@@ -271,10 +271,10 @@ test "a view that meets damage partway can't overwrite a sound copy" with scenar
   })
 }
 
-test "a view says that it's incomplete even if it printed nothing else" with scenarios {
+test "a view or a diff says that it's incomplete even if it printed nothing else" with scenarios {
   scenarios.run(main, autostart: false, () => {
     for name in ["journal", "pages"] { scenarios.write_file("broken/{name}", "junk\n") }
-    expect run_command("view broken creek") == CommandResult {
+    expect run_command(each("view broken creek", "diff broken creek 1 2")) == CommandResult {
       ..failed(4, "the store is damaged: its journal can't be read"),
       stdout: "incomplete\n",
     }
@@ -517,6 +517,58 @@ test "a diff drops equal points only from a gap's start, and then from its end" 
     expect run_command("diff s creek 1 3")
       == printed("+ 3 10 0.2\n\n- 6 50 25.5\n- 7 60 0\n- 8 70 -1\n+ 7 50 9\n+ 8 60 0\n+ 9 70 9\n")
     expect run_command("diff s creek 2 2") == printed("")
+  })
+}
+
+// The ridge's second revision has every point moved, so their diff is written in several pieces.
+fn with_moved_ridge(scene: fn()) {
+  with_ridge(() => {
+    moved = ridge().replace(".375", ".5")
+    expect run_command("replace s ridge - --first 1 --last 1500", input: moved) == CommandResult {}
+    scene()
+  })
+}
+
+table Recall | arguments: Str {
+  diff       | "diff s ridge 1 2"
+  view       | "view s ridge --revision 1"
+}
+
+test "wherever the damage is, a diff or an earlier view is whole or says that it isn't" (
+  recall: Recall,
+  place: u16,
+) with scenarios {
+  with_moved_ridge(() => {
+    sound = run_command(recall.arguments)
+    damage_block(place % block_count())
+    answer = run_command(recall.arguments)
+    if answer == sound { return }
+
+    expect answer.exit_code == 4 and run_command("check s").exit_code == 4
+    expect_marked(answer, sound)
+  })
+}
+
+test "a diff that the disk fails says so too, once it has printed some rows" with scenarios {
+  with_moved_ridge(() => {
+    sound = run_command(Recall.diff.arguments)
+    var failed_early = false, failed_partway = false
+    for calls in 0..30 {
+      scenarios.main_host().edit_disk(disk => { disk.failing_calls = [calls] })
+      answer = run_command(Recall.diff.arguments)
+      scenarios.main_host().edit_disk(disk => { disk.failing_calls = [] })
+      if answer == sound { continue }
+
+      expect answer.exit_code == 3 and answer.stdout != "incomplete\n"
+      if answer.stdout.is_empty() {
+        failed_early = true
+      } else {
+        expect_marked(answer, sound)
+        failed_partway = true
+      }
+    }
+
+    expect failed_early and failed_partway
   })
 }
 

@@ -1,6 +1,7 @@
 // A slow and obvious version of a line's history, for the other tests to compare with. It keeps
 // each revision whole, and says of each point where it came from.
 import ./geometry { Point }
+import ./notation
 
 // A point, with the revision that brought it and its row in that one's file.
 pub data Tagged { point: Point, revision: Size, row: Size }
@@ -30,4 +31,40 @@ pub fn Surveys.shared(self, a: Size, b: Size) -> List<(Int, Int)> {
   }
 
   pairs
+}
+
+pub fn Surveys.points(self, number: Size) -> List<Point> {
+  @revisions[number - 1].map(each => each.point)
+}
+
+pub fn Surveys.diff(self, a: Size, b: Size) -> Text {
+  (in_a, in_b) = (@points(a), @points(b))
+  var blocks = List<Text>(), before = (0, 0)
+  for after in @shared(a, b) + [(in_a.size + 1, in_b.size + 1)] {
+    var gone = numbers_between(before.0, after.0), come = numbers_between(before.1, after.1)
+
+    // The second turn is from the end, and leaves the numbers in order again.
+    for _ in 0..2 {
+      while gone.first() is some(i) and come.first() is some(j) and in_a[i - 1] == in_b[j - 1] {
+        _ = (gone.remove(0), come.remove(0))
+      }
+
+      gone.reverse()
+      come.reverse()
+    }
+
+    block = rows("-", in_a, gone) + rows("+", in_b, come)
+    if not block.is_empty() { blocks.push(block) }
+    before = after
+  }
+
+  blocks.join("\n")
+}
+
+fn numbers_between(low: Int, high: Int) -> List<Int> {
+  List.filled_by(high - low - 1, at => low + 1 + at)
+}
+
+fn rows(mark: Str, points: [Point], numbers: [Int]) -> Text {
+  numbers.map(number => "{mark} {number} {notation.point_text(points[number - 1])}\n").join("")
 }

@@ -10,8 +10,11 @@ printf '0 0\n10 0.2\n20 0 corner\n30 9\n40 0\n' > creek.txt
 printf '0 0\n20 0 corner\n30 9\n40 0\n' > outline.txt
 "$PROGRAM" view council outline | diff outline.txt -
 
+printf '30 8\n' | "$PROGRAM" replace council creek - --first 4 --last 4 --note 'New post'
+
 # Output that can't be written gives exit code 3, whichever command prints it.
-for command in 'view council creek' 'hierarchy council creek' 'list council' 'check council'; do
+for command in 'view council creek' 'hierarchy council creek' 'list council' 'check council' \
+  'history council creek' 'diff council creek 1 2'; do
   code=0
   "$PROGRAM" $command > /dev/full 2> message.txt || code=$?
   [ "$code" = 3 ] || { echo "$command exited with $code"; exit 1; }
