@@ -14,7 +14,7 @@ pub fn add(edit store: Store, name: Str, take revision: Revision) {
   }
 
   catalog.put_revision(edit saved, history.latest)
-  history.pages.push(store.write_bytes(saved))
+  history.pages.push(store.write_bytes(saved, will_move: true))
   history.latest = revision
   store.set_line(name, history)
 }

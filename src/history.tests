@@ -59,3 +59,17 @@ test "a change to any byte of a history is noticed, and isn't copied to a new pa
     Fs.files["s/pages"][at] ^= 1
   }
 }
+
+test "pages that are kept don't cut the free space into more and more holes" {
+  save_fences(1, 1)
+  for number in 2..=5 * revisions_per_page {
+    var store = Store.open("s", :update)
+    for blocks in [2 + number % 5, 3 + number % 3] {
+      _ = store.write_bytes(List.filled(blocks * 512, u8(0)))
+    }
+
+    add(edit store, "fence", fence(number))
+    expect store.catalog.space.holes.size <= 30
+    store.commit()
+  }
+}

@@ -26,7 +26,8 @@ pub fn Space.with_holes(take holes: List<Extent>, end: Size) -> Space? {
   Space { holes, end }
 }
 
-pub fn Space.allocate(edit self, blocks: Size) -> Extent {
+// It only uses a hole that has at least `spare` blocks more.
+pub fn Space.allocate(edit self, blocks: Size, spare: Size = 0) -> Extent {
   require blocks > 0
   claim result.end - result.start == blocks
 
@@ -37,7 +38,7 @@ pub fn Space.allocate(edit self, blocks: Size) -> Extent {
   }
 
   // Small pages would otherwise eat into the holes that large ones need.
-  at = smallest_fit(@holes, blocks) else {
+  at = smallest_fit(@holes, blocks + spare) else {
     @end += blocks
     return Extent { start: @end - blocks, end: @end }
   }

@@ -21,6 +21,11 @@ pub const block_size = 512
 // Small pages that follow one another in the file are written together, up to this size.
 const batch_size = 1 << 17
 
+// The catalog and a history's last page move at each change, and leave holes that they use again. A
+// page that's kept for good would cut those into slivers, which the catalog would list for ever. So
+// it only goes in a hole that has this many blocks to spare.
+const spare_blocks = 2048
+
 // A stretch together with its hierarchy.
 pub data Section { stretch: Stretch, branch: Branch }
 
@@ -271,15 +276,16 @@ pub fn Store.write_leaf(edit self, sheet: Sheet) -> Link {
   page.link_to_leaf(encoded, @write_bytes(saved))
 }
 
-pub fn Store.write_bytes(edit self, take saved: List<u8>) -> Address {
+pub fn Store.write_bytes(edit self, take saved: List<u8>, will_move: Bool = false) -> Address {
   @pages_written += 1
-  @write_at(@allocate(saved.size), saved)
+  @write_at(@allocate(saved.size, will_move), saved)
 }
 
-fn Store.allocate(edit self, size: Size) -> Size {
+fn Store.allocate(edit self, size: Size, will_move: Bool) -> Size {
   claim are_free(@committed, result, size.ceil_div(block_size))
 
-  @catalog.space.allocate(size.ceil_div(block_size)).start
+  spare = if will_move { 0 } else { spare_blocks }
+  @catalog.space.allocate(size.ceil_div(block_size), spare).start
 }
 
 fn Store.write_at(edit self, block: Size, take saved: List<u8>) -> Address {
@@ -418,7 +424,7 @@ fn Store.save_pages(edit self) -> (Address, Catalog) {
 
   // The catalog lists the freed blocks as holes, so it gets its own blocks first.
   size = @catalog.encode().size + hole_size * (@freed.size + 1)
-  block = @allocate(size)
+  block = @allocate(size, will_move: true)
   var next = copy @catalog
   for each in @freed { next.space.release(each) }
 

@@ -19,7 +19,8 @@ fn save_peak(height: Int) {
   }
 
   whole = Stretch { first: vertex(1, 0), last: vertex(3, 0) }
-  root = store.write_page(whole, :split(Split { vertex: vertex(2, height) }, :empty, :empty))
+  branch: Branch = :split(Split { vertex: vertex(2, height) }, :empty, :empty)
+  root = page.link_to(branch, store.write_bytes(page.encode(whole, branch), will_move: true))
   store.set_line("peak", History(Line { whole, root, revision: 1 }))
   store.commit()
 }
