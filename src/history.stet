@@ -6,6 +6,34 @@ import ./store { Damaged, Store }
 
 // Makes this the line's latest revision, and keeps the one that was.
 pub fn add(edit store: Store, name: Str, take revision: Revision) {
+  require store.catalog.lines.get(name)?.last() == revision.line.revision - 1
+  spec had = (old store).catalog.lines[name]
+
+  // Only the history's last page is given up, and the page that's written starts with its bytes.
+  claim before Store.free_page(_, freed) { had.pages.last() == freed }
+  claim before Store.write_bytes(_, written, _) {
+    every Store.free_page(_, freed) returned _ {
+      any Store.read_bytes(_, address) returned saved {
+        address == freed and saved.is_prefix_of(written)
+      }
+    }
+  }
+
+  // The history starts where it did, keeps its other pages, and ends with the one that's written.
+  claim if succeeds {
+    now = store.catalog.lines[name]
+    others = had.pages.size - Store.free_page.calls.size
+    now.first == had.first
+      and now.latest == revision
+      and any Store.write_bytes returned address { now.pages == had.pages[..others] + [address] }
+  }
+
+  claim every other: Text {
+    if other != name {
+      store.catalog.lines.get(other) == (old store).catalog.lines.get(other)
+    }
+  }
+
   var history = copy store.catalog.lines[name], saved = List<u8>()
   if history.earlier_count() % revisions_per_page != 0 {
     unfilled = history.pages.pop() else panic("an earlier revision is in a page")

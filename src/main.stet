@@ -43,6 +43,11 @@ claim never uses journal.add except [Store.commit]
 claim never uses Store.start_journal except [Store.load, Store.commit]
 claim never uses Store.adopt except [Store.load, Store.commit]
 
+// No revision loses a page. All that's ever given up is a catalog, or a page of history that has
+// been copied. Only an import starts a history, and any other change adds to one.
+claim never uses Store.free_page except [Store.save_pages, history.add]
+claim never uses Store.set_line except [import_line, history.add]
+
 // The command can't be carried out as it was given.
 data Refused { why: Text }
 

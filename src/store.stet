@@ -419,6 +419,7 @@ fn Store.save_pages(edit self) -> (Address, Catalog) {
   }
 
   claim if succeeds { identical(result.1.lines, old @catalog.lines) }
+  claim before Store.free_page(_, freed) { (old @entry).catalog == freed }
 
   if @entry.catalog is some(address) { @free_page(address) }
 
