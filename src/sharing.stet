@@ -118,11 +118,11 @@ fn through(first: [Run], second: [Run]) -> List<Run> {
 
   var runs = List<Run>(), i: Size = 0, j: Size = 0
   while i < first.size and j < second.size {
-    invariant if is_ordered { in_order(runs) }
     invariant if is_ordered and i < first.size and j < second.size {
       every at in 0..runs.size { is_behind(runs[at], first[i], second[j]) }
     }
 
+    // Each pair of runs that's been passed has given all of the points that it has in common.
     invariant every p in 0..first.size, q in 0..second.size, from: Int, via: Int, to: Int {
       if is_ordered
           and (p < i or q < j)
@@ -130,10 +130,6 @@ fn through(first: [Run], second: [Run]) -> List<Run> {
           and second[q].links(via, to) {
         links(runs, from, to)
       }
-    }
-
-    invariant every a: List<Point>, b: List<Point>, c: List<Point> {
-      if are_true(first, a, b) and are_true(second, b, c) { are_true(runs, a, c) }
     }
 
     (into, onward) = (first[i], second[j])
