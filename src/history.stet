@@ -11,6 +11,7 @@ pub fn add(edit store: Store, name: Str, take revision: Revision) {
 
   // Only the history's last page is given up, and the page that's written starts with its bytes.
   claim before Store.free_page(_, freed) { had.pages.last() == freed }
+  claim before Store.free_page(_, _) { Store.write_bytes never called }
   claim before Store.write_bytes(_, written, _) {
     every Store.free_page(_, freed) returned _ {
       any Store.read_bytes(_, address) returned saved {
