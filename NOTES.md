@@ -45,6 +45,8 @@ None.
 - A restore doesn't read the points that it brings back, and a diff doesn't read the shared ones. So
   damage to those is reported by a view or `check`, and a line whose latest points are damaged can
   be restored to a sound revision.
+- A correction or a restore is stopped by damage to the last page of the line's history, and exits
+  with 4.
 - A restore has only the note that it's given, and not that of the revision that it brings back.
 - A restore that names a revision which isn't kept is refused for that, whatever its `--revision`.
 - An import never overwrites a line. A name or a note is printable text that isn't blank, and any
@@ -58,8 +60,9 @@ None.
   copies, so it outlasts a power cut, but maybe not damage as well. A command that's killed or exits
   with 3 may still have saved its whole change, which `list` shows.
 - A correction's new pages take disk room for good, since those that they replace are kept.
+- `history` and `hierarchy` never print `incomplete`, so only their exit code shows a failure.
 - A view that can't read the disk after it has printed some rows ends with `incomplete` too, and
   exits with 3. A view that meets damage and can't write that row reports both, and exits with 3. If
-  its reader has gone, it ends quietly with 141, as any view does.
+  its reader has gone, it ends quietly with 141, as any view does. A diff does all of that too.
 - A view reports damage only in the parts of pages that it reads, and `check` reads them all.
 - The journal keeps copies of its entry, and damage that leaves one whole isn't reported.

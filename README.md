@@ -3,7 +3,7 @@
 A store for surveyed lines with millions of points. It splits each line again and again at the point
 farthest from the straight shortcut, and files that hierarchy with legal corners and other important
 points on the upper pages. So an overview reads few pages, and a correction re-ranks only the
-branches that it affects.
+branches that it affects. Every revision of a line is kept.
 
 ## Using it
 
@@ -22,6 +22,11 @@ branches that it affects.
     ./boundary hierarchy council creek                           # DEPTH NUMBER X Y for each split
     ./boundary check council --stats                             # ok
 
+    ./boundary view council creek --revision 1                   # as it was imported
+    ./boundary diff council creek 1 2                            # - 6 50 25.5, + 6 50 24, + 7 55 20
+    ./boundary restore council creek --to 1 --revision 2 --note 'Back to the signed line'
+    ./boundary history council creek                             # a row for each revision
+
 - A store is a folder, here `council`, and holds any number of named lines.
 - A point is a row `X Y`, or `X Y corner`. Coordinates lie on a flat grid, from -1e9 to 1e9, with up
   to nine decimal places. Any other number is refused, and never rounded.
@@ -30,11 +35,23 @@ branches that it affects.
 - `replace` swaps the points `--first` to `--last`, as `view --numbers` counts them, for those in the
   file. A correction can renumber later points, so pass the `--revision` that `list` showed when you
   looked them up. That also makes it safe to repeat a command that was cut off.
+- `view` and `hierarchy` take `--revision R`, and print what they did when R was the latest.
+- `restore --to R` adds a revision with the very points of R, and those in between stay. Its
+  `--revision` is the same safeguard as for `replace`.
+- `import`, `replace` and `restore` take `--note TEXT`. `history` prints a row for each revision,
+  oldest first, as `revision R: N points, WHAT`, and then `; NOTE` if it has one. WHAT is
+  `imported`, `replaced FIRST to LAST with COUNT`, `restored revision R` or `carried over`.
+- `diff A B` compares any two revisions, in either order. They share a point if it came from the
+  same row of the same import or replacement. In each gap before, between or after those, it drops
+  the equal points from the start and then from the end. It prints the rest as `view --numbers`
+  would, A's after `- ` and then B's after `+ `, with a blank row between gaps. It exits with 0
+  whether or not they differ.
+- A revision that isn't kept is refused, and the message says which are.
 - `--stats` reports the pages read and written, and the branches re-ranked. A page that's read only
-  in part counts as one.
+  in part counts as one. So does a page of history, which has up to 128 revisions, and each note.
 - The exit code is 1 for a refused request, 2 for a wrong command line, 3 for a file that can't be
   read or written, and 4 for a damaged store. Output is only complete if it's 0.
-- A view that exits with 4 ends with the row `incomplete`.
+- A view or a diff that exits with 4 ends with the row `incomplete`.
 - `import` and `replace` refuse input that shows it's unfinished or in several pieces, and name the
   row. That's the row `incomplete`, a last row with no line break (LF or CRLF), or a blank row with
   a point anywhere before it and a point anywhere after it. A row of only white space is blank.
@@ -42,14 +59,15 @@ branches that it affects.
 - **A cut exactly between rows can't be seen,** and the rows before it are stored. A view that's
   killed can leave such a cut, so if in doubt, save the view and check its exit code first.
 
-A store that the first version wrote still opens. Its first change converts it, and the first
-version can't read it after that. The pages that no correction rewrites stay in their old, slower
-form, so for full speed import its lines into a new store.
+A store that an earlier version wrote still opens, and each line's history starts at the revision
+that it had reached, as `carried over`. Its first change converts it. After that, earlier versions
+report it as damaged, and leave its pages alone. The first version's pages stay in their old, slower
+form until a correction rewrites them, so for full speed import its lines into a new store.
 
 ## Speed
 
 `bench/load.py` makes and times a council's load: three boundaries of five million points, with a
-corner about every 5,000. Its 3,247 commands take about 3.3 seconds. For one such boundary:
+corner about every 5,000. Its 3,247 commands take about 3 seconds. For one such boundary:
 
 | Command | Time | Pages read, of about 1,100 |
 |-|-|-|
@@ -58,12 +76,18 @@ corner about every 5,000. Its 3,247 commands take about 3.3 seconds. For one suc
 | view at 1 metre | 4 ms | 750, mostly in part |
 | exact view of a 500-metre window | 0.4 ms | 3 |
 | exact view of it all | 60 ms | nearly all |
-| small correction | 1 ms, with its three syncs | 3 |
+| small correction | 1 ms, with its three syncs | 3, and one of history |
 | check | 80 ms | all |
 
 Each of those takes about 3 MB of memory or less. An import holds the points between two corners at
 a time, or all of them if they come from a pipe, at about 20 MB for each million. A window adds no
 reading to a view, except where its edges cut the line.
+
+Revisions share the pages that a change leaves alone. A small correction adds about 50 KB to the
+store, and a restore about 100 bytes. With 10,000 revisions, which made that store 550 MB, `list`, a
+correction and a view take as long as before, and a view of an earlier revision reads one more page.
+`history` then takes 2 ms, and `check` 0.9 s. A diff reads the history between its two revisions and
+the pages around its gaps, which takes 0.5 ms for one correction and 26 ms for all 10,000.
 
 Some things cost more:
 - A correction that changes an upper split, as moving a corner or an end may, takes longer. On a
@@ -122,32 +146,57 @@ points that it had. That the whole hierarchy equals a fresh import's is only tes
 - A commit that succeeds with no warning has sealed its entry, and has synced every write.
 - Only the functions listed at the top of src/main.stet change a file.
 
-It's only tested that no line still uses a page that was given up, and that these steps add up to
-recovery from a crash, with or without damage to the journal. So are the locks, and that conversion.
+It's only tested that these steps add up to recovery from a crash, with or without damage to the
+journal. So are the locks, and that conversion.
+
+**Revisions (rule 10).** It's proved that:
+- The only pages that are ever given up are the earlier catalog, and a history's last page, whose
+  bytes then begin the page that takes its place.
+- Adding a revision keeps the history's start and its other pages, and changes no other line's
+  entry.
+- A revision is refused as not kept just when it's outside the line's history, and the one that a
+  view or a restore finds has the number that was asked for.
+
+It's only tested that a revision's entry reads back as it was written, and so gives the same
+answers, and that an import never takes the name of a line that's there. So are notes, and what a
+restore saves.
+
+**Diffs (rule 11).** Shared points are worked out a replacement at a time, and those steps are
+joined. It's proved that a step only pairs a point with an equal one, and that joining two steps
+keeps that true, keeps their order and loses no point that both share. The rest is only tested: that
+a step has all of the shared points, which steps are taken, and trimming, reading and printing the
+gaps.
 
 **Damage (rule 6).** Each page or part of one, catalog and journal entry is checked against its
 checksum at run time, as it's read. For pages, it's proved that no bytes are returned without that
 check. Two more checks run on every commit, and stop it with a panic: that no block is freed twice,
-and that the catalog fits its blocks. `check` chooses every split again, and accounts for every
-block. It's proved that a view which fails because of damage has printed `incomplete` and a line
-break last. That the row has a line of its own, and that the exit code is then 4, are only tested.
+and that the catalog fits its blocks. `check` reads every revision and note, chooses every split of
+the latest again, and accounts for every block. It's proved that a view or a diff which fails
+because of damage has printed `incomplete` and a line break last. That the row has a line of its
+own, and that the exit code is then 4, are only tested.
 
 **Only tested** are also the page counts (rule 7), refusing unfinished input or several pieces
-(rule 8), reading and printing numbers, and the command line. The tests are these:
+(rule 8), that the second version's reader refuses a new catalog (rule 12), reading and printing
+numbers, and the command line. The tests are these:
 - Hierarchies, views and runs of corrections are compared with a plain version (src/plain.tests) on
   generated lines that are full of ties, repeats and straight runs, and with windows whose edges run
   through points.
+- Diffs between all pairs of generated revisions are compared with a plain version
+  (src/surveys.tests), and applied to A to get B.
 - The pages that imports and corrections write are tested against src/agreement.stet.
 - The code that uses floats is compared with the exact steps, on near ties and huge coordinates. The
   fast reading and printing are compared with the plain ones in src/notation.stet.
-- Imports and corrections are tried with simulated kills, power cuts and disk failures, and with two
-  commands running at once. So is the first change to a store of the first version.
+- Imports, corrections and restores are tried with simulated kills, power cuts and disk failures,
+  and with two commands running at once. The first change to a store of each earlier version is
+  tried with those failures too.
 - A change that gave no warning is followed by a power cut, and by damage to each choice of the
   journal's copies.
-- Generated surveys are cut at any byte, and mixed with blank rows and comments. Views that meet
-  damage or a failing disk are given to `import` and `replace`.
+- Generated surveys are cut at any byte, and mixed with blank rows and comments. Views and diffs
+  that meet damage or a failing disk are given to `import` and `replace`.
 - test/large.py checks the built program's answers and page counts on two million points, and
   test/refusals.sh its refusals on a million, from a file and from a pipe.
+- test/revisions.py checks its history, earlier views, diffs and costs on a million points with 400
+  revisions. slow/revisions.sh, which the gate doesn't run, does so on five million with 10,000.
 
 ## The code
 
@@ -160,6 +209,8 @@ break last. That the row has a line of its own, and that the exit code is then 4
 | leaf, outline | the page for a stretch with no corners, and copies of its most important points |
 | wire, catalog, space | small values as bytes, the list of lines, and free blocks |
 | store, journal, legacy | the files, committing a change, and the first version's files |
+| history | a line's revisions and their notes |
+| sharing, lookup, diff | the points that two revisions share, finding others by number, and comparing |
 | intake, view, audit | importing, reading and checking a line |
 | splice, descent, previous, mending, correction | replacing a stretch |
 | notation, reading, printing | points as text, plainly and quickly |
