@@ -1,10 +1,14 @@
 # Notes
 
 ## Open questions
-None.
+- Should a stretch keep its tolerance, or have only the overview's points? It can't always do both.
+  Where `--first` or `--last` cuts a segment of the overview, the shorter segment that's left can
+  pass up to twice the tolerance from a point that it leaves out. Rule 1 outranks the ticket, so
+  just there a stretch has extra points. It still has all of the overview's.
 
 ## Rules that must always hold
-1. No point that a view leaves out of my window is farther from the returned line than my tolerance.
+1. No point that a view leaves out of my window or my stretch is farther from the returned line than
+   my tolerance.
 2. At zero tolerance I get every surveyed point back, exactly and in order.
 3. A legal corner is never simplified away.
 4. A corrected line has the same hierarchy as a fresh import of the same points.
@@ -19,6 +23,9 @@ None.
 11. Taking a diff's `-` points out of A, and putting its `+` points in at their numbers, gives
     exactly B.
 12. An earlier release of the program never discards or spoils a store's history.
+13. A stretch begins and ends at the very points that I asked for, and has no point from outside
+    them.
+14. A short stretch of a very long line reads only a few pages, as a small window does.
 
 ## Other rules
 - Corners rank above all other points: a stretch with corners inside it is split at its farthest
@@ -38,6 +45,9 @@ None.
 - A point exactly at the tolerance may be left out, unless the tolerance is zero.
 - A window includes its edges. At zero tolerance it gives just the segments that touch it. Above
   zero it gives a part of the whole line's view, which may include segments that only pass near it.
+- What a stretch has of an overview's segment is simplified as a line of its own would be. So a point
+  is measured from the segment that stands for it, even if another one passes nearer.
+- A point number that doesn't fit in 64 bits is a wrong command line.
 - A replacement has at least one point. To insert or delete, restate a neighboring point.
 - A line starts at revision 1, and each replacement or restore adds 1, even if it changes no point.
 - A replacement's history row has the numbers that it was given, and every point that it was given
