@@ -1,0 +1,77 @@
+// Indexes a stored line's points for a search, which reads their pages only as it needs them.
+import ./geometry { Point }
+import ./previous { Previous }
+import ./ranking { Stretch, Vertex }
+import ./search { Index, Parts }
+import ./sheet { Sheet }
+import ./splice { Splice }
+import ./store { Store }
+
+// The old points that stay in the line. They're indexed by their new numbers.
+pub data Survivors { previous: Previous, splice: Splice, run_points: Size }
+
+pub fn Survivors.index_whole(
+  edit self,
+  edit store: Store,
+  whole: Stretch,
+  added: [Point],
+) -> Index {
+  var parts = Parts(@run_points)
+  @add_vertex(edit parts, whole.first)
+  @add_inside(edit store, edit parts, whole, whole.inner_count() + 1)
+  @add_vertex(edit parts, whole.last)
+  parts.add_points(@splice.start, added)
+  parts.finish()
+}
+
+// Indexes a page that a search has to look into. It reads on until what's left unread is in pieces
+// of half the size, which keeps the index balanced even where the hierarchy isn't.
+pub fn Survivors.index_page(edit self, edit store: Store, old_stretch: Stretch) -> Index {
+  var parts = Parts(@run_points)
+  if @previous.leaf(edit store, old_stretch) is some(sheet) {
+    @add_leaf(edit parts, sheet)
+  } else {
+    @add_inside(edit store, edit parts, old_stretch, old_stretch.inner_count() / 2)
+  }
+
+  parts.finish()
+}
+
+fn Survivors.add_inside(
+  edit self,
+  edit store: Store,
+  edit parts: Parts,
+  old_stretch: Stretch,
+  longest_unread: Int,
+) {
+  change = @splice
+  pieces = @previous.pieces(edit store, old_stretch, (span, link) => {
+    link is none or change.touches(span) or span.last - span.first > longest_unread
+  })
+
+  for at, piece in pieces {
+    if at > 0 { @add_vertex(edit parts, piece.first) }
+    if change.touches(piece.span()) and @previous.leaf(edit store, piece) is some(sheet) {
+      @add_leaf(edit parts, sheet)
+    } else if @previous.links.get(piece.span()) is some(link) {
+      first = change.new_number(piece.first.number + 1) else panic("an unread page is untouched")
+      parts.add_unread(first, piece, link)
+    }
+  }
+}
+
+// Adds the points inside a leaf that come before the splice, and those that come after it.
+fn Survivors.add_leaf(self, edit parts: Parts, sheet: Frozen<Sheet>) {
+  end = sheet.size() - 1
+  removed_from = (@splice.start - sheet.first).clamp(1, end)
+  removed_to = (@splice.start + @splice.removed - sheet.first).clamp(1, end)
+  for (from, to) in [(1, removed_from), (removed_to, end)] {
+    if from < to and @splice.new_number(sheet.first + from) is some(first) {
+      parts.add_run(first, sheet, from, to)
+    }
+  }
+}
+
+fn Survivors.add_vertex(self, edit parts: Parts, vertex: Vertex) {
+  if @splice.new_number(vertex.number) is some(number) { parts.add_point(number, vertex.point) }
+}
