@@ -85,6 +85,22 @@ pub fn simplified(line: [Point], tolerance: Int) -> List<Stretch> {
   segments_within(line, 1, line.size, tolerance)
 }
 
+// What the whole line's view has from point `first` to `last`, with its end segments cut short.
+pub fn cut(line: [Point], tolerance: Int, first: Size, last: Size) -> List<Stretch> {
+  if first == last { return [] }
+
+  kept = simplified(line, tolerance).map(segment => segment.last.number)
+  numbers: List<Size> = [first] + kept.filter(number => first < number < last) + [last]
+  List.filled_by(numbers.size - 1, at => stretch(line, numbers[at], numbers[at + 1]))
+}
+
+// The same, with each segment split further if it's too far from a point.
+pub fn excerpt(line: [Point], tolerance: Int, first: Size, last: Size) -> List<Stretch> {
+  cut(line, tolerance, first, last).flat_map(
+    segment => segments_within(line, segment.first.number, segment.last.number, tolerance)
+  )
+}
+
 fn segments_within(line: [Point], first: Size, last: Size, tolerance: Int) -> List<Stretch> {
   segment = stretch(line, first, last)
   inside = line[first..last - 1]

@@ -13,6 +13,13 @@ pub data Stretch { first: Vertex, last: Vertex }
 // The numbers of a stretch's ends, which identify it within one line.
 pub data Span { first: Size, last: Size }
 
+pub fn Span.covers(self, other: Span) -> Bool { @first <= other.first and other.last <= @last }
+
+// Whether they share a segment, and not just a point.
+pub fn Span.overlaps(self, other: Span) -> Bool {
+  max(@first, other.first) < min(@last, other.last)
+}
+
 pub fn Stretch.span(self) -> Span { Span { first: @first.number, last: @last.number } }
 
 pub fn Stretch.shortcut(self) -> Shortcut { Shortcut { from: @first.point, to: @last.point } }

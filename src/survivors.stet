@@ -5,7 +5,7 @@ import ./ranking { Stretch, Vertex }
 import ./search { Index, Parts }
 import ./sheet { Sheet }
 import ./splice { Splice }
-import ./store { Store }
+import ./store { Section, Store }
 
 // The old points that stay in the line. They're indexed by their new numbers.
 pub data Survivors { previous: Previous, splice: Splice, run_points: Size }
@@ -21,6 +21,18 @@ pub fn Survivors.index_whole(
   @add_inside(edit store, edit parts, whole, whole.inner_count() + 1)
   @add_vertex(edit parts, whole.last)
   parts.add_points(@splice.start, added)
+  parts.finish()
+}
+
+// Indexes sections that follow one another, without the first one's first point.
+pub fn Survivors.index_sections(edit self, edit store: Store, sections: [Section]) -> Index {
+  var parts = Parts(@run_points)
+  for section in sections {
+    @previous.learn(section.stretch, section.branch)
+    @add_inside(edit store, edit parts, section.stretch, section.stretch.inner_count() + 1)
+    @add_vertex(edit parts, section.stretch.last)
+  }
+
   parts.finish()
 }
 

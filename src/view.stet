@@ -2,22 +2,23 @@
 import io
 import ./agreement { is_branch_of, is_leaf_of, is_top, pages_agree }
 import ./catalog { Line }
+import ./excerpt
 import ./geometry { Bounds, Point, Shortcut, Tolerance }
 import ./leaf { Leaf }
 import ./outline { Outlines, reach_of }
 import ./page { Branch }
 import ./promise { is_on, is_stretch_of, is_unwanted, is_view, may_draw, may_draw_run, segments_of }
-import ./ranking { Stretch, Vertex }
+import ./ranking { Span, Stretch, Vertex }
 import ./scan { Bracket }
 import ./sheet { Sheet, Twig, checked_count, count_of }
 import ./store { Damaged, Section, Store }
 
 part lemmas/view
 
-pub data Request { tolerance: Tolerance = 0, window: Bounds? = none }
+pub data Request { tolerance: Tolerance = 0, window: Bounds? = none, span: Span? = none }
 
 // Whether a stretch can be drawn as its shortcut, given the point that splits it.
-fn may_simplify(stretch: Stretch, top: Point, tolerance: Tolerance) -> Bool {
+pub fn may_simplify(stretch: Stretch, top: Point, tolerance: Tolerance) -> Bool {
   claim if tolerance == 0 { not result }
 
   // Nothing that ranks below the top is lost if it's a corner, or lies beyond the tolerance.
@@ -73,7 +74,8 @@ fn no_survey() -> ProofOnly<List<Point>> { proof_only([]) }
 
 // Passes `draw` the segments of the simplified line in order, several at a time: those that run
 // from a vertex through each of a list of others. With a window, it leaves out the segments whose
-// stretches can't reach it. Only proofs use `surveyed`, and the list of segments that's returned.
+// stretches can't reach it. With a span, they run from its first point to its last. Only proofs use
+// `surveyed`, and the list of segments that's returned.
 pub fn each_run<E>(
   edit store: Store,
   line: Line,
@@ -102,13 +104,19 @@ pub fn each_run<E>(
       surveyed, request, pen.drawn, stretch.first.number, stretch.last.number,
     )
     if request.window is some(window) and not bounds_of(section).meets(window) { continue }
+    if request.span is some(span) and not span.overlaps(stretch.span()) { continue }
 
+    is_cut = request.span is some(span) and not span.covers(stretch.span())
     if top is none or (top is some(point) and may_simplify(stretch, point, request.tolerance)) {
       proof simplified_section(surveyed, request, section)
-      if not (request.window is some(window) and passes_by(stretch.shortcut(), top, window)) {
+      if is_cut and request.span is some(span) {
+        run = excerpt.simplify(edit store, section, span, request.tolerance)
+        pen.draw(run.from, run.to, draw)
+      } else if not (request.window is some(window)
+          and passes_by(stretch.shortcut(), top, window)) {
         pen.draw(stretch.first, [stretch.last], draw)
       }
-    } else if section.branch is :stored(link) and link.kind is :leaf(summary) {
+    } else if not is_cut and section.branch is :stored(link) and link.kind is :leaf(summary) {
       if request.tolerance == 0 {
         pen.draw_survey(store.read_survey(stretch, link.address, summary), draw)
         continue

@@ -289,3 +289,76 @@ test "an overview through a window has no segment whose points all lie to one si
       .all(each => around(points[each.first.number - 1..each.last.number]).meets(window))
   }
 }
+
+fn span_of(points: [Point], picks: [u16; 2]) -> Span {
+  (a, b) = (Int(picks[0]) % points.size + 1, Int(picks[1]) % points.size + 1)
+  Span { first: min(a, b), last: max(a, b) }
+}
+
+fn expect_excerpt(line: Line, points: [Point], span: Span, tolerance: Tolerance) {
+  (segments, _) = look(line, Request { tolerance, span })
+  expect segments == plain.excerpt(points, tolerance, span.first, span.last)
+  if span.first == span.last { return }
+
+  var reached = span.first
+  for segment in segments {
+    expect segment.first.number == reached < segment.last.number
+    reached = segment.last.number
+  }
+
+  expect reached == span.last
+  for number in span.first..=span.last { expect_represented(points, number, segments, tolerance) }
+}
+
+test "a stretch runs between its ends, keeps the spec's promises, and is the plain version's" (
+  ends: [Peg; 2],
+  inside: List<Peg>,
+  tolerance: Slack,
+  picks: [u16; 2],
+  is_tiny: Bool,
+) {
+  points = ([ends[0]] + inside + [ends[1]]).map(peg => peg.point())
+  line = saved(points, if is_tiny { tiny_pages } else { small_pages })
+  expect_excerpt(line, points, span_of(points, picks), tolerance)
+}
+
+test "so does a stretch of a longer line, however that's filed" (
+  seed: u64,
+  tolerance: Coarseness,
+  picks: [u16; 2],
+  layout: u8,
+) {
+  points = plain.wander(seed, 300)
+  line = saved(points, [tiny_pages, small_pages, Layout {}][layout % 3])
+  expect_excerpt(line, points, span_of(points, picks), tolerance)
+}
+
+test "a stretch has only the overview's points, except where those would lose one" {
+  points = plain.wander(3, 40).map(point => Point { ..point, is_corner: false })
+  line = saved(points, each(tiny_pages, small_pages))
+  tolerance = 5
+  var clashes = 0
+  for first in 1..points.size {
+    for last in first + 1..=points.size {
+      (segments, _) = look(line, Request { tolerance, span: Span { first, last } })
+      for segment in plain.cut(points, tolerance, first, last) {
+        inside = points[segment.first.number..segment.last.number - 1]
+        is_near = inside.all(point => plain.is_within(tolerance, point, segment))
+        expect segments.has(segment) == is_near
+        expect segments.any(each => each.last == segment.last)
+        clashes += Int(not is_near)
+      }
+    }
+  }
+
+  expect clashes > 0
+}
+
+test "a short stretch of a long line reads the pages on the way to it, and no more" {
+  points = plain.wander(1, 30_000).map(point => Point { ..point, is_corner: false })
+  line = saved(points, Layout {})
+  span = Span { first: 20_000, last: 20_100 }
+  for tolerance in [0, 3, 30, geometry.max_coordinate] {
+    expect look(line, Request { tolerance, span }).1 == 2
+  }
+}
