@@ -13,7 +13,7 @@ pub data Options {
 pub type Command =
   // store a new line, from rows of X Y or X Y corner
   | add(store: cli.File, line: Name, file: cli.FileOrDash, ImportOptions)
-  // print a line, or its part in a window, at a tolerance
+  // print a line, a stretch of it or its part in a window, at a tolerance
   | view(store: cli.File, line: Name, ViewOptions)
   // put a file's points in place of a stretch of a line
   | replace(store: cli.File, line: Name, file: cli.FileOrDash, ReplaceOptions)
@@ -37,9 +37,13 @@ pub data ImportOptions {
 pub data ViewOptions {
   tolerance: Length = 0,  // how far an omitted point may be from the result
   window: Window?,        // print only the pieces that reach this rectangle
+  first: Ordinal?,        // begin with this point, and not the line's first
+  last: Ordinal?,         // end with this point, and not the line's last
   numbers: Bool,          // put each point's number before it
   revision: Int?,         // print this revision, and not the latest
 }
+  where not (first is some(from) and last is some(to) and from > to), "--first is above --last",
+    window is none or (first is none and last is none), "--window can't go with --first or --last"
 
 pub data HierarchyOptions {
   revision: Int?,  // print this revision, and not the latest
@@ -59,6 +63,9 @@ pub data RestoreOptions {
 }
 
 pub type PointNumber = Size where it >= 1
+
+// A point's number, which may be beyond the end of any line.
+pub type Ordinal = Int where it >= 1
 
 pub type Window = (Position, Position, Position, Position)
   where it.0 <= it.2 and it.1 <= it.3, "has to have WEST <= EAST and SOUTH <= NORTH"
@@ -101,7 +108,15 @@ pub fn usual(words: [Setting]) -> Usual? {
 fn is_operand(word: Str) -> Bool { not word.is_empty() and word[0] != '-' }
 
 fn view_options(words: [Setting]) -> ViewOptions? {
-  var options = ViewOptions { window: none, numbers: false, revision: none }, rest = words
+  var options = ViewOptions {
+    window: none,
+    first: none,
+    last: none,
+    numbers: false,
+    revision: none,
+  }
+
+  var rest = words
   if rest is ["-t" | "--tolerance", tolerance, ..] {
     options.tolerance = try Length.of(try plain_number(tolerance))
     rest = rest[2..]

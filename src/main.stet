@@ -12,9 +12,10 @@ import ./history { Revisions }
 import ./intake { Intake }
 import ./journal
 import ./legacy
+import ./lookup { Lookup }
 import ./notation
 import ./printing { Printer }
-import ./ranking { Span }
+import ./ranking { Span, Vertex }
 import ./reading
 import ./sharing
 import ./sheet { Sheet }
@@ -91,6 +92,34 @@ fn refuse_if_changed(latest: Line, revision: Int?) {
   }
 }
 
+fn refuse_if_beyond(line: Line, number: Int) {
+  if number > line.size() {
+    fail Refused { why: "the line has only {line.size()} points" }
+  }
+}
+
+// Returns none unless a stretch was asked for.
+fn span_to_view(line: Line, options: ViewOptions) -> Span? {
+  // Only a number beyond the line's end is refused, and no other is taken in its place.
+  claim if line.size() >= 1 {
+    fails == (max(options.first else 1, options.last else 1) > line.size())
+  }
+
+  claim if succeeds {
+    (result is none) == (options.first is none and options.last is none)
+  }
+
+  claim if succeeds and result is some(span) {
+    span.first == (options.first else 1) and span.last == (options.last else line.size())
+  }
+
+  if options.first is none and options.last is none { return none }
+
+  (first, last) = (options.first else 1, options.last else line.size())
+  refuse_if_beyond(line, max(first, last))
+  Span { first, last }
+}
+
 // Each command returns what `--stats` prints.
 fn import_line(folder: Path, name: Str, file: Path?, note: Str?) -> Text {
   input = io.reader_or_stdin(file)
@@ -140,10 +169,7 @@ fn correct_line(folder: Path, name: Str, file: Path?, options: ReplaceOptions) -
   line = find_line(store, name).latest.line
   span = Span { first: options.first, last: options.last }
   refuse_if_changed(line, options.revision)
-  if span.last > line.size() {
-    fail Refused { why: "the line has only {line.size()} points" }
-  }
-
+  refuse_if_beyond(line, span.last)
   if correction.size_after(line, span, points) < 2 { fail Refused { why: too_short } }
 
   corrected = correction.replace_span(edit store, line, span, points)
@@ -205,9 +231,17 @@ inline fn print_rows(
 fn draw_view(folder: Path, name: Str, options: ViewOptions, edit printer: Printer) -> Text {
   var store = Store.open(folder, :read_only)
   line = find_revision(edit store, name, options.revision)
-  request = Request { tolerance: options.tolerance.units, window: options.window.map(bounds_of) }
+  (window, span) = (options.window.map(bounds_of), span_to_view(line, options))
+  request = Request { tolerance: options.tolerance.units, window, span }
   io.with_stdout(add => {
-    view.each_run(edit store, line, request, (from, to) => printer.draw(from, to, add))
+    // A stretch of one point has no segment to draw.
+    if span is some(Span { first: number, last }) and number == last {
+      var points = Lookup(line)
+      printer.draw(Vertex { number, point: points.point(edit store, number) }, [], add)
+    } else {
+      view.each_run(edit store, line, request, (from, to) => printer.draw(from, to, add))
+    }
+
     printer.flush(add)
   })
 

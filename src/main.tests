@@ -91,6 +91,84 @@ test "a window gives each piece that reaches it, with the points just outside" w
   })
 }
 
+test "a stretch is viewed by its numbers, at the revision that's asked for" with scenarios {
+  survey = "0 0\n10 0.2\n20 0\n30 0 corner\n40 11\n45 12\n50 11\n60 0\n"
+  scenarios.run(main, autostart: false, files: [("creek.txt", survey)], () => {
+    expect run_command("import council creek creek.txt") == CommandResult {}
+    expect run_command("view council creek --first 2 --last 5")
+      == printed("10 0.2\n20 0\n30 0 corner\n40 11\n")
+    expect run_command("view council creek --first 2 --last 7 --tolerance 5 --numbers")
+      == printed("2 10 0.2\n4 30 0 corner\n6 45 12\n7 50 11\n")
+    expect run_command("replace council creek - --first 1 --last 2", input: "0 0\n")
+      == CommandResult {}
+    expect run_command("view council creek --revision 1 --first 8 --numbers") == printed("8 60 0\n")
+    expect run_command("view council creek --last 4 --tolerance 5 --numbers")
+      == printed("1 0 0\n3 30 0 corner\n4 40 11\n")
+    expect run_command("view council creek --first 8") == failed(1, "the line has only 7 points")
+  })
+}
+
+test "at zero tolerance a stretch has each of its points once, even if it's just one"
+    with scenarios {
+  rows = creek.lines().map(row => "{row}\n")
+  with_creek(() => {
+    for first in 1..=9 {
+      expect run_command("view s creek --first {first}") == printed(rows[first - 1..].join(""))
+      expect run_command("view s creek --last {first}") == printed(rows[..first].join(""))
+      expect run_command("view s creek --first {first} --last {first} -t 1000 -n")
+        == printed("{first} {rows[first - 1]}")
+      for last in first..=9 {
+        expect run_command("view s creek --first {first} --last {last}")
+          == printed(rows[first - 1..last].join(""))
+      }
+    }
+  })
+}
+
+test "a stretch keeps a point that the overview leaves out, if it would be too far away"
+    with scenarios {
+  with_creek(() => {
+    expect run_command("import s bend -", input: "0 0\n10 4\n20 -4\n30 -1\n40 0\n")
+      == CommandResult {}
+    expect run_command("view s bend -t 5 -n") == printed("1 0 0\n5 40 0\n")
+    expect run_command("view s bend -t 5 -n --first 3") == printed("3 20 -4\n5 40 0\n")
+    expect run_command("view s bend -t 5 -n --first 2") == printed("2 10 4\n3 20 -4\n5 40 0\n")
+    expect run_command("view s bend -t 5 -n --last 3") == printed("1 0 0\n2 10 4\n3 20 -4\n")
+  })
+}
+
+test "a stretch that no line could have is a wrong command line, whatever the store holds"
+    with scenarios {
+  with_creek(() => {
+    for options in [
+      "--first 0",
+      "--last 0",
+      "--first -1 --last 10",
+      "--first 3 --last 2",
+      "--first 11 --last 10",
+      "--first 1.5",
+      "--first 3 --window 0 0 60 20",
+      "--window 0 0 60 20 --last 10",
+    ] {
+      for folder in ["s", "elsewhere"] {
+        done = run_command("view {folder} creek {options}")
+        expect done.exit_code == 2 and done.stdout == ""
+      }
+    }
+  })
+}
+
+test "a stretch beyond the line's end is refused, by saying how many points there are"
+    with scenarios {
+  number = each(10, Int.max_value())
+  with_creek(() => {
+    for options in ["--first", "--last", "--first 2 --last", "--first {number} --last"] {
+      expect run_command("view s creek {options} {number}")
+        == failed(1, "the line has only 9 points")
+    }
+  })
+}
+
 test "a stretch is replaced, once for each revision" with scenarios {
   with_creek(() => {
     command = "replace s creek fix.txt --first 6 --last 8 --revision 1"
@@ -298,6 +376,9 @@ table ViewKind | options: Str {
   simplified   | "-t 1"
   numbered     | "--numbers"
   in_pieces    | "-w 0 7000010 600000 7000090"
+  stretch      | "--first 300 --last 1300"
+  cut_stretch  | "--first 300 --last 1300 -t 60"
+  one_point    | "--first 900 --last 900"
 }
 
 test "wherever the damage is, a view is whole or changes no line" (kind: ViewKind, place: u16)
