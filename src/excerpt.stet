@@ -1,9 +1,10 @@
 // The part of a view's segment that's in a stretch. Its shortcut isn't the segment's, so it can
 // pass too far from a point that the segment stood for. The stored hierarchy doesn't say which.
 import ./filing { Layout }
-import ./geometry { Tolerance }
+import ./geometry { Point, Shortcut, Tolerance }
 import ./previous { Previous }
 import ./ranking { Span, Stretch, Vertex }
+import ./scan
 import ./search { Search }
 import ./splice { Splice }
 import ./store { Section, Store }
@@ -17,6 +18,12 @@ pub data Run { from: Vertex, to: List<Vertex> }
 pub fn simplify(edit store: Store, take section: Section, span: Span, tolerance: Tolerance) -> Run {
   parts = parts_within(edit store, section, span)
   whole = Stretch { first: parts[0].stretch.first, last: parts[parts.size - 1].stretch.last }
+
+  // A search can read every page of a line that's nearly straight, so it's avoided if it can be.
+  if parts.all(part => stays_near(part, whole.shortcut(), tolerance)) {
+    return Run { from: whole.first, to: [whole.last] }
+  }
+
   Run { from: whole.first, to: split_anew(edit store, parts, whole, tolerance) }
 }
 
@@ -36,6 +43,19 @@ fn parts_within(edit store: Store, take whole: Section, span: Span) -> List<Sect
   }
 
   parts
+}
+
+// Whether it's plain from a section's ends and its top that it's all within the tolerance.
+fn stays_near(section: Section, shortcut: Shortcut, tolerance: Tolerance) -> Bool {
+  own = section.stretch.shortcut()
+  top = section.branch.top() else Point { ..own.from, is_corner: false }
+
+  // Floats only guess how far it strays from its own shortcut, and that's then checked exactly.
+  guess = scan.squared_distance(own, top).sqrt() * 1.001 + 1.0
+  stray = guess.to_int(low: 0, high: tolerance) else return false
+  may_simplify(section.stretch, top, stray)
+    and shortcut.passes_within(tolerance - stray, own.from)
+    and shortcut.passes_within(tolerance - stray, own.to)
 }
 
 // Returns the points that are kept after the first. The parts make up the whole.

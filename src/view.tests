@@ -362,3 +362,17 @@ test "a short stretch of a long line reads the pages on the way to it, and no mo
     expect look(line, Request { tolerance, span }).1 == 2
   }
 }
+
+test "so does an overview of a long stretch that's straight and slants" {
+  // Each page's rectangle reaches far beyond the tolerance, though none of its points does.
+  var rng = random.new(1)
+  points = List.filled_by(30_000, i => Point { x: 10_000 * i, y: 10_000 * i + rng.below(700) })
+  line = saved(points, Layout { leaf_points: 200 })
+  (segments, pages) =
+    look(line, Request { tolerance: 2000, span: Span { first: 100, last: 29_900 } })
+  expect segments == [plain.stretch(points, 100, 29_900)]
+
+  to_ends =
+    [100, 29_899].sum(first => look(line, Request { span: Span { first, last: first + 1 } }).1)
+  expect pages <= to_ends < 20
+}
