@@ -1,7 +1,7 @@
 // Points, rectangles and the distance from a point to a segment, all in exact whole numbers.
 import ./wide { Factor, Wide }
 
-part lemmas/geometry, lemmas/convex
+part lemmas/geometry, lemmas/convex, lemmas/triangle
 
 // Lengths count billionths of the survey's unit. This limit lets a squared length fit a Factor.
 pub const max_coordinate = 1_000_000_000_000_000_000

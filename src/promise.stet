@@ -1,6 +1,6 @@
 // What a view has to be, for proofs. `surveyed` is always the line's real points, in order.
 import ./geometry { Point, Tolerance }
-import ./ranking { Stretch, Vertex }
+import ./ranking { Span, Stretch, Vertex }
 import ./view { Request }
 
 pub spec fn is_on(surveyed: [Point], vertex: Vertex) -> Bool {
@@ -27,16 +27,24 @@ pub spec fn is_wanted(request: Request, point: Point) -> Bool {
   if request.window is some(window) { window.has(point) } else { true }
 }
 
+// Whether the points from number `first` to `last` are all in any stretch that's asked for.
+pub spec fn is_spanned(request: Request, first: Int, last: Int) -> Bool {
+  if request.span is some(span) { span.first <= first and last <= span.last } else { true }
+}
+
 // Whether the segments are a view of the line as far as the point numbered `end`.
 pub spec fn is_view(surveyed: [Point], request: Request, segments: [Stretch], end: Int) -> Bool {
   opaque
   1 <= end <= surveyed.size
     and (every segment in segments {
-      may_draw(surveyed, request.tolerance, segment) and segment.last.number <= end
+      may_draw(surveyed, request.tolerance, segment)
+        and segment.last.number <= end
+        and is_spanned(request, segment.first.number, segment.last.number)
     })
     and (every at in 1..segments.size { segments[at - 1].last.number <= segments[at].first.number })
     and every number in 1..end {
-      if is_wanted(request, surveyed[number - 1]) or is_wanted(request, surveyed[number]) {
+      if is_spanned(request, number, number + 1)
+          and (is_wanted(request, surveyed[number - 1]) or is_wanted(request, surveyed[number])) {
         any segment in segments { segment.first.number <= number < segment.last.number }
       }
     }
@@ -91,6 +99,21 @@ pub proof fn skip_unwanted(
   }
 }
 
+pub proof fn skip_unspanned(
+  surveyed: [Point],
+  request: Request,
+  segments: [Stretch],
+  first: Int,
+  last: Int,
+) {
+  claim if is_view(surveyed, request, segments, first)
+      and first <= last <= surveyed.size
+      and request.span is some(span)
+      and max(span.first, first) >= min(span.last, last) {
+    is_view(surveyed, request, segments, last)
+  }
+}
+
 pub proof fn add_run(
   surveyed: [Point],
   request: Request,
@@ -100,13 +123,15 @@ pub proof fn add_run(
 ) {
   decreases to.size
   claim if is_view(surveyed, request, segments, from.number)
-      and may_draw_run(surveyed, request.tolerance, from, to) {
+      and may_draw_run(surveyed, request.tolerance, from, to)
+      and is_spanned(request, from.number, (to.last() else from).number) {
     is_view(surveyed, request, segments + segments_of(from, to), (to.last() else from).number)
   }
 
   if to.last() is some(last)
       and is_view(surveyed, request, segments, from.number)
-      and may_draw_run(surveyed, request.tolerance, from, to) {
+      and may_draw_run(surveyed, request.tolerance, from, to)
+      and is_spanned(request, from.number, last.number) {
     earlier = to[..to.size - 1]
     add_run(surveyed, request, segments, from, earlier)
   }
@@ -122,6 +147,9 @@ pub proof fn no_point_is_lost(
 ) {
   require is_view(surveyed, request, segments, surveyed.size), surveyed.size >= 2
   require 1 <= number <= surveyed.size, is_wanted(request, surveyed[number - 1])
+  require if request.span is some(span) {
+    1 <= span.first < span.last <= surveyed.size and span.first <= number <= span.last
+  }
 
   spec point = surveyed[number - 1]
   claim any segment in segments {
@@ -140,6 +168,62 @@ pub proof fn exact_view_is_the_survey(surveyed: [Point], segments: [Stretch]) {
   }
 
   steps_are_numbered(segments, surveyed.size)
+}
+
+// Rule 13. A stretch is one piece, from the first point that was asked for to the last.
+pub proof fn stretch_has_its_ends(
+  surveyed: [Point],
+  tolerance: Tolerance,
+  span: Span,
+  segments: [Stretch],
+) {
+  require is_view(surveyed, Request { tolerance, span }, segments, surveyed.size)
+  require 1 <= span.first < span.last <= surveyed.size
+  claim segments.size > 0
+  claim segments[0].first == Vertex { number: span.first, point: surveyed[span.first - 1] }
+  claim segments[segments.size - 1].last
+    == Vertex { number: span.last, point: surveyed[span.last - 1] }
+  claim every at in 1..segments.size { segments[at - 1].last == segments[at].first }
+  claim every segment in segments {
+    span.first <= segment.first.number < segment.last.number <= span.last
+  }
+
+  segments_join(segments, span.first, span.last)
+}
+
+proof fn segments_join(segments: [Stretch], start: Int, end: Int) {
+  require start < end,
+    every segment in segments { start <= segment.first.number < segment.last.number <= end }
+
+  require every at in 1..segments.size { segments[at - 1].last.number <= segments[at].first.number }
+  require every number in start..end {
+    any segment in segments { segment.first.number <= number < segment.last.number }
+  }
+
+  decreases segments.size
+  claim segments.size > 0,
+    segments[0].first.number == start,
+    segments[segments.size - 1].last.number == end
+  claim every at in 1..segments.size { segments[at - 1].last.number == segments[at].first.number }
+
+  prove any segment in segments { segment.first.number <= start < segment.last.number }
+  prove any segment in segments { segment.first.number <= end - 1 < segment.last.number }
+
+  segments_precede(segments)
+  if segments.size > 1 {
+    segments_join(segments[..segments.size - 1], start, segments[segments.size - 1].first.number)
+  }
+}
+
+proof fn segments_precede(segments: [Stretch]) {
+  require every segment in segments { segment.first.number < segment.last.number }
+  require every at in 1..segments.size { segments[at - 1].last.number <= segments[at].first.number }
+  decreases segments.size
+  claim every at in 0..segments.size - 1 {
+    segments[at].last.number <= segments[segments.size - 1].first.number
+  }
+
+  if segments.size > 1 { segments_precede(segments[..segments.size - 1]) }
 }
 
 proof fn steps_are_numbered(segments: [Stretch], end: Int) {

@@ -7,7 +7,9 @@ import ./geometry { Bounds, Point, Shortcut, Tolerance }
 import ./leaf { Leaf }
 import ./outline { Outlines, reach_of }
 import ./page { Branch }
-import ./promise { is_on, is_stretch_of, is_unwanted, is_view, may_draw, may_draw_run, segments_of }
+import ./promise {
+  is_on, is_spanned, is_stretch_of, is_unwanted, is_view, may_draw, may_draw_run, segments_of,
+}
 import ./ranking { Span, Stretch, Vertex }
 import ./scan { Bracket }
 import ./sheet { Sheet, Twig, checked_count, count_of }
@@ -53,7 +55,8 @@ inline fn Pen.draw<E>(edit self, from: Vertex, to: [Vertex], draw: fn(Vertex, [V
   claim if succeeds { @drawn == old @drawn + segments_of(from, to) }
   claim if succeeds
       and (old self).has_reached(from.number)
-      and may_draw_run(@surveyed, @request.tolerance, from, to) {
+      and may_draw_run(@surveyed, @request.tolerance, from, to)
+      and is_spanned(@request, from.number, (to.last() else from).number) {
     @has_reached((to.last() else from).number)
   }
 
@@ -67,6 +70,11 @@ pub spec fn is_line_of(surveyed: [Point], line: Line) -> Bool {
   line.whole.first.number == 1
     and line.size() == surveyed.size <= 1 << 48
     and is_branch_of(surveyed, line.whole, Section.of(line).branch)
+}
+
+// Only a stretch ever searches for a point.
+spec fn reads_agree(surveyed: [Point], request: Request) -> Bool {
+  pages_agree(surveyed) and (request.span is none or excerpt.searches_agree(surveyed))
 }
 
 // The claim on `each_run` is proved for every survey, so a caller needn't name one.
@@ -83,7 +91,7 @@ pub fn each_run<E>(
   draw: fn(Vertex, [Vertex]) fails E | Damaged | io.Error,
   surveyed: ProofOnly<List<Point>> = no_survey(),
 ) -> ignorable ProofOnly<List<Stretch>> {
-  claim if succeeds and is_line_of(surveyed, line) and pages_agree(surveyed) {
+  claim if succeeds and is_line_of(surveyed, line) and reads_agree(surveyed, request) {
     is_view(surveyed, request, result, surveyed.size)
   }
 
@@ -93,7 +101,7 @@ pub fn each_run<E>(
   proof promise.start_view(surveyed, request)
   while pending.pop() is some(section) {
     invariant pen.request == request, pen.surveyed == surveyed
-    invariant if is_line_of(surveyed, line) and pages_agree(surveyed) {
+    invariant if is_line_of(surveyed, line) and reads_agree(surveyed, request) {
       pen.has_reached(reached) and are_next_sections(surveyed, pending, reached)
     }
 
@@ -103,6 +111,9 @@ pub fn each_run<E>(
     proof promise.skip_unwanted(
       surveyed, request, pen.drawn, stretch.first.number, stretch.last.number,
     )
+    proof promise.skip_unspanned(
+      surveyed, request, pen.drawn, stretch.first.number, stretch.last.number,
+    )
     if request.window is some(window) and not bounds_of(section).meets(window) { continue }
     if request.span is some(span) and not span.overlaps(stretch.span()) { continue }
 
@@ -110,8 +121,12 @@ pub fn each_run<E>(
     if top is none or (top is some(point) and may_simplify(stretch, point, request.tolerance)) {
       proof simplified_section(surveyed, request, section)
       if is_cut and request.span is some(span) {
-        run = excerpt.simplify(edit store, section, span, request.tolerance)
+        run = excerpt.simplify(edit store, section, span, request.tolerance, surveyed)
+        proof promise.skip_unspanned(
+          surveyed, request, pen.drawn, stretch.first.number, run.from.number,
+        )
         pen.draw(run.from, run.to, draw)
+        proof promise.skip_unspanned(surveyed, request, pen.drawn, min(span.last, reached), reached)
       } else if not (request.window is some(window)
           and passes_by(stretch.shortcut(), top, window)) {
         pen.draw(stretch.first, [stretch.last], draw)
@@ -159,7 +174,7 @@ pub fn each_run<E>(
     } else {
       halves = store.divide(section)
       spec reached = stretch.first.number
-      prove if is_line_of(surveyed, line) and pages_agree(surveyed) {
+      prove if is_line_of(surveyed, line) and reads_agree(surveyed, request) {
         is_branch_of(surveyed, halves.before.stretch, halves.before.branch)
           and is_branch_of(surveyed, halves.after.stretch, halves.after.branch)
       }
@@ -178,8 +193,9 @@ const batch_size = 128
 
 // At zero tolerance a leaf's hierarchy isn't needed.
 fn Pen.draw_survey<E>(edit self, leaf: Leaf, draw: fn(Vertex, [Vertex]) fails E | Damaged) {
-  spec is_sound =
-    is_leaf_of(old @surveyed, leaf) and (old self).has_reached(leaf.stretch.first.number)
+  spec is_sound = is_leaf_of(old @surveyed, leaf)
+    and (old self).has_reached(leaf.stretch.first.number)
+    and is_spanned(old @request, leaf.stretch.first.number, leaf.stretch.last.number)
   claim if succeeds and is_sound { @has_reached(leaf.stretch.last.number) }
 
   (first, count) = (leaf.stretch.first, leaf.stretch.inner_count())
@@ -220,8 +236,9 @@ fn Pen.draw_touching<E>(
   vertices: [Vertex],
   draw: fn(Vertex, [Vertex]) fails E | Damaged,
 ) {
-  spec is_sound =
-    are_consecutive(old @surveyed, vertices) and (old self).has_reached(vertices[0].number)
+  spec is_sound = are_consecutive(old @surveyed, vertices)
+    and (old self).has_reached(vertices[0].number)
+    and is_spanned(old @request, vertices[0].number, vertices[vertices.size - 1].number)
   claim if succeeds and is_sound { @has_reached(vertices[vertices.size - 1].number) }
 
   proof consecutive_run(@surveyed, @request.tolerance, vertices, 0, vertices.size)
@@ -267,6 +284,7 @@ fn Pen.draw_simplified<E>(
     and sheet.is_ranked(sheet.whole())
     and judges_sheet(bracket, (old @request).tolerance, sheet)
     and (old self).has_reached(whole.first.number)
+    and is_spanned(old @request, whole.first.number, whole.last.number)
   claim if succeeds and is_sound { @has_reached(whole.last.number) }
 
   request = copy @request
@@ -278,6 +296,7 @@ fn Pen.draw_simplified<E>(
     invariant if is_sound {
       are_next_twigs(sheet, pending, reached.number - sheet.first)
         and is_on(@surveyed, reached)
+        and whole.first.number <= from.number
         and @has_reached(from.number)
         and may_draw_run(@surveyed, request.tolerance, from, batch)
     }

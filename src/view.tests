@@ -298,6 +298,7 @@ fn span_of(points: [Point], picks: [u16; 2]) -> Span {
 fn expect_excerpt(line: Line, points: [Point], span: Span, tolerance: Tolerance) {
   (segments, _) = look(line, Request { tolerance, span })
   expect segments == plain.excerpt(points, tolerance, span.first, span.last)
+  prove excerpt.searches_agree(points)
   if span.first == span.last { return }
 
   var reached = span.first
