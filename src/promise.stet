@@ -206,24 +206,9 @@ proof fn segments_join(segments: [Stretch], start: Int, end: Int) {
     segments[segments.size - 1].last.number == end
   claim every at in 1..segments.size { segments[at - 1].last.number == segments[at].first.number }
 
-  prove any segment in segments { segment.first.number <= start < segment.last.number }
-  prove any segment in segments { segment.first.number <= end - 1 < segment.last.number }
-
-  segments_precede(segments)
   if segments.size > 1 {
     segments_join(segments[..segments.size - 1], start, segments[segments.size - 1].first.number)
   }
-}
-
-proof fn segments_precede(segments: [Stretch]) {
-  require every segment in segments { segment.first.number < segment.last.number }
-  require every at in 1..segments.size { segments[at - 1].last.number <= segments[at].first.number }
-  decreases segments.size
-  claim every at in 0..segments.size - 1 {
-    segments[at].last.number <= segments[segments.size - 1].first.number
-  }
-
-  if segments.size > 1 { segments_precede(segments[..segments.size - 1]) }
 }
 
 proof fn steps_are_numbered(segments: [Stretch], end: Int) {

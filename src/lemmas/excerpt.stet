@@ -75,7 +75,6 @@ proof fn parts_are_near(
   }
 
   if parts.last() is some(part) {
-    prove is_near(surveyed, part.stretch, shortcut, tolerance)
     parts_are_near(
       surveyed,
       parts[..parts.size - 1],
@@ -103,7 +102,6 @@ proof fn part_is_near(
     shortcut.is_within(tolerance - stray, part.last.point)
   claim is_near(surveyed, part, shortcut, tolerance)
 
-  geometry.ends_have_no_gap(part.shortcut(), part.last.point)
   prove every at in part.first.number..part.last.number {
     shortcut.is_within(tolerance, surveyed[at])
   } by {

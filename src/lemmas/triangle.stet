@@ -132,6 +132,8 @@ proof fn reach_along(
 
   lean = a * u + b * v
   if u == 0 and v == 0 { prove lean == 0 } else { prove lean == scale * (u * x + v * y - part) }
+
+  // The last term isn't negative, since the first spot is the nearest.
   prove lean * (part - other) >= 0
   prove a * c + b * d == a * a + b * b - scale * rise + lean * (part - other)
 }
@@ -146,6 +148,7 @@ proof fn product_is_within(a: Int, b: Int, c: Int, d: Int, square: Int, length: 
   require square == a * a + b * b, c * c + d * d <= length * length, value <= a * c + b * d
   claim is_under_root(value, length, square)
 
+  // Lagrange's identity has one more square, which isn't negative.
   past_an_end(a, b, c, d, a * d - b * c, a * c + b * d, square, c * c + d * d)
   drop_square(a * d - b * c, a * c + b * d, square, c * c + d * d, length, value)
 }
@@ -171,6 +174,8 @@ proof fn roots_add(square: Int, first: Int, second: Int, a: Int, b: Int) {
   if square > (a + b) * (a + b) {
     root_is_less(first, a, square, a + b)
     root_is_less(second, b, square, a + b)
+
+    // Those two bounds add up to less than this.
     prove square * (a + b) == first * (a + b) + second * (a + b)
   }
 }
