@@ -687,7 +687,12 @@ test "a store of the first version is read, and corrected" with scenarios {
     rows = arch(0, 1) + fix + arch(50, 250) + tail
     expect run_command("import s fresh -", input: rows) == CommandResult {}
     expect run_command("view s arch") == printed(rows)
-    for command in ["hierarchy s", "view -t 3 s", "view -w 200 0 400 1100 s"] {
+    for command in [
+      "hierarchy s",
+      "view -t 3 s",
+      "view -w 200 0 400 1100 s",
+      "view -t 3 --first 90 --last 500 s",
+    ] {
       expect run_command("{command} arch") == run_command("{command} fresh")
     }
 

@@ -32,6 +32,10 @@ def is_within(tolerance, point, start, end):
     return (x * whole - u * part) ** 2 + (y * whole - v * part) ** 2 <= (tolerance * whole) ** 2
 
 
+def stands_for(tolerance, stretch):
+    return all(is_within(tolerance, point, stretch[0], stretch[-1]) for point in stretch)
+
+
 # A river of two million points, with 40 corners.
 random.seed(1)
 points = [(500_000_000, 7_000_000_000)]
@@ -62,6 +66,25 @@ inside = [at for at, (px, py) in enumerate(points) if abs(px - x) <= 5000 and ab
 assert {f"{at + 1} {rows[at]}" for at in inside} <= set(extract)
 assert work["read"] <= 40, work
 
+# A stretch has its ends and the overview's points, and others only where those would lose a point.
+for first, last in [(1_234_567, 1_234_667), (123_456, 1_876_543), (2, 2), (len(points) - 1, len(points))]:
+    span = ["--first", first, "--last", last]
+    exact, exact_work = run("view", "store", "river", *span)
+    assert exact == rows[first - 1:last]
+
+    stretch, work = run("view", "store", "river", *span, "--numbers", "--tolerance", 200)
+    shown = [int(each.split()[0]) - 1 for each in stretch]
+    assert stretch == [f"{at + 1} {rows[at]}" for at in sorted(set(shown))]
+    wanted = sorted({first - 1, last - 1, *(at for at in kept if first <= at < last)})
+    assert (shown[0], shown[-1]) == (first - 1, last - 1) and set(wanted) <= set(shown)
+    assert all(stands_for(200_000, points[start:end + 1]) for start, end in zip(shown, shown[1:]))
+    for start, end in zip(wanted, wanted[1:]):
+        if any(start < at < end for at in shown):
+            assert not stands_for(200_000, points[start:end + 1])
+    assert work["read"] <= 66, work
+    if last - first <= 100:
+        assert max(work["read"], exact_work["read"]) <= 4, (work, exact_work)
+
 # Corrections stay local, even to a corner or an end, and leave the hierarchy of a fresh import.
 for at, most_pages in [(len(points) - 1, 100), (1_234_567, 10), (min(corners), 300)]:
     x, y = points[at]
@@ -80,4 +103,6 @@ for name, shape in [("zigzag", zigzag), ("spiral", spiral)]:
     run("import", "store", name, "-", rows=shape)
     run("replace", "store", name, "-", "--first", 1, "--last", 1, rows=["0.001 0"])
     assert run("view", "store", name)[0] == ["0.001 0"] + shape[1:]
+    stretch, _ = run("view", "store", name, "--first", 12_345, "--last", 456_789, "--tolerance", 600)
+    assert (stretch[0], stretch[-1]) == (shape[12_344], shape[456_788])
 assert run("check", "store")[0] == ["ok"]
