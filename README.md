@@ -16,6 +16,7 @@ branches that it affects. Every revision of a line is kept.
     ./boundary view council creek                                # every point
     ./boundary view council creek --tolerance 30                 # 0 0, 30 0 corner, 60 0
     ./boundary view council creek --window 45 10 55 30 --numbers # points 5, 6 and 7
+    ./boundary view council creek --first 2 --last 5             # points 2 to 5
 
     printf '50 24\n55 20\n' | ./boundary replace council creek - --first 6 --last 6 --revision 1
     ./boundary list council                                      # creek: 8 points, revision 2
@@ -32,6 +33,11 @@ branches that it affects. Every revision of a line is kept.
   to nine decimal places. Any other number is refused, and never rounded.
 - A window is `WEST SOUTH EAST NORTH`. Each piece of the line that reaches it is printed, with a
   blank row between pieces. Segments aren't cut at its edge.
+- `view --first N --last N` prints a stretch as one piece, numbered as in the whole line at that
+  revision. Either defaults to that end of the line, and neither goes with `--window`. A number
+  beyond the end is refused. The stretch begins and ends with those very points, and between them
+  has the whole view's at that tolerance. **It has extra points just where those would break the
+  tolerance,** which can happen in its first or last segment, since that's cut short.
 - `replace` swaps the points `--first` to `--last`, as `view --numbers` counts them, for those in the
   file. A correction can renumber later points, so pass the `--revision` that `list` showed when you
   looked them up. That also makes it safe to repeat a command that was cut off.
@@ -81,7 +87,8 @@ corner about every 5,000. Its 3,247 commands take about 3 seconds. For one such 
 
 Each of those takes about 3 MB of memory or less. An import holds the points between two corners at
 a time, or all of them if they come from a pipe, at about 20 MB for each million. A window adds no
-reading to a view, except where its edges cut the line.
+reading to a view, except where its edges cut the line. A short stretch reads 3 pages at any
+tolerance, as a small window does, and takes under 2 ms.
 
 Revisions share the pages that a change leaves alone. A small correction adds about 50 KB to the
 store, and a restore about 100 bytes. With 10,000 revisions, which made that store 550 MB, `list`, a
@@ -94,9 +101,13 @@ Some things cost more:
   nearly straight line it can read every page.
 - An overview of a line that was built up by many corrections can read about three times the pages
   that it would after a fresh import.
+- Where a stretch cuts a long segment short, and the line there strays by about half the tolerance
+  or more, it may read and hold all of that segment's points. That took 90 ms and 84 MB for a
+  slanting fence of five million points with no corner.
 - A long run with no corner that repeats one pattern exactly, such as a raster's staircase, can have
   a very deep hierarchy with a page for every few points. One of three million points took 516 MB on
-  disk and 330 MB of memory to import, and moving one of its points took up to 22 s and 1 GB.
+  disk and 330 MB of memory to import, and moving one of its points took up to 22 s and 1 GB. A
+  small window or a short stretch of such a run can read thousands of pages.
 
 ## What's proved, and what's tested
 
@@ -110,12 +121,19 @@ proved that:
   tolerance of one. That covers the floats: their rounding never takes a point that's beyond the
   tolerance for one that's within it.
 - At zero tolerance it has each surveyed segment with an end in the window, edges included. With no
-  window, it's the survey itself.
+  window or stretch, it's the survey itself.
 
 src/agreement.stet says what it means to hold the line: the right points, rectangles and outlines,
 with each split at a highest-ranked point. That imports and corrections write such pages is only
 tested. So is that a view has no needless points, that it has the segments which only cross the
 window, and that it's printed rightly.
+
+**Stretches (rule 13).** For two points or more, the same is proved of the points in a stretch, and
+that it's one piece, from the very point `--first` to `--last`, with none from outside them. That
+also supposes that a search in a segment that's cut short finds a farthest point, which is only
+tested. It's proved that a number is refused for being beyond the end just when it is. It's only
+tested that a stretch has the whole view's points and no needless others, and so is a stretch of one
+point.
 
 **Splits.** These steps are proved, for all coordinates:
 - Distances are compared exactly. A corner beats a plain point, and the nearer never beats the
@@ -175,12 +193,12 @@ the latest again, and accounts for every block. It's proved that a view or a dif
 because of damage has printed `incomplete` and a line break last. That the row has a line of its
 own, and that the exit code is then 4, are only tested.
 
-**Only tested** are also the page counts (rule 7), refusing unfinished input or several pieces
-(rule 8), that the second version's reader refuses a new catalog (rule 12), reading and printing
-numbers, and the command line. The tests are these:
-- Hierarchies, views and runs of corrections are compared with a plain version (src/plain.tests) on
-  generated lines that are full of ties, repeats and straight runs, and with windows whose edges run
-  through points.
+**Only tested** are also the page counts (rules 7 and 14), refusing unfinished input or several
+pieces (rule 8), that the second version's reader refuses a new catalog (rule 12), reading and
+printing numbers, and the command line. The tests are these:
+- Hierarchies, views, stretches and runs of corrections are compared with a plain version
+  (src/plain.tests) on generated lines that are full of ties, repeats and straight runs, and with
+  windows whose edges run through points.
 - Diffs between all pairs of generated revisions are compared with a plain version
   (src/surveys.tests), and applied to A to get B.
 - The pages that imports and corrections write are tested against src/agreement.stet.
@@ -203,7 +221,7 @@ numbers, and the command line. The tests are these:
 | In src/ | Its job |
 |-|-|
 | wide, geometry, hull | exact distances and shapes |
-| ranking, search | the rule for a split, and finding the point that it picks |
+| ranking, search, survivors | the rule for a split, and finding the point that it picks |
 | sheet, grid, scan, sieve | points in columns, and measuring and ranking them in floats |
 | page, filing | a hierarchy, and its division into pages |
 | leaf, outline | the page for a stretch with no corners, and copies of its most important points |
@@ -212,6 +230,7 @@ numbers, and the command line. The tests are these:
 | history | a line's revisions and their notes |
 | sharing, lookup, diff | the points that two revisions share, finding others by number, and comparing |
 | intake, view, audit | importing, reading and checking a line |
+| excerpt | the segments that a stretch's ends cut short |
 | splice, descent, previous, mending, correction | replacing a stretch |
 | notation, reading, printing | points as text, plainly and quickly |
 | arguments, main | the command line |
