@@ -36,8 +36,8 @@ branches that it affects. Every revision of a line is kept.
 - `view --first N --last N` prints a stretch as one piece, numbered as in the whole line at that
   revision. Either defaults to that end of the line, and neither goes with `--window`. A number
   beyond the end is refused. The stretch begins and ends with those very points, and between them
-  has the whole view's at that tolerance. **It has extra points just where those would break the
-  tolerance,** which can happen in its first or last segment, since that's cut short.
+  has the whole view's at that tolerance. **It can have extra points near its ends,** but only where
+  a segment that's cut short would otherwise be too far from a point that it leaves out.
 - `replace` swaps the points `--first` to `--last`, as `view --numbers` counts them, for those in the
   file. A correction can renumber later points, so pass the `--revision` that `list` showed when you
   looked them up. That also makes it safe to repeat a command that was cut off.
@@ -101,8 +101,8 @@ Some things cost more:
   nearly straight line it can read every page.
 - An overview of a line that was built up by many corrections can read about three times the pages
   that it would after a fresh import.
-- Where a stretch cuts a long segment short, and the line there strays by about half the tolerance
-  or more, it may read and hold all of that segment's points. That took 90 ms and 84 MB for a
+- Where a stretch cuts a long segment short, and the line there strays by over a quarter of the
+  tolerance, it may read and hold all of that segment's points. That took 90 ms and 84 MB for a
   slanting fence of five million points with no corner.
 - A long run with no corner that repeats one pattern exactly, such as a raster's staircase, can have
   a very deep hierarchy with a page for every few points. One of three million points took 516 MB on
