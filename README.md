@@ -111,56 +111,63 @@ Some things cost more:
 
 ## What's proved, and what's tested
 
-The rules are numbered as in NOTES.md. Most proofs are about calls that return, so they don't rule
-out a panic, or a wrong report of damage.
+The rules are numbered as in NOTES.md. Three gaps are shared by all that follows:
+- **It's only tested that an import or a correction stores the line rightly:** the right points,
+  with the right splits and summaries of them, as src/agreement.stet sets out. The proofs about
+  views, stretches and diffs suppose that it did, and that the pages read back as they were written.
+- It's only tested that a command hands your options to the proved code, and prints its answer.
+- Most proofs are about calls that return, so they don't rule out a panic, or a wrong report of
+  damage.
 
-**Views (rules 1 to 3).** If the catalog's entry and the pages that a view reads hold the line, it's
-proved that:
+**Views (rules 1 to 3).** For a view, it's proved that:
 - Its segments join surveyed points, in order.
-- Each point in the window is an end of a segment, or else is no corner and lies within the
-  tolerance of one. That covers the floats: their rounding never takes a point that's beyond the
-  tolerance for one that's within it.
+- Each point of the line, or of its part in the window, is either kept, or is no corner and lies
+  within the tolerance of a segment. Rounding never makes an exception to that.
 - At zero tolerance it has each surveyed segment with an end in the window, edges included. With no
   window or stretch, it's the survey itself.
 
-src/agreement.stet says what it means to hold the line: the right points, rectangles and outlines,
-with each split at a highest-ranked point. That imports and corrections write such pages is only
-tested. So is that a view has no needless points, that it has the segments which only cross the
-window, and that it's printed rightly.
+It's only tested that a view has no needless points, and that it has the segments which cross the
+window with neither end in it.
 
-**Stretches (rule 13).** For two points or more, the same is proved of the points in a stretch, and
-that it's one piece, from the very point `--first` to `--last`, with none from outside them. That
-also supposes that a search in a segment that's cut short finds a farthest point, which is only
-tested. It's proved that a number is refused for being beyond the end just when it is. It's only
-tested that a stretch has the whole view's points and no needless others, and so is a stretch of one
-point.
+**Stretches (rule 13).** It's proved that a stretch of two points or more keeps its corners and its
+tolerance, and is one piece from the very point `--first` to `--last`, with none from outside them.
+Where an end cuts a segment short, the program may search that segment for its farthest point. The
+proof supposes that it finds it, which is only tested. It's also proved that `view` refuses a number
+as beyond the line's end just when it is.
+
+It's only tested that a stretch has the whole view's points and no needless others, and that a
+stretch of one point prints that point.
 
 **Splits.** These steps are proved, for all coordinates:
-- Distances are compared exactly. A corner beats a plain point, and the nearer never beats the
-  farther.
+- Distances are compared exactly. A corner beats a plain point, and otherwise the nearer never beats
+  the farther.
 - A scan in floats passes over a point only if another is really farther.
 - A search returns a highest-ranked point among those in its index, whatever rectangles and hulls it
   passes over. An index has just the points that went into it.
-- The sieve, which ranks a leaf, finds a farthest point for each stretch that it's given, if it has
-  counted the leaf's coordinates exactly. It does that for less than 2^28 steps of their last
-  decimal place, which is 268 km for a survey to the millimetre. That limit is only tested.
+- The sieve, which ranks a *leaf* (a page of points with no corner among them), finds a farthest
+  point for each stretch that it's given, if the leaf is small enough to count exactly. That means
+  less than 2^28 steps of the last decimal place from its first point, or 268 km for a survey to the
+  millimetre. The limit itself is only tested.
 
 The rest of ranking is only tested: the sieve on a leaf that reaches farther, and its queues of
 stretches; a search through pages that a correction hasn't read yet; the index of corners that
 `check` makes; which points go into an index; and which of equally ranked points wins.
 
 **Leaves.** It's proved that a leaf's bytes give back the points and splits that went into them.
-Writing its outlines, and the bytes of other pages and of the catalog, are only tested.
+Writing the copies of its most important points, which a coarse view reads, is only tested. So are
+the bytes of other pages, and of the *catalog*, which lists a store's lines and its free blocks.
 
-**Corrections (rule 4).** It's proved that a stretch which a splice calls untouched has just the
-points that it had. That the whole hierarchy equals a fresh import's is only tested.
+**Corrections (rule 4).** It's only tested that a corrected line has a fresh import's hierarchy. One
+step is proved: a stretch that a correction takes to be untouched has just the points that it had.
 
-**Commits (rules 5 and 9).** Apart from converting a store of the first version, it's proved that:
+**Commits (rules 5 and 9).** A commit writes its pages, adds an entry to the journal, and then
+*seals* that entry by writing spare copies of it. Apart from converting a store of the first
+version, it's proved that:
 - A write to the page file, or a trim of it, touches only blocks that the committed catalog lists as
   free. The new catalog frees no blocks but those and the ones that the change gave up.
 - The page file is synced before the journal gets the new entry, and no page is written after that.
-- An entry and its seal go to different slots. A commit seals its entry, trims the page file or
-  succeeds only after the entry has been synced.
+- A seal never overwrites its own entry. A commit seals its entry, trims the page file or succeeds
+  only after the entry has been synced.
 - A commit that succeeds with no warning has sealed its entry, and has synced every write.
 - Only the functions listed at the top of src/main.stet change a file.
 
@@ -175,15 +182,15 @@ journal. So are the locks, and that conversion.
 - A revision is refused as not kept just when it's outside the line's history, and the one that a
   view or a restore finds has the number that was asked for.
 
-It's only tested that a revision's entry reads back as it was written, and so gives the same
-answers, and that an import never takes the name of a line that's there. So are notes, and what a
-restore saves.
+The rest of the rule is only tested: that giving up a page frees just that page's blocks, that a
+revision reads back as it was written and so gives the same answers, and that an import never takes
+the name of a line that's there. So are notes, and what a restore saves.
 
-**Diffs (rule 11).** Shared points are worked out a replacement at a time, and those steps are
-joined. It's proved that a step only pairs a point with an equal one, and that joining two steps
-keeps that true, keeps their order and loses no point that both share. The rest is only tested: that
-a step has all of the shared points, which steps are taken, and trimming, reading and printing the
-gaps.
+**Diffs (rule 11).** A diff doesn't compare the points that two revisions share. It works out from
+the history which points each replacement left alone, and combines those lists. It's proved that a
+list only pairs a point with an equal one, and that combining two lists keeps that true, keeps their
+order and loses no point that's in both. The rest of the rule is only tested: that a list is
+complete, that the right replacements are used, and trimming and reading the gaps.
 
 **Damage (rule 6).** Each page or part of one, catalog and journal entry is checked against its
 checksum at run time, as it's read. For pages, it's proved that no bytes are returned without that
