@@ -86,3 +86,70 @@ Each of these was seen. All but the second are gaps that README.md or NOTES.md n
 - A limit on file size, closed and full outputs, a store reached by a link, inside another or
   swapped while a writer waited, and a view piped into the same store.
 - Odd numbers, rows, names, notes and options, and 17 regular shapes of 500,000 points for speed.
+
+## 2027-01-09, a second look, at dbda84c
+
+One more bug was found. It gives no wrong boundary and loses no point. The code hasn't changed since
+the review above, so its three bugs are still open.
+
+### The bug
+
+**A correction waits for as long as views keep overlapping, even views that start after it.**
+
+    seq 5000000 | awk '{printf "%.3f %.3f\n", $1/2, 500*sin($1/3000)+rand()}' > long.txt
+    boundary import busy long long.txt
+    printf '0 0\n10 0\n20 5\n' | boundary import busy lot -
+    for i in 1 2 3 4; do
+      timeout 300 sh -c 'while :; do boundary view busy long | gzip -1 > /dev/null; done' &
+    done
+    sleep 1; time (echo 10 1 | boundary replace busy lot - --first 2 --last 2)
+
+- Right: about 2 s, when the four views that were running have ended. Alone, the correction takes
+  3 ms. NOTES.md says that a writer waits for other commands, but also that readers wait for a
+  writer. A batch of extracts shouldn't shut out every correction, least of all to another line.
+- Seen: **299 s**, which is until the loops were stopped. Nearly 700 views went ahead of it. Two
+  loops of exact views with no `gzip`, or eight of `-t 1`, each held it off until it was killed at
+  60 s. Sixteen loops of `-t 100` let it in within about a second.
+- After 10 s it prints "waiting for the lock on busy/: end the run that has it", with advice about
+  WASI and a `.saving~` file. No one run is the cause, and neither applies here.
+
+### For the owner to decide
+
+Each of these was seen.
+
+- **A loop that corrects a line while it reads a long view never ends.** On a million points with
+  10,000 corners, `view -n -t 1000 | while read n x y c; do … boundary replace …; done` had made no
+  correction when it was killed at 30 s. The view waits for the loop, and the correction waits for
+  the view, as NOTES.md says it will. Saving the view to a file first avoids that.
+- **A backup that's copied during corrections may not open,** and README.md doesn't say how to make
+  one. All 20 copies by `cp STORE/* COPY` during a run of corrections exited with 4. All 20 by
+  `flock -s STORE cp -r STORE COPY` opened.
+- **One flipped bit in the catalog shuts every line and revision,** with exit code 4, and nothing
+  gets them back. The journal's entry has four copies, but the catalog that it points to has one.
+- **`check` doesn't say which line or revision has a damaged page,** only "the page at block 0 can't
+  be read". So it doesn't show which revision is safe to restore.
+- **A file of your own named `catalog` in a store's folder can be deleted without a word.** The next
+  writer does that after one that was killed just before its seal, or after damage to one of the
+  journal's copies. If `catalog` is another store, writers exit with 3 instead, each time.
+- **A one-point correction can take megabytes for good,** where README.md says about 50 KB and only
+  warns of the time. Moving one point by 4 mm added 4.9 MB to a straight line of 11.7 MB. Marking a
+  corner on a long arc doubled its store.
+- **Two lines can have names that look the same.** `Uluṟu` with `ṟ` as one character, and with `r`
+  and a combining mark, are different lines, and `list` shows both.
+
+### What was tried, and held
+
+- 188 generated lines of 60,000 to a million points, with 1,880 corrections, often at upper splits
+  and with runs at the sizes where a page fills. Exact views and diffs were compared with the input,
+  and hierarchies, windows and stretches with a fresh import's.
+- About 3,000 runs of the built program with one system call failed, interrupted or killed, among
+  them first changes to stores of both earlier versions. Each left the store as it was or wholly
+  changed, no exit code 0 was false, and repeating a lost change saved it.
+- 1.5 million rows in changing layouts, from a file and from a pipe, came back with the same values.
+- Pipes that don't block, a named pipe, a terminal that hangs up, input that's already partly read,
+  a 30 MB comment, and paths that aren't UTF-8. A store whose `pages` is a link out of its folder is
+  refused with exit code 3.
+- 20,000 corrections in stores of 3 to 1,000 small lines. Each added under 1 KB on average.
+- 26 shapes of up to two million points, timing imports, stretches, new corners, whole replacements,
+  diffs and checks. The slowest was a zigzag that widens at every point, as no real boundary does.
+  At four million points it took 11 s to import, and 116 s to mark one corner.
