@@ -73,3 +73,42 @@ test "pages that are kept don't cut the free space into more and more holes" {
     store.commit()
   }
 }
+
+// The blocks of a new line's or a correction's page. A fence or a restore has none.
+type Blocks = Int where 0 <= it <= 40
+type NameSize = Int where 0 <= it <= 300
+
+type Change =
+  | add_line(NameSize, Blocks)
+  | revise(u8, Blocks)  // the next line is this many on from the last
+
+// Returns the bytes of the page that it writes.
+fn save_change(at: Size, change: Change) -> Size {
+  var store = Store.open("s", :create)
+  (:add_line(_, blocks) | :revise(_, blocks)) = change
+  if blocks > 0 { _ = store.write_bytes(List.filled(blocks * 512, u8(0))) }
+
+  count = store.catalog.lines.size
+  match change {
+    :add_line(size, _) => store.set_line("{count}{"n".repeat(size)}", History(fence(1).line))
+    :revise(stride, _) => {
+      name = store.catalog.lines.keys()[at * stride % count]
+      add(edit store, name, fence(store.catalog.lines[name].last() + 1))
+    }
+  }
+
+  store.commit()
+  blocks * 512
+}
+
+test "a store grows in proportion to its lines and corrections, in any order" (
+  round: [Change; 6],
+  length: u8,
+) {
+  set_time_limit(120s)
+  var allowed = (1 << 20) + save_change(0, :add_line(0, 0))
+  for at in 0..400 {
+    allowed += 4096 + 2 * save_change(at, round[at % (1 + length % round.size)])
+    expect Fs.files["s/pages"].size <= allowed
+  }
+}
