@@ -26,7 +26,9 @@ pub fn Space.with_holes(take holes: List<Extent>, end: Size) -> Space? {
   Space { holes, end }
 }
 
-// It only uses a hole that has at least `spare` blocks more.
+pub fn Space.hole_blocks(self) -> Int { @holes.sum(hole => hole.end - hole.start) }
+
+// It only uses a hole if that leaves at least `spare` blocks in the holes as a whole.
 pub fn Space.allocate(edit self, blocks: Size, spare: Size = 0) -> Extent {
   require blocks > 0
   claim result.end - result.start == blocks
@@ -37,8 +39,14 @@ pub fn Space.allocate(edit self, blocks: Size, spare: Size = 0) -> Extent {
     @is_free(block) == ((old self).is_free(block) and not result.has(block))
   }
 
+  // The file never grows past a hole that would do, unless the holes add up to little.
+  claim if @end != old @end and (old self).hole_blocks() >= blocks + spare {
+    every hole in old @holes { hole.end - hole.start < blocks }
+  }
+
   // Small pages would otherwise eat into the holes that large ones need.
-  at = smallest_fit(@holes, blocks + spare) else {
+  fit = if @hole_blocks() >= blocks + spare { smallest_fit(@holes, blocks) } else { none }
+  at = fit else {
     @end += blocks
     return Extent { start: @end - blocks, end: @end }
   }
@@ -57,6 +65,8 @@ pub fn Space.allocate(edit self, blocks: Size, spare: Size = 0) -> Extent {
 fn smallest_fit(holes: [Extent], blocks: Size) -> Size? {
   claim if result is some(at) {
     at < holes.size and holes[at].end - holes[at].start >= blocks
+  } else {
+    every hole in holes { hole.end - hole.start < blocks }
   }
 
   var best: Size? = none, best_size = Int.max_value()

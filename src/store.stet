@@ -23,7 +23,7 @@ const batch_size = 1 << 17
 
 // The catalog and a history's last page move at each change, and leave holes that they use again. A
 // page that's kept for good would cut those into slivers, which the catalog would list for ever. So
-// it only goes in a hole that has this many blocks to spare.
+// it only goes in a hole once the holes add up to more than this many blocks.
 const spare_blocks = 2048
 
 // A stretch together with its hierarchy.
@@ -424,7 +424,8 @@ fn Store.save_pages(edit self) -> (Address, Catalog) {
   if @entry.catalog is some(address) { @free_page(address) }
 
   // The catalog lists the freed blocks as holes, so it gets its own blocks first.
-  size = @catalog.encode().size + hole_size * (@freed.size + 1)
+  needed = @catalog.encode().size + hole_size * (@freed.size + 1)
+  size = catalog_room(needed, had: @entry.catalog?.size else 0)
   block = @allocate(size, will_move: true)
   var next = copy @catalog
   for each in @freed { next.space.release(each) }
@@ -437,4 +438,14 @@ fn Store.save_pages(edit self) -> (Address, Catalog) {
   @flush()
   journal.sync_data(@writable())
   (address, next)
+}
+
+// A catalog that has grown doesn't fit the hole that an earlier one left. So it's padded to keep
+// its size, and grows in steps that are large enough for all such holes to add up to a few
+// catalogs.
+fn catalog_room(needed: Size, had: Size) -> Size {
+  claim needed <= result <= max(had, needed + needed / 4)
+  claim result == had or result >= had + had / 4
+
+  if needed <= had { had } else { needed + needed / 4 }
 }
