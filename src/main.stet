@@ -49,6 +49,10 @@ claim never uses Store.adopt except [Store.load, Store.commit]
 claim never uses Store.free_page except [Store.save_pages, history.add]
 claim never uses Store.set_line except [import_line, history.add]
 
+// Only a change or a check keeps the store locked, so no other command's printing holds up a change.
+claim never uses io.lock except [Store.open]
+claim never uses Store.open except [open_for_import, correct_line, restore_line, check_folder]
+
 // The command can't be carried out as it was given.
 data Refused { why: Text }
 

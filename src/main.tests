@@ -1,4 +1,5 @@
 // These tests run the real main on a simulated machine.
+import sim
 import server/scenarios { CommandResult, check_all_or_nothing, check_concurrent, run_command }
 
 const creek = "0 0\n10 0.2\n20 0\n30 0 corner\n40 0\n50 25.5\n60 0\n70 -1\n80 0\n"
@@ -78,6 +79,62 @@ test "two commands at once act as if one ran after the other" (
   second: Concurrent,
 ) with scenarios {
   with_creek(() => check_concurrent(first.arguments, second.arguments))
+}
+
+table Reader | arguments: Str {
+  view       | "view s creek"
+  earlier    | "view s creek --revision 2"
+  hierarchy  | "hierarchy s creek --revision 1"
+  diff       | "diff s creek 1 3"
+  history    | "history s creek"
+  list       | "list s"
+}
+
+// Returns what the reader printed after each change, and whether they were all saved at once.
+fn make_changes(reader: Reader, count: Size) -> (List<CommandResult>, Bool) {
+  start = Clock.monotonic()
+  answers = List.filled_by(count, at => {
+    change = [Concurrent.correct, Concurrent.restore_new, Concurrent.add][at % 3]
+    expect run_command(change.arguments) == CommandResult {}
+    run_command(reader.arguments)
+  })
+
+  (answers, Clock.monotonic() - start < 1s)
+}
+
+test "wherever a reader pauses, it gives one state of the store, and changes go on once it's open"
+    with scenarios {
+  (reader, count) = (each(Reader.all), each(1, 2, 5))
+  var has_let_in = false
+  for operation in 1..100 {
+    var is_over = false
+    with_creek(() => {
+      for _ in 0..2 {
+        expect run_command(Concurrent.correct.arguments) == CommandResult {}
+      }
+
+      before = run_command(reader.arguments)
+      (answer, meanwhile) = sim.pause_at_file_operation(
+        operation,
+        2s,
+        () => run_command(reader.arguments),
+        _ => make_changes(reader, count),
+      )
+
+      (later, were_prompt) = meanwhile else {
+        is_over = true
+        return
+      }
+
+      expect answer.exit_code == 0 and (answer == before or later.has(answer))
+      has_let_in = were_prompt
+    })
+
+    if is_over { break }
+  }
+
+  // That was at its last file operation.
+  expect has_let_in
 }
 
 test "a window gives each piece that reaches it, with the points just outside" with scenarios {
