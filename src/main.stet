@@ -49,9 +49,17 @@ claim never uses Store.adopt except [Store.load, Store.commit]
 claim never uses Store.free_page except [Store.save_pages, history.add]
 claim never uses Store.set_line except [import_line, history.add]
 
-// Only a change or a check keeps the store locked, so no other command's printing holds up a change.
+// Only a change or a check keeps the store locked, so no other command's printing holds up a
+// change.
 claim never uses io.lock except [Store.open]
-claim never uses Store.open except [open_for_import, correct_line, restore_line, check_folder]
+
+claim never uses Store.open except [
+  open_for_import,
+  correct_line,
+  restore_line,
+  check_folder,
+  Store.snapshot,
+]
 
 // The command can't be carried out as it was given.
 data Refused { why: Text }
@@ -88,6 +96,11 @@ fn find_revision(edit store: Store, name: Str, number: Int?) -> Line {
   var revisions = Revisions(find_line(store, name))
   kept = kept_number(revisions.history, number else revisions.history.last())
   revisions.get(edit store, kept).line
+}
+
+// The catalog has the latest revision, so that doesn't need the line's history.
+fn snapshot_for(folder: Path, name: Str, revision: Int?) -> Store {
+  Store.snapshot(folder, history_of: if revision is none { none } else { name })
 }
 
 fn refuse_if_changed(latest: Line, revision: Int?) {
@@ -233,7 +246,7 @@ inline fn print_rows(
 }
 
 fn draw_view(folder: Path, name: Str, options: ViewOptions, edit printer: Printer) -> Text {
-  var store = Store.open(folder, :read_only)
+  var store = snapshot_for(folder, name, options.revision)
   line = find_revision(edit store, name, options.revision)
   (window, span) = (options.window.map(bounds_of), span_to_view(line, options))
   request = Request { tolerance: options.tolerance.units, window, span }
@@ -253,7 +266,7 @@ fn draw_view(folder: Path, name: Str, options: ViewOptions, edit printer: Printe
 }
 
 fn draw_diff(folder: Path, name: Str, a: Int, b: Int, edit printer: Printer) -> Text {
-  var store = Store.open(folder, :read_only)
+  var store = Store.snapshot(folder, history_of: name)
   var revisions = Revisions(find_line(store, name))
   (from, to) = (kept_number(revisions.history, a), kept_number(revisions.history, b))
   shared = sharing.between(edit store, edit revisions, from, to)
@@ -276,7 +289,7 @@ fn bounds_of(window: Window) -> Bounds {
 }
 
 fn print_lines(folder: Path) -> Text {
-  store = Store.open(folder, :read_only)
+  store = Store.snapshot(folder)
   io.with_stdout(
     add => for name, kept in store.catalog.lines {
       line = kept.latest.line
@@ -288,7 +301,7 @@ fn print_lines(folder: Path) -> Text {
 }
 
 fn print_hierarchy(folder: Path, name: Str, revision: Int?) -> Text {
-  var store = Store.open(folder, :read_only)
+  var store = snapshot_for(folder, name, revision)
   var pending: List<(Size, Section)> = [(1, Section.of(find_revision(edit store, name, revision)))]
   io.with_stdout(
     add => while pending.pop() is some((depth, section)) {
@@ -306,7 +319,7 @@ fn print_hierarchy(folder: Path, name: Str, revision: Int?) -> Text {
 }
 
 fn print_history(folder: Path, name: Str) -> Text {
-  var store = Store.open(folder, :read_only)
+  var store = Store.snapshot(folder, history_of: name)
   var revisions = Revisions(find_line(store, name))
   (first, last) = (revisions.history.first, revisions.history.last())
   io.with_stdout(

@@ -41,15 +41,21 @@ pub fn Section.of(line: Line) -> Section {
 pub data Damaged { what: Text }
 pub data NoStore {}
 
-pub type Access = read_only | update | create
+// A glance lets go of the lock as soon as it has read the journal.
+pub table Access | may_write: Bool {
+  glance         | false
+  read_only      | false
+  update         | true
+  create         | true
+}
 
-// An open store holds a lock, so there's one writer or any number of readers.
+// The lock lets in one writer or any number of readers. A snapshot does without it.
 pub type Store {
   folder: Path,
-  _lock: io.Lock,
+  lock: io.Lock?,
   page_file: io.File?,
-  journal_file: io.File? = none,           // none in a store of the first version
-  journaled: Map<Size, List<u8>> = Map(),  // the pages in such a store's journal
+  journal_file: io.File? = none,      // none in a store of the first version
+  held: Map<Size, List<u8>> = Map(),  // the pages in such a store's journal, or a snapshot's own
   entry: Entry = Entry {},
   pub readonly catalog: Catalog = Catalog {},
   committed: ProofOnly<Space> = proof_only(Space()),  // as the committed catalog lists it
@@ -78,17 +84,43 @@ pub fn Store.open(folder: Path, access: Access) -> Store {
   if access is :create { io.make_folders(folder) }
   lock = io.lock(
     "{folder}/",
-    shared: access is :read_only,
+    shared: not access.may_write,
   ) catch io.Error { reason: :missing, .. } {
     fail NoStore {}
   }
 
-  var store = Store { folder, _lock: lock, page_file: none }
+  var store = Store { folder, lock, page_file: none }
   store.load(access)
 
   // A change that was cut off may have left blocks that a failed sync has spoiled for good.
-  if access is not :read_only { store.trim() }
+  if access.may_write { store.trim() }
   store
+}
+
+// Opens the store as it is now, for a reader that mustn't hold up changes. They never touch a
+// revision's pages, but they move the catalog and a history's last page, so those are read first.
+pub fn Store.snapshot(folder: Path, history_of: Str? = none) -> Store {
+  claim if succeeds { result.lock is none }
+
+  // Readers that overlap shut a writer out, so the lock isn't even held for that.
+  {
+    var store = Store.open(folder, :glance)
+    if store.hold_last_page(history_of) { return store }
+  } catch Damaged(_) {}
+
+  // A page has just been moved, or it's damaged. A damaged history is reported when it's needed.
+  var store = Store.open(folder, :read_only)
+  _ = store.hold_last_page(history_of)
+  store.lock = none
+  store
+}
+
+// Returns false if the line's history has a last page that can't be read.
+fn Store.hold_last_page(edit self, name: Str?) -> Bool {
+  line = name else return true
+  address = @catalog.lines.get(line)?.pages.last() else return true
+  @held[address.block] = @page_bytes(address) else return false
+  true
 }
 
 fn Store.load(edit self, access: Access) {
@@ -99,16 +131,17 @@ fn Store.load(edit self, access: Access) {
   }
 
   claim if succeeds and @entry.catalog is not none { Store.adopt called }
+  claim if succeeds and access.may_write { identical(@lock, old @lock) }
 
   @journal_file = open_file("{@folder}/journal", access)
   saved = @journal_file?.read_all()
   if saved is some(bytes) and journal.latest(bytes) is some(latest) {
     @entry = latest.entry
     if @entry.catalog is none and access is not :create { fail NoStore {} }
-    if access is not :read_only and not latest.is_sealed { @start_journal() }
-  } else if legacy.load(@folder, saved, may_write: access is not :read_only) is some(found) {
+    if access.may_write and not latest.is_sealed { @start_journal() }
+  } else if legacy.load(@folder, saved, may_write: access.may_write) is some(found) {
     @adopt(found.catalog.converted())
-    (@journaled, @journal_file) = (found.pages, none)
+    (@held, @journal_file) = (found.pages, none)
   } else if access is :create {
     @start_journal()
   } else {
@@ -116,6 +149,7 @@ fn Store.load(edit self, access: Access) {
   }
 
   @page_file = open_file("{@folder}/pages", access)
+  if access is :glance { @lock = none }
   if @entry.catalog is some(address) {
     found = catalog.decode(@page_bytes(address) else [])
       else fail Damaged { what: "its catalog can't be read" }
@@ -134,10 +168,10 @@ fn Store.adopt(edit self, take committed: Catalog) {
 }
 
 fn open_file(path: Path, access: Access) -> io.File? {
-  (if access is :read_only {
-    io.open(path)
-  } else {
+  (if access.may_write {
     io.open_to_write(path, create: false)
+  } else {
+    io.open(path)
   }) catch io.Error { reason: :missing, .. } {
     return none
   }
@@ -232,7 +266,7 @@ fn unreadable(address: Address) -> Damaged {
 fn Store.page_bytes(self, address: Address) -> List<u8>? {
   claim if succeeds and result is some(saved) { crc.crc32c(0, saved) == address.checksum }
 
-  saved: List<u8> = @journaled.get(address.block)
+  saved: List<u8> = @held.get(address.block)
     else try (try @page_file).read_exact(address.block * block_size, address.size)
   if crc.crc32c(0, saved) == address.checksum { saved } else { none }
 }
