@@ -71,6 +71,12 @@ fn smallest_fit(holes: [Extent], blocks: Size) -> Size? {
 
   var best: Size? = none, best_size = Int.max_value()
   for at, hole in holes {
+    invariant if best is some(found) {
+      found < at and holes[found].end - holes[found].start >= blocks
+    } else {
+      best_size == Int.max_value() and every each in holes[..at] { each.end - each.start < blocks }
+    }
+
     size = hole.end - hole.start
     if size == blocks { return at }
     if blocks < size < best_size { (best, best_size) = (at, size) }
