@@ -814,6 +814,23 @@ test "whatever fails, a store of the second version gets a whole history or none
   })
 }
 
+fn damage_journal_copy(sector: Size) {
+  var saved = scenarios.read_file_bytes("s/journal") else panic("the store has a journal")
+  saved[sector * 512] ^= 1
+  scenarios.write_file("s/journal", saved)
+}
+
+test "mending the journal leaves my own catalog alone, even if it's a folder" with scenarios {
+  mine = each("s/catalog", "s/catalog/deeds")
+  with_creek(() => {
+    scenarios.write_file(mine, "our deeds\n")
+    damage_journal_copy(0)
+    expect run_command(Concurrent.correct.arguments) == CommandResult {}
+    expect run_command("list s") == printed("creek: 10 points, revision 2\n")
+    expect scenarios.read_file(mine) == "our deeds\n"
+  })
+}
+
 // Long enough that an import from a file locks the store before it has read every row.
 fn long_line() -> Text {
   (List.filled_by(300, i => "{i} {i * i}\n").join("") + "0 0 corner\n").repeat(112)
