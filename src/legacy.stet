@@ -63,7 +63,7 @@ pub fn load(folder: Path, saved_journal: [u8]?, may_write: Bool) -> Journal? {
   none
 }
 
-fn load_catalog(folder: Path) -> Catalog? {
+pub fn load_catalog(folder: Path) -> Catalog? {
   saved = io.read("{folder}/catalog") catch io.Error { reason: :missing, .. } { return none }
   bytes.try_decode<Catalog>(checked(saved) else [])
     else fail Damaged { what: "its catalog can't be read" }

@@ -180,6 +180,9 @@ fn open_file(path: Path, access: Access) -> io.File? {
 // Commits the current entry in a new journal, and seals it.
 fn Store.start_journal(edit self) {
   claim before io.remove(_, _) { journal.start returned _ }
+
+  // A file is only removed if it has just been read as a catalog of the first version.
+  claim before io.remove(_, _) { last legacy.load_catalog returned some(_) }
   claim before journal.seal(_, _) { journal.start returned _ }
   claim if succeeds { journal.start returned _ }
 

@@ -138,6 +138,55 @@ test "a change with no warning outlasts a power cut and damage to any copies, or
   }
 }
 
+fn old_catalog() -> List<u8> {
+  copy (old_store.first_where(((name, _)) => name == "catalog") else panic("it has one")).1
+}
+
+test "whatever has failed or is damaged, a change leaves my own files alone, and is saved"
+    with Log = FakeLog.new() {
+  past = each(Past.all)
+  live_through(past)
+  Fs.failing_changes = []
+  if past is not :first_version and past is not :no_store and each(false, true) {
+    damage_copy(each(0..4))
+  }
+
+  // A copy of another store's catalog is mine too, though a conversion can't tell it from its own.
+  name = each("s/catalog", "s/catalog/deeds", "s/journal.bak", "s/pages~")
+  mine = if past is :first_version or past is :no_store or each(false, true) {
+    copy "our deeds\n".bytes
+  } else {
+    old_catalog()
+  }
+
+  if name.starts_with("s/catalog") {
+    io.remove("s/catalog") catch _ {}
+  }
+
+  Fs.files[name] = mine
+
+  // With no journal, it could be a damaged catalog of the first version.
+  if past is :no_store and name.starts_with("s/catalog") {
+    expect save_peak(6) fails _
+  } else {
+    save_peak(6)
+    expect read_peak() == 6
+  }
+
+  expect Fs.files.get(name) == mine
+}
+
+test "the first version's catalog is removed, even if a conversion is cut off"
+    with Log = FakeLog.new() {
+  live_through(:first_version)
+  if each(false, true) { io.remove("s/journal") }
+  Fs.failing_changes = [each(0..40)]
+  save_peak(5) catch _ {}
+  Fs.failing_changes = []
+  save_peak(6)
+  expect not io.exists("s/catalog")
+}
+
 test "a store that has lost its journal or its pages isn't taken for a new one" {
   save_peak(5)
   io.remove(each("s/journal", "s/pages"))
