@@ -75,9 +75,19 @@ pub fn add(file: io.File, entry: Entry) {
 pub fn start(path: Path, entry: Entry) {
   claim if succeeds { io.save returned _ }
 
+  io.save(path, started_with(entry))
+}
+
+fn started_with(entry: Entry) -> List<u8> {
   var saved = List.filled(file_size, u8(0))
   saved[slot_start(entry.number)..][..slot_size].copy_from(slot_bytes(entry))
-  io.save(path, saved)
+  saved
+}
+
+// Whether the journal is as it's left by a conversion of the first version's store that's cut off.
+// That starts it with entry 1, where a new store starts with entry 0.
+pub fn is_conversion(saved: [u8]) -> Bool {
+  latest(saved) is some(found) and found.entry.number == 1 and saved == started_with(found.entry)
 }
 
 // Until the seal is on the disk, damage to the entry would bring back the earlier one unnoticed.

@@ -63,15 +63,33 @@ pub fn load(folder: Path, saved_journal: [u8]?, may_write: Bool) -> Journal? {
   none
 }
 
-pub fn load_catalog(folder: Path) -> Catalog? {
+fn load_catalog(folder: Path) -> Catalog? {
   saved = io.read("{folder}/catalog") catch io.Error { reason: :missing, .. } { return none }
   bytes.try_decode<Catalog>(checked(saved) else [])
     else fail Damaged { what: "its catalog can't be read" }
 }
 
-// Moves a saved journal into the other files. It can be cut off anywhere, and run again.
+// Returns none for a file or a folder of that name that may be the user's own.
+fn own_catalog(folder: Path) -> Catalog? {
+  load_catalog(folder) catch Damaged(_)
+      | io.Error { reason: :is_folder | :not_file | :denied, .. } {
+    none
+  }
+}
+
+// A catalog that outlived its store's conversion would bring back the old lines if the new journal
+// were lost.
+pub fn remove_catalog(folder: Path) {
+  // A file is only removed if it has just been read as a catalog of the first version.
+  claim before io.remove(_, _) { last load_catalog returned some(_) }
+
+  if own_catalog(folder) is not none { io.remove("{folder}/catalog") }
+}
+
+// Copies a saved journal's pages into the page file. It can be cut off anywhere, and run again,
+// since that journal stays until the conversion replaces it.
 fn checkpoint(folder: Path, journal: Journal) {
-  claim before io.remove(_, _) { io.File.sync returned _ and io.save returned _ }
+  claim if succeeds { io.File.sync returned _ }
 
   // The run that saved the journal may have been killed before the file's name was durable.
   io.sync(folder)
@@ -80,18 +98,15 @@ fn checkpoint(folder: Path, journal: Journal) {
 
   // Blocks that the file gained before a failed sync are only mended by cutting them off. The
   // journal has every page that lies beyond the earlier catalog's end.
-  size = file.size()
-  earlier = ((load_catalog(folder)?.space.end else 0) * block_size) catch Damaged(_) { size }
-  file.resize(min(size, earlier))
+  if own_catalog(folder) is some(earlier) {
+    file.resize(min(file.size(), earlier.space.end * block_size))
+  } else if not io.exists("{folder}/catalog") {
+    file.resize(0)
+  }
 
   for block, saved in journal.pages { file.write_at(block * block_size, saved) }
   file.resize(journal.catalog.space.end * block_size)
   file.sync()
-
-  var catalog = bytes.encode(journal.catalog)
-  catalog.put_le32(crc.crc32c(0, catalog))
-  io.save("{folder}/catalog", catalog)
-  io.remove("{folder}/journal")
 }
 
 // Returns a file's contents without their checksum, if that matches.

@@ -37,6 +37,10 @@ claim never uses files except [
   journal.sync_data,
 ]
 
+// No file is removed but the first version's catalog, and none is replaced but the journal.
+claim never uses io.remove except [legacy.remove_catalog]
+claim never uses io.save except [journal.start]
+
 claim never uses io.File.read_exact except [Store.page_bytes, Store.read_outline]
 
 // Only a commit changes which catalog is the committed one.

@@ -138,12 +138,12 @@ fn Store.load(edit self, access: Access) {
   if saved is some(bytes) and journal.latest(bytes) is some(latest) {
     @entry = latest.entry
     if @entry.catalog is none and access is not :create { fail NoStore {} }
-    if access.may_write and not latest.is_sealed { @start_journal() }
+    if access.may_write and not latest.is_sealed { @start_journal(journal.is_conversion(bytes)) }
   } else if legacy.load(@folder, saved, may_write: access.may_write) is some(found) {
     @adopt(found.catalog.converted())
     (@held, @journal_file) = (found.pages, none)
   } else if access is :create {
-    @start_journal()
+    @start_journal(is_converting: false)
   } else {
     fail NoStore {}
   }
@@ -178,16 +178,14 @@ fn open_file(path: Path, access: Access) -> io.File? {
 }
 
 // Commits the current entry in a new journal, and seals it.
-fn Store.start_journal(edit self) {
+fn Store.start_journal(edit self, is_converting: Bool) {
   claim before io.remove(_, _) { journal.start returned _ }
-
-  // A file is only removed if it has just been read as a catalog of the first version.
-  claim before io.remove(_, _) { last legacy.load_catalog returned some(_) }
+  claim if not is_converting { io.remove never called }
   claim before journal.seal(_, _) { journal.start returned _ }
   claim if succeeds { journal.start returned _ }
 
   journal.start("{@folder}/journal", @entry)
-  io.remove("{@folder}/catalog")  // the first version's
+  if is_converting { legacy.remove_catalog(@folder) }
   _ = io.open_to_write("{@folder}/pages")
   file = io.open_to_write("{@folder}/journal", create: false)
   journal.seal(file, @entry)
@@ -420,7 +418,7 @@ pub fn Store.commit(take self) {
 
   (address, saved) = @save_pages()
   @entry = Entry { number: @entry.number + 1, catalog: address }
-  file = @journal_file.take() else return @start_journal()
+  file = @journal_file.take() else return @start_journal(is_converting: true)
   journal.add(file, @entry)
   @adopt(saved)
   {
