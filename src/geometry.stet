@@ -25,7 +25,7 @@ fn Shortcut.along(self, point: Point) -> i128 {
 }
 
 // How far the point is to the left of the shortcut, times the shortcut's length.
-fn Shortcut.across(self, point: Point) -> i128 {
+pub fn Shortcut.across(self, point: Point) -> i128 {
   i128(@to.x - @from.x) * (point.y - @from.y) - i128(@to.y - @from.y) * (point.x - @from.x)
 }
 
@@ -146,10 +146,26 @@ pub spec fn Shortcut.is_under(self, deviation: Wide, point: Point) -> Bool {
 pub fn Shortcut.max_deviation(self, extremes: [Point]) -> Wide {
   claim every extreme in extremes { @is_under(result, extreme) }
 
-  var most = wide.zero
-  for extreme in extremes {
-    deviation = @deviation(extreme)
-    if deviation.exceeds(most) { most = deviation }
+  // Wide products are slow, so only the farthest point beside it and past its ends get one.
+  scale = @scale()
+  var beside: Factor = 0, past_end: Factor = 0
+  for at, extreme in extremes {
+    invariant every each in extremes[..at] { @is_bounded(each, beside, past_end) }
+
+    along = @along(extreme)
+    if along <= 0 {
+      past_end = max(past_end, squared_distance(@from, extreme))
+    } else if along >= scale {
+      past_end = max(past_end, squared_distance(@to, extreme))
+    } else {
+      beside = max(beside, @across(extreme).abs())
+    }
+  }
+
+  var most = wide.square(beside)
+  if past_end > 0 { most = most.max(wide.product(past_end, scale)) }
+  prove every extreme in extremes { @is_under(most, extreme) } by {
+    bounded_is_under(self, extreme, beside, past_end, most)
   }
 
   most

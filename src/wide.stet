@@ -35,5 +35,9 @@ pub fn Wide.exceeds(self, other: Wide) -> Bool {
   @high > other.high or (@high == other.high and @low > other.low)
 }
 
+pub fn Wide.max(self, other: Wide) -> Wide {
+  if other.exceeds(self) { other } else { self }
+}
+
 expect product(6, 7) == Wide { high: 0, low: 42 }
 expect product(base - 1, base - 1) == Wide { high: base - 2, low: 1 }

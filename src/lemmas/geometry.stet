@@ -5,6 +5,45 @@ proof fn gap_at_ends(shortcut: Shortcut, point: Point, whole: Int) {
   claim shortcut.gap_at(whole, whole, point) == squared_distance(shortcut.to, point) * whole * whole
 }
 
+// Whether a point is no farther across the shortcut, or no farther from the end that it's past.
+spec fn Shortcut.is_bounded(self, point: Point, beside: Int, past_end: Int) -> Bool {
+  if @along(point) <= 0 { return squared_distance(@from, point) <= past_end }
+  if @along(point) >= @scale() { return squared_distance(@to, point) <= past_end }
+  -beside <= @across(point) <= beside
+}
+
+proof fn square_is_under(n: Int, bound: Int, most: Int, scale: Int) {
+  require -bound <= n <= bound, bound * bound <= most, scale >= 1
+  claim n * n * scale <= most * scale
+
+  prove (bound - n) * (bound + n) >= 0
+  prove n * n <= most
+}
+
+proof fn bounded_is_under(
+  shortcut: Shortcut,
+  point: Point,
+  beside: Int,
+  past_end: Int,
+  most: Wide,
+) {
+  require shortcut.is_bounded(point, beside, past_end)
+  require beside * beside <= most.value(), past_end * shortcut.scale() <= most.value()
+  claim shortcut.is_under(most, point)
+
+  (along, across, scale) = (shortcut.along(point), shortcut.across(point), shortcut.scale())
+  if 0 < along < scale {
+    gap_at_foot(shortcut, point, along, scale, across)
+    square_is_under(across, beside, most.value(), scale)
+    prove shortcut.gap(point) == across * across * scale
+  } else {
+    gap_at_ends(shortcut, point, scale)
+    distance = squared_distance(if along <= 0 { shortcut.from } else { shortcut.to }, point)
+    prove distance * scale <= past_end * scale
+    prove shortcut.gap(point) == distance * scale * scale
+  }
+}
+
 proof fn gap_at_foot(shortcut: Shortcut, point: Point, part: Int, whole: Int, cross: Int) {
   require part == shortcut.along(point), whole == squared_distance(shortcut.from, shortcut.to)
   require cross == shortcut.across(point)
