@@ -1,7 +1,7 @@
 // Finds a stretch's split without measuring most of its points. An index is a balanced tree of
 // rectangles, and a search passes over each one that's too near the shortcut to hold the winner.
 import ./geometry { Bounds, Point, extremes_surround, surround }
-import ./hull
+import ./hull { Hull }
 import ./page { Link }
 import ./ranking { Contest, Rank, Span, Split, Stretch, Vertex }
 import ./scan
@@ -25,7 +25,7 @@ pub type Index {
   has_corner: Bool,
   contents: Contents,
   visits: Size = 0,
-  hull: List<Point> = [],  // empty until it's needed
+  hull: Hull = Hull.empty(),  // empty until it's needed
 }
 
 type Contents =
@@ -196,18 +196,26 @@ fn join(take parts: List<Index>) -> Index {
 fn Index.make_hull<E>(edit self, read_part: fn(Stretch) -> Index fails E) {
   claim if succeeds and (old self).is_sound() { @is_like(old self) and @hull_surrounds() }
 
-  if not @hull.is_empty() { return }
+  if not @hull.vertices.is_empty() { return }
   if @contents is :unread(stored) { self = read_part(stored) }
 
   @hull = match edit @contents {
     :unread(_) => panic("a part that has been read has a point of its own")
-    :vertices(vertices) => hull.around(vertices.map(vertex => vertex.point))
-    :run(sheet, start) =>
-      hull.around(List.filled_by(@last - @first + 1, at => sheet.point(start + at)))
+    :vertices(vertices) => Hull(vertices.map(vertex => vertex.point))
+    :run(sheet, start) => Hull(List.filled_by(@last - @first + 1, at => sheet.point(start + at)))
     :halves(earlier, later) => {
       earlier.make_hull(read_part)
       later.make_hull(read_part)
-      hull.around(earlier.hull + later.hull)
+      joined = Hull(earlier.hull.vertices + later.hull.vertices)
+      prove every vertex: Vertex {
+        if earlier.hull_surrounds()
+            and later.hull_surrounds()
+            and (earlier.has(vertex) or later.has(vertex)) {
+          surround(joined.vertices, vertex.point)
+        }
+      }
+
+      joined
     }
   }
 }
@@ -387,16 +395,20 @@ fn Search.limit(self, part: Index) -> Rank {
     }
   }
 
-  rectangle = part.bounds.extremes()
-  extremes = if part.hull.is_empty() { rectangle[..] } else { part.hull[..] }
-  deviation = @stretch.shortcut().max_deviation(extremes)
+  deviation = if part.hull.vertices.is_empty() {
+    @stretch.shortcut().max_deviation(part.bounds.extremes())
+  } else {
+    part.hull.max_deviation(@stretch.shortcut())
+  }
+
   prove every vertex: Vertex {
     if part.is_sound() and part.has(vertex) {
       @stretch.shortcut().is_under(deviation, vertex.point)
     }
   } by {
     extremes_surround(part.bounds, vertex.point)
-    prove surround(extremes, vertex.point)
+    prove surround(part.bounds.extremes(), vertex.point)
+    prove part.hull.vertices.is_empty() or surround(part.hull.vertices, vertex.point)
   }
 
   Rank { is_corner: part.has_corner, deviation }

@@ -1,6 +1,16 @@
 // Each chain of a hull goes as far as any point, in the directions that it faces.
 part of hull
 
+spec fn Arc.fits(self, vertices: [Point]) -> Bool {
+  match self {
+    :short => true
+    :long(cover, middle, earlier, later) => middle < vertices.size
+      and (every vertex in vertices { surround(cover, vertex) })
+      and earlier.fits(vertices[..middle + 1])
+      and later.fits(vertices[middle..])
+  }
+}
+
 spec fn is_swept(way: Outward, points: [Point]) -> Bool {
   every j in 0..points.size {
     every i in 0..=j { way.orders(points[i], points[j]) }
