@@ -95,8 +95,11 @@ pub spec fn gap_of(shortcut: Shortcut, xs: [Coordinate], ys: [Coordinate], at: I
   if 0 <= at < min(xs.size, ys.size) { shortcut.gap(Point { x: xs[at], y: ys[at] }) } else { 0 }
 }
 
+// A deep hierarchy splits its long stretches within about this many points of an end.
+const near_end = 16
+
 // The positions of the points that may be farthest from the shortcut. There's usually just one.
-pub simd fn contenders(shortcut: Shortcut, xs: [Coordinate], ys: [Coordinate]) -> List<Size> {
+pub fn contenders(shortcut: Shortcut, xs: [Coordinate], ys: [Coordinate]) -> List<Size> {
   require xs.size == ys.size
   claim every at in result { at < xs.size }
 
@@ -107,13 +110,42 @@ pub simd fn contenders(shortcut: Shortcut, xs: [Coordinate], ys: [Coordinate]) -
     }
   }
 
+  // Guessing that saves one of two passes over the points, and a wrong guess soon shows.
+  if xs.size > 64 * near_end {
+    for start in [0, xs.size - near_end] {
+      found = rivals(shortcut, xs, ys, start, start + near_end, most_found: near_end)
+      if found.size <= near_end { return found }
+    }
+  }
+
+  rivals(shortcut, xs, ys, 0, xs.size, most_found: Int.max_value())
+}
+
+// The points that may be as far as the farthest from position `from` up to `to`. It may stop once
+// it has more than `most_found`.
+simd fn rivals(
+  shortcut: Shortcut,
+  xs: [Coordinate],
+  ys: [Coordinate],
+  from: Size,
+  to: Size,
+  most_found: Int,
+) -> List<Size> {
+  require xs.size == ys.size, from < to <= xs.size or xs.size + to + from == 0
+  claim every at in result { at < xs.size }
+  claim result.size > most_found or every at in 0..xs.size {
+    result.has(at) or any other in result {
+      gap_of(shortcut, xs, ys, at) < gap_of(shortcut, xs, ys, other)
+    }
+  }
+
   simd512.enable()
   (x, y) = (shortcut.from.x, shortcut.from.y)
   gauge = Gauge(shortcut.to.x - x, shortcut.to.y - y)
   var most: u64 = 0
   spec var best = 0
-  for at in 0..xs.size {
-    invariant if at == 0 {
+  for at in from..to {
+    invariant if at == from {
       most == 0
     } else {
       0 <= best < at and most == gauge.deviation(xs[best] - x, ys[best] - y).bits()
@@ -155,6 +187,8 @@ pub simd fn contenders(shortcut: Shortcut, xs: [Coordinate], ys: [Coordinate]) -
       found.push(at + masks.first_set_bit(mask))
       mask = masks.clear_first_set_bit(mask)
     }
+
+    if found.size > most_found { return found }
 
     at += 32
   }
