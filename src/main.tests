@@ -319,6 +319,31 @@ test "a replacement that doesn't fit is refused, and changes nothing" with scena
   })
 }
 
+test "a replacement's wrong numbers are described rightly" with scenarios {
+  scenarios.run(
+    main,
+    autostart: false,
+    files: [("creek.txt", "0 0\n10 1\n20 -1\n30 1\n40 0\n")],
+    () => {
+      expect run_command("import council creek creek.txt") == CommandResult {}
+      command = "replace council creek -"
+      below = run_command("{command} --first -1 --last 2", input: "10 2\n")
+      expect below.exit_code == 2 and below.stdout == "" and below.stderr.contains("at least 1")
+      expect run_command("{command} --first 2 --last 9223372036854775807", input: "10 2\n")
+        == failed(1, "the line has only 5 points")
+      expect run_command(
+        "{command} --first 2 --last 9223372036854775808",
+        input: "10 2\n",
+      ).exit_code == 2
+      expect run_command("view council creek --first 2 --last 4 --tolerance 1 --numbers")
+        == printed("2 10 1\n3 20 -1\n4 30 1\n")
+
+      help = run_command("replace --help").stdout
+      expect help.count("at least") == 2 and help.count("(at least 1)") == 2
+    },
+  )
+}
+
 test "whatever fails, a correction across several pages is whole or absent" with scenarios {
   rows = List.filled_by(600, i => "{i} {i * (600 - i) / 100}\n").join("")
   with_creek(() => {
