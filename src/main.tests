@@ -344,6 +344,19 @@ test "a replacement's wrong numbers are described rightly" with scenarios {
   )
 }
 
+test "replace refuses just the numbers that view does, and in the same words" (
+  first: Int,
+  last: Int,
+) with scenarios {
+  span = "--first {first} --last {last}"
+  with_creek(() => {
+    view = run_command("view s creek {span}")
+    done = run_command("replace s creek fix.txt {span}")
+    expect done.exit_code == view.exit_code
+    expect done.stderr.lines().first() == view.stderr.lines().first()
+  })
+}
+
 test "whatever fails, a correction across several pages is whole or absent" with scenarios {
   rows = List.filled_by(600, i => "{i} {i * (600 - i) / 100}\n").join("")
   with_creek(() => {
