@@ -50,10 +50,10 @@ pub data HierarchyOptions {
 }
 
 pub data ReplaceOptions {
-  first: PointNumber,  // the first point to replace
-  last: PointNumber,   // the last point to replace
-  revision: Int?,      // refuse unless the line is still at this revision
-  note: Note?,         // what to say of this revision in the history
+  first: Ordinal,  // the first point to replace
+  last: Ordinal,   // the last point to replace
+  revision: Int?,  // refuse unless the line is still at this revision
+  note: Note?,     // what to say of this revision in the history
 } where first <= last, "--first is above --last"
 
 pub data RestoreOptions {
@@ -61,8 +61,6 @@ pub data RestoreOptions {
   revision: Int?,  // refuse unless the line is still at this revision
   note: Note?,     // what to say of this revision in the history
 }
-
-pub type PointNumber = Size where it >= 1
 
 // A point's number, which may be beyond the end of any line.
 pub type Ordinal = Int where it >= 1
@@ -139,8 +137,8 @@ fn plain_number(word: Str) -> Written? {
 
 fn replace_options(words: [Setting]) -> ReplaceOptions? {
   ["--first", first_word, "--last", last_word, ..] = words else return none
-  first = try PointNumber.of(try first_word.parse_digits(10))
-  last = try PointNumber.of(try last_word.parse_digits(10))
+  first = try Ordinal.of(try first_word.parse_digits(10))
+  last = try Ordinal.of(try last_word.parse_digits(10))
   if first > last { return none }
 
   match words[4..] {

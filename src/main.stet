@@ -188,9 +188,9 @@ fn correct_line(folder: Path, name: Str, file: Path?, options: ReplaceOptions) -
 
   var store = Store.open(folder, :update)
   line = find_line(store, name).latest.line
-  span = Span { first: options.first, last: options.last }
   refuse_if_changed(line, options.revision)
-  refuse_if_beyond(line, span.last)
+  refuse_if_beyond(line, options.last)
+  span = Span { first: options.first, last: options.last }
   if correction.size_after(line, span, points) < 2 { fail Refused { why: too_short } }
 
   corrected = correction.replace_span(edit store, line, span, points)
