@@ -869,6 +869,16 @@ test "mending the journal leaves my own catalog alone, even if it's a folder" wi
   })
 }
 
+test "a survey named catalog in the store's folder is still there to be imported" with scenarios {
+  with_creek(() => {
+    scenarios.write_file("s/catalog", "0 0\n5 5 corner\n9 0\n")
+    expect run_command("replace s creek - --first 3 --last 3", input: "20 1\n") == CommandResult {}
+    expect run_command("import s fence s/catalog") == CommandResult {}
+    expect run_command("list s")
+      == printed("creek: 9 points, revision 2\nfence: 3 points, revision 1\n")
+  })
+}
+
 // Long enough that an import from a file locks the store before it has read every row.
 fn long_line() -> Text {
   (List.filled_by(300, i => "{i} {i * i}\n").join("") + "0 0 corner\n").repeat(112)
