@@ -150,6 +150,7 @@ pub fn Shortcut.max_deviation(self, extremes: [Point]) -> Wide {
   scale = @scale()
   var beside: Factor = 0, past_end: Factor = 0
   for at, extreme in extremes {
+    // Each point so far is accounted for by one of the two.
     invariant every each in extremes[..at] { @is_bounded(each, beside, past_end) }
 
     along = @along(extreme)

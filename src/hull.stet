@@ -47,11 +47,10 @@ fn Arc.of(vertices: [Point]) -> Arc {
   (before, after) = (vertices[..middle + 1], vertices[middle..])
   (earlier, later) = (Arc.of(before), Arc.of(after))
   cover = around(earlier.cover(before) + later.cover(after) + outposts(vertices))
+
+  // What surrounds both halves' covers surrounds their vertices too.
   prove every vertex in before { surround(cover, vertex) }
   prove every vertex in after { surround(cover, vertex) }
-  prove every at in 0..vertices.size { surround(cover, vertices[at]) } by {
-    prove vertices[at] == if at < middle { before[at] } else { after[at - middle] }
-  }
 
   :long(cover, middle, earlier, later)
 }

@@ -407,7 +407,6 @@ fn Search.limit(self, part: Index) -> Rank {
     }
   } by {
     extremes_surround(part.bounds, vertex.point)
-    prove surround(part.bounds.extremes(), vertex.point)
     prove part.hull.vertices.is_empty() or surround(part.hull.vertices, vertex.point)
   }
 

@@ -15,9 +15,6 @@ spec fn Shortcut.is_bounded(self, point: Point, beside: Int, past_end: Int) -> B
 proof fn square_is_under(n: Int, bound: Int, most: Int, scale: Int) {
   require -bound <= n <= bound, bound * bound <= most, scale >= 1
   claim n * n * scale <= most * scale
-
-  prove (bound - n) * (bound + n) >= 0
-  prove n * n <= most
 }
 
 proof fn bounded_is_under(
@@ -35,7 +32,6 @@ proof fn bounded_is_under(
   if 0 < along < scale {
     gap_at_foot(shortcut, point, along, scale, across)
     square_is_under(across, beside, most.value(), scale)
-    prove shortcut.gap(point) == across * across * scale
   } else {
     gap_at_ends(shortcut, point, scale)
     distance = squared_distance(if along <= 0 { shortcut.from } else { shortcut.to }, point)
