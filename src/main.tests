@@ -798,6 +798,22 @@ test "a store of the first version is read, and corrected" with scenarios {
   })
 }
 
+test "such a store's journal stands in for its catalog, if that's lost or I've put mine there"
+    with scenarios {
+  is_mine = each(false, true)
+  scenarios.run(main, autostart: false, files: [("fix.txt", fix)], () => {
+    for (name, contents) in old_store {
+      if name != "catalog" { scenarios.write_file("s/{name}", contents) }
+    }
+
+    if is_mine { scenarios.write_file("s/catalog", "our deeds\n") }
+    before = run_command("view s arch")
+    expect run_command(Concurrent.correct.arguments) == CommandResult {}
+    expect run_command("view s arch") == before and run_command("check s") == printed("ok\n")
+    expect (scenarios.read_file("s/catalog") == "our deeds\n") == is_mine
+  })
+}
+
 test "whatever fails, the first change to such a store is whole or absent" with scenarios {
   with_old_store(has_journal: each(false, true), () => {
     check_all_or_nothing("replace s creek fix.txt --first 6 --last 6 --revision 1", reads: [
