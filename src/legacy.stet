@@ -100,13 +100,18 @@ fn checkpoint(folder: Path, journal: Journal) {
   // journal has every page that lies beyond the earlier catalog's end.
   if own_catalog(folder) is some(earlier) {
     file.resize(min(file.size(), earlier.space.end * block_size))
-  } else if not io.exists("{folder}/catalog") {
+  } else if journal.has_every_page() {
     file.resize(0)
   }
 
   for block, saved in journal.pages { file.write_at(block * block_size, saved) }
   file.resize(journal.catalog.space.end * block_size)
   file.sync()
+}
+
+// It does if it's that of a store's first change, which comes before any catalog.
+fn Journal.has_every_page(self) -> Bool {
+  @pages.map((_, saved) => saved.size.ceil_div(block_size)).sum() == @catalog.space.end
 }
 
 // Returns a file's contents without their checksum, if that matches.
