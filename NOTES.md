@@ -1,10 +1,7 @@
 # Notes
 
 ## Open questions
-- Should a stretch keep its tolerance, or have only the overview's points? It can't always do both.
-  Where `--first` or `--last` cuts a segment of the overview, the shorter segment that's left can
-  pass up to twice the tolerance from a point that it leaves out. Rule 1 outranks the ticket, so
-  just there a stretch has extra points. It still has all of the overview's.
+None.
 
 ## Rules that must always hold
 1. No point that a view leaves out of my window or my stretch is farther from the returned line than
@@ -26,6 +23,9 @@
 13. A stretch begins and ends at the very points that I asked for, and has no point from outside
     them.
 14. A short stretch of a very long line reads only a few pages, as a small window does.
+15. A store's size stays in proportion to what I've put in it.
+16. A view gives exactly the revision that it began with, and its printing holds up no change.
+17. No command deletes or alters a file that the program didn't write.
 
 ## Other rules
 - Corners rank above all other points: a stretch with corners inside it is split at its farthest
@@ -45,9 +45,11 @@
 - A point exactly at the tolerance may be left out, unless the tolerance is zero.
 - A window includes its edges. At zero tolerance it gives just the segments that touch it. Above
   zero it gives a part of the whole line's view, which may include segments that only pass near it.
+- A stretch keeps its tolerance, even where that takes more points than the overview has. They can
+  lie anywhere along a segment that `--first` or `--last` cuts short.
 - What a stretch has of an overview's segment is simplified as a line of its own would be. So a point
   is measured from the segment that stands for it, even if another one passes nearer.
-- A point number that doesn't fit in 64 bits is a wrong command line.
+- A number that doesn't fit in 64 bits is a wrong command line, and exits with 2.
 - A replacement has at least one point. To insert or delete, restate a neighboring point.
 - A line starts at revision 1, and each replacement or restore adds 1, even if it changes no point.
 - A replacement's history row has the numbers that it was given, and every point that it was given
@@ -61,8 +63,12 @@
 - A restore that names a revision which isn't kept is refused for that, whatever its `--revision`.
 - An import never overwrites a line. A name or a note is printable text that isn't blank, and any
   other is a wrong command line.
-- A writer waits for other commands on the store, and readers wait for a writer. An import of a long
-  file becomes a writer while it's still reading. A pipe is read to its end first.
+- Any command that starts during a change waits for it. An import of a long file becomes a change
+  while it's still reading. A pipe is read to its end first.
+- Converting a store of the first version removes the file `catalog`, if it's a sound catalog of
+  that version. Anything else of that name stays.
+- A folder with no journal, but with a `catalog` or `pages` of my own, can't be told from a damaged
+  store. An import into it is refused, and changes nothing.
 - A refused import changes no line. If its mistake is late in a long file, it may leave a new
   folder, which commands still report as having no store.
 - A change counts once its entry in the journal is synced. If the disk fails after that, the command
@@ -75,4 +81,5 @@
   exits with 3. A view that meets damage and can't write that row reports both, and exits with 3. If
   its reader has gone, it ends quietly with 141, as any view does. A diff does all of that too.
 - A view reports damage only in the parts of pages that it reads, and `check` reads them all.
-- The journal keeps copies of its entry, and damage that leaves one whole isn't reported.
+- The journal keeps copies of its entry, and damage that leaves one whole isn't reported. But a
+  journal of the wrong size is damage, and exits with 4.

@@ -36,11 +36,13 @@ branches that it affects. Every revision of a line is kept.
 - `view --first N --last N` prints a stretch as one piece, numbered as in the whole line at that
   revision. Either defaults to that end of the line, and neither goes with `--window`. A number
   beyond the end is refused. The stretch begins and ends with those very points, and between them
-  has the whole view's at that tolerance. **It can have extra points near its ends,** but only where
-  a segment that's cut short would otherwise be too far from a point that it leaves out.
+  has the whole view's at that tolerance. It always keeps the tolerance, so **it can have extra
+  points anywhere along a segment that's cut short,** but only where that segment would otherwise be
+  too far from a point that it leaves out.
 - `replace` swaps the points `--first` to `--last`, as `view --numbers` counts them, for those in the
   file. A correction can renumber later points, so pass the `--revision` that `list` showed when you
   looked them up. That also makes it safe to repeat a command that was cut off.
+- A point number below 1 is a wrong command line, and so is a number that doesn't fit in 64 bits.
 - `view` and `hierarchy` take `--revision R`, and print what they did when R was the latest.
 - `restore --to R` adds a revision with the very points of R, and those in between stay. Its
   `--revision` is the same safeguard as for `replace`.
@@ -56,7 +58,8 @@ branches that it affects. Every revision of a line is kept.
 - `--stats` reports the pages read and written, and the branches re-ranked. A page that's read only
   in part counts as one. So does a page of history, which has up to 128 revisions, and each note.
 - The exit code is 1 for a refused request, 2 for a wrong command line, 3 for a file that can't be
-  read or written, and 4 for a damaged store. Output is only complete if it's 0.
+  read or written, and 4 for a damaged store. Output is only complete if it's 0. A `journal` of the
+  wrong size counts as damage.
 - A view or a diff that exits with 4 ends with the row `incomplete`.
 - `import` and `replace` refuse input that shows it's unfinished or in several pieces, and name the
   row. That's the row `incomplete`, a last row with no line break (LF or CRLF), or a blank row with
@@ -64,6 +67,11 @@ branches that it affects. Every revision of a line is kept.
   Other blank rows are skipped, and so are rows that begin with `#`.
 - **A cut exactly between rows can't be seen,** and the rows before it are stored. A view that's
   killed can leave such a cut, so if in doubt, save the view and check its exit code first.
+
+`view`, `diff`, `hierarchy`, `history` and `list` print the store as it was when they began, and no
+change waits for their printing. A change does wait for `check`, for another change, and for a
+backup that's made by `flock -s STORE cp -r STORE COPY`. A store's own files are `journal` and
+`pages`, and any of yours in its folder are left alone.
 
 A store that an earlier version wrote still opens, and each line's history starts at the revision
 that it had reached, as `carried over`. Its first change converts it. After that, earlier versions
@@ -96,6 +104,9 @@ correction and a view take as long as before, and a view of an earlier revision 
 `history` then takes 2 ms, and `check` 0.9 s. A diff reads the history between its two revisions and
 the pages around its gaps, which takes 0.5 ms for one correction and 26 ms for all 10,000.
 
+A store grows in proportion to its lines and corrections: 5,000 lines of five points take 5 MB. One
+that an earlier release let swell doesn't shrink, but its free room is used again.
+
 Some things cost more:
 - A correction that changes an upper split, as moving a corner or an end may, takes longer. On a
   nearly straight line it can read every page.
@@ -108,6 +119,8 @@ Some things cost more:
   a very deep hierarchy with a page for every few points. One of three million points took 516 MB on
   disk and 330 MB of memory to import, and moving one of its points took up to 22 s and 1 GB. A
   small window or a short stretch of such a run can read thousands of pages.
+- A pattern that repeats along a gentle curve has a deep hierarchy too. A bent staircase of a
+  million points takes about 4 s to import or check, and 5 s and 270 MB to move its first point.
 
 ## What's proved, and what's tested
 
@@ -142,8 +155,8 @@ stretch of one point prints that point.
 - Distances are compared exactly. A corner beats a plain point, and otherwise the nearer never beats
   the farther.
 - A scan in floats passes over a point only if another is really farther.
-- A search returns a highest-ranked point among those in its index, whatever rectangles and hulls it
-  passes over. An index has just the points that went into it.
+- A search returns a highest-ranked point among those in its index, whatever rectangles, hulls and
+  arcs of hulls it passes over. An index has just the points that went into it.
 - The sieve, which ranks a *leaf* (a page of points with no corner among them), finds a farthest
   point for each stretch that it's given, if the leaf is small enough to count exactly. That means
   less than 2^28 steps of the last decimal place from its first point, or 268 km for a survey to the
@@ -200,6 +213,19 @@ the latest again, and accounts for every block. It's proved that a view or a dif
 because of damage has printed `incomplete` and a line break last. That the row has a line of its
 own, and that the exit code is then 4, are only tested.
 
+**Size (rule 15).** Two steps are proved. A page is only given new blocks at the end of the file if
+no hole fits it, or if using one would leave less spare room than was asked for. The room that's
+worked out for a catalog either stays the same or grows by a quarter or more, and then is at most a
+quarter more than it needs. That these keep a store in proportion is only tested.
+
+**Printing (rule 16).** It's proved that only a change or `check` opens the store in a way that
+keeps its lock. The other commands take a *snapshot*, which has let go of it. That a snapshot gives
+the same answers while changes are made is only tested.
+
+**Your files (rule 17).** It's proved that a file is only removed just after the first version's
+catalog has been read and found sound, and that only starting a journal saves a file whole. Which
+names those go by, and that only a conversion removes one, are only tested.
+
 **Only tested** are also the page counts (rules 7 and 14), refusing unfinished input or several
 pieces (rule 8), that the second version's reader refuses a new catalog (rule 12), reading and
 printing numbers, and the command line. The tests are these:
@@ -214,12 +240,17 @@ printing numbers, and the command line. The tests are these:
 - Imports, corrections and restores are tried with simulated kills, power cuts and disk failures,
   and with two commands running at once. The first change to a store of each earlier version is
   tried with those failures too.
+- Each command that prints is paused before each of its file operations, while changes are made.
+  test/readers.py does so on the built program with a full pipe, and makes a backup.
+- A store's size is followed through generated orders of changes, and by test/lots.sh through 5,000
+  imports. Files of the user's are put in stores that are damaged, cut off or of the first version.
 - A change that gave no warning is followed by a power cut, and by damage to each choice of the
   journal's copies.
 - Generated surveys are cut at any byte, and mixed with blank rows and comments. Views and diffs
   that meet damage or a failing disk are given to `import` and `replace`.
 - test/large.py checks the built program's answers and page counts on two million points, and
   test/refusals.sh its refusals on a million, from a file and from a pipe.
+- test/deep.py times patterns that repeat along arcs, among them the bent staircase.
 - test/revisions.py checks its history, earlier views, diffs and costs on a million points with 400
   revisions. slow/revisions.sh, which the gate doesn't run, does so on five million with 10,000.
 
