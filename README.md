@@ -142,7 +142,7 @@ The rules are numbered as in NOTES.md. Three gaps are shared by all that follows
 It's only tested that a view has no needless points, and that it has the segments which cross the
 window with neither end in it.
 
-**Stretches (rule 13).** It's proved that a stretch of two points or more keeps its corners and its
+**Stretches (rule 12).** It's proved that a stretch of two points or more keeps its corners and its
 tolerance, and is one piece from the very point `--first` to `--last`, with none from outside them.
 Where an end cuts a segment short, the program may search that segment for its farthest point. The
 proof supposes that it finds it, which is only tested. It's also proved that `view` refuses a number
@@ -213,21 +213,21 @@ the latest again, and accounts for every block. It's proved that a view or a dif
 because of damage has printed `incomplete` and a line break last. That the row has a line of its
 own, and that the exit code is then 4, are only tested.
 
-**Size (rule 15).** Two steps are proved. A page is only given new blocks at the end of the file if
+**Size (rule 13).** Two steps are proved. A page is only given new blocks at the end of the file if
 no hole fits it, or if using one would leave less spare room than was asked for. The room that's
 worked out for a catalog either stays the same or grows by a quarter or more, and then is at most a
 quarter more than it needs. That these keep a store in proportion is only tested.
 
-**Printing (rule 16).** It's proved that only a change or `check` opens the store in a way that
+**Printing (rule 14).** It's proved that only a change or `check` opens the store in a way that
 keeps its lock. The other commands take a *snapshot*, which has let go of it. That a snapshot gives
 the same answers while changes are made is only tested.
 
-**Your files (rule 17).** It's proved that a file is only removed just after the first version's
+**Your files (rule 15).** It's proved that a file is only removed just after the first version's
 catalog has been read and found sound, and that only starting a journal saves a file whole. Which
 names those go by, and that only a conversion removes one, are only tested.
 
-**Only tested** are also the page counts (rules 7 and 14), refusing unfinished input or several
-pieces (rule 8), that the second version's reader refuses a new catalog (rule 12), reading and
+**Only tested** are also the page counts (rule 7), refusing unfinished input or several
+pieces (rule 8), that the second version's reader refuses a new catalog (rule 10), reading and
 printing numbers, and the command line. The tests are these:
 - Hierarchies, views, stretches and runs of corrections are compared with a plain version
   (src/plain.tests) on generated lines that are full of ties, repeats and straight runs, and with

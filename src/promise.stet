@@ -170,7 +170,7 @@ pub proof fn exact_view_is_the_survey(surveyed: [Point], segments: [Stretch]) {
   steps_are_numbered(segments, surveyed.size)
 }
 
-// Rule 13. A stretch is one piece, from the first point that was asked for to the last.
+// Rule 12. A stretch is one piece, from the first point that was asked for to the last.
 pub proof fn stretch_has_its_ends(
   surveyed: [Point],
   tolerance: Tolerance,
