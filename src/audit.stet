@@ -1,6 +1,7 @@
 // Checks a whole store: every page of every revision, every split of the latest ones, and the use
 // of every block.
 import ./catalog { History, Line, Origin }
+import ./damage { Damaged }
 import ./filing { Layout }
 import ./geometry { Shortcut }
 import ./history { Revisions }
@@ -11,7 +12,7 @@ import ./search { Index, Parts, Search }
 import ./sheet { Sheet, checked_count, count_of }
 import ./sieve
 import ./space { Extent }
-import ./store { Damaged, Section, Store, extent }
+import ./store { Section, Store, extent }
 
 pub fn check_store(edit store: Store) {
   catalog = copy store.catalog

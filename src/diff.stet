@@ -1,11 +1,12 @@
 // Compares two revisions of a line, A and B. It reads only the gaps between the points they share.
 import io
 import ./catalog { Line }
+import ./damage { Damaged }
 import ./lookup { Lookup }
 import ./printing { Printer }
 import ./ranking { Vertex }
 import ./sharing { Run }
-import ./store { Damaged, Store }
+import ./store { Store }
 
 // The points from number `start` up to, but not including, `end`.
 data Part { start: Size, end: Size }

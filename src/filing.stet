@@ -2,11 +2,12 @@
 // fits. A longer one gets an upper page, with its most important splits, and what's left of it is
 // filed in the pages below.
 import io
+import ./damage { Damaged }
 import ./page { Branch, Link }
 import ./ranking { Span, Split, Stretch }
 import ./scan
 import ./sheet { Sheet }
-import ./store { Damaged, Store }
+import ./store { Store }
 
 // Tests use smaller numbers, to get many pages from a few points.
 pub data Layout {

@@ -1,8 +1,9 @@
 // Keeps a line's revisions. The catalog has the latest, and lists the pages that have the earlier
 // ones. A revision is only a link to its top page, so it shares whatever a change left alone.
 import ./catalog { History, Revision, revisions_per_page }
+import ./damage { Damaged }
 import ./page { Address }
-import ./store { Damaged, Store }
+import ./store { Store }
 
 // Makes this the line's latest revision, and keeps the one that was.
 pub fn add(edit store: Store, name: Str, take revision: Revision) {

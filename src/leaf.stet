@@ -3,12 +3,12 @@
 // as the steps from the one before. Then come the stretch's choices, and its outlines.
 import crc
 import cpu/simd512
+import ./damage { Damaged }
 import ./geometry { Bounds, Coordinate, Point }
 import ./grid { Grid }
 import ./outline { Outlines }
 import ./ranking { Stretch }
 import ./sheet { Sheet, count_of }
-import ./store { Damaged }
 
 part lemmas/leaf
 

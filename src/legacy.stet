@@ -4,11 +4,12 @@ import bytes { Bytes }
 import crc
 import io
 import ./catalog as current
+import ./damage { Damaged }
 import ./geometry { Bounds, Point }
 import ./page { Address, Branch }
 import ./ranking { Stretch }
 import ./space { Space }
-import ./store { Damaged, block_size }
+import ./store { block_size }
 
 pub data Link { address: Address, top: Point, bounds: Bounds, is_leaf: Bool }
 pub data Line { whole: Stretch, root: Link?, revision: Size }

@@ -6,6 +6,7 @@ import ./arguments { Command, Options, ReplaceOptions, RestoreOptions, Usual, Vi
 import ./audit
 import ./catalog { History, Line, Origin, Revision }
 import ./correction
+import ./damage { Damaged }
 import ./diff
 import ./geometry { Bounds }
 import ./history { Revisions }
@@ -217,13 +218,13 @@ fn restore_line(folder: Path, name: Str, options: RestoreOptions) -> Text {
 }
 
 fn print_view(folder: Path, name: Str, options: ViewOptions) -> Text {
-  claim if fails store.Damaged(_) { io.printed() is some(out) and out.ends_with("incomplete\n") }
+  claim if fails Damaged(_) { io.printed() is some(out) and out.ends_with("incomplete\n") }
 
   print_rows(options.numbers, (edit printer) => draw_view(folder, name, options, edit printer))
 }
 
 fn print_diff(folder: Path, name: Str, a: Int, b: Int) -> Text {
-  claim if fails store.Damaged(_) { io.printed() is some(out) and out.ends_with("incomplete\n") }
+  claim if fails Damaged(_) { io.printed() is some(out) and out.ends_with("incomplete\n") }
 
   print_rows(is_numbered: true, (edit printer) => draw_diff(folder, name, a, b, edit printer))
 }
@@ -231,13 +232,13 @@ fn print_diff(folder: Path, name: Str, a: Int, b: Int) -> Text {
 // Ends the rows with `incomplete` if they could otherwise pass for the whole answer.
 inline fn print_rows(
   is_numbered: Bool,
-  draw: fn(edit Printer) -> Text fails Refused | store.NoStore | store.Damaged | io.Error,
+  draw: fn(edit Printer) -> Text fails Refused | store.NoStore | Damaged | io.Error,
 ) -> Text {
   var printer = Printer(is_numbered)
   draw(edit printer) catch failure {
     match failure {
       // Exit code 4 promises the row. Without it the code is 3, but the damage is still reported.
-      store.Damaged(damage) => print_incomplete() catch unwritten {
+      Damaged(damage) => print_incomplete() catch unwritten {
         _ = report_damage(damage)
         fail unwritten
       }
@@ -375,7 +376,7 @@ fn report(exit_code: u8, message: Str) -> u8 {
   io.report(exit_code, "boundary: {system.unquoted_line(message)}")
 }
 
-fn report_damage(damage: store.Damaged) -> u8 { report(4, "the store is damaged: {damage.what}") }
+fn report_damage(damage: Damaged) -> u8 { report(4, "the store is damaged: {damage.what}") }
 
 fn run_usual(command: Usual) -> Text {
   match command {
@@ -400,7 +401,7 @@ fn main() -> u8 {
       reading.BadRow(bad) => report(1, "row {bad.number}: {bad.mistake.message}")
       store.NoStore(_) => report(1, "there's no store in that folder")
       io.Error(e) => report(3, "{e}")
-      store.Damaged(damage) => report_damage(damage)
+      Damaged(damage) => report_damage(damage)
     }
   }
 }

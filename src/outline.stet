@@ -5,13 +5,13 @@ import crc
 import cursor { Cursor }
 import masks
 import cpu/simd512
+import ./damage { Damaged }
 import ./geometry { Point }
 import ./grid { Frame, Grid, Zeros }
 import ./leaf { Width, count_at, load_count, spare_bytes, stepped, store_count }
 import ./ranking { Stretch, Vertex }
 import ./scan { Bracket, Gauge }
 import ./sheet { Sheet, Twig, checked_count }
-import ./store { Damaged }
 import ./wire { Malformed }
 
 part lemmas/outline

@@ -1,10 +1,11 @@
 // Works out which points two revisions share, from their history alone. Each revision but the first
 // was made from one other, so the two go back to a common one. They share the points of that one
 // which no replacement has taken from either.
+import ./damage { Damaged }
 import ./geometry { Point }
 import ./history { Revisions }
 import ./ranking { Span }
-import ./store { Damaged, Store }
+import ./store { Store }
 
 // Consecutive points that are shared, by the number of the first in one revision and in another.
 // A list of runs is in order along both lines.

@@ -1,10 +1,10 @@
 // Consecutive points of a line, kept in columns so that loops over them can use vectors.
 import cpu/simd512
+import ./damage { Damaged }
 import ./geometry { Bounds, Coordinate, Point, Shortcut }
 import ./page { Branch }
 import ./ranking { Contest, Split, Stretch, Vertex }
 import ./scan
-import ./store { Damaged }
 
 // A sheet doesn't record corners, so only its two ends may be corners once it's ranked.
 pub data Sheet {

@@ -5,6 +5,7 @@ import crc
 import io
 import ./agreement { is_branch_of, trees_agree }
 import ./catalog { Catalog, History, Line, hole_size }
+import ./damage { Damaged }
 import ./geometry { Point }
 import ./journal { Entry }
 import ./leaf { Leaf, Summary }
@@ -38,7 +39,6 @@ pub fn Section.of(line: Line) -> Section {
   }
 }
 
-pub data Damaged { what: Text }
 pub data NoStore {}
 
 // A glance lets go of the lock as soon as it has read the journal.

@@ -2,6 +2,7 @@
 import io
 import ./agreement { is_branch_of, is_leaf_of, is_top, pages_agree }
 import ./catalog { Line }
+import ./damage { Damaged }
 import ./excerpt
 import ./geometry { Bounds, Point, Shortcut, Tolerance }
 import ./leaf { Leaf }
@@ -13,7 +14,7 @@ import ./promise {
 import ./ranking { Span, Stretch, Vertex }
 import ./scan { Bracket }
 import ./sheet { Sheet, Twig, checked_count, count_of }
-import ./store { Damaged, Section, Store }
+import ./store { Section, Store }
 
 part lemmas/view
 
