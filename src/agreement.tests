@@ -9,7 +9,7 @@ import ./page { Link }
 import ./plain
 import ./ranking { Span }
 import ./scan { Bracket }
-import ./store { Section }
+import ./section { Section }
 import ./view
 
 with Fs, Disk, FileInfo, FileControl = FakeDisk.new()
@@ -29,7 +29,7 @@ fn pages_of(edit store: Store, line: Line) -> List<(Stretch, Link)> {
     if section.branch is :empty { continue }
     if section.branch is :stored(link) { pages.push((section.stretch, link)) }
 
-    halves = store.divide(section)
+    halves = section.divide(edit store)
     pending.extend([halves.after, halves.before])
   }
 

@@ -9,10 +9,11 @@ import ./leaf
 import ./page { Link }
 import ./ranking { Stretch, Vertex }
 import ./search { Index, Parts, Search }
+import ./section { Section }
 import ./sheet { Sheet, checked_count, count_of }
 import ./sieve
 import ./space { Extent }
-import ./store { Section, Store, extent }
+import ./store { Store, extent }
 
 pub fn check_store(edit store: Store) {
   catalog = copy store.catalog
@@ -98,7 +99,7 @@ fn Audit.check_unshared_pages(edit self, edit store: Store, line: Line) {
       }
     }
 
-    halves = store.divide(@opened(edit store, section))
+    halves = @opened(edit store, section).divide(edit store)
     pending.push(halves.after)
     pending.push(halves.before)
   }
@@ -113,7 +114,7 @@ fn Audit.check_line(edit self, edit store: Store, line: Line) {
       continue
     }
 
-    halves = store.divide(@opened(edit store, section))
+    halves = @opened(edit store, section).divide(edit store)
     corners.push(halves.split.vertex)
     pending.push(halves.after)
     pending.push(halves.before)
@@ -141,7 +142,7 @@ fn Audit.check_leg(edit self, edit store: Store, leg: Section) {
       points = @check_leaf(edit store, section.stretch, link)
       sheet.extend(points, 1, points.size())
     } else {
-      halves = store.divide(@opened(edit store, section))
+      halves = @opened(edit store, section).divide(edit store)
       if halves.split.vertex.point.is_corner { fail @ranked_wrongly(halves.split.vertex.number) }
 
       pending.push(halves.after)
@@ -173,7 +174,7 @@ fn Audit.check_splits(self, edit store: Store, top: Section, take index: Index, 
     if section.branch is :stored(link) and link.kind is :leaf(_) { continue }
 
     stretch = section.stretch
-    halves = store.divide(section)
+    halves = section.divide(edit store)
     if halves.split != Search(stretch).finish(edit index) {
       fail @ranked_wrongly(halves.split.vertex.number)
     }

@@ -8,8 +8,9 @@ import ./promise { is_on, is_stretch_of, may_draw, may_draw_run }
 import ./ranking { Span, Stretch, Vertex }
 import ./scan
 import ./search { Index, Search }
+import ./section { Section }
 import ./splice { Splice }
-import ./store { Section, Store }
+import ./store { Store }
 import ./survivors { Survivors }
 import ./view { may_simplify }
 
@@ -90,7 +91,7 @@ fn parts_within(
     if span.covers(section.stretch.span()) {
       parts.push(section)
     } else {
-      halves = store.divide(section)
+      halves = section.divide(edit store)
       spec reached = halves.before.stretch.first.number
       prove if is_sound and trees_agree(surveyed) {
         is_branch_of(surveyed, halves.before.stretch, halves.before.branch)

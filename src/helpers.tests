@@ -3,8 +3,9 @@ import ./filing { Layout }
 import ./geometry { Point }
 import ./intake { Intake }
 import ./ranking { Split }
+import ./section { Section }
 import ./sheet { Sheet }
-import ./store { Section, Store }
+import ./store { Store }
 
 pub const tiny_pages: Layout = Layout {
   leaf_points: 3,
@@ -48,7 +49,7 @@ pub fn stored_splits(edit store: Store, line: Line) -> List<Split> {
   var splits = List<Split>(), pending: List<Section> = [Section.of(line)]
   while pending.pop() is some(section) {
     if section.branch is :empty { continue }
-    halves = store.divide(section)
+    halves = section.divide(edit store)
     splits.push(halves.split)
     pending.push(halves.after)
     pending.push(halves.before)

@@ -4,8 +4,9 @@ import ./catalog { Line }
 import ./geometry { Point }
 import ./page { Branch, Link }
 import ./ranking { Stretch }
+import ./section { Section }
 import ./sheet { Sheet }
-import ./store { Section, Store }
+import ./store { Store }
 
 pub type Lookup {
   pub readonly whole: Stretch,

@@ -18,9 +18,10 @@ import ./notation
 import ./printing { Printer }
 import ./ranking { Span, Vertex }
 import ./reading
+import ./section { Section }
 import ./sharing
 import ./sheet { Sheet }
-import ./store { Section, Store }
+import ./store { Store }
 import ./view { Request }
 
 // These are the only ways to change a file, or to read a page. Each has claims of its own.
@@ -312,7 +313,7 @@ fn print_hierarchy(folder: Path, name: Str, revision: Int?) -> Text {
     add => while pending.pop() is some((depth, section)) {
       if section.branch is :empty { continue }
 
-      halves = store.divide(section)
+      halves = section.divide(edit store)
       vertex = halves.split.vertex
       add("{depth} {vertex.number} {notation.point_text(vertex.point)}\n")
       pending.push((depth + 1, halves.after))

@@ -3,16 +3,14 @@
 // until it's committed by an entry in the file `journal`, which says where its catalog is.
 import crc
 import io
-import ./agreement { is_branch_of, trees_agree }
-import ./catalog { Catalog, History, Line, hole_size }
+import ./catalog { Catalog, History, hole_size }
 import ./damage { Damaged }
-import ./geometry { Point }
 import ./journal { Entry }
 import ./leaf { Leaf, Summary }
 import ./legacy
 import ./outline { Outlines }
 import ./page { Address, Branch, Link }
-import ./ranking { Split, Stretch }
+import ./ranking { Stretch }
 import ./sheet { Sheet }
 import ./space { Extent, Space }
 
@@ -26,18 +24,6 @@ const batch_size = 1 << 17
 // page that's kept for good would cut those into slivers, which the catalog would list for ever. So
 // it only goes in a hole once the holes add up to more than this many blocks.
 const spare_blocks = 2048
-
-// A stretch together with its hierarchy.
-pub data Section { stretch: Stretch, branch: Branch }
-
-pub data Halves { split: Split, before: Section, after: Section }
-
-pub fn Section.of(line: Line) -> Section {
-  Section {
-    stretch: line.whole,
-    branch: if line.root is some(link) { :stored(link) } else { :empty },
-  }
-}
 
 pub data NoStore {}
 
@@ -270,35 +256,6 @@ fn Store.page_bytes(self, address: Address) -> List<u8>? {
   saved: List<u8> = @held.get(address.block)
     else try (try @page_file).read_exact(address.block * block_size, address.size)
   if crc.crc32c(0, saved) == address.checksum { saved } else { none }
-}
-
-// Goes one level down a hierarchy, and reads a page if that's needed. A hierarchy can be as deep as
-// its line is long, so walk it with a list of pending sections, and not by recursion.
-pub fn Store.divide(edit self, take section: Section) -> Halves {
-  claim if succeeds {
-    (stretch, vertex) = (section.stretch, result.split.vertex)
-    result.before.stretch == stretch.until(vertex) and result.after.stretch == stretch.since(vertex)
-  }
-
-  claim every surveyed: List<Point> {
-    if succeeds
-        and trees_agree(surveyed)
-        and is_branch_of(surveyed, section.stretch, section.branch) {
-      is_branch_of(surveyed, result.before.stretch, result.before.branch)
-        and is_branch_of(surveyed, result.after.stretch, result.after.branch)
-    }
-  }
-
-  Section { stretch, branch } = take section
-  match take branch {
-    :empty => panic("a stretch that's divided has a point inside it")
-    :stored(link) => @divide(Section { stretch, branch: @read_page(stretch, link) })
-    :split(split, before, after) => Halves {
-      split,
-      before: Section { stretch: stretch.until(split.vertex), branch: before },
-      after: Section { stretch: stretch.since(split.vertex), branch: after },
-    }
-  }
 }
 
 pub fn Store.write_page(edit self, stretch: Stretch, branch: Branch) -> Link {

@@ -1,5 +1,6 @@
 import system { FakeDisk, FakeLog }
 import ./audit
+import ./catalog { Line }
 import ./filing { Layout }
 import ./geometry { Point }
 import ./helpers

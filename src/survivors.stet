@@ -3,9 +3,10 @@ import ./geometry { Point }
 import ./previous { Previous }
 import ./ranking { Stretch, Vertex }
 import ./search { Index, Parts }
+import ./section { Section }
 import ./sheet { Sheet }
 import ./splice { Splice }
-import ./store { Section, Store }
+import ./store { Store }
 
 // The old points that stay in the line. They're indexed by their new numbers.
 pub data Survivors { previous: Previous, splice: Splice, run_points: Size }

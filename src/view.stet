@@ -13,8 +13,9 @@ import ./promise {
 }
 import ./ranking { Span, Stretch, Vertex }
 import ./scan { Bracket }
+import ./section { Section }
 import ./sheet { Sheet, Twig, checked_count, count_of }
-import ./store { Section, Store }
+import ./store { Store }
 
 part lemmas/view
 
@@ -173,7 +174,7 @@ pub fn each_run<E>(
       proof sheet_of_leaf(surveyed, request.tolerance, bounds_of(section), leaf, sheet)
       pen.draw_simplified(sheet, stretch, bracket, draw)
     } else {
-      halves = store.divide(section)
+      halves = section.divide(edit store)
       spec reached = stretch.first.number
       prove if is_line_of(surveyed, line) and reads_agree(surveyed, request) {
         is_branch_of(surveyed, halves.before.stretch, halves.before.branch)
