@@ -4,10 +4,10 @@ import ./geometry { Point }
 import ./leaf { Leaf }
 import ./outline { Outlines, reach_of }
 import ./page { Branch }
+import ./page_file { PageFile }
 import ./promise { is_stretch_of }
 import ./ranking { Stretch, Vertex }
 import ./scan
-import ./store { Store }
 
 // Whether no point inside the stretch outranks `top`.
 pub spec fn is_top(surveyed: [Point], stretch: Stretch, top: Point) -> Bool {
@@ -74,14 +74,16 @@ pub spec fn is_outline_of(
 }
 
 pub spec fn trees_agree(surveyed: [Point]) -> Bool {
-  every Store.read_page(_, stretch, _) returned branch { is_branch_of(surveyed, stretch, branch) }
+  every PageFile.read_page(_, stretch, _) returned branch {
+    is_branch_of(surveyed, stretch, branch)
+  }
 }
 
 // Whether all that has been read so far agrees with the line.
 pub spec fn pages_agree(surveyed: [Point]) -> Bool {
   trees_agree(surveyed)
-    and (every Store.read_survey returned leaf { is_leaf_of(surveyed, leaf) })
-    and (every Store.read_leaf returned leaf { is_leaf_of(surveyed, leaf) })
+    and (every PageFile.read_survey returned leaf { is_leaf_of(surveyed, leaf) })
+    and (every PageFile.read_leaf returned leaf { is_leaf_of(surveyed, leaf) })
     and (every Leaf.sheet returned sheet { sheet.is_ranked(sheet.whole()) })
     and every Outlines.select(outlines, level, saved, stretch) returned _ {
       is_outline_of(surveyed, stretch, outlines, level, saved)

@@ -10,6 +10,7 @@ import ./plain
 import ./ranking { Span }
 import ./scan { Bracket }
 import ./section { Section }
+import ./store { Store }
 import ./view
 
 with Fs, Disk, FileInfo, FileControl = FakeDisk.new()
@@ -23,21 +24,21 @@ fn corrected(line: Line, span: Span, points: [Point], layout: Layout) -> Line {
 }
 
 // Each page of a line, by its stretch and its link.
-fn pages_of(edit store: Store, line: Line) -> List<(Stretch, Link)> {
-  var pages = List<(Stretch, Link)>(), pending: List<Section> = [Section.of(line)]
+fn pages_of(edit pages: PageFile, line: Line) -> List<(Stretch, Link)> {
+  var found = List<(Stretch, Link)>(), pending: List<Section> = [Section.of(line)]
   while pending.pop() is some(section) {
     if section.branch is :empty { continue }
-    if section.branch is :stored(link) { pages.push((section.stretch, link)) }
+    if section.branch is :stored(link) { found.push((section.stretch, link)) }
 
-    halves = section.divide(edit store)
+    halves = section.divide(edit pages)
     pending.extend([halves.after, halves.before])
   }
 
-  pages
+  found
 }
 
 // Each answer that a leaf's outlines can give, with the least reach that gives it.
-fn outlined(edit store: Store, stretch: Stretch, link: Link) -> List<(u32, List<Vertex>)> {
+fn outlined(edit pages: PageFile, stretch: Stretch, link: Link) -> List<(u32, List<Vertex>)> {
   :leaf(summary) = link.kind else return []
   var answers = List<(u32, List<Vertex>)>()
   outlines = summary.outlines
@@ -45,7 +46,7 @@ fn outlined(edit store: Store, stretch: Stretch, link: Link) -> List<(u32, List<
     saved = if at == 0 {
       copy outlines.first
     } else {
-      store.read_outline(link.address, outlines, at)
+      pages.read_outline(link.address, outlines, at)
     }
 
     reaches = List.filled_by(level.count, row => saved.load_le32(4 * row))
@@ -82,16 +83,16 @@ test "imports and corrections write pages that agree with the line" (
 
   prove view.is_line_of(points, line)
   var store = Store.open("s", :read_only)
-  for (stretch, link) in pages_of(edit store, line) {
-    branch = store.read_page(stretch, link)
+  for (stretch, link) in pages_of(edit store.pages, line) {
+    branch = store.pages.read_page(stretch, link)
     prove is_branch_of(points, stretch, branch)
 
     :leaf(summary) = link.kind else continue
-    survey = store.read_survey(stretch, link.address, summary)
-    whole = store.read_leaf(stretch, link)
+    survey = store.pages.read_survey(stretch, link.address, summary)
+    whole = store.pages.read_leaf(stretch, link)
     sheet = whole.sheet()
     prove is_leaf_of(points, survey), is_leaf_of(points, whole), sheet.is_ranked(sheet.whole())
-    for (reach, kept) in outlined(edit store, stretch, link) {
+    for (reach, kept) in outlined(edit store.pages, stretch, link) {
       prove every part in promise.segments_of(stretch.first, kept + [stretch.last]) {
         is_flat(points, stretch, part, reach)
       }
@@ -103,7 +104,7 @@ test "so does a leaf that's long enough for all three outlines" {
   points = plain.wander(5, 270).map(point => Point { x: point.x, y: point.y })
   line = saved(points, Layout {})
   var store = Store.open("s", :read_only)
-  answers = outlined(edit store, line.whole, line.root else panic("it has a page"))
+  answers = outlined(edit store.pages, line.whole, line.root else panic("it has a page"))
   expect answers.size > 10
   for (reach, kept) in answers {
     prove every part in promise.segments_of(line.whole.first, kept + [line.whole.last]) {

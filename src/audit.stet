@@ -7,21 +7,22 @@ import ./geometry { Shortcut }
 import ./history { Revisions }
 import ./leaf
 import ./page { Link }
+import ./page_file { PageFile, extent }
 import ./ranking { Stretch, Vertex }
 import ./search { Index, Parts, Search }
 import ./section { Section }
 import ./sheet { Sheet, checked_count, count_of }
 import ./sieve
 import ./space { Extent }
-import ./store { Store, extent }
+import ./store { Store }
 
 pub fn check_store(edit store: Store) {
   catalog = copy store.catalog
   var extents = store.other_extents()
   for name, kept in catalog.lines {
     var audit = Audit { name }
-    audit.check_line(edit store, kept.latest.line)
-    audit.check_history(edit store, kept)
+    audit.check_line(edit store.pages, kept.latest.line)
+    audit.check_history(edit store.pages, kept)
     extents.append(take audit.extents)
   }
 
@@ -47,43 +48,43 @@ fn Audit.note_page(edit self, stretch: Stretch, link: Link) {
   @checked[link.address.block] = Use(stretch, link)
 }
 
-fn Audit.check_history(edit self, edit store: Store, kept: History) {
+fn Audit.check_history(edit self, edit pages: PageFile, kept: History) {
   @extents.append(kept.pages.map(address => extent(address)))
   var revisions = Revisions(kept)
   for number in kept.first..=kept.last() {
-    revision = revisions.get(edit store, number)
-    if not follows(edit store, edit revisions, revision.line, revision.origin) {
+    revision = revisions.get(edit pages, number)
+    if not follows(edit pages, edit revisions, revision.line, revision.origin) {
       fail Damaged { what: "revision {number} of {@name} doesn't follow from its history" }
     }
 
     if revision.note is some(address) {
-      _ = history.read_note(edit store, address)
+      _ = history.read_note(edit pages, address)
       @extents.push(extent(address))
     }
 
-    @check_unshared_pages(edit store, revision.line)
+    @check_unshared_pages(edit pages, revision.line)
   }
 }
 
 // Whether a revision could have come about as its origin says.
-fn follows(edit store: Store, edit revisions: Revisions, line: Line, origin: Origin) -> Bool {
+fn follows(edit pages: PageFile, edit revisions: Revisions, line: Line, origin: Origin) -> Bool {
   is_first = line.revision == revisions.history.first
   match origin {
     :imported | :carried_over => is_first
     :replaced(span, count) => {
       if is_first { return false }
 
-      had = revisions.get(edit store, line.revision - 1).line.size()
+      had = revisions.get(edit pages, line.revision - 1).line.size()
       1 <= span.first <= span.last <= had
         and line.size() == had - (span.last - span.first + 1) + count
     }
     :restored(number) => revisions.history.first <= number < line.revision
-      and revisions.get(edit store, number).line == Line { ..line, revision: number }
+      and revisions.get(edit pages, number).line == Line { ..line, revision: number }
   }
 }
 
 // Stops at each page that has been checked, since so have all of those below it.
-fn Audit.check_unshared_pages(edit self, edit store: Store, line: Line) {
+fn Audit.check_unshared_pages(edit self, edit pages: PageFile, line: Line) {
   var pending: List<Section> = [Section.of(line)]
   while pending.pop() is some(section) {
     if section.branch is :empty { continue }
@@ -94,27 +95,27 @@ fn Audit.check_unshared_pages(edit self, edit store: Store, line: Line) {
       }
 
       if link.kind is :leaf(_) {
-        _ = @check_leaf(edit store, section.stretch, link)
+        _ = @check_leaf(edit pages, section.stretch, link)
         continue
       }
     }
 
-    halves = @opened(edit store, section).divide(edit store)
+    halves = @opened(edit pages, section).divide(edit pages)
     pending.push(halves.after)
     pending.push(halves.before)
   }
 }
 
-fn Audit.check_line(edit self, edit store: Store, line: Line) {
+fn Audit.check_line(edit self, edit pages: PageFile, line: Line) {
   var corners = List<Vertex>(), pending: List<Section> = [Section.of(line)]
   while pending.pop() is some(section) {
     top = section.branch.top() else continue
     if not top.is_corner {
-      @check_leg(edit store, section)
+      @check_leg(edit pages, section)
       continue
     }
 
-    halves = @opened(edit store, section).divide(edit store)
+    halves = @opened(edit pages, section).divide(edit pages)
     corners.push(halves.split.vertex)
     pending.push(halves.after)
     pending.push(halves.before)
@@ -125,12 +126,12 @@ fn Audit.check_line(edit self, edit store: Store, line: Line) {
   var parts = Parts(Layout {}.run_points)
   corners.sort_by_int(corner => corner.number)
   parts.add_vertices(corners)
-  @check_splits(edit store, Section.of(line), parts.finish(), of_corners: true)
+  @check_splits(edit pages, Section.of(line), parts.finish(), of_corners: true)
 }
 
-fn Audit.check_leg(edit self, edit store: Store, leg: Section) {
+fn Audit.check_leg(edit self, edit pages: PageFile, leg: Section) {
   if leg.branch is :stored(link) and link.kind is :leaf(_) {
-    _ = @check_leaf(edit store, leg.stretch, link)
+    _ = @check_leaf(edit pages, leg.stretch, link)
     return
   }
 
@@ -139,10 +140,10 @@ fn Audit.check_leg(edit self, edit store: Store, leg: Section) {
     if section.branch is :empty {
       sheet.push(section.stretch.last.point)
     } else if section.branch is :stored(link) and link.kind is :leaf(_) {
-      points = @check_leaf(edit store, section.stretch, link)
+      points = @check_leaf(edit pages, section.stretch, link)
       sheet.extend(points, 1, points.size())
     } else {
-      halves = @opened(edit store, section).divide(edit store)
+      halves = @opened(edit pages, section).divide(edit pages)
       if halves.split.vertex.point.is_corner { fail @ranked_wrongly(halves.split.vertex.number) }
 
       pending.push(halves.after)
@@ -153,13 +154,13 @@ fn Audit.check_leg(edit self, edit store: Store, leg: Section) {
   var parts = Parts(Layout {}.run_points)
   end = sheet.size() - 1
   parts.add_run(leg.stretch.first.number + 1, Frozen.of(sheet), 1, end)
-  @check_splits(edit store, leg, parts.finish(), of_corners: false)
+  @check_splits(edit pages, leg, parts.finish(), of_corners: false)
 }
 
 // Reads and checks any page that the section links to.
-fn Audit.opened(edit self, edit store: Store, take section: Section) -> Section {
+fn Audit.opened(edit self, edit pages: PageFile, take section: Section) -> Section {
   :stored(link) = section.branch else return section
-  branch = store.read_page(section.stretch, link)
+  branch = pages.read_page(section.stretch, link)
   if page.link_to(branch, link.address, link.kind) != link { fail @wrong_link() }
 
   @note_page(section.stretch, link)
@@ -167,14 +168,20 @@ fn Audit.opened(edit self, edit store: Store, take section: Section) -> Section 
 }
 
 // Checks the splits in tree pages that are at corners, or those that aren't.
-fn Audit.check_splits(self, edit store: Store, top: Section, take index: Index, of_corners: Bool) {
+fn Audit.check_splits(
+  self,
+  edit pages: PageFile,
+  top: Section,
+  take index: Index,
+  of_corners: Bool,
+) {
   var pending: List<Section> = [top]
   while pending.pop() is some(section) {
     if section.branch.top()?.is_corner != of_corners { continue }
     if section.branch is :stored(link) and link.kind is :leaf(_) { continue }
 
     stretch = section.stretch
-    halves = section.divide(edit store)
+    halves = section.divide(edit pages)
     if halves.split != Search(stretch).finish(edit index) {
       fail @ranked_wrongly(halves.split.vertex.number)
     }
@@ -184,8 +191,8 @@ fn Audit.check_splits(self, edit store: Store, top: Section, take index: Index, 
   }
 }
 
-fn Audit.check_leaf(edit self, edit store: Store, stretch: Stretch, link: Link) -> Sheet {
-  found = store.read_leaf(stretch, link)
+fn Audit.check_leaf(edit self, edit pages: PageFile, stretch: Stretch, link: Link) -> Sheet {
+  found = pages.read_leaf(stretch, link)
   var sheet = found.sheet()
   stored = sheet.choices.take()
   sieve.rank_whole(edit sheet)

@@ -8,6 +8,7 @@ import ./filing { Layout, Ranker }
 import ./geometry { Point }
 import ./mending { Former, Tally }
 import ./page { Link }
+import ./page_file { PageFile }
 import ./previous { Previous }
 import ./ranking { Span, Split, Stretch, Vertex }
 import ./search { Index, Parts, Search }
@@ -32,8 +33,15 @@ pub fn replace_span(
   growth = size_after(line, span, points) - line.size()
   var tally = Tally {}, stops = List<Stop>()
   if line.root is some(root) and 1 < span.first and span.last < line.size() {
-    stops =
-      descent.descend(edit store, line.whole, root, span, points, layout.run_points, edit tally)
+    stops = descent.descend(
+      edit store.pages,
+      line.whole,
+      root,
+      span,
+      points,
+      layout.run_points,
+      edit tally,
+    )
   }
 
   // A leaf that can't stay one is filed again with the page above it.
@@ -84,7 +92,7 @@ fn mend_leaf(
   points: [Point],
   edit tally: Tally,
 ) -> Link {
-  var sheet = store.read_leaf(stop.stretch, stop.link).sheet(more: points.size)
+  var sheet = store.pages.read_leaf(stop.stretch, stop.link).sheet(more: points.size)
   had = List.filled_by(span.last - span.first + 1, at => sheet.point(span.first - sheet.first + at))
   change = splice.between(span.first, had, points)
   if change.removed + change.added == 0 { return stop.link }
@@ -107,10 +115,14 @@ fn refile(
   layout: Layout,
   edit tally: Tally,
 ) -> Link? {
-  change = splice.between(span.first, old_points(edit store, edit previous, whole, span), points)
+  change =
+    splice.between(span.first, old_points(edit store.pages, edit previous, whole, span), points)
   var survivors = Survivors { previous, splice: change, run_points: layout.run_points }
-  index =
-    survivors.index_whole(edit store, whole, points[change.start - span.first..][..change.added])
+  index = survivors.index_whole(
+    edit store.pages,
+    whole,
+    points[change.start - span.first..][..change.added],
+  )
   var ranker = Reranker { survivors, index, tally }
   link = filing.file(edit store, edit ranker, whole_after(whole, span, points), layout)
   tally = ranker.tally
@@ -138,19 +150,19 @@ fn whole_after(whole: Stretch, span: Span, points: [Point]) -> Stretch {
 
 // This reads every page that a change to these points could touch.
 fn old_points(
-  edit store: Store,
+  edit pages: PageFile,
   edit previous: Previous,
   whole: Stretch,
   span: Span,
 ) -> List<Point> {
   var points: List<Point> = if span.first == whole.first.number { [whole.first.point] } else { [] }
   for piece in previous.pieces(
-    edit store,
+    edit pages,
     whole,
     (each, _) => each.first <= span.last and each.last >= span.first,
   ) {
     (first, last) = (max(piece.first.number + 1, span.first), min(piece.last.number - 1, span.last))
-    if first <= last and previous.leaf(edit store, piece) is some(sheet) {
+    if first <= last and previous.leaf(edit pages, piece) is some(sheet) {
       for number in first..=last { points.push(sheet.point(number - sheet.first)) }
     }
 
@@ -167,10 +179,10 @@ type Reranker {
 }
 
 Reranker is Ranker {
-  fn split(edit self, edit store: Store, stretch: Stretch) -> Split {
+  fn split(edit self, edit pages: PageFile, stretch: Stretch) -> Split {
     change = @survivors.splice
     if change.old_stretch(stretch) is some(was)
-        and @survivors.previous.split(edit store, was) is some(old_split)
+        and @survivors.previous.split(edit pages, was) is some(old_split)
         and change.new_number(old_split.vertex.number) is some(number) {
       vertex = Vertex { ..old_split.vertex, number }
       if not change.touches(was.span()) { return Split { ..old_split, vertex } }
@@ -179,14 +191,14 @@ Reranker is Ranker {
       if not old_split.is_repeated {
         @tally.rechecked += 1
         return @run_search(
-          edit store,
+          edit pages,
           Search.challenge(stretch, vertex, change.start, change.added),
         )
       }
     }
 
     @tally.reranked += 1
-    @run_search(edit store, Search(stretch))
+    @run_search(edit pages, Search(stretch))
   }
 
   fn keep_page(edit self, stretch: Stretch) -> Link? {
@@ -196,15 +208,15 @@ Reranker is Ranker {
     @survivors.previous.links.get(span)
   }
 
-  fn sheet(edit self, edit store: Store, stretch: Stretch) -> Sheet? {
+  fn sheet(edit self, edit pages: PageFile, stretch: Stretch) -> Sheet? {
     if @index.has_corner_inside(
       stretch.span(),
-      unread => @survivors.index_page(edit store, unread),
+      unread => @survivors.index_page(edit pages, unread),
     ) {
       return none
     }
 
-    var gathered = @index.gather(stretch, unread => @survivors.index_page(edit store, unread))
+    var gathered = @index.gather(stretch, unread => @survivors.index_page(edit pages, unread))
     formers =
       gathered.sources.map(source => Former { first: source.first, choices: source.choices })
     mending.rank(edit gathered.sheet, @survivors.splice, formers, edit @tally)
@@ -212,6 +224,6 @@ Reranker is Ranker {
   }
 }
 
-fn Reranker.run_search(edit self, edit store: Store, take search: Search) -> Split {
-  search.finish_reading(edit @index, unread => @survivors.index_page(edit store, unread))
+fn Reranker.run_search(edit self, edit pages: PageFile, take search: Search) -> Split {
+  search.finish_reading(edit @index, unread => @survivors.index_page(edit pages, unread))
 }

@@ -22,7 +22,7 @@ fn Survey.correct(edit self, first: Size, last: Size, points: [Point]) -> ignora
   span = Span { first, last }
   corrected = replace_span(edit store, @line, span, points, @layout)
   work = Work {
-    read: store.pages_read,
+    read: store.pages.pages_read,
     written: store.pages_written,
     reranked: corrected.tally.reranked,
   }
@@ -39,7 +39,8 @@ fn Survey.correct(edit self, first: Size, last: Size, points: [Point]) -> ignora
 fn Survey.expect_as_if_imported(self) {
   var store = Store.open("s", :read_only)
   expect @line.whole == plain.stretch(@points, 1, @points.size)
-  expect stored_splits(edit store, @line).map(split => split.vertex) == plain.hierarchy(@points)
+  expect stored_splits(edit store.pages, @line).map(split => split.vertex)
+    == plain.hierarchy(@points)
   audit.check_store(edit store)
 }
 
@@ -47,9 +48,10 @@ fn Survey.expect_earlier_kept(self) {
   var store = Store.open("s", :read_only)
   var revisions = Revisions(store.catalog.lines["line"])
   for at, points in @earlier {
-    line = revisions.get(edit store, at + 1).line
+    line = revisions.get(edit store.pages, at + 1).line
     expect line.whole == plain.stretch(points, 1, points.size)
-    expect stored_splits(edit store, line).map(split => split.vertex) == plain.hierarchy(points)
+    expect stored_splits(edit store.pages, line).map(split => split.vertex)
+      == plain.hierarchy(points)
   }
 }
 

@@ -3,9 +3,9 @@
 import ./geometry { Point }
 import ./mending { Tally }
 import ./page { Branch, Link }
+import ./page_file { PageFile }
 import ./ranking { Span, Split, Stretch, Vertex }
 import ./search { Index, Search }
-import ./store { Store }
 
 // A page on the way down. It has its branch if it's a tree page.
 pub data Stop { stretch: Stretch, link: Link, branch: Branch }
@@ -13,7 +13,7 @@ pub data Stop { stretch: Stretch, link: Link, branch: Branch }
 // The pages from the root down, each with the span strictly inside its stretch. The last is a leaf,
 // or has a split that may change.
 pub fn descend(
-  edit store: Store,
+  edit pages: PageFile,
   whole: Stretch,
   root: Link,
   span: Span,
@@ -26,7 +26,7 @@ pub fn descend(
   var rivals = Rivals { span, points, has_corner: points.any(point => point.is_corner), run_points }
   var stops = List<Stop>(), next: (Stretch, Link)? = (whole, root)
   while next.take() is some((stretch, link)) {
-    branch: Branch = if link.kind is :leaf(_) { :empty } else { store.read_page(stretch, link) }
+    branch: Branch = if link.kind is :leaf(_) { :empty } else { pages.read_page(stretch, link) }
     var rechecked: Size = 0
     next = rivals.pass_through(stretch, branch, edit rechecked)
     if next is not none { tally.rechecked += rechecked }

@@ -3,10 +3,10 @@ import io
 import ./catalog { Line }
 import ./damage { Damaged }
 import ./lookup { Lookup }
+import ./page_file { PageFile }
 import ./printing { Printer }
 import ./ranking { Vertex }
 import ./sharing { Run }
-import ./store { Store }
 
 // The points from number `start` up to, but not including, `end`.
 data Part { start: Size, end: Size }
@@ -18,7 +18,7 @@ data Gap { a: Part, b: Part }
 
 // `shared` has the runs from A to B.
 pub fn print<E>(
-  edit store: Store,
+  edit pages: PageFile,
   a: Line,
   b: Line,
   shared: [Run],
@@ -27,17 +27,17 @@ pub fn print<E>(
 ) {
   var in_a = Lookup(a), in_b = Lookup(b), has_printed = false
   for gap in gaps(shared, a.size(), b.size()) {
-    left = trimmed(edit store, edit in_a, edit in_b, gap)
+    left = trimmed(edit pages, edit in_a, edit in_b, gap)
     if left.a.is_empty() and left.b.is_empty() { continue }
 
     if has_printed { printer.add_blank() }
     has_printed = true
     for number in left.a.start..left.a.end {
-      printer.add_marked("- ", Vertex { number, point: in_a.point(edit store, number) }, add)
+      printer.add_marked("- ", Vertex { number, point: in_a.point(edit pages, number) }, add)
     }
 
     for number in left.b.start..left.b.end {
-      printer.add_marked("+ ", Vertex { number, point: in_b.point(edit store, number) }, add)
+      printer.add_marked("+ ", Vertex { number, point: in_b.point(edit pages, number) }, add)
     }
   }
 }
@@ -55,16 +55,16 @@ fn gaps(shared: [Run], a_size: Size, b_size: Size) -> List<Gap> {
 }
 
 // Drops the points that are equal in A and B from the gap's start, and then from its end.
-fn trimmed(edit store: Store, edit in_a: Lookup, edit in_b: Lookup, gap: Gap) -> Gap {
+fn trimmed(edit pages: PageFile, edit in_a: Lookup, edit in_b: Lookup, gap: Gap) -> Gap {
   var a = gap.a, b = gap.b
   while not (a.is_empty() or b.is_empty())
-      and in_a.point(edit store, a.start) == in_b.point(edit store, b.start) {
+      and in_a.point(edit pages, a.start) == in_b.point(edit pages, b.start) {
     a.start += 1
     b.start += 1
   }
 
   while not (a.is_empty() or b.is_empty())
-      and in_a.point(edit store, a.end - 1) == in_b.point(edit store, b.end - 1) {
+      and in_a.point(edit pages, a.end - 1) == in_b.point(edit pages, b.end - 1) {
     a.end -= 1
     b.end -= 1
   }

@@ -9,6 +9,7 @@ import ./history { Revisions }
 import ./notation
 import ./plain
 import ./ranking { Span }
+import ./store { Store }
 import ./surveys { Surveys }
 
 with Fs, Disk, FileInfo, FileControl = FakeDisk.new()
@@ -25,7 +26,7 @@ fn Surveys.save_replacement(edit self, span: Span, points: [Point], layout: Layo
 fn Surveys.save_restore(edit self, number: Size) {
   var store = Store.open("s", :update)
   var revisions = Revisions(store.catalog.lines["line"])
-  line = Line { ..revisions.get(edit store, number).line, revision: @revisions.size + 1 }
+  line = Line { ..revisions.get(edit store.pages, number).line, revision: @revisions.size + 1 }
   history.add(edit store, "line", Revision { line, origin: :restored(number) })
   store.commit()
   @restore(number)
@@ -33,10 +34,11 @@ fn Surveys.save_restore(edit self, number: Size) {
 
 fn printed_diff(edit store: Store, a: Size, b: Size) -> Text {
   var revisions = Revisions(store.catalog.lines["line"])
-  (line_a, line_b) = (revisions.get(edit store, a).line, revisions.get(edit store, b).line)
-  shared = sharing.between(edit store, edit revisions, a, b)
+  (line_a, line_b) =
+    (revisions.get(edit store.pages, a).line, revisions.get(edit store.pages, b).line)
+  shared = sharing.between(edit store.pages, edit revisions, a, b)
   var printer = Printer(is_numbered: true), out = List<u8>()
-  print(edit store, line_a, line_b, shared, edit printer, rows => out.extend(rows))
+  print(edit store.pages, line_a, line_b, shared, edit printer, rows => out.extend(rows))
   printer.flush(rows => out.extend(rows))
   out.into_text() else panic("a diff is text")
 }
@@ -107,9 +109,10 @@ test "a diff reads only the pages around its gaps" {
   // Each reads a page of history, and in both revisions the pages on the way to each gap.
   for (a, b, numbers) in [(1, 4, moved[..0]), (1, 2, moved[..1]), (4, 3, moved[..])] {
     var store = Store.open("s", :read_only), lookup = Lookup(line)
-    for number in numbers { _ = lookup.point(edit store, number) }
-    on_the_way = store.pages_read
+    for number in numbers { _ = lookup.point(edit store.pages, number) }
+    on_the_way = store.pages.pages_read
     _ = printed_diff(edit store, a, b)
-    expect on_the_way <= 2 * numbers.size and store.pages_read - on_the_way == 1 + 2 * on_the_way
+    expect on_the_way <= 2 * numbers.size
+      and store.pages.pages_read - on_the_way == 1 + 2 * on_the_way
   }
 }

@@ -3,6 +3,7 @@
 import ./agreement { is_branch_of, is_top, trees_agree }
 import ./filing { Layout }
 import ./geometry { Point, Shortcut, Tolerance }
+import ./page_file { PageFile }
 import ./previous { Previous }
 import ./promise { is_on, is_stretch_of, may_draw, may_draw_run }
 import ./ranking { Span, Stretch, Vertex }
@@ -10,7 +11,6 @@ import ./scan
 import ./search { Index, Search }
 import ./section { Section }
 import ./splice { Splice }
-import ./store { Store }
 import ./survivors { Survivors }
 import ./view { may_simplify }
 
@@ -21,7 +21,7 @@ pub data Run { from: Vertex, to: List<Vertex> }
 
 // Simplifies the section's part in the span, as if it were a line of its own.
 pub fn simplify(
-  edit store: Store,
+  edit pages: PageFile,
   take section: Section,
   span: Span,
   tolerance: Tolerance,
@@ -41,7 +41,7 @@ pub fn simplify(
       and may_draw_run(surveyed, tolerance, result.from, result.to)
   }
 
-  parts = parts_within(edit store, section, span, surveyed)
+  parts = parts_within(edit pages, section, span, surveyed)
   whole = Stretch { first: parts[0].stretch.first, last: parts[parts.size - 1].stretch.last }
   proof if is_sound and trees_agree(surveyed) { parts_have_ends(surveyed, parts, start, end) }
 
@@ -54,12 +54,12 @@ pub fn simplify(
     return Run { from: whole.first, to: [whole.last] }
   }
 
-  Run { from: whole.first, to: split_anew(edit store, parts, whole, tolerance, surveyed) }
+  Run { from: whole.first, to: split_anew(edit pages, parts, whole, tolerance, surveyed) }
 }
 
 // The largest of the section's branches that lie in the span, in order.
 fn parts_within(
-  edit store: Store,
+  edit pages: PageFile,
   take whole: Section,
   span: Span,
   surveyed: ProofOnly<List<Point>>,
@@ -91,7 +91,7 @@ fn parts_within(
     if span.covers(section.stretch.span()) {
       parts.push(section)
     } else {
-      halves = section.divide(edit store)
+      halves = section.divide(edit pages)
       spec reached = halves.before.stretch.first.number
       prove if is_sound and trees_agree(surveyed) {
         is_branch_of(surveyed, halves.before.stretch, halves.before.branch)
@@ -135,7 +135,7 @@ fn stays_near(
 
 // Returns the points that are kept after the first. The parts make up the whole.
 fn split_anew(
-  edit store: Store,
+  edit pages: PageFile,
   parts: [Section],
   whole: Stretch,
   tolerance: Tolerance,
@@ -152,7 +152,7 @@ fn split_anew(
     run_points: (Layout {}).run_points,
   }
 
-  var index = stored.index_sections(edit store, parts)
+  var index = stored.index_sections(edit pages, parts)
   var kept = List<Vertex>(), pending: List<Stretch> = [whole]
   while pending.pop() is some(stretch) {
     invariant if is_stretch_of(surveyed, whole) and searches_agree(surveyed) {
@@ -161,7 +161,7 @@ fn split_anew(
     }
 
     if stretch.inner_count() > 0 {
-      top = find_top(edit store, edit stored, edit index, stretch)
+      top = find_top(edit pages, edit stored, edit index, stretch)
       if not may_simplify(stretch, top.point, tolerance) {
         proof push_stretches(surveyed, pending, stretch, top, whole.last)
         pending.push(stretch.since(top))
@@ -177,10 +177,10 @@ fn split_anew(
 }
 
 fn find_top(
-  edit store: Store,
+  edit pages: PageFile,
   edit stored: Survivors,
   edit index: Index,
   stretch: Stretch,
 ) -> Vertex {
-  Search(stretch).finish_reading(edit index, unread => stored.index_page(edit store, unread)).vertex
+  Search(stretch).finish_reading(edit index, unread => stored.index_page(edit pages, unread)).vertex
 }

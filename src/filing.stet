@@ -4,6 +4,7 @@
 import io
 import ./damage { Damaged }
 import ./page { Branch, Link }
+import ./page_file { PageFile }
 import ./ranking { Span, Split, Stretch }
 import ./scan
 import ./sheet { Sheet }
@@ -19,13 +20,13 @@ pub data Layout {
 
 // Where the splits come from.
 pub trait Ranker {
-  split(edit self, edit store: Store, stretch: Stretch) -> Split fails Damaged | io.Error
+  split(edit self, edit pages: PageFile, stretch: Stretch) -> Split fails Damaged | io.Error
 
   // Returns a page that already holds this stretch's hierarchy. The caller has to link to it.
   keep_page(edit self, stretch: Stretch) -> Link?
 
   // Returns the stretch's points, ranked, unless there's a corner inside it.
-  sheet(edit self, edit store: Store, stretch: Stretch) -> Sheet? fails Damaged | io.Error
+  sheet(edit self, edit pages: PageFile, stretch: Stretch) -> Sheet? fails Damaged | io.Error
 }
 
 // Writes a stretch's pages, and returns the link to the top one.
@@ -35,7 +36,7 @@ pub fn file<R: Ranker>(edit store: Store, edit ranker: R, whole: Stretch, layout
 
   // A page is written after those that it links to.
   var draft =
-    plan(edit store, edit ranker, Candidate(whole, ranker.split(edit store, whole)), layout)
+    plan(edit store, edit ranker, Candidate(whole, ranker.split(edit store.pages, whole)), layout)
   var above = List<Draft>()
   loop {
     if draft.waiting.pop() is some(next) {
@@ -59,22 +60,22 @@ fn file_at_once<R: Ranker>(
 ) -> Link? {
   if ranker.keep_page(stretch) is some(link) { return link }
   if stretch.inner_count() <= layout.leaf_points
-      and ranker.sheet(edit store, stretch) is some(sheet) {
+      and ranker.sheet(edit store.pages, stretch) is some(sheet) {
     return store.write_leaf(sheet)
   }
 
   if stretch.inner_count() > layout.tree_points { return none }
 
-  branch = whole_branch(edit store, edit ranker, stretch)
+  branch = whole_branch(edit store.pages, edit ranker, stretch)
   store.write_page(stretch, branch)
 }
 
-fn whole_branch<R: Ranker>(edit store: Store, edit ranker: R, stretch: Stretch) -> Branch {
+fn whole_branch<R: Ranker>(edit pages: PageFile, edit ranker: R, stretch: Stretch) -> Branch {
   if stretch.inner_count() == 0 { return :empty }
 
-  split = ranker.split(edit store, stretch)
-  before = whole_branch(edit store, edit ranker, stretch.until(split.vertex))
-  after = whole_branch(edit store, edit ranker, stretch.since(split.vertex))
+  split = ranker.split(edit pages, stretch)
+  before = whole_branch(edit pages, edit ranker, stretch.until(split.vertex))
+  after = whole_branch(edit pages, edit ranker, stretch.since(split.vertex))
   :split(split, before, after)
 }
 
@@ -112,7 +113,7 @@ fn plan<R: Ranker>(edit store: Store, edit ranker: R, top: Candidate, layout: La
       if file_at_once(edit store, edit ranker, half, layout) is some(link) {
         links[half.span()] = link
       } else {
-        candidates.push(Candidate(half, ranker.split(edit store, half)), is_more_important)
+        candidates.push(Candidate(half, ranker.split(edit store.pages, half)), is_more_important)
       }
     }
   }

@@ -8,7 +8,7 @@ with Fs, Disk, FileInfo, FileControl = FakeDisk.new()
 fn expect_plain_hierarchy(points: [Point], layout: Layout) {
   line = saved(points, layout)
   var store = Store.open("s", :read_only)
-  expect stored_splits(edit store, line).map(split => split.vertex) == plain.hierarchy(points)
+  expect stored_splits(edit store.pages, line).map(split => split.vertex) == plain.hierarchy(points)
 }
 
 test "the stored hierarchy is the plain version's" (first: Peg, inside: List<Peg>, last: Peg) {
@@ -26,6 +26,6 @@ test "the more important half's split gets the place in the top page" {
   heights = [0, 20, 41, 60, 80, 100, 120, 100, 80, 0, 40, 20, 0]
   line = saved(List.filled_by(heights.size, i => Point { x: 100 * i, y: heights[i] }), tiny_pages)
   var store = Store.open("s", :read_only)
-  top_page = store.read_page(line.whole, line.root else panic("it has pages"))
+  top_page = store.pages.read_page(line.whole, line.root else panic("it has pages"))
   expect top_page is :split(_, :stored(_), :split(second, _, _)) and second.vertex.number == 10
 }

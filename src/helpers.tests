@@ -2,6 +2,7 @@ import ./catalog { History, Line }
 import ./filing { Layout }
 import ./geometry { Point }
 import ./intake { Intake }
+import ./page_file { PageFile }
 import ./ranking { Split }
 import ./section { Section }
 import ./sheet { Sheet }
@@ -45,11 +46,11 @@ pub fn saved(points: [Point], layout: Layout) -> Line {
 }
 
 // The splits of a stored line, in preorder.
-pub fn stored_splits(edit store: Store, line: Line) -> List<Split> {
+pub fn stored_splits(edit pages: PageFile, line: Line) -> List<Split> {
   var splits = List<Split>(), pending: List<Section> = [Section.of(line)]
   while pending.pop() is some(section) {
     if section.branch is :empty { continue }
-    halves = section.divide(edit store)
+    halves = section.divide(edit pages)
     splits.push(halves.split)
     pending.push(halves.after)
     pending.push(halves.before)

@@ -3,6 +3,7 @@
 import ./catalog { History, Revision, revisions_per_page }
 import ./damage { Damaged }
 import ./page { Address }
+import ./page_file { PageFile }
 import ./store { Store }
 
 // Makes this the line's latest revision, and keeps the one that was.
@@ -15,7 +16,7 @@ pub fn add(edit store: Store, name: Str, take revision: Revision) {
   claim before Store.free_page(_, _) { Store.write_bytes never called }
   claim before Store.write_bytes(_, written, _) {
     every Store.free_page(_, freed) returned _ {
-      any Store.read_bytes(_, address) returned saved {
+      any PageFile.read_bytes(_, address) returned saved {
         address == freed and saved.is_prefix_of(written)
       }
     }
@@ -39,7 +40,7 @@ pub fn add(edit store: Store, name: Str, take revision: Revision) {
   var history = copy store.catalog.lines[name], saved = List<u8>()
   if history.earlier_count() % revisions_per_page != 0 {
     unfilled = history.pages.pop() else panic("an earlier revision is in a page")
-    saved = store.read_bytes(unfilled)
+    saved = store.pages.read_bytes(unfilled)
     store.free_page(unfilled)
   }
 
@@ -53,8 +54,8 @@ pub fn write_note(edit store: Store, note: Str?) -> Address? {
   store.write_bytes(copy (try note).bytes)
 }
 
-pub fn read_note(edit store: Store, address: Address) -> Text {
-  store.read_bytes(address).into_text() else fail Damaged { what: "a note can't be read" }
+pub fn read_note(edit pages: PageFile, address: Address) -> Text {
+  pages.read_bytes(address).into_text() else fail Damaged { what: "a note can't be read" }
 }
 
 // Finds a line's revisions, and reads each page of them only once.
@@ -62,7 +63,7 @@ pub type Revisions { pub readonly history: History, pages: Map<Size, List<Revisi
 
 pub fn Revisions.new(take history: History) -> Revisions { Revisions { history } }
 
-pub fn Revisions.get(edit self, edit store: Store, number: Size) -> Revision {
+pub fn Revisions.get(edit self, edit pages: PageFile, number: Size) -> Revision {
   require @history.keeps(number)
   claim if succeeds { result.line.revision == number }
 
@@ -71,7 +72,7 @@ pub fn Revisions.get(edit self, edit store: Store, number: Size) -> Revision {
   place = number - @history.first
   at = place / revisions_per_page
   if not @pages.has(at) {
-    @pages[at] = catalog.decode_revisions(store.read_bytes(@history.pages[at])) else []
+    @pages[at] = catalog.decode_revisions(pages.read_bytes(@history.pages[at])) else []
   }
 
   if @pages[at].get(place % revisions_per_page) is some(found) and found.line.revision == number {

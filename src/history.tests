@@ -25,7 +25,7 @@ fn save_fences(first: Size, last: Size) {
       add(edit store, "fence", fence(number))
     }
 
-    expect store.pages_read <= 1 and store.pages_written <= 1
+    expect store.pages.pages_read <= 1 and store.pages_written <= 1
     store.commit()
   }
 }
@@ -38,8 +38,8 @@ test "each revision is found by reading one page, however full the last page is"
   var store = Store.open("s", :read_only)
   var revisions = Revisions(store.catalog.lines["fence"])
   for number in first..=last {
-    expect revisions.get(edit store, number).line == fence(number).line
-    expect store.pages_read == (min(number + 1, last) - first).ceil_div(revisions_per_page)
+    expect revisions.get(edit store.pages, number).line == fence(number).line
+    expect store.pages.pages_read == (min(number + 1, last) - first).ceil_div(revisions_per_page)
   }
 
   audit.check_store(edit store)
@@ -53,7 +53,7 @@ test "a change to any byte of a history is noticed, and isn't copied to a new pa
   for at in start..start + history.pages[0].size {
     Fs.files["s/pages"][at] ^= 1
     var revisions = Revisions(history)
-    expect revisions.get(edit store, 2) fails Damaged { .. }
+    expect revisions.get(edit store.pages, 2) fails Damaged { .. }
     expect audit.check_store(edit store) fails Damaged { .. }
     expect add(edit store, "fence", fence(5)) fails Damaged { .. }
     Fs.files["s/pages"][at] ^= 1

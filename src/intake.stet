@@ -4,6 +4,7 @@
 import ./catalog { Line }
 import ./filing { Layout, Ranker }
 import ./page { Link }
+import ./page_file { PageFile }
 import ./ranking { Span, Split, Stretch }
 import ./search { Index, Parts, Search, nothing_unread }
 import ./sheet { Sheet }
@@ -97,13 +98,13 @@ pub fn Intake.finish(take self, edit store: Store) -> Line {
 type FreshRanker { index: Index, filed: Map<Span, Link> }
 
 FreshRanker is Ranker {
-  fn split(edit self, edit _store: Store, stretch: Stretch) -> Split {
+  fn split(edit self, edit _pages: PageFile, stretch: Stretch) -> Split {
     Search(stretch).finish(edit @index)
   }
 
   fn keep_page(edit self, stretch: Stretch) -> Link? { @filed.swap_remove(stretch.span()) }
 
-  fn sheet(edit self, edit _store: Store, stretch: Stretch) -> Sheet? {
+  fn sheet(edit self, edit _pages: PageFile, stretch: Stretch) -> Sheet? {
     if @index.has_corner_inside(stretch.span(), _ => nothing_unread()) { return none }
 
     var gathered = @index.gather(stretch, _ => nothing_unread())

@@ -7,9 +7,9 @@ import ./catalog as current
 import ./damage { Damaged }
 import ./geometry { Bounds, Point }
 import ./page { Address, Branch }
+import ./page_file { block_size }
 import ./ranking { Stretch }
 import ./space { Space }
-import ./store { block_size }
 
 pub data Link { address: Address, top: Point, bounds: Bounds, is_leaf: Bool }
 pub data Line { whole: Stretch, root: Link?, revision: Size }

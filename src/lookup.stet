@@ -3,10 +3,10 @@
 import ./catalog { Line }
 import ./geometry { Point }
 import ./page { Branch, Link }
+import ./page_file { PageFile }
 import ./ranking { Stretch }
 import ./section { Section }
 import ./sheet { Sheet }
-import ./store { Store }
 
 pub type Lookup {
   pub readonly whole: Stretch,
@@ -16,7 +16,7 @@ pub type Lookup {
 
 pub fn Lookup.new(line: Line) -> Lookup { Lookup { whole: line.whole, path: [Section.of(line)] } }
 
-pub fn Lookup.point(edit self, edit store: Store, number: Size) -> Point {
+pub fn Lookup.point(edit self, edit pages: PageFile, number: Size) -> Point {
   require @whole.first.number <= number <= @whole.last.number
 
   if number == @whole.first.number { return @whole.first.point }
@@ -33,9 +33,9 @@ pub fn Lookup.point(edit self, edit store: Store, number: Size) -> Point {
     match locate(lowest.stretch, lowest.branch, number) {
       :here(point) => return point
       :below(stretch, link) => if link.kind is :leaf(_) {
-        @leaf = store.read_leaf(stretch, link).sheet()
+        @leaf = pages.read_leaf(stretch, link).sheet()
       } else {
-        @path.push(Section { stretch, branch: store.read_page(stretch, link) })
+        @path.push(Section { stretch, branch: pages.read_page(stretch, link) })
       }
     }
   }

@@ -2,6 +2,7 @@ import system { FakeDisk }
 import ./filing { Layout }
 import ./helpers { saved, small_pages, tiny_pages }
 import ./plain
+import ./store { Store }
 
 with Fs, Disk, FileInfo, FileControl = FakeDisk.new()
 
@@ -11,7 +12,7 @@ test "each point is found, in any order" (seed: u64, places: List<u8>, is_tiny: 
   var store = Store.open("s", :read_only)
   for place in places {
     at = Int(place) % points.size
-    expect lookup.point(edit store, at + 1) == points[at]
+    expect lookup.point(edit store.pages, at + 1) == points[at]
   }
 }
 
@@ -23,6 +24,6 @@ test "going along a line reads each of its pages once" {
   store.commit()
 
   var reopened = Store.open("s", :read_only), lookup = Lookup(line)
-  for at, point in points { expect lookup.point(edit reopened, at + 1) == point }
-  expect reopened.pages_read == pages
+  for at, point in points { expect lookup.point(edit reopened.pages, at + 1) == point }
+  expect reopened.pages.pages_read == pages
 }

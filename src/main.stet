@@ -15,6 +15,7 @@ import ./journal
 import ./legacy
 import ./lookup { Lookup }
 import ./notation
+import ./page_file { PageFile }
 import ./printing { Printer }
 import ./ranking { Span, Vertex }
 import ./reading
@@ -43,7 +44,7 @@ claim never uses files except [
 claim never uses io.remove except [legacy.remove_catalog]
 claim never uses io.save except [journal.start]
 
-claim never uses io.File.read_exact except [Store.page_bytes, Store.read_outline]
+claim never uses io.File.read_exact except [PageFile.checked_bytes, PageFile.read_outline]
 
 // Only a commit changes which catalog is the committed one.
 claim never uses journal.add except [Store.commit]
@@ -101,7 +102,7 @@ fn find_revision(edit store: Store, name: Str, number: Int?) -> Line {
 
   var revisions = Revisions(find_line(store, name))
   kept = kept_number(revisions.history, number else revisions.history.last())
-  revisions.get(edit store, kept).line
+  revisions.get(edit store.pages, kept).line
 }
 
 // The catalog has the latest revision, so that doesn't need the line's history.
@@ -260,9 +261,9 @@ fn draw_view(folder: Path, name: Str, options: ViewOptions, edit printer: Printe
     // A stretch of one point has no segment to draw.
     if span is some(Span { first: number, last }) and number == last {
       var points = Lookup(line)
-      printer.draw(Vertex { number, point: points.point(edit store, number) }, [], add)
+      printer.draw(Vertex { number, point: points.point(edit store.pages, number) }, [], add)
     } else {
-      view.each_run(edit store, line, request, (from, to) => printer.draw(from, to, add))
+      view.each_run(edit store.pages, line, request, (from, to) => printer.draw(from, to, add))
     }
 
     printer.flush(add)
@@ -275,10 +276,11 @@ fn draw_diff(folder: Path, name: Str, a: Int, b: Int, edit printer: Printer) -> 
   var store = Store.snapshot(folder, history_of: name)
   var revisions = Revisions(find_line(store, name))
   (from, to) = (kept_number(revisions.history, a), kept_number(revisions.history, b))
-  shared = sharing.between(edit store, edit revisions, from, to)
-  (line_a, line_b) = (revisions.get(edit store, from).line, revisions.get(edit store, to).line)
+  shared = sharing.between(edit store.pages, edit revisions, from, to)
+  (line_a, line_b) =
+    (revisions.get(edit store.pages, from).line, revisions.get(edit store.pages, to).line)
   io.with_stdout(add => {
-    diff.print(edit store, line_a, line_b, shared, edit printer, add)
+    diff.print(edit store.pages, line_a, line_b, shared, edit printer, add)
     printer.flush(add)
   })
 
@@ -313,7 +315,7 @@ fn print_hierarchy(folder: Path, name: Str, revision: Int?) -> Text {
     add => while pending.pop() is some((depth, section)) {
       if section.branch is :empty { continue }
 
-      halves = section.divide(edit store)
+      halves = section.divide(edit store.pages)
       vertex = halves.split.vertex
       add("{depth} {vertex.number} {notation.point_text(vertex.point)}\n")
       pending.push((depth + 1, halves.after))
@@ -330,8 +332,13 @@ fn print_history(folder: Path, name: Str) -> Text {
   (first, last) = (revisions.history.first, revisions.history.last())
   io.with_stdout(
     add => for number in first..=last {
-      Revision { line, origin, note } = revisions.get(edit store, number)
-      ending = if note is some(address) { "; {history.read_note(edit store, address)}" } else { "" }
+      Revision { line, origin, note } = revisions.get(edit store.pages, number)
+      ending = if note is some(address) {
+        "; {history.read_note(edit store.pages, address)}"
+      } else {
+        ""
+      }
+
       add("revision {number}: {line.size()} points, {origin_text(origin)}{ending}\n")
     }
   )
@@ -356,7 +363,7 @@ fn check_folder(folder: Path) -> Text {
 }
 
 fn page_counts(store: Store) -> Text {
-  "pages read: {store.pages_read}, pages written: {store.pages_written}"
+  "pages read: {store.pages.pages_read}, pages written: {store.pages_written}"
 }
 
 fn run(command: Command) -> Text {

@@ -1,6 +1,7 @@
 // These tests run the real main on a simulated machine.
 import sim
 import server/scenarios { CommandResult, check_all_or_nothing, check_concurrent, run_command }
+import ./page_file { block_size }
 
 const creek = "0 0\n10 0.2\n20 0\n30 0 corner\n40 0\n50 25.5\n60 0\n70 -1\n80 0\n"
 const fix = "50 3\n55 40\n"
@@ -425,12 +426,12 @@ fn with_ridge(scene: fn()) {
 
 fn damage_block(block: Size) {
   var pages = scenarios.read_file_bytes("s/pages") else panic("the store has pages")
-  pages[block * store.block_size] ^= 1
+  pages[block * block_size] ^= 1
   scenarios.write_file("s/pages", pages)
 }
 
 fn block_count() -> Size {
-  (scenarios.read_file_bytes("s/pages") else []).size / store.block_size
+  (scenarios.read_file_bytes("s/pages") else []).size / block_size
 }
 
 test "a view that meets damage partway can't overwrite a sound copy" with scenarios {

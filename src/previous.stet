@@ -1,9 +1,9 @@
 // The hierarchy that a line had before a correction. It's read a page at a time, as it's needed,
 // and remembered by stretch.
 import ./page { Branch, Link }
+import ./page_file { PageFile }
 import ./ranking { Span, Split, Stretch }
 import ./sheet { Sheet }
-import ./store { Store }
 
 pub type Previous {
   splits: Map<Span, Split>,  // those in tree pages
@@ -33,10 +33,10 @@ pub fn Previous.learn(edit self, stretch: Stretch, branch: Branch) {
 pub fn Previous.is_leaf(self, span: Span) -> Bool { @links.get(span)?.kind is some(:leaf(_)) }
 
 // Returns none unless the stretch was a leaf page.
-pub fn Previous.leaf(edit self, edit store: Store, stretch: Stretch) -> Frozen<Sheet>? {
+pub fn Previous.leaf(edit self, edit pages: PageFile, stretch: Stretch) -> Frozen<Sheet>? {
   span = stretch.span()
   if @is_leaf(span) and not @leaves.has(span) {
-    @leaves[span] = Frozen.of(store.read_leaf(stretch, @links[span]).sheet())
+    @leaves[span] = Frozen.of(pages.read_leaf(stretch, @links[span]).sheet())
   }
 
   @leaves.get(span)
@@ -44,11 +44,11 @@ pub fn Previous.leaf(edit self, edit store: Store, stretch: Stretch) -> Frozen<S
 
 // Returns none if the stretch wasn't a branch in a tree page. A branch is a half of the split at
 // one of its own ends, so it's known as soon as both of those have been read.
-pub fn Previous.split(edit self, edit store: Store, stretch: Stretch) -> Split? {
+pub fn Previous.split(edit self, edit pages: PageFile, stretch: Stretch) -> Split? {
   if not @splits.has(stretch.span())
       and @links.get(stretch.span()) is some(link)
       and link.kind is not :leaf(_) {
-    @learn(stretch, store.read_page(stretch, link))
+    @learn(stretch, pages.read_page(stretch, link))
   }
 
   @splits.get(stretch.span())
@@ -58,7 +58,7 @@ pub fn Previous.split(edit self, edit store: Store, stretch: Stretch) -> Split? 
 // order.
 pub fn Previous.pieces(
   edit self,
-  edit store: Store,
+  edit pages: PageFile,
   whole: Stretch,
   divides: fn(Span, Link?) -> Bool,
 ) -> List<Stretch> {
@@ -67,7 +67,7 @@ pub fn Previous.pieces(
     if stretch.inner_count() > 0
         and divides(stretch.span(), @links.get(stretch.span()))
         and not @is_leaf(stretch.span()) {
-      split = @split(edit store, stretch) else panic("each half of a branch is a branch")
+      split = @split(edit pages, stretch) else panic("each half of a branch is a branch")
       pending.push(stretch.since(split.vertex))
       pending.push(stretch.until(split.vertex))
     } else {

@@ -3,8 +3,8 @@ import ./agreement { is_branch_of, trees_agree }
 import ./catalog { Line }
 import ./geometry { Point }
 import ./page { Branch }
+import ./page_file { PageFile }
 import ./ranking { Split, Stretch }
-import ./store { Store }
 
 // A stretch together with its hierarchy.
 pub data Section { stretch: Stretch, branch: Branch }
@@ -20,7 +20,7 @@ pub fn Section.of(line: Line) -> Section {
 
 // Goes one level down a hierarchy, and reads a page if that's needed. A hierarchy can be as deep as
 // its line is long, so walk it with a list of pending sections, and not by recursion.
-pub fn Section.divide(take self, edit store: Store) -> Halves {
+pub fn Section.divide(take self, edit pages: PageFile) -> Halves {
   claim if succeeds {
     (stretch, vertex) = ((old self).stretch, result.split.vertex)
     result.before.stretch == stretch.until(vertex) and result.after.stretch == stretch.since(vertex)
@@ -38,7 +38,7 @@ pub fn Section.divide(take self, edit store: Store) -> Halves {
   Section { stretch, branch } = take self
   match take branch {
     :empty => panic("a stretch that's divided has a point inside it")
-    :stored(link) => Section { stretch, branch: store.read_page(stretch, link) }.divide(edit store)
+    :stored(link) => Section { stretch, branch: pages.read_page(stretch, link) }.divide(edit pages)
     :split(split, before, after) => Halves {
       split,
       before: Section { stretch: stretch.until(split.vertex), branch: before },

@@ -4,8 +4,8 @@
 import ./damage { Damaged }
 import ./geometry { Point }
 import ./history { Revisions }
+import ./page_file { PageFile }
 import ./ranking { Span }
-import ./store { Store }
 
 // Consecutive points that are shared, by the number of the first in one revision and in another.
 // A list of runs is in order along both lines.
@@ -40,12 +40,12 @@ spec fn are_true(runs: [Run], one: [Point], other: [Point]) -> Bool {
 }
 
 // The runs from revision `a` to revision `b`.
-pub fn between(edit store: Store, edit revisions: Revisions, a: Size, b: Size) -> List<Run> {
-  var from_a = Trail(a, revisions.get(edit store, a).line.size())
-  var from_b = Trail(b, revisions.get(edit store, b).line.size())
+pub fn between(edit pages: PageFile, edit revisions: Revisions, a: Size, b: Size) -> List<Run> {
+  var from_a = Trail(a, revisions.get(edit pages, a).line.size())
+  var from_b = Trail(b, revisions.get(edit pages, b).line.size())
   while from_a.revision != from_b.revision {
     edit later = if from_a.revision > from_b.revision { from_a } else { from_b }
-    later.step_back(edit store, edit revisions)
+    later.step_back(edit pages, edit revisions)
   }
 
   through(through_all(from_a.steps), turned(through_all(from_b.steps)))
@@ -58,8 +58,8 @@ fn Trail.new(revision: Size, size: Size) -> Trail {
   Trail { revision, steps: [[Run { from: 1, to: 1, size }]] }
 }
 
-fn Trail.step_back(edit self, edit store: Store, edit revisions: Revisions) {
-  revision = revisions.get(edit store, @revision)
+fn Trail.step_back(edit self, edit pages: PageFile, edit revisions: Revisions) {
+  revision = revisions.get(edit pages, @revision)
   match revision.origin {
     :replaced(span, count) => {
       @steps.push(around(span, count, revision.line.size()))

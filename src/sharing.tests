@@ -4,6 +4,7 @@ import ./catalog { Line, Origin, Revision }
 import ./geometry { Point }
 import ./helpers
 import ./plain
+import ./store { Store }
 import ./surveys { Surveys }
 
 with Fs, Disk, FileInfo, FileControl = FakeDisk.new()
@@ -43,11 +44,11 @@ test "two revisions share just the points that came from the same row" (seed: u6
   var revisions = Revisions(store.catalog.lines["line"])
   for a in 1..=surveys.revisions.size {
     for b in 1..=surveys.revisions.size {
-      runs = between(edit store, edit revisions, a, b)
+      runs = between(edit store.pages, edit revisions, a, b)
       expect runs.flat_map(run => List.filled_by(run.size, at => (run.from + at, run.to + at)))
         == surveys.shared(a, b)
     }
   }
 
-  expect store.pages_read <= 1
+  expect store.pages.pages_read <= 1
 }

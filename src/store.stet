@@ -6,16 +6,13 @@ import io
 import ./catalog { Catalog, History, hole_size }
 import ./damage { Damaged }
 import ./journal { Entry }
-import ./leaf { Leaf, Summary }
+import ./leaf
 import ./legacy
-import ./outline { Outlines }
 import ./page { Address, Branch, Link }
+import ./page_file { PageFile, block_size, extent }
 import ./ranking { Stretch }
 import ./sheet { Sheet }
 import ./space { Extent, Space }
-
-// Pages start on sector boundaries, so that a torn write can't reach a neighbor.
-pub const block_size = 512
 
 // Small pages that follow one another in the file are written together, up to this size.
 const batch_size = 1 << 17
@@ -39,9 +36,8 @@ pub table Access | may_write: Bool {
 pub type Store {
   folder: Path,
   lock: io.Lock?,
-  page_file: io.File?,
-  journal_file: io.File? = none,      // none in a store of the first version
-  held: Map<Size, List<u8>> = Map(),  // the pages in such a store's journal, or a snapshot's own
+  pub pages: PageFile = PageFile(none),
+  journal_file: io.File? = none,  // none in a store of the first version
   entry: Entry = Entry {},
   pub readonly catalog: Catalog = Catalog {},
   committed: ProofOnly<Space> = proof_only(Space()),  // as the committed catalog lists it
@@ -49,7 +45,6 @@ pub type Store {
   freed: List<Extent> = [],  // blocks that are needed until the commit
   batch: List<u8> = [],      // pages that are yet to be written
   batch_block: Size = 0,
-  pub readonly pages_read: Size = 0,
   pub readonly pages_written: Size = 0,
 }
   claim @committed_end == @committed.end
@@ -75,7 +70,7 @@ pub fn Store.open(folder: Path, access: Access) -> Store {
     fail NoStore {}
   }
 
-  var store = Store { folder, lock, page_file: none }
+  var store = Store { folder, lock }
   store.load(access)
 
   // A change that was cut off may have left blocks that a failed sync has spoiled for good.
@@ -91,22 +86,21 @@ pub fn Store.snapshot(folder: Path, history_of: Str? = none) -> Store {
   // Readers that overlap shut a writer out, so the lock isn't even held for that.
   {
     var store = Store.open(folder, :glance)
-    if store.hold_last_page(history_of) { return store }
+    if store.pin_last_page(history_of) { return store }
   } catch Damaged(_) {}
 
   // A page has just been moved, or it's damaged. A damaged history is reported when it's needed.
   var store = Store.open(folder, :read_only)
-  _ = store.hold_last_page(history_of)
+  _ = store.pin_last_page(history_of)
   store.lock = none
   store
 }
 
 // Returns false if the line's history has a last page that can't be read.
-fn Store.hold_last_page(edit self, name: Str?) -> Bool {
+fn Store.pin_last_page(edit self, name: Str?) -> Bool {
   line = name else return true
   address = @catalog.lines.get(line)?.pages.last() else return true
-  @held[address.block] = @page_bytes(address) else return false
-  true
+  @pages.pin(address)
 }
 
 fn Store.load(edit self, access: Access) {
@@ -119,6 +113,7 @@ fn Store.load(edit self, access: Access) {
   claim if succeeds and @entry.catalog is not none { Store.adopt called }
   claim if succeeds and access.may_write { identical(@lock, old @lock) }
 
+  var journaled = Map<Size, List<u8>>()
   @journal_file = open_file("{@folder}/journal", access)
   saved = @journal_file?.read_all()
   if saved is some(bytes) and journal.latest(bytes) is some(latest) {
@@ -127,19 +122,17 @@ fn Store.load(edit self, access: Access) {
     if access.may_write and not latest.is_sealed { @start_journal(journal.is_conversion(bytes)) }
   } else if legacy.load(@folder, saved, may_write: access.may_write) is some(found) {
     @adopt(found.catalog.converted())
-    (@held, @journal_file) = (found.pages, none)
+    (journaled, @journal_file) = (found.pages, none)
   } else if access is :create {
     @start_journal(is_converting: false)
   } else {
     fail NoStore {}
   }
 
-  @page_file = open_file("{@folder}/pages", access)
+  @pages = PageFile(open_file("{@folder}/pages", access), journaled)
   if access is :glance { @lock = none }
   if @entry.catalog is some(address) {
-    found = catalog.decode(@page_bytes(address) else [])
-      else fail Damaged { what: "its catalog can't be read" }
-    @adopt(found)
+    @adopt(@pages.read_catalog(address) else fail Damaged { what: "its catalog can't be read" })
   }
 }
 
@@ -183,79 +176,7 @@ fn Store.trim(self) {
   claim before io.File.resize(_, size) { size >= @committed.end * block_size }
 
   size = @committed_end * block_size
-  if @page_file is some(file) and file.size() > size { file.resize(size) }
-}
-
-// Reads a page as it was when the store was opened, even if it has been freed since. A leaf is much
-// quicker to use as it's saved, by `read_leaf`.
-pub fn Store.read_page(edit self, stretch: Stretch, link: Link) -> Branch {
-  found = match link.kind {
-    :tree => page.decode(stretch, @read_bytes(link.address))
-    :legacy_tree => legacy.decode_page(stretch, @read_bytes(link.address))
-    :leaf(_) => {
-      sheet = @read_leaf(stretch, link).sheet()
-      return sheet.branch(sheet.whole())
-    }
-  }
-
-  take found else fail unreadable(link.address)
-}
-
-pub fn Store.read_leaf(edit self, stretch: Stretch, link: Link) -> Leaf {
-  claim if succeeds { result.stretch == stretch }
-  claim if succeeds { crc.crc32c(0, result.saved) == link.address.checksum }
-
-  Leaf.open(stretch, @read_bytes(link.address)) else fail unreadable(link.address)
-}
-
-// Reads only the points of a leaf page.
-pub fn Store.read_survey(edit self, stretch: Stretch, whole: Address, summary: Summary) -> Leaf {
-  claim if succeeds { result.stretch == stretch }
-  claim if succeeds { crc.crc32c(0, result.saved) == summary.survey_checksum }
-
-  address = Address { ..whole, size: summary.survey_size, checksum: summary.survey_checksum }
-  Leaf.open(stretch, @read_bytes(address)) else fail unreadable(address)
-}
-
-// Reads only one of the outlines at the end of a leaf page.
-pub fn Store.read_outline(
-  edit self,
-  address: Address,
-  outlines: Outlines,
-  level: Size,
-) -> List<u8> {
-  claim if succeeds { crc.crc32c(0, result) == outlines.levels[level].checksum }
-
-  @pages_read += 1
-  start = address.size - outlines.distance_from_end(level)
-  if start >= 0
-      and @page_file is some(file)
-      and file.read_exact(address.block * block_size + start, outlines.size(level)) is some(saved)
-      and crc.crc32c(0, saved) == outlines.levels[level].checksum {
-    return saved
-  }
-
-  fail unreadable(address)
-}
-
-pub fn Store.read_bytes(edit self, address: Address) -> List<u8> {
-  claim if succeeds { crc.crc32c(0, result) == address.checksum }
-
-  @pages_read += 1
-  @page_bytes(address) else fail unreadable(address)
-}
-
-fn unreadable(address: Address) -> Damaged {
-  Damaged { what: "the page at block {address.block} can't be read" }
-}
-
-// Returns none if the page is cut short, or doesn't match its checksum.
-fn Store.page_bytes(self, address: Address) -> List<u8>? {
-  claim if succeeds and result is some(saved) { crc.crc32c(0, saved) == address.checksum }
-
-  saved: List<u8> = @held.get(address.block)
-    else try (try @page_file).read_exact(address.block * block_size, address.size)
-  if crc.crc32c(0, saved) == address.checksum { saved } else { none }
+  if @pages.file is some(file) and file.size() > size { file.resize(size) }
 }
 
 pub fn Store.write_page(edit self, stretch: Stretch, branch: Branch) -> Link {
@@ -311,7 +232,7 @@ fn Store.flush(edit self) {
   claim if succeeds { @batch.is_empty() }
   claim if succeeds and not (old @batch).is_empty() {
     any io.File.write_at(file, at, written) returned _ {
-      file.handle == @page_file?.handle
+      file.handle == @pages.file?.handle
         and at == old @batch_block * block_size
         and written == old @batch
     }
@@ -322,11 +243,7 @@ fn Store.flush(edit self) {
 }
 
 fn Store.writable(self) -> read io.File {
-  @page_file else fail Damaged { what: "its pages are missing" }
-}
-
-pub fn extent(address: Address) -> Extent {
-  Extent { start: address.block, end: address.block + Int(address.size).ceil_div(block_size) }
+  @pages.file else fail Damaged { what: "its pages are missing" }
 }
 
 pub fn Store.free_page(edit self, address: Address) { @freed.push(extent(address)) }
@@ -396,7 +313,7 @@ pub fn Store.abandon(take self) {
 fn Store.save_pages(edit self) -> (Address, Catalog) {
   claim if succeeds { @batch.is_empty() }
   claim if succeeds {
-    any journal.sync_data(file) returned _ { file.handle == @page_file?.handle }
+    any journal.sync_data(file) returned _ { file.handle == @pages.file?.handle }
   }
 
   // Nothing is written after the sync.

@@ -29,7 +29,7 @@ fn save_peak(height: Int) {
 fn read_peak(access: Access = :read_only) -> Int? {
   var store = Store.open("s", access)
   line = (try store.catalog.lines.get("peak")).latest.line
-  store.read_page(line.whole, try line.root).top()?.y
+  store.pages.read_page(line.whole, try line.root).top()?.y
 }
 
 test "a commit is sealed, and the next reuses the blocks that it frees" {
@@ -218,7 +218,7 @@ test "a change to any byte of a leaf is noticed by check, and never changes a vi
     expect audit.check_store(edit store) fails Damaged { .. }
     for index, tolerance in tolerances {
       var numbers = List<Size>()
-      view.each_run(edit store, line, view.Request { tolerance }, (_, to) => {
+      view.each_run(edit store.pages, line, view.Request { tolerance }, (_, to) => {
         numbers.append(to.map(each => each.number))
       }) catch Damaged(_) {
         noticed[index] += 1

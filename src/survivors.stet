@@ -1,36 +1,36 @@
 // Indexes a stored line's points for a search, which reads their pages only as it needs them.
 import ./geometry { Point }
+import ./page_file { PageFile }
 import ./previous { Previous }
 import ./ranking { Stretch, Vertex }
 import ./search { Index, Parts }
 import ./section { Section }
 import ./sheet { Sheet }
 import ./splice { Splice }
-import ./store { Store }
 
 // The old points that stay in the line. They're indexed by their new numbers.
 pub data Survivors { previous: Previous, splice: Splice, run_points: Size }
 
 pub fn Survivors.index_whole(
   edit self,
-  edit store: Store,
+  edit pages: PageFile,
   whole: Stretch,
   added: [Point],
 ) -> Index {
   var parts = Parts(@run_points)
   @add_vertex(edit parts, whole.first)
-  @add_inside(edit store, edit parts, whole, whole.inner_count() + 1)
+  @add_inside(edit pages, edit parts, whole, whole.inner_count() + 1)
   @add_vertex(edit parts, whole.last)
   parts.add_points(@splice.start, added)
   parts.finish()
 }
 
 // Indexes sections that follow one another, without the first one's first point.
-pub fn Survivors.index_sections(edit self, edit store: Store, sections: [Section]) -> Index {
+pub fn Survivors.index_sections(edit self, edit pages: PageFile, sections: [Section]) -> Index {
   var parts = Parts(@run_points)
   for section in sections {
     @previous.learn(section.stretch, section.branch)
-    @add_inside(edit store, edit parts, section.stretch, section.stretch.inner_count() + 1)
+    @add_inside(edit pages, edit parts, section.stretch, section.stretch.inner_count() + 1)
     @add_vertex(edit parts, section.stretch.last)
   }
 
@@ -39,12 +39,12 @@ pub fn Survivors.index_sections(edit self, edit store: Store, sections: [Section
 
 // Indexes a page that a search has to look into. It reads on until what's left unread is in pieces
 // of half the size, which keeps the index balanced even where the hierarchy isn't.
-pub fn Survivors.index_page(edit self, edit store: Store, old_stretch: Stretch) -> Index {
+pub fn Survivors.index_page(edit self, edit pages: PageFile, old_stretch: Stretch) -> Index {
   var parts = Parts(@run_points)
-  if @previous.leaf(edit store, old_stretch) is some(sheet) {
+  if @previous.leaf(edit pages, old_stretch) is some(sheet) {
     @add_leaf(edit parts, sheet)
   } else {
-    @add_inside(edit store, edit parts, old_stretch, old_stretch.inner_count() / 2)
+    @add_inside(edit pages, edit parts, old_stretch, old_stretch.inner_count() / 2)
   }
 
   parts.finish()
@@ -52,19 +52,19 @@ pub fn Survivors.index_page(edit self, edit store: Store, old_stretch: Stretch) 
 
 fn Survivors.add_inside(
   edit self,
-  edit store: Store,
+  edit pages: PageFile,
   edit parts: Parts,
   old_stretch: Stretch,
   longest_unread: Int,
 ) {
   change = @splice
-  pieces = @previous.pieces(edit store, old_stretch, (span, link) => {
+  pieces = @previous.pieces(edit pages, old_stretch, (span, link) => {
     link is none or change.touches(span) or span.last - span.first > longest_unread
   })
 
   for at, piece in pieces {
     if at > 0 { @add_vertex(edit parts, piece.first) }
-    if change.touches(piece.span()) and @previous.leaf(edit store, piece) is some(sheet) {
+    if change.touches(piece.span()) and @previous.leaf(edit pages, piece) is some(sheet) {
       @add_leaf(edit parts, sheet)
     } else if @previous.links.get(piece.span()) is some(link) {
       first = change.new_number(piece.first.number + 1) else panic("an unread page is untouched")

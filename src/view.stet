@@ -8,6 +8,7 @@ import ./geometry { Bounds, Point, Shortcut, Tolerance }
 import ./leaf { Leaf }
 import ./outline { Outlines, reach_of }
 import ./page { Branch }
+import ./page_file { PageFile }
 import ./promise {
   is_on, is_spanned, is_stretch_of, is_unwanted, is_view, may_draw, may_draw_run, segments_of,
 }
@@ -15,7 +16,6 @@ import ./ranking { Span, Stretch, Vertex }
 import ./scan { Bracket }
 import ./section { Section }
 import ./sheet { Sheet, Twig, checked_count, count_of }
-import ./store { Store }
 
 part lemmas/view
 
@@ -87,7 +87,7 @@ fn no_survey() -> ProofOnly<List<Point>> { proof_only([]) }
 // stretches can't reach it. With a span, they run from its first point to its last. Only proofs use
 // `surveyed`, and the list of segments that's returned.
 pub fn each_run<E>(
-  edit store: Store,
+  edit pages: PageFile,
   line: Line,
   request: Request,
   draw: fn(Vertex, [Vertex]) fails E | Damaged | io.Error,
@@ -123,7 +123,7 @@ pub fn each_run<E>(
     if top is none or (top is some(point) and may_simplify(stretch, point, request.tolerance)) {
       proof simplified_section(surveyed, request, section)
       if is_cut and request.span is some(span) {
-        run = excerpt.simplify(edit store, section, span, request.tolerance, surveyed)
+        run = excerpt.simplify(edit pages, section, span, request.tolerance, surveyed)
         proof promise.skip_unspanned(
           surveyed, request, pen.drawn, stretch.first.number, run.from.number,
         )
@@ -135,7 +135,7 @@ pub fn each_run<E>(
       }
     } else if not is_cut and section.branch is :stored(link) and link.kind is :leaf(summary) {
       if request.tolerance == 0 {
-        pen.draw_survey(store.read_survey(stretch, link.address, summary), draw)
+        pen.draw_survey(pages.read_survey(stretch, link.address, summary), draw)
         continue
       }
 
@@ -147,7 +147,7 @@ pub fn each_run<E>(
       if is_all_shown and outlines.level_for(bracket) is some(level) {
         var from_page = List<u8>()
         if level > 0 {
-          from_page = store.read_outline(link.address, outlines, level)
+          from_page = pages.read_outline(link.address, outlines, level)
         }
 
         kept.clear()
@@ -169,12 +169,12 @@ pub fn each_run<E>(
         }
       }
 
-      leaf = store.read_leaf(stretch, link)
+      leaf = pages.read_leaf(stretch, link)
       sheet = leaf.sheet()
       proof sheet_of_leaf(surveyed, request.tolerance, bounds_of(section), leaf, sheet)
       pen.draw_simplified(sheet, stretch, bracket, draw)
     } else {
-      halves = section.divide(edit store)
+      halves = section.divide(edit pages)
       spec reached = stretch.first.number
       prove if is_line_of(surveyed, line) and reads_agree(surveyed, request) {
         is_branch_of(surveyed, halves.before.stretch, halves.before.branch)

@@ -3,6 +3,7 @@ import system { FakeDisk }
 import ./filing { Layout }
 import ./helpers { saved, small_pages, tiny_pages }
 import ./plain { Peg }
+import ./store { Store }
 
 with Fs, Disk, FileInfo, FileControl = FakeDisk.new()
 
@@ -12,7 +13,7 @@ type Slack = Int where 0 <= it <= 9
 fn look(line: Line, request: Request) -> (List<Stretch>, Size) {
   var store = Store.open("s", :read_only), segments = List<Stretch>()
   each_run(
-    edit store,
+    edit store.pages,
     line,
     request,
     (from, to) => for at, last in to {
@@ -20,7 +21,7 @@ fn look(line: Line, request: Request) -> (List<Stretch>, Size) {
     },
   )
 
-  (segments, store.pages_read)
+  (segments, store.pages.pages_read)
 }
 
 // The spec's three promises about a point, which don't depend on how the line was split.
