@@ -8,8 +8,11 @@ import ./page { Address }
 // A change, by the catalog that it leaves. A store that has never been committed to has none.
 pub data Entry { number: Size = 0, catalog: Address? = none }
 
-// An entry that isn't sealed may have been read from memory, and never have reached the disk.
-pub data Latest { entry: Entry, is_sealed: Bool }
+pub data Latest {
+  entry: Entry,
+  is_sealed: Bool,        // if not, it may be only in memory, and never have reached the disk
+  is_just_started: Bool,  // the journal is exactly as `start` wrote it
+}
 
 // An entry is kept twice, in a sector each, so that damage to one doesn't pass for a torn write.
 const sector_size = 512
@@ -25,7 +28,8 @@ pub fn latest(saved: [u8]) -> Latest? {
 
   entries = saved.chunks(sector_size).filter_map(sector => read_entry(sector))
   entry = try entries.max_by(each => each.number)
-  Latest { entry, is_sealed: entries.count(each => each == entry) == file_size / sector_size }
+  is_sealed = entries.count(each => each == entry) == file_size / sector_size
+  Latest { entry, is_sealed, is_just_started: not is_sealed and saved == started_with(entry) }
 }
 
 fn read_entry(sector: [u8]) -> Entry? {
@@ -71,23 +75,35 @@ pub fn add(file: io.File, entry: Entry) {
   sync_data(file)
 }
 
+// Commits an entry in a new journal, which it seals and returns.
+pub fn renew(folder: Path, entry: Entry) -> io.File {
+  claim before seal(_, _) { start returned _ }
+  claim if succeeds { start returned _ }
+
+  start(folder, entry)
+  seal_started(folder, entry)
+}
+
 // Commits an entry in a new journal, which replaces any other, whatever state that's in.
-pub fn start(path: Path, entry: Entry) {
+pub fn start(folder: Path, entry: Entry) {
   claim if succeeds { io.save returned _ }
 
-  io.save(path, started_with(entry))
+  io.save("{folder}/journal", started_with(entry))
+}
+
+// Seals the journal that `start` wrote, and returns it. A new store's page file is made in between,
+// since it's damage to have that with no journal, or to have a sealed journal without it.
+pub fn seal_started(folder: Path, entry: Entry) -> io.File {
+  _ = io.open_to_write("{folder}/pages")
+  file = io.open_to_write("{folder}/journal", create: false)
+  seal(file, entry)
+  file
 }
 
 fn started_with(entry: Entry) -> List<u8> {
   var saved = List.filled(file_size, u8(0))
   saved[slot_start(entry.number)..][..slot_size].copy_from(slot_bytes(entry))
   saved
-}
-
-// Whether the journal is as it's left by a conversion of the first version's store that's cut off.
-// That starts it with entry 1, where a new store starts with entry 0.
-pub fn is_conversion(saved: [u8]) -> Bool {
-  latest(saved) is some(found) and found.entry.number == 1 and saved == started_with(found.entry)
 }
 
 // Until the seal is on the disk, damage to the entry would bring back the earlier one unnoticed.

@@ -5,6 +5,7 @@ import system
 import ./arguments { Command, Options, ReplaceOptions, RestoreOptions, Usual, ViewOptions, Window }
 import ./audit
 import ./catalog { History, Line, Origin, Revision }
+import ./conversion
 import ./correction
 import ./damage { Damaged }
 import ./diff
@@ -12,7 +13,6 @@ import ./geometry { Bounds }
 import ./history { Revisions }
 import ./intake { Intake }
 import ./journal
-import ./legacy
 import ./lookup { Lookup }
 import ./notation
 import ./page_file { PageFile }
@@ -33,22 +33,24 @@ claim never uses files except [
   io.open_to_write,
   Store.flush,
   Store.trim,
-  Store.start_journal,
+  journal.start,
   journal.add,
   journal.seal,
-  legacy.checkpoint,
   journal.sync_data,
+  conversion.prepare,
+  conversion.remove_catalog,
 ]
 
 // No file is removed but the first version's catalog, and none is replaced but the journal.
-claim never uses io.remove except [legacy.remove_catalog]
+claim never uses io.remove except [conversion.remove_catalog]
+claim never uses conversion.remove_catalog except [conversion.commit]
 claim never uses io.save except [journal.start]
 
 claim never uses io.File.read_exact except [PageFile.checked_bytes, PageFile.read_outline]
 
 // Only a commit changes which catalog is the committed one.
 claim never uses journal.add except [Store.commit]
-claim never uses Store.start_journal except [Store.load, Store.commit]
+claim never uses journal.start except [Store.load, Store.commit]
 claim never uses Store.adopt except [Store.load, Store.commit]
 
 // No revision loses a page. All that's ever given up is a catalog, or a page of history that has

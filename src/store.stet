@@ -4,6 +4,7 @@
 import crc
 import io
 import ./catalog { Catalog, History, hole_size }
+import ./conversion
 import ./damage { Damaged }
 import ./journal { Entry }
 import ./leaf
@@ -119,12 +120,18 @@ fn Store.load(edit self, access: Access) {
   if saved is some(bytes) and journal.latest(bytes) is some(latest) {
     @entry = latest.entry
     if @entry.catalog is none and access is not :create { fail NoStore {} }
-    if access.may_write and not latest.is_sealed { @start_journal(journal.is_conversion(bytes)) }
-  } else if legacy.load(@folder, saved, may_write: access.may_write) is some(found) {
+    if access.may_write and not latest.is_sealed { @journal_file = reseal(@folder, latest) }
+  } else if legacy.load(@folder, saved) is some(found) {
+    if access.may_write {
+      conversion.prepare(@folder, found)
+    } else {
+      journaled = found.journaled else Map()
+    }
+
     @adopt(found.catalog.converted())
-    (journaled, @journal_file) = (found.pages, none)
+    @journal_file = none
   } else if access is :create {
-    @start_journal(is_converting: false)
+    @journal_file = journal.renew(@folder, @entry)
   } else {
     fail NoStore {}
   }
@@ -134,6 +141,12 @@ fn Store.load(edit self, access: Access) {
   if @entry.catalog is some(address) {
     @adopt(@pages.read_catalog(address) else fail Damaged { what: "its catalog can't be read" })
   }
+}
+
+// Finishes a commit that was cut off, or mends a journal that has a damaged copy.
+fn reseal(folder: Path, latest: journal.Latest) -> io.File {
+  if conversion.was_cut_off(latest) { return conversion.commit(folder, latest.entry) }
+  journal.renew(folder, latest.entry)
 }
 
 // Takes a catalog as the committed one, so that its free blocks may be overwritten or cut off.
@@ -154,21 +167,6 @@ fn open_file(path: Path, access: Access) -> io.File? {
   }) catch io.Error { reason: :missing, .. } {
     return none
   }
-}
-
-// Commits the current entry in a new journal, and seals it.
-fn Store.start_journal(edit self, is_converting: Bool) {
-  claim before io.remove(_, _) { journal.start returned _ }
-  claim if not is_converting { io.remove never called }
-  claim before journal.seal(_, _) { journal.start returned _ }
-  claim if succeeds { journal.start returned _ }
-
-  journal.start("{@folder}/journal", @entry)
-  if is_converting { legacy.remove_catalog(@folder) }
-  _ = io.open_to_write("{@folder}/pages")
-  file = io.open_to_write("{@folder}/journal", create: false)
-  journal.seal(file, @entry)
-  @journal_file = file
 }
 
 // Cuts off the free blocks at the end of the page file.
@@ -292,7 +290,11 @@ pub fn Store.commit(take self) {
 
   (address, saved) = @save_pages()
   @entry = Entry { number: @entry.number + 1, catalog: address }
-  file = @journal_file.take() else return @start_journal(is_converting: true)
+  file = @journal_file.take() else {
+    _ = conversion.commit(@folder, @entry)
+    return
+  }
+
   journal.add(file, @entry)
   @adopt(saved)
   {
