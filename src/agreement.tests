@@ -12,14 +12,15 @@ import ./scan { Bracket }
 import ./section { Section }
 import ./store { Store }
 import ./view
+import ./writer { Writer }
 
 with Fs, Disk, FileInfo, FileControl = FakeDisk.new()
 
 fn corrected(line: Line, span: Span, points: [Point], layout: Layout) -> Line {
-  var store = Store.open("s", :update)
-  changed = correction.replace_span(edit store, line, span, points, layout).line
-  history.add(edit store, "line", Revision { line: changed, origin: :replaced(span, points.size) })
-  store.commit()
+  var writer = Writer.open("s")
+  changed = correction.replace_span(edit writer, line, span, points, layout).line
+  history.add(edit writer, "line", Revision { line: changed, origin: :replaced(span, points.size) })
+  writer.commit()
   changed
 }
 
@@ -82,7 +83,7 @@ test "imports and corrections write pages that agree with the line" (
   }
 
   prove view.is_line_of(points, line)
-  var store = Store.open("s", :read_only)
+  var store = Store.open("s")
   for (stretch, link) in pages_of(edit store.pages, line) {
     branch = store.pages.read_page(stretch, link)
     prove is_branch_of(points, stretch, branch)
@@ -103,7 +104,7 @@ test "imports and corrections write pages that agree with the line" (
 test "so does a leaf that's long enough for all three outlines" {
   points = plain.wander(5, 270).map(point => Point { x: point.x, y: point.y })
   line = saved(points, Layout {})
-  var store = Store.open("s", :read_only)
+  var store = Store.open("s")
   answers = outlined(edit store.pages, line.whole, line.root else panic("it has a page"))
   expect answers.size > 10
   for (reach, kept) in answers {

@@ -6,6 +6,7 @@ import ./history
 import ./page { Branch }
 import ./plain
 import ./ranking { Span, Split }
+import ./writer { Writer }
 
 with Fs, Disk, FileInfo, FileControl = FakeDisk.new()
 
@@ -16,12 +17,12 @@ const hill: List<Point> = [
   Point { x: 3, y: 0 },
 ]
 
-fn store_with_hill() -> Store {
-  var store = Store.open("s", :create)
-  line = helpers.file_new_line(edit store, hill)
-  store.set_line("hill", History(line))
-  store.commit()
-  Store.open("s", :update)
+fn store_with_hill() -> Writer {
+  var writer = Writer.create("s")
+  line = helpers.file_new_line(edit writer, hill)
+  writer.set_line("hill", History(line))
+  writer.commit()
+  Writer.open("s")
 }
 
 fn split_at(number: Size, take after: Branch) -> Branch {
@@ -29,25 +30,25 @@ fn split_at(number: Size, take after: Branch) -> Branch {
 }
 
 test "a split that isn't the farthest point is found" {
-  var store = store_with_hill()
+  var writer = store_with_hill()
   whole = plain.stretch(hill, 1, 4)
-  root = store.write_page(whole, split_at(2, split_at(3, :empty)))
-  store.set_line("hill", History(Line { whole, root, revision: 1 }))
-  store.commit()
+  root = writer.write_page(whole, split_at(2, split_at(3, :empty)))
+  writer.set_line("hill", History(Line { whole, root, revision: 1 }))
+  writer.commit()
 
-  var reopened = Store.open("s", :read_only)
+  var reopened = Store.open("s")
   expect check_store(edit reopened) fails Damaged { what: "point 2 of hill is ranked wrongly" }
 }
 
-fn expect_damage(take store: Store, line: Line, what: Str) {
-  store.set_line("hill", History(line))
-  expect_found(store, what)
+fn expect_damage(take writer: Writer, line: Line, what: Str) {
+  writer.set_line("hill", History(line))
+  expect_found(writer, what)
 }
 
-fn expect_found(take store: Store, what: Str) {
-  store.commit()
+fn expect_found(take writer: Writer, what: Str) {
+  writer.commit()
 
-  var reopened = Store.open("s", :read_only)
+  var reopened = Store.open("s")
   var found = ""
   check_store(edit reopened) catch Damaged(damage) { found = damage.what }
   expect found == what
@@ -55,20 +56,20 @@ fn expect_found(take store: Store, what: Str) {
 
 test "so is one in a leaf" {
   points = [Point { x: -9, y: 0 }, Point { x: -8, y: 99 }].list() + hill
-  var store = Store.open("s", :create)
+  var writer = Writer.create("s")
   sheet = Sheet {
     xs: points.map(each => each.x),
     ys: points.map(each => each.y),
     choices: [1, 1, 1, 1],
   }
 
-  line = Line { whole: plain.stretch(points, 1, 6), root: store.write_leaf(sheet), revision: 1 }
-  expect_damage(store, line, "point 4 of hill is ranked wrongly")
+  line = Line { whole: plain.stretch(points, 1, 6), root: writer.write_leaf(sheet), revision: 1 }
+  expect_damage(writer, line, "point 4 of hill is ranked wrongly")
 }
 
 test "so is a corner below a plain point, or below a nearer corner" {
   is_top_a_corner = each(false, true)
-  var store = Store.open("s", :create)
+  var writer = Writer.create("s")
   (top, lower) = if is_top_a_corner { (2, 3) } else { (3, 2) }
   corner = Vertex { number: lower, point: Point { ..hill[lower - 1], is_corner: true } }
   below: Branch = :split(Split { vertex: corner }, :empty, :empty)
@@ -77,16 +78,16 @@ test "so is a corner below a plain point, or below a nearer corner" {
   }
 
   whole = plain.stretch(hill, 1, 4)
-  root = store.write_page(
+  root = writer.write_page(
     whole,
     if top < lower { :split(split, :empty, below) } else { :split(split, below, :empty) },
   )
-  expect_damage(store, Line { whole, root, revision: 1 }, "point 2 of hill is ranked wrongly")
+  expect_damage(writer, Line { whole, root, revision: 1 }, "point 2 of hill is ranked wrongly")
 }
 
 test "a link with the wrong summary is found" {
-  var store = store_with_hill()
-  var line = copy store.catalog.lines["hill"].latest.line
+  var writer = store_with_hill()
+  var line = copy writer.catalog.lines["hill"].latest.line
   if edit line.root is some(link) and edit link.kind is :leaf(summary) {
     if each(false, true) {
       summary.outlines.levels[0].floor = 0
@@ -95,51 +96,51 @@ test "a link with the wrong summary is found" {
     }
   }
 
-  expect_damage(store, line, "a link in hill doesn't match its page")
+  expect_damage(writer, line, "a link in hill doesn't match its page")
 }
 
 test "a link with the wrong rectangle is found" {
-  var store = store_with_hill()
-  line = store.catalog.lines["hill"].latest.line
+  var writer = store_with_hill()
+  line = writer.catalog.lines["hill"].latest.line
   root = line.root.map(link => Link { ..link, bounds: link.top.bounds() })
-  store.set_line("hill", History(Line { ..line, root }))
-  expect check_store(edit store) fails Damaged { what: "a link in hill doesn't match its page" }
+  writer.set_line("hill", History(Line { ..line, root }))
+  expect_found(writer, "a link in hill doesn't match its page")
 }
 
 test "a page that two lines share is found" {
-  var store = store_with_hill()
-  store.set_line("twin", store.catalog.lines["hill"])
-  expect check_store(edit store) fails Damaged { what: "a block is lost, or used twice" }
+  var writer = store_with_hill()
+  writer.set_line("twin", writer.catalog.lines["hill"])
+  expect_found(writer, "a block is lost, or used twice")
 }
 
 const whole_hill: Span = Span { first: 1, last: 4 }
 
 // Gives the hill a second revision that has these points.
-fn correct_hill(edit store: Store, points: [Point], origin: Origin) {
-  line = Line { ..helpers.file_new_line(edit store, points), revision: 2 }
-  history.add(edit store, "hill", Revision { line, origin })
+fn correct_hill(edit writer: Writer, points: [Point], origin: Origin) {
+  line = Line { ..helpers.file_new_line(edit writer, points), revision: 2 }
+  history.add(edit writer, "hill", Revision { line, origin })
 }
 
 test "damage that only an earlier revision has is found" {
-  var store = store_with_hill()
-  correct_hill(edit store, hill[1..], :replaced(whole_hill, 3))
+  var writer = store_with_hill()
+  correct_hill(edit writer, hill[1..], :replaced(whole_hill, 3))
   Fs.files["s/pages"][0] ^= 1
-  expect_found(store, "the page at block 0 can't be read")
+  expect_found(writer, "the page at block 0 can't be read")
 }
 
 test "so is a page that an earlier revision shares, if it has other ends there" {
-  var store = store_with_hill()
-  line = store.catalog.lines["hill"].latest.line
+  var writer = store_with_hill()
+  line = writer.catalog.lines["hill"].latest.line
   var moved = copy line
   moved.whole.first.point.y += 1
-  store.set_line("hill", History(moved))
+  writer.set_line("hill", History(moved))
   latest = Revision { line: Line { ..line, revision: 2 }, origin: :replaced(whole_hill, 4) }
-  history.add(edit store, "hill", latest)
-  expect_found(store, "a link in hill doesn't match its page")
+  history.add(edit writer, "hill", latest)
+  expect_found(writer, "a link in hill doesn't match its page")
 }
 
 test "so is a revision that couldn't have come about as its history says" {
-  var store = store_with_hill()
+  var writer = store_with_hill()
   origin = each(
     Origin.imported,
     Origin.replaced(whole_hill, 4),
@@ -148,6 +149,6 @@ test "so is a revision that couldn't have come about as its history says" {
     Origin.restored(2),
   )
 
-  correct_hill(edit store, hill[1..], origin)
-  expect_found(store, "revision 2 of hill doesn't follow from its history")
+  correct_hill(edit writer, hill[1..], origin)
+  expect_found(writer, "revision 2 of hill doesn't follow from its history")
 }

@@ -14,14 +14,14 @@ import ./ranking { Span, Split, Stretch, Vertex }
 import ./search { Index, Parts, Search }
 import ./sheet { Sheet }
 import ./splice { Splice }
-import ./store { Store }
 import ./survivors { Survivors }
+import ./writer { Writer }
 
 pub data Corrected { line: Line, tally: Tally }
 
 // Puts `points` in place of those in `span`, including both of its ends.
 pub fn replace_span(
-  edit store: Store,
+  edit writer: Writer,
   line: Line,
   span: Span,
   points: [Point],
@@ -34,7 +34,7 @@ pub fn replace_span(
   var tally = Tally {}, stops = List<Stop>()
   if line.root is some(root) and 1 < span.first and span.last < line.size() {
     stops = descent.descend(
-      edit store.pages,
+      edit writer.pages,
       line.whole,
       root,
       span,
@@ -56,16 +56,16 @@ pub fn replace_span(
   revision = line.revision + 1
   lowest = stops.pop() else {
     previous = Previous(line.whole, line.root)
-    root = refile(edit store, previous, line.whole, span, points, layout, edit tally)
+    root = refile(edit writer, previous, line.whole, span, points, layout, edit tally)
     return Corrected { line: Line { whole, root, revision }, tally }
   }
 
   var link = if lowest.link.kind is :leaf(_) {
-    mend_leaf(edit store, lowest, span, points, edit tally)
+    mend_leaf(edit writer, lowest, span, points, edit tally)
   } else {
     var previous = Previous(lowest.stretch, lowest.link)
     previous.learn(lowest.stretch, lowest.branch)
-    refile(edit store, previous, lowest.stretch, span, points, layout, edit tally)
+    refile(edit writer, previous, lowest.stretch, span, points, layout, edit tally)
       else panic("the new points are inside the stretch")
   }
 
@@ -78,7 +78,7 @@ pub fn replace_span(
     Stop { stretch, branch: page, .. } = take above
     var branch = take page
     descent.relink(edit branch, below, link, growth)
-    link = store.write_page(whole_after(stretch, span, points), branch)
+    link = writer.write_page(whole_after(stretch, span, points), branch)
     below = stretch.span()
   }
 
@@ -86,13 +86,13 @@ pub fn replace_span(
 }
 
 fn mend_leaf(
-  edit store: Store,
+  edit writer: Writer,
   stop: Stop,
   span: Span,
   points: [Point],
   edit tally: Tally,
 ) -> Link {
-  var sheet = store.pages.read_leaf(stop.stretch, stop.link).sheet(more: points.size)
+  var sheet = writer.pages.read_leaf(stop.stretch, stop.link).sheet(more: points.size)
   had = List.filled_by(span.last - span.first + 1, at => sheet.point(span.first - sheet.first + at))
   change = splice.between(span.first, had, points)
   if change.removed + change.added == 0 { return stop.link }
@@ -102,12 +102,12 @@ fn mend_leaf(
   sheet.ys.replace_range(from, from + change.removed, added.map(point => point.y))
   choices = sheet.choices.take()
   mending.rank(edit sheet, change, [Former { first: sheet.first, choices }], edit tally)
-  store.write_leaf(sheet)
+  writer.write_leaf(sheet)
 }
 
 // Returns the new link for `whole`, which is an old stretch that has the span.
 fn refile(
-  edit store: Store,
+  edit writer: Writer,
   take previous: Previous,
   whole: Stretch,
   span: Span,
@@ -116,15 +116,15 @@ fn refile(
   edit tally: Tally,
 ) -> Link? {
   change =
-    splice.between(span.first, old_points(edit store.pages, edit previous, whole, span), points)
+    splice.between(span.first, old_points(edit writer.pages, edit previous, whole, span), points)
   var survivors = Survivors { previous, splice: change, run_points: layout.run_points }
   index = survivors.index_whole(
-    edit store.pages,
+    edit writer.pages,
     whole,
     points[change.start - span.first..][..change.added],
   )
   var ranker = Reranker { survivors, index, tally }
-  link = filing.file(edit store, edit ranker, whole_after(whole, span, points), layout)
+  link = filing.file(edit writer, edit ranker, whole_after(whole, span, points), layout)
   tally = ranker.tally
   link
 }

@@ -5,6 +5,7 @@ import ./catalog { Revision }
 import ./helpers { saved, small_pages, stored_splits, tiny_pages }
 import ./history { Revisions }
 import ./plain { Peg }
+import ./store { Store }
 
 with Fs, Disk, FileInfo, FileControl = FakeDisk.new()
 
@@ -18,18 +19,18 @@ fn Survey.new(take points: List<Point>, layout: Layout = tiny_pages) -> Survey {
 }
 
 fn Survey.correct(edit self, first: Size, last: Size, points: [Point]) -> ignorable Work {
-  var store = Store.open("s", :update)
+  var writer = Writer.open("s")
   span = Span { first, last }
-  corrected = replace_span(edit store, @line, span, points, @layout)
+  corrected = replace_span(edit writer, @line, span, points, @layout)
   work = Work {
-    read: store.pages.pages_read,
-    written: store.pages_written,
+    read: writer.pages.pages_read,
+    written: writer.pages_written,
     reranked: corrected.tally.reranked,
   }
 
   latest = Revision { line: corrected.line, origin: :replaced(span, points.size) }
-  history.add(edit store, "line", latest)
-  store.commit()
+  history.add(edit writer, "line", latest)
+  writer.commit()
   @line = corrected.line
   @earlier.push(@points)
   @points = @points[..first - 1] + points + @points[last..]
@@ -37,7 +38,7 @@ fn Survey.correct(edit self, first: Size, last: Size, points: [Point]) -> ignora
 }
 
 fn Survey.expect_as_if_imported(self) {
-  var store = Store.open("s", :read_only)
+  var store = Store.open("s")
   expect @line.whole == plain.stretch(@points, 1, @points.size)
   expect stored_splits(edit store.pages, @line).map(split => split.vertex)
     == plain.hierarchy(@points)
@@ -45,7 +46,7 @@ fn Survey.expect_as_if_imported(self) {
 }
 
 fn Survey.expect_earlier_kept(self) {
-  var store = Store.open("s", :read_only)
+  var store = Store.open("s")
   var revisions = Revisions(store.catalog.lines["line"])
   for at, points in @earlier {
     line = revisions.get(edit store.pages, at + 1).line

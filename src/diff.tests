@@ -11,24 +11,25 @@ import ./plain
 import ./ranking { Span }
 import ./store { Store }
 import ./surveys { Surveys }
+import ./writer { Writer }
 
 with Fs, Disk, FileInfo, FileControl = FakeDisk.new()
 
 fn Surveys.save_replacement(edit self, span: Span, points: [Point], layout: Layout) {
-  var store = Store.open("s", :update)
-  had = store.catalog.lines["line"].latest.line
-  line = correction.replace_span(edit store, had, span, points, layout).line
-  history.add(edit store, "line", Revision { line, origin: :replaced(span, points.size) })
-  store.commit()
+  var writer = Writer.open("s")
+  had = writer.catalog.lines["line"].latest.line
+  line = correction.replace_span(edit writer, had, span, points, layout).line
+  history.add(edit writer, "line", Revision { line, origin: :replaced(span, points.size) })
+  writer.commit()
   @replace(span.first, span.last, points)
 }
 
 fn Surveys.save_restore(edit self, number: Size) {
-  var store = Store.open("s", :update)
-  var revisions = Revisions(store.catalog.lines["line"])
-  line = Line { ..revisions.get(edit store.pages, number).line, revision: @revisions.size + 1 }
-  history.add(edit store, "line", Revision { line, origin: :restored(number) })
-  store.commit()
+  var writer = Writer.open("s")
+  var revisions = Revisions(writer.catalog.lines["line"])
+  line = Line { ..revisions.get(edit writer.pages, number).line, revision: @revisions.size + 1 }
+  history.add(edit writer, "line", Revision { line, origin: :restored(number) })
+  writer.commit()
   @restore(number)
 }
 
@@ -83,7 +84,7 @@ test "a diff is the plain version's, and turns A into B" (seed: u64, is_tiny: Bo
     }
   }
 
-  var store = Store.open("s", :read_only)
+  var store = Store.open("s")
   for a in 1..=7 {
     for b in 1..=7 {
       rows = printed_diff(edit store, a, b)
@@ -108,7 +109,7 @@ test "a diff reads only the pages around its gaps" {
 
   // Each reads a page of history, and in both revisions the pages on the way to each gap.
   for (a, b, numbers) in [(1, 4, moved[..0]), (1, 2, moved[..1]), (4, 3, moved[..])] {
-    var store = Store.open("s", :read_only), lookup = Lookup(line)
+    var store = Store.open("s"), lookup = Lookup(line)
     for number in numbers { _ = lookup.point(edit store.pages, number) }
     on_the_way = store.pages.pages_read
     _ = printed_diff(edit store, a, b)

@@ -8,7 +8,7 @@ import ./page_file { PageFile }
 import ./ranking { Span, Split, Stretch }
 import ./scan
 import ./sheet { Sheet }
-import ./store { Store }
+import ./writer { Writer }
 
 // Tests use smaller numbers, to get many pages from a few points.
 pub data Layout {
@@ -30,22 +30,27 @@ pub trait Ranker {
 }
 
 // Writes a stretch's pages, and returns the link to the top one.
-pub fn file<R: Ranker>(edit store: Store, edit ranker: R, whole: Stretch, layout: Layout) -> Link? {
+pub fn file<R: Ranker>(
+  edit writer: Writer,
+  edit ranker: R,
+  whole: Stretch,
+  layout: Layout,
+) -> Link? {
   if whole.inner_count() == 0 { return none }
-  if file_at_once(edit store, edit ranker, whole, layout) is some(link) { return link }
+  if file_at_once(edit writer, edit ranker, whole, layout) is some(link) { return link }
 
   // A page is written after those that it links to.
   var draft =
-    plan(edit store, edit ranker, Candidate(whole, ranker.split(edit store.pages, whole)), layout)
+    plan(edit writer, edit ranker, Candidate(whole, ranker.split(edit writer.pages, whole)), layout)
   var above = List<Draft>()
   loop {
     if draft.waiting.pop() is some(next) {
-      above.push(replace(edit draft, plan(edit store, edit ranker, next, layout)))
+      above.push(replace(edit draft, plan(edit writer, edit ranker, next, layout)))
       continue
     }
 
     stretch = draft.stretch
-    link = store.write_page(stretch, draft.branch(stretch))
+    link = writer.write_page(stretch, draft.branch(stretch))
     draft = above.pop() else return link
     draft.links[stretch.span()] = link
   }
@@ -53,21 +58,21 @@ pub fn file<R: Ranker>(edit store: Store, edit ranker: R, whole: Stretch, layout
 
 // Returns none if the stretch needs a new upper page.
 fn file_at_once<R: Ranker>(
-  edit store: Store,
+  edit writer: Writer,
   edit ranker: R,
   stretch: Stretch,
   layout: Layout,
 ) -> Link? {
   if ranker.keep_page(stretch) is some(link) { return link }
   if stretch.inner_count() <= layout.leaf_points
-      and ranker.sheet(edit store.pages, stretch) is some(sheet) {
-    return store.write_leaf(sheet)
+      and ranker.sheet(edit writer.pages, stretch) is some(sheet) {
+    return writer.write_leaf(sheet)
   }
 
   if stretch.inner_count() > layout.tree_points { return none }
 
-  branch = whole_branch(edit store.pages, edit ranker, stretch)
-  store.write_page(stretch, branch)
+  branch = whole_branch(edit writer.pages, edit ranker, stretch)
+  writer.write_page(stretch, branch)
 }
 
 fn whole_branch<R: Ranker>(edit pages: PageFile, edit ranker: R, stretch: Stretch) -> Branch {
@@ -103,17 +108,17 @@ type Draft {
   waiting: List<Candidate>,
 }
 
-fn plan<R: Ranker>(edit store: Store, edit ranker: R, top: Candidate, layout: Layout) -> Draft {
+fn plan<R: Ranker>(edit writer: Writer, edit ranker: R, top: Candidate, layout: Layout) -> Draft {
   var splits = Map<Span, Split>(), links = Map<Span, Link>()
   var candidates = Heap.of([top], is_more_important)
   while splits.size < layout.upper_points and candidates.pop(is_more_important) is some(best) {
     splits[best.stretch.span()] = best.split
     for half in [best.stretch.until(best.split.vertex), best.stretch.since(best.split.vertex)] {
       if half.inner_count() == 0 { continue }
-      if file_at_once(edit store, edit ranker, half, layout) is some(link) {
+      if file_at_once(edit writer, edit ranker, half, layout) is some(link) {
         links[half.span()] = link
       } else {
-        candidates.push(Candidate(half, ranker.split(edit store.pages, half)), is_more_important)
+        candidates.push(Candidate(half, ranker.split(edit writer.pages, half)), is_more_important)
       }
     }
   }

@@ -2,12 +2,13 @@ import system { FakeDisk }
 import ./geometry { Point }
 import ./helpers { saved, small_pages, stored_splits, tiny_pages }
 import ./plain { Peg }
+import ./store { Store }
 
 with Fs, Disk, FileInfo, FileControl = FakeDisk.new()
 
 fn expect_plain_hierarchy(points: [Point], layout: Layout) {
   line = saved(points, layout)
-  var store = Store.open("s", :read_only)
+  var store = Store.open("s")
   expect stored_splits(edit store.pages, line).map(split => split.vertex) == plain.hierarchy(points)
 }
 
@@ -25,7 +26,7 @@ test "the size of the pages doesn't change the hierarchy" {
 test "the more important half's split gets the place in the top page" {
   heights = [0, 20, 41, 60, 80, 100, 120, 100, 80, 0, 40, 20, 0]
   line = saved(List.filled_by(heights.size, i => Point { x: 100 * i, y: heights[i] }), tiny_pages)
-  var store = Store.open("s", :read_only)
+  var store = Store.open("s")
   top_page = store.pages.read_page(line.whole, line.root else panic("it has pages"))
   expect top_page is :split(_, :stored(_), :split(second, _, _)) and second.vertex.number == 10
 }

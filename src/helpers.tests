@@ -6,7 +6,7 @@ import ./page_file { PageFile }
 import ./ranking { Split }
 import ./section { Section }
 import ./sheet { Sheet }
-import ./store { Store }
+import ./writer { Writer }
 
 pub const tiny_pages: Layout = Layout {
   leaf_points: 3,
@@ -22,26 +22,26 @@ pub const small_pages: Layout = Layout {
   run_points: 2,
 }
 
-pub fn file_new_line(edit store: Store, points: [Point], layout: Layout = Layout {}) -> Line {
+pub fn file_new_line(edit writer: Writer, points: [Point], layout: Layout = Layout {}) -> Line {
   var intake = Intake(layout), sheet = Sheet {}
   for point in points {
     sheet.push(point)
     if point.is_corner {
       intake.end_leg(edit sheet, at_corner: true)
-      if point.x % 2 == 0 { intake.file_waiting(edit store, edit sheet) }
+      if point.x % 2 == 0 { intake.file_waiting(edit writer, edit sheet) }
     }
   }
 
   intake.end_leg(edit sheet, at_corner: false)
-  intake.finish(edit store)
+  intake.finish(edit writer)
 }
 
 // Files a line in the store "s".
 pub fn saved(points: [Point], layout: Layout) -> Line {
-  var store = Store.open("s", :create)
-  line = file_new_line(edit store, points, layout)
-  store.set_line("line", History(line))
-  store.commit()
+  var writer = Writer.create("s")
+  line = file_new_line(edit writer, points, layout)
+  writer.set_line("line", History(line))
+  writer.commit()
   line
 }
 

@@ -4,18 +4,18 @@ import ./catalog { History, Revision, revisions_per_page }
 import ./damage { Damaged }
 import ./page { Address }
 import ./page_file { PageFile }
-import ./store { Store }
+import ./writer { Writer }
 
 // Makes this the line's latest revision, and keeps the one that was.
-pub fn add(edit store: Store, name: Str, take revision: Revision) {
-  require store.catalog.lines.get(name)?.last() == revision.line.revision - 1
-  spec had = (old store).catalog.lines[name]
+pub fn add(edit writer: Writer, name: Str, take revision: Revision) {
+  require writer.catalog.lines.get(name)?.last() == revision.line.revision - 1
+  spec had = (old writer).catalog.lines[name]
 
   // Only the history's last page is given up, and the page that's written starts with its bytes.
-  claim before Store.free_page(_, freed) { had.pages.last() == freed }
-  claim before Store.free_page(_, _) { Store.write_bytes never called }
-  claim before Store.write_bytes(_, written, _) {
-    every Store.free_page(_, freed) returned _ {
+  claim before Writer.free_page(_, freed) { had.pages.last() == freed }
+  claim before Writer.free_page(_, _) { Writer.write_bytes never called }
+  claim before Writer.write_bytes(_, written, _) {
+    every Writer.free_page(_, freed) returned _ {
       any PageFile.read_bytes(_, address) returned saved {
         address == freed and saved.is_prefix_of(written)
       }
@@ -24,34 +24,34 @@ pub fn add(edit store: Store, name: Str, take revision: Revision) {
 
   // The history starts where it did, keeps its other pages, and ends with the one that's written.
   claim if succeeds {
-    now = store.catalog.lines[name]
-    others = had.pages.size - Store.free_page.calls.size
+    now = writer.catalog.lines[name]
+    others = had.pages.size - Writer.free_page.calls.size
     now.first == had.first
       and now.latest == revision
-      and any Store.write_bytes returned address { now.pages == had.pages[..others] + [address] }
+      and any Writer.write_bytes returned address { now.pages == had.pages[..others] + [address] }
   }
 
   claim every other: Text {
     if other != name {
-      store.catalog.lines.get(other) == (old store).catalog.lines.get(other)
+      writer.catalog.lines.get(other) == (old writer).catalog.lines.get(other)
     }
   }
 
-  var history = copy store.catalog.lines[name], saved = List<u8>()
+  var history = copy writer.catalog.lines[name], saved = List<u8>()
   if history.earlier_count() % revisions_per_page != 0 {
     unfilled = history.pages.pop() else panic("an earlier revision is in a page")
-    saved = store.pages.read_bytes(unfilled)
-    store.free_page(unfilled)
+    saved = writer.pages.read_bytes(unfilled)
+    writer.free_page(unfilled)
   }
 
   catalog.put_revision(edit saved, history.latest)
-  history.pages.push(store.write_bytes(saved, will_move: true))
+  history.pages.push(writer.write_bytes(saved, will_move: true))
   history.latest = revision
-  store.set_line(name, history)
+  writer.set_line(name, history)
 }
 
-pub fn write_note(edit store: Store, note: Str?) -> Address? {
-  store.write_bytes(copy (try note).bytes)
+pub fn write_note(edit writer: Writer, note: Str?) -> Address? {
+  writer.write_bytes(copy (try note).bytes)
 }
 
 pub fn read_note(edit pages: PageFile, address: Address) -> Text {

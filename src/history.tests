@@ -4,6 +4,7 @@ import ./catalog { Line }
 import ./geometry { Point }
 import ./plain
 import ./ranking { Span }
+import ./store { Store }
 
 with Fs, Disk, FileInfo, FileControl = FakeDisk.new()
 
@@ -18,15 +19,15 @@ fn fence(number: Size) -> Revision {
 
 fn save_fences(first: Size, last: Size) {
   for number in first..=last {
-    var store = Store.open("s", :create)
+    var writer = Writer.create("s")
     if number == first {
-      store.set_line("fence", History(fence(number).line, :carried_over))
+      writer.set_line("fence", History(fence(number).line, :carried_over))
     } else {
-      add(edit store, "fence", fence(number))
+      add(edit writer, "fence", fence(number))
     }
 
-    expect store.pages.pages_read <= 1 and store.pages_written <= 1
-    store.commit()
+    expect writer.pages.pages_read <= 1 and writer.pages_written <= 1
+    writer.commit()
   }
 }
 
@@ -35,7 +36,7 @@ test "each revision is found by reading one page, however full the last page is"
   last = first + each(1, revisions_per_page, revisions_per_page + 1, 2 * revisions_per_page + 2)
   save_fences(first, last)
 
-  var store = Store.open("s", :read_only)
+  var store = Store.open("s")
   var revisions = Revisions(store.catalog.lines["fence"])
   for number in first..=last {
     expect revisions.get(edit store.pages, number).line == fence(number).line
@@ -47,15 +48,17 @@ test "each revision is found by reading one page, however full the last page is"
 
 test "a change to any byte of a history is noticed, and isn't copied to a new page" {
   save_fences(1, 4)
-  var store = Store.open("s", :update)
-  history = store.catalog.lines["fence"]
+  history = copy Store.open("s").catalog.lines["fence"]
   start = history.pages[0].block * 512
   for at in start..start + history.pages[0].size {
     Fs.files["s/pages"][at] ^= 1
-    var revisions = Revisions(history)
+    var store = Store.open("s"), revisions = Revisions(history)
     expect revisions.get(edit store.pages, 2) fails Damaged { .. }
     expect audit.check_store(edit store) fails Damaged { .. }
-    expect add(edit store, "fence", fence(5)) fails Damaged { .. }
+    _ = take store
+
+    var writer = Writer.open("s")
+    expect add(edit writer, "fence", fence(5)) fails Damaged { .. }
     Fs.files["s/pages"][at] ^= 1
   }
 }
@@ -63,14 +66,14 @@ test "a change to any byte of a history is noticed, and isn't copied to a new pa
 test "pages that are kept don't cut the free space into more and more holes" {
   save_fences(1, 1)
   for number in 2..=5 * revisions_per_page {
-    var store = Store.open("s", :update)
+    var writer = Writer.open("s")
     for blocks in [2 + number % 5, 3 + number % 3] {
-      _ = store.write_bytes(List.filled(blocks * 512, u8(0)))
+      _ = writer.write_bytes(List.filled(blocks * 512, u8(0)))
     }
 
-    add(edit store, "fence", fence(number))
-    expect store.catalog.space.holes.size <= 30
-    store.commit()
+    add(edit writer, "fence", fence(number))
+    expect writer.catalog.space.holes.size <= 30
+    writer.commit()
   }
 }
 
@@ -84,20 +87,20 @@ type Change =
 
 // Returns the bytes of the page that it writes.
 fn save_change(at: Size, change: Change) -> Size {
-  var store = Store.open("s", :create)
+  var writer = Writer.create("s")
   (:add_line(_, blocks) | :revise(_, blocks)) = change
-  if blocks > 0 { _ = store.write_bytes(List.filled(blocks * 512, u8(0))) }
+  if blocks > 0 { _ = writer.write_bytes(List.filled(blocks * 512, u8(0))) }
 
-  count = store.catalog.lines.size
+  count = writer.catalog.lines.size
   match change {
-    :add_line(size, _) => store.set_line("{count}{"n".repeat(size)}", History(fence(1).line))
+    :add_line(size, _) => writer.set_line("{count}{"n".repeat(size)}", History(fence(1).line))
     :revise(stride, _) => {
-      name = store.catalog.lines.keys()[at * stride % count]
-      add(edit store, name, fence(store.catalog.lines[name].last() + 1))
+      name = writer.catalog.lines.keys()[at * stride % count]
+      add(edit writer, name, fence(writer.catalog.lines[name].last() + 1))
     }
   }
 
-  store.commit()
+  writer.commit()
   blocks * 512
 }
 

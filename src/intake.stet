@@ -9,7 +9,7 @@ import ./ranking { Span, Split, Stretch }
 import ./search { Index, Parts, Search, nothing_unread }
 import ./sheet { Sheet }
 import ./sieve
-import ./store { Store }
+import ./writer { Writer }
 
 pub unique type Intake {
   layout: Layout,
@@ -53,11 +53,11 @@ pub fn Intake.size(self) -> Size { @ends?.last.number else 0 }
 
 // Files the long legs that have been taken. `next` is the sheet that `end_leg` left, which gets the
 // room that one of them had.
-pub fn Intake.file_waiting(edit self, edit store: Store, edit next: Sheet) {
+pub fn Intake.file_waiting(edit self, edit writer: Writer, edit next: Sheet) {
   for leg in take @waiting.take() {
     Leg { stretch, sheet: points } = take leg
     var sheet = take points
-    @filed[stretch.span()] = file_leg(edit store, stretch, edit sheet, @layout)
+    @filed[stretch.span()] = file_leg(edit writer, stretch, edit sheet, @layout)
     if next.size() == 1 {
       sheet.restart(next.vertex(0))
       next = sheet
@@ -67,30 +67,30 @@ pub fn Intake.file_waiting(edit self, edit store: Store, edit next: Sheet) {
   @waiting_points = 0
 }
 
-fn file_leg(edit store: Store, stretch: Stretch, edit sheet: Sheet, layout: Layout) -> Link {
+fn file_leg(edit writer: Writer, stretch: Stretch, edit sheet: Sheet, layout: Layout) -> Link {
   if stretch.inner_count() <= layout.leaf_points {
     sieve.rank_whole(edit sheet)
-    return store.write_leaf(sheet)
+    return writer.write_leaf(sheet)
   }
 
   frozen = Frozen.of(replace(edit sheet, Sheet {}))
   var parts = Parts(layout.run_points)
   parts.add_run(stretch.first.number + 1, frozen, 1, frozen.size() - 1)
   var ranker = FreshRanker { index: parts.finish(), filed: Map() }
-  link = filing.file(edit store, edit ranker, stretch, layout) else panic("a long leg has a page")
+  link = filing.file(edit writer, edit ranker, stretch, layout) else panic("a long leg has a page")
   _ = take ranker
   sheet = frozen.into_owned()
   link
 }
 
-pub fn Intake.finish(take self, edit store: Store) -> Line {
+pub fn Intake.finish(take self, edit writer: Writer) -> Line {
   require @size() >= 2
 
   var unused = Sheet {}
-  @file_waiting(edit store, edit unused)
+  @file_waiting(edit writer, edit unused)
   whole = @ends else panic("the line has points")
   var ranker = FreshRanker { index: (take @loose).finish(), filed: take @filed }
-  Line { whole, root: filing.file(edit store, edit ranker, whole, @layout), revision: 1 }
+  Line { whole, root: filing.file(edit writer, edit ranker, whole, @layout), revision: 1 }
 }
 
 // The index lacks the points inside the legs that are filed. A stretch that has one of those also

@@ -4,7 +4,7 @@ import io
 import system
 import ./arguments { Command, Options, ReplaceOptions, RestoreOptions, Usual, ViewOptions, Window }
 import ./audit
-import ./catalog { History, Line, Origin, Revision }
+import ./catalog { Catalog, History, Line, Origin, Revision }
 import ./conversion
 import ./correction
 import ./damage { Damaged }
@@ -15,6 +15,7 @@ import ./intake { Intake }
 import ./journal
 import ./lookup { Lookup }
 import ./notation
+import ./opening { NoStore }
 import ./page_file { PageFile }
 import ./printing { Printer }
 import ./ranking { Span, Vertex }
@@ -24,6 +25,7 @@ import ./sharing
 import ./sheet { Sheet }
 import ./store { Store }
 import ./view { Request }
+import ./writer { Writer }
 
 // These are the only ways to change a file, or to read a page. Each has claims of its own.
 claim never uses files except [
@@ -31,8 +33,8 @@ claim never uses files except [
   io.make_folders,
   io.lock,
   io.open_to_write,
-  Store.flush,
-  Store.trim,
+  Writer.flush,
+  Writer.trim,
   journal.start,
   journal.add,
   journal.seal,
@@ -49,26 +51,21 @@ claim never uses io.save except [journal.start]
 claim never uses io.File.read_exact except [PageFile.checked_bytes, PageFile.read_outline]
 
 // Only a commit changes which catalog is the committed one.
-claim never uses journal.add except [Store.commit]
-claim never uses journal.start except [Store.load, Store.commit]
-claim never uses Store.adopt except [Store.load, Store.commit]
+claim never uses journal.add except [Writer.commit]
+claim never uses journal.start except [Writer.begin, Writer.commit]
+claim never uses Writer.adopt except [Writer.begin, Writer.commit]
 
 // No revision loses a page. All that's ever given up is a catalog, or a page of history that has
 // been copied. Only an import starts a history, and any other change adds to one.
-claim never uses Store.free_page except [Store.save_pages, history.add]
-claim never uses Store.set_line except [import_line, history.add]
+claim never uses Writer.free_page except [Writer.save_pages, history.add]
+claim never uses Writer.set_line except [import_line, history.add]
 
 // Only a change or a check keeps the store locked, so no other command's printing holds up a
 // change.
-claim never uses io.lock except [Store.open]
-
-claim never uses Store.open except [
-  open_for_import,
-  correct_line,
-  restore_line,
-  check_folder,
-  Store.snapshot,
-]
+claim never uses io.lock except [Store.snapshot, Store.open, Writer.open, Writer.create]
+claim never uses Store.open except [Store.snapshot, check_folder]
+claim never uses Writer.open except [correct_line, restore_line]
+claim never uses Writer.create except [open_for_import]
 
 // The command can't be carried out as it was given.
 data Refused { why: Text }
@@ -78,8 +75,8 @@ const too_short = "a line needs at least two points"
 // An import holds no more than this many points of finished legs, if it's free to file them.
 const most_waiting_points = 1 << 15
 
-fn find_line(store: Store, name: Str) -> History {
-  store.catalog.lines.get(name) else fail Refused { why: "there's no line named {name}" }
+fn find_line(catalog: Catalog, name: Str) -> History {
+  catalog.lines.get(name) else fail Refused { why: "there's no line named {name}" }
 }
 
 fn kept_number(kept: History, number: Int) -> Size {
@@ -99,12 +96,12 @@ fn kept_number(kept: History, number: Int) -> Size {
 }
 
 // Returns the latest if there's no number.
-fn find_revision(edit store: Store, name: Str, number: Int?) -> Line {
+fn find_revision(edit pages: PageFile, take history: History, number: Int?) -> Line {
   claim if succeeds and number is some(wanted) { result.revision == wanted }
 
-  var revisions = Revisions(find_line(store, name))
+  var revisions = Revisions(history)
   kept = kept_number(revisions.history, number else revisions.history.last())
-  revisions.get(edit store.pages, kept).line
+  revisions.get(edit pages, kept).line
 }
 
 // The catalog has the latest revision, so that doesn't need the line's history.
@@ -151,7 +148,7 @@ fn import_line(folder: Path, name: Str, file: Path?, note: Str?) -> Text {
   input = io.reader_or_stdin(file)
 
   // A pipe may come from a view of the same store, so it's read before the store is locked.
-  var may_lock = input.size() is not none, opened: Store? = none
+  var may_lock = input.size() is not none, opened: Writer? = none
   var intake = Intake(), sheet = Sheet {}
   reading.read_points(input, edit sheet, (edit leg) => {
     intake.end_leg(edit leg, at_corner: true)
@@ -161,27 +158,27 @@ fn import_line(folder: Path, name: Str, file: Path?, note: Str?) -> Text {
       opened = open_for_import(folder, name) catch _ { return }
     }
 
-    if edit opened is some(store) { intake.file_waiting(edit store, edit leg) }
+    if edit opened is some(writer) { intake.file_waiting(edit writer, edit leg) }
   }) catch failure {
-    if opened.take() is some(store) { store.abandon() }
+    if opened.take() is some(writer) { writer.abandon() }
     fail failure
   }
 
   intake.end_leg(edit sheet, at_corner: false)
   if intake.size() < 2 { fail Refused { why: too_short } }
 
-  var store = take opened else open_for_import(folder, name)
-  line = intake.finish(edit store)
-  store.set_line(name, History(line, :imported, history.write_note(edit store, note)))
-  work = page_counts(store)
-  store.commit()
+  var writer = take opened else open_for_import(folder, name)
+  line = intake.finish(edit writer)
+  writer.set_line(name, History(line, :imported, history.write_note(edit writer, note)))
+  work = page_counts(writer.pages, writer.pages_written)
+  writer.commit()
   work
 }
 
-fn open_for_import(folder: Path, name: Str) -> Store {
-  store = Store.open(folder, :create)
-  if store.catalog.lines.has(name) { fail Refused { why: "there's already a line named {name}" } }
-  store
+fn open_for_import(folder: Path, name: Str) -> Writer {
+  writer = Writer.create(folder)
+  if writer.catalog.lines.has(name) { fail Refused { why: "there's already a line named {name}" } }
+  writer
 }
 
 fn correct_line(folder: Path, name: Str, file: Path?, options: ReplaceOptions) -> Text {
@@ -191,33 +188,33 @@ fn correct_line(folder: Path, name: Str, file: Path?, options: ReplaceOptions) -
     fail Refused { why: "a replacement needs at least one point" }
   }
 
-  var store = Store.open(folder, :update)
-  line = find_line(store, name).latest.line
+  var writer = Writer.open(folder)
+  line = find_line(writer.catalog, name).latest.line
   refuse_if_changed(line, options.revision)
   refuse_if_beyond(line, options.last)
   span = Span { first: options.first, last: options.last }
   if correction.size_after(line, span, points) < 2 { fail Refused { why: too_short } }
 
-  corrected = correction.replace_span(edit store, line, span, points)
-  note = history.write_note(edit store, options.note)
+  corrected = correction.replace_span(edit writer, line, span, points)
+  note = history.write_note(edit writer, options.note)
   latest = Revision { line: corrected.line, origin: :replaced(span, points.size), note }
-  history.add(edit store, name, latest)
-  (pages, tally) = (page_counts(store), corrected.tally)
-  store.commit()
+  history.add(edit writer, name, latest)
+  (pages, tally) = (page_counts(writer.pages, writer.pages_written), corrected.tally)
+  writer.commit()
   "{pages}, branches rechecked: {tally.rechecked}, re-ranked: {tally.reranked}"
 }
 
 fn restore_line(folder: Path, name: Str, options: RestoreOptions) -> Text {
-  var store = Store.open(folder, :update)
-  wanted = find_revision(edit store, name, options.to)
-  latest = find_line(store, name).latest.line
+  var writer = Writer.open(folder)
+  wanted = find_revision(edit writer.pages, find_line(writer.catalog, name), options.to)
+  latest = find_line(writer.catalog, name).latest.line
   refuse_if_changed(latest, options.revision)
 
   line = Line { ..wanted, revision: latest.revision + 1 }
-  note = history.write_note(edit store, options.note)
-  history.add(edit store, name, Revision { line, origin: :restored(wanted.revision), note })
-  work = page_counts(store)
-  store.commit()
+  note = history.write_note(edit writer, options.note)
+  history.add(edit writer, name, Revision { line, origin: :restored(wanted.revision), note })
+  work = page_counts(writer.pages, writer.pages_written)
+  writer.commit()
   work
 }
 
@@ -236,7 +233,7 @@ fn print_diff(folder: Path, name: Str, a: Int, b: Int) -> Text {
 // Ends the rows with `incomplete` if they could otherwise pass for the whole answer.
 inline fn print_rows(
   is_numbered: Bool,
-  draw: fn(edit Printer) -> Text fails Refused | store.NoStore | Damaged | io.Error,
+  draw: fn(edit Printer) -> Text fails Refused | NoStore | Damaged | io.Error,
 ) -> Text {
   var printer = Printer(is_numbered)
   draw(edit printer) catch failure {
@@ -256,7 +253,7 @@ inline fn print_rows(
 
 fn draw_view(folder: Path, name: Str, options: ViewOptions, edit printer: Printer) -> Text {
   var store = snapshot_for(folder, name, options.revision)
-  line = find_revision(edit store, name, options.revision)
+  line = find_revision(edit store.pages, find_line(store.catalog, name), options.revision)
   (window, span) = (options.window.map(bounds_of), span_to_view(line, options))
   request = Request { tolerance: options.tolerance.units, window, span }
   io.with_stdout(add => {
@@ -271,12 +268,12 @@ fn draw_view(folder: Path, name: Str, options: ViewOptions, edit printer: Printe
     printer.flush(add)
   })
 
-  page_counts(store)
+  page_counts(store.pages)
 }
 
 fn draw_diff(folder: Path, name: Str, a: Int, b: Int, edit printer: Printer) -> Text {
   var store = Store.snapshot(folder, history_of: name)
-  var revisions = Revisions(find_line(store, name))
+  var revisions = Revisions(find_line(store.catalog, name))
   (from, to) = (kept_number(revisions.history, a), kept_number(revisions.history, b))
   shared = sharing.between(edit store.pages, edit revisions, from, to)
   (line_a, line_b) =
@@ -286,7 +283,7 @@ fn draw_diff(folder: Path, name: Str, a: Int, b: Int, edit printer: Printer) -> 
     printer.flush(add)
   })
 
-  page_counts(store)
+  page_counts(store.pages)
 }
 
 // A pipe doesn't pass on the exit code, so the output itself has to show that it failed. A
@@ -307,12 +304,14 @@ fn print_lines(folder: Path) -> Text {
     }
   )
 
-  page_counts(store)
+  page_counts(store.pages)
 }
 
 fn print_hierarchy(folder: Path, name: Str, revision: Int?) -> Text {
   var store = snapshot_for(folder, name, revision)
-  var pending: List<(Size, Section)> = [(1, Section.of(find_revision(edit store, name, revision)))]
+  var pending: List<(Size, Section)> = [
+    (1, Section.of(find_revision(edit store.pages, find_line(store.catalog, name), revision))),
+  ]
   io.with_stdout(
     add => while pending.pop() is some((depth, section)) {
       if section.branch is :empty { continue }
@@ -325,12 +324,12 @@ fn print_hierarchy(folder: Path, name: Str, revision: Int?) -> Text {
     }
   )
 
-  page_counts(store)
+  page_counts(store.pages)
 }
 
 fn print_history(folder: Path, name: Str) -> Text {
   var store = Store.snapshot(folder, history_of: name)
-  var revisions = Revisions(find_line(store, name))
+  var revisions = Revisions(find_line(store.catalog, name))
   (first, last) = (revisions.history.first, revisions.history.last())
   io.with_stdout(
     add => for number in first..=last {
@@ -345,7 +344,7 @@ fn print_history(folder: Path, name: Str) -> Text {
     }
   )
 
-  page_counts(store)
+  page_counts(store.pages)
 }
 
 fn origin_text(origin: Origin) -> Text {
@@ -358,14 +357,14 @@ fn origin_text(origin: Origin) -> Text {
 }
 
 fn check_folder(folder: Path) -> Text {
-  var store = Store.open(folder, :read_only)
+  var store = Store.open(folder)
   audit.check_store(edit store)
   io.with_stdout(add => add("ok\n"))
-  page_counts(store)
+  page_counts(store.pages)
 }
 
-fn page_counts(store: Store) -> Text {
-  "pages read: {store.pages.pages_read}, pages written: {store.pages_written}"
+fn page_counts(pages: PageFile, written: Size = 0) -> Text {
+  "pages read: {pages.pages_read}, pages written: {written}"
 }
 
 fn run(command: Command) -> Text {
@@ -409,7 +408,7 @@ fn main() -> u8 {
     match failure {
       Refused(refused) => report(1, refused.why)
       reading.BadRow(bad) => report(1, "row {bad.number}: {bad.mistake.message}")
-      store.NoStore(_) => report(1, "there's no store in that folder")
+      NoStore(_) => report(1, "there's no store in that folder")
       io.Error(e) => report(3, "{e}")
       Damaged(damage) => report_damage(damage)
     }

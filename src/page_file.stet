@@ -102,6 +102,8 @@ pub fn PageFile.pin(edit self, address: Address) -> Bool {
   true
 }
 
+pub fn unreadable_catalog() -> Damaged { Damaged { what: "its catalog can't be read" } }
+
 fn unreadable(address: Address) -> Damaged {
   Damaged { what: "the page at block {address.block} can't be read" }
 }

@@ -6,6 +6,7 @@ import ./helpers
 import ./plain
 import ./store { Store }
 import ./surveys { Surveys }
+import ./writer { Writer }
 
 with Fs, Disk, FileInfo, FileControl = FakeDisk.new()
 
@@ -35,12 +36,12 @@ test "two revisions share just the points that came from the same row" (seed: u6
       origin = :replaced(Span { first, last }, count)
     }
 
-    var store = Store.open("s", :update)
-    history.add(edit store, "line", Revision { line: line_like(line, surveys), origin })
-    store.commit()
+    var writer = Writer.open("s")
+    history.add(edit writer, "line", Revision { line: line_like(line, surveys), origin })
+    writer.commit()
   }
 
-  var store = Store.open("s", :read_only)
+  var store = Store.open("s")
   var revisions = Revisions(store.catalog.lines["line"])
   for a in 1..=surveys.revisions.size {
     for b in 1..=surveys.revisions.size {

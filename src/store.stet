@@ -1,81 +1,25 @@
 // A store is a folder. Its file `pages` holds the pages, and one of them is the catalog, which
-// lists the lines and the free space. A change writes only to free blocks, so it has no effect
-// until it's committed by an entry in the file `journal`, which says where its catalog is.
-import crc
+// lists the lines and the free space. The file `journal` says where the latest catalog is. This
+// opens a store for reading, and `writer` opens one for a change.
 import io
-import ./catalog { Catalog, History, hole_size }
-import ./conversion
-import ./damage { Damaged }
-import ./journal { Entry }
-import ./leaf
-import ./legacy
-import ./page { Address, Branch, Link }
-import ./page_file { PageFile, block_size, extent }
-import ./ranking { Stretch }
-import ./sheet { Sheet }
-import ./space { Extent, Space }
+import ./catalog { Catalog }
+import ./opening { NoStore }
+import ./page { Address }
+import ./page_file { PageFile, extent, unreadable_catalog }
+import ./space { Extent }
 
-// Small pages that follow one another in the file are written together, up to this size.
-const batch_size = 1 << 17
-
-// The catalog and a history's last page move at each change, and leave holes that they use again. A
-// page that's kept for good would cut those into slivers, which the catalog would list for ever. So
-// it only goes in a hole once the holes add up to more than this many blocks.
-const spare_blocks = 2048
-
-pub data NoStore {}
-
-// A glance lets go of the lock as soon as it has read the journal.
-pub table Access | may_write: Bool {
-  glance         | false
-  read_only      | false
-  update         | true
-  create         | true
-}
-
-// The lock lets in one writer or any number of readers. A snapshot does without it.
 pub type Store {
-  folder: Path,
-  lock: io.Lock?,
-  pub pages: PageFile = PageFile(none),
-  journal_file: io.File? = none,  // none in a store of the first version
-  entry: Entry = Entry {},
-  pub readonly catalog: Catalog = Catalog {},
-  committed: ProofOnly<Space> = proof_only(Space()),  // as the committed catalog lists it
-  committed_end: Size = 0,
-  freed: List<Extent> = [],  // blocks that are needed until the commit
-  batch: List<u8> = [],      // pages that are yet to be written
-  batch_block: Size = 0,
-  pub readonly pages_written: Size = 0,
-}
-  claim @committed_end == @committed.end
-
-  // A change is only given blocks that the committed catalog lists as free, and only fills those.
-  claim every block: Int {
-    if @catalog.space.is_free(block) { @committed.is_free(block) }
-  }
-  claim @batch.size % block_size == 0
-  claim are_free(@committed, @batch_block, @batch.size / block_size)
-  claim every method except [adopt, load] { @committed == old @committed }
-
-spec fn are_free(space: Space, start: Int, count: Int) -> Bool {
-  every block in start..start + count { space.is_free(block) }
+  lock: io.Lock?,  // none in a snapshot
+  pub pages: PageFile,
+  pub readonly catalog: Catalog,
+  catalog_address: Address?,  // none in a store of the first version
 }
 
-pub fn Store.open(folder: Path, access: Access) -> Store {
-  if access is :create { io.make_folders(folder) }
-  lock = io.lock(
-    "{folder}/",
-    shared: not access.may_write,
-  ) catch io.Error { reason: :missing, .. } {
-    fail NoStore {}
-  }
-
-  var store = Store { folder, lock }
-  store.load(access)
-
-  // A change that was cut off may have left blocks that a failed sync has spoiled for good.
-  if access.may_write { store.trim() }
+// Opens the store, and keeps changes out for as long as it's open.
+pub fn Store.open(folder: Path) -> Store {
+  lock = opening.lock(folder, :reading)
+  var store = take Head.read(folder).load() else fail unreadable_catalog()
+  store.lock = lock
   store
 }
 
@@ -84,17 +28,25 @@ pub fn Store.open(folder: Path, access: Access) -> Store {
 pub fn Store.snapshot(folder: Path, history_of: Str? = none) -> Store {
   claim if succeeds { result.lock is none }
 
-  // Readers that overlap shut a writer out, so the lock isn't even held for that.
-  {
-    var store = Store.open(folder, :glance)
-    if store.pin_last_page(history_of) { return store }
-  } catch Damaged(_) {}
+  if try_snapshot(folder, history_of) is some(store) { return store }
 
-  // A page has just been moved, or it's damaged. A damaged history is reported when it's needed.
-  var store = Store.open(folder, :read_only)
+  // One of those pages has just been moved, or it's damaged. Only holding the lock tells which. A
+  // damaged history is reported when it's needed.
+  var store = Store.open(folder)
   _ = store.pin_last_page(history_of)
   store.lock = none
   store
+}
+
+// Holds the lock only for the journal, since readers that overlap would shut a writer out. Returns
+// none if the catalog or the history's last page can't be read afterwards.
+fn try_snapshot(folder: Path, history_of: Str?) -> Store? {
+  lock = opening.lock(folder, :reading)
+  head = Head.read(folder)
+  _ = take lock
+
+  var store = try head.load()
+  if store.pin_last_page(history_of) { store } else { none }
 }
 
 // Returns false if the line's history has a last page that can't be read.
@@ -104,259 +56,37 @@ fn Store.pin_last_page(edit self, name: Str?) -> Bool {
   @pages.pin(address)
 }
 
-fn Store.load(edit self, access: Access) {
-  proved require @batch.is_empty()
-  claim before Store.adopt(_, taken) {
-    (last catalog.decode returned some(found) and identical(taken, found))
-      or (last legacy.load returned some(earlier) and taken.space == earlier.catalog.space)
-  }
-
-  claim if succeeds and @entry.catalog is not none { Store.adopt called }
-  claim if succeeds and access.may_write { identical(@lock, old @lock) }
-
-  var journaled = Map<Size, List<u8>>()
-  @journal_file = open_file("{@folder}/journal", access)
-  saved = @journal_file?.read_all()
-  if saved is some(bytes) and journal.latest(bytes) is some(latest) {
-    @entry = latest.entry
-    if @entry.catalog is none and access is not :create { fail NoStore {} }
-    if access.may_write and not latest.is_sealed { @journal_file = reseal(@folder, latest) }
-  } else if legacy.load(@folder, saved) is some(found) {
-    if access.may_write {
-      conversion.prepare(@folder, found)
-    } else {
-      journaled = found.journaled else Map()
-    }
-
-    @adopt(found.catalog.converted())
-    @journal_file = none
-  } else if access is :create {
-    @journal_file = journal.renew(@folder, @entry)
-  } else {
-    fail NoStore {}
-  }
-
-  @pages = PageFile(open_file("{@folder}/pages", access), journaled)
-  if access is :glance { @lock = none }
-  if @entry.catalog is some(address) {
-    @adopt(@pages.read_catalog(address) else fail Damaged { what: "its catalog can't be read" })
-  }
-}
-
-// Finishes a commit that was cut off, or mends a journal that has a damaged copy.
-fn reseal(folder: Path, latest: journal.Latest) -> io.File {
-  if conversion.was_cut_off(latest) { return conversion.commit(folder, latest.entry) }
-  journal.renew(folder, latest.entry)
-}
-
-// Takes a catalog as the committed one, so that its free blocks may be overwritten or cut off.
-fn Store.adopt(edit self, take committed: Catalog) {
-  proved require @batch.is_empty()
-  claim identical(@catalog, committed) and @committed == committed.space
-
-  @committed = proof_only(committed.space)
-  @committed_end = committed.space.end
-  @catalog = committed
-}
-
-fn open_file(path: Path, access: Access) -> io.File? {
-  (if access.may_write {
-    io.open_to_write(path, create: false)
-  } else {
-    io.open(path)
-  }) catch io.Error { reason: :missing, .. } {
-    return none
-  }
-}
-
-// Cuts off the free blocks at the end of the page file.
-fn Store.trim(self) {
-  claim before io.File.resize(_, size) { size >= @committed.end * block_size }
-
-  size = @committed_end * block_size
-  if @pages.file is some(file) and file.size() > size { file.resize(size) }
-}
-
-pub fn Store.write_page(edit self, stretch: Stretch, branch: Branch) -> Link {
-  page.link_to(branch, @write_bytes(page.encode(stretch, branch)))
-}
-
-pub fn Store.write_leaf(edit self, sheet: Sheet) -> Link {
-  var encoded = leaf.encode(sheet, more: block_size)
-  saved = encoded.saved.take()
-  page.link_to_leaf(encoded, @write_bytes(saved))
-}
-
-pub fn Store.write_bytes(edit self, take saved: List<u8>, will_move: Bool = false) -> Address {
-  @pages_written += 1
-  @write_at(@allocate(saved.size, will_move), saved)
-}
-
-fn Store.allocate(edit self, size: Size, will_move: Bool) -> Size {
-  claim are_free(@committed, result, size.ceil_div(block_size))
-
-  spare = if will_move { 0 } else { spare_blocks }
-  @catalog.space.allocate(size.ceil_div(block_size), spare).start
-}
-
-fn Store.write_at(edit self, block: Size, take saved: List<u8>) -> Address {
-  proved require are_free(@committed, block, saved.size.ceil_div(block_size))
-
-  // The page waits in the batch, at the place that its address gives.
-  claim if succeeds {
-    start = (result.block - @batch_block) * block_size
-    result.block == block and result.size == saved.size and appears_at(@batch, saved, start)
-  }
-
-  // The pages that were waiting still are, unless they've been written.
-  claim if succeeds and not (old @batch).is_empty() {
-    Store.flush returned _
-      or (@batch_block == old @batch_block and (old @batch).is_prefix_of(@batch))
-  }
-
-  address = Address { block, size: u32(saved.size), checksum: crc.crc32c(0, saved) }
-  saved.grow_to(saved.size.round_up(block_size), 0)
-  if block != @batch_block + @batch.size / block_size or @batch.size >= batch_size { @flush() }
-  if @batch.is_empty() { (@batch, @batch_block) = (saved, block) } else { @batch.extend(saved) }
-  address
-}
-
-fn Store.flush(edit self) {
-  // No write reaches a block that the committed catalog uses.
-  claim before io.File.write_at(_, at, written) {
-    every offset in at..at + written.size { (old @committed).is_free(offset / block_size) }
-  }
-
-  claim if succeeds { @batch.is_empty() }
-  claim if succeeds and not (old @batch).is_empty() {
-    any io.File.write_at(file, at, written) returned _ {
-      file.handle == @pages.file?.handle
-        and at == old @batch_block * block_size
-        and written == old @batch
-    }
-  }
-
-  if not @batch.is_empty() { @writable().write_at(@batch_block * block_size, @batch) }
-  @batch.clear()
-}
-
-fn Store.writable(self) -> read io.File {
-  @pages.file else fail Damaged { what: "its pages are missing" }
-}
-
-pub fn Store.free_page(edit self, address: Address) { @freed.push(extent(address)) }
-
-pub fn Store.set_line(edit self, name: Str, history: History) { @catalog.lines[name] = history }
-
 // The blocks that no line's pages have.
 pub fn Store.other_extents(self) -> List<Extent> {
   var extents = copy @catalog.space.holes
-  if @entry.catalog is some(address) { extents.push(extent(address)) }
+  if @catalog_address is some(address) { extents.push(extent(address)) }
   extents
 }
 
-spec fn is_next_entry(entry: Entry, number: Int) -> Bool {
-  entry.number == number and any Store.save_pages returned saved { entry.catalog == saved.0 }
-}
+// All that has to be read while the folder is locked. A later version's catalog is a page.
+type Head = first_version(PageFile, Catalog) | later_version(PageFile, Address)
 
-pub fn Store.commit(take self) {
-  // The journal never gets an entry whose pages aren't on the disk.
-  spec number = (old @entry).number + 1
-  claim before journal.add(_, entry) { is_next_entry(entry, number) }
-  claim before journal.start(_, entry) { is_next_entry(entry, number) }
-
-  // The seal is of that same entry, and a trim goes by the catalog that was saved for it.
-  claim before journal.seal(_, entry) { is_next_entry(entry, number) }
-  claim before Store.adopt(_, taken) {
-    any Store.save_pages returned saved { identical(taken, saved.1) }
-  }
-
-  // No page is written after that sync.
-  claim before Store.flush(_) { Store.save_pages never returned _ }
-
-  // Nothing of the earlier change is given up until the new entry is on the disk.
-  claim before journal.seal(_, _) { journal.add returned _ or journal.start returned _ }
-  claim before io.File.resize(_, _) { journal.add returned _ or journal.start returned _ }
-  claim before Store.adopt(_, _) { journal.add returned _ }
-  claim if succeeds { journal.add returned _ or journal.start returned _ }
-
-  // Unless there's a warning, the earlier entry has been written over, and every write is synced.
-  claim if succeeds and Log.line never called { journal.seal returned _ }
-  claim if succeeds and Log.line never called {
-    after io.File.write_at(written) returned _ {
-      any Disk.sync(handle, _) returned :done { handle == written.handle }
+fn Head.read(folder: Path) -> Head {
+  match opening.find(folder, :reading) {
+    :nothing => fail NoStore {}
+    :first_version(contents) => {
+      pages = PageFile(opening.open_pages(folder, :reading), contents.journaled else Map())
+      :first_version(pages, contents.catalog.converted())
+    }
+    :later_version(latest, _) => {
+      address = latest.entry.catalog else fail NoStore {}
+      :later_version(PageFile(opening.open_pages(folder, :reading)), address)
     }
   }
-
-  (address, saved) = @save_pages()
-  @entry = Entry { number: @entry.number + 1, catalog: address }
-  file = @journal_file.take() else {
-    _ = conversion.commit(@folder, @entry)
-    return
-  }
-
-  journal.add(file, @entry)
-  @adopt(saved)
-  {
-    journal.seal(file, @entry)
-    @trim()
-  } catch e {
-    Log.line("boundary: the change is saved, but the store isn't tidied yet: {e}")
-  }
 }
 
-// Gives up a change. Any room that this can't give back is left to the next writer.
-pub fn Store.abandon(take self) {
-  @trim() catch _ {}
-}
-
-// Adds the catalog to the change's pages, and syncs them all. Returns where it is, and what it
-// says.
-fn Store.save_pages(edit self) -> (Address, Catalog) {
-  claim if succeeds { @batch.is_empty() }
-  claim if succeeds {
-    any journal.sync_data(file) returned _ { file.handle == @pages.file?.handle }
-  }
-
-  // Nothing is written after the sync.
-  claim before io.File.write_at(_, _, _) { journal.sync_data never called }
-
-  // The new catalog frees only the pages that the change gave up, and the earlier catalog.
-  claim if succeeds {
-    every block: Int {
-      result.1.space.is_free(block)
-        == (@catalog.space.is_free(block) or @freed.any(each => each.has(block)))
+// Returns a store with no lock, or none if its catalog can't be read.
+fn Head.load(take self) -> Store? {
+  match take self {
+    :first_version(pages, catalog) => Store { lock: none, pages, catalog, catalog_address: none }
+    :later_version(pages, address) => {
+      catalog = try pages.read_catalog(address)
+      Store { lock: none, pages, catalog, catalog_address: address }
     }
   }
-
-  claim if succeeds { identical(result.1.lines, old @catalog.lines) }
-  claim before Store.free_page(_, freed) { (old @entry).catalog == freed }
-
-  if @entry.catalog is some(address) { @free_page(address) }
-
-  // The catalog lists the freed blocks as holes, so it gets its own blocks first.
-  needed = @catalog.encode().size + hole_size * (@freed.size + 1)
-  size = catalog_room(needed, had: @entry.catalog?.size else 0)
-  block = @allocate(size, will_move: true)
-  var next = copy @catalog
-  for each in @freed { next.space.release(each) }
-
-  var saved = next.encode()
-  if saved.size > size { panic("the catalog outgrew its blocks") }
-
-  saved.grow_to(size, 0)
-  address = @write_at(block, saved)
-  @flush()
-  journal.sync_data(@writable())
-  (address, next)
-}
-
-// A catalog that has grown doesn't fit the hole that an earlier one left. So it's padded to keep
-// its size, and grows in steps that are large enough for all such holes to add up to a few
-// catalogs.
-fn catalog_room(needed: Size, had: Size) -> Size {
-  claim needed <= result <= max(had, needed + needed / 4)
-  claim result == had or result >= had + had / 4
-
-  if needed <= had { had } else { needed + needed / 4 }
 }

@@ -1,12 +1,17 @@
 import system { FakeDisk, FakeLog }
 import ./audit
-import ./catalog { Line }
+import ./catalog { History, Line }
+import ./damage { Damaged }
 import ./filing { Layout }
 import ./geometry { Point }
 import ./helpers
+import ./journal
+import ./page { Branch }
+import ./page_file { block_size }
 import ./plain
-import ./ranking { Split, Vertex }
+import ./ranking { Split, Stretch, Vertex }
 import ./view
+import ./writer { Writer }
 
 with Fs, Disk, FileInfo, FileControl = FakeDisk.new()
 
@@ -14,22 +19,33 @@ fn vertex(number: Size, y: Int) -> Vertex { Vertex { number, point: Point { x: n
 
 // Saves a line of three points, over the page of any that was there.
 fn save_peak(height: Int) {
-  var store = Store.open("s", :create)
-  if store.catalog.lines.get("peak")?.latest.line.root is some(link) {
-    store.free_page(link.address)
+  var writer = Writer.create("s")
+  if writer.catalog.lines.get("peak")?.latest.line.root is some(link) {
+    writer.free_page(link.address)
   }
 
   whole = Stretch { first: vertex(1, 0), last: vertex(3, 0) }
   branch: Branch = :split(Split { vertex: vertex(2, height) }, :empty, :empty)
-  root = page.link_to(branch, store.write_bytes(page.encode(whole, branch), will_move: true))
-  store.set_line("peak", History(Line { whole, root, revision: 1 }))
-  store.commit()
+  root = page.link_to(branch, writer.write_bytes(page.encode(whole, branch), will_move: true))
+  writer.set_line("peak", History(Line { whole, root, revision: 1 }))
+  writer.commit()
 }
 
-fn read_peak(access: Access = :read_only) -> Int? {
-  var store = Store.open("s", access)
-  line = (try store.catalog.lines.get("peak")).latest.line
-  store.pages.read_page(line.whole, try line.root).top()?.y
+type Opener = snapshot | locked | writer | creator
+
+fn read_peak(opener: Opener = :locked) -> Int? {
+  if opener is :writer | :creator {
+    var writer = if opener is :writer { Writer.open("s") } else { Writer.create("s") }
+    return peak_in(writer.catalog, edit writer.pages)
+  }
+
+  var store = if opener is :snapshot { Store.snapshot("s") } else { Store.open("s") }
+  peak_in(store.catalog, edit store.pages)
+}
+
+fn peak_in(catalog: Catalog, edit pages: PageFile) -> Int? {
+  line = (try catalog.lines.get("peak")).latest.line
+  pages.read_page(line.whole, try line.root).top()?.y
 }
 
 test "a commit is sealed, and the next reuses the blocks that it frees" {
@@ -48,7 +64,7 @@ test "after a power cut, readers and writers agree on the old line or the new on
 
   height = read_peak()
   expect height == 6 or (height == 5 and not is_saved)
-  expect read_peak(:update) == height
+  expect read_peak(:writer) == height
 }
 
 test "a change that follows a failed one survives a power cut, even if a sector is garbled" {
@@ -68,8 +84,8 @@ test "a change that follows a failed one survives a power cut, even if a sector 
 
 test "a change to any byte of the catalog or a page is noticed" {
   save_peak(5)
-  store = Store.open("s", :read_only)
-  for found in [store.entry.catalog, store.catalog.lines["peak"].latest.line.root?.address] {
+  store = Store.open("s")
+  for found in [store.catalog_address, store.catalog.lines["peak"].latest.line.root?.address] {
     address = found else panic("it has a catalog and a page")
     for at in address.block * block_size..address.block * block_size + address.size {
       Fs.files["s/pages"][at] ^= 1
@@ -197,7 +213,7 @@ test "a store that has lost its journal or its pages isn't taken for a new one" 
 test "a damaged journal isn't skipped" {
   save_peak(5)
   io.save("s/journal", each("", "not a journal", " ".repeat(2048)))
-  expect read_peak(each(Access.all)) fails Damaged { .. }
+  expect read_peak(each(Opener.all)) fails Damaged { .. }
 }
 
 test "reading doesn't create a store" {
@@ -212,7 +228,7 @@ test "a change to any byte of a leaf is noticed by check, and never changes a vi
   tolerances = [0, 1, 7]
   wanted =
     tolerances.map(each => plain.simplified(points, each).map(segment => segment.last.number))
-  var store = Store.open("s", :read_only), noticed = [0, 0, 0]
+  var store = Store.open("s"), noticed = [0, 0, 0]
   for at in 0..Int(address.size) {
     Fs.files["s/pages"][at] ^= 1
     expect audit.check_store(edit store) fails Damaged { .. }

@@ -11,7 +11,7 @@ type Slack = Int where 0 <= it <= 9
 
 // The segments of a view, and how many pages it read.
 fn look(line: Line, request: Request) -> (List<Stretch>, Size) {
-  var store = Store.open("s", :read_only), segments = List<Stretch>()
+  var store = Store.open("s"), segments = List<Stretch>()
   each_run(
     edit store.pages,
     line,
