@@ -9,7 +9,7 @@ import ./promise { is_on, is_stretch_of, may_draw, may_draw_run }
 import ./ranking { Span, Stretch, Vertex }
 import ./scan
 import ./search { Index, Search }
-import ./section { Section }
+import ./section { Section, are_next, push_halves }
 import ./splice { Splice }
 import ./survivors { Survivors }
 import ./view { may_simplify }
@@ -98,7 +98,7 @@ fn parts_within(
           and is_branch_of(surveyed, halves.after.stretch, halves.after.branch)
       }
 
-      proof push_halves(surveyed, pending, halves.before, halves.after, last)
+      proof push_halves(surveyed, pending, halves, last)
       pending.push(halves.after)
       pending.push(halves.before)
     }

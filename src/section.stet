@@ -6,6 +6,8 @@ import ./page { Branch }
 import ./page_file { PageFile }
 import ./ranking { Split, Stretch }
 
+part lemmas/section
+
 // A stretch together with its hierarchy.
 pub data Section { stretch: Stretch, branch: Branch }
 

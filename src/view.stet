@@ -14,7 +14,7 @@ import ./promise {
 }
 import ./ranking { Span, Stretch, Vertex }
 import ./scan { Bracket }
-import ./section { Section }
+import ./section { Section, are_next, push_halves }
 import ./sheet { Sheet, Twig, checked_count, count_of }
 
 part lemmas/view
@@ -104,7 +104,7 @@ pub fn each_run<E>(
   while pending.pop() is some(section) {
     invariant pen.request == request, pen.surveyed == surveyed
     invariant if is_line_of(surveyed, line) and reads_agree(surveyed, request) {
-      pen.has_reached(reached) and are_next_sections(surveyed, pending, reached)
+      pen.has_reached(reached) and are_next(surveyed, pending, reached, surveyed.size)
     }
 
     (stretch, top) = (section.stretch, section.branch.top())
@@ -181,7 +181,7 @@ pub fn each_run<E>(
           and is_branch_of(surveyed, halves.after.stretch, halves.after.branch)
       }
 
-      proof push_halves(surveyed, pending, halves.before, halves.after)
+      proof push_halves(surveyed, pending, halves, surveyed.size)
       pending.push(halves.after)
       pending.push(halves.before)
     }

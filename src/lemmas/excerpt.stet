@@ -18,17 +18,7 @@ spec fn are_parts(surveyed: [Point], parts: [Section], start: Int, end: Int) -> 
     and are_parts(surveyed, parts[..parts.size - 1], start, part.stretch.first.number)
 }
 
-// Whether the sections, from the last back, run from point `start` to point `end`.
-spec fn are_next(surveyed: [Point], pending: [Section], start: Int, end: Int) -> Bool {
-  claim if result { start <= end }
-
-  section = pending.last() else return start == end
-  section.stretch.first.number == start
-    and is_branch_of(surveyed, section.stretch, section.branch)
-    and are_next(surveyed, pending[..pending.size - 1], section.stretch.last.number, end)
-}
-
-// The same for stretches.
+// Whether the stretches, from the last back, run from one vertex to the other.
 spec fn are_next_stretches(
   surveyed: [Point],
   pending: [Stretch],
@@ -106,21 +96,6 @@ proof fn part_is_near(
     shortcut.is_within(tolerance, surveyed[at])
   } by {
     geometry.near_by_way_of(part.shortcut(), shortcut, surveyed[at], stray, tolerance - stray)
-  }
-}
-
-proof fn push_halves(
-  surveyed: [Point],
-  pending: [Section],
-  before: Section,
-  after: Section,
-  end: Int,
-) {
-  claim if are_next(surveyed, pending, after.stretch.last.number, end)
-      and is_branch_of(surveyed, before.stretch, before.branch)
-      and is_branch_of(surveyed, after.stretch, after.branch)
-      and before.stretch.last == after.stretch.first {
-    are_next(surveyed, pending + [after] + [before], before.stretch.first.number, end)
   }
 }
 

@@ -176,23 +176,6 @@ spec fn is_passed_by(shortcut: Shortcut, top: Point?, window: Bounds) -> Bool {
   }
 }
 
-// Whether the sections, from the last back, run from this point to the line's end.
-spec fn are_next_sections(surveyed: [Point], pending: [Section], number: Int) -> Bool {
-  section = pending.last() else return number == surveyed.size
-  section.stretch.first.number == number
-    and is_branch_of(surveyed, section.stretch, section.branch)
-    and are_next_sections(surveyed, pending[..pending.size - 1], section.stretch.last.number)
-}
-
-proof fn push_halves(surveyed: [Point], pending: [Section], before: Section, after: Section) {
-  claim if are_next_sections(surveyed, pending, after.stretch.last.number)
-      and is_branch_of(surveyed, before.stretch, before.branch)
-      and is_branch_of(surveyed, after.stretch, after.branch)
-      and before.stretch.last == after.stretch.first {
-    are_next_sections(surveyed, pending + [after] + [before], before.stretch.first.number)
-  }
-}
-
 proof fn branch_covers(surveyed: [Point], stretch: Stretch, branch: Branch, at: Int) {
   require is_branch_of(surveyed, stretch, branch),
     stretch.first.number <= at < stretch.last.number - 1
