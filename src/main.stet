@@ -13,12 +13,11 @@ import ./geometry { Bounds }
 import ./history { Revisions }
 import ./intake { Intake }
 import ./journal
-import ./lookup { Lookup }
 import ./notation
 import ./opening { NoStore }
 import ./page_file { PageFile }
 import ./printing { Printer }
-import ./ranking { Span, Vertex }
+import ./ranking { Span }
 import ./reading
 import ./section { Section }
 import ./sharing
@@ -257,14 +256,7 @@ fn draw_view(folder: Path, name: Str, options: ViewOptions, edit printer: Printe
   (window, span) = (options.window.map(bounds_of), span_to_view(line, options))
   request = Request { tolerance: options.tolerance.units, window, span }
   io.with_stdout(add => {
-    // A stretch of one point has no segment to draw.
-    if span is some(Span { first: number, last }) and number == last {
-      var points = Lookup(line)
-      printer.draw(Vertex { number, point: points.point(edit store.pages, number) }, [], add)
-    } else {
-      view.each_run(edit store.pages, line, request, (from, to) => printer.draw(from, to, add))
-    }
-
+    view.each_run(edit store.pages, line, request, (from, to) => printer.draw(from, to, add))
     printer.flush(add)
   })
 

@@ -5,9 +5,10 @@ import ./catalog { Line }
 import ./damage { Damaged }
 import ./excerpt
 import ./geometry { Bounds, Point, Shortcut, Tolerance }
-import ./leaf { Leaf }
+import ./leaf { Leaf, Summary }
+import ./lookup { Lookup }
 import ./outline { Outlines, reach_of }
-import ./page { Branch }
+import ./page { Branch, Link }
 import ./page_file { PageFile }
 import ./promise {
   is_on, is_spanned, is_stretch_of, is_unwanted, is_view, may_draw, may_draw_run, segments_of,
@@ -53,6 +54,13 @@ type Pen {
 // Whether what's been drawn is a view of the line as far as this point.
 spec fn Pen.has_reached(self, number: Int) -> Bool { is_view(@surveyed, @request, @drawn, number) }
 
+// Whether the section is one of the line's, and begins where the view has got to.
+spec fn Pen.is_at(self, section: Section) -> Bool {
+  @surveyed.size <= 1 << 48
+    and is_branch_of(@surveyed, section.stretch, section.branch)
+    and @has_reached(section.stretch.first.number)
+}
+
 inline fn Pen.draw<E>(edit self, from: Vertex, to: [Vertex], draw: fn(Vertex, [Vertex]) fails E) {
   claim if succeeds { @drawn == old @drawn + segments_of(from, to) }
   claim if succeeds
@@ -84,8 +92,8 @@ fn no_survey() -> ProofOnly<List<Point>> { proof_only([]) }
 
 // Passes `draw` the segments of the simplified line in order, several at a time: those that run
 // from a vertex through each of a list of others. With a window, it leaves out the segments whose
-// stretches can't reach it. With a span, they run from its first point to its last. Only proofs use
-// `surveyed`, and the list of segments that's returned.
+// stretches can't reach it. With a span, which has to be in the line, they run from its first point
+// to its last. Only proofs use `surveyed`, and the list of segments that's returned.
 pub fn each_run<E>(
   edit pages: PageFile,
   line: Line,
@@ -97,97 +105,173 @@ pub fn each_run<E>(
     is_view(surveyed, request, result, surveyed.size)
   }
 
-  var pending: List<Section> = [Section.of(line)], kept = List<Vertex>()
   var pen = Pen { request, surveyed }
-  spec var reached = 1
   proof promise.start_view(surveyed, request)
-  while pending.pop() is some(section) {
-    invariant pen.request == request, pen.surveyed == surveyed
-    invariant if is_line_of(surveyed, line) and reads_agree(surveyed, request) {
-      pen.has_reached(reached) and are_next(surveyed, pending, reached, surveyed.size)
-    }
-
-    (stretch, top) = (section.stretch, section.branch.top())
-    spec reached = stretch.last.number
-    proof section_is_bounded(surveyed, section)
-    proof promise.skip_unwanted(
-      surveyed, request, pen.drawn, stretch.first.number, stretch.last.number,
-    )
-    proof promise.skip_unspanned(
-      surveyed, request, pen.drawn, stretch.first.number, stretch.last.number,
-    )
-    if request.window is some(window) and not bounds_of(section).meets(window) { continue }
-    if request.span is some(span) and not span.overlaps(stretch.span()) { continue }
-
-    is_cut = request.span is some(span) and not span.covers(stretch.span())
-    if top is none or (top is some(point) and may_simplify(stretch, point, request.tolerance)) {
-      proof simplified_section(surveyed, request, section)
-      if is_cut and request.span is some(span) {
-        run = excerpt.simplify(edit pages, section, span, request.tolerance, surveyed)
-        proof promise.skip_unspanned(
-          surveyed, request, pen.drawn, stretch.first.number, run.from.number,
-        )
-        pen.draw(run.from, run.to, draw)
-        proof promise.skip_unspanned(surveyed, request, pen.drawn, min(span.last, reached), reached)
-      } else if not (request.window is some(window)
-          and passes_by(stretch.shortcut(), top, window)) {
-        pen.draw(stretch.first, [stretch.last], draw)
-      }
-    } else if not is_cut and section.branch is :stored(link) and link.kind is :leaf(summary) {
-      if request.tolerance == 0 {
-        pen.draw_survey(pages.read_survey(stretch, link.address, summary), draw)
-        continue
-      }
-
-      outlines = summary.outlines
-      bracket = Bracket(request.tolerance, bounds_of(section))
-
-      // An outline doesn't say where the points that it leaves out are, so it can't be cut down.
-      is_all_shown = request.window?.covers(bounds_of(section)) else true
-      if is_all_shown and outlines.level_for(bracket) is some(level) {
-        var from_page = List<u8>()
-        if level > 0 {
-          from_page = pages.read_outline(link.address, outlines, level)
-        }
-
-        kept.clear()
-        saved = if level > 0 { from_page[..] } else { outlines.first[..] }
-        if outlines.select(level, saved, stretch, bracket, edit kept) {
-          proof outlined_leaf(
-            surveyed,
-            request.tolerance,
-            stretch,
-            bounds_of(section),
-            outlines,
-            level,
-            saved,
-            kept,
-          )
-          kept.push(stretch.last)
-          pen.draw(stretch.first, kept, draw)
-          continue
-        }
-      }
-
-      leaf = pages.read_leaf(stretch, link)
-      sheet = leaf.sheet()
-      proof sheet_of_leaf(surveyed, request.tolerance, bounds_of(section), leaf, sheet)
-      pen.draw_simplified(sheet, stretch, bracket, draw)
-    } else {
-      halves = section.divide(edit pages)
-      spec reached = stretch.first.number
-      prove if is_line_of(surveyed, line) and reads_agree(surveyed, request) {
-        is_branch_of(surveyed, halves.before.stretch, halves.before.branch)
-          and is_branch_of(surveyed, halves.after.stretch, halves.after.branch)
-      }
-
-      proof push_halves(surveyed, pending, halves, surveyed.size)
-      pending.push(halves.after)
-      pending.push(halves.before)
-    }
+  if request.span is some(span) and span.first == span.last {
+    // A stretch of one point has no segment, so it's just the vertex that they'd run from.
+    var points = Lookup(line)
+    draw(Vertex { number: span.first, point: points.point(edit pages, span.first) }, [])
+    proof promise.skip_unspanned(surveyed, request, pen.drawn, 1, surveyed.size)
+  } else {
+    pen.draw_line(edit pages, line, draw)
   }
 
   pen.drawn
+}
+
+// What a view does with a section.
+type Treatment =
+  | skip                           // the request has none of it
+  | shortcut                       // it's drawn as one segment
+  | excerpt(Span)                  // it would be, but this span has only a part of it
+  | leaf(read Link, read Summary)  // it's drawn from this one page
+  | divide
+
+fn Request.treatment(self, section: Section, surveyed: ProofOnly<List<Point>>) -> Treatment {
+  spec first = section.stretch.first.number
+  spec last = section.stretch.last.number
+  claim if is_branch_of(surveyed, section.stretch, section.branch) {
+    match result {
+      :skip => is_unwanted(surveyed, self, first, last)
+        or (@span is some(span) and not span.overlaps(section.stretch.span()))
+      :shortcut => may_draw(surveyed, @tolerance, section.stretch) and is_spanned(self, first, last)
+      :excerpt(span) => may_draw(surveyed, @tolerance, section.stretch) and span == @span
+      :leaf(_, _) => is_spanned(self, first, last)
+      :divide => true
+    }
+  }
+
+  (stretch, top) = (section.stretch, section.branch.top())
+  proof section_is_bounded(surveyed, section)
+  if @window is some(window) and not bounds_of(section).meets(window) { return :skip }
+  if @span is some(span) and not span.overlaps(stretch.span()) { return :skip }
+
+  is_cut = @span is some(span) and not span.covers(stretch.span())
+  if top is some(point) and not may_simplify(stretch, point, @tolerance) {
+    if not is_cut and section.branch is :stored(link) and link.kind is :leaf(summary) {
+      return :leaf(link, summary)
+    }
+
+    return :divide
+  }
+
+  proof simplified_section(surveyed, self, section)
+  if is_cut and @span is some(span) { return :excerpt(span) }
+  if @window is some(window) and passes_by(stretch.shortcut(), top, window) { return :skip }
+  :shortcut
+}
+
+fn Pen.draw_line<E>(
+  edit self,
+  edit pages: PageFile,
+  line: Line,
+  draw: fn(Vertex, [Vertex]) fails E | Damaged | io.Error,
+) {
+  spec is_sound = is_line_of(old @surveyed, line) and (old self).has_reached(1)
+  claim if succeeds and is_sound and reads_agree(@surveyed, @request) {
+    @has_reached(@surveyed.size)
+  }
+
+  var pending: List<Section> = [Section.of(line)], kept = List<Vertex>()
+  spec var reached = 1
+  while pending.pop() is some(section) {
+    invariant @request == old @request, @surveyed == old @surveyed
+    invariant if is_sound and reads_agree(@surveyed, @request) {
+      @has_reached(reached) and are_next(@surveyed, pending, reached, @surveyed.size)
+    }
+
+    stretch = section.stretch
+    spec reached = stretch.last.number
+    match @request.treatment(section, @surveyed) {
+      :skip => {
+        proof promise.skip_unwanted(@surveyed, @request, @drawn, stretch.first.number, reached)
+        proof promise.skip_unspanned(@surveyed, @request, @drawn, stretch.first.number, reached)
+      }
+      :shortcut => @draw(stretch.first, [stretch.last], draw)
+      :excerpt(span) => @draw_excerpt(edit pages, section, span, draw)
+      :leaf(link, summary) => @draw_leaf(edit pages, section, link, summary, edit kept, draw)
+      :divide => {
+        spec reached = stretch.first.number
+        halves = section.divide(edit pages)
+        prove if is_sound and reads_agree(@surveyed, @request) {
+          is_branch_of(@surveyed, halves.before.stretch, halves.before.branch)
+            and is_branch_of(@surveyed, halves.after.stretch, halves.after.branch)
+        }
+
+        proof push_halves(@surveyed, pending, halves, @surveyed.size)
+        pending.push(halves.after)
+        pending.push(halves.before)
+      }
+    }
+  }
+}
+
+// Draws the span's part of a section that would be one segment.
+fn Pen.draw_excerpt<E>(
+  edit self,
+  edit pages: PageFile,
+  take section: Section,
+  span: Span,
+  draw: fn(Vertex, [Vertex]) fails E | Damaged | io.Error,
+) {
+  spec first = (old section).stretch.first.number
+  spec last = (old section).stretch.last.number
+  spec is_sound = (old self).is_at(old section)
+    and may_draw(old @surveyed, (old @request).tolerance, (old section).stretch)
+    and span == (old @request).span
+  claim if succeeds and is_sound and reads_agree(@surveyed, @request) { @has_reached(last) }
+
+  run = excerpt.simplify(edit pages, section, span, @request.tolerance, @surveyed)
+  proof promise.skip_unspanned(@surveyed, @request, @drawn, first, run.from.number)
+  @draw(run.from, run.to, draw)
+  proof promise.skip_unspanned(@surveyed, @request, @drawn, min(span.last, last), last)
+}
+
+// Reads as little of the section's page as will do. `kept` only lends its room.
+fn Pen.draw_leaf<E>(
+  edit self,
+  edit pages: PageFile,
+  section: Section,
+  link: Link,
+  summary: Summary,
+  edit kept: List<Vertex>,
+  draw: fn(Vertex, [Vertex]) fails E | Damaged | io.Error,
+) {
+  spec first = section.stretch.first.number
+  spec last = section.stretch.last.number
+  spec is_sound = (old self).is_at(section) and is_spanned(old @request, first, last)
+  claim if succeeds and is_sound and pages_agree(@surveyed) { @has_reached(last) }
+
+  (stretch, tolerance) = (section.stretch, copy @request.tolerance)
+  if tolerance == 0 {
+    return @draw_survey(pages.read_survey(stretch, link.address, summary), draw)
+  }
+
+  bounds = bounds_of(section)
+  (bracket, outlines) = (Bracket(tolerance, bounds), summary.outlines)
+  proof section_is_bounded(@surveyed, section)
+
+  // An outline doesn't say where the points that it leaves out are, so it can't be cut down.
+  is_all_shown = @request.window?.covers(bounds) else true
+  if is_all_shown and outlines.level_for(bracket) is some(level) {
+    var from_page = List<u8>()
+    if level > 0 {
+      from_page = pages.read_outline(link.address, outlines, level)
+    }
+
+    kept.clear()
+    saved = if level > 0 { from_page[..] } else { outlines.first[..] }
+    if outlines.select(level, saved, stretch, bracket, edit kept) {
+      proof outlined_leaf(@surveyed, tolerance, stretch, bounds, outlines, level, saved, kept)
+      kept.push(stretch.last)
+      return @draw(stretch.first, kept, draw)
+    }
+  }
+
+  leaf = pages.read_leaf(stretch, link)
+  sheet = leaf.sheet()
+  proof sheet_of_leaf(@surveyed, tolerance, bounds, leaf, sheet)
+  @draw_simplified(sheet, stretch, bracket, draw)
 }
 
 // The most segments of a leaf that are drawn together.

@@ -335,6 +335,18 @@ test "so does a stretch of a longer line, however that's filed" (
   expect_excerpt(line, points, span_of(points, picks), tolerance)
 }
 
+test "a stretch of one point is drawn as just that vertex" {
+  points = plain.wander(3, 40)
+  line = saved(points, each(tiny_pages, small_pages))
+  var store = Store.open("s")
+  for number in 1..=points.size {
+    var drawn = List<Vertex>()
+    request = Request { tolerance: 5, span: Span { first: number, last: number } }
+    each_run(edit store.pages, line, request, (from, to) => drawn.extend([from] + to))
+    expect drawn == [Vertex { number, point: points[number - 1] }]
+  }
+}
+
 test "a stretch has only the overview's points, except where those would lose one" {
   points = plain.wander(3, 40).map(point => Point { ..point, is_corner: false })
   line = saved(points, each(tiny_pages, small_pages))
