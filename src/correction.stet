@@ -6,15 +6,15 @@ import ./catalog { Line }
 import ./descent { Stop }
 import ./filing { Layout, Ranker }
 import ./geometry { Point }
+import ./indexer { Indexer }
 import ./mending { Former, Tally }
 import ./page { Link }
 import ./page_file { PageFile }
-import ./previous { Previous }
 import ./ranking { Span, Split, Stretch, Vertex }
 import ./search { Index, Parts, Search }
 import ./sheet { Sheet }
 import ./splice { Splice }
-import ./survivors { Survivors }
+import ./stored_tree { StoredTree }
 import ./writer { Writer }
 
 pub data Corrected { line: Line, tally: Tally }
@@ -55,7 +55,7 @@ pub fn replace_span(
   whole = whole_after(line.whole, span, points)
   revision = line.revision + 1
   lowest = stops.pop() else {
-    previous = Previous(line.whole, line.root)
+    previous = StoredTree.of(line.whole, line.root)
     root = refile(edit writer, previous, line.whole, span, points, layout, edit tally)
     return Corrected { line: Line { whole, root, revision }, tally }
   }
@@ -63,7 +63,7 @@ pub fn replace_span(
   var link = if lowest.link.kind is :leaf(_) {
     mend_leaf(edit writer, lowest, span, points, edit tally)
   } else {
-    var previous = Previous(lowest.stretch, lowest.link)
+    var previous = StoredTree.of(lowest.stretch, lowest.link)
     previous.learn(lowest.stretch, lowest.branch)
     refile(edit writer, previous, lowest.stretch, span, points, layout, edit tally)
       else panic("the new points are inside the stretch")
@@ -108,7 +108,7 @@ fn mend_leaf(
 // Returns the new link for `whole`, which is an old stretch that has the span.
 fn refile(
   edit writer: Writer,
-  take previous: Previous,
+  take previous: StoredTree,
   whole: Stretch,
   span: Span,
   points: [Point],
@@ -117,13 +117,13 @@ fn refile(
 ) -> Link? {
   change =
     splice.between(span.first, old_points(edit writer.pages, edit previous, whole, span), points)
-  var survivors = Survivors { previous, splice: change, run_points: layout.run_points }
-  index = survivors.index_whole(
+  var indexer = Indexer { stored: previous, splice: change, run_points: layout.run_points }
+  index = indexer.index_whole(
     edit writer.pages,
     whole,
     points[change.start - span.first..][..change.added],
   )
-  var ranker = Reranker { survivors, index, tally }
+  var ranker = Reranker { indexer, index, tally }
   link = filing.file(edit writer, edit ranker, whole_after(whole, span, points), layout)
   tally = ranker.tally
   link
@@ -151,7 +151,7 @@ fn whole_after(whole: Stretch, span: Span, points: [Point]) -> Stretch {
 // This reads every page that a change to these points could touch.
 fn old_points(
   edit pages: PageFile,
-  edit previous: Previous,
+  edit previous: StoredTree,
   whole: Stretch,
   span: Span,
 ) -> List<Point> {
@@ -173,16 +173,16 @@ fn old_points(
 }
 
 type Reranker {
-  survivors: Survivors,
+  indexer: Indexer,
   index: Index,  // of the corrected stretch
   tally: Tally,
 }
 
 Reranker is Ranker {
   fn split(edit self, edit pages: PageFile, stretch: Stretch) -> Split {
-    change = @survivors.splice
+    change = @indexer.splice
     if change.old_stretch(stretch) is some(was)
-        and @survivors.previous.split(edit pages, was) is some(old_split)
+        and @indexer.stored.split(edit pages, was) is some(old_split)
         and change.new_number(old_split.vertex.number) is some(number) {
       vertex = Vertex { ..old_split.vertex, number }
       if not change.touches(was.span()) { return Split { ..old_split, vertex } }
@@ -202,28 +202,25 @@ Reranker is Ranker {
   }
 
   fn keep_page(edit self, stretch: Stretch) -> Link? {
-    span = (try @survivors.splice.old_stretch(stretch)).span()
-    if @survivors.splice.touches(span) { return none }
+    span = (try @indexer.splice.old_stretch(stretch)).span()
+    if @indexer.splice.touches(span) { return none }
 
-    @survivors.previous.links.get(span)
+    @indexer.stored.links.get(span)
   }
 
   fn sheet(edit self, edit pages: PageFile, stretch: Stretch) -> Sheet? {
-    if @index.has_corner_inside(
-      stretch.span(),
-      unread => @survivors.index_page(edit pages, unread),
-    ) {
+    if @index.has_corner_inside(stretch.span(), unread => @indexer.index_page(edit pages, unread)) {
       return none
     }
 
-    var gathered = @index.gather(stretch, unread => @survivors.index_page(edit pages, unread))
+    var gathered = @index.gather(stretch, unread => @indexer.index_page(edit pages, unread))
     formers =
       gathered.sources.map(source => Former { first: source.first, choices: source.choices })
-    mending.rank(edit gathered.sheet, @survivors.splice, formers, edit @tally)
+    mending.rank(edit gathered.sheet, @indexer.splice, formers, edit @tally)
     take gathered.sheet
   }
 }
 
 fn Reranker.run_search(edit self, edit pages: PageFile, take search: Search) -> Split {
-  search.finish_reading(edit @index, unread => @survivors.index_page(edit pages, unread))
+  search.finish_reading(edit @index, unread => @indexer.index_page(edit pages, unread))
 }

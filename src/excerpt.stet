@@ -1,17 +1,14 @@
 // The part of a view's segment that's in a stretch. Its shortcut isn't the segment's, so it can
 // pass too far from a point that the segment stood for. The stored hierarchy doesn't say which.
 import ./agreement { is_branch_of, is_top, trees_agree }
-import ./filing { Layout }
 import ./geometry { Point, Shortcut, Tolerance }
+import ./indexer { Indexer }
 import ./page_file { PageFile }
-import ./previous { Previous }
 import ./promise { is_on, is_stretch_of, may_draw, may_draw_run }
 import ./ranking { Span, Stretch, Vertex }
 import ./scan
 import ./search { Index, Search }
 import ./section { Section, are_next, push_halves }
-import ./splice { Splice }
-import ./survivors { Survivors }
 import ./view { may_simplify }
 
 part lemmas/excerpt
@@ -133,7 +130,9 @@ fn stays_near(
   is_clear
 }
 
-// Returns the points that are kept after the first. The parts make up the whole.
+// Returns the points that are kept after the first. The parts make up the whole, which isn't a
+// branch of the stored hierarchy, so its splits have to be searched for. An index of the parts lets
+// a search pass over most of their pages unread.
 fn split_anew(
   edit pages: PageFile,
   parts: [Section],
@@ -146,13 +145,8 @@ fn split_anew(
       and may_draw_run(surveyed, tolerance, whole.first, result)
   }
 
-  var stored = Survivors {
-    previous: Previous(whole, none),
-    splice: Splice { start: 1, removed: 0, added: 0 },
-    run_points: (Layout {}).run_points,
-  }
-
-  var index = stored.index_sections(edit pages, parts)
+  var indexer = Indexer {}
+  var index = indexer.index_sections(edit pages, parts)
   var kept = List<Vertex>(), pending: List<Stretch> = [whole]
   while pending.pop() is some(stretch) {
     invariant if is_stretch_of(surveyed, whole) and searches_agree(surveyed) {
@@ -161,7 +155,7 @@ fn split_anew(
     }
 
     if stretch.inner_count() > 0 {
-      top = find_top(edit pages, edit stored, edit index, stretch)
+      top = find_top(edit pages, edit indexer, edit index, stretch)
       if not may_simplify(stretch, top.point, tolerance) {
         proof push_stretches(surveyed, pending, stretch, top, whole.last)
         pending.push(stretch.since(top))
@@ -178,9 +172,10 @@ fn split_anew(
 
 fn find_top(
   edit pages: PageFile,
-  edit stored: Survivors,
+  edit indexer: Indexer,
   edit index: Index,
   stretch: Stretch,
 ) -> Vertex {
-  Search(stretch).finish_reading(edit index, unread => stored.index_page(edit pages, unread)).vertex
+  Search(stretch)
+    .finish_reading(edit index, unread => indexer.index_page(edit pages, unread)).vertex
 }

@@ -5,6 +5,9 @@ import ./ranking { Span, Stretch, Vertex }
 // From point number `start` on, `removed` points give way to `added` others.
 pub data Splice { start: Size, removed: Size, added: Size }
 
+// It keeps every point's number, and touches no stretch.
+pub const no_change: Splice = Splice { start: 1, removed: 0, added: 0 }
+
 // The splice that turns the points `had` into `wanted`, which both begin at number `start`. It
 // leaves out what they share at either end, so that restating a point doesn't re-rank it.
 pub fn between(start: Size, had: [Point], wanted: [Point]) -> Splice {

@@ -1,17 +1,24 @@
 // Indexes a stored line's points for a search, which reads their pages only as it needs them.
+import ./filing { Layout }
 import ./geometry { Point }
 import ./page_file { PageFile }
-import ./previous { Previous }
 import ./ranking { Stretch, Vertex }
 import ./search { Index, Parts }
 import ./section { Section }
 import ./sheet { Sheet }
-import ./splice { Splice }
+import ./splice { Splice, no_change }
+import ./stored_tree { StoredTree }
 
-// The old points that stay in the line. They're indexed by their new numbers.
-pub data Survivors { previous: Previous, splice: Splice, run_points: Size }
+// During a correction, the points that its splice removes are left out, and the others are indexed
+// by their new numbers. A view has no splice, and gets each point by its stored number.
+pub data Indexer {
+  stored: StoredTree = StoredTree(),
+  splice: Splice = no_change,
+  run_points: Size = Layout {}.run_points,
+}
 
-pub fn Survivors.index_whole(
+// Indexes a corrected stretch: its stored points that stay, and those that the splice adds.
+pub fn Indexer.index_whole(
   edit self,
   edit pages: PageFile,
   whole: Stretch,
@@ -26,10 +33,10 @@ pub fn Survivors.index_whole(
 }
 
 // Indexes sections that follow one another, without the first one's first point.
-pub fn Survivors.index_sections(edit self, edit pages: PageFile, sections: [Section]) -> Index {
+pub fn Indexer.index_sections(edit self, edit pages: PageFile, sections: [Section]) -> Index {
   var parts = Parts(@run_points)
   for section in sections {
-    @previous.learn(section.stretch, section.branch)
+    @stored.learn(section.stretch, section.branch)
     @add_inside(edit pages, edit parts, section.stretch, section.stretch.inner_count() + 1)
     @add_vertex(edit parts, section.stretch.last)
   }
@@ -39,9 +46,9 @@ pub fn Survivors.index_sections(edit self, edit pages: PageFile, sections: [Sect
 
 // Indexes a page that a search has to look into. It reads on until what's left unread is in pieces
 // of half the size, which keeps the index balanced even where the hierarchy isn't.
-pub fn Survivors.index_page(edit self, edit pages: PageFile, old_stretch: Stretch) -> Index {
+pub fn Indexer.index_page(edit self, edit pages: PageFile, old_stretch: Stretch) -> Index {
   var parts = Parts(@run_points)
-  if @previous.leaf(edit pages, old_stretch) is some(sheet) {
+  if @stored.leaf(edit pages, old_stretch) is some(sheet) {
     @add_leaf(edit parts, sheet)
   } else {
     @add_inside(edit pages, edit parts, old_stretch, old_stretch.inner_count() / 2)
@@ -50,7 +57,7 @@ pub fn Survivors.index_page(edit self, edit pages: PageFile, old_stretch: Stretc
   parts.finish()
 }
 
-fn Survivors.add_inside(
+fn Indexer.add_inside(
   edit self,
   edit pages: PageFile,
   edit parts: Parts,
@@ -58,15 +65,15 @@ fn Survivors.add_inside(
   longest_unread: Int,
 ) {
   change = @splice
-  pieces = @previous.pieces(edit pages, old_stretch, (span, link) => {
+  pieces = @stored.pieces(edit pages, old_stretch, (span, link) => {
     link is none or change.touches(span) or span.last - span.first > longest_unread
   })
 
   for at, piece in pieces {
     if at > 0 { @add_vertex(edit parts, piece.first) }
-    if change.touches(piece.span()) and @previous.leaf(edit pages, piece) is some(sheet) {
+    if change.touches(piece.span()) and @stored.leaf(edit pages, piece) is some(sheet) {
       @add_leaf(edit parts, sheet)
-    } else if @previous.links.get(piece.span()) is some(link) {
+    } else if @stored.links.get(piece.span()) is some(link) {
       first = change.new_number(piece.first.number + 1) else panic("an unread page is untouched")
       parts.add_unread(first, piece, link)
     }
@@ -74,7 +81,7 @@ fn Survivors.add_inside(
 }
 
 // Adds the points inside a leaf that come before the splice, and those that come after it.
-fn Survivors.add_leaf(self, edit parts: Parts, sheet: Frozen<Sheet>) {
+fn Indexer.add_leaf(self, edit parts: Parts, sheet: Frozen<Sheet>) {
   end = sheet.size() - 1
   removed_from = (@splice.start - sheet.first).clamp(1, end)
   removed_to = (@splice.start + @splice.removed - sheet.first).clamp(1, end)
@@ -85,6 +92,6 @@ fn Survivors.add_leaf(self, edit parts: Parts, sheet: Frozen<Sheet>) {
   }
 }
 
-fn Survivors.add_vertex(self, edit parts: Parts, vertex: Vertex) {
+fn Indexer.add_vertex(self, edit parts: Parts, vertex: Vertex) {
   if @splice.new_number(vertex.number) is some(number) { parts.add_point(number, vertex.point) }
 }

@@ -1,24 +1,27 @@
-// The hierarchy that a line had before a correction. It's read a page at a time, as it's needed,
-// and remembered by stretch.
+// A line's hierarchy as it's stored. It's read a page at a time, as it's needed, and remembered by
+// stretch.
 import ./page { Branch, Link }
 import ./page_file { PageFile }
 import ./ranking { Span, Split, Stretch }
 import ./sheet { Sheet }
 
-pub type Previous {
+pub type StoredTree {
   splits: Map<Span, Split>,  // those in tree pages
   pub readonly links: Map<Span, Link>,
   leaves: Map<Span, Frozen<Sheet>>,
 }
 
-pub fn Previous.new(whole: Stretch, root: Link?) -> Previous {
-  var links = Map<Span, Link>()
-  if root is some(link) { links[whole.span()] = link }
-  Previous { splits: Map(), links, leaves: Map() }
+// It knows nothing until it learns a branch.
+pub fn StoredTree.new() -> StoredTree { StoredTree { splits: Map(), links: Map(), leaves: Map() } }
+
+pub fn StoredTree.of(whole: Stretch, root: Link?) -> StoredTree {
+  var tree = StoredTree()
+  if root is some(link) { tree.links[whole.span()] = link }
+  tree
 }
 
 // Takes in a page that has been read.
-pub fn Previous.learn(edit self, stretch: Stretch, branch: Branch) {
+pub fn StoredTree.learn(edit self, stretch: Stretch, branch: Branch) {
   match branch {
     :empty => {}
     :stored(link) => @links[stretch.span()] = link
@@ -30,10 +33,10 @@ pub fn Previous.learn(edit self, stretch: Stretch, branch: Branch) {
   }
 }
 
-pub fn Previous.is_leaf(self, span: Span) -> Bool { @links.get(span)?.kind is some(:leaf(_)) }
+pub fn StoredTree.is_leaf(self, span: Span) -> Bool { @links.get(span)?.kind is some(:leaf(_)) }
 
 // Returns none unless the stretch was a leaf page.
-pub fn Previous.leaf(edit self, edit pages: PageFile, stretch: Stretch) -> Frozen<Sheet>? {
+pub fn StoredTree.leaf(edit self, edit pages: PageFile, stretch: Stretch) -> Frozen<Sheet>? {
   span = stretch.span()
   if @is_leaf(span) and not @leaves.has(span) {
     @leaves[span] = Frozen.of(pages.read_leaf(stretch, @links[span]).sheet())
@@ -44,7 +47,7 @@ pub fn Previous.leaf(edit self, edit pages: PageFile, stretch: Stretch) -> Froze
 
 // Returns none if the stretch wasn't a branch in a tree page. A branch is a half of the split at
 // one of its own ends, so it's known as soon as both of those have been read.
-pub fn Previous.split(edit self, edit pages: PageFile, stretch: Stretch) -> Split? {
+pub fn StoredTree.split(edit self, edit pages: PageFile, stretch: Stretch) -> Split? {
   if not @splits.has(stretch.span())
       and @links.get(stretch.span()) is some(link)
       and link.kind is not :leaf(_) {
@@ -56,7 +59,7 @@ pub fn Previous.split(edit self, edit pages: PageFile, stretch: Stretch) -> Spli
 
 // Splits a branch for as long as `divides` says to, but not into a leaf, and returns the pieces in
 // order.
-pub fn Previous.pieces(
+pub fn StoredTree.pieces(
   edit self,
   edit pages: PageFile,
   whole: Stretch,
