@@ -123,7 +123,7 @@ fn Audit.check_line(edit self, edit pages: PageFile, line: Line) {
 
   if corners.is_empty() { return }
 
-  var parts = Parts(Layout {}.run_points)
+  var parts = Parts(Layout {}.bucket_points)
   corners.sort_by_int(corner => corner.number)
   parts.add_vertices(corners)
   @check_splits(edit pages, Section.of(line), parts.finish(), of_corners: true)
@@ -151,9 +151,9 @@ fn Audit.check_leg(edit self, edit pages: PageFile, leg: Section) {
     }
   }
 
-  var parts = Parts(Layout {}.run_points)
+  var parts = Parts(Layout {}.bucket_points)
   end = sheet.size() - 1
-  parts.add_run(leg.stretch.first.number + 1, Frozen.of(sheet), 1, end)
+  parts.add_strips(leg.stretch.first.number + 1, Frozen.of(sheet), 1, end)
   @check_splits(edit pages, leg, parts.finish(), of_corners: false)
 }
 

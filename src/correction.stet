@@ -39,7 +39,7 @@ pub fn replace_span(
       root,
       span,
       points,
-      layout.run_points,
+      layout.bucket_points,
       edit tally,
     )
   }
@@ -117,7 +117,7 @@ fn refile(
 ) -> Link? {
   change =
     splice.between(span.first, old_points(edit writer.pages, edit previous, whole, span), points)
-  var indexer = Indexer { stored: previous, splice: change, run_points: layout.run_points }
+  var indexer = Indexer { stored: previous, splice: change, bucket_points: layout.bucket_points }
   index = indexer.index_whole(
     edit writer.pages,
     whole,

@@ -18,12 +18,18 @@ pub fn descend(
   root: Link,
   span: Span,
   points: [Point],
-  run_points: Size,
+  bucket_points: Size,
   edit tally: Tally,
 ) -> List<Stop> {
   require whole.first.number < span.first, span.last < whole.last.number
 
-  var rivals = Rivals { span, points, has_corner: points.any(point => point.is_corner), run_points }
+  var rivals = Rivals {
+    span,
+    points,
+    has_corner: points.any(point => point.is_corner),
+    bucket_points,
+  }
+
   var stops = List<Stop>(), next: (Stretch, Link)? = (whole, root)
   while next.take() is some((stretch, link)) {
     branch: Branch = if link.kind is :leaf(_) { :empty } else { pages.read_page(stretch, link) }
@@ -42,7 +48,7 @@ type Rivals {
   span: Span,
   points: [Point],
   has_corner: Bool,
-  run_points: Size,
+  bucket_points: Size,
   index: Index? = none,
 }
 
@@ -76,7 +82,7 @@ fn Rivals.lose_to(edit self, stretch: Stretch, split: Split) -> Bool {
 
   // The holder gets a number that no rival has.
   holder = Vertex { ..split.vertex, number: 0 }
-  var index = @index.take() else search.index_of(@points, @run_points)
+  var index = @index.take() else search.index_of(@points, @bucket_points)
   winner = Search.challenge(stretch, holder, 1, @points.size).finish(edit index)
   @index = index
   winner == Split { vertex: holder }

@@ -6,7 +6,7 @@ import ./lookup { Lookup }
 import ./page_file { PageFile }
 import ./printing { Printer }
 import ./ranking { Vertex }
-import ./sharing { Run }
+import ./sharing { Pairing }
 
 // The points from number `start` up to, but not including, `end`.
 data Part { start: Size, end: Size }
@@ -16,12 +16,12 @@ fn Part.is_empty(self) -> Bool { @start >= @end }
 // What A has, and what B has in its place.
 data Gap { a: Part, b: Part }
 
-// `shared` has the runs from A to B.
+// `shared` has the pairings from A to B.
 pub fn print<E>(
   edit pages: PageFile,
   a: Line,
   b: Line,
-  shared: [Run],
+  shared: [Pairing],
   edit printer: Printer,
   add: fn([u8]) fails E | Damaged | io.Error,
 ) {
@@ -42,12 +42,16 @@ pub fn print<E>(
   }
 }
 
-// The gaps before, between and after the runs. Some may have no points.
-fn gaps(shared: [Run], a_size: Size, b_size: Size) -> List<Gap> {
+// The gaps before, between and after the pairings. Some may have no points.
+fn gaps(shared: [Pairing], a_size: Size, b_size: Size) -> List<Gap> {
   var found = List<Gap>(), a: Size = 1, b: Size = 1
-  for run in shared {
-    found.push(Gap { a: Part { start: a, end: run.from }, b: Part { start: b, end: run.to } })
-    (a, b) = (run.from + run.size, run.to + run.size)
+  for pairing in shared {
+    found.push(Gap {
+      a: Part { start: a, end: pairing.from },
+      b: Part { start: b, end: pairing.to },
+    })
+
+    (a, b) = (pairing.from + pairing.size, pairing.to + pairing.size)
   }
 
   found.push(Gap { a: Part { start: a, end: a_size + 1 }, b: Part { start: b, end: b_size + 1 } })

@@ -13,7 +13,7 @@ import ./view { may_simplify }
 
 part lemmas/excerpt
 
-// The segments that run from `from` through each of `to`.
+// Segments of a view that are drawn together. They go from `from` through each of `to`.
 pub data Run { from: Vertex, to: List<Vertex> }
 
 // Simplifies the section's part in the span, as if it were a line of its own.

@@ -15,7 +15,7 @@ pub data Layout {
   leaf_points: Size = 8192,  // the most in a leaf page, which makes about 60 KB
   tree_points: Size = 128,   // the most in a tree page that holds all of a stretch with corners
   upper_points: Size = 64,   // the most in an upper page, which makes up to 15 KB with its links
-  run_points: Size = 32,     // the most that a search measures together
+  bucket_points: Size = 32,  // the most vertices that a search measures together
 }
 
 // Where the splits come from.

@@ -12,14 +12,14 @@ pub const tiny_pages: Layout = Layout {
   leaf_points: 3,
   tree_points: 3,
   upper_points: 2,
-  run_points: 2,
+  bucket_points: 2,
 }
 
 pub const small_pages: Layout = Layout {
   leaf_points: 40,
   tree_points: 6,
   upper_points: 3,
-  run_points: 2,
+  bucket_points: 2,
 }
 
 pub fn file_new_line(edit writer: Writer, points: [Point], layout: Layout = Layout {}) -> Line {

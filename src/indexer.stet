@@ -14,7 +14,7 @@ import ./stored_tree { StoredTree }
 pub data Indexer {
   stored: StoredTree = StoredTree(),
   splice: Splice = no_change,
-  run_points: Size = Layout {}.run_points,
+  bucket_points: Size = Layout {}.bucket_points,
 }
 
 // Indexes a corrected stretch: its stored points that stay, and those that the splice adds.
@@ -24,7 +24,7 @@ pub fn Indexer.index_whole(
   whole: Stretch,
   added: [Point],
 ) -> Index {
-  var parts = Parts(@run_points)
+  var parts = Parts(@bucket_points)
   @add_vertex(edit parts, whole.first)
   @add_inside(edit pages, edit parts, whole, whole.inner_count() + 1)
   @add_vertex(edit parts, whole.last)
@@ -34,7 +34,7 @@ pub fn Indexer.index_whole(
 
 // Indexes sections that follow one another, without the first one's first point.
 pub fn Indexer.index_sections(edit self, edit pages: PageFile, sections: [Section]) -> Index {
-  var parts = Parts(@run_points)
+  var parts = Parts(@bucket_points)
   for section in sections {
     @stored.learn(section.stretch, section.branch)
     @add_inside(edit pages, edit parts, section.stretch, section.stretch.inner_count() + 1)
@@ -47,7 +47,7 @@ pub fn Indexer.index_sections(edit self, edit pages: PageFile, sections: [Sectio
 // Indexes a page that a search has to look into. It reads on until what's left unread is in pieces
 // of half the size, which keeps the index balanced even where the hierarchy isn't.
 pub fn Indexer.index_page(edit self, edit pages: PageFile, old_stretch: Stretch) -> Index {
-  var parts = Parts(@run_points)
+  var parts = Parts(@bucket_points)
   if @stored.leaf(edit pages, old_stretch) is some(sheet) {
     @add_leaf(edit parts, sheet)
   } else {
@@ -87,7 +87,7 @@ fn Indexer.add_leaf(self, edit parts: Parts, sheet: Frozen<Sheet>) {
   removed_to = (@splice.start + @splice.removed - sheet.first).clamp(1, end)
   for (from, to) in [(1, removed_from), (removed_to, end)] {
     if from < to and @splice.new_number(sheet.first + from) is some(first) {
-      parts.add_run(first, sheet, from, to)
+      parts.add_strips(first, sheet, from, to)
     }
   }
 }

@@ -23,7 +23,7 @@ pub unique type Intake {
 type Leg { stretch: Stretch, sheet: Sheet }
 
 pub fn Intake.new(layout: Layout = Layout {}) -> Intake {
-  Intake { layout, loose: Parts(layout.run_points) }
+  Intake { layout, loose: Parts(layout.bucket_points) }
 }
 
 // Takes the leg that's on the sheet, and leaves its last point there to begin the next.
@@ -74,8 +74,8 @@ fn file_leg(edit writer: Writer, stretch: Stretch, edit sheet: Sheet, layout: La
   }
 
   frozen = Frozen.of(replace(edit sheet, Sheet {}))
-  var parts = Parts(layout.run_points)
-  parts.add_run(stretch.first.number + 1, frozen, 1, frozen.size() - 1)
+  var parts = Parts(layout.bucket_points)
+  parts.add_strips(stretch.first.number + 1, frozen, 1, frozen.size() - 1)
   var ranker = FreshRanker { index: parts.finish(), filed: Map() }
   link = filing.file(edit writer, edit ranker, stretch, layout) else panic("a long leg has a page")
   _ = take ranker

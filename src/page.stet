@@ -118,7 +118,7 @@ pub fn read_link(edit input: Cursor) -> Link {
   Link { address, top, bounds: Bounds { west, south, east, north }, kind }
 }
 
-// A tree page has a run of varints, and then its links. The varints are in preorder. A link is a
+// A tree page has some varints, and then its links. The varints are in preorder. A link is a
 // single `link_mark`. A split is its place and flags, and then its x and y, each counted from its
 // stretch's first point. An empty branch takes no room.
 const link_mark = 0

@@ -14,8 +14,9 @@ part lemmas/search
 // a convex hull, which costs more to make but fits exactly.
 const visits_before_hull = 48
 
-// Points on a sheet are measured with vectors, so their runs are this many times as long.
-const sheet_run_factor = 16
+// The points at the bottom of an index are measured together, as a *bucket* of vertices or a
+// *strip* of a sheet. A strip is measured with vectors, so it holds this many times as many.
+const strip_factor = 16
 
 // Points that are numbered from `first` to `last`. Those that can't win a search may be left out.
 pub type Index {
@@ -31,15 +32,15 @@ pub type Index {
 type Contents =
   | vertices(List<Vertex>)
   // plain points, from this position in a sheet
-  | run(Frozen<Sheet>, Size)
+  | strip(Frozen<Sheet>, Size)
   | halves(Index, Index)
   // the inside of this stored stretch, which has the numbers that it was stored with
   | unread(Stretch)
 
 // Gathers the parts of an index. They can come in any order, but mustn't overlap.
-pub unique type Parts { run_points: Size, list: List<Index> }
+pub unique type Parts { bucket_points: Size, list: List<Index> }
 
-pub fn Parts.new(run_points: Size) -> Parts { Parts { run_points, list: [] } }
+pub fn Parts.new(bucket_points: Size) -> Parts { Parts { bucket_points, list: [] } }
 
 pub fn Parts.add_point(edit self, number: Size, point: Point) {
   claim if (old self).is_sound() { @is_sound() }
@@ -47,14 +48,14 @@ pub fn Parts.add_point(edit self, number: Size, point: Point) {
     @has(vertex) == ((old self).has(vertex) or vertex == Vertex { number, point })
   }
 
-  if edit @list.last() is some(run)
-      and run.last + 1 == number
-      and number - run.first < @run_points
-      and edit run.contents is :vertices(vertices) {
+  if edit @list.last() is some(bucket)
+      and bucket.last + 1 == number
+      and number - bucket.first < @bucket_points
+      and edit bucket.contents is :vertices(vertices) {
     vertices.push(Vertex { number, point })
-    run.last = number
-    run.bounds = run.bounds.union(point.bounds())
-    run.has_corner = run.has_corner or point.is_corner
+    bucket.last = number
+    bucket.bounds = bucket.bounds.union(point.bounds())
+    bucket.has_corner = bucket.has_corner or point.is_corner
     return
   }
 
@@ -75,38 +76,38 @@ pub fn Parts.add_points(edit self, first: Size, points: [Point]) {
 
 // Adds vertices that are in order. No other part may have a point among them.
 pub fn Parts.add_vertices(edit self, vertices: [Vertex]) {
-  for run in vertices.chunks(@run_points) {
-    var bounds = run[0].point.bounds()
-    for vertex in run { bounds = bounds.union(vertex.point.bounds()) }
+  for bucket in vertices.chunks(@bucket_points) {
+    var bounds = bucket[0].point.bounds()
+    for vertex in bucket { bounds = bounds.union(vertex.point.bounds()) }
     @list.push(Index {
-      first: run[0].number,
-      last: run[run.size - 1].number,
+      first: bucket[0].number,
+      last: bucket[bucket.size - 1].number,
       bounds,
-      has_corner: run.any(vertex => vertex.point.is_corner),
-      contents: :vertices(copy run),
+      has_corner: bucket.any(vertex => vertex.point.is_corner),
+      contents: :vertices(copy bucket),
     })
   }
 }
 
 // Adds the sheet's points from position `start` up to `end`, and numbers them from `first`.
-pub fn Parts.add_run(edit self, first: Size, sheet: Frozen<Sheet>, start: Size, end: Size) {
-  claim @adds_run(old self, first, sheet, start, end)
+pub fn Parts.add_strips(edit self, first: Size, sheet: Frozen<Sheet>, start: Size, end: Size) {
+  claim @adds_strips(old self, first, sheet, start, end)
 
   var from = start
   while from < end {
-    invariant start <= from <= max(start, end) and @adds_run(old self, first, sheet, start, from)
+    invariant start <= from <= max(start, end) and @adds_strips(old self, first, sheet, start, from)
 
-    to = min(from + sheet_run_factor * @run_points, end)
-    @push(Index.of_run(first + from - start, sheet, from, to))
+    to = min(from + strip_factor * @bucket_points, end)
+    @push(Index.of_strip(first + from - start, sheet, from, to))
     from = to
   }
 }
 
-fn Index.of_run(first: Size, sheet: Frozen<Sheet>, from: Size, to: Size) -> Index {
+fn Index.of_strip(first: Size, sheet: Frozen<Sheet>, from: Size, to: Size) -> Index {
   require from < to
   claim result.is_fresh(),
     every vertex: Vertex {
-      result.has(vertex) == is_in_run(vertex, first, sheet, from, to)
+      result.has(vertex) == is_in_strip(vertex, first, sheet, from, to)
     }
 
   Index {
@@ -114,7 +115,7 @@ fn Index.of_run(first: Size, sheet: Frozen<Sheet>, from: Size, to: Size) -> Inde
     last: first + to - from - 1,
     bounds: sheet.bounds(from, to),
     has_corner: false,
-    contents: :run(sheet, from),
+    contents: :strip(sheet, from),
   }
 }
 
@@ -146,12 +147,12 @@ pub fn Parts.finish(take self) -> Index {
 }
 
 // Indexes a whole line.
-pub fn index_of(points: [Point], run_points: Size) -> Index {
+pub fn index_of(points: [Point], bucket_points: Size) -> Index {
   claim result.is_sound(),
     every vertex: Vertex { result.has(vertex) == is_among(vertex, 1, points) }
 
   sheet = Frozen.of(Sheet { xs: points.map(point => point.x), ys: points.map(point => point.y) })
-  var parts = Parts(run_points), start: Size = 0
+  var parts = Parts(bucket_points), start: Size = 0
   for at, point in points {
     invariant start <= at, at < points.size or start == at, parts.is_sound()
     invariant every k in start..at { not points[k].is_corner }
@@ -159,8 +160,8 @@ pub fn index_of(points: [Point], run_points: Size) -> Index {
 
     if not point.is_corner and at < points.size - 1 { continue }
 
-    if at - start > run_points {
-      parts.add_run(start + 1, sheet, start, at)
+    if at - start > bucket_points {
+      parts.add_strips(start + 1, sheet, start, at)
     } else {
       parts.add_points(start + 1, points[start..at])
     }
@@ -202,7 +203,7 @@ fn Index.make_hull<E>(edit self, read_part: fn(Stretch) -> Index fails E) {
   @hull = match edit @contents {
     :unread(_) => panic("a part that has been read has a point of its own")
     :vertices(vertices) => Hull(vertices.map(vertex => vertex.point))
-    :run(sheet, start) => Hull(List.filled_by(@last - @first + 1, at => sheet.point(start + at)))
+    :strip(sheet, start) => Hull(List.filled_by(@last - @first + 1, at => sheet.point(start + at)))
     :halves(earlier, later) => {
       earlier.make_hull(read_part)
       later.make_hull(read_part)
@@ -242,7 +243,7 @@ pub fn Index.has_corner_inside<E>(
     :unread(_) => panic("a part that has been read has a point of its own")
     :vertices(vertices) =>
       vertices.any(each => each.point.is_corner and span.first < each.number < span.last)
-    :run(_, _) => false
+    :strip(_, _) => false
     :halves(earlier, later) =>
       earlier.has_corner_inside(span, read_part) or later.has_corner_inside(span, read_part)
   }
@@ -279,7 +280,7 @@ fn Index.gather_inside<E>(
     :vertices(vertices) => for vertex in vertices {
       if first <= vertex.number <= last { gathered.sheet.push(vertex.point) }
     }
-    :run(sheet, start) => {
+    :strip(sheet, start) => {
       gathered.sheet.extend(sheet, start + first - @first, start + last + 1 - @first)
       if gathered.sources.last()?.first != sheet.first { gathered.sources.push(sheet) }
     }
@@ -340,10 +341,10 @@ fn Search.visit<E>(edit self, edit index: Index, read_part: fn(Stretch) -> Index
   match edit index.contents {
     :unread(_) => panic("a part that has been read has a point of its own")
     :vertices(vertices) => @enter_vertices(vertices)
-    :run(sheet, start) => {
+    :strip(sheet, start) => {
       (first, last) = (max(index.first, @first), min(index.last, @last))
       (from, to) = (start + first - index.first, start + last + 1 - index.first)
-      if from < to { @enter_run(first, sheet, from, to) }
+      if from < to { @enter_strip(first, sheet, from, to) }
     }
     :halves(earlier, later) => {
       if later.first > @last { return @visit(edit earlier, read_part) }
@@ -373,10 +374,12 @@ fn Search.enter_vertices(edit self, vertices: [Vertex]) {
 }
 
 // Enters the sheet's points from position `from` up to `to`, which are numbered from `first`.
-fn Search.enter_run(edit self, first: Size, sheet: Frozen<Sheet>, from: Size, to: Size) {
-  claim @asks_as(old self), @keeps_lead(old self), @leads_from_run(old self, first, sheet, from, to)
+fn Search.enter_strip(edit self, first: Size, sheet: Frozen<Sheet>, from: Size, to: Size) {
+  claim @asks_as(old self),
+    @keeps_lead(old self),
+    @leads_from_strip(old self, first, sheet, from, to)
   claim every vertex: Vertex {
-    if is_in_run(vertex, first, sheet, from, to) { @has_beaten(vertex.point) }
+    if is_in_strip(vertex, first, sheet, from, to) { @has_beaten(vertex.point) }
   }
 
   contenders = scan.contenders(@stretch.shortcut(), sheet.xs[from..to], sheet.ys[from..to])

@@ -37,9 +37,9 @@ test "an index gives back any stretch, and knows whether it has a corner" (
 }
 
 test "a corner at either end of a span isn't inside it" {
-  (corner, run_points) = (each(1, 2, 3, 4, 5, 6), each(1, 2, 3, 6))
+  (corner, bucket_points) = (each(1, 2, 3, 4, 5, 6), each(1, 2, 3, 6))
   line = List.filled_by(6, at => Point { x: at, y: 0, is_corner: at + 1 == corner })
-  var parts = Parts(run_points)
+  var parts = Parts(bucket_points)
   parts.add_points(1, line)
   var index = parts.finish()
   for first in 1..=6 {

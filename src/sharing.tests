@@ -45,9 +45,10 @@ test "two revisions share just the points that came from the same row" (seed: u6
   var revisions = Revisions(store.catalog.lines["line"])
   for a in 1..=surveys.revisions.size {
     for b in 1..=surveys.revisions.size {
-      runs = between(edit store.pages, edit revisions, a, b)
-      expect runs.flat_map(run => List.filled_by(run.size, at => (run.from + at, run.to + at)))
-        == surveys.shared(a, b)
+      pairings = between(edit store.pages, edit revisions, a, b)
+      expect pairings.flat_map(
+        pairing => List.filled_by(pairing.size, at => (pairing.from + at, pairing.to + at))
+      ) == surveys.shared(a, b)
     }
   }
 

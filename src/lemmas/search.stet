@@ -6,7 +6,13 @@ pub spec fn is_among(vertex: Vertex, first: Int, points: [Point]) -> Bool {
   0 <= vertex.number - first < points.size and vertex.point == points[vertex.number - first]
 }
 
-spec fn is_in_run(vertex: Vertex, first: Int, sheet: Frozen<Sheet>, start: Size, end: Int) -> Bool {
+spec fn is_in_strip(
+  vertex: Vertex,
+  first: Int,
+  sheet: Frozen<Sheet>,
+  start: Size,
+  end: Int,
+) -> Bool {
   at = start + vertex.number - first
   start <= at < min(end, min(sheet.xs.size, sheet.ys.size)) and vertex.point == sheet.point(at)
 }
@@ -16,7 +22,7 @@ pub spec fn Index.has(self, vertex: Vertex) -> Bool {
   match @contents {
     :unread(_) => false
     :vertices(vertices) => vertices.has(vertex)
-    :run(sheet, start) => is_in_run(vertex, @first, sheet, start, start + @last + 1 - @first)
+    :strip(sheet, start) => is_in_strip(vertex, @first, sheet, start, start + @last + 1 - @first)
     :halves(earlier, later) => earlier.has(vertex) or later.has(vertex)
   }
 }
@@ -69,7 +75,7 @@ pub spec fn Parts.adds(self, earlier: Parts, first: Size, points: [Point]) -> Bo
   }
 }
 
-pub spec fn Parts.adds_run(
+pub spec fn Parts.adds_strips(
   self,
   earlier: Parts,
   first: Size,
@@ -78,7 +84,7 @@ pub spec fn Parts.adds_run(
   end: Size,
 ) -> Bool {
   (@is_sound() or not earlier.is_sound()) and every vertex: Vertex {
-    @has(vertex) == (earlier.has(vertex) or is_in_run(vertex, first, sheet, start, end))
+    @has(vertex) == (earlier.has(vertex) or is_in_strip(vertex, first, sheet, start, end))
   }
 }
 
@@ -110,7 +116,7 @@ spec fn Search.has_entered(self, earlier: Search, vertices: [Vertex]) -> Bool {
     }
 }
 
-spec fn Search.leads_from_run(
+spec fn Search.leads_from_strip(
   self,
   earlier: Search,
   first: Size,
@@ -119,7 +125,7 @@ spec fn Search.leads_from_run(
   to: Size,
 ) -> Bool {
   @leader() == earlier.leader()
-    or (@leader() is some(leader) and is_in_run(leader, first, sheet, from, to))
+    or (@leader() is some(leader) and is_in_strip(leader, first, sheet, from, to))
 }
 
 spec fn Search.has_searched(self, earlier: Search, index: Index) -> Bool {
