@@ -82,7 +82,7 @@ pub spec fn trees_agree(surveyed: [Point]) -> Bool {
 // Whether all that has been read so far agrees with the line.
 pub spec fn pages_agree(surveyed: [Point]) -> Bool {
   trees_agree(surveyed)
-    and (every PageFile.read_survey returned leaf { is_leaf_of(surveyed, leaf) })
+    and (every PageFile.read_track returned leaf { is_leaf_of(surveyed, leaf) })
     and (every PageFile.read_leaf returned leaf { is_leaf_of(surveyed, leaf) })
     and (every Leaf.sheet returned sheet { sheet.is_ranked(sheet.whole()) })
     and every Outlines.select(outlines, level, saved, stretch) returned _ {

@@ -89,10 +89,10 @@ test "imports and corrections write pages that agree with the line" (
     prove is_branch_of(points, stretch, branch)
 
     :leaf(summary) = link.kind else continue
-    survey = store.pages.read_survey(stretch, link.address, summary)
+    track = store.pages.read_track(stretch, link.address, summary)
     whole = store.pages.read_leaf(stretch, link)
     sheet = whole.sheet()
-    prove is_leaf_of(points, survey), is_leaf_of(points, whole), sheet.is_ranked(sheet.whole())
+    prove is_leaf_of(points, track), is_leaf_of(points, whole), sheet.is_ranked(sheet.whole())
     for (reach, kept) in outlined(edit store.pages, stretch, link) {
       prove every part in promise.segments_of(stretch.first, kept + [stretch.last]) {
         is_flat(points, stretch, part, reach)

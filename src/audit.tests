@@ -92,7 +92,7 @@ test "a link with the wrong summary is found" {
     if each(false, true) {
       summary.outlines.levels[0].floor = 0
     } else {
-      summary.survey_checksum ^= 1
+      summary.track_checksum ^= 1
     }
   }
 

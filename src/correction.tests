@@ -10,15 +10,15 @@ import ./store { Store }
 with Fs, Disk, FileInfo, FileControl = FakeDisk.new()
 
 // A stored line, beside the points that it should have, and those of its earlier revisions.
-type Survey { line: Line, points: List<Point>, earlier: List<List<Point>> = [], layout: Layout }
+type Boundary { line: Line, points: List<Point>, earlier: List<List<Point>> = [], layout: Layout }
 
 data Work { read: Size, written: Size, reranked: Size }
 
-fn Survey.new(take points: List<Point>, layout: Layout = tiny_pages) -> Survey {
-  Survey { line: saved(points, layout), points, layout }
+fn Boundary.new(take points: List<Point>, layout: Layout = tiny_pages) -> Boundary {
+  Boundary { line: saved(points, layout), points, layout }
 }
 
-fn Survey.correct(edit self, first: Size, last: Size, points: [Point]) -> ignorable Work {
+fn Boundary.correct(edit self, first: Size, last: Size, points: [Point]) -> ignorable Work {
   var writer = Writer.open("s")
   span = Span { first, last }
   corrected = replace_span(edit writer, @line, span, points, @layout)
@@ -37,7 +37,7 @@ fn Survey.correct(edit self, first: Size, last: Size, points: [Point]) -> ignora
   work
 }
 
-fn Survey.expect_as_if_imported(self) {
+fn Boundary.expect_as_if_imported(self) {
   var store = Store.open("s")
   expect @line.whole == plain.stretch(@points, 1, @points.size)
   expect stored_splits(edit store.pages, @line).map(split => split.vertex)
@@ -45,7 +45,7 @@ fn Survey.expect_as_if_imported(self) {
   audit.check_store(edit store)
 }
 
-fn Survey.expect_earlier_kept(self) {
+fn Boundary.expect_earlier_kept(self) {
   var store = Store.open("s")
   var revisions = Revisions(store.catalog.lines["line"])
   for at, points in @earlier {
@@ -73,19 +73,19 @@ test "after each correction, the hierarchy is that of a fresh import" (
   is_squeezed: Bool,
   is_tiny: Bool,
 ) {
-  var survey = Survey(placed(pegs, is_squeezed), if is_tiny { tiny_pages } else { small_pages })
+  var boundary = Boundary(placed(pegs, is_squeezed), if is_tiny { tiny_pages } else { small_pages })
   for step in edits {
-    first = 1 + Int(step.start) % survey.points.size
-    last = first + Int(step.length) % (survey.points.size - first + 1)
+    first = 1 + Int(step.start) % boundary.points.size
+    last = first + Int(step.length) % (boundary.points.size - first + 1)
     points = placed(step.pegs[..1 + step.count % 4], is_squeezed)
-    if size_after(survey.line, Span { first, last }, points) >= 2 {
-      survey.correct(first, last, points)
+    if size_after(boundary.line, Span { first, last }, points) >= 2 {
+      boundary.correct(first, last, points)
     }
 
-    survey.expect_as_if_imported()
+    boundary.expect_as_if_imported()
   }
 
-  survey.expect_earlier_kept()
+  boundary.expect_earlier_kept()
 }
 
 test "nudges, spikes and new corners on a longer line match a fresh import" (
@@ -93,58 +93,59 @@ test "nudges, spikes and new corners on a longer line match a fresh import" (
   is_tiny: Bool,
 ) {
   layout = if is_tiny { tiny_pages } else { small_pages }
-  var survey = Survey(plain.wander(seed, 150), layout), rng = random.new(seed)
+  var boundary = Boundary(plain.wander(seed, 150), layout), rng = random.new(seed)
   for _ in 0..4 {
-    first = rng.between(1, survey.points.size)
-    (near, reach) = (survey.points[first - 1], 1 << rng.below(8))
+    first = rng.between(1, boundary.points.size)
+    (near, radius) = (boundary.points[first - 1], 1 << rng.below(8))
     points = List.filled_by(rng.between(1, 9), _ => Point {
-      x: near.x + rng.between(-reach, reach),
-      y: near.y + rng.between(-reach, reach),
+      x: near.x + rng.between(-radius, radius),
+      y: near.y + rng.between(-radius, radius),
       is_corner: rng.chance(0.05),
     })
 
-    survey.correct(first, min(first + rng.below(9), survey.points.size), points)
-    survey.expect_as_if_imported()
+    boundary.correct(first, min(first + rng.below(9), boundary.points.size), points)
+    boundary.expect_as_if_imported()
   }
 
-  survey.expect_earlier_kept()
+  boundary.expect_earlier_kept()
 }
 
 test "a line can grow or shrink at either end, down to two points" {
   points = plain.wander(3, 40)
-  var survey = Survey(points[10..30])
-  survey.correct(20, 20, points[29..])
-  survey.correct(1, 1, points[..11])
-  expect survey.points == points
-  survey.expect_as_if_imported()
+  var boundary = Boundary(points[10..30])
+  boundary.correct(20, 20, points[29..])
+  boundary.correct(1, 1, points[..11])
+  expect boundary.points == points
+  boundary.expect_as_if_imported()
 
-  survey.correct(21, 40, [points[20]])
-  survey.correct(1, 20, [points[19]])
-  expect survey.points == points[19..21]
-  survey.expect_as_if_imported()
-  survey.expect_earlier_kept()
+  boundary.correct(21, 40, [points[20]])
+  boundary.correct(1, 20, [points[19]])
+  expect boundary.points == points[19..21]
+  boundary.expect_as_if_imported()
+  boundary.expect_earlier_kept()
 }
 
 test "a small correction to a long line does little work, even on a straight run" {
   straight = List.filled_by(20_000, i => Point { x: 2 * i, y: 2 * i })
-  var survey = Survey(each(plain.wander(1, 20_000), straight), Layout {})
-  near = survey.points[12_344]
-  work = survey.correct(12_345, 12_345, [near, Point { x: near.x + 1, y: near.y + 1 }])
+  var boundary = Boundary(each(plain.wander(1, 20_000), straight), Layout {})
+  near = boundary.points[12_344]
+  work = boundary.correct(12_345, 12_345, [near, Point { x: near.x + 1, y: near.y + 1 }])
   expect work.read <= 4 and work.written <= 4 and work.reranked <= 20
 }
 
 test "restating points re-ranks and writes nothing" {
   points = plain.wander(1, 300)
-  var survey = Survey(points)
-  work = survey.correct(1, 200, points[..200])
+  var boundary = Boundary(points)
+  work = boundary.correct(1, 200, points[..200])
   expect work.written == 0 and work.reranked == 0
 }
 
 test "a widening zigzag, whose hierarchy is one long chain, is imported and corrected" {
-  var survey = Survey(List.filled_by(300, i => Point { x: (50 + i % 2) * i, y: (51 - i % 2) * i }))
-  survey.expect_as_if_imported()
+  var boundary =
+    Boundary(List.filled_by(300, i => Point { x: (50 + i % 2) * i, y: (51 - i % 2) * i }))
+  boundary.expect_as_if_imported()
 
   number = each(1, 150, 300)
-  survey.correct(number, number, [Point { x: 1, y: 2 }])
-  survey.expect_as_if_imported()
+  boundary.correct(number, number, [Point { x: 1, y: 2 }])
+  boundary.expect_as_if_imported()
 }

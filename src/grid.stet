@@ -34,9 +34,9 @@ pub spec fn Grid.holds(self, values: [Coordinate], longest: Int) -> Bool {
   every at in 1..values.size { @spans(values[at] - values[at - 1], longest) }
 }
 
-// The same, with at most `reach` between the first and any other.
-pub spec fn Grid.reaches(self, values: [Coordinate], reach: Int) -> Bool {
-  every at in 0..values.size { @spans(values[at] - values[0], reach) }
+// The same, with at most `spread` between the first and any other.
+pub spec fn Grid.holds_from_first(self, values: [Coordinate], spread: Int) -> Bool {
+  every at in 0..values.size { @spans(values[at] - values[0], spread) }
 }
 
 // Whether a length is a whole number of steps, and at most this many.
@@ -50,16 +50,17 @@ pub data Frame {
   grid: Grid,
   inside: Bounds,  // around all but the two ends
   longest: Int,    // the most steps between neighbors, along either axis
-  reach: Int,      // the most steps from the first point, likewise
+  spread: Int,     // the most steps from the first point, likewise
 }
 
 pub fn frame(xs: [Coordinate], ys: [Coordinate]) -> Frame {
   require xs.size == ys.size, xs.size > 2
   claim result.grid.holds(xs, result.longest) and result.grid.holds(ys, result.longest)
-  claim result.grid.reaches(xs, result.reach) and result.grid.reaches(ys, result.reach)
+  claim result.grid.holds_from_first(xs, result.spread)
+    and result.grid.holds_from_first(ys, result.spread)
   claim every at in 1..xs.size - 1 { result.inside.has(Point { x: xs[at], y: ys[at] }) }
 
-  (x, y) = (survey(xs), survey(ys))
+  (x, y) = (Column.of(xs), Column.of(ys))
   var grid = Grid { zeros: min((x.bits | y.bits).trailing_zeros(), 9) }
   proof zeros_of_either(x.bits, y.bits)
   while grid.zeros > 0 and not (grid.fits(xs) and grid.fits(ys)) {
@@ -68,19 +69,19 @@ pub fn frame(xs: [Coordinate], ys: [Coordinate]) -> Frame {
     grid.zeros -= 1
   }
 
-  (longest, reach) = (max(x.longest, y.longest), max(x.reach(xs), y.reach(ys)))
+  (longest, spread) = (max(x.longest, y.longest), max(x.spread(xs), y.spread(ys)))
   proof {
     column_is_on_grid(grid, xs, x)
     column_is_on_grid(grid, ys, y)
-    column_fits(grid, xs, x, longest, reach)
-    column_fits(grid, ys, y, longest, reach)
+    column_fits(grid, xs, x, longest, spread)
+    column_fits(grid, ys, y, longest, spread)
   }
 
   Frame {
     grid,
     inside: Bounds { west: x.least, south: y.least, east: x.most, north: y.most },
     longest: grid.count(longest),
-    reach: grid.count(reach),
+    spread: grid.count(spread),
   }
 }
 
@@ -100,12 +101,12 @@ spec fn Column.describes(self, values: [Coordinate], end: Int) -> Bool {
     })
 }
 
-fn Column.reach(self, values: [Coordinate]) -> Int {
+fn Column.spread(self, values: [Coordinate]) -> Int {
   (first, last) = (values[0], values[values.size - 1])
   max(max(@most, last) - first, first - min(@least, last))
 }
 
-simd fn survey(values: [Coordinate]) -> Column {
+simd fn Column.of(values: [Coordinate]) -> Column {
   require values.size > 2
   claim result.describes(values, values.size - 1)
 

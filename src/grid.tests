@@ -13,7 +13,7 @@ fn expect_plain_frame(xs: [Coordinate], ys: [Coordinate]) {
   found = frame(xs, ys)
   expect found.grid.zeros == zeros
   expect found.longest * steps[zeros] == differences.max()
-  expect found.reach * steps[zeros] == offsets.max()
+  expect found.spread * steps[zeros] == offsets.max()
 
   (inner_xs, inner_ys) = (xs[1..xs.size - 1], ys[1..ys.size - 1])
   expect found.inside.west == inner_xs.min() and found.inside.east == inner_xs.max()

@@ -11,19 +11,19 @@ test "it does so anywhere on the grid" (points: List<Point>, shortcut: Shortcut)
   expect shortcut.max_deviation(around(points)) == shortcut.max_deviation(points)
 }
 
-type Reach = Int where 0 <= it <= 18
+type Exponent = Int where 0 <= it <= 18
 type Sweep = Int where 1 <= it <= 70
 
 test "passing over arcs gives just what measuring every point does" (
-  reach: Reach,
+  size: Exponent,
   sweep: Sweep,
-  flatness: Reach,
+  flatness: Exponent,
   from: u8,
   to: u8,
   elsewhere: Point,
 ) {
   // A part of an ellipse, which may touch the edges of the grid.
-  (width, height) = (F64(Int(10).pow(reach)), F64(Int(10).pow(max(reach - flatness, 0))))
+  (width, height) = (F64(Int(10).pow(size)), F64(Int(10).pow(max(size - flatness, 0))))
   points = List.filled_by(256, at => {
     angle = F64(at * sweep) / 2560.0
     Point {

@@ -1,5 +1,5 @@
 // A leaf page holds the whole hierarchy of a stretch that has no corner inside it. It starts with
-// its *survey*, which is all that an exact view reads: a header, and then its points in order, each
+// its *track*, which is all that an exact view reads: a header, and then its points in order, each
 // as the steps from the one before. Then come the stretch's choices, and its outlines.
 import crc
 import cpu/simd512
@@ -59,7 +59,7 @@ pub inline fn stepped(from: Coordinate, count: Int, step: grid.Step) -> Coordina
 
 const header_size = 2
 
-fn survey_size(inner_count: Size, width: Width) -> Size {
+fn track_size(inner_count: Size, width: Width) -> Size {
   header_size + 2 * width * inner_count + spare_bytes
 }
 
@@ -81,14 +81,13 @@ spec fn has_steps(
 }
 
 // What a link says about a leaf, so that a view can read only a part of it.
-pub data Summary { survey_size: u32, survey_checksum: u32, outlines: Outlines }
-  where survey_size > 0
+pub data Summary { track_size: u32, track_checksum: u32, outlines: Outlines } where track_size > 0
 
 // A ranked sheet as a page.
 pub data Encoded { saved: List<u8>, top: Point, bounds: Bounds, summary: Summary }
 
-// Whether a page starts with the survey of the points inside a sheet.
-pub spec fn is_survey_of(saved: [u8], sheet: Sheet) -> Bool {
+// Whether a page starts with the track of the points inside a sheet.
+pub spec fn is_track_of(saved: [u8], sheet: Sheet) -> Bool {
   count = sheet.xs.size - 2
   count >= 1
     and sheet.ys.size == sheet.xs.size
@@ -108,7 +107,7 @@ pub spec fn is_survey_of(saved: [u8], sheet: Sheet) -> Bool {
 
 // Whether it has the sheet's choices too.
 pub spec fn is_page_of(saved: [u8], sheet: Sheet) -> Bool {
-  is_survey_of(saved, sheet)
+  is_track_of(saved, sheet)
     and sheet.choices.size == sheet.xs.size - 2
     and has_choices(
       saved,
@@ -127,8 +126,8 @@ pub fn encode(sheet: Sheet, more: Size = 0) -> Encoded {
   require sheet.choices.size == sheet.size() - 2
   claim if succeeds { is_page_of(result.saved, sheet) }
   claim if succeeds {
-    size = result.summary.survey_size
-    size <= result.saved.size and is_survey_of(result.saved[..size], sheet)
+    size = result.summary.track_size
+    size <= result.saved.size and is_track_of(result.saved[..size], sheet)
   }
 
   claim if succeeds {
@@ -137,7 +136,7 @@ pub fn encode(sheet: Sheet, more: Size = 0) -> Encoded {
 
   frame = grid.frame(sheet.xs, sheet.ys)
   (count, width) = (sheet.choices.size, width_for(frame.longest))
-  size = survey_size(count, width)
+  size = track_size(count, width)
   var saved = List<u8>()
   saved.reserve_exact(size + 2 * count + outline.room(sheet, frame) + more)
   saved.extend([u8(frame.grid.zeros), u8(width)])
@@ -148,17 +147,17 @@ pub fn encode(sheet: Sheet, more: Size = 0) -> Encoded {
   }
 
   put_steps(edit saved[header_size..], sheet.xs[..=count], sheet.ys[..=count], frame.grid, width)
-  spec survey = saved
-  survey_checksum = crc.crc32c(0, saved)
+  spec track = saved
+  track_checksum = crc.crc32c(0, saved)
 
   saved.put_le16s(sheet.choices, choice => choice)
   outlines = outline.append(edit saved, sheet, frame)
-  proof survey_is_kept(survey, saved, sheet)
+  proof track_is_kept(track, saved, sheet)
   Encoded {
     saved,
     top: sheet.point(count_of(sheet.choices[0])),
     bounds: frame.inside,
-    summary: Summary { survey_size: u32(size), survey_checksum, outlines },
+    summary: Summary { track_size: u32(size), track_checksum, outlines },
   }
 }
 
@@ -201,7 +200,7 @@ simd fn put_steps(edit out: [u8], xs: [Coordinate], ys: [Coordinate], grid: Grid
   }
 }
 
-// A page that has been read, or its survey.
+// A page that has been read, or its track.
 pub type Leaf {
   pub readonly stretch: Stretch,
   pub readonly saved: List<u8>,
@@ -251,9 +250,9 @@ pub spec fn Leaf.has_points_of(self, original: Sheet) -> Bool {
 pub fn Leaf.open(stretch: Stretch, take saved: List<u8>) -> Leaf? {
   claim if result is some(leaf) { leaf.stretch == stretch and leaf.saved == saved }
 
-  // A survey that was saved for this stretch opens, and has the sheet's points.
+  // A track that was saved for this stretch opens, and has the sheet's points.
   claim every original: Sheet {
-    if is_survey_of(saved, original) and is_sheet_for(stretch, original) {
+    if is_track_of(saved, original) and is_sheet_for(stretch, original) {
       result is some(leaf) and leaf.has_points_of(original)
     }
   }
@@ -261,7 +260,7 @@ pub fn Leaf.open(stretch: Stretch, take saved: List<u8>) -> Leaf? {
   zeros = try grid.Zeros.of(try saved.get(0))
   width = try Width.of(try saved.get(1))
   count = stretch.inner_count()
-  if not (1 <= count <= sheet.max_inner_points) or saved.size < survey_size(count, width) {
+  if not (1 <= count <= sheet.max_inner_points) or saved.size < track_size(count, width) {
     return none
   }
 
@@ -376,7 +375,7 @@ pub fn Leaf.sheet(self, more: Size = 0) -> Sheet {
   @fill(edit sheet.xs[1..], edit sheet.ys[1..])
   sheet.push(@stretch.last.point)
 
-  start = survey_size(count, @width)
+  start = track_size(count, @width)
   choices = @saved.slice(start, start + 2 * count)
     else fail Damaged { what: "a page lacks its splits" }
   sheet.choices = choices.load_le16s(choice => choice)

@@ -12,10 +12,10 @@ fn expect_round_trip(points: [Point]) {
   page = encode(sheet)
   stretch = plain.stretch(points, 1, points.size)
   expect Leaf.open(stretch, page.saved)?.sheet() == sheet
-  expect Leaf.open(stretch, copy page.saved[..page.summary.survey_size - 1]) is none
+  expect Leaf.open(stretch, copy page.saved[..page.summary.track_size - 1]) is none
 
-  survey = Leaf.open(stretch, copy page.saved[..page.summary.survey_size]) else panic("it fits")
-  expect survey.sheet() fails Damaged { .. }
+  track = Leaf.open(stretch, copy page.saved[..page.summary.track_size]) else panic("it fits")
+  expect track.sheet() fails Damaged { .. }
 }
 
 test "a leaf reads back" (points: [Point; 3], more: List<Point>) {

@@ -49,7 +49,7 @@ pub fn Outlines.distance_from_end(self, level: Size) -> Size {
 
 // The most bytes that `append` adds.
 pub fn room(sheet: Sheet, frame: Frame) -> Size {
-  shares[1..].sum(share => size_for(sheet.choices.size / share, leaf.width_for(frame.reach)))
+  shares[1..].sum(share => size_for(sheet.choices.size / share, leaf.width_for(frame.spread)))
 }
 
 // Adds a ranked sheet's outlines to its page.
@@ -59,7 +59,7 @@ pub fn append(edit page: List<u8>, sheet: Sheet, frame: Frame) -> Outlines {
   (marks, levels) = most_important(sheet)
   var outlines = Outlines {
     zeros: frame.grid.zeros,
-    width: leaf.width_for(frame.reach),
+    width: leaf.width_for(frame.spread),
     levels,
     first: [],
   }
@@ -78,7 +78,8 @@ pub fn append(edit page: List<u8>, sheet: Sheet, frame: Frame) -> Outlines {
 // A point of an outline, by its position in the leaf.
 data Mark { split: u16, reach: Reach }
 
-const block_size = 32
+// The branches that are measured together, as a *group*, with vectors.
+const lanes = 32
 
 // A twig, with the position of its split.
 data Bough { start: u16, end: u16, slot: u16, split: u16 }
@@ -90,7 +91,7 @@ simd fn most_important(sheet: Sheet) -> (List<Mark>, [Level; 3]) {
   simd512.enable()
   var quotas = [Size(0); 3]
   for at, share in shares { quotas[at] = sheet.choices.size / share }
-  room = (2 * quotas[2] + 1).round_up(block_size) + block_size
+  room = (2 * quotas[2] + 1).round_up(lanes) + lanes
 
   // A branch that has been taken has a reach of zero here.
   var branches = List.filled(room, Bough { start: 0, end: 0, slot: 0, split: 0 })
@@ -104,20 +105,20 @@ simd fn most_important(sheet: Sheet) -> (List<Mark>, [Level; 3]) {
     measured = size
 
     var floor: Reach = 0, count = 0
-    blocks = size.round_up(block_size)
-    for reach in reaches[..blocks] { floor = max(floor, reach) }
+    padded = size.round_up(lanes)
+    for reach in reaches[..padded] { floor = max(floor, reach) }
     for at, quota in quotas {
       if marks.size <= quota { levels[at] = Level { count: u16(marks.size), floor } }
     }
 
     // No tolerance is below 1.
     least = (F32.from_bits(floor) * 0.5).bits()
-    for reach in reaches[..blocks] { count += Int(reach > least) }
+    for reach in reaches[..padded] { count += Int(reach > least) }
     if floor <= reach_of(0.25) or marks.size + count > quotas[2] { return (marks, levels) }
 
-    for start in 0..measured by block_size {
-      block = reaches[start..start + block_size]
-      var mask = u64(masks.bitmask_x32(k => (block[k] > least) & (i32(k) < i32(measured - start))))
+    for start in 0..measured by lanes {
+      group = reaches[start..start + lanes]
+      var mask = u64(masks.bitmask_x32(k => (group[k] > least) & (i32(k) < i32(measured - start))))
       while mask != 0 {
         at = start + masks.first_set_bit(mask)
         mask = masks.clear_first_set_bit(mask)
@@ -149,19 +150,19 @@ simd fn measure(sheet: Sheet, branches: [Bough], edit reaches: [Reach]) {
 
   simd512.enable()
   (xs, ys) = (sheet.xs[..], sheet.ys[..])
-  var us = [0; block_size], vs = [0; block_size], easts = [0; block_size], norths = [0; block_size]
-  for start in 0..branches.size by block_size {
-    count = min(branches.size - start, block_size)
+  var us = [0; lanes], vs = [0; lanes], easts = [0; lanes], norths = [0; lanes]
+  for start in 0..branches.size by lanes {
+    count = min(branches.size - start, lanes)
     for k, branch in branches[start..start + count] {
       (x, y) = (xs[branch.start], ys[branch.start])
       (us[k], vs[k]) = (xs[branch.end] - x, ys[branch.end] - y)
       (easts[k], norths[k]) = (xs[branch.split] - x, ys[branch.split] - y)
     }
 
-    edit block = reaches[start..start + block_size]
-    for k in 0..block_size {
+    edit group = reaches[start..start + lanes]
+    for k in 0..lanes {
       distance = Gauge(us[k], vs[k]).squared_distance(easts[k], norths[k])
-      block[k] = min(block[k], reach_of(distance))
+      group[k] = min(group[k], reach_of(distance))
     }
   }
 }
@@ -275,13 +276,13 @@ pub simd fn Outlines.select(
   while start < count {
     invariant @are_above(count, saved, first, near, min(start, count), kept)
 
-    // The last block is filled out with reaches of zero.
-    var block = [Reach(0); 64]
+    // The last group is filled out with reaches of zero.
+    var group = [Reach(0); 64]
     end = min(start + 64, count)
-    for k in 0..end - start { block[k] = reaches.load_le32(4 * (start + k)) }
+    for k in 0..end - start { group[k] = reaches.load_le32(4 * (start + k)) }
 
-    var mask = masks.bitmask_x64(k => block[k] > near)
-    if mask != masks.bitmask_x64(k => block[k] > far) { return false }
+    var mask = masks.bitmask_x64(k => group[k] > near)
+    if mask != masks.bitmask_x64(k => group[k] > far) { return false }
 
     spec var done = start
     while mask != 0 {

@@ -92,8 +92,8 @@ pub fn put_link(edit out: List<u8>, link: Link) {
     :legacy_tree => out.push(1)
     :leaf(summary) => {
       out.push(2)
-      out.put_le32(summary.survey_size)
-      out.put_le32(summary.survey_checksum)
+      out.put_le32(summary.track_size)
+      out.put_le32(summary.track_checksum)
       summary.outlines.put(edit out)
     }
   }
@@ -108,9 +108,9 @@ pub fn read_link(edit input: Cursor) -> Link {
     0 => :tree
     1 => :legacy_tree
     2 => {
-      (survey_size, survey_checksum) = (input.le32(), input.le32())
-      if survey_size == 0 { fail Malformed {} }
-      :leaf(Box.of(Summary { survey_size, survey_checksum, outlines: outline.read(edit input) }))
+      (track_size, track_checksum) = (input.le32(), input.le32())
+      if track_size == 0 { fail Malformed {} }
+      :leaf(Box.of(Summary { track_size, track_checksum, outlines: outline.read(edit input) }))
     }
     else => fail Malformed {}
   }

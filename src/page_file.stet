@@ -52,12 +52,12 @@ pub fn PageFile.read_leaf(edit self, stretch: Stretch, link: Link) -> Leaf {
   Leaf.open(stretch, @read_bytes(link.address)) else fail unreadable(link.address)
 }
 
-// Reads only the points of a leaf page.
-pub fn PageFile.read_survey(edit self, stretch: Stretch, whole: Address, summary: Summary) -> Leaf {
+// Reads only the track of a leaf page, which has its points.
+pub fn PageFile.read_track(edit self, stretch: Stretch, whole: Address, summary: Summary) -> Leaf {
   claim if succeeds { result.stretch == stretch }
-  claim if succeeds { crc.crc32c(0, result.saved) == summary.survey_checksum }
+  claim if succeeds { crc.crc32c(0, result.saved) == summary.track_checksum }
 
-  address = Address { ..whole, size: summary.survey_size, checksum: summary.survey_checksum }
+  address = Address { ..whole, size: summary.track_size, checksum: summary.track_checksum }
   Leaf.open(stretch, @read_bytes(address)) else fail unreadable(address)
 }
 

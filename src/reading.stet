@@ -64,8 +64,8 @@ pub fn read_list(take input: io.Reader) -> List<Point> {
   points
 }
 
-// A plain row is shorter than this, and so is all that's loaded to read it.
-const window = 64
+// The bytes that are loaded to read a plain row, which is always shorter.
+const lookahead = 64
 
 // Rows are read in bulk after this many with one layout, which a file of mixed layouts seldom has.
 const rows_before_bulk = 12
@@ -82,8 +82,8 @@ type Places = Int where 0 <= it <= 9
 // end.
 simd fn read_plain_rows(text: [u8], edit sheet: Sheet) -> Size {
   var at: Size = 0, last_layout: u64 = 0, alike = 0
-  while at + window <= text.size {
-    row = text[at..at + window]
+  while at + lookahead <= text.size {
+    row = text[at..at + lookahead]
     others = masks.bitmask_x64(k => row[k] -% '0' > 9)
     x = find_field(row, others, 0) else break
     if row[x.end()] is not ' ' | '\t' { break }
@@ -93,7 +93,7 @@ simd fn read_plain_rows(text: [u8], edit sheet: Sheet) -> Size {
     if row[size - 1] != '\n' { break }
 
     sheet.push(Point { x: x.value(row), y: y.value(row) })
-    layout = others <<% (window - size)
+    layout = others <<% (lookahead - size)
     alike = (alike + 1) * Int(layout == last_layout)
     last_layout = layout
     at += size
@@ -105,7 +105,7 @@ simd fn read_plain_rows(text: [u8], edit sheet: Sheet) -> Size {
 
 // `others` has a bit for each of the row's bytes that isn't a digit.
 inline fn find_field(row: [u8], others: u64, from: Size) -> Field? {
-  require row.size == window, from < 24
+  require row.size == lookahead, from < 24
 
   is_negative = row[from] == '-'
   start = from + Int(is_negative)
@@ -123,7 +123,7 @@ inline fn Field.fraction_start(self) -> Size { @start + @whole_digits + 1 }
 inline fn Field.end(self) -> Size { @start + @whole_digits + Int(@places > 0) + @places }
 
 inline fn Field.value(self, row: [u8]) -> Coordinate {
-  require row.size == window
+  require row.size == lookahead
 
   at = @fraction_start()
   @combine(row.load_le64(@start), row.load_le64(at), if @places == 9 { row[at + 8] } else { 0 })
@@ -149,7 +149,7 @@ inline fn eight_digits(word: u64) -> Int {
 // Reads the rows that differ from `model` only in their digits, and returns their size in bytes.
 simd fn read_alike(text: [u8], model: [u8], x: Field, y: Field, edit sheet: Sheet) -> Size {
   simd512.enable()
-  var least = [u8(0); window], range = [u8(255); window]
+  var least = [u8(0); lookahead], range = [u8(255); lookahead]
   for k, byte in model {
     (least[k], range[k]) = if byte.is_digit() { ('0', 9) } else { (byte, 0) }
   }
@@ -157,8 +157,8 @@ simd fn read_alike(text: [u8], model: [u8], x: Field, y: Field, edit sheet: Shee
   var at: Size = 0, xs = Words {}, ys = Words {}
   loop {
     var count = 0
-    while count < bulk_rows and at + window <= text.size {
-      row = text[at..at + window]
+    while count < bulk_rows and at + lookahead <= text.size {
+      row = text[at..at + lookahead]
       if masks.bitmask_x64(k => row[k] -% least[k] > range[k]) != 0 { break }
 
       xs.load(count, row, x)
@@ -181,7 +181,7 @@ type Words {
 }
 
 inline fn Words.load(edit self, at: Size, row: [u8], field: Field) {
-  require at < bulk_rows, row.size == window
+  require at < bulk_rows, row.size == lookahead
 
   @wholes[at] = row.load_le64(field.start)
   @fractions[at] = row.load_le64(field.fraction_start())

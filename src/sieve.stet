@@ -19,7 +19,7 @@ type Row = [F32; lanes]
 const exact_steps = 1 << 28
 
 // The points of a twig as counts of steps from its first, with a spare row at the end. If they
-// reach too far, the counts lose their lowest bits.
+// spread too far, the counts lose their lowest bits.
 type Columns {
   xs: List<i32>,
   ys: List<i32>,
@@ -82,8 +82,8 @@ fn Columns.new(xs: [Coordinate], ys: [Coordinate]) -> Columns {
   claim if result.slack == 0.0 { result.stand_for(xs, ys) }
 
   frame = grid.frame(xs, ys)
-  excess = max(u64(frame.reach).bit_width() - u64(exact_steps - 1).bit_width(), 0)
-  proof if excess == 0 { fits_its_width(u64(frame.reach)) }
+  excess = max(u64(frame.spread).bit_width() - u64(exact_steps - 1).bit_width(), 0)
+  proof if excess == 0 { fits_its_width(u64(frame.spread)) }
   Columns {
     xs: to_counts(xs, frame.grid, excess),
     ys: to_counts(ys, frame.grid, excess),
@@ -95,7 +95,7 @@ fn Columns.new(xs: [Coordinate], ys: [Coordinate]) -> Columns {
 simd fn to_counts(values: [Coordinate], grid: Grid, excess: Int) -> List<i32> {
   require values.size > 0, 0 <= excess < 64
   claim result.size == values.size + lanes
-  claim if excess == 0 and grid.reaches(values, exact_steps) {
+  claim if excess == 0 and grid.holds_from_first(values, exact_steps) {
     are_counts(result, values, grid.step(), values.size)
   }
 

@@ -58,9 +58,9 @@ test "it's exact where rounding could swap two points" (seed: u64, length: Bits,
 
 // The proof only covers columns with no slack.
 test "a survey to the millimetre has no slack for 268 kilometres" {
-  (millimetre, sign, reach) = (1_000_000, each(1, -1), each((1 << 28) - 1, 1 << 28))
-  columns = Columns([5, 5 + millimetre, 5 + sign * reach * millimetre], [0, 0, 0])
-  expect (columns.slack == 0.0) == (reach < 1 << 28)
+  (millimetre, sign, spread) = (1_000_000, each(1, -1), each((1 << 28) - 1, 1 << 28))
+  columns = Columns([5, 5 + millimetre, 5 + sign * spread * millimetre], [0, 0, 0])
+  expect (columns.slack == 0.0) == (spread < 1 << 28)
 }
 
 // A far first point costs the counts their lowest bits, which are all that tell a huddle apart.

@@ -247,7 +247,7 @@ test "a change to any byte of a leaf is noticed by check, and never changes a vi
     Fs.files["s/pages"][at] ^= 1
   }
 
-  // These read the survey, the whole page and an outline.
+  // These read the track, the whole page and an outline.
   expect noticed[1] == address.size
     and 0 < noticed[0] < address.size
     and 0 < noticed[2] < address.size

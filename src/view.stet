@@ -244,7 +244,7 @@ fn Pen.draw_leaf<E>(
 
   (stretch, tolerance) = (section.stretch, copy @request.tolerance)
   if tolerance == 0 {
-    return @draw_survey(pages.read_survey(stretch, link.address, summary), draw)
+    return @draw_track(pages.read_track(stretch, link.address, summary), draw)
   }
 
   bounds = bounds_of(section)
@@ -275,22 +275,22 @@ fn Pen.draw_leaf<E>(
 }
 
 // The most segments of a leaf that are drawn together.
-const batch_size = 128
+const batch_segments = 128
 
 // At zero tolerance a leaf's hierarchy isn't needed.
-fn Pen.draw_survey<E>(edit self, leaf: Leaf, draw: fn(Vertex, [Vertex]) fails E | Damaged) {
+fn Pen.draw_track<E>(edit self, leaf: Leaf, draw: fn(Vertex, [Vertex]) fails E | Damaged) {
   spec is_sound = is_leaf_of(old @surveyed, leaf)
     and (old self).has_reached(leaf.stretch.first.number)
     and is_spanned(old @request, leaf.stretch.first.number, leaf.stretch.last.number)
   claim if succeeds and is_sound { @has_reached(leaf.stretch.last.number) }
 
   (first, count) = (leaf.stretch.first, leaf.stretch.inner_count())
-  var batch = [first; batch_size + 1], skipped: Size = 0
+  var batch = [first; batch_segments + 1], skipped: Size = 0
   while skipped < count {
     invariant skipped <= count, batch[0].number == first.number + skipped
     invariant if is_sound { is_on(@surveyed, batch[0]) and @has_reached(batch[0].number) }
 
-    size = min(batch_size, count - skipped)
+    size = min(batch_segments, count - skipped)
     before = copy batch[0].point
     proof leaf_has_point(@surveyed, leaf, skipped)
     if @request.window is some(bounds)
@@ -416,7 +416,7 @@ fn Pen.draw_simplified<E>(
     }
 
     if not is_hidden { batch.push(last) }
-    if is_hidden or batch.size == batch_size or pending.is_empty() {
+    if is_hidden or batch.size == batch_segments or pending.is_empty() {
       if not batch.is_empty() { @draw(from, batch, draw) }
       proof promise.skip_unwanted(@surveyed, request, @drawn, first.number, last.number)
       from = last

@@ -46,9 +46,9 @@ spec fn is_farthest(sheet: Sheet, whole: Twig, job: Job, choice: Choice) -> Bool
   }
 }
 
-proof fn fits_its_width(reach: u64) {
-  require reach.bit_width() <= u64(exact_steps - 1).bit_width()
-  claim reach <= exact_steps
+proof fn fits_its_width(spread: u64) {
+  require spread.bit_width() <= u64(exact_steps - 1).bit_width()
+  claim spread <= exact_steps
 }
 
 spec fn is_scaled(small: Offsets, step: Step, large: Offsets) -> Bool {

@@ -38,7 +38,7 @@ proof fn column_is_on_grid(grid: Grid, values: [Coordinate], column: Column) {
   require grid.zeros == 0 or grid.fits(values)
   claim every at in 1..values.size { grid.divides(values[at] - values[at - 1]) }
   claim every at in 0..values.size { grid.divides(values[at] - values[0]) }
-  claim grid.divides(column.longest), grid.divides(column.reach(values))
+  claim grid.divides(column.longest), grid.divides(column.spread(values))
 
   prove every at in 1..values.size { grid.divides(values[at] - values[at - 1]) } by {
     small_count_is_exact(grid, values[at] - values[at - 1])
@@ -69,13 +69,13 @@ proof fn spans_within(grid: Grid, length: Int, most: Int) {
   claim grid.spans(length, grid.count(most))
 }
 
-proof fn column_fits(grid: Grid, values: [Coordinate], column: Column, longest: Int, reach: Int) {
+proof fn column_fits(grid: Grid, values: [Coordinate], column: Column, longest: Int, spread: Int) {
   require values.size > 2, column.describes(values, values.size - 1)
   require every at in 1..values.size { grid.divides(values[at] - values[at - 1]) }
   require every at in 0..values.size { grid.divides(values[at] - values[0]) }
   require grid.divides(longest), column.longest <= longest <= Int.max_value()
-  require grid.divides(reach), column.reach(values) <= reach <= Int.max_value()
-  claim grid.holds(values, grid.count(longest)), grid.reaches(values, grid.count(reach))
+  require grid.divides(spread), column.spread(values) <= spread <= Int.max_value()
+  claim grid.holds(values, grid.count(longest)), grid.holds_from_first(values, grid.count(spread))
 
   prove every at in 1..values.size {
     grid.spans(values[at] - values[at - 1], grid.count(longest))
@@ -83,5 +83,5 @@ proof fn column_fits(grid: Grid, values: [Coordinate], column: Column, longest: 
     spans_within(grid, values[at] - values[at - 1], longest)
   }
 
-  prove every at in 0..values.size { grid.spans(values[at] - values[0], grid.count(reach)) }
+  prove every at in 0..values.size { grid.spans(values[at] - values[0], grid.count(spread)) }
 }

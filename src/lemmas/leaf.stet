@@ -129,7 +129,7 @@ proof fn width_holds(grid: Grid, values: [Coordinate], longest: Int, width: Widt
   claim grid.holds(values[..values.size - 1], half_range(width) - 1)
 }
 
-proof fn survey_is_kept(survey: [u8], saved: [u8], original: Sheet) {
-  require is_survey_of(survey, original), survey.is_prefix_of(saved)
-  claim is_survey_of(saved, original)
+proof fn track_is_kept(track: [u8], saved: [u8], original: Sheet) {
+  require is_track_of(track, original), track.is_prefix_of(saved)
+  claim is_track_of(saved, original)
 }
