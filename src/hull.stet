@@ -11,13 +11,11 @@ const short_arc = 24
 
 // A curve's hull has nearly all of its points. So it's divided into arcs, and those into shorter
 // ones, most of which can be passed over.
-pub type Hull { pub readonly vertices: List<Point> = [], arc: Arc = :short }
+pub type Hull { pub readonly vertices: List<Point>, arc: Arc }
   claim @arc.fits(@vertices)
 
 // A long arc has a few points that surround it, and two halves that meet at this position.
 type Arc = short | long(List<Point>, Size, Arc, Arc)
-
-pub fn Hull.empty() -> Hull { Hull {} }
 
 pub fn Hull.new(take points: List<Point>) -> Hull {
   claim every point in old points { surround(result.vertices, point) }

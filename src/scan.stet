@@ -98,6 +98,10 @@ pub spec fn gap_of(shortcut: Shortcut, xs: [Coordinate], ys: [Coordinate], at: I
 // A deep hierarchy splits its long stretches within about this many points of an end.
 const near_end = 16
 
+// Looking at the ends first only pays for a stretch with many times that many points. For one with
+// up to this many, a wrong guess costs too much beside the pass that a right one saves.
+const too_few_to_guess = 64 * near_end
+
 // The positions of the points that may be farthest from the shortcut. There's usually just one.
 pub fn contenders(shortcut: Shortcut, xs: [Coordinate], ys: [Coordinate]) -> List<Size> {
   require xs.size == ys.size
@@ -110,8 +114,12 @@ pub fn contenders(shortcut: Shortcut, xs: [Coordinate], ys: [Coordinate]) -> Lis
     }
   }
 
-  // Guessing that saves one of two passes over the points, and a wrong guess soon shows.
-  if xs.size > 64 * near_end {
+  // A correction that only removes points has none to compete with an old split.
+  if xs.is_empty() { return [] }
+
+  // Guessing that the farthest is near an end saves one of two passes over the points, and a wrong
+  // guess soon shows.
+  if xs.size > too_few_to_guess {
     for start in [0, xs.size - near_end] {
       found = rivals(shortcut, xs, ys, start, start + near_end, most_found: near_end)
       if found.size <= near_end { return found }
@@ -131,7 +139,7 @@ simd fn rivals(
   to: Size,
   most_found: Int,
 ) -> List<Size> {
-  require xs.size == ys.size, from < to <= xs.size or xs.size + to + from == 0
+  require xs.size == ys.size, from < to <= xs.size
   claim every at in result { at < xs.size }
   claim result.size > most_found or every at in 0..xs.size {
     result.has(at) or any other in result {

@@ -1,3 +1,7 @@
+test "there are no contenders among no points" (shortcut: Shortcut) {
+  expect contenders(shortcut, [], []).is_empty()
+}
+
 test "floats never put a point on the wrong side of a tolerance" (
   points: [Point; 3],
   scales: [u8; 2],

@@ -26,7 +26,7 @@ pub type Index {
   has_corner: Bool,
   contents: Contents,
   visits: Size = 0,
-  hull: Hull = Hull.empty(),  // empty until it's needed
+  hull: Hull? = none,  // none until it's needed
 }
 
 type Contents =
@@ -197,7 +197,7 @@ fn join(take parts: List<Index>) -> Index {
 fn Index.make_hull<E>(edit self, read_part: fn(Stretch) -> Index fails E) {
   claim if succeeds and (old self).is_sound() { @is_like(old self) and @hull_surrounds() }
 
-  if not @hull.vertices.is_empty() { return }
+  if @hull is not none { return }
   if @contents is :unread(stored) { self = read_part(stored) }
 
   @hull = match edit @contents {
@@ -207,7 +207,7 @@ fn Index.make_hull<E>(edit self, read_part: fn(Stretch) -> Index fails E) {
     :halves(earlier, later) => {
       earlier.make_hull(read_part)
       later.make_hull(read_part)
-      joined = Hull(earlier.hull.vertices + later.hull.vertices)
+      joined = Hull(earlier.hull_vertices() + later.hull_vertices())
       prove every vertex: Vertex {
         if earlier.hull_surrounds()
             and later.hull_surrounds()
@@ -220,6 +220,8 @@ fn Index.make_hull<E>(edit self, read_part: fn(Stretch) -> Index fails E) {
     }
   }
 }
+
+fn Index.hull_vertices(self) -> [Point] { (@hull else panic("its hull has been made")).vertices }
 
 // Whether there's a corner inside the span. The claim is that none is missed.
 pub fn Index.has_corner_inside<E>(
@@ -398,10 +400,10 @@ fn Search.limit(self, part: Index) -> Rank {
     }
   }
 
-  deviation = if part.hull.vertices.is_empty() {
-    @stretch.shortcut().max_deviation(part.bounds.extremes())
+  deviation = if part.hull is some(hull) {
+    hull.max_deviation(@stretch.shortcut())
   } else {
-    part.hull.max_deviation(@stretch.shortcut())
+    @stretch.shortcut().max_deviation(part.bounds.extremes())
   }
 
   prove every vertex: Vertex {
@@ -410,7 +412,7 @@ fn Search.limit(self, part: Index) -> Rank {
     }
   } by {
     extremes_surround(part.bounds, vertex.point)
-    prove part.hull.vertices.is_empty() or surround(part.hull.vertices, vertex.point)
+    prove if part.hull is some(hull) { surround(hull.vertices, vertex.point) }
   }
 
   Rank { is_corner: part.has_corner, deviation }

@@ -32,7 +32,7 @@ pub spec fn Index.is_sound(self) -> Bool {
   (every vertex: Vertex {
     if @has(vertex) { @admits(vertex) }
   })
-    and (@hull.vertices.is_empty() or @hull_surrounds())
+    and (@hull is none or @hull_surrounds())
     and match @contents {
       :unread(_) => false
       :halves(earlier, later) => earlier.is_sound() and later.is_sound()
@@ -47,8 +47,8 @@ spec fn Index.admits(self, vertex: Vertex) -> Bool {
 }
 
 spec fn Index.hull_surrounds(self) -> Bool {
-  every vertex: Vertex {
-    if @has(vertex) { surround(@hull.vertices, vertex.point) }
+  @hull is some(hull) and every vertex: Vertex {
+    if @has(vertex) { surround(hull.vertices, vertex.point) }
   }
 }
 
@@ -57,9 +57,7 @@ pub spec fn Index.is_like(self, other: Index) -> Bool {
   @is_sound() and every vertex: Vertex { @has(vertex) == other.has(vertex) }
 }
 
-spec fn Index.is_fresh(self) -> Bool {
-  @is_sound() and @hull.vertices.is_empty() and @first <= @last
-}
+spec fn Index.is_fresh(self) -> Bool { @is_sound() and @hull is none and @first <= @last }
 
 pub spec fn Parts.has(self, vertex: Vertex) -> Bool {
   any part in @list { part.has(vertex) }

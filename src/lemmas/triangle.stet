@@ -48,7 +48,7 @@ pub proof fn near_by_way_of(own: Shortcut, other: Shortcut, point: Point, stray:
   far = Outward { shortcut: other, point: end }
   gap_is_outward(far)
   (Offsets { u, v, x, y }, offsets) = (other.offsets(point), other.offsets(end))
-  reach_along(
+  projection_along(
     u,
     v,
     x,
@@ -106,7 +106,7 @@ proof fn lower_end(
 }
 
 // (a, b) leads from the nearest spot to (x, y), and (c, d) from another spot to (p, q).
-proof fn reach_along(
+proof fn projection_along(
   u: Int,
   v: Int,
   x: Int,
