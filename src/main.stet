@@ -1,14 +1,14 @@
 // The commands. Each command opens the store, does one thing and exits.
 import cli
 import io
-import system
 import ./arguments { Command, Options, ReplaceOptions, RestoreOptions, Usual, ViewOptions, Window }
 import ./audit
-import ./catalog { Catalog, History, Line, Origin, Revision }
+import ./catalog { History, Line, Revision }
 import ./conversion
 import ./correction
 import ./damage { Damaged }
 import ./diff
+import ./exits
 import ./geometry { Bounds }
 import ./history { Revisions }
 import ./intake { Intake }
@@ -19,11 +19,15 @@ import ./page_file { PageFile }
 import ./printing { Printer }
 import ./ranking { Span }
 import ./reading
+import ./refusals {
+  Refused, find_line, find_revision, kept_number, refuse_if_beyond, refuse_if_changed, span_to_view,
+}
 import ./section { Section }
 import ./sharing
 import ./sheet { Sheet }
 import ./store { Store }
 import ./view { Request }
+import ./wording { page_counts }
 import ./writer { Writer }
 
 // These are the only ways to change a file, or to read a page. Each has claims of its own.
@@ -66,80 +70,14 @@ claim never uses Store.open except [Store.snapshot, check_folder]
 claim never uses Writer.open except [correct_line, restore_line]
 claim never uses Writer.create except [open_for_import]
 
-// The command can't be carried out as it was given.
-data Refused { why: Text }
-
 const too_short = "a line needs at least two points"
 
 // An import holds no more than this many points of finished legs, if it's free to file them.
 const most_waiting_points = 1 << 15
 
-fn find_line(catalog: Catalog, name: Str) -> History {
-  catalog.lines.get(name) else fail Refused { why: "there's no line named {name}" }
-}
-
-fn kept_number(kept: History, number: Int) -> Size {
-  // Only a revision that isn't kept is refused, and no other is taken in its place.
-  claim fails == (number < kept.first or number > kept.latest.line.revision)
-  claim if succeeds { result == number }
-
-  if kept.keeps(number) { return number }
-
-  which = if kept.first == kept.last() {
-    "only revision {kept.first} is"
-  } else {
-    "revisions {kept.first} to {kept.last()} are"
-  }
-
-  fail Refused { why: "there's no revision {number}: {which} kept" }
-}
-
-// Returns the latest if there's no number.
-fn find_revision(edit pages: PageFile, take history: History, number: Int?) -> Line {
-  claim if succeeds and number is some(wanted) { result.revision == wanted }
-
-  var revisions = Revisions(history)
-  kept = kept_number(revisions.history, number else revisions.history.last())
-  revisions.get(edit pages, kept).line
-}
-
 // The catalog has the latest revision, so that doesn't need the line's history.
 fn snapshot_for(folder: Path, name: Str, revision: Int?) -> Store {
   Store.snapshot(folder, history_of: if revision is none { none } else { name })
-}
-
-fn refuse_if_changed(latest: Line, revision: Int?) {
-  if revision is some(expected) and expected != latest.revision {
-    fail Refused { why: "the line is at revision {latest.revision}, not {expected}" }
-  }
-}
-
-fn refuse_if_beyond(line: Line, number: Int) {
-  if number > line.size() {
-    fail Refused { why: "the line has only {line.size()} points" }
-  }
-}
-
-// Returns none unless a stretch was asked for.
-fn span_to_view(line: Line, options: ViewOptions) -> Span? {
-  // Only a number beyond the line's end is refused, and no other is taken in its place.
-  claim if line.size() >= 1 {
-    fails == (max(options.first else 1, options.last else 1) > line.size())
-  }
-
-  claim if succeeds {
-    (result is none) == (options.first is none and options.last is none)
-  }
-
-  claim if succeeds and result is some(span) {
-    span.first == (options.first else 1) and span.last == (options.last else line.size())
-  }
-
-  if options.first is none and options.last is none { return none }
-
-  (first, last) = (options.first else 1, options.last else line.size())
-  refuse_if_beyond(line, max(first, last))
-  Span { first, last }
 }
 
 // Each command returns what `--stats` prints.
@@ -200,7 +138,7 @@ fn correct_line(folder: Path, name: Str, file: Path?, options: ReplaceOptions) -
   history.add(edit writer, name, latest)
   (pages, tally) = (page_counts(writer.pages, writer.pages_written), corrected.tally)
   writer.commit()
-  "{pages}, branches rechecked: {tally.rechecked}, re-ranked: {tally.reranked}"
+  "{pages}, {wording.branch_counts(tally)}"
 }
 
 fn restore_line(folder: Path, name: Str, options: RestoreOptions) -> Text {
@@ -239,7 +177,7 @@ inline fn print_rows(
     match failure {
       // Exit code 4 promises the row. Without it the code is 3, but the damage is still reported.
       Damaged(damage) => print_incomplete() catch unwritten {
-        _ = report_damage(damage)
+        _ = exits.report_damage(damage)
         fail unwritten
       }
       // Rows that were printed before any other failure would pass for the whole answer too.
@@ -290,10 +228,7 @@ fn bounds_of(window: Window) -> Bounds {
 fn print_lines(folder: Path) -> Text {
   store = Store.snapshot(folder)
   io.with_stdout(
-    add => for name, kept in store.catalog.lines {
-      line = kept.latest.line
-      add("{name}: {line.size()} points, revision {line.revision}\n")
-    }
+    add => for name, kept in store.catalog.lines { add(wording.line_row(name, kept.latest.line)) }
   )
 
   page_counts(store.pages)
@@ -309,8 +244,7 @@ fn print_hierarchy(folder: Path, name: Str, revision: Int?) -> Text {
       if section.branch is :empty { continue }
 
       halves = section.divide(edit store.pages)
-      vertex = halves.split.vertex
-      add("{depth} {vertex.number} {notation.point_text(vertex.point)}\n")
+      add(wording.split_row(depth, halves.split.vertex))
       pending.push((depth + 1, halves.after))
       pending.push((depth + 1, halves.before))
     }
@@ -326,26 +260,12 @@ fn print_history(folder: Path, name: Str) -> Text {
   io.with_stdout(
     add => for number in first..=last {
       Revision { line, origin, note } = revisions.get(edit store.pages, number)
-      ending = if note is some(address) {
-        "; {history.read_note(edit store.pages, address)}"
-      } else {
-        ""
-      }
-
-      add("revision {number}: {line.size()} points, {origin_text(origin)}{ending}\n")
+      text = note.map(address => history.read_note(edit store.pages, address))
+      add(wording.revision_row(line, origin, text))
     }
   )
 
   page_counts(store.pages)
-}
-
-fn origin_text(origin: Origin) -> Text {
-  match origin {
-    :imported => "imported"
-    :carried_over => "carried over"
-    :replaced(span, count) => "replaced {span.first} to {span.last} with {count}"
-    :restored(number) => "restored revision {number}"
-  }
 }
 
 fn check_folder(folder: Path) -> Text {
@@ -353,10 +273,6 @@ fn check_folder(folder: Path) -> Text {
   audit.check_store(edit store)
   io.with_stdout(add => add("ok\n"))
   page_counts(store.pages)
-}
-
-fn page_counts(pages: PageFile, written: Size = 0) -> Text {
-  "pages read: {pages.pages_read}, pages written: {written}"
 }
 
 fn run(command: Command) -> Text {
@@ -373,12 +289,6 @@ fn run(command: Command) -> Text {
   }
 }
 
-fn report(exit_code: u8, message: Str) -> u8 {
-  io.report(exit_code, "boundary: {system.unquoted_line(message)}")
-}
-
-fn report_damage(damage: Damaged) -> u8 { report(4, "the store is damaged: {damage.what}") }
-
 fn run_usual(command: Usual) -> Text {
   match command {
     :view(folder, name, options) => print_view(folder, name, options)
@@ -387,7 +297,7 @@ fn run_usual(command: Usual) -> Text {
 }
 
 fn main() -> u8 {
-  {
+  exits.code_of(() => {
     if arguments.usual(Env.args()) is some(command) {
       _ = run_usual(command)
       return 0
@@ -395,14 +305,6 @@ fn main() -> u8 {
 
     options = cli.read<Options>("boundary") catch e { return cli.report(e) }
     work = run(options.command)
-    if options.stats { report(0, work) } else { 0 }
-  } catch failure {
-    match failure {
-      Refused(refused) => report(1, refused.why)
-      reading.BadRow(bad) => report(1, "row {bad.number}: {bad.mistake.message}")
-      NoStore(_) => report(1, "there's no store in that folder")
-      io.Error(e) => report(3, "{e}")
-      Damaged(damage) => report_damage(damage)
-    }
-  }
+    if options.stats { exits.report_work(work) } else { 0 }
+  })
 }
