@@ -6,6 +6,11 @@ import ./page { Address }
 import ./page_file { PageFile }
 import ./writer { Writer }
 
+// Makes this the first revision of a new line.
+pub fn start(edit writer: Writer, name: Str, take revision: Revision) {
+  writer.set_line(name, History { first: revision.line.revision, latest: revision })
+}
+
 // Makes this the line's latest revision, and keeps the one that was.
 pub fn add(edit writer: Writer, name: Str, take revision: Revision) {
   require writer.catalog.lines.get(name)?.last() == revision.line.revision - 1

@@ -1,30 +1,24 @@
 // The commands. Each command opens the store, does one thing and exits.
 import cli
 import io
-import ./arguments { Command, Options, ReplaceOptions, RestoreOptions, Usual, ViewOptions, Window }
+import ./arguments { Command, Options, Usual, ViewOptions, Window }
 import ./audit
-import ./catalog { History, Line, Revision }
+import ./catalog { Revision }
+import ./changes
 import ./conversion
-import ./correction
 import ./damage { Damaged }
 import ./diff
 import ./exits
 import ./geometry { Bounds }
 import ./history { Revisions }
-import ./intake { Intake }
 import ./journal
 import ./notation
 import ./opening { NoStore }
 import ./page_file { PageFile }
 import ./printing { Printer }
-import ./ranking { Span }
-import ./reading
-import ./refusals {
-  Refused, find_line, find_revision, kept_number, refuse_if_beyond, refuse_if_changed, span_to_view,
-}
+import ./refusals { Refused, find_line, find_revision, kept_number, span_to_view }
 import ./section { Section }
 import ./sharing
-import ./sheet { Sheet }
 import ./store { Store }
 import ./view { Request }
 import ./wording { page_counts }
@@ -61,98 +55,19 @@ claim never uses Writer.adopt except [Writer.begin, Writer.commit]
 // No revision loses a page. All that's ever given up is a catalog, or a page of history that has
 // been copied. Only an import starts a history, and any other change adds to one.
 claim never uses Writer.free_page except [Writer.save_pages, history.add]
-claim never uses Writer.set_line except [import_line, history.add]
+claim never uses Writer.set_line except [history.start, history.add]
+claim never uses history.start except [changes.import_line]
 
 // Only a change or a check keeps the store locked, so no other command's printing holds up a
 // change.
 claim never uses io.lock except [Store.snapshot, Store.open, Writer.open, Writer.create]
 claim never uses Store.open except [Store.snapshot, check_folder]
-claim never uses Writer.open except [correct_line, restore_line]
-claim never uses Writer.create except [open_for_import]
-
-const too_short = "a line needs at least two points"
-
-// An import holds no more than this many points of finished legs, if it's free to file them.
-const most_waiting_points = 1 << 15
+claim never uses Writer.open except [changes.correct_line, changes.restore_line]
+claim never uses Writer.create except [changes.open_for_import]
 
 // The catalog has the latest revision, so that doesn't need the line's history.
 fn snapshot_for(folder: Path, name: Str, revision: Int?) -> Store {
   Store.snapshot(folder, history_of: if revision is none { none } else { name })
-}
-
-// Each command returns what `--stats` prints.
-fn import_line(folder: Path, name: Str, file: Path?, note: Str?) -> Text {
-  input = io.reader_or_stdin(file)
-
-  // A pipe may come from a view of the same store, so it's read before the store is locked.
-  var may_lock = input.size() is not none, opened: Writer? = none
-  var intake = Intake(), sheet = Sheet {}
-  reading.read_points(input, edit sheet, (edit leg) => {
-    intake.end_leg(edit leg, at_corner: true)
-    if may_lock and intake.waiting_points > most_waiting_points {
-      // If this fails it's tried again at the end, since a mistake in the rows is reported first.
-      may_lock = false
-      opened = open_for_import(folder, name) catch _ { return }
-    }
-
-    if edit opened is some(writer) { intake.file_waiting(edit writer, edit leg) }
-  }) catch failure {
-    if opened.take() is some(writer) { writer.abandon() }
-    fail failure
-  }
-
-  intake.end_leg(edit sheet, at_corner: false)
-  if intake.size() < 2 { fail Refused { why: too_short } }
-
-  var writer = take opened else open_for_import(folder, name)
-  line = intake.finish(edit writer)
-  writer.set_line(name, History(line, :imported, history.write_note(edit writer, note)))
-  work = page_counts(writer.pages, writer.pages_written)
-  writer.commit()
-  work
-}
-
-fn open_for_import(folder: Path, name: Str) -> Writer {
-  writer = Writer.create(folder)
-  if writer.catalog.lines.has(name) { fail Refused { why: "there's already a line named {name}" } }
-  writer
-}
-
-fn correct_line(folder: Path, name: Str, file: Path?, options: ReplaceOptions) -> Text {
-  // The points are read before the store is locked, since they may be piped from a view of it.
-  points = reading.read_list(io.reader_or_stdin(file))
-  if points.is_empty() {
-    fail Refused { why: "a replacement needs at least one point" }
-  }
-
-  var writer = Writer.open(folder)
-  line = find_line(writer.catalog, name).latest.line
-  refuse_if_changed(line, options.revision)
-  refuse_if_beyond(line, options.last)
-  span = Span { first: options.first, last: options.last }
-  if correction.size_after(line, span, points) < 2 { fail Refused { why: too_short } }
-
-  corrected = correction.replace_span(edit writer, line, span, points)
-  note = history.write_note(edit writer, options.note)
-  latest = Revision { line: corrected.line, origin: :replaced(span, points.size), note }
-  history.add(edit writer, name, latest)
-  (pages, tally) = (page_counts(writer.pages, writer.pages_written), corrected.tally)
-  writer.commit()
-  "{pages}, {wording.branch_counts(tally)}"
-}
-
-fn restore_line(folder: Path, name: Str, options: RestoreOptions) -> Text {
-  var writer = Writer.open(folder)
-  wanted = find_revision(edit writer.pages, find_line(writer.catalog, name), options.to)
-  latest = find_line(writer.catalog, name).latest.line
-  refuse_if_changed(latest, options.revision)
-
-  line = Line { ..wanted, revision: latest.revision + 1 }
-  note = history.write_note(edit writer, options.note)
-  history.add(edit writer, name, Revision { line, origin: :restored(wanted.revision), note })
-  work = page_counts(writer.pages, writer.pages_written)
-  writer.commit()
-  work
 }
 
 fn print_view(folder: Path, name: Str, options: ViewOptions) -> Text {
@@ -277,10 +192,12 @@ fn check_folder(folder: Path) -> Text {
 
 fn run(command: Command) -> Text {
   match command {
-    :add(folder, name, file, options) => import_line(folder.path(), name, file.path(), options.note)
+    :add(folder, name, file, options) =>
+      changes.import_line(folder.path(), name, file.path(), options.note)
     :view(folder, name, options) => print_view(folder.path(), name, options)
-    :replace(folder, name, file, options) => correct_line(folder.path(), name, file.path(), options)
-    :restore(folder, name, options) => restore_line(folder.path(), name, options)
+    :replace(folder, name, file, options) =>
+      changes.correct_line(folder.path(), name, file.path(), options)
+    :restore(folder, name, options) => changes.restore_line(folder.path(), name, options)
     :list(folder) => print_lines(folder.path())
     :hierarchy(folder, name, options) => print_hierarchy(folder.path(), name, options.revision)
     :history(folder, name) => print_history(folder.path(), name)
@@ -292,7 +209,7 @@ fn run(command: Command) -> Text {
 fn run_usual(command: Usual) -> Text {
   match command {
     :view(folder, name, options) => print_view(folder, name, options)
-    :replace(folder, name, file, options) => correct_line(folder, name, file, options)
+    :replace(folder, name, file, options) => changes.correct_line(folder, name, file, options)
   }
 }
 
