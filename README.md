@@ -182,7 +182,7 @@ version, it's proved that:
 - A seal never overwrites its own entry. A commit seals its entry, trims the page file or succeeds
   only after the entry has been synced.
 - A commit that succeeds with no warning has sealed its entry, and has synced every write.
-- Only the functions listed at the top of src/main.stet change a file.
+- Only the functions listed in src/main_claims.stet change a file.
 
 It's only tested that these steps add up to recovery from a crash, with or without damage to the
 journal. So are the locks, and that conversion.
