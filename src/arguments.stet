@@ -88,19 +88,53 @@ ViewOptions is cli.Cli {
   numbers as "-n --numbers"
 }
 
-// A command whose line std/cli would read in the same way.
-pub type Usual = view(Path, Name, ViewOptions) | replace(Path, Name, Path, ReplaceOptions)
+// A command line, however it was read.
+pub data Given { folder: Path, action: Action, stats: Bool = false }
 
-// Returns none for any other spelling, and for any mistake.
-pub fn usual(words: [Setting]) -> Usual? {
-  match words {
-    ["view", store, line, ..] if is_operand(store) and is_operand(line) =>
-      :view("{store}", try Name.of(copy Str(line)), try view_options(words[3..]))
-    ["replace", store, line, file, ..]
-      if is_operand(store) and is_operand(line) and is_operand(file) =>
-        :replace("{store}", try Name.of(copy Str(line)), "{file}", try replace_options(words[4..]))
-    else => none
+// A Command without its store, and with paths for its files. Only std/cli can make a `cli.File`.
+pub type Action =
+  | add(Name, Path?, Note?)
+  | view(Name, ViewOptions)
+  | replace(Name, Path?, ReplaceOptions)
+  | restore(Name, RestoreOptions)
+  | list
+  | hierarchy(Name, Int?)
+  | history(Name)
+  | diff(Name, Int, Int)
+  | check
+
+pub fn read() -> Given {
+  if usual(Env.args()) is some(given) { return given }
+
+  Options { stats, command } = take cli.read<Options>("boundary")
+  (folder, action): (Path, Action) = match take command {
+    :add(store, line, file, options) => (store.path(), :add(line, file.path(), options.note))
+    :view(store, line, options) => (store.path(), :view(line, options))
+    :replace(store, line, file, options) => (store.path(), :replace(line, file.path(), options))
+    :restore(store, line, options) => (store.path(), :restore(line, options))
+    :list(store) => (store.path(), :list)
+    :hierarchy(store, line, options) => (store.path(), :hierarchy(line, options.revision))
+    :history(store, line) => (store.path(), :history(line))
+    :diff(store, line, a, b) => (store.path(), :diff(line, a, b))
+    :check(store) => (store.path(), :check)
   }
+
+  Given { folder, action, stats }
+}
+
+// Reads a usual spelling as std/cli would. Returns none for any other, and for any mistake.
+fn usual(words: [Setting]) -> Given? {
+  [_, store, line, ..] = words else return none
+  if not (is_operand(store) and is_operand(line)) { return none }
+
+  action: Action = match words {
+    ["view", ..] => :view(try Name.of(copy Str(line)), try view_options(words[3..]))
+    ["replace", _, _, file, ..] if is_operand(file) =>
+      :replace(try Name.of(copy Str(line)), "{file}", try replace_options(words[4..]))
+    else => return none
+  }
+
+  Given { folder: "{store}", action }
 }
 
 fn is_operand(word: Str) -> Bool { not word.is_empty() and word[0] != '-' }
