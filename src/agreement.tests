@@ -1,10 +1,8 @@
 // The proof of a view says nothing unless real stores meet its conditions, so these try them.
 import system { FakeDisk }
-import ./catalog { Line, Revision }
-import ./correction
+import ./catalog { Line }
 import ./filing { Layout }
-import ./helpers { saved, small_pages, tiny_pages }
-import ./history
+import ./helpers { save_correction, saved, small_pages, tiny_pages }
 import ./page { Link }
 import ./plain
 import ./ranking { Span }
@@ -12,17 +10,8 @@ import ./scan { Bracket }
 import ./section { Section }
 import ./store { Store }
 import ./view
-import ./writer { Writer }
 
 with Fs, Disk, FileInfo, FileControl = FakeDisk.new()
-
-fn corrected(line: Line, span: Span, points: [Point], layout: Layout) -> Line {
-  var writer = Writer.open("s")
-  changed = correction.replace_span(edit writer, line, span, points, layout).line
-  history.add(edit writer, "line", Revision { line: changed, origin: :replaced(span, points.size) })
-  writer.commit()
-  changed
-}
 
 // Each page of a line, by its stretch and its link.
 fn pages_of(edit pages: PageFile, line: Line) -> List<(Stretch, Link)> {
@@ -78,7 +67,7 @@ test "imports and corrections write pages that agree with the line" (
   var line = saved(points, layout)
   if is_corrected {
     added = points[40..45].map(point => Point { ..point, y: -point.y })
-    line = corrected(line, Span { first: 40, last: 43 }, added, layout)
+    line = save_correction(Span { first: 40, last: 43 }, added, layout).line
     points = points[..39] + added + points[43..]
   }
 

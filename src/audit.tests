@@ -29,29 +29,21 @@ fn split_at(number: Size, take after: Branch) -> Branch {
   :split(Split { vertex: Vertex { number, point: hill[number - 1] } }, :empty, after)
 }
 
+// Commits what the writer has done, and expects a check to find this damage.
+fn expect_found(take writer: Writer, what: Str) {
+  writer.commit()
+
+  var store = Store.open("s"), found = ""
+  check_store(edit store) catch Damaged(damage) { found = damage.what }
+  expect found == what
+}
+
 test "a split that isn't the farthest point is found" {
   var writer = store_with_hill()
   whole = plain.stretch(hill, 1, 4)
   root = writer.write_page(whole, split_at(2, split_at(3, :empty)))
   writer.set_line("hill", History(Line { whole, root, revision: 1 }))
-  writer.commit()
-
-  var reopened = Store.open("s")
-  expect check_store(edit reopened) fails Damaged { what: "point 2 of hill is ranked wrongly" }
-}
-
-fn expect_damage(take writer: Writer, line: Line, what: Str) {
-  writer.set_line("hill", History(line))
-  expect_found(writer, what)
-}
-
-fn expect_found(take writer: Writer, what: Str) {
-  writer.commit()
-
-  var reopened = Store.open("s")
-  var found = ""
-  check_store(edit reopened) catch Damaged(damage) { found = damage.what }
-  expect found == what
+  expect_found(writer, "point 2 of hill is ranked wrongly")
 }
 
 test "so is one in a leaf" {
@@ -64,7 +56,8 @@ test "so is one in a leaf" {
   }
 
   line = Line { whole: plain.stretch(points, 1, 6), root: writer.write_leaf(sheet), revision: 1 }
-  expect_damage(writer, line, "point 4 of hill is ranked wrongly")
+  writer.set_line("hill", History(line))
+  expect_found(writer, "point 4 of hill is ranked wrongly")
 }
 
 test "so is a corner below a plain point, or below a nearer corner" {
@@ -82,7 +75,8 @@ test "so is a corner below a plain point, or below a nearer corner" {
     whole,
     if top < lower { :split(split, :empty, below) } else { :split(split, below, :empty) },
   )
-  expect_damage(writer, Line { whole, root, revision: 1 }, "point 2 of hill is ranked wrongly")
+  writer.set_line("hill", History(Line { whole, root, revision: 1 }))
+  expect_found(writer, "point 2 of hill is ranked wrongly")
 }
 
 test "a link with the wrong summary is found" {
@@ -96,7 +90,8 @@ test "a link with the wrong summary is found" {
     }
   }
 
-  expect_damage(writer, line, "a link in hill doesn't match its page")
+  writer.set_line("hill", History(line))
+  expect_found(writer, "a link in hill doesn't match its page")
 }
 
 test "a link with the wrong rectangle is found" {

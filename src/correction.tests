@@ -1,8 +1,7 @@
 import random
 import system { FakeDisk }
 import ./audit
-import ./catalog { Revision }
-import ./helpers { saved, small_pages, stored_splits, tiny_pages }
+import ./helpers { Outcome, save_correction, saved, small_pages, stored_splits, tiny_pages }
 import ./history { Revisions }
 import ./plain { Peg }
 import ./store { Store }
@@ -12,29 +11,16 @@ with Fs, Disk, FileInfo, FileControl = FakeDisk.new()
 // A stored line, beside the points that it should have, and those of its earlier revisions.
 type Boundary { line: Line, points: List<Point>, earlier: List<List<Point>> = [], layout: Layout }
 
-data Work { read: Size, written: Size, reranked: Size }
-
 fn Boundary.new(take points: List<Point>, layout: Layout = tiny_pages) -> Boundary {
   Boundary { line: saved(points, layout), points, layout }
 }
 
-fn Boundary.correct(edit self, first: Size, last: Size, points: [Point]) -> ignorable Work {
-  var writer = Writer.open("s")
-  span = Span { first, last }
-  corrected = replace_span(edit writer, @line, span, points, @layout)
-  work = Work {
-    read: writer.pages.pages_read,
-    written: writer.pages_written,
-    reranked: corrected.tally.reranked,
-  }
-
-  latest = Revision { line: corrected.line, origin: :replaced(span, points.size) }
-  history.add(edit writer, "line", latest)
-  writer.commit()
-  @line = corrected.line
+fn Boundary.correct(edit self, first: Size, last: Size, points: [Point]) -> ignorable Outcome {
+  outcome = save_correction(Span { first, last }, points, @layout)
+  @line = outcome.line
   @earlier.push(@points)
   @points = @points[..first - 1] + points + @points[last..]
-  work
+  outcome
 }
 
 fn Boundary.expect_as_if_imported(self) {

@@ -1,10 +1,9 @@
 import random
 import system { FakeDisk }
 import ./catalog { Revision }
-import ./correction
 import ./filing { Layout }
 import ./geometry { Point }
-import ./helpers { saved, small_pages, tiny_pages }
+import ./helpers { save_correction, saved, small_pages, tiny_pages }
 import ./history { Revisions }
 import ./notation
 import ./plain
@@ -16,11 +15,7 @@ import ./writer { Writer }
 with Fs, Disk, FileInfo, FileControl = FakeDisk.new()
 
 fn Surveys.save_replacement(edit self, span: Span, points: [Point], layout: Layout) {
-  var writer = Writer.open("s")
-  had = writer.catalog.lines["line"].latest.line
-  line = correction.replace_span(edit writer, had, span, points, layout).line
-  history.add(edit writer, "line", Revision { line, origin: :replaced(span, points.size) })
-  writer.commit()
+  _ = save_correction(span, points, layout)
   @replace(span.first, span.last, points)
 }
 

@@ -1,9 +1,12 @@
-import ./catalog { History, Line }
+// Ways to save lines in a store, and to read them back, for the tests of any module.
+import ./catalog { History, Line, Revision }
+import ./correction
 import ./filing { Layout }
 import ./geometry { Point }
+import ./history
 import ./intake { Intake }
 import ./page_file { PageFile }
-import ./ranking { Split }
+import ./ranking { Span, Split }
 import ./section { Section }
 import ./sheet { Sheet }
 import ./writer { Writer }
@@ -36,13 +39,28 @@ pub fn file_new_line(edit writer: Writer, points: [Point], layout: Layout = Layo
   intake.finish(edit writer)
 }
 
-// Files a line in the store "s".
+// Files a line named "line" in the store "s".
 pub fn saved(points: [Point], layout: Layout) -> Line {
   var writer = Writer.create("s")
   line = file_new_line(edit writer, points, layout)
   writer.set_line("line", History(line))
   writer.commit()
   line
+}
+
+// A corrected line, and the work that it took before its history was written.
+pub data Outcome { line: Line, read: Size, written: Size, reranked: Size }
+
+// Saves a correction to the line that `saved` filed.
+pub fn save_correction(span: Span, points: [Point], layout: Layout) -> Outcome {
+  var writer = Writer.open("s")
+  had = copy writer.catalog.lines["line"].latest.line
+  corrected = correction.replace_span(edit writer, had, span, points, layout)
+  (read, written) = (writer.pages.pages_read, writer.pages_written)
+  latest = Revision { line: corrected.line, origin: :replaced(span, points.size) }
+  history.add(edit writer, "line", latest)
+  writer.commit()
+  Outcome { line: corrected.line, read, written, reranked: corrected.tally.reranked }
 }
 
 // The splits of a stored line, in preorder.
