@@ -2,6 +2,7 @@
 import sim
 import server/scenarios { CommandResult, check_all_or_nothing, check_concurrent, run_command }
 import ./page_file { block_size }
+import ./samples { damage_copy, first_version_files, second_version_files }
 
 const creek = "0 0\n10 0.2\n20 0\n30 0 corner\n40 0\n50 25.5\n60 0\n70 -1\n80 0\n"
 const fix = "50 3\n55 40\n"
@@ -424,10 +425,14 @@ fn with_ridge(scene: fn()) {
   })
 }
 
+fn edit_file(path: Str, change: fn(edit [u8])) {
+  var saved = scenarios.read_file_bytes(path) else panic("the file is there")
+  change(edit saved)
+  scenarios.write_file(path, saved)
+}
+
 fn damage_block(block: Size) {
-  var pages = scenarios.read_file_bytes("s/pages") else panic("the store has pages")
-  pages[block * block_size] ^= 1
-  scenarios.write_file("s/pages", pages)
+  edit_file("s/pages", (edit pages) => { pages[block * block_size] ^= 1 })
 }
 
 fn block_count() -> Size {
@@ -637,7 +642,7 @@ test "a revision that isn't kept is refused, by saying which are" with scenarios
     "restore s creek --to",
     "diff s creek 3",
   )
-  with_second_store(() => {
+  with_second_version(() => {
     expect run_command("{command} 2") == failed(1, "there's no revision 2: only revision 3 is kept")
     expect run_command("replace s creek fix.txt --first 1 --last 1") == CommandResult {}
     for number in [-1, 0, 2, 5] {
@@ -749,10 +754,6 @@ test "a diff that the disk fails says so too, once it has printed some rows" wit
   })
 }
 
-// The first version wrote these, by importing `arch` and seven points of the creek. Its journal is
-// that of `replace s arch - --first 290 --last 310`, with the row 300 9.
-const old_store = embed "old_store/"
-
 fn arch(start: Size, end: Size) -> Text {
   List
     .filled_by(end - start, at => {
@@ -762,9 +763,9 @@ fn arch(start: Size, end: Size) -> Text {
     .join("")
 }
 
-fn with_old_store(has_journal: Bool, scene: fn()) {
+fn with_first_version(has_journal: Bool, scene: fn()) {
   scenarios.run(main, autostart: false, files: [("fix.txt", fix)], () => {
-    for (name, contents) in old_store {
+    for (name, contents) in first_version_files {
       if has_journal or name != "journal" { scenarios.write_file("s/{name}", contents) }
     }
 
@@ -775,7 +776,7 @@ fn with_old_store(has_journal: Bool, scene: fn()) {
 test "a store of the first version is read, and corrected" with scenarios {
   has_journal = each(false, true)
   tail = if has_journal { "{arch(250, 289)}300 9\n{arch(310, 700)}" } else { arch(250, 700) }
-  with_old_store(has_journal, () => {
+  with_first_version(has_journal, () => {
     expect run_command("view s arch") == printed(arch(0, 250) + tail)
     expect run_command("check s") == printed("ok\n")
 
@@ -803,7 +804,7 @@ test "such a store's journal stands in for its catalog, if that's lost or I've p
     with scenarios {
   is_mine = each(false, true)
   scenarios.run(main, autostart: false, files: [("fix.txt", fix)], () => {
-    for (name, contents) in old_store {
+    for (name, contents) in first_version_files {
       if name != "catalog" { scenarios.write_file("s/{name}", contents) }
     }
 
@@ -816,28 +817,25 @@ test "such a store's journal stands in for its catalog, if that's lost or I've p
 }
 
 test "whatever fails, the first change to such a store is whole or absent" with scenarios {
-  with_old_store(has_journal: each(false, true), () => {
+  with_first_version(has_journal: each(false, true), () => {
     check_all_or_nothing("replace s creek fix.txt --first 6 --last 6 --revision 1", reads: [
       "view s arch", "view s creek", "check s",
     ])
   })
 }
 
-// The second version wrote these, by importing `fence` and seven points of the creek, and then
-// correcting the creek twice.
-const second_store = embed "second_store/"
 const second_creek = "0 0\n10 1\n20 0\n30 0 corner\n40 0\n50 24\n55 20\n60 0\n"
 
-fn with_second_store(scene: fn()) {
+fn with_second_version(scene: fn()) {
   scenarios.run(main, autostart: false, files: [("fix.txt", fix)], () => {
-    for (name, contents) in second_store { scenarios.write_file("s/{name}", contents) }
+    for (name, contents) in second_version_files { scenarios.write_file("s/{name}", contents) }
     scene()
   })
 }
 
 test "an earlier version's line is carried over at the revision that it had reached"
     with scenarios {
-  with_second_store(() => {
+  with_second_version(() => {
     for is_converted in [false, true] {
       if is_converted {
         expect run_command("import s new fix.txt") == CommandResult {}
@@ -852,13 +850,13 @@ test "an earlier version's line is carried over at the revision that it had reac
     expect run_command("history s new") == printed("revision 1: 2 points, imported\n")
   })
 
-  with_old_store(has_journal: true, () => {
+  with_first_version(has_journal: true, () => {
     expect run_command("history s arch") == printed("revision 2: 680 points, carried over\n")
   })
 }
 
 test "whatever fails, a store of the second version gets a whole history or none" with scenarios {
-  with_second_store(() => {
+  with_second_version(() => {
     check_all_or_nothing("replace s creek fix.txt --first 6 --last 6 --revision 3", reads: [
       "view s creek",
       "view s creek --revision 3",
@@ -869,17 +867,11 @@ test "whatever fails, a store of the second version gets a whole history or none
   })
 }
 
-fn damage_journal_copy(sector: Size) {
-  var saved = scenarios.read_file_bytes("s/journal") else panic("the store has a journal")
-  saved[sector * 512] ^= 1
-  scenarios.write_file("s/journal", saved)
-}
-
 test "mending the journal leaves my own catalog alone, even if it's a folder" with scenarios {
   mine = each("s/catalog", "s/catalog/deeds")
   with_creek(() => {
     scenarios.write_file(mine, "our deeds\n")
-    damage_journal_copy(0)
+    edit_file("s/journal", (edit journal) => damage_copy(edit journal, 0))
     expect run_command(Concurrent.correct.arguments) == CommandResult {}
     expect run_command("list s") == printed("creek: 10 points, revision 2\n")
     expect scenarios.read_file(mine) == "our deeds\n"

@@ -10,6 +10,7 @@ import ./page { Branch }
 import ./page_file { block_size }
 import ./plain
 import ./ranking { Split, Stretch, Vertex }
+import ./samples { damage_copy, first_version_files }
 import ./view
 import ./writer { Writer }
 
@@ -108,20 +109,15 @@ test "a change to any byte of the journal never brings back the earlier line, se
   }
 }
 
-// The journal has four copies of an entry, in a sector each.
-fn damage_copy(sector: Size) { Fs.files["s/journal"][sector * 512] ^= 1 }
-
 test "a saved change outlasts a power cut and then damage to its first two copies" {
   save_peak(5)
   save_peak(6)
   Disk.restart(each(0..10))
-  for sector in [0, 1] { damage_copy(sector) }
+  for sector in [0, 1] { damage_copy(edit Fs.files["s/journal"], sector) }
   expect read_peak() == 6
 }
 
 type Past = no_store | one_change | two_changes | failed_change | first_version
-
-const old_store = embed "old_store/"
 
 fn live_through(past: Past) {
   match past {
@@ -133,7 +129,9 @@ fn live_through(past: Past) {
       Fs.failing_changes = [each(0..9)]
       save_peak(5) catch _ {}
     }
-    :first_version => for (name, contents) in old_store { Fs.files["s/{name}"] = copy contents }
+    :first_version => for (name, contents) in first_version_files {
+      Fs.files["s/{name}"] = copy contents
+    }
   }
 }
 
@@ -149,14 +147,15 @@ test "a change with no warning outlasts a power cut and damage to any copies, or
   Disk.restart(each(0..4))
   for choice in 0..16 {
     damaged = [0, 1, 2, 3].filter(sector => ((choice >> sector) & 1) == 1)
-    for sector in damaged { damage_copy(sector) }
+    for sector in damaged { damage_copy(edit Fs.files["s/journal"], sector) }
     if damaged.size < 4 { expect read_peak() == 6 } else { expect read_peak() fails Damaged { .. } }
-    for sector in damaged { damage_copy(sector) }
+    for sector in damaged { damage_copy(edit Fs.files["s/journal"], sector) }
   }
 }
 
-fn old_catalog() -> List<u8> {
-  copy (old_store.first_where(((name, _)) => name == "catalog") else panic("it has one")).1
+fn first_version_catalog() -> List<u8> {
+  copy (first_version_files.first_where(((name, _)) => name == "catalog")
+    else panic("it has one")).1
 }
 
 test "whatever has failed or is damaged, a change leaves my own files alone, and is saved"
@@ -165,7 +164,8 @@ test "whatever has failed or is damaged, a change leaves my own files alone, and
   live_through(past)
   Fs.failing_changes = []
   if past is not :first_version and past is not :no_store and each(false, true) {
-    damage_copy(each(0..4))
+    sector = each(0..4)
+    damage_copy(edit Fs.files["s/journal"], sector)
   }
 
   // A copy of another store's catalog is mine too, though a conversion can't tell it from its own.
@@ -173,7 +173,7 @@ test "whatever has failed or is damaged, a change leaves my own files alone, and
   mine = if past is :first_version or past is :no_store or each(false, true) {
     copy "our deeds\n".bytes
   } else {
-    old_catalog()
+    first_version_catalog()
   }
 
   if name.starts_with("s/catalog") {
