@@ -64,39 +64,57 @@ test "whatever fails, an import is whole or absent" with scenarios {
   })
 }
 
-table Concurrent | arguments: Str {
-  view           | "view s creek"
-  add            | "import s b creek.txt"
-  correct        | "replace s creek fix.txt --first 6 --last 6"
-  guarded        | "replace s creek fix.txt --first 1 --last 3 --revision 1"
-  add_another    | "import s c creek.txt"
-  restore        | "restore s creek --to 1 --revision 1"
-  restore_new    | "restore s creek --to 2"
-  view_new       | "view s creek --revision 2"
-  history        | "history s creek"
+// Changes to the store that `with_creek` makes. A guarded one only works before any other.
+table Change      | arguments: Str {
+  add             | "import s b creek.txt"
+  add_another     | "import s c creek.txt"
+  add_fence       | "import s fence fix.txt"
+  correct         | "replace s creek fix.txt --first 6 --last 6"
+  correct_guarded | "replace s creek fix.txt --first 1 --last 3 --revision 1"
+  restore         | "restore s creek --to 1"
+  restore_guarded | "restore s creek --to 1 --revision 1"
+  restore_second  | "restore s creek --to 2"
 }
 
-test "two commands at once act as if one ran after the other" (
-  first: Concurrent,
-  second: Concurrent,
-) with scenarios {
-  with_creek(() => check_concurrent(first.arguments, second.arguments))
+// Gives the creek its next revision, which has one more point.
+fn correct_creek() {
+  expect run_command(Change.correct.arguments) == CommandResult {}
 }
 
-table Reader | arguments: Str {
-  view       | "view s creek"
-  earlier    | "view s creek --revision 2"
-  hierarchy  | "hierarchy s creek --revision 1"
-  diff       | "diff s creek 1 3"
-  history    | "history s creek"
-  list       | "list s"
+table Query | arguments: Str {
+  view      | "view s creek"
+  second    | "view s creek --revision 2"
+  hierarchy | "hierarchy s creek --revision 1"
+  diff      | "diff s creek 1 3"
+  history   | "history s creek"
+  list      | "list s"
+}
+
+// Commands whose answers depend on one another's order. Trying every pair would take minutes.
+const racers: [Str; 9] = [
+  Query.view.arguments,
+  Query.second.arguments,
+  Query.history.arguments,
+  Change.add.arguments,
+  Change.add_another.arguments,
+  Change.correct.arguments,
+  Change.correct_guarded.arguments,
+  Change.restore_guarded.arguments,
+  Change.restore_second.arguments,
+]
+
+type Racer = Int where 0 <= it < 9
+
+test "two commands at once act as if one ran after the other" (first: Racer, second: Racer)
+    with scenarios {
+  with_creek(() => check_concurrent(racers[first], racers[second]))
 }
 
 // Returns what the reader printed after each change, and whether they were all saved at once.
-fn make_changes(reader: Reader, count: Size) -> (List<CommandResult>, Bool) {
+fn make_changes(reader: Query, count: Size) -> (List<CommandResult>, Bool) {
   start = Clock.monotonic()
   answers = List.filled_by(count, at => {
-    change = [Concurrent.correct, Concurrent.restore_new, Concurrent.add][at % 3]
+    change = [Change.correct, Change.restore_second, Change.add][at % 3]
     expect run_command(change.arguments) == CommandResult {}
     run_command(reader.arguments)
   })
@@ -106,14 +124,12 @@ fn make_changes(reader: Reader, count: Size) -> (List<CommandResult>, Bool) {
 
 test "wherever a reader pauses, it gives one state of the store, and changes go on once it's open"
     with scenarios {
-  (reader, count) = (each(Reader.all), each(1, 2, 5))
+  (reader, count) = (each(Query.all), each(1, 2, 5))
   var has_let_in = false
   for operation in 1..100 {
     var is_over = false
     with_creek(() => {
-      for _ in 0..2 {
-        expect run_command(Concurrent.correct.arguments) == CommandResult {}
-      }
+      for _ in 0..2 { correct_creek() }
 
       before = run_command(reader.arguments)
       (answer, meanwhile) = sim.pause_at_file_operation(
@@ -385,7 +401,7 @@ test "the hierarchy has the corner on top, and then the farthest points" with sc
 fn expect_damage_reported(what: Str) {
   report = failed(4, "the store is damaged: {what}")
   expect run_command("view s creek") == CommandResult { ..report, stdout: "incomplete\n" }
-  for command in ["check s", "hierarchy s creek", Concurrent.correct.arguments] {
+  for command in ["check s", "hierarchy s creek", "replace s creek fix.txt --first 6 --last 6"] {
     expect run_command(command) == report
   }
 }
@@ -547,7 +563,7 @@ test "an earlier revision gives the answers that it gave as the latest" with sce
 test "a restore adds a revision, once for each that it's told to expect" with scenarios {
   with_creek(() => {
     expect run_command("restore s creek --to 1") == CommandResult {}
-    expect run_command(Concurrent.correct.arguments) == CommandResult {}
+    correct_creek()
     command = "restore s creek --to 2 --revision 3"
     expect run_command("{command} --stats").stderr == "boundary: pages read: 2, pages written: 1\n"
     expect run_command(command) == failed(1, "the line is at revision 4, not 3")
@@ -560,20 +576,18 @@ test "a restore adds a revision, once for each that it's told to expect" with sc
   })
 }
 
-table Change | arguments: Str                               | row: Str {
-  add        | "import s fence fix.txt"                     | "revision 1: 2 points, imported"
-  correct    | "replace s creek fix.txt --first 6 --last 6" | "revision 2: 10 points, replaced 6 to 6 with 2"
-  restore    | "restore s creek --to 1"                     | "revision 2: 9 points, restored revision 1"
-}
-
 test "a note is saved with its revision, and with no other" with scenarios {
-  change = each(Change.all)
-  name = if change is :add { "fence" } else { "creek" }
+  (change, name, row) = each(
+    (Change.add_fence, "fence", "revision 1: 2 points, imported"),
+    (Change.correct, "creek", "revision 2: 10 points, replaced 6 to 6 with 2"),
+    (Change.restore, "creek", "revision 2: 9 points, restored revision 1"),
+  )
+
   note = each("Relevé; signed 1998 ", "- see the deed", "long ".repeat(1000))
   with_creek(() => {
     expect run_command("{change.arguments} --note '{note}'") == CommandResult {}
     rows = run_command("history s {name}").stdout
-    expect rows.ends_with("{change.row}; {note}\n")
+    expect rows.ends_with("{row}; {note}\n")
 
     number = rows.count("\n")
     expect run_command("restore s {name} --to {number}") == CommandResult {}
@@ -611,7 +625,7 @@ test "a damaged note is reported, and harms no view" with scenarios {
 
 test "whatever fails, a restore is whole or absent" with scenarios {
   with_creek(() => {
-    expect run_command(Concurrent.correct.arguments) == CommandResult {}
+    correct_creek()
     check_all_or_nothing("restore s creek --to 1 --revision 2 --note Undone", reads: [
       "view s creek",
       "view s creek --revision 1",
@@ -624,7 +638,7 @@ test "whatever fails, a restore is whole or absent" with scenarios {
 
 test "a line whose latest points are damaged can be restored to a sound revision" with scenarios {
   with_creek(() => {
-    expect run_command(Concurrent.correct.arguments) == CommandResult {}
+    correct_creek()
     damage_block(2)
     expect_damage_reported("the page at block 2 can't be read")
     expect run_command("restore s creek --to 1") == CommandResult {}
@@ -711,19 +725,15 @@ fn with_moved_ridge(scene: fn()) {
   })
 }
 
-table Recall | arguments: Str {
-  diff       | "diff s ridge 1 2"
-  view       | "view s ridge --revision 1"
-}
-
 test "wherever the damage is, a diff or an earlier view is whole or says that it isn't" (
-  recall: Recall,
+  is_diff: Bool,
   place: u16,
 ) with scenarios {
+  command = if is_diff { "diff s ridge 1 2" } else { "view s ridge --revision 1" }
   with_moved_ridge(() => {
-    sound = run_command(recall.arguments)
+    sound = run_command(command)
     damage_block(place % block_count())
-    answer = run_command(recall.arguments)
+    answer = run_command(command)
     if answer == sound { return }
 
     expect answer.exit_code == 4 and run_command("check s").exit_code == 4
@@ -733,11 +743,11 @@ test "wherever the damage is, a diff or an earlier view is whole or says that it
 
 test "a diff that the disk fails says so too, once it has printed some rows" with scenarios {
   with_moved_ridge(() => {
-    sound = run_command(Recall.diff.arguments)
+    sound = run_command("diff s ridge 1 2")
     var failed_early = false, failed_partway = false
     for calls in 0..30 {
       scenarios.main_host().edit_disk(disk => { disk.failing_calls = [calls] })
-      answer = run_command(Recall.diff.arguments)
+      answer = run_command("diff s ridge 1 2")
       scenarios.main_host().edit_disk(disk => { disk.failing_calls = [] })
       if answer == sound { continue }
 
@@ -810,7 +820,7 @@ test "such a store's journal stands in for its catalog, if that's lost or I've p
 
     if is_mine { scenarios.write_file("s/catalog", "our deeds\n") }
     before = run_command("view s arch")
-    expect run_command(Concurrent.correct.arguments) == CommandResult {}
+    correct_creek()
     expect run_command("view s arch") == before and run_command("check s") == printed("ok\n")
     expect (scenarios.read_file("s/catalog") == "our deeds\n") == is_mine
   })
@@ -872,7 +882,7 @@ test "mending the journal leaves my own catalog alone, even if it's a folder" wi
   with_creek(() => {
     scenarios.write_file(mine, "our deeds\n")
     edit_file("s/journal", (edit journal) => damage_copy(edit journal, 0))
-    expect run_command(Concurrent.correct.arguments) == CommandResult {}
+    correct_creek()
     expect run_command("list s") == printed("creek: 10 points, revision 2\n")
     expect scenarios.read_file(mine) == "our deeds\n"
   })
