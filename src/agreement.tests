@@ -90,7 +90,7 @@ test "imports and corrections write pages that agree with the line" (
   }
 }
 
-test "so does a leaf that's long enough for all three outlines" {
+test "a leaf that's long enough for all three outlines agrees with the line" {
   points = plain.wander(5, 270).map(point => Point { x: point.x, y: point.y })
   line = saved(points, Layout {})
   var store = Store.open("s")

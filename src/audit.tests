@@ -46,7 +46,7 @@ test "a split that isn't the farthest point is found" {
   expect_found(writer, "point 2 of hill is ranked wrongly")
 }
 
-test "so is one in a leaf" {
+test "a leaf's split that isn't the farthest point is found" {
   points = [Point { x: -9, y: 0 }, Point { x: -8, y: 99 }].list() + hill
   var writer = Writer.create("s")
   sheet = Sheet {
@@ -60,7 +60,7 @@ test "so is one in a leaf" {
   expect_found(writer, "point 4 of hill is ranked wrongly")
 }
 
-test "so is a corner below a plain point, or below a nearer corner" {
+test "a corner below a plain point, or below a nearer corner, is found" {
   is_top_a_corner = each(false, true)
   var writer = Writer.create("s")
   (top, lower) = if is_top_a_corner { (2, 3) } else { (3, 2) }
@@ -123,7 +123,7 @@ test "damage that only an earlier revision has is found" {
   expect_found(writer, "the page at block 0 can't be read")
 }
 
-test "so is a page that an earlier revision shares, if it has other ends there" {
+test "a page that two revisions share with different ends is found" {
   var writer = store_with_hill()
   line = writer.catalog.lines["hill"].latest.line
   var moved = copy line
@@ -134,7 +134,7 @@ test "so is a page that an earlier revision shares, if it has other ends there" 
   expect_found(writer, "a link in hill doesn't match its page")
 }
 
-test "so is a revision that couldn't have come about as its history says" {
+test "a revision that couldn't have come about as its history says is found" {
   var writer = store_with_hill()
   origin = each(
     Origin.imported,

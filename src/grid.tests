@@ -31,6 +31,10 @@ test "a frame has the coarsest grid that fits" (
   expect_plain_frame(xs.map(x => origin + x * step), ys.map(y => y * step))
 }
 
-test "even at the ends of the range" (xs: [Coordinate; 3], ys: [Coordinate; 3], twos: Zeros) {
+test "a frame's grid is the coarsest even at the ends of the range" (
+  xs: [Coordinate; 3],
+  ys: [Coordinate; 3],
+  twos: Zeros,
+) {
   expect_plain_frame(xs.map(x => x / (1 << twos) * (1 << twos)), ys.map(y => y / 512 * 512))
 }

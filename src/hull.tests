@@ -7,7 +7,10 @@ test "a hull keeps the farthest point from any segment" (pegs: List<Peg>, from: 
   expect shortcut.max_deviation(around(points)) == shortcut.max_deviation(points)
 }
 
-test "it does so anywhere on the grid" (points: List<Point>, shortcut: Shortcut) {
+test "a hull keeps the farthest point for any coordinates" (
+  points: List<Point>,
+  shortcut: Shortcut,
+) {
   expect shortcut.max_deviation(around(points)) == shortcut.max_deviation(points)
 }
 

@@ -22,7 +22,7 @@ test "a leaf reads back" (points: [Point; 3], more: List<Point>) {
   expect_round_trip(points + more)
 }
 
-test "so do the longest steps of each width, on each grid" {
+test "a leaf with the longest steps of each width reads back, on each grid" {
   count = (1 << (each(1..8) * 8 - 1)) - each(0, 1)
   step = Int(10).pow(each(0, 6, 9))
   if count > geometry.max_coordinate / step { return }

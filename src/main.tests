@@ -42,7 +42,7 @@ test "a store holds several lines" with scenarios {
   })
 }
 
-test "a mistake is refused, and changes nothing" with scenarios {
+test "a wrong import, view or list is refused, and changes nothing" with scenarios {
   with_creek(() => {
     expect run_command("import s creek fix.txt") == failed(1, "there's already a line named creek")
     expect run_command("import s a -", input: "1 2\n")
@@ -414,7 +414,7 @@ test "a page file that's cut short is reported by every command that reads it" w
   })
 }
 
-test "so is a damaged page" with scenarios {
+test "a damaged page is reported by every command that reads it" with scenarios {
   with_creek(() => {
     damage_block(0)
     expect_damage_reported("the page at block 0 can't be read")
@@ -511,7 +511,7 @@ test "wherever the damage is, a view is whole or changes no line" (kind: ViewKin
   })
 }
 
-test "so is one that the disk fails" with scenarios {
+test "a view that the disk fails is whole or changes no line" with scenarios {
   with_ridge(() => {
     var failed_partway = false
     for calls in 0..30 {
@@ -741,7 +741,8 @@ test "wherever the damage is, a diff or an earlier view is whole or says that it
   })
 }
 
-test "a diff that the disk fails says so too, once it has printed some rows" with scenarios {
+test "a diff that the disk fails says that it's incomplete, once it has printed some rows"
+    with scenarios {
   with_moved_ridge(() => {
     sound = run_command("diff s ridge 1 2")
     var failed_early = false, failed_partway = false
@@ -810,7 +811,7 @@ test "a store of the first version is read, and corrected" with scenarios {
   })
 }
 
-test "such a store's journal stands in for its catalog, if that's lost or I've put mine there"
+test "a first-version journal stands in for the catalog, if that's lost or I've put mine there"
     with scenarios {
   is_mine = each(false, true)
   scenarios.run(main, autostart: false, files: [("fix.txt", fix)], () => {
@@ -826,7 +827,7 @@ test "such a store's journal stands in for its catalog, if that's lost or I've p
   })
 }
 
-test "whatever fails, the first change to such a store is whole or absent" with scenarios {
+test "whatever fails, the first change to a first-version store is whole or absent" with scenarios {
   with_first_version(has_journal: each(false, true), () => {
     check_all_or_nothing("replace s creek fix.txt --first 6 --last 6 --revision 1", reads: [
       "view s arch", "view s creek", "check s",
@@ -949,7 +950,7 @@ test "a usual view is read as std/cli reads it" with scenarios {
   )
 }
 
-test "so is a usual correction" with scenarios {
+test "a usual correction is read as std/cli reads it" with scenarios {
   number = each("1", "03", "0", "7", "+1", "1.0", "99999999999999999999")
   expect_as_cli_reads(
     command: each(
@@ -960,7 +961,7 @@ test "so is a usual correction" with scenarios {
   )
 }
 
-test "so is a command that only looks usual" with scenarios {
+test "a command that only looks usual is read as std/cli reads it" with scenarios {
   expect_as_cli_reads(
     each(
       "view s",

@@ -11,7 +11,7 @@ test "numbers keep their value, whatever their spelling" {
 
 test "blank rows and comments hold no point" { expect read_point(each("", " \t", "# 1 2")) is none }
 
-test "a row of another shape is refused" {
+test "a row that isn't X Y or X Y corner is refused" {
   expect read_point(each("1", "1,2", "1 2 3", "1 2 Corner", "1 2 corner 3")) fails :not_a_point
   expect read_point([0xff, ' ', '1']) fails :not_a_point
 }

@@ -26,7 +26,10 @@ test "rows are spelled as the plain version spells them" (first: Point, rest: Li
   expect_plain_rows([first] + rest)
 }
 
-test "so are neighbors, which share their thousands" (start: i32, steps: List<(i16, Bool)>) {
+test "neighbors that share their thousands are spelled as in the plain version" (
+  start: i32,
+  steps: List<(i16, Bool)>,
+) {
   var x = Int(start) / 8 * thousandth * each(1, 1000), points = [Point { x, y: -x }].list()
   for (step, is_fine) in steps {
     x += Int(step) * if is_fine { 1000 } else { 50 * thousandth }

@@ -32,7 +32,9 @@ test "the middle copy of a repeated point wins" {
   expect not split_of([at(1, 1), at(1, 1), at(1, 2)]).is_repeated
 }
 
-test "the order of entry doesn't matter" (others: List<(Small, Small, Bool)>) {
+test "the order in which points enter a contest doesn't change its winner" (
+  others: List<(Small, Small, Bool)>,
+) {
   inside = others.map(((x, y, is_corner)) => at(x, y, is_corner)) + [at(1, 1)]
   expect split_of(inside) == split_of(inside, backward: true)
 }

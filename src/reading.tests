@@ -69,7 +69,7 @@ test "rows of any layout, with or without a slip, read as in the plain version" 
   expect read_quickly(text) == read_plainly(text)
 }
 
-test "so does an odd row in the middle of plain ones" {
+test "an odd row in the middle of plain ones reads as in the plain version" {
   odd = each(
     "1. 2",
     "1 2.",

@@ -29,13 +29,13 @@ fn contested(points: [Point], first: Size, last: Size) -> List<Split> {
   [contest.leader].list() + contested(points, first, number) + contested(points, number, last)
 }
 
-test "the hierarchy is the plain version's" (first: Peg, inside: List<Peg>, last: Peg) {
+test "the sieve's hierarchy is the plain version's" (first: Peg, inside: List<Peg>, last: Peg) {
   points = ([first] + inside + [last]).map(peg => Point { x: peg.x, y: peg.y })
   expect ranked(points).map(split => split.vertex) == plain.hierarchy(points)
   expect ranked(points) == contested(points, 1, points.size)
 }
 
-test "it's exact for any coordinates" (first: Point, inside: List<Point>, last: Point) {
+test "the sieve is exact for any coordinates" (first: Point, inside: List<Point>, last: Point) {
   points = ([first] + inside + [last]).map(point => Point { ..point, is_corner: false })
   expect ranked(points) == contested(points, 1, points.size)
 }
@@ -43,7 +43,11 @@ test "it's exact for any coordinates" (first: Point, inside: List<Point>, last: 
 type Bits = Int where 0 <= it <= 52
 
 // A slanting run with little noise makes the floats cancel, and a ragged comb makes near ties.
-test "it's exact where rounding could swap two points" (seed: u64, length: Bits, tooth: Bits) {
+test "the sieve is exact where rounding could swap two points" (
+  seed: u64,
+  length: Bits,
+  tooth: Bits,
+) {
   var rng = random.new(seed)
   size = rng.between(4, 70)
   (east, north) = (rng.between(-(1 << length), 1 << length), rng.between(0, 1 << length))
@@ -64,7 +68,7 @@ test "a survey to the millimetre has no slack for 268 kilometres" {
 }
 
 // A far first point costs the counts their lowest bits, which are all that tell a huddle apart.
-test "it's exact where the counts lose bits" {
+test "the sieve is exact where the counts lose bits" {
   (lost, kept) = (each(0, 1, 4, 20), each(0, 2, 4, 8))
   var rng = random.new(2)
   for _ in 0..40 {
@@ -79,7 +83,7 @@ test "it's exact where the counts lose bits" {
   }
 }
 
-test "a long river and a long fence, to the millimetre or finer" {
+test "the sieve is exact on a long river and a long fence, to the millimetre or finer" {
   step = each(1_000_000, 1)
   var rng = random.new(1), x = 0, y = 0
   points = List.filled_by(1500, i => {

@@ -76,7 +76,7 @@ fn eight_legs(seed: u64) -> List<Point> {
   points
 }
 
-test "so does an overview through a window that holds the whole line" {
+test "a window that holds the whole line changes neither an overview nor its page count" {
   line = saved(eight_legs(1), Layout {})
   window = Bounds { west: -9000, south: -9000, east: 9000, north: 9000 }
   (segments, pages) = look(line, Request { tolerance: 25, window })
@@ -324,7 +324,7 @@ test "a stretch runs between its ends, keeps the spec's promises, and is the pla
   expect_excerpt(line, points, span_of(points, picks), tolerance)
 }
 
-test "so does a stretch of a longer line, however that's filed" (
+test "a stretch of a longer line is the plain version's, however the line is filed" (
   seed: u64,
   tolerance: Coarseness,
   picks: [u16; 2],
@@ -377,7 +377,7 @@ test "a short stretch of a long line reads the pages on the way to it, and no mo
   }
 }
 
-test "so does an overview of a long stretch that's straight and slants" {
+test "an overview of a long, straight and slanting stretch reads only the pages to its ends" {
   // Each page's rectangle reaches far beyond the tolerance, though none of its points does.
   var rng = random.new(1)
   points = List.filled_by(30_000, i => Point { x: 10_000 * i, y: 10_000 * i + rng.below(700) })
