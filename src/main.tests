@@ -2,23 +2,10 @@
 import sim
 import server/scenarios { CommandResult, check_all_or_nothing, check_concurrent, run_command }
 import ./page_file { block_size }
-import ./samples { damage_copy, first_version_files, second_version_files }
-
-const creek = "0 0\n10 0.2\n20 0\n30 0 corner\n40 0\n50 25.5\n60 0\n70 -1\n80 0\n"
-const fix = "50 3\n55 40\n"
-
-// Runs a test's commands on a machine whose store "s" has the line "creek".
-fn with_creek(scene: fn()) {
-  scenarios.run(main, autostart: false, files: [("creek.txt", creek), ("fix.txt", fix)], () => {
-    expect run_command("import s creek creek.txt") == CommandResult {}
-    scene()
-  })
-}
-
-fn printed(stdout: Str) -> CommandResult { CommandResult { stdout } }
-
-fn failed(exit_code: u8, message: Str) -> CommandResult {
-  CommandResult { exit_code, stderr: "boundary: {message}\n" }
+import ./samples { damage_copy, first_version_files }
+import ./commands/scenes {
+  Change, ViewKind, correct_creek, creek, edit_file, failed, fix, printed, ridge, second_creek,
+  with_creek, with_files, with_first_version, with_ridge, with_second_version,
 }
 
 test "a line comes back exactly, or simplified" with scenarios {
@@ -31,54 +18,6 @@ test "a line comes back exactly, or simplified" with scenarios {
     expect run_command("view s creek --stats").stderr
       == "boundary: pages read: 1, pages written: 0\n"
   })
-}
-
-test "a store holds several lines" with scenarios {
-  with_creek(() => {
-    expect run_command("import s fence -", input: "# posts\r\n\r\n1 2\r\n3 4\n") == CommandResult {}
-    expect run_command("view s fence") == printed("1 2\n3 4\n")
-    expect run_command("list s")
-      == printed("creek: 9 points, revision 1\nfence: 2 points, revision 1\n")
-  })
-}
-
-test "a wrong import, view or list is refused, and changes nothing" with scenarios {
-  with_creek(() => {
-    expect run_command("import s creek fix.txt") == failed(1, "there's already a line named creek")
-    expect run_command("import s a -", input: "1 2\n")
-      == failed(1, "a line needs at least two points")
-    expect run_command("import s a -", input: "1 2\n\n3\n")
-      == failed(1, "row 3: expected X Y, or X Y corner")
-    expect run_command("import s a nothing") == failed(3, "\"nothing\": no such file or folder")
-    expect run_command("view s a") == failed(1, "there's no line named a")
-    expect run_command("list elsewhere") == failed(1, "there's no store in that folder")
-    expect run_command("view s creek -t -0.5").exit_code == 2
-    expect run_command("list s") == printed("creek: 9 points, revision 1\n")
-  })
-}
-
-test "whatever fails, an import is whole or absent" with scenarios {
-  folder = each("s", "new")
-  with_creek(() => {
-    check_all_or_nothing("import {folder} b creek.txt", reads: ["view {folder} b", "view s creek"])
-  })
-}
-
-// Changes to the store that `with_creek` makes. A guarded one only works before any other.
-table Change      | arguments: Str {
-  add             | "import s b creek.txt"
-  add_another     | "import s c creek.txt"
-  add_fence       | "import s fence fix.txt"
-  correct         | "replace s creek fix.txt --first 6 --last 6"
-  correct_guarded | "replace s creek fix.txt --first 1 --last 3 --revision 1"
-  restore         | "restore s creek --to 1"
-  restore_guarded | "restore s creek --to 1 --revision 1"
-  restore_second  | "restore s creek --to 2"
-}
-
-// Gives the creek its next revision, which has one more point.
-fn correct_creek() {
-  expect run_command(Change.correct.arguments) == CommandResult {}
 }
 
 table Query | arguments: Str {
@@ -168,7 +107,7 @@ test "a window gives each piece that reaches it, with the points just outside" w
 
 test "a stretch is viewed by its numbers, at the revision that's asked for" with scenarios {
   survey = "0 0\n10 0.2\n20 0\n30 0 corner\n40 11\n45 12\n50 11\n60 0\n"
-  scenarios.run(main, autostart: false, files: [("creek.txt", survey)], () => {
+  with_files([("creek.txt", survey)], () => {
     expect run_command("import council creek creek.txt") == CommandResult {}
     expect run_command("view council creek --first 2 --last 5")
       == printed("10 0.2\n20 0\n30 0 corner\n40 11\n")
@@ -256,73 +195,6 @@ test "a stretch is replaced, once for each revision" with scenarios {
   })
 }
 
-// Neither import nor replace takes this input, from a pipe or from a file.
-fn expect_refused(input: Str, message: Str) {
-  scenarios.write_file("input.txt", input)
-  for file in ["-", "input.txt"] {
-    for command in ["import s other {file}", "replace s creek {file} --first 6 --last 6"] {
-      expect run_command(command, input: input) == failed(1, message)
-    }
-  }
-
-  expect run_command("list s") == printed("creek: 9 points, revision 1\n")
-  expect run_command("view s creek") == printed(creek)
-}
-
-test "the row incomplete is refused wherever it comes" with scenarios {
-  with_creek(() => {
-    expect_refused("incomplete\n", "row 1: the input is incomplete")
-    expect_refused("50 24\r\n incomplete\r\n55 20\r\n", "row 2: the input is incomplete")
-    expect_refused("50 24\n55 20\nincomplete\n", "row 3: the input is incomplete")
-    expect_refused("50 24\n55 20\n\nincomplete\n# end\n", "row 4: the input is incomplete")
-  })
-}
-
-const cut_short =
-  "the input is incomplete, and may have been cut short: a complete file needs a final line break"
-
-test "input with no final line break is refused, whatever its last row holds" with scenarios {
-  with_creek(() => {
-    expect_refused("500000.5 7000000\n500030 7000010 corner\n500060.25 70", "row 3: {cut_short}")
-    expect_refused("50 24\n55 2", "row 2: {cut_short}")
-    for last in ["55", "55 20 cor", "55 20 corner", "55 20\r", "# end", " ", "\r", "incomplete"] {
-      expect_refused("50 24\r\n52 22\r\n{last}", "row 3: {cut_short}")
-    }
-  })
-}
-
-const in_pieces = "a blank row separates pieces, and a line has to be in one piece"
-
-test "a blank row between points is refused" with scenarios {
-  with_creek(() => {
-    expect_refused("0 0\n10 0\n\n10 10\n0 10\n", "row 3: {in_pieces}")
-    expect_refused("50 24\r\n# east bank\r\n  \r\n# west bank\r\n55 20\r\n", "row 3: {in_pieces}")
-  })
-}
-
-test "an imported extract has no segment that wasn't surveyed" with scenarios {
-  window = "{each(0, 12, 45)} {each("-2", "0.1", "10")} {each(45, 80)} {each(10, 30)}"
-  with_creek(() => {
-    extract = run_command("view s creek --window {window}").stdout
-    done = run_command("import s extract -", input: extract)
-    if extract.is_empty() or extract.contains("\n\n") {
-      expect done.exit_code == 1
-    } else {
-      expect run_command("view s extract") == printed(extract) and creek.contains(extract)
-    }
-  })
-}
-
-test "blank rows before and after the points are skipped, and so are comments" with scenarios {
-  rows = "\n# creek survey\n\n0 0\r\n10 0.2\r\n# second day\r\n"
-    + "20 0\n30 0 corner\n40 0\n50 25.5\n60 0\n \n# end\n\n"
-  scenarios.run(main, autostart: false, files: [("creek.txt", rows)], () => {
-    expect run_command("import s creek creek.txt") == CommandResult {}
-    expect run_command("list s") == printed("creek: 7 points, revision 1\n")
-    expect run_command("view s creek") == printed(creek.trim_suffix("70 -1\n80 0\n"))
-  })
-}
-
 test "a replacement that doesn't fit is refused, and changes nothing" with scenarios {
   with_creek(() => {
     expect run_command("replace s creek fix.txt --first 9 --last 10")
@@ -338,28 +210,21 @@ test "a replacement that doesn't fit is refused, and changes nothing" with scena
 }
 
 test "a replacement's wrong numbers are described rightly" with scenarios {
-  scenarios.run(
-    main,
-    autostart: false,
-    files: [("creek.txt", "0 0\n10 1\n20 -1\n30 1\n40 0\n")],
-    () => {
-      expect run_command("import council creek creek.txt") == CommandResult {}
-      command = "replace council creek -"
-      below = run_command("{command} --first -1 --last 2", input: "10 2\n")
-      expect below.exit_code == 2 and below.stdout == "" and below.stderr.contains("at least 1")
-      expect run_command("{command} --first 2 --last 9223372036854775807", input: "10 2\n")
-        == failed(1, "the line has only 5 points")
-      expect run_command(
-        "{command} --first 2 --last 9223372036854775808",
-        input: "10 2\n",
-      ).exit_code == 2
-      expect run_command("view council creek --first 2 --last 4 --tolerance 1 --numbers")
-        == printed("2 10 1\n3 20 -1\n4 30 1\n")
+  with_files([("creek.txt", "0 0\n10 1\n20 -1\n30 1\n40 0\n")], () => {
+    expect run_command("import council creek creek.txt") == CommandResult {}
+    command = "replace council creek -"
+    below = run_command("{command} --first -1 --last 2", input: "10 2\n")
+    expect below.exit_code == 2 and below.stdout == "" and below.stderr.contains("at least 1")
+    expect run_command("{command} --first 2 --last 9223372036854775807", input: "10 2\n")
+      == failed(1, "the line has only 5 points")
+    expect run_command("{command} --first 2 --last 9223372036854775808", input: "10 2\n").exit_code
+      == 2
+    expect run_command("view council creek --first 2 --last 4 --tolerance 1 --numbers")
+      == printed("2 10 1\n3 20 -1\n4 30 1\n")
 
-      help = run_command("replace --help").stdout
-      expect help.count("at least") == 2 and help.count("(at least 1)") == 2
-    },
-  )
+    help = run_command("replace --help").stdout
+    expect help.count("at least") == 2 and help.count("(at least 1)") == 2
+  })
 }
 
 test "replace refuses just the numbers that view does, and in the same words" (
@@ -421,32 +286,6 @@ test "a damaged page is reported by every command that reads it" with scenarios 
   })
 }
 
-// Its view is written in several pieces, and each of its legs has a page.
-fn ridge() -> Text {
-  List
-    .filled_by(1500, i => {
-      "{500_000 + i}.125 {7_000_000 + i * i % 97}.375{if i % 250 == 0 { " corner" } else { "" }}\n"
-    })
-    .join("")
-}
-
-// Both "s" and "copy" have the line "ridge".
-fn with_ridge(scene: fn()) {
-  scenarios.run(main, autostart: false, files: [("ridge.txt", ridge())], () => {
-    for folder in ["s", "copy"] {
-      expect run_command("import {folder} ridge ridge.txt") == CommandResult {}
-    }
-
-    scene()
-  })
-}
-
-fn edit_file(path: Str, change: fn(edit [u8])) {
-  var saved = scenarios.read_file_bytes(path) else panic("the file is there")
-  change(edit saved)
-  scenarios.write_file(path, saved)
-}
-
 fn damage_block(block: Size) {
   edit_file("s/pages", (edit pages) => { pages[block * block_size] ^= 1 })
 }
@@ -467,7 +306,7 @@ test "a view that meets damage partway can't overwrite a sound copy" with scenar
 }
 
 test "a view or a diff says that it's incomplete even if it printed nothing else" with scenarios {
-  scenarios.run(main, autostart: false, () => {
+  with_files([], () => {
     for name in ["journal", "pages"] { scenarios.write_file("broken/{name}", "junk\n") }
     expect run_command(each("view broken creek", "diff broken creek 1 2")) == CommandResult {
       ..failed(4, "the store is damaged: its journal can't be read"),
@@ -486,16 +325,6 @@ fn expect_marked(view: CommandResult, sound: CommandResult) {
   }
 
   expect run_command("list copy") == printed("ridge: 1500 points, revision 1\n")
-}
-
-table ViewKind | options: Str {
-  exact        | ""
-  simplified   | "-t 1"
-  numbered     | "--numbers"
-  in_pieces    | "-w 0 7000010 600000 7000090"
-  stretch      | "--first 300 --last 1300"
-  cut_stretch  | "--first 300 --last 1300 -t 60"
-  one_point    | "--first 900 --last 900"
 }
 
 test "wherever the damage is, a view is whole or changes no line" (kind: ViewKind, place: u16)
@@ -673,7 +502,7 @@ test "a revision that isn't kept is refused, by saying which are" with scenarios
 
 test "a slip is undone, and the history says what changed and why" with scenarios {
   survey = "0 0\n10 0.2\n20 0\n30 0 corner\n40 0\n50 25.5\n60 0\n"
-  scenarios.run(main, autostart: false, files: [("creek.txt", survey)], () => {
+  with_files([("creek.txt", survey)], () => {
     expect run_command("import council creek creek.txt --note 'Survey of 1998'") == CommandResult {}
     expect run_command(
       "replace council creek - --first 6 --last 6 --note 'East bank resurveyed'",
@@ -774,16 +603,6 @@ fn arch(start: Size, end: Size) -> Text {
     .join("")
 }
 
-fn with_first_version(has_journal: Bool, scene: fn()) {
-  scenarios.run(main, autostart: false, files: [("fix.txt", fix)], () => {
-    for (name, contents) in first_version_files {
-      if has_journal or name != "journal" { scenarios.write_file("s/{name}", contents) }
-    }
-
-    scene()
-  })
-}
-
 test "a store of the first version is read, and corrected" with scenarios {
   has_journal = each(false, true)
   tail = if has_journal { "{arch(250, 289)}300 9\n{arch(310, 700)}" } else { arch(250, 700) }
@@ -814,7 +633,7 @@ test "a store of the first version is read, and corrected" with scenarios {
 test "a first-version journal stands in for the catalog, if that's lost or I've put mine there"
     with scenarios {
   is_mine = each(false, true)
-  scenarios.run(main, autostart: false, files: [("fix.txt", fix)], () => {
+  with_files([("fix.txt", fix)], () => {
     for (name, contents) in first_version_files {
       if name != "catalog" { scenarios.write_file("s/{name}", contents) }
     }
@@ -832,15 +651,6 @@ test "whatever fails, the first change to a first-version store is whole or abse
     check_all_or_nothing("replace s creek fix.txt --first 6 --last 6 --revision 1", reads: [
       "view s arch", "view s creek", "check s",
     ])
-  })
-}
-
-const second_creek = "0 0\n10 1\n20 0\n30 0 corner\n40 0\n50 24\n55 20\n60 0\n"
-
-fn with_second_version(scene: fn()) {
-  scenarios.run(main, autostart: false, files: [("fix.txt", fix)], () => {
-    for (name, contents) in second_version_files { scenarios.write_file("s/{name}", contents) }
-    scene()
   })
 }
 
@@ -896,32 +706,6 @@ test "a survey named catalog in the store's folder is still there to be imported
     expect run_command("import s fence s/catalog") == CommandResult {}
     expect run_command("list s")
       == printed("creek: 9 points, revision 2\nfence: 3 points, revision 1\n")
-  })
-}
-
-// Long enough that an import from a file locks the store before it has read every row.
-fn long_line() -> Text {
-  (List.filled_by(300, i => "{i} {i * i}\n").join("") + "0 0 corner\n").repeat(112)
-}
-
-test "a mistake late in a long file is refused first, and changes nothing" with scenarios {
-  set_time_limit(120s)
-  with_creek(() => {
-    pages = scenarios.read_file_bytes("s/pages")
-    scenarios.write_file("long.txt", long_line() + "x\n")
-    for place in ["s long", "s creek", "new long"] {
-      expect run_command("import {place} long.txt")
-        == failed(1, "row 33713: expected X Y, or X Y corner")
-    }
-
-    expect scenarios.read_file_bytes("s/pages") == pages
-    expect run_command("list new") == failed(1, "there's no store in that folder")
-
-    scenarios.write_file("long.txt", long_line())
-    expect run_command("import s creek long.txt") == failed(1, "there's already a line named creek")
-    expect run_command("import new long long.txt") == CommandResult {}
-    expect run_command("view new long") == printed(long_line())
-    expect run_command("check new") == printed("ok\n")
   })
 }
 
