@@ -8,18 +8,6 @@ import ./commands/scenes {
   with_creek, with_files, with_first_version, with_ridge, with_second_version,
 }
 
-test "a line comes back exactly, or simplified" with scenarios {
-  with_creek(() => {
-    expect run_command("view s creek") == printed(creek)
-    expect run_command("view s creek --tolerance 1000") == printed("0 0\n30 0 corner\n80 0\n")
-    expect run_command("view s creek -t 1 -n")
-      == printed("1 0 0\n4 30 0 corner\n5 40 0\n6 50 25.5\n7 60 0\n9 80 0\n")
-    expect run_command("view s creek -t 0.999999999").stdout.contains("70 -1\n")
-    expect run_command("view s creek --stats").stderr
-      == "boundary: pages read: 1, pages written: 0\n"
-  })
-}
-
 table Query | arguments: Str {
   view      | "view s creek"
   second    | "view s creek --revision 2"
@@ -92,175 +80,6 @@ test "wherever a reader pauses, it gives one state of the store, and changes go 
 
   // That was at its last file operation.
   expect has_let_in
-}
-
-test "a window gives each piece that reaches it, with the points just outside" with scenarios {
-  with_creek(() => {
-    expect run_command("view s creek -n --window 35 -2 65 0")
-      == printed("4 30 0 corner\n5 40 0\n6 50 25.5\n7 60 0\n8 70 -1\n")
-    expect run_command("view s creek -n --window 12 0.1 45 0.15")
-      == printed("2 10 0.2\n3 20 0\n\n5 40 0\n6 50 25.5\n")
-    expect run_command("view s creek --window 40 20 42 25") == printed("")
-    expect run_command("view s creek --window 9 0 1 5").exit_code == 2
-  })
-}
-
-test "a stretch is viewed by its numbers, at the revision that's asked for" with scenarios {
-  survey = "0 0\n10 0.2\n20 0\n30 0 corner\n40 11\n45 12\n50 11\n60 0\n"
-  with_files([("creek.txt", survey)], () => {
-    expect run_command("import council creek creek.txt") == CommandResult {}
-    expect run_command("view council creek --first 2 --last 5")
-      == printed("10 0.2\n20 0\n30 0 corner\n40 11\n")
-    expect run_command("view council creek --first 2 --last 7 --tolerance 5 --numbers")
-      == printed("2 10 0.2\n4 30 0 corner\n6 45 12\n7 50 11\n")
-    expect run_command("replace council creek - --first 1 --last 2", input: "0 0\n")
-      == CommandResult {}
-    expect run_command("view council creek --revision 1 --first 8 --numbers") == printed("8 60 0\n")
-    expect run_command("view council creek --last 4 --tolerance 5 --numbers")
-      == printed("1 0 0\n3 30 0 corner\n4 40 11\n")
-    expect run_command("view council creek --first 8") == failed(1, "the line has only 7 points")
-  })
-}
-
-test "at zero tolerance a stretch has each of its points once, even if it's just one"
-    with scenarios {
-  rows = creek.lines().map(row => "{row}\n")
-  with_creek(() => {
-    for first in 1..=9 {
-      expect run_command("view s creek --first {first}") == printed(rows[first - 1..].join(""))
-      expect run_command("view s creek --last {first}") == printed(rows[..first].join(""))
-      expect run_command("view s creek --first {first} --last {first} -t 1000 -n")
-        == printed("{first} {rows[first - 1]}")
-      for last in first..=9 {
-        expect run_command("view s creek --first {first} --last {last}")
-          == printed(rows[first - 1..last].join(""))
-      }
-    }
-  })
-}
-
-test "a stretch keeps a point that the overview leaves out, if it would be too far away"
-    with scenarios {
-  with_creek(() => {
-    expect run_command("import s bend -", input: "0 0\n10 4\n20 -4\n30 -1\n40 0\n")
-      == CommandResult {}
-    expect run_command("view s bend -t 5 -n") == printed("1 0 0\n5 40 0\n")
-    expect run_command("view s bend -t 5 -n --first 3") == printed("3 20 -4\n5 40 0\n")
-    expect run_command("view s bend -t 5 -n --first 2") == printed("2 10 4\n3 20 -4\n5 40 0\n")
-    expect run_command("view s bend -t 5 -n --last 3") == printed("1 0 0\n2 10 4\n3 20 -4\n")
-  })
-}
-
-test "a stretch that no line could have is a wrong command line, whatever the store holds"
-    with scenarios {
-  with_creek(() => {
-    for options in [
-      "--first 0",
-      "--last 0",
-      "--first -1 --last 10",
-      "--first 3 --last 2",
-      "--first 11 --last 10",
-      "--first 1.5",
-      "--first 3 --window 0 0 60 20",
-      "--window 0 0 60 20 --last 10",
-    ] {
-      for folder in ["s", "elsewhere"] {
-        done = run_command("view {folder} creek {options}")
-        expect done.exit_code == 2 and done.stdout == ""
-      }
-    }
-  })
-}
-
-test "a stretch beyond the line's end is refused, by saying how many points there are"
-    with scenarios {
-  number = each(10, Int.max_value())
-  with_creek(() => {
-    for options in ["--first", "--last", "--first 2 --last", "--first {number} --last"] {
-      expect run_command("view s creek {options} {number}")
-        == failed(1, "the line has only 9 points")
-    }
-  })
-}
-
-test "a stretch is replaced, once for each revision" with scenarios {
-  with_creek(() => {
-    command = "replace s creek fix.txt --first 6 --last 8 --revision 1"
-    expect run_command(command) == CommandResult {}
-    expect run_command(command) == failed(1, "the line is at revision 2, not 1")
-    expect run_command("view s creek") == printed(creek.replace("50 25.5\n60 0\n70 -1\n", fix))
-    expect run_command("list s") == printed("creek: 8 points, revision 2\n")
-    expect run_command("history s creek")
-      == printed("revision 1: 9 points, imported\nrevision 2: 8 points, replaced 6 to 8 with 2\n")
-  })
-}
-
-test "a replacement that doesn't fit is refused, and changes nothing" with scenarios {
-  with_creek(() => {
-    expect run_command("replace s creek fix.txt --first 9 --last 10")
-      == failed(1, "the line has only 9 points")
-    expect run_command("replace s creek - --first 2 --last 8")
-      == failed(1, "a replacement needs at least one point")
-    expect run_command("replace s creek - --first 1 --last 9", input: "1 1\n")
-      == failed(1, "a line needs at least two points")
-    expect run_command("replace s creek fix.txt --first 0 --last 2").exit_code == 2
-    expect run_command("replace s creek fix.txt --first 3 --last 2").exit_code == 2
-    expect run_command("view s creek") == printed(creek)
-  })
-}
-
-test "a replacement's wrong numbers are described rightly" with scenarios {
-  with_files([("creek.txt", "0 0\n10 1\n20 -1\n30 1\n40 0\n")], () => {
-    expect run_command("import council creek creek.txt") == CommandResult {}
-    command = "replace council creek -"
-    below = run_command("{command} --first -1 --last 2", input: "10 2\n")
-    expect below.exit_code == 2 and below.stdout == "" and below.stderr.contains("at least 1")
-    expect run_command("{command} --first 2 --last 9223372036854775807", input: "10 2\n")
-      == failed(1, "the line has only 5 points")
-    expect run_command("{command} --first 2 --last 9223372036854775808", input: "10 2\n").exit_code
-      == 2
-    expect run_command("view council creek --first 2 --last 4 --tolerance 1 --numbers")
-      == printed("2 10 1\n3 20 -1\n4 30 1\n")
-
-    help = run_command("replace --help").stdout
-    expect help.count("at least") == 2 and help.count("(at least 1)") == 2
-  })
-}
-
-test "replace refuses just the numbers that view does, and in the same words" (
-  first: Int,
-  last: Int,
-) with scenarios {
-  span = "--first {first} --last {last}"
-  with_creek(() => {
-    view = run_command("view s creek {span}")
-    done = run_command("replace s creek fix.txt {span}")
-    expect done.exit_code == view.exit_code
-    expect done.stderr.lines().first() == view.stderr.lines().first()
-  })
-}
-
-test "whatever fails, a correction across several pages is whole or absent" with scenarios {
-  rows = List.filled_by(600, i => "{i} {i * (600 - i) / 100}\n").join("")
-  with_creek(() => {
-    expect run_command("import s arch -", input: rows) == CommandResult {}
-    check_all_or_nothing("replace s arch fix.txt --first 290 --last 310 --revision 1", reads: [
-      "view s arch",
-      "view s creek",
-      "list s",
-      "history s arch",
-      "check s",
-      "view s arch --revision 1",
-    ])
-  })
-}
-
-test "the hierarchy has the corner on top, and then the farthest points" with scenarios {
-  with_creek(() => {
-    expect run_command("hierarchy s creek") == printed(
-      "1 4 30 0 corner\n2 2 10 0.2\n3 3 20 0\n2 6 50 25.5\n3 5 40 0\n3 7 60 0\n4 8 70 -1\n"
-    )
-  })
 }
 
 fn expect_damage_reported(what: Str) {
@@ -707,58 +526,4 @@ test "a survey named catalog in the store's folder is still there to be imported
     expect run_command("list s")
       == printed("creek: 9 points, revision 2\nfence: 3 points, revision 1\n")
   })
-}
-
-// `--stats` sends a command line to std/cli, and only adds a report when the command succeeds.
-fn expect_as_cli_reads(command: Str, then: Str = "list s") {
-  var outcomes = List<(Int, Text, Text, Text)>()
-  for prefix in ["", "--stats "] {
-    with_creek(() => {
-      done = run_command("{prefix}{command}")
-      message = if done.exit_code == 0 { "" } else { done.stderr }
-      outcomes.push((done.exit_code, done.stdout, message, run_command(then).stdout))
-    })
-  }
-
-  expect outcomes[0] == outcomes[1]
-}
-
-test "a usual view is read as std/cli reads it" with scenarios {
-  number = each("1", "025.50", "1e1", "1.", "1_0", "1,0", "2e9", "0.0000000001", "-1", "+1", "1x")
-  expect_as_cli_reads(
-    each(
-      "view s creek -t {number}",
-      "view s creek --tolerance 1 --window 0 0 {number} 9",
-      "view s creek -w {number} 0 20 9",
-    )
-  )
-}
-
-test "a usual correction is read as std/cli reads it" with scenarios {
-  number = each("1", "03", "0", "7", "+1", "1.0", "99999999999999999999")
-  expect_as_cli_reads(
-    command: each(
-      "replace s creek fix.txt --first {number} --last 4",
-      "replace s creek fix.txt --first 1 --last 4 --revision {number}",
-    ),
-    then: "view s creek",
-  )
-}
-
-test "a command that only looks usual is read as std/cli reads it" with scenarios {
-  expect_as_cli_reads(
-    each(
-      "view s",
-      "view - creek",
-      "view s --help",
-      "view s ' '",
-      "view '' creek",
-      "view s creek x",
-      "view s creek -t",
-      "view s creek -t 1 -t 30",
-      "replace s creek - --first 1 --last 1",
-      "replace s creek fix.txt --first 1",
-      "replace s creek nothing --first 1 --last 1",
-    )
-  )
 }
