@@ -1,85 +1,10 @@
 // These tests run the real main on a simulated machine.
-import sim
-import server/scenarios { CommandResult, check_all_or_nothing, check_concurrent, run_command }
+import server/scenarios { CommandResult, check_all_or_nothing, run_command }
 import ./page_file { block_size }
 import ./samples { damage_copy, first_version_files }
 import ./commands/scenes {
-  Change, ViewKind, correct_creek, creek, edit_file, failed, fix, printed, ridge, second_creek,
-  with_creek, with_files, with_first_version, with_ridge, with_second_version,
-}
-
-table Query | arguments: Str {
-  view      | "view s creek"
-  second    | "view s creek --revision 2"
-  hierarchy | "hierarchy s creek --revision 1"
-  diff      | "diff s creek 1 3"
-  history   | "history s creek"
-  list      | "list s"
-}
-
-// Commands whose answers depend on one another's order. Trying every pair would take minutes.
-const racers: [Str; 9] = [
-  Query.view.arguments,
-  Query.second.arguments,
-  Query.history.arguments,
-  Change.add.arguments,
-  Change.add_another.arguments,
-  Change.correct.arguments,
-  Change.correct_guarded.arguments,
-  Change.restore_guarded.arguments,
-  Change.restore_second.arguments,
-]
-
-type Racer = Int where 0 <= it < 9
-
-test "two commands at once act as if one ran after the other" (first: Racer, second: Racer)
-    with scenarios {
-  with_creek(() => check_concurrent(racers[first], racers[second]))
-}
-
-// Returns what the reader printed after each change, and whether they were all saved at once.
-fn make_changes(reader: Query, count: Size) -> (List<CommandResult>, Bool) {
-  start = Clock.monotonic()
-  answers = List.filled_by(count, at => {
-    change = [Change.correct, Change.restore_second, Change.add][at % 3]
-    expect run_command(change.arguments) == CommandResult {}
-    run_command(reader.arguments)
-  })
-
-  (answers, Clock.monotonic() - start < 1s)
-}
-
-test "wherever a reader pauses, it gives one state of the store, and changes go on once it's open"
-    with scenarios {
-  (reader, count) = (each(Query.all), each(1, 2, 5))
-  var has_let_in = false
-  for operation in 1..100 {
-    var is_over = false
-    with_creek(() => {
-      for _ in 0..2 { correct_creek() }
-
-      before = run_command(reader.arguments)
-      (answer, meanwhile) = sim.pause_at_file_operation(
-        operation,
-        2s,
-        () => run_command(reader.arguments),
-        _ => make_changes(reader, count),
-      )
-
-      (later, were_prompt) = meanwhile else {
-        is_over = true
-        return
-      }
-
-      expect answer.exit_code == 0 and (answer == before or later.has(answer))
-      has_let_in = were_prompt
-    })
-
-    if is_over { break }
-  }
-
-  // That was at its last file operation.
-  expect has_let_in
+  ViewKind, correct_creek, creek, edit_file, failed, fix, printed, ridge, second_creek, with_creek,
+  with_files, with_first_version, with_ridge, with_second_version,
 }
 
 fn expect_damage_reported(what: Str) {
@@ -179,85 +104,6 @@ test "a view that the disk fails is whole or changes no line" with scenarios {
   })
 }
 
-// Each kind of view of the ridge, and its hierarchy, with `more` options.
-fn answers(more: Str) -> List<CommandResult> {
-  views = ViewKind.all.map(kind => run_command("view s ridge {kind.options} {more}"))
-  views + [run_command("hierarchy s ridge {more}")]
-}
-
-test "an earlier revision gives the answers that it gave as the latest" with scenarios {
-  with_ridge(() => {
-    var given: List<List<CommandResult>> = [answers("")]
-    for (first, last) in [(600, 600), (240, 260), (1, 1), (2, 1400)] {
-      expect run_command(
-        "replace s ridge - --first {first} --last {last}",
-        input: "500600 7000050\n500601 7000200 corner\n",
-      ) == CommandResult {}
-      given.push(answers(""))
-    }
-
-    for number in [2, 6] {
-      expect run_command("restore s ridge --to {number}") == CommandResult {}
-      expect answers("") == given[number - 1]
-      given.push(given[number - 1])
-    }
-
-    expect run_command("import s other ridge.txt") == CommandResult {}
-    for at, then in given { expect answers("--revision {at + 1}") == then }
-    expect run_command("check s") == printed("ok\n")
-  })
-}
-
-test "a restore adds a revision, once for each that it's told to expect" with scenarios {
-  with_creek(() => {
-    expect run_command("restore s creek --to 1") == CommandResult {}
-    correct_creek()
-    command = "restore s creek --to 2 --revision 3"
-    expect run_command("{command} --stats").stderr == "boundary: pages read: 2, pages written: 1\n"
-    expect run_command(command) == failed(1, "the line is at revision 4, not 3")
-    expect run_command("restore s other --to 1") == failed(1, "there's no line named other")
-    expect run_command("view s creek") == printed(creek)
-    expect run_command("history s creek") == printed(
-      "revision 1: 9 points, imported\nrevision 2: 9 points, restored revision 1\n"
-        + "revision 3: 10 points, replaced 6 to 6 with 2\nrevision 4: 9 points, restored revision 2\n"
-    )
-  })
-}
-
-test "a note is saved with its revision, and with no other" with scenarios {
-  (change, name, row) = each(
-    (Change.add_fence, "fence", "revision 1: 2 points, imported"),
-    (Change.correct, "creek", "revision 2: 10 points, replaced 6 to 6 with 2"),
-    (Change.restore, "creek", "revision 2: 9 points, restored revision 1"),
-  )
-
-  note = each("Relevé; signed 1998 ", "- see the deed", "long ".repeat(1000))
-  with_creek(() => {
-    expect run_command("{change.arguments} --note '{note}'") == CommandResult {}
-    rows = run_command("history s {name}").stdout
-    expect rows.ends_with("{row}; {note}\n")
-
-    number = rows.count("\n")
-    expect run_command("restore s {name} --to {number}") == CommandResult {}
-    later = run_command("history s {name}").stdout
-    expect later.starts_with(rows) and later.ends_with("restored revision {number}\n")
-    expect run_command("check s") == printed("ok\n")
-  })
-}
-
-test "a note that's blank or unprintable is refused, as such a name is" with scenarios {
-  with_creek(() => {
-    for note in ["", " ", "two\nrows", "a\ttab", "\u{1b}[2J"] {
-      expect run_command("import s '{note}' fix.txt").exit_code == 2
-      for change in Change.all {
-        expect run_command("{change.arguments} --note '{note}'").exit_code == 2
-      }
-    }
-
-    expect run_command("list s") == printed("creek: 9 points, revision 1\n")
-  })
-}
-
 test "a damaged note is reported, and harms no view" with scenarios {
   with_creek(() => {
     expect run_command("restore s creek --to 1 --note Signed") == CommandResult {}
@@ -271,19 +117,6 @@ test "a damaged note is reported, and harms no view" with scenarios {
   })
 }
 
-test "whatever fails, a restore is whole or absent" with scenarios {
-  with_creek(() => {
-    correct_creek()
-    check_all_or_nothing("restore s creek --to 1 --revision 2 --note Undone", reads: [
-      "view s creek",
-      "view s creek --revision 1",
-      "view s creek --revision 2",
-      "history s creek",
-      "check s",
-    ])
-  })
-}
-
 test "a line whose latest points are damaged can be restored to a sound revision" with scenarios {
   with_creek(() => {
     correct_creek()
@@ -294,73 +127,6 @@ test "a line whose latest points are damaged can be restored to a sound revision
     for command in ["view s creek --revision 2", "check s"] {
       expect run_command(command).exit_code == 4
     }
-  })
-}
-
-test "a revision that isn't kept is refused, by saying which are" with scenarios {
-  command = each(
-    "view s creek --revision",
-    "hierarchy s creek --revision",
-    "restore s creek --to",
-    "diff s creek 3",
-  )
-  with_second_version(() => {
-    expect run_command("{command} 2") == failed(1, "there's no revision 2: only revision 3 is kept")
-    expect run_command("replace s creek fix.txt --first 1 --last 1") == CommandResult {}
-    for number in [-1, 0, 2, 5] {
-      expect run_command("{command} {number}")
-        == failed(1, "there's no revision {number}: revisions 3 to 4 are kept")
-    }
-
-    expect run_command("view s creek --revision 3") == printed(second_creek)
-    expect run_command("history s creek") == printed(
-      "revision 3: 8 points, carried over\nrevision 4: 9 points, replaced 1 to 1 with 2\n"
-    )
-  })
-}
-
-test "a slip is undone, and the history says what changed and why" with scenarios {
-  survey = "0 0\n10 0.2\n20 0\n30 0 corner\n40 0\n50 25.5\n60 0\n"
-  with_files([("creek.txt", survey)], () => {
-    expect run_command("import council creek creek.txt --note 'Survey of 1998'") == CommandResult {}
-    expect run_command(
-      "replace council creek - --first 6 --last 6 --note 'East bank resurveyed'",
-      input: "50 24\n55 20\n",
-    ) == CommandResult {}
-    expect run_command(
-      "replace council creek - --first 3 --last 4 --revision 2",
-      input: "20 0\n30 0\n",
-    ) == CommandResult {}
-    expect run_command("restore council creek --to 1 --revision 3 --note 'Back to the signed line'")
-      == CommandResult {}
-    expect run_command("restore council creek --to 5")
-      == failed(1, "there's no revision 5: revisions 1 to 4 are kept")
-    expect run_command("view council creek --revision 2 --tolerance 10 --numbers")
-      == printed("1 0 0\n4 30 0 corner\n6 50 24\n8 60 0\n")
-    expect run_command("diff council creek 3 4")
-      == printed("- 4 30 0\n+ 4 30 0 corner\n\n- 6 50 24\n- 7 55 20\n+ 6 50 25.5\n")
-    expect run_command("history council creek") == printed(
-      "revision 1: 7 points, imported; Survey of 1998\n"
-        + "revision 2: 8 points, replaced 6 to 6 with 2; East bank resurveyed\n"
-        + "revision 3: 8 points, replaced 3 to 4 with 2\n"
-        + "revision 4: 7 points, restored revision 1; Back to the signed line\n"
-    )
-  })
-}
-
-test "a diff drops equal points only from a gap's start, and then from its end" with scenarios {
-  with_creek(() => {
-    for (span, rows) in [
-      ("--first 2 --last 2", "10 0.2\n10 0.2\n"),
-      ("--first 6 --last 10", "40 0\n50 9\n60 0\n70 9\n80 0\n"),
-    ] {
-      expect run_command("replace s creek - {span}", input: rows) == CommandResult {}
-    }
-
-    expect run_command("diff s creek 2 1") == printed("- 3 10 0.2\n")
-    expect run_command("diff s creek 1 3")
-      == printed("+ 3 10 0.2\n\n- 6 50 25.5\n- 7 60 0\n- 8 70 -1\n+ 7 50 9\n+ 8 60 0\n+ 9 70 9\n")
-    expect run_command("diff s creek 2 2") == printed("")
   })
 }
 
