@@ -127,7 +127,7 @@ type Treatment =
   | leaf(read Link, read Summary)  // it's drawn from this one page
   | divide
 
-fn Request.treatment(self, section: Section, surveyed: ProofOnly<List<Point>>) -> Treatment {
+inline fn Request.treatment(self, section: Section, surveyed: ProofOnly<List<Point>>) -> Treatment {
   spec first = section.stretch.first.number
   spec last = section.stretch.last.number
   claim if is_branch_of(surveyed, section.stretch, section.branch) {
@@ -172,6 +172,8 @@ fn Pen.draw_line<E>(
     @has_reached(@surveyed.size)
   }
 
+  // Copying the request, and inlining the functions that get a section, makes this loop quicker.
+  request = copy @request
   var pending: List<Section> = [Section.of(line)], kept = List<Vertex>()
   spec var reached = 1
   while pending.pop() is some(section) {
@@ -182,7 +184,7 @@ fn Pen.draw_line<E>(
 
     stretch = section.stretch
     spec reached = stretch.last.number
-    match @request.treatment(section, @surveyed) {
+    match request.treatment(section, @surveyed) {
       :skip => {
         proof promise.skip_unwanted(@surveyed, @request, @drawn, stretch.first.number, reached)
         proof promise.skip_unspanned(@surveyed, @request, @drawn, stretch.first.number, reached)
@@ -207,7 +209,7 @@ fn Pen.draw_line<E>(
 }
 
 // Draws the span's part of a section that would be one segment.
-fn Pen.draw_excerpt<E>(
+inline fn Pen.draw_excerpt<E>(
   edit self,
   edit pages: PageFile,
   take section: Section,
@@ -228,7 +230,7 @@ fn Pen.draw_excerpt<E>(
 }
 
 // Reads as little of the section's page as will do. `kept` only lends its room.
-fn Pen.draw_leaf<E>(
+inline fn Pen.draw_leaf<E>(
   edit self,
   edit pages: PageFile,
   section: Section,

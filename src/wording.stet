@@ -9,7 +9,7 @@ pub fn line_row(name: Str, line: Line) -> Text {
   "{name}: {line.size()} points, revision {line.revision}\n"
 }
 
-pub fn split_row(depth: Size, vertex: Vertex) -> Text {
+pub inline fn split_row(depth: Size, vertex: Vertex) -> Text {
   "{depth} {vertex.number} {notation.point_text(vertex.point)}\n"
 }
 
