@@ -29,8 +29,7 @@ None.
 ## Other rules
 
 ### Lines and their input
-- A line has at least two points. A closed boundary repeats its first point as its last, and a
-  correction treats those as two points.
+- A line has at least two points.
 - Coordinates may be in any one unit, and a tolerance is in that unit too.
 - A coordinate comes back with the same value, but not the same spelling: 1.50 prints as 1.5.
 - White space in input is spaces, tabs, form feeds and carriage returns. It may surround any row,
@@ -51,8 +50,8 @@ None.
 - A point exactly at the tolerance may be left out, unless the tolerance is zero.
 - A window includes its edges. At zero tolerance it gives just the segments that touch it. Above
   zero it gives a part of the whole line's view, which may include segments that only pass near it.
-- What a stretch has of an overview's segment is simplified as a line of its own would be. So a point
-  is measured from the segment that stands for it, even if another one passes nearer.
+- What a stretch has of an overview's segment is simplified as a line of its own would be. So a
+  point is measured from the segment that stands for it, even if another one passes nearer.
 
 ### Changes and revisions
 - A correction may move or remove a legal corner.
@@ -68,22 +67,11 @@ None.
   may warn and exit with 0, and the next change tidies up. Until then the entry may lack its spare
   copies, so it outlasts a power cut, but maybe not damage as well. A command that's killed or exits
   with 3 may still have saved its whole change, which `list` shows.
-- A correction's new pages take disk room for good, since those that they replace are kept.
+- Converting a store of the first version removes the file `catalog` only if it's a sound catalog of
+  that version.
 
 ### Damage and failures
-- A command reports damage only in the parts of pages that it reads, and `check` reads them all. A
-  restore doesn't read the points that it brings back, and a diff doesn't read the shared ones. So a
-  line whose latest points are damaged can be restored to a sound revision.
-- A correction or a restore is stopped by damage to the last page of the line's history, and exits
-  with 4.
 - The journal keeps copies of its entry, and damage that leaves one whole isn't reported.
-- `history` and `hierarchy` never print `incomplete`, so only their exit code shows a failure.
 - A view that can't read the disk after it has printed some rows ends with `incomplete` too, and
   exits with 3. A view that meets damage and can't write that row reports both, and exits with 3. If
   its reader has gone, it ends quietly with 141, as any view does. A diff does all of that too.
-
-### Other files in a store's folder
-- Converting a store of the first version removes the file `catalog` only if it's a sound catalog of
-  that version.
-- A folder with no journal, but with a `catalog` or `pages` of my own, can't be told from a damaged
-  store. An import into it is refused, and changes nothing.

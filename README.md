@@ -1,82 +1,220 @@
 # boundary
 
-A store for surveyed lines with millions of points. It splits each line again and again at the point
-farthest from the straight shortcut, and files that hierarchy with legal corners and other important
-points on the upper pages. So an overview reads few pages, and a correction re-ranks only the
-branches that it affects. Every revision of a line is kept.
+`boundary` keeps surveyed boundary lines for people who need both overview maps and exact extracts,
+such as a land council's legal team. A line can have millions of points. You can ask for all of it
+at a coarse scale, or for a small part exactly as it was surveyed, and either takes about a
+millisecond. An overview stays within the distance that you choose, and always keeps the legal
+corners. When a stretch is surveyed again you can correct it, and every earlier revision is kept.
 
-## Using it
+It's quick because it files the most important points of a line first. It splits the line again and
+again at the point farthest from the straight shortcut, and saves that *hierarchy* in *pages*, with
+the corners and the largest bends on the top ones. So an overview reads few pages, and a correction
+only ranks again the branches that it affects.
+
+## An example
+
+Build the program, and go to its folder:
 
     stet build -o tmp/boundary
     cd tmp
 
-    printf '0 0\n10 0.2\n20 0\n30 0 corner\n40 0\n50 25.5\n60 0\n' > creek.txt
-    ./boundary import council creek creek.txt
+A survey is a text file with a point on each row, and the word `corner` marks a legal corner. This
+imports one as the line `creek`. It goes in a *store*, which is the new folder `council`.
 
-    ./boundary view council creek                                # every point
-    ./boundary view council creek --tolerance 30                 # 0 0, 30 0 corner, 60 0
-    ./boundary view council creek --window 45 10 55 30 --numbers # points 5, 6 and 7
-    ./boundary view council creek --first 2 --last 5             # points 2 to 5
+    $ printf '0 0\n10 0.2\n20 0\n30 0 corner\n40 0\n50 25.5\n60 0\n' > creek.txt
+    $ ./boundary import council creek creek.txt --note 'Survey of 1998'
+    $ ./boundary list council
+    creek: 7 points, revision 1
 
-    printf '50 24\n55 20\n' | ./boundary replace council creek - --first 6 --last 6 --revision 1
-    ./boundary list council                                      # creek: 8 points, revision 2
-    ./boundary hierarchy council creek                           # DEPTH NUMBER X Y for each split
-    ./boundary check council --stats                             # ok
+For an overview, give a *tolerance*, which is how far from the result a point that's left out may
+be. The corner stays, even though it's on a straight line with the ends.
 
-    ./boundary view council creek --revision 1                   # as it was imported
-    ./boundary diff council creek 1 2                            # - 6 50 25.5, + 6 50 24, + 7 55 20
-    ./boundary restore council creek --to 1 --revision 2 --note 'Back to the signed line'
-    ./boundary history council creek                             # a row for each revision
+    $ ./boundary view council creek --tolerance 30
+    0 0
+    30 0 corner
+    60 0
 
-- A store is a folder, here `council`, and holds any number of named lines.
-- A point is a row `X Y`, or `X Y corner`. Coordinates lie on a flat grid, from -1e9 to 1e9, with up
-  to nine decimal places. Any other number is refused, and never rounded.
-- A window is `WEST SOUTH EAST NORTH`. Each piece of the line that reaches it is printed, with a
+For an extract, give a *window*, as its west, south, east and north edges. With no tolerance, you
+get the surveyed segments that touch it. `--numbers` puts each point's number before it.
+
+    $ ./boundary view council creek --window 45 10 55 30 --numbers
+    5 40 0
+    6 50 25.5
+    7 60 0
+
+The east bank has been surveyed again, so replace point 6 with two new points. With `--revision 1`,
+the correction is refused if someone else has changed the line since you looked up that number.
+
+    $ printf '50 24\n55 20\n' > bank.txt
+    $ ./boundary replace council creek bank.txt --first 6 --last 6 --revision 1 --note 'East bank'
+
+Now see what changed. The line as it was imported is still there.
+
+    $ ./boundary history council creek
+    revision 1: 7 points, imported; Survey of 1998
+    revision 2: 8 points, replaced 6 to 6 with 2; East bank
+    $ ./boundary diff council creek 1 2
+    - 6 50 25.5
+    + 6 50 24
+    + 7 55 20
+    $ ./boundary view council creek --revision 1 --first 5 --last 7
+    40 0
+    50 25.5
+    60 0
+
+## The commands
+
+Each command names a store, which holds any number of named lines. `boundary COMMAND --help` lists
+its options, and NOTES.md has the finer rules.
+
+### import
+
+`import STORE LINE FILE` adds a new line, and makes the store if there's none. A FILE of `-` is
+standard input. `--note TEXT` saves a note for the history, as it does for `replace` and `restore`.
+
+Each point is a row `X Y`, or `X Y corner`. Coordinates lie on a flat grid, from -1e9 to 1e9, with
+up to nine decimal places. Any other number is refused, and is never rounded. Rows that begin with
+`#` are skipped, and so are blank rows before and after the points. A row of only white space is
+blank.
+
+Input is refused if it shows that it's unfinished or in several pieces, and the message names the
+row. The signs are the row `incomplete`, a last row with no line break (LF or CRLF), and a blank row
+with a point anywhere before it and a point anywhere after it.
+
+**A cut exactly between rows can't be seen,** and the rows before it are stored. A view that's
+killed can leave such a cut. So if you're in doubt, save the view and check its exit code before you
+use it.
+
+### view
+
+`view STORE LINE` prints every point of a line. These options narrow that:
+
+- `--tolerance DISTANCE` leaves out points that are within that distance of the result.
+- `--window WEST SOUTH EAST NORTH` prints each piece of the line that reaches the rectangle, with a
   blank row between pieces. Segments aren't cut at its edge.
-- `view --first N --last N` prints a stretch as one piece, numbered as in the whole line at that
-  revision. Either defaults to that end of the line, and neither goes with `--window`. A number
-  beyond the end is refused. The stretch begins and ends with those very points, and between them
-  has the whole view's at that tolerance. It always keeps the tolerance, so **it can have extra
-  points anywhere along a segment that's cut short,** but only where that segment would otherwise be
-  too far from a point that it leaves out.
-- `replace` swaps the points `--first` to `--last`, as `view --numbers` counts them, for those in the
-  file. A correction can renumber later points, so pass the `--revision` that `list` showed when you
-  looked them up. That also makes it safe to repeat a command that was cut off.
-- A point number below 1 is a wrong command line, and so is a number that doesn't fit in 64 bits.
-- `view` and `hierarchy` take `--revision R`, and print what they did when R was the latest.
-- `restore --to R` adds a revision with the very points of R, and those in between stay. Its
-  `--revision` is the same safeguard as for `replace`.
-- `import`, `replace` and `restore` take `--note TEXT`. `history` prints a row for each revision,
-  oldest first, as `revision R: N points, WHAT`, and then `; NOTE` if it has one. WHAT is
-  `imported`, `replaced FIRST to LAST with COUNT`, `restored revision R` or `carried over`.
-- `diff A B` compares any two revisions, in either order. They share a point if it came from the
-  same row of the same import or replacement. In each gap before, between or after those, it drops
-  the equal points from the start and then from the end. It prints the rest as `view --numbers`
-  would, A's after `- ` and then B's after `+ `, with a blank row between gaps. It exits with 0
-  whether or not they differ.
-- A revision that isn't kept is refused, and the message says which are.
-- `--stats` reports the pages read and written, and the branches re-ranked. A page that's read only
-  in part counts as one. So does a page of history, which has up to 128 revisions, and each note.
-- The exit code is 1 for a refused request, 2 for a wrong command line, 3 for a file that can't be
-  read or written, and 4 for a damaged store. Output is only complete if it's 0. A `journal` of the
-  wrong size counts as damage.
-- A view or a diff that exits with 4 ends with the row `incomplete`.
-- `import` and `replace` refuse input that shows it's unfinished or in several pieces, and name the
-  row. That's the row `incomplete`, a last row with no line break (LF or CRLF), or a blank row with
-  a point anywhere before it and a point anywhere after it. A row of only white space is blank.
-  Other blank rows are skipped, and so are rows that begin with `#`.
-- **A cut exactly between rows can't be seen,** and the rows before it are stored. A view that's
-  killed can leave such a cut, so if in doubt, save the view and check its exit code first.
+- `--first N` and `--last N` print a *stretch*, which is the part between two numbered points, as
+  one piece. Either defaults to that end of the line, and neither goes with `--window`. A number
+  beyond the end is refused.
+- `--numbers` puts each point's number in the whole line before it, counting from 1.
+- `--revision R` prints what the view did when R was the latest, with the numbers that it had then.
 
-`view`, `diff`, `hierarchy`, `history` and `list` print the store as it was when they began, and no
-change waits for their printing. A change does wait for `check`, for another change, and for a
-backup that's made by `flock -s STORE cp -r STORE COPY`. A store's own files are `journal` and
-`pages`, and any of yours in its folder are left alone.
+A stretch begins and ends with the very points that you name, and between them it has the whole
+view's points at that tolerance. Where an end cuts a segment short, **the stretch can have extra
+points anywhere along that segment.** It only gets them where it would otherwise be too far from a
+point that it leaves out.
 
-A store that an earlier version wrote still opens, and each line's history starts at the revision
-that it had reached, as `carried over`. Its first change converts it. After that, earlier versions
-report it as damaged, and leave its pages alone. The first version's pages stay in their old, slower
-form until a correction rewrites them, so for full speed import its lines into a new store.
+### replace
+
+`replace STORE LINE FILE --first N --last N` swaps those points, and the ones between them, for the
+points in the file. It reads the file as `import` does, and refuses the same input.
+
+The numbers are those that `view --numbers` prints. A correction can renumber later points, so pass
+the `--revision` that `list` showed when you looked them up. That also makes it safe to repeat a
+command that was cut off.
+
+A closed boundary repeats its first point as its last. Those count as two points, so if you move one
+of them, move the other too.
+
+### list and history
+
+`list STORE` prints each line's name, its number of points and its latest revision.
+
+`history STORE LINE` prints a row for each revision, oldest first. A row is
+`revision R: N points, WHAT`, and then `; NOTE` if it has one. WHAT is `imported`,
+`replaced FIRST to LAST with COUNT`, `restored revision R` or `carried over`.
+
+Any command refuses a revision that isn't kept, and its message says which are.
+
+### diff
+
+`diff STORE LINE A B` compares any two revisions, in either order. They share a point if it came
+from the same row of the same import or replacement. In each gap before, between or after those
+points, the diff drops the equal points from the start and then from the end. It prints the rest as
+`view --numbers` would, A's after `- ` and then B's after `+ `, with a blank row between gaps. It
+exits with 0 whether or not they differ.
+
+### restore
+
+`restore STORE LINE --to R` adds a revision with the very points of revision R, and the revisions in
+between stay. Its `--revision` is the same safeguard as for `replace`.
+
+### hierarchy
+
+`hierarchy STORE LINE` prints a line's splits from the top down, each as `DEPTH NUMBER X Y`. It
+takes `--revision R`, as `view` does.
+
+### check
+
+`check STORE` prints `ok` if the store is sound. It reads every revision and note, chooses every
+split of the latest revisions again, and accounts for every block of the store's space.
+
+Other commands report damage only in the parts of pages that they read. A restore doesn't read the
+points that it brings back, and a diff doesn't read the shared ones. So a line whose latest points
+are damaged can be restored to a sound revision. But damage to the last page of a line's history
+stops any correction or restore of that line.
+
+### Exit codes and `--stats`
+
+| Code | What it means |
+|-|-|
+| 0 | The command succeeded. Its output is only complete with this code. |
+| 1 | The request was refused. |
+| 2 | The command line is wrong, as with a point number below 1 or a number too large for 64 bits. |
+| 3 | A file couldn't be read or written. |
+| 4 | The store is damaged. That includes a `journal` of the wrong size. |
+
+A view or a diff that exits with 4 ends with the row `incomplete`, so that its output can't be
+imported by mistake. `history` and `hierarchy` never print that row, so check their exit codes.
+
+With `--stats`, a command reports the pages that it read and wrote, and a correction also reports
+the branches that it ranked again. A page that's read only in part counts as one. So does each note,
+and each page of history, which has up to 128 revisions.
+
+## Looking after a store
+
+A store's own files are `journal` and `pages`. Any files of yours in its folder are left alone. But
+don't start a store in a folder that has your own `catalog` or `pages`. That can't be told from a
+damaged store, so the import is refused and changes nothing.
+
+Several commands can run at once. `view`, `diff`, `hierarchy`, `history` and `list` print the store
+as it was when they began, and no change waits for their printing. A change does wait for `check`,
+for another change, and for a backup.
+
+### Backing it up
+
+Copy the whole folder to a name that isn't in use, and do it under `flock -s`. That makes changes
+wait until the copy is done, while views carry on. Then check the copy.
+
+    $ flock -s council cp -r council backup
+    $ ./boundary check backup
+    ok
+
+**A plain `cp` during corrections may give a copy that doesn't open,** because it can take the two
+files from different moments. Backups matter even though every revision is kept. A store has only
+one copy of its list of lines, and damage to that shuts all of them.
+
+### Putting it back
+
+Stop any commands that are using the store. Move it aside, and copy the whole backup into its place.
+The store is then as it was at the backup, without any later change.
+
+    $ mv council council.old
+    $ cp -r backup council
+    $ ./boundary check council
+    ok
+
+**Never put back just one of the files.** An older `journal` alone can silently undo later changes.
+`list` then shows the earlier revision and `check` prints `ok`, and the next change can destroy the
+later pages for good. To undo a mistaken correction, use `restore` and not a backup.
+
+### Stores from earlier versions
+
+A store that an earlier version wrote still opens. Each line's history starts at the revision that
+it had reached, as `carried over`. The store's first change converts it, and after that earlier
+versions report it as damaged and leave its pages alone.
+
+A line from the first version stays in its old, slower form, except where a correction rewrites it.
+For full speed, import such lines into a new store.
 
 ## Speed
 
@@ -98,11 +236,12 @@ a time, or all of them if they come from a pipe, at about 20 MB for each million
 reading to a view, except where its edges cut the line. A short stretch reads 3 pages at any
 tolerance, as a small window does, and takes under 2 ms.
 
-Revisions share the pages that a change leaves alone. A small correction adds about 50 KB to the
-store, and a restore about 100 bytes. With 10,000 revisions, which made that store 550 MB, `list`, a
-correction and a view take as long as before, and a view of an earlier revision reads one more page.
-`history` then takes 2 ms, and `check` 0.9 s. A diff reads the history between its two revisions and
-the pages around its gaps, which takes 0.5 ms for one correction and 26 ms for all 10,000.
+Revisions share the pages that a change leaves alone, and its new pages take room for good. A small
+correction adds about 50 KB to the store, and a restore about 100 bytes. With 10,000 revisions,
+which made that store 550 MB, `list`, a correction and a view take as long as before, and a view of
+an earlier revision reads one more page. `history` then takes 2 ms, and `check` 0.9 s. A diff reads
+the history between its two revisions and the pages around its gaps, which takes 0.5 ms for one
+correction and 26 ms for all 10,000.
 
 A store grows in proportion to its lines and corrections: 5,000 lines of five points take 5 MB. One
 that an earlier release let swell doesn't shrink, but its free room is used again.
