@@ -261,155 +261,144 @@ Some things cost more:
 - A pattern that repeats along a gentle curve has a deep hierarchy too. A bent staircase of a
   million points takes about 4 s to import or check, and 5 s and 270 MB to move its first point.
 
-## What's proved, and what's tested
+## What's proved, and what's only tested
 
-The rules are numbered as in NOTES.md. Three gaps are shared by all that follows:
-- **It's only tested that an import or a correction stores the line rightly:** the right points,
-  with the right splits and summaries of them, as src/agreement.stet sets out. The proofs about
-  views, stretches and diffs suppose that it did, and that the pages read back as they were written.
-- It's only tested that a command hands your options to the proved code, and prints its answer.
-- Most proofs are about calls that return, so they don't rule out a panic, or a wrong report of
-  damage.
+*Proved* means that the compiler has checked it for every input, and *tested* that it held on the
+inputs that were tried. The rules are numbered as in NOTES.md.
 
-**Views (rules 1 to 3).** For a view, it's proved that:
-- Its segments join surveyed points, in order.
-- Each point of the line, or of its part in the window, is either kept, or is no corner and lies
-  within the tolerance of a segment. Rounding never makes an exception to that.
-- At zero tolerance it has each surveyed segment with an end in the window, edges included. With no
-  window or stretch, it's the survey itself.
+| Rule | Short answer |
+|-|-|
+| 1. A view keeps its tolerance. | It's proved, if the line was stored rightly. |
+| 2. Zero tolerance gives every point back. | It's proved, if the line was stored rightly. |
+| 3. A corner is never left out. | It's proved, if the line was stored rightly. |
+| 4. A correction gives a fresh import's hierarchy. | It's tested, and some steps are proved. |
+| 5. A change is saved whole or not at all. | The order of its writes is proved. Recovery is tested. |
+| 6. Damage is reported. | Checksums are compared on every read. The rest is mostly tested. |
+| 7. Small requests do little work. | It's only tested. |
+| 8. Unfinished input changes no line. | It's only tested. |
+| 9. A saved change is never silently lost. | Its syncs are proved. Recovery is tested. |
+| 10. A kept revision never changes. | That none loses a page is mostly proved. Its answers are tested. |
+| 11. A diff turns A into B. | It's tested, and some steps are proved. |
+| 12. A stretch has just the ends that I asked for. | It's proved as rule 1 is, but tested for one point. |
+| 13. A store's size stays in proportion. | It's tested, and two steps are proved. |
+| 14. Printing holds up no change. | Letting go of the lock is proved. The answers are tested. |
+| 15. My own files are left alone. | When a file may be removed is proved. Which file is tested. |
 
-It's only tested that a view has no needless points, and that it has the segments which cross the
-window with neither end in it.
+### Gaps in every proof
 
-**Stretches (rule 12).** It's proved that a stretch of two points or more keeps its corners and its
-tolerance, and is one piece from the very point `--first` to `--last`, with none from outside them.
-Where an end cuts a segment short, the program may search that segment for its farthest point. The
-proof supposes that it finds it, which is only tested. It's also proved that `view` refuses a number
-as beyond the line's end just when it is.
+- **It's only tested that an import or a correction stores a line rightly,** with the right points,
+  splits and summaries of them (src/agreement.stet). The proofs about views, stretches and diffs
+  suppose that it did, and that the pages read back as they were written.
+- It's only tested that a command reads your options and numbers rightly, hands them to the proved
+  code, and prints its answer rightly.
+- Most proofs are about work that finishes. They don't rule out a crash of the program, or a wrong
+  report of damage.
 
-It's only tested that a stretch has the whole view's points and no needless others, and that a
-stretch of one point prints that point.
+### Where each proof stops
 
-**Splits.** These steps are proved, for all coordinates:
-- Distances are compared exactly. A corner beats a plain point, and otherwise the nearer never beats
-  the farther.
-- A scan in floats passes over a point only if another is really farther.
-- A search returns a highest-ranked point among those in its index, whatever rectangles, hulls and
-  arcs of hulls it passes over. An index has just the points that went into it.
-- The sieve, which ranks a *leaf* (a page of points with no corner among them), finds a farthest
-  point for each stretch that it's given, if the leaf is small enough to count exactly. That means
-  less than 2^28 steps of the last decimal place from its first point, or 268 km for a survey to the
-  millimetre. The limit itself is only tested.
+**Views (rules 1 to 3).** It's proved that a view joins surveyed points in order, and that each
+point that it leaves out of the line or the window is no corner and is within the tolerance.
+Rounding makes no exception. At zero tolerance it has every surveyed segment with an end in the
+window or on its edge. It's only tested that a view has no needless points, and that it has the
+segments which cross the window with neither end in it.
 
-The rest of ranking is only tested: the sieve on a leaf that reaches farther, and its queues of
-stretches; a search through pages that a correction hasn't read yet; the index of corners that
-`check` makes; which points go into an index; and which of equally ranked points wins.
+**Stretches (rules 1 and 12).** The same is proved of a stretch of two points or more, and that it's
+one piece between the very points that you named. So is that `view` refuses a number as beyond the
+end just when it is. The proof supposes that a search of a segment that's cut short finds its
+farthest point, which is only tested. So are a stretch of one point, and that a stretch has the
+whole view's points and no needless others.
 
-**Leaves.** It's proved that a leaf's bytes give back the points and splits that went into them.
-Writing the copies of its most important points, which a coarse view reads, is only tested. So are
-the bytes of other pages, and of the *catalog*, which lists a store's lines and its free blocks.
+**Choosing splits (rule 4).** It's proved that distances are compared exactly, that a corner beats a
+plain point, and that otherwise a nearer point never beats a farther one. The quick searches are
+proved to find a best point among those that they're given, and a part of a line that a correction
+takes to be untouched is proved to have the points that it had. These are only tested:
+- A corrected line as a whole has a fresh import's hierarchy, and ties go to the right point.
+- Each search is given the right points, including the corners that `check` gathers. A search that
+  reads pages as it goes finds the best point.
+- The ranking of a *leaf*, which is a page of points with no corner, visits each of its stretches.
+- That ranking is right for a very wide leaf, and the limit for those is right. It's 2^28 steps of
+  the last decimal place from the leaf's first point, or 268 km for a survey to the millimetre.
 
-**Corrections (rule 4).** It's only tested that a corrected line has a fresh import's hierarchy. One
-step is proved: a stretch that a correction takes to be untouched has just the points that it had.
+**Stored bytes.** It's proved that a leaf gives back the points and splits that went into it.
+Writing the copies of its main points, which an overview reads, is only tested. So are the bytes of
+other pages, and of the *catalog*, which lists a store's lines and its free space.
 
-**Commits (rules 5 and 9).** A commit writes its pages, adds an entry to the journal, and then
-*seals* that entry by writing spare copies of it. Apart from converting a store of the first
-version, it's proved that:
-- A write to the page file, or a trim of it, touches only blocks that the committed catalog lists as
-  free. The new catalog frees no blocks but those and the ones that the change gave up.
-- The page file is synced before the journal gets the new entry, and no page is written after that.
-- A seal never overwrites its own entry. A commit seals its entry, trims the page file or succeeds
-  only after the entry has been synced.
-- A commit that succeeds with no warning has sealed its entry, and has synced every write.
-- Only the functions listed in src/main_claims.stet change a file.
+**Saving a change (rules 5 and 9).** Apart from converting a store of the first version, it's proved
+that a change overwrites or cuts off only free space, and frees only what it gave up. Its pages are
+on the disk before the journal records it, and none is written afterwards. That record is on the
+disk before the change copies it, shortens the store or succeeds, and copying it never overwrites
+it. A change that succeeds with no warning has made those copies and synced every write. Only the
+functions listed in src/main_claims.stet change a file. It's only tested that all this adds up to
+recovery from a crash, with or without damage to the journal. So are the locks, and that conversion.
 
-It's only tested that these steps add up to recovery from a crash, with or without damage to the
-journal. So are the locks, and that conversion.
+**Damage (rule 6).** Each page or part of one, each catalog and each journal entry is compared with
+its checksum as it's read. For pages, it's proved that this is never skipped. Every change also
+checks that no space is freed twice and that the catalog fits its room, and crashes if not. It's
+proved that a view or a diff which meets damage prints `incomplete` last. It's only tested that the
+word has a row of its own, and that the exit code is then 4.
 
-**Revisions (rule 10).** It's proved that:
-- The only pages that are ever given up are the earlier catalog, and a history's last page, whose
-  bytes then begin the page that takes its place.
-- Adding a revision keeps the history's start and its other pages, and changes no other line's
-  entry.
-- A revision is refused as not kept just when it's outside the line's history, and the one that a
-  view or a restore finds has the number that was asked for.
+**Revisions (rule 10).** It's proved that the only pages ever given up are an old catalog, and a
+history's last page, which is copied. A new revision keeps the rest of its history, and changes no
+other line. A revision is refused as not kept just when it isn't, and a view or a restore finds the
+one with the number that you gave. It's only tested that giving up a page frees just its own space,
+that a revision reads back as it was written, and that an import never takes an existing line's
+name. So are notes, what a restore saves, and that the second version refuses a converted store.
 
-The rest of the rule is only tested: that giving up a page frees just that page's blocks, that a
-revision reads back as it was written and so gives the same answers, and that an import never takes
-the name of a line that's there. So are notes, and what a restore saves.
+**Diffs (rule 11).** A diff works out from the history which points each replacement left alone.
+It's proved that this only pairs equal points, and that combining replacements keeps that true,
+keeps the order and loses no pair. It's only tested that no pair is missed to begin with, that the
+right replacements are used, and that the gaps are trimmed and read rightly.
 
-**Diffs (rule 11).** A diff doesn't compare the points that two revisions share. It works out from
-the history which points each replacement left alone, and combines those lists. It's proved that a
-list only pairs a point with an equal one, and that combining two lists keeps that true, keeps their
-order and loses no point that's in both. The rest of the rule is only tested: that a list is
-complete, that the right replacements are used, and trimming and reading the gaps.
+**Size (rule 13).** It's proved that the store only grows if no free space fits a page, or if using
+that would leave too little to spare. The catalog's room is proved to stay the same or grow by a
+quarter or more, to at most a quarter more than it needs. That this is enough is only tested.
 
-**Damage (rule 6).** Each page or part of one, catalog and journal entry is checked against its
-checksum at run time, as it's read. For pages, it's proved that no bytes are returned without that
-check. Two more checks run on every commit, and stop it with a panic: that no block is freed twice,
-and that the catalog fits its blocks. `check` reads every revision and note, chooses every split of
-the latest again, and accounts for every block. It's proved that a view or a diff which fails
-because of damage has printed `incomplete` and a line break last. That the row has a line of its
-own, and that the exit code is then 4, are only tested.
+**Printing (rule 14).** It's proved that only a change or `check` keeps the store locked. That the
+other commands give the same answers while changes are made is only tested.
 
-**Size (rule 13).** Two steps are proved. A page is only given new blocks at the end of the file if
-no hole fits it, or if using one would leave less spare room than was asked for. The room that's
-worked out for a catalog either stays the same or grows by a quarter or more, and then is at most a
-quarter more than it needs. That these keep a store in proportion is only tested.
+**Your files (rule 15).** It's proved that a file is only removed by a conversion, just after the
+first version's catalog has been found sound, and that only starting a journal replaces a file. It's
+only tested that those go by the right names, and that no other store is taken for the first
+version's.
 
-**Printing (rule 14).** It's proved that only a change or `check` opens the store in a way that
-keeps its lock. The other commands take a *snapshot*, which has let go of it. That a snapshot gives
-the same answers while changes are made is only tested.
+### How it's tested
 
-**Your files (rule 15).** It's proved that a file is only removed just after the first version's
-catalog has been read and found sound, and that only starting a journal saves a file whole. Which
-names those go by, and that only a conversion removes one, are only tested.
+`stet prove --thorough` checks the proofs, and `stet test --thorough --scripts` runs these tests:
 
-**Only tested** are also the page counts (rule 7), refusing unfinished input or several
-pieces (rule 8), that the second version's reader refuses a new catalog (rule 10), reading and
-printing numbers, and the command line. The tests are these:
-- Hierarchies, views, stretches and runs of corrections are compared with a plain version
-  (src/plain.tests) on generated lines that are full of ties, repeats and straight runs, and with
-  windows whose edges run through points.
-- Diffs between all pairs of generated revisions are compared with a plain version
-  (src/surveys.tests), and applied to A to get B.
-- The pages that imports and corrections write are tested against src/agreement.stet.
-- The code that uses floats is compared with the exact steps, on near ties and huge coordinates. The
-  fast reading and printing are compared with the plain ones in src/notation.stet.
-- Imports, corrections and restores are tried with simulated kills, power cuts and disk failures,
-  and with two commands running at once. The first change to a store of each earlier version is
-  tried with those failures too.
-- Each command that prints is paused before each of its file operations, while changes are made.
-  test/readers.py does so on the built program with a full pipe, and makes a backup.
-- A store's size is followed through generated orders of changes, and by test/lots.sh through 5,000
-  imports. Files of the user's are put in stores that are damaged, cut off or of the first version.
-- A change that gave no warning is followed by a power cut, and by damage to each choice of the
-  journal's copies.
-- Generated surveys are cut at any byte, and mixed with blank rows and comments. Views and diffs
-  that meet damage or a failing disk are given to `import` and `replace`.
-- test/large.py checks the built program's answers and page counts on two million points, and
-  test/refusals.sh its refusals on a million, from a file and from a pipe.
-- test/deep.py times patterns that repeat along arcs, among them the bent staircase.
-- test/revisions.py checks its history, earlier views, diffs and costs on a million points with 400
-  revisions. slow/revisions.sh, which the gate doesn't run, does so on five million with 10,000.
+- Hierarchies, views, stretches, corrections and diffs are compared with slow, plain versions
+  (src/plain.tests and src/surveys.tests), on generated lines full of ties, repeats and straight
+  runs. The fast arithmetic, reading and printing are compared with exact, plain versions too.
+- The tests in src/commands/ run whole commands on a simulated machine. They try kills, power cuts,
+  failing disks, damage, cut input, commands that overlap, and stores of both earlier versions.
+- The scripts in test/ run the built program on up to two million points, on 5,000 lines and on 400
+  revisions. They check its answers, page counts, size and speed, and the examples on this page.
+
+slow/revisions.sh tries five million points with 10,000 revisions, and has to be run by hand.
 
 ## The code
 
 | In src/ | Its job |
 |-|-|
-| wide, geometry, hull | exact distances and shapes |
-| ranking, search, survivors | the rule for a split, and finding the point that it picks |
-| sheet, grid, scan, sieve | points in columns, and measuring and ranking them in floats |
-| page, filing | a hierarchy, and its division into pages |
-| leaf, outline | the page for a stretch with no corners, and copies of its most important points |
+| main, arguments, exits | reading the command line, and ending with a message and an exit code |
+| changes, queries | the commands that change a store, and those that only read one |
+| refusals, wording | finding what a command names, and the text of some rows |
+| main_claims | which functions may change a file, take the lock or give up a page |
+| opening, store, writer | opening a store, to read it or to make and commit a change |
+| page_file, journal, damage | a store's two files, and the failure for damage to them |
+| legacy, conversion | reading a store of the first version, and converting it |
 | wire, catalog, space | small values as bytes, the list of lines, and free blocks |
-| store, journal, legacy | the files, committing a change, and the first version's files |
 | history | a line's revisions and their notes |
-| sharing, lookup, diff | the points that two revisions share, finding others by number, and comparing |
-| intake, view, audit | importing, reading and checking a line |
+| intake, view, audit | importing, viewing and checking a line |
 | excerpt | the segments that a stretch's ends cut short |
-| splice, descent, previous, mending, correction | replacing a stretch |
+| splice, descent, mending, correction | replacing a stretch |
+| sharing, lookup, diff | the points that two revisions share, finding others by number, and comparing |
+| page, filing, section | a hierarchy, its division into pages, and walking down it |
+| leaf, outline | the page for a stretch with no corners, and copies of its most important points |
+| ranking, search | the rule for a split, and finding the point that it picks |
+| stored_tree, indexer | reading a stored line only as far as a search needs |
+| sheet, grid, scan, sieve | points in columns, and measuring and ranking them in floats |
+| wide, geometry, hull | exact distances and shapes |
 | notation, reading, printing | points as text, plainly and quickly |
-| arguments, main | the command line |
 | promise, agreement | for proofs: what a view has to be, and what its pages have to hold |
 | lemmas/ | the longer proofs, such as the bounds on rounding |
+| commands/, samples/ | tests of whole commands by subject, and stores that earlier versions wrote |
