@@ -37,7 +37,7 @@ None.
 - Input with several mistakes is refused for the first that shows, reading from the top. A blank row
   only shows as one at the next point. A last row with no line break is cut short, and isn't read.
 - An import never overwrites a line. A name or a note is printable text that isn't blank, and any
-  other is a wrong command line.
+  other is a wrong command line. Names are compared byte for byte, so two can look the same.
 - A refused import changes no line. If its mistake is late in a long file, it may leave a new
   folder, which commands still report as having no store.
 

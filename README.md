@@ -146,7 +146,8 @@ takes `--revision R`, as `view` does.
 ### check
 
 `check STORE` prints `ok` if the store is sound. It reads every revision and note, chooses every
-split of the latest revisions again, and accounts for every block of the store's space.
+split of the latest revisions again, and accounts for every block of the store's space. If a page
+can't be read, it doesn't say which line or revision has it.
 
 Other commands report damage only in the parts of pages that they read. A restore doesn't read the
 points that it brings back, and a diff doesn't read the shared ones. So a line whose latest points
@@ -216,7 +217,7 @@ versions report it as damaged and leave its pages alone.
 A line from the first version stays in its old, slower form, except where a correction rewrites it.
 For full speed, import such lines into a new store.
 
-## Speed
+## Speed and size
 
 `bench/load.py` makes and times a council's load: three boundaries of five million points, with a
 corner about every 5,000. Its 3,247 commands take about 3 seconds. For one such boundary:
@@ -248,7 +249,8 @@ that an earlier release let swell doesn't shrink, but its free room is used agai
 
 Some things cost more:
 - A correction that changes an upper split, as moving a corner or an end may, takes longer. On a
-  nearly straight line it can read every page.
+  nearly straight line it can read every page. It can also take megabytes for good: marking one
+  corner on an arc of a million points doubled that store, to 15 MB.
 - An overview of a line that was built up by many corrections can read about three times the pages
   that it would after a fresh import.
 - Where a stretch cuts a long segment short, and the line there strays by over a quarter of the
@@ -260,6 +262,10 @@ Some things cost more:
   small window or a short stretch of such a run can read thousands of pages.
 - A pattern that repeats along a gentle curve has a deep hierarchy too. A bent staircase of a
   million points takes about 4 s to import or check, and 5 s and 270 MB to move its first point.
+- So does a long, regular wave with no corner. Eleven points of one with five million read from
+  about 90 to 540 pages.
+- A zigzag that widens at every point is the slowest shape known. Marking one corner on a million
+  such points took 16 s.
 
 ## What's proved, and what's only tested
 
