@@ -110,7 +110,7 @@ pub fn each_run<E>(
   if request.span is some(span) and span.first == span.last {
     // A stretch of one point has no segment, so it's just the vertex that they'd run from.
     var points = Lookup(line)
-    draw(Vertex { number: span.first, point: points.point(edit pages, span.first) }, [])
+    pen.draw(Vertex { number: span.first, point: points.point(edit pages, span.first) }, [], draw)
     proof promise.skip_unspanned(surveyed, request, pen.drawn, 1, surveyed.size)
   } else {
     pen.draw_line(edit pages, line, draw)
